@@ -1,0 +1,1 @@
+// Tells a training officer when each crew must turn back.
