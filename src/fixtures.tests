@@ -1,6 +1,9 @@
 // What the tests of several modules share.
 
 import ./building { Building, Passage }
+import ./procedure { Procedure }
+import ./team { Crew, Wearer }
+import ./units { Bar, Tally, TeamId }
 
 // outside -30s- hall(1) -40s- stairs(2) -50s- cellar(3)
 //    \                          /
@@ -14,3 +17,22 @@ pub const house: [Passage; 5] = [
 ]
 
 pub fn open_house() -> Building { Building.new(5, house) }
+
+pub const usual: Procedure = Procedure {
+  reserve_bar: 60,
+  entry_bar: 240,
+  relief_delay: 90,
+  reading_interval: 300,
+  reading_grace: 60,
+  missed_check_limit: 2,
+}
+
+// Their pressure is planned to fall by a bar every 10 seconds.
+pub fn wearer(tally: Tally, bar: Bar = 300) -> Wearer {
+  Wearer { tally, bar, cylinder_ml: 6000, litres_per_minute: 36 }
+}
+
+// Team 1 has the tallies 11 and 12, and so on.
+pub fn pair(team: TeamId) -> Crew {
+  Crew { team, wearers: [wearer(team * 10 + 1), wearer(team * 10 + 2)] }
+}

@@ -1,0 +1,82 @@
+// A team, before and after it goes in, and when it has to turn back.
+
+import ./air { Air, Sample, planned_rate }
+import ./building { Walk, outside }
+import ./procedure { Procedure }
+import ./units { Bar, Place, Seconds, Tally, TeamId }
+
+// A person and their breathing set, while they're outside.
+pub data Wearer {
+  tally: Tally,
+  bar: Bar,
+  // The cylinder's water capacity, such as 6800 for a 6.8 litre one.
+  cylinder_ml: u16,
+  // The breathing rate to plan for. Readings can raise it, but never lower it.
+  litres_per_minute: u16,
+}
+
+// A team that's outside, and isn't using its air.
+pub data Crew { team: TeamId, wearers: List<Wearer> }
+
+// Nobody goes in alone, or stands by alone.
+const min_team_size = 2
+
+// Whether it's fit to go in, and so also to stand by.
+pub fn Crew.is_ready(self, procedure: Procedure) -> Bool {
+  @wearers.size >= min_team_size and @wearers.all(wearer => wearer.bar >= procedure.entry_bar)
+}
+
+pub data Member { tally: Tally, air: Air }
+
+// A team that has gone in. It lasts until its last member is checked out.
+pub data Team {
+  id: TeamId,
+  members: List<Member>,
+  // The last checkpoint that it passed.
+  place: Place = outside,
+} where members.size > 0
+
+// Starts the crew's air running.
+pub fn Team.new(crew: Crew, now: Seconds) -> Team {
+  require crew.wearers.size > 0
+
+  members = crew.wearers.map(wearer => {
+    rate = planned_rate(wearer.litres_per_minute, wearer.cylinder_ml)
+    Member { tally: wearer.tally, air: Air.new(Sample { at: now, bar: wearer.bar }, rate) }
+  })
+
+  Team { id: crew.team, members }
+}
+
+// How long a relief team needs, from being called to reaching a team that's `way_out` away.
+pub fn relief_seconds(procedure: Procedure, way_out: Walk) -> Int {
+  procedure.relief_delay + way_out
+}
+
+// Returns the last second at which someone can start back. It leaves them air for the way out and
+// then for a relief team's arrival, on top of their reserve.
+pub fn Member.turn_back_at(self, procedure: Procedure, way_out: Walk) -> Int {
+  @air.lasts_until(procedure.reserve_bar) - way_out - relief_seconds(procedure, way_out)
+}
+
+// Returns the member who will be down to their reserve first. In a tie, it's the first listed.
+pub fn Team.first_to_leave(self, procedure: Procedure) -> read Member {
+  @members.min_by(member => member.air.lasts_until(procedure.reserve_bar))
+    else panic("a team has a member")
+}
+
+// The clock isn't an argument, so waiting can't move this time.
+pub fn Team.turn_back_at(self, procedure: Procedure, way_out: Walk) -> Int {
+  // **Turn-back.** It's the time of whichever member has to leave first.
+  claim every member in @members { result <= member.turn_back_at(procedure, way_out) }
+  claim any member in @members { result == member.turn_back_at(procedure, way_out) }
+
+  // Nobody is into their reserve after walking out, and then waiting for relief to get ready and
+  // walk in. A second later, somebody would be.
+  spec rescued_at = result + way_out + procedure.relief_delay + way_out
+  spec reserve = procedure.reserve_bar * 1000
+  claim every member in @members { member.air.millibars_at(rescued_at) >= reserve }
+  claim any member in @members { member.air.millibars_at(rescued_at + 1) < reserve }
+
+  @first_to_leave(procedure).turn_back_at(procedure, way_out)
+}
