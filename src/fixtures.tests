@@ -1,5 +1,6 @@
 // What the tests of several modules share.
 
+import ./board { Board }
 import ./building { Building, Passage }
 import ./procedure { Procedure }
 import ./team { Crew, Wearer }
@@ -35,4 +36,12 @@ pub fn wearer(tally: Tally, bar: Bar = 300) -> Wearer {
 // Team 1 has the tallies 11 and 12, and so on.
 pub fn pair(team: TeamId) -> Crew {
   Crew { team, wearers: [wearer(team * 10 + 1), wearer(team * 10 + 2)] }
+}
+
+// Team 1 went in at time 0, and teams 2 and 3 are standing by.
+pub fn started(procedure: Procedure = usual) -> Board {
+  var board = Board.new(open_house(), procedure)
+  for team in 1..=3 { board.apply(:checked_in(pair(TeamId(team)))) }
+  board.apply(:sent_in(1))
+  board
 }

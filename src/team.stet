@@ -18,6 +18,8 @@ pub data Wearer {
 // A team that's outside, and isn't using its air.
 pub data Crew { team: TeamId, wearers: List<Wearer> }
 
+pub fn Crew.has(self, tally: Tally) -> Bool { @wearers.any(wearer => wearer.tally == tally) }
+
 // Nobody goes in alone, or stands by alone.
 const min_team_size = 2
 
@@ -47,6 +49,8 @@ pub fn Team.new(crew: Crew, now: Seconds) -> Team {
 
   Team { id: crew.team, members }
 }
+
+pub fn Team.has(self, tally: Tally) -> Bool { @members.any(member => member.tally == tally) }
 
 // How long a relief team needs, from being called to reaching a team that's `way_out` away.
 pub fn relief_seconds(procedure: Procedure, way_out: Walk) -> Int {

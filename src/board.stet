@@ -1,0 +1,111 @@
+// The entry control board: who is waiting, who is inside, and what's known about them.
+
+import ./building { Building }
+import ./procedure { Procedure }
+import ./report { Refusal, Report }
+import ./team { Crew, Team }
+import ./units { Seconds, Tally, TeamId }
+
+pub type Board {
+  pub readonly building: Building,
+  pub readonly procedure: Procedure,
+  pub readonly now: Seconds = 0,
+  // In the order that they checked in.
+  pub readonly waiting: List<Crew> = [],
+  // In the order that they went in.
+  pub readonly inside: List<Team> = [],
+}
+  // **Standby.** Whenever a team goes in, another is left outside, with at least two people who
+  // all have the entry pressure.
+  claim every method {
+    every team in @inside { (old self).is_inside(team.id) or @has_standby() }
+  }
+  // **On the board.** Only checking out takes anyone off. `apply` says when it does that.
+  claim every method except [check_out, apply] {
+    every tally: Tally {
+      if (old self).has(tally) { @has(tally) }
+    }
+  }
+
+spec fn Board.has_standby(self) -> Bool {
+  any crew in @waiting {
+    crew.wearers.size >= 2 and every wearer in crew.wearers { wearer.bar >= @procedure.entry_bar }
+  }
+}
+
+pub fn Board.new(take building: Building, procedure: Procedure) -> Board {
+  Board { building, procedure }
+}
+
+pub fn Board.has(self, tally: Tally) -> Bool {
+  @waiting.any(crew => crew.has(tally)) or @inside.any(team => team.has(tally))
+}
+
+pub fn Board.is_inside(self, id: TeamId) -> Bool { @inside.any(team => team.id == id) }
+
+// Returns the teams that are outside and fit to go in, longest waiting first.
+pub fn Board.standby_teams(self) -> List<TeamId> {
+  @waiting.filter(crew => crew.is_ready(@procedure)).map(crew => crew.team)
+}
+
+pub fn Board.advance(edit self, now: Seconds) fails Refusal {
+  if now < @now { fail :clock_went_back }
+  @now = now
+}
+
+pub fn Board.apply(edit self, report: Report) fails Refusal {
+  claim if fails { identical(self, old self) }
+
+  // **On the board.**
+  claim every tally: Tally {
+    if (old self).has(tally) { @has(tally) or report == :checked_out(tally) }
+  }
+
+  claim if succeeds and report is :checked_in(crew) {
+    every wearer in crew.wearers { @has(wearer.tally) }
+  }
+
+  match report {
+    :checked_in(crew) => @check_in(crew)
+    :sent_in(id) => @send_in(id)
+    :checked_out(tally) => @check_out(tally)
+  }
+}
+
+fn Board.check_in(edit self, crew: Crew) fails Refusal {
+  if crew.wearers.is_empty() { fail :empty_team }
+  if @is_inside(crew.team) or @waiting.any(other => other.team == crew.team) { fail :team_on_board }
+  for index, wearer in crew.wearers {
+    tally = wearer.tally
+    is_repeated = crew.wearers[..index].any(earlier => earlier.tally == tally)
+    if is_repeated or @has(tally) { fail :tally_on_board(tally) }
+    if wearer.cylinder_ml == 0 or wearer.litres_per_minute == 0 { fail :bad_wearer(tally) }
+  }
+
+  @waiting.push(crew)
+}
+
+fn Board.send_in(edit self, id: TeamId) fails Refusal {
+  index = @waiting.find_where(crew => crew.team == id) else fail Refusal.team_not_waiting
+  if not @waiting[index].is_ready(@procedure) { fail :team_not_ready }
+  if not @waiting.any(crew => crew.team != id and crew.is_ready(@procedure)) { fail :no_standby }
+
+  @inside.push(Team.new(@waiting.remove(index), @now))
+}
+
+// A team leaves the board with its last member.
+fn Board.check_out(edit self, tally: Tally) fails Refusal {
+  claim every other: Tally {
+    if other != tally and (old self).has(other) { @has(other) }
+  }
+
+  if @waiting.find_where(crew => crew.has(tally)) is some(index) {
+    @waiting[index].wearers.retain(wearer => wearer.tally != tally)
+    if @waiting[index].wearers.is_empty() { _ = @waiting.remove(index) }
+    return
+  }
+
+  index = @inside.find_where(team => team.has(tally)) else fail Refusal.unknown_tally
+  others = @inside[index].members.filter(member => member.tally != tally)
+  if others.is_empty() { _ = @inside.remove(index) } else { @inside[index].members = others }
+}

@@ -1,0 +1,30 @@
+// What the simulator tells the library, and why it may be refused.
+
+import ./team { Crew }
+import ./units { Tally, TeamId }
+
+pub type Report =
+  // A team has put its tallies on the board, and waits outside.
+  | checked_in(Crew)
+  // The officer sends a waiting team in. It may only go if this is accepted.
+  | sent_in(TeamId)
+  // One person has collected their tally, and leaves the board.
+  | checked_out(Tally)
+
+pub type Refusal =
+  // The time is earlier than that of a previous call.
+  | clock_went_back
+  | empty_team
+  // A team with this number is on the board already.
+  | team_on_board
+  // This tally is on the board already, or is listed twice.
+  | tally_on_board(Tally)
+  // This person's cylinder size or breathing rate is 0.
+  | bad_wearer(Tally)
+  | unknown_tally
+  // No team with this number is waiting outside.
+  | team_not_waiting
+  // The team has only one member, or one of them is under the entry pressure.
+  | team_not_ready
+  // No other team outside is ready.
+  | no_standby
