@@ -1,5 +1,6 @@
 // Estimates the air in one person's cylinder from their gauge readings.
 
+import ./building { Walk }
 import ./units { Bar, Seconds }
 
 // How fast a cylinder's pressure falls, in millibars a second. The upper limit is just above the
@@ -67,4 +68,12 @@ pub fn Air.lasts_until(self, bar: Bar) -> Int {
   claim @millibars_at(result) >= bar * 1000, @millibars_at(result + 1) < bar * 1000
 
   @latest.at + ((Int(@latest.bar) - bar) * 1000).floor_div(@rate)
+}
+
+// Returns the pressure that a walk will use, rounded up.
+pub fn Air.bar_used_in(self, walk: Walk) -> Int {
+  claim result * 1000 >= @rate * walk
+
+  // A small fraction of the longest walk at the highest rate is already too much for an Int.
+  walk.mul_div(@rate, 1000, :up) else panic("no building takes 250,000 years to walk out of")
 }

@@ -52,3 +52,7 @@ test "a cylinder that's under a pressure ran down to it in the past" {
   air.record(Sample { at: 1000, bar: 50 })
   expect air.lasts_until(60) == 960
 }
+
+test "the cost of a walk is rounded up" {
+  expect full().bar_used_in(170) == 17 and full().bar_used_in(171) == 18
+}

@@ -15,6 +15,10 @@ pub type Board {
   // In the order that they went in.
   pub readonly inside: List<Team> = [],
 }
+  claim every crew in @waiting {
+    every wearer in crew.wearers { wearer.has_rate() }
+  }
+  claim every team in @inside { @building.has_place(team.place) }
   // **Standby.** Whenever a team goes in, another is left outside, with at least two people who
   // all have the entry pressure.
   claim every method {
@@ -79,7 +83,7 @@ fn Board.check_in(edit self, crew: Crew) fails Refusal {
     tally = wearer.tally
     is_repeated = crew.wearers[..index].any(earlier => earlier.tally == tally)
     if is_repeated or @has(tally) { fail :tally_on_board(tally) }
-    if wearer.cylinder_ml == 0 or wearer.litres_per_minute == 0 { fail :bad_wearer(tally) }
+    if not wearer.has_rate() { fail :bad_wearer(tally) }
   }
 
   @waiting.push(crew)

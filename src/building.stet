@@ -15,14 +15,21 @@ pub data Leg { passage: PassageId, to: Place }
 pub data Route { legs: List<Leg>, seconds: Int }
 
 pub type BadPlan =
-  // There aren't enough passages to join that many places, or there are none.
+  // There's no place but the outside.
+  | too_few_places
+  // There aren't enough passages to join that many places.
   | too_few_passages
+  // There are 2^30 or more.
+  | too_many_passages
   // This passage takes no time, leads back to where it starts, or has an end that isn't a place.
   | bad_passage(Int)
   // There's no way out of this place, even with nothing blocked.
   | no_way_out(Int)
 
-// How long a walk takes, in seconds. A network has at most 2^30 passages, of 2^16 seconds each.
+// The graph library's limit, less one for the extra place that a chain of passages has.
+const max_passages = (1 << 30) - 1
+
+// How long a walk takes, in seconds. It has at most 2^30 passages, of 2^16 seconds each.
 pub type Walk = Int where 0 <= it <= 1 << 47
 
 pub type Building {
@@ -33,6 +40,8 @@ pub type Building {
   ways: Ways,
 }
   claim every id in @ways.passage_ids { not @blocked.has(id) }
+  claim @passages.size <= max_passages
+  claim @ways.network.graph.node_count == @longest_passage.size > 0
 
 // The passages that are open, as a network. `passage_ids` and `costs` are indexed by its edges.
 type Ways {
@@ -40,11 +49,12 @@ type Ways {
   passage_ids: List<PassageId>,
   costs: List<u32>,
   from_outside: graph.ShortestPaths,
-}
+} where passage_ids.size == costs.size == network.edge_count
 
 fn find_ways(place_count: Size, passages: [Passage], blocked: Set<PassageId>) -> Ways {
-  require place_count > 0
+  require place_count > 0, passages.size <= max_passages
 
+  claim result.network.graph.node_count == place_count
   claim every id in result.passage_ids { not blocked.has(id) }
 
   var passage_ids = List<PassageId>(), ends = List<(Int, Int)>(), costs = List<u32>()
@@ -63,16 +73,18 @@ fn find_ways(place_count: Size, passages: [Passage], blocked: Set<PassageId>) ->
 
 // The places are numbered from 0, which is outside, up to `place_count - 1`.
 pub fn Building.new(place_count: u32, passages: [Passage]) -> Building fails BadPlan {
-  // This comes first, so that a wild count can't fill the memory.
-  if passages.is_empty() or passages.size < Int(place_count) - 1 { fail :too_few_passages }
+  if place_count < 2 { fail :too_few_places }
+
+  // This comes before any list is made, so that a wild count can't fill the memory.
+  if passages.size < Int(place_count) - 1 { fail :too_few_passages }
+  if passages.size > max_passages { fail :too_many_passages }
 
   var longest_passage = List.filled(place_count, u16(0))
   for index, passage in passages {
     if passage.seconds == 0 or passage.from == passage.to { fail :bad_passage(index) }
-    for end in [passage.from, passage.to] {
-      edit longest = longest_passage.get(end) else fail BadPlan.bad_passage(index)
-      longest = max(longest, passage.seconds)
-    }
+    if max(passage.from, passage.to) >= place_count { fail :bad_passage(index) }
+    longest_passage[passage.from] = max(longest_passage[passage.from], passage.seconds)
+    longest_passage[passage.to] = max(longest_passage[passage.to], passage.seconds)
   }
 
   blocked = Set<PassageId>()
@@ -102,12 +114,16 @@ pub fn Building.set_blocked(edit self, id: PassageId, is_blocked: Bool) {
 // was `place`, or none if they're cut off. They may have gone on from there in any direction, so
 // this allows for walking back the whole of the longest passage.
 pub fn Building.way_out(self, place: Place) -> Walk? {
+  require @has_place(place)
+
   seconds = try @ways.from_outside.cost(place)
-  Walk(seconds + @longest_passage[place])
+  Walk.of(i128(seconds) + @longest_passage[place]) else panic("a quickest route repeats no passage")
 }
 
 // Returns the quickest open route, or none if there isn't one.
 pub fn Building.route(self, from: Place, to: Place) -> Route? {
+  require @has_place(from), @has_place(to)
+
   // **Open routes.**
   claim if result is some(route) {
     every leg in route.legs { not @blocked.has(leg.passage) }
@@ -116,7 +132,8 @@ pub fn Building.route(self, from: Place, to: Place) -> Route? {
   path = try @ways.network.shortest_path(from, to, @ways.costs)
   var legs = List<Leg>()
   for step, edge in path.edges {
-    legs.push(Leg { passage: @ways.passage_ids[edge], to: path.nodes[step + 1] })
+    end = path.nodes.get(step + 1) else panic("a path has one more node than it has edges")
+    legs.push(Leg { passage: @ways.passage_ids[edge], to: end })
   }
 
   Route { legs, seconds: path.cost }

@@ -26,11 +26,11 @@ test "a place behind a blockage is cut off" {
 }
 
 test "a plan that makes no sense is refused" {
-  expect Building.new(each(u32(0), 1), []) fails :too_few_passages
+  expect Building.new(each(u32(0), 1), house) fails :too_few_places
+  expect Building.new(2, []) fails :too_few_passages
   expect Building.new(each(u32(7), 4_000_000_000), house) fails :too_few_passages
   expect Building.new(6, house) fails :no_way_out(5)
   expect Building.new(4, house) fails :bad_passage(3)
-  expect Building.new(0, house) fails :bad_passage(0)
   expect Building.new(2, [Passage { from: 1, to: 1, seconds: 5 }]) fails :bad_passage(0)
   expect Building.new(2, [Passage { from: 0, to: 1, seconds: 0 }]) fails :bad_passage(0)
 }

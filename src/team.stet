@@ -15,6 +15,8 @@ pub data Wearer {
   litres_per_minute: u16,
 }
 
+pub fn Wearer.has_rate(self) -> Bool { @cylinder_ml > 0 and @litres_per_minute > 0 }
+
 // A team that's outside, and isn't using its air.
 pub data Crew { team: TeamId, wearers: List<Wearer> }
 
@@ -41,6 +43,7 @@ pub data Team {
 // Starts the crew's air running.
 pub fn Team.new(crew: Crew, now: Seconds) -> Team {
   require crew.wearers.size > 0
+  proved require every wearer in crew.wearers { wearer.has_rate() }
 
   members = crew.wearers.map(wearer => {
     rate = planned_rate(wearer.litres_per_minute, wearer.cylinder_ml)

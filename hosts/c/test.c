@@ -1,0 +1,95 @@
+// Tests the library through its C interface.
+#include <stdio.h>
+#include <stdlib.h>
+
+#include "drill.h"
+
+#define COUNT(array) (sizeof(array) / sizeof *(array))
+#define EXPECT(condition)                                            \
+  do {                                                               \
+    if (!(condition)) {                                              \
+      printf("%s:%d: failed: %s\n", __FILE__, __LINE__, #condition); \
+      exit(1);                                                       \
+    }                                                                \
+  } while (0)
+
+// As in REPORT(&drill, 60, sent_in, 1).
+#define REPORT(drill, now, what, ...) \
+  drill_Drill_report(drill, now, &(drill_Report){.kind = drill_Report_##what, .what = __VA_ARGS__})
+
+static const drill_Procedure usual = {
+  .reserve_bar = 60,
+  .entry_bar = 240,
+  .relief_delay = 90,
+  .reading_interval = 300,
+  .reading_grace = 60,
+  .missed_check_limit = 2,
+};
+
+static const drill_Passage house[] = {
+  {.from = 0, .to = 1, .seconds = 30}, {.from = 1, .to = 2, .seconds = 40},
+  {.from = 2, .to = 3, .seconds = 50}, {.from = 0, .to = 4, .seconds = 60},
+  {.from = 4, .to = 2, .seconds = 60},
+};
+
+static bool accepted(drill_NothingOrRefusal answer) {
+  return answer.kind == drill_NothingOrRefusal_ok;
+}
+
+static bool refused(drill_NothingOrRefusal answer, int why) {
+  return !accepted(answer) && answer.failed.kind == why;
+}
+
+static drill_Drill begin(uint32_t place_count, drill_PassageSlice passages) {
+  drill_DrillOrBadPlanOrBadProcedure made = drill_Drill_new(place_count, passages, &usual);
+  EXPECT(made.kind == drill_DrillOrBadPlanOrBadProcedure_ok);
+  return made.ok;
+}
+
+// Team 1 has the tallies 11 and 12, and so on. They're planned to use a bar every 10 seconds.
+static void check_in_pair(drill_Drill *drill, uint32_t now, uint32_t team) {
+  drill_Wearer pair[] = {
+    {.tally = team * 10 + 1, .bar = 300, .cylinder_ml = 6000, .litres_per_minute = 36},
+    {.tally = team * 10 + 2, .bar = 300, .cylinder_ml = 6000, .litres_per_minute = 36},
+  };
+  EXPECT(accepted(REPORT(drill, now, checked_in, {.team = team, .wearers = {pair, 2, 0}})));
+}
+
+static void test_bad_setup_is_refused(void) {
+  drill_PassageSlice passages = {house, COUNT(house)};
+  drill_DrillOrBadPlanOrBadProcedure made = drill_Drill_new(6, passages, &usual);
+  EXPECT(made.kind == drill_DrillOrBadPlanOrBadProcedure_failed);
+  EXPECT(made.failed.kind == drill_BadPlanOrBadProcedure_BadPlan);
+  EXPECT(made.failed.BadPlan.kind == drill_BadPlan_no_way_out);
+  EXPECT(made.failed.BadPlan.no_way_out == 5);
+
+  made = drill_Drill_new(5, passages, &(drill_Procedure){0});
+  EXPECT(made.kind == drill_DrillOrBadPlanOrBadProcedure_failed);
+  EXPECT(made.failed.kind == drill_BadPlanOrBadProcedure_BadProcedure);
+}
+
+static void test_entry_and_check_out(void) {
+  drill_Drill drill = begin(5, (drill_PassageSlice){house, COUNT(house)});
+  check_in_pair(&drill, 0, 1);
+  EXPECT(refused(REPORT(&drill, 0, sent_in, 1), drill_Refusal_no_standby));
+  check_in_pair(&drill, 5, 2);
+  EXPECT(accepted(REPORT(&drill, 10, sent_in, 1)));
+  EXPECT(accepted(REPORT(&drill, 110, checked_out, 11)));
+  EXPECT(refused(drill_Drill_advance(&drill, 109), drill_Refusal_clock_went_back));
+
+  drill_Status status = drill_Drill_status(&drill);
+  EXPECT(status.waiting.size == 1 && status.waiting.data[0].wearers.data[1].tally == 22);
+  EXPECT(status.inside.size == 1);
+  const drill_TeamStatus *team = &status.inside.data[0];
+  EXPECT(team->timing.is_some && team->timing.value.turn_back_at == 2200);
+  EXPECT(team->members.size == 1 && team->members.data[0].tally == 12);
+  EXPECT(team->members.data[0].bar == 290);
+  drill_drop_Status(&status);
+  drill_drop_Drill(&drill);
+}
+
+int main(void) {
+  test_bad_setup_is_refused();
+  test_entry_and_check_out();
+  puts("The C tests passed.");
+}

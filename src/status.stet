@@ -1,0 +1,99 @@
+// The board as the officer sees it at one moment.
+
+import ./board { Board }
+import ./building { Walk }
+import ./team { Crew, Member, Team, relief_seconds }
+import ./units { Place, Seconds, Tally, TeamId }
+
+pub data Status {
+  now: Seconds,
+  // The teams that are outside, in the order that they checked in.
+  waiting: List<Crew>,
+  // Those of them that are fit to go in.
+  standby: List<TeamId>,
+  // The teams that have gone in, and still have someone who hasn't been checked out.
+  inside: List<TeamStatus>,
+}
+
+pub data TeamStatus {
+  team: TeamId,
+  // The last checkpoint that it passed.
+  place: Place,
+  // None if the team is cut off.
+  timing: Timing?,
+  // The member who sets the turn-back time.
+  first_to_leave: Tally,
+  members: List<MemberStatus>,
+}
+
+pub data Timing {
+  // When the team has to start back. It may be past, or even before the clock's 0.
+  turn_back_at: Int,
+  way_out_seconds: Int,
+  // From a call for relief until that team arrives.
+  relief_seconds: Int,
+}
+
+pub data MemberStatus {
+  tally: Tally,
+  // The estimated pressure now.
+  bar: Int,
+  // The rate that the estimate uses.
+  millibars_per_second: Int,
+  // The time of the last reading that was believed, or else of going in.
+  read_at: Seconds,
+  // The pressure that walking out will use. None if the team is cut off.
+  way_out_bar: Int?,
+}
+
+pub fn Status.of(board: Board) -> Status {
+  // **On the board.** The officer sees everyone who is on it.
+  claim result.waiting == board.waiting
+  claim every team in board.inside {
+    any shown in result.inside {
+      shown.team == team.id and every member in team.members {
+        any row in shown.members { row.tally == member.tally }
+      }
+    }
+  }
+
+  Status {
+    now: board.now,
+    waiting: board.waiting,
+    standby: board.standby_teams(),
+    inside: board.inside.map(team => team_status(board, team)),
+  }
+}
+
+fn team_status(board: Board, team: Team) -> TeamStatus {
+  require board.building.has_place(team.place)
+
+  // **Turn-back.** The time that's shown is the one that's proved.
+  claim match board.building.way_out(team.place) {
+    some(walk) => result.timing?.turn_back_at == team.turn_back_at(board.procedure, walk)
+    none => result.timing is none
+  }
+
+  way_out = board.building.way_out(team.place)
+  TeamStatus {
+    team: team.id,
+    place: team.place,
+    timing: way_out.map(walk => Timing {
+      turn_back_at: team.turn_back_at(board.procedure, walk),
+      way_out_seconds: walk,
+      relief_seconds: relief_seconds(board.procedure, walk),
+    }),
+    first_to_leave: team.first_to_leave(board.procedure).tally,
+    members: team.members.map(member => member_status(member, board.now, way_out)),
+  }
+}
+
+fn member_status(member: Member, now: Seconds, way_out: Walk?) -> MemberStatus {
+  MemberStatus {
+    tally: member.tally,
+    bar: member.air.bar_at(now),
+    millibars_per_second: member.air.rate,
+    read_at: member.air.latest.at,
+    way_out_bar: way_out.map(walk => member.air.bar_used_in(walk)),
+  }
+}

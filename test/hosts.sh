@@ -1,0 +1,12 @@
+#!/bin/sh
+# Builds the library for C, and runs its C callers. It runs in the package's folder.
+set -eu
+
+stet build --lib c drill.stet -o dist/c
+
+compile() {
+  cc -O2 -Wall -Wextra -Werror -iquote dist/c "hosts/c/$1.c" dist/c/libdrill.a -pthread -o "dist/$1"
+}
+
+compile test
+dist/test
