@@ -1,10 +1,11 @@
 // The entry control board: who is waiting, who is inside, and what's known about them.
 
+import ./air { Sample }
 import ./building { Building }
 import ./procedure { Procedure }
-import ./report { Refusal, Report }
+import ./report { Checkpoint, Reading, Refusal, Report }
 import ./team { Crew, Team }
-import ./units { Seconds, Tally, TeamId }
+import ./units { PassageId, Seconds, Tally, TeamId }
 
 pub type Board {
   pub readonly building: Building,
@@ -22,14 +23,36 @@ pub type Board {
   // **Standby.** Whenever a team goes in, another is left outside, with at least two people who
   // all have the entry pressure.
   claim every method {
-    every team in @inside { (old self).is_inside(team.id) or @has_standby() }
+    every team in @inside {
+      @has_standby() or any was in old @inside { was.id == team.id }
+    }
   }
   // **On the board.** Only checking out takes anyone off. `apply` says when it does that.
   claim every method except [check_out, apply] {
     every tally: Tally {
-      if (old self).has(tally) { @has(tally) }
+      if (old self).lists(tally) { @lists(tally) }
     }
   }
+
+pub spec fn Board.lists(self, tally: Tally) -> Bool {
+  (any crew in @waiting {
+    any wearer in crew.wearers { wearer.tally == tally }
+  })
+    or any team in @inside {
+      any member in team.members { member.tally == tally }
+    }
+}
+
+// Whether all that the turn-back times are worked out from is the same on both boards.
+pub spec fn Board.has_same_times(self, other: Board) -> Bool {
+  identical(@building, other.building)
+    and @procedure == other.procedure
+    and @inside.size == other.inside.size
+    and every index, team in @inside {
+      team.place == other.inside[index].place
+        and identical(team.members, other.inside[index].members)
+    }
+}
 
 spec fn Board.has_standby(self) -> Bool {
   any crew in @waiting {
@@ -53,6 +76,8 @@ pub fn Board.standby_teams(self) -> List<TeamId> {
 }
 
 pub fn Board.advance(edit self, now: Seconds) fails Refusal {
+  claim identical(self, Board { ..old self, now: if succeeds { now } else { old @now } })
+
   if now < @now { fail :clock_went_back }
   @now = now
 }
@@ -62,16 +87,32 @@ pub fn Board.apply(edit self, report: Report) fails Refusal {
 
   // **On the board.**
   claim every tally: Tally {
-    if (old self).has(tally) { @has(tally) or report == :checked_out(tally) }
+    if (old self).lists(tally) { @lists(tally) or report == :checked_out(tally) }
   }
 
   claim if succeeds and report is :checked_in(crew) {
-    every wearer in crew.wearers { @has(wearer.tally) }
+    every wearer in crew.wearers { @lists(wearer.tally) }
+  }
+
+  // **Missing readings.** Silence moves no turn-back time, and an estimate of someone's air is only
+  // changed by a reading of their own.
+  claim if report is :missed_check(_) { @has_same_times(old self) }
+  claim every team in @inside {
+    report == :sent_in(team.id) or every member in team.members {
+      (report is :reading(reading) and reading.tally == member.tally) or any was in old @inside {
+        any same in was.members { identical(same, member) }
+      }
+    }
   }
 
   match report {
     :checked_in(crew) => @check_in(crew)
     :sent_in(id) => @send_in(id)
+    :reading(reading) => @record(reading)
+    :passed(checkpoint) => @move(checkpoint)
+    :missed_check(id) => @inside[@find_inside(id)].missed_checks += 1
+    :blocked(id) => @set_blocked(id, true)
+    :cleared(id) => @set_blocked(id, false)
     :checked_out(tally) => @check_out(tally)
   }
 }
@@ -97,10 +138,46 @@ fn Board.send_in(edit self, id: TeamId) fails Refusal {
   @inside.push(Team.new(@waiting.remove(index), @now))
 }
 
+fn Board.find_inside(self, id: TeamId) -> Size fails Refusal {
+  @inside.find_where(team => team.id == id) else fail Refusal.team_not_inside
+}
+
+fn Board.record(edit self, reading: Reading) fails Refusal {
+  // Outside, a cylinder can be changed, so a higher reading is as good as a lower one.
+  for edit crew in @waiting {
+    edit wearer = crew.wearers.first_where(each => each.tally == reading.tally) else continue
+    wearer.bar = reading.bar
+    return
+  }
+
+  for edit team in @inside {
+    edit member = team.members.first_where(each => each.tally == reading.tally) else continue
+    if not member.air.believes(reading.bar) { fail :doubtful_reading }
+    member.air.record(Sample { at: @now, bar: reading.bar })
+    team.missed_checks = 0
+    return
+  }
+
+  fail :unknown_tally
+}
+
+// Any place is believed, since a team may have passed other checkpoints unheard.
+fn Board.move(edit self, checkpoint: Checkpoint) fails Refusal {
+  index = @find_inside(checkpoint.team)
+  if not @building.has_place(checkpoint.place) { fail :unknown_place }
+  @inside[index].place = checkpoint.place
+  @inside[index].missed_checks = 0
+}
+
+fn Board.set_blocked(edit self, id: PassageId, is_blocked: Bool) fails Refusal {
+  if not @building.has_passage(id) { fail :unknown_passage }
+  @building.set_blocked(id, is_blocked)
+}
+
 // A team leaves the board with its last member.
 fn Board.check_out(edit self, tally: Tally) fails Refusal {
   claim every other: Tally {
-    if other != tally and (old self).has(other) { @has(other) }
+    if other != tally and (old self).lists(other) { @lists(other) }
   }
 
   if @waiting.find_where(crew => crew.has(tally)) is some(index) {

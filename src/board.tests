@@ -1,4 +1,5 @@
-import ./fixtures { open_house, pair, started, usual, wearer }
+import ./fixtures { open_house, pair, passed, reading, started, usual, wearer }
+import ./status { Status }
 import ./team { Wearer }
 
 test "the last ready team can't be sent in" {
@@ -66,4 +67,67 @@ test "the clock doesn't go back" {
   board.advance(10)
   board.advance(10)
   expect board.advance(9) fails :clock_went_back
+}
+
+fn Board.first_turn_back(self) -> Int? { Status.of(self).inside[0].timing?.turn_back_at }
+
+test "going deeper, breathing harder and a blocked route each bring the turn-back time forward" {
+  var board = started()
+  board.apply(passed(1, 3))
+  expect board.first_turn_back() == 2400 - 90 - 2 * 170
+
+  board.advance(200)
+  board.apply(reading(12, 260))
+  expect board.first_turn_back() == 1200 - 90 - 2 * 170
+
+  board.apply(:blocked(1))
+  expect board.first_turn_back() == 1200 - 90 - 2 * 220
+  board.apply(:blocked(4))
+  expect board.first_turn_back() is none
+  board.apply(:cleared(1))
+  expect board.first_turn_back() == 1200 - 90 - 2 * 170
+}
+
+test "a good reading gives a team no more time while another member's is missing" {
+  var board = started()
+  board.advance(600)
+  board.apply(reading(11, 280))
+  board.apply(:missed_check(1))
+  expect board.apply(reading(12, each(u16(300), 310))) fails :doubtful_reading
+  expect board.first_turn_back() == 2190
+
+  board.apply(reading(12, 270))
+  expect board.first_turn_back() == 2490
+}
+
+test "hearing from a team ends its run of missed checks" {
+  var board = started()
+  board.apply(:missed_check(1))
+  board.apply(:missed_check(1))
+  expect board.inside[0].missed_checks == 2
+  board.apply(each(reading(12, 299), passed(1, 1)))
+  expect board.inside[0].missed_checks == 0
+}
+
+test "a reading outside decides whether a team can stand by" {
+  var board = started()
+  board.apply(reading(22, 200))
+  expect board.standby_teams() == [3]
+  board.apply(reading(22, 290))
+  expect board.standby_teams() == [2, 3]
+}
+
+test "a team that's back outside stays on the board" {
+  var board = started()
+  board.apply(passed(1, 1))
+  board.apply(passed(1, 0))
+  expect board.has(11) and board.has(12) and board.is_inside(1)
+}
+
+test "a report about something unknown is refused" {
+  var board = started()
+  expect board.apply(reading(99, 200)) fails :unknown_tally
+  expect board.apply(passed(1, 5)) fails :unknown_place
+  expect board.apply(each(passed(2, 1), :missed_check(2))) fails :team_not_inside
+  expect board.apply(each(Report.blocked(5), :cleared(5))) fails :unknown_passage
 }

@@ -3,8 +3,9 @@
 import ./board { Board }
 import ./building { Building, Passage }
 import ./procedure { Procedure }
+import ./report { Checkpoint, Reading, Report }
 import ./team { Crew, Wearer }
-import ./units { Bar, Tally, TeamId }
+import ./units { Bar, Place, Tally, TeamId }
 
 // outside -30s- hall(1) -40s- stairs(2) -50s- cellar(3)
 //    \                          /
@@ -45,3 +46,7 @@ pub fn started(procedure: Procedure = usual) -> Board {
   board.apply(:sent_in(1))
   board
 }
+
+pub fn reading(tally: Tally, bar: Bar) -> Report { :reading(Reading { tally, bar }) }
+
+pub fn passed(team: TeamId, place: Place) -> Report { :passed(Checkpoint { team, place }) }

@@ -1,13 +1,25 @@
 // What the simulator tells the library, and why it may be refused.
 
 import ./team { Crew }
-import ./units { Tally, TeamId }
+import ./units { Bar, PassageId, Place, Tally, TeamId }
+
+pub data Reading { tally: Tally, bar: Bar }
+
+pub data Checkpoint { team: TeamId, place: Place }
 
 pub type Report =
   // A team has put its tallies on the board, and waits outside.
   | checked_in(Crew)
   // The officer sends a waiting team in. It may only go if this is accepted.
   | sent_in(TeamId)
+  // What one person's gauge shows, whether they're inside or waiting.
+  | reading(Reading)
+  // A team has reached a checkpoint. Reaching place 0, outside, doesn't check anyone out.
+  | passed(Checkpoint)
+  // A team didn't answer the radio.
+  | missed_check(TeamId)
+  | blocked(PassageId)
+  | cleared(PassageId)
   // One person has collected their tally, and leaves the board.
   | checked_out(Tally)
 
@@ -22,6 +34,12 @@ pub type Refusal =
   // This person's cylinder size or breathing rate is 0.
   | bad_wearer(Tally)
   | unknown_tally
+  | unknown_place
+  | unknown_passage
+  // The reading isn't lower than that person's last one, so it counts as missing.
+  | doubtful_reading
+  // No team with this number is inside.
+  | team_not_inside
   // No team with this number is waiting outside.
   | team_not_waiting
   // The team has only one member, or one of them is under the entry pressure.

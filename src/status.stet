@@ -19,6 +19,8 @@ pub data TeamStatus {
   team: TeamId,
   // The last checkpoint that it passed.
   place: Place,
+  // The radio checks that it has missed since it last gave a reading or passed a checkpoint.
+  missed_checks: Int,
   // None if the team is cut off.
   timing: Timing?,
   // The member who sets the turn-back time.
@@ -78,6 +80,7 @@ fn team_status(board: Board, team: Team) -> TeamStatus {
   TeamStatus {
     team: team.id,
     place: team.place,
+    missed_checks: team.missed_checks,
     timing: way_out.map(walk => Timing {
       turn_back_at: team.turn_back_at(board.procedure, walk),
       way_out_seconds: walk,

@@ -38,6 +38,8 @@ pub data Team {
   members: List<Member>,
   // The last checkpoint that it passed.
   place: Place = outside,
+  // The radio checks that it has missed since it last gave a reading or passed a checkpoint.
+  missed_checks: Size = 0,
 } where members.size > 0
 
 // Starts the crew's air running.
