@@ -54,7 +54,7 @@ pub spec fn Board.has_same_times(self, other: Board) -> Bool {
     }
 }
 
-spec fn Board.has_standby(self) -> Bool {
+pub spec fn Board.has_standby(self) -> Bool {
   any crew in @waiting {
     crew.wearers.size >= 2 and every wearer in crew.wearers { wearer.bar >= @procedure.entry_bar }
   }
@@ -188,5 +188,10 @@ fn Board.check_out(edit self, tally: Tally) fails Refusal {
 
   index = @inside.find_where(team => team.has(tally)) else fail Refusal.unknown_tally
   others = @inside[index].members.filter(member => member.tally != tally)
-  if others.is_empty() { _ = @inside.remove(index) } else { @inside[index].members = others }
+  if others.is_empty() {
+    _ = @inside.remove(index)
+  } else {
+    @inside[index].members = others
+    @inside[index].is_split = true
+  }
 }

@@ -23,11 +23,14 @@ pub type BadProcedure =
   | entry_not_above_reserve
   // A reading would be called for again as soon as it was given.
   | no_reading_interval
+  // A team would be called out as soon as a reading was called for.
+  | no_reading_grace
   // Every team would be out of contact from the start.
   | no_missed_check_limit
 
 pub fn Procedure.validate(self) fails BadProcedure {
   if @entry_bar <= @reserve_bar { fail :entry_not_above_reserve }
   if @reading_interval == 0 { fail :no_reading_interval }
+  if @reading_grace == 0 { fail :no_reading_grace }
   if @missed_check_limit == 0 { fail :no_missed_check_limit }
 }

@@ -40,6 +40,8 @@ pub data Team {
   place: Place = outside,
   // The radio checks that it has missed since it last gave a reading or passed a checkpoint.
   missed_checks: Size = 0,
+  // Whether some of its members have been checked out.
+  is_split: Bool = false,
 } where members.size > 0
 
 // Starts the crew's air running.
@@ -56,6 +58,10 @@ pub fn Team.new(crew: Crew, now: Seconds) -> Team {
 }
 
 pub fn Team.has(self, tally: Tally) -> Bool { @members.any(member => member.tally == tally) }
+
+pub fn Team.is_out_of_contact(self, procedure: Procedure) -> Bool {
+  @missed_checks >= procedure.missed_check_limit
+}
 
 // How long a relief team needs, from being called to reaching a team that's `way_out` away.
 pub fn relief_seconds(procedure: Procedure, way_out: Walk) -> Int {

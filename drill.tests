@@ -1,0 +1,115 @@
+import ./src/building { Leg, Route }
+import ./src/calls { Withdrawal, WithdrawalReason }
+import ./src/fixtures { house, pair, passed, reading, usual }
+import ./src/units { TeamId }
+
+// With this, a test can let the air run down without giving readings.
+const no_readings: Procedure = Procedure { ..usual, reading_interval: 100_000 }
+
+// Team 1 went in at time 0 and is in the cellar, and teams 2 and 3 are standing by. Its air is down
+// to the reserve at 2400, it's 170 seconds from the outside, and it has to turn back at 1970.
+fn in_the_cellar(procedure: Procedure = no_readings) -> Drill {
+  var drill = Drill.new(5, house, procedure)
+  for team in 1..=3 { drill.report(0, :checked_in(pair(TeamId(team)))) }
+  drill.report(0, :sent_in(1))
+  drill.report(0, passed(1, 3))
+  drill
+}
+
+fn Drill.withdrawal(self, team: TeamId) -> Withdrawal? {
+  for call in @calls() {
+    if call is :withdraw(withdrawal) and withdrawal.team == team { return withdrawal }
+  }
+
+  none
+}
+
+fn Drill.reason(self, team: TeamId) -> WithdrawalReason? { @withdrawal(team)?.reason }
+
+fn places(route: Route?) -> List<u32>? { (try route).legs.map(leg => leg.to) }
+
+test "a team is called out at its turn-back time, and not before" {
+  var drill = in_the_cellar()
+  drill.advance(1969)
+  expect drill.calls().is_empty()
+
+  drill.advance(1970)
+  legs = [Leg { passage: 2, to: 2 }, Leg { passage: 1, to: 1 }, Leg { passage: 0, to: 0 }]
+  route = Route { legs, seconds: 120 }
+  expect drill.calls() == [:withdraw(Withdrawal { team: 1, reason: :time_up, route })]
+}
+
+test "a good reading doesn't undo a withdrawal that came due before it" {
+  var drill = in_the_cellar()
+  drill.report(1971, reading(11, 250))
+  drill.report(1971, reading(12, 250))
+  expect drill.status().inside[0].timing?.turn_back_at == 3441 and drill.reason(1) == :time_up
+}
+
+test "a withdrawal stands until the last member is checked out, and doesn't come back" {
+  var drill = in_the_cellar()
+  drill.report(2000, passed(1, 0))
+  drill.report(2000, :checked_out(11))
+  expect drill.reason(1) == :time_up
+  drill.report(2000, :checked_out(12))
+  expect drill.calls().is_empty()
+
+  drill.report(2000, :checked_in(pair(1)))
+  drill.report(2000, :sent_in(1))
+  expect drill.calls().is_empty()
+}
+
+test "a blocked route can bring a withdrawal at once, and changes the way that it gives" {
+  var drill = in_the_cellar()
+  drill.report(1900, :blocked(1))
+  expect drill.reason(1) == :time_up and places(drill.withdrawal(1)?.route) == [2, 4, 0]
+  drill.report(1901, :blocked(3))
+  expect drill.reason(1) == :time_up and places(drill.withdrawal(1)?.route) is none
+  drill.report(1902, :cleared(1))
+  expect drill.reason(1) == :time_up and places(drill.withdrawal(1)?.route) == [2, 1, 0]
+}
+
+test "a reading is called for when it's due, and the team is called out if it doesn't come" {
+  var drill = in_the_cellar(usual)
+  drill.advance(299)
+  expect drill.calls().is_empty()
+  drill.advance(300)
+  expect drill.calls() == [:read_gauge(11), :read_gauge(12)]
+
+  drill.report(310, reading(11, 270))
+  expect drill.report(359, reading(12, 300)) fails :doubtful_reading
+  expect drill.calls() == [:read_gauge(12)]
+  drill.advance(360)
+  expect drill.reason(1) == :reading_overdue
+}
+
+test "one missed radio check calls for readings, and a second in a row for a withdrawal" {
+  var drill = in_the_cellar()
+  drill.report(10, :missed_check(1))
+  expect drill.calls() == [:read_gauge(11), :read_gauge(12)]
+  drill.report(20, reading(11, 298))
+  drill.report(30, :missed_check(1))
+  expect drill.reason(1) is none
+  drill.report(40, :missed_check(1))
+  expect drill.reason(1) == :out_of_contact
+}
+
+test "a team is called out when the last standby team is lost" {
+  var drill = in_the_cellar()
+  drill.report(10, :checked_out(21))
+  expect drill.reason(1) is none
+  drill.report(20, reading(31, 100))
+  expect drill.reason(1) == :no_standby
+}
+
+test "nobody is left to work on after a teammate has come out" {
+  var drill = in_the_cellar()
+  drill.report(10, :checked_out(11))
+  expect drill.reason(1) == :split
+}
+
+test "a refused report still moves the clock, and so the calls" {
+  var drill = in_the_cellar()
+  expect drill.report(1970, reading(99, 200)) fails :unknown_tally
+  expect drill.reason(1) == :time_up
+}

@@ -1,0 +1,108 @@
+// What the officer is asked to do. A call stands until what it asks for is done or isn't needed.
+
+import ./board { Board }
+import ./building { Route, outside }
+import ./team { Member, Team }
+import ./units { Tally, TeamId }
+
+pub type Call =
+  // Order a team out. This stands until its last member is checked out.
+  | withdraw(Withdrawal)
+  // Ask this person for their gauge reading.
+  | read_gauge(Tally)
+
+pub data Withdrawal {
+  team: TeamId,
+  // Why it was first called.
+  reason: WithdrawalReason,
+  // The way out from the team's last checkpoint. None if it's cut off.
+  route: Route?,
+}
+
+pub type WithdrawalReason =
+  // Every way out is blocked.
+  | cut_off
+  // It has missed too many radio checks in a row.
+  | out_of_contact
+  // Its turn-back time has come.
+  | time_up
+  // A reading was called for, and its grace has run out.
+  | reading_overdue
+  // No team outside is ready any more.
+  | no_standby
+  // One of its members has been checked out.
+  | split
+
+pub spec fn withdraws(calls: [Call], team: TeamId) -> Bool {
+  any call in calls { call is :withdraw(withdrawal) and withdrawal.team == team }
+}
+
+// Whether a team's turn-back time has come, or it has no way out.
+pub spec fn is_out_of_time(board: Board, team: Team) -> Bool {
+  board.building.has_place(team.place) and match board.building.way_out(team.place) {
+    some(way_out) => board.now >= team.turn_back_at(board.procedure, way_out)
+    none => true
+  }
+}
+
+// Returns the calls that stand now, most urgent kind first, given those that stood before.
+pub fn revise(board: Board, standing: [Call]) -> List<Call> {
+  // **Called out.**
+  claim every team in board.inside {
+    if is_out_of_time(board, team) or withdraws(standing, team.id) or not board.has_standby() {
+      withdraws(result, team.id)
+    }
+  }
+
+  withdrawals(board, standing).map(each => Call.withdraw(each)) + gauge_calls(board)
+}
+
+fn withdrawals(board: Board, standing: [Call]) -> List<Withdrawal> {
+  has_standby = not board.standby_teams().is_empty()
+  board.inside.filter_map(team => {
+    // A team that has been told to leave mustn't be told otherwise by one better reading.
+    reason = try (earlier_reason(standing, team.id) else new_reason(board, team, has_standby))
+    Withdrawal { team: team.id, reason, route: board.building.route(team.place, outside) }
+  })
+}
+
+fn earlier_reason(standing: [Call], team: TeamId) -> WithdrawalReason? {
+  for call in standing {
+    if call is :withdraw(withdrawal) and withdrawal.team == team { return withdrawal.reason }
+  }
+
+  none
+}
+
+fn new_reason(board: Board, team: Team, has_standby: Bool) -> WithdrawalReason? {
+  require board.building.has_place(team.place)
+
+  way_out = board.building.way_out(team.place) else return :cut_off
+  if team.is_out_of_contact(board.procedure) { return :out_of_contact }
+  if board.now >= team.turn_back_at(board.procedure, way_out) { return :time_up }
+  if team.members.any(member => is_reading_overdue(board, member)) { return :reading_overdue }
+  if not has_standby { return :no_standby }
+  if team.is_split { :split } else { none }
+}
+
+// After a missed radio check, everyone in the team is asked, until one of them is heard from.
+fn gauge_calls(board: Board) -> List<Call> {
+  var calls = List<Call>()
+  for team in board.inside {
+    for member in team.members {
+      if team.missed_checks > 0 or board.now >= reading_due_at(board, member) {
+        calls.push(:read_gauge(member.tally))
+      }
+    }
+  }
+
+  calls
+}
+
+fn reading_due_at(board: Board, member: Member) -> Int {
+  Int(member.air.latest.at) + board.procedure.reading_interval
+}
+
+fn is_reading_overdue(board: Board, member: Member) -> Bool {
+  board.now >= reading_due_at(board, member) + board.procedure.reading_grace
+}
