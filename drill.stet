@@ -6,8 +6,9 @@ must only panic explicitly
 
 import ./src/board { Board }
 import ./src/building { BadPlan, Building, Passage }
-import ./src/calls { Call, is_out_of_time, revise, withdraws }
+import ./src/calls { Call, is_out_of_time, relieves, revise, withdraws }
 import ./src/procedure { BadProcedure, Procedure }
+import ./src/relief { is_in_danger }
 import ./src/report { Refusal, Report }
 import ./src/status { Status }
 import ./src/units { Seconds }
@@ -26,6 +27,10 @@ pub type Drill { board: Board, standing: List<Call> = [] }
         withdraws(@standing, team.id)
       }
     }
+  }
+  // **Relief.** A team that's cut off, silent or about to be out of reach always has a call for it.
+  claim every team in @board.inside {
+    if is_in_danger(@board, team) { relieves(@standing, team.id) }
   }
 
 // Begins a drill at time 0. The building's places are numbered from 0, which is outside, and its

@@ -1,6 +1,8 @@
 import ./src/building { Leg, Route }
 import ./src/calls { Withdrawal, WithdrawalReason }
 import ./src/fixtures { house, pair, passed, reading, usual }
+import ./src/relief { Relief, Responder }
+import ./src/report { Dispatch }
 import ./src/units { TeamId }
 
 // With this, a test can let the air run down without giving readings.
@@ -25,6 +27,18 @@ fn Drill.withdrawal(self, team: TeamId) -> Withdrawal? {
 }
 
 fn Drill.reason(self, team: TeamId) -> WithdrawalReason? { @withdrawal(team)?.reason }
+
+fn Drill.relief(self, team: TeamId) -> Relief? {
+  for call in @calls() {
+    if call is :relieve(relief) and relief.team == team { return relief }
+  }
+
+  none
+}
+
+fn sent_to_relieve(team: TeamId, relieves: TeamId) -> Report {
+  :sent_to_relieve(Dispatch { team, relieves })
+}
 
 fn places(route: Route?) -> List<u32>? { (try route).legs.map(leg => leg.to) }
 
@@ -99,7 +113,7 @@ test "a team is called out when the last standby team is lost" {
   drill.report(10, :checked_out(21))
   expect drill.reason(1) is none
   drill.report(20, reading(31, 100))
-  expect drill.reason(1) == :no_standby
+  expect drill.reason(1) == :no_standby and drill.calls().has(:ready_teams(1))
 }
 
 test "nobody is left to work on after a teammate has come out" {
@@ -112,4 +126,93 @@ test "a refused report still moves the clock, and so the calls" {
   var drill = in_the_cellar()
   expect drill.report(1970, reading(99, 200)) fails :unknown_tally
   expect drill.reason(1) == :time_up
+}
+
+test "relief is called at the last second that gets it there before the reserve" {
+  var drill = in_the_cellar()
+  drill.advance(2400 - 90 - 170 - 1)
+  expect drill.relief(1) is none
+
+  drill.advance(2400 - 90 - 170)
+  relief = drill.relief(1) else panic("relief is due")
+  expect relief.reason == :low_air and relief.responder == :send(2)
+  expect places(relief.route) == [1, 2, 3]
+}
+
+test "a team that turns back on time needs no relief" {
+  var drill = in_the_cellar()
+  for (now, place) in [(2070, 2), (2110, 1), (2140, 0)] {
+    drill.advance(Seconds(now - 1))
+    expect drill.relief(1) is none
+    drill.report(Seconds(now), passed(1, u32(place)))
+  }
+
+  expect drill.relief(1) is none
+}
+
+test "a team that's cut off needs relief until a way is cleared" {
+  var drill = in_the_cellar()
+  drill.report(10, :blocked(2))
+  expect drill.relief(1) == Relief { team: 1, reason: :cut_off, responder: :send(2), route: none }
+  drill.report(20, :cleared(2))
+  expect drill.relief(1) is none and drill.reason(1) == :cut_off
+}
+
+// As `in_the_cellar`, but the team has been silent, and team 2 went in for it at time 100.
+fn with_relief_sent() -> Drill {
+  var drill = in_the_cellar()
+  drill.report(10, :missed_check(1))
+  drill.report(20, :missed_check(1))
+  drill.report(100, sent_to_relieve(2, 1))
+  drill
+}
+
+test "a relief team on its way is directed around a new blockage" {
+  var drill = with_relief_sent()
+  drill.report(130, passed(2, 1))
+  expect drill.relief(1)?.responder == :on_its_way(2)
+  expect places(drill.relief(1)?.route) == [2, 3]
+  drill.report(135, :blocked(1))
+  expect places(drill.relief(1)?.route) == [0, 4, 2, 3]
+}
+
+test "a relief team that's called out itself no longer counts as help" {
+  var drill = with_relief_sent()
+  drill.report(200, reading(21, 70))
+  expect drill.reason(2) == :time_up and drill.relief(1)?.responder == :nobody
+}
+
+test "a relief team comes out once everyone that it went in for is checked out" {
+  var drill = with_relief_sent()
+  drill.report(500, :checked_out(11))
+  expect drill.reason(2) is none
+  drill.report(500, :checked_out(12))
+  expect drill.reason(2) == :relief_done and drill.relief(1) is none
+}
+
+test "a relief team needs a standby team, and someone to relieve" {
+  var drill = in_the_cellar()
+  expect drill.report(0, sent_to_relieve(2, each(u32(2), 3, 9))) fails :team_not_inside
+
+  drill.report(5, :sent_in(2))
+  drill.report(10, :blocked(2))
+  expect drill.relief(1)?.responder == :nobody and drill.calls().has(:ready_teams(1))
+  expect drill.report(20, sent_to_relieve(3, 1)) fails :no_standby
+
+  drill.report(30, :checked_in(pair(4)))
+  expect drill.relief(1)?.responder == :send(3) and not drill.calls().has(:ready_teams(1))
+  drill.report(40, sent_to_relieve(3, 1))
+}
+
+test "when two teams need relief, the one with less time is served first" {
+  var drill = in_the_cellar()
+  drill.report(0, :checked_in(pair(4)))
+  drill.report(0, :sent_in(2))
+  drill.report(100, passed(2, 3))
+  drill.report(100, reading(22, 270))
+  drill.report(110, :blocked(2))
+  expect drill.relief(2)?.responder == :send(3) and drill.relief(1)?.responder == :nobody
+
+  drill.report(120, :checked_in(pair(5)))
+  expect drill.relief(2)?.responder == :send(3) and drill.relief(1)?.responder == :send(4)
 }

@@ -3,7 +3,7 @@
 import ./air { Sample }
 import ./building { Building }
 import ./procedure { Procedure }
-import ./report { Checkpoint, Reading, Refusal, Report }
+import ./report { Checkpoint, Dispatch, Reading, Refusal, Report }
 import ./team { Crew, Team }
 import ./units { PassageId, Seconds, Tally, TeamId }
 
@@ -98,7 +98,7 @@ pub fn Board.apply(edit self, report: Report) fails Refusal {
   // changed by a reading of their own.
   claim if report is :missed_check(_) { @has_same_times(old self) }
   claim every team in @inside {
-    report == :sent_in(team.id) or every member in team.members {
+    report.sends_in(team.id) or every member in team.members {
       (report is :reading(reading) and reading.tally == member.tally) or any was in old @inside {
         any same in was.members { identical(same, member) }
       }
@@ -107,7 +107,8 @@ pub fn Board.apply(edit self, report: Report) fails Refusal {
 
   match report {
     :checked_in(crew) => @check_in(crew)
-    :sent_in(id) => @send_in(id)
+    :sent_in(id) => @send_in(id, none)
+    :sent_to_relieve(dispatch) => @send_relief(dispatch)
     :reading(reading) => @record(reading)
     :passed(checkpoint) => @move(checkpoint)
     :missed_check(id) => @inside[@find_inside(id)].missed_checks += 1
@@ -130,12 +131,17 @@ fn Board.check_in(edit self, crew: Crew) fails Refusal {
   @waiting.push(crew)
 }
 
-fn Board.send_in(edit self, id: TeamId) fails Refusal {
+fn Board.send_in(edit self, id: TeamId, relieves: TeamId?) fails Refusal {
   index = @waiting.find_where(crew => crew.team == id) else fail Refusal.team_not_waiting
   if not @waiting[index].is_ready(@procedure) { fail :team_not_ready }
   if not @waiting.any(crew => crew.team != id and crew.is_ready(@procedure)) { fail :no_standby }
 
-  @inside.push(Team.new(@waiting.remove(index), @now))
+  @inside.push(Team.new(@waiting.remove(index), @now, relieves))
+}
+
+fn Board.send_relief(edit self, dispatch: Dispatch) fails Refusal {
+  if not @is_inside(dispatch.relieves) { fail :team_not_inside }
+  @send_in(dispatch.team, dispatch.relieves)
 }
 
 fn Board.find_inside(self, id: TeamId) -> Size fails Refusal {

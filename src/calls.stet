@@ -2,10 +2,15 @@
 
 import ./board { Board }
 import ./building { Route, outside }
+import ./relief { Relief, is_in_danger, reliefs, teams_short }
 import ./team { Member, Team }
 import ./units { Tally, TeamId }
 
 pub type Call =
+  // A team needs help. This stands for as long as it does, even once a relief team is on its way.
+  | relieve(Relief)
+  // Get this many more teams ready outside.
+  | ready_teams(Int)
   // Order a team out. This stands until its last member is checked out.
   | withdraw(Withdrawal)
   // Ask this person for their gauge reading.
@@ -32,9 +37,15 @@ pub type WithdrawalReason =
   | no_standby
   // One of its members has been checked out.
   | split
+  // It's a relief team, and everyone that it went in for has been checked out.
+  | relief_done
 
 pub spec fn withdraws(calls: [Call], team: TeamId) -> Bool {
   any call in calls { call is :withdraw(withdrawal) and withdrawal.team == team }
+}
+
+pub spec fn relieves(calls: [Call], team: TeamId) -> Bool {
+  any call in calls { call is :relieve(relief) and relief.team == team }
 }
 
 // Whether a team's turn-back time has come, or it has no way out.
@@ -54,7 +65,18 @@ pub fn revise(board: Board, standing: [Call]) -> List<Call> {
     }
   }
 
-  withdrawals(board, standing).map(each => Call.withdraw(each)) + gauge_calls(board)
+  // **Relief.**
+  claim every team in board.inside {
+    if is_in_danger(board, team) { relieves(result, team.id) }
+  }
+
+  leaving = withdrawals(board, standing)
+  needed = reliefs(board, leaving.map(withdrawal => withdrawal.team))
+  shortfall = teams_short(board, needed)
+
+  var calls = needed.map(relief => Call.relieve(relief))
+  if shortfall > 0 { calls.push(:ready_teams(shortfall)) }
+  calls + leaving.map(withdrawal => Call.withdraw(withdrawal)) + gauge_calls(board)
 }
 
 fn withdrawals(board: Board, standing: [Call]) -> List<Withdrawal> {
@@ -82,7 +104,8 @@ fn new_reason(board: Board, team: Team, has_standby: Bool) -> WithdrawalReason? 
   if board.now >= team.turn_back_at(board.procedure, way_out) { return :time_up }
   if team.members.any(member => is_reading_overdue(board, member)) { return :reading_overdue }
   if not has_standby { return :no_standby }
-  if team.is_split { :split } else { none }
+  if team.is_split { return :split }
+  if team.relieves is some(id) and not board.is_inside(id) { :relief_done } else { none }
 }
 
 // After a missed radio check, everyone in the team is asked, until one of them is heard from.

@@ -7,11 +7,15 @@ pub data Reading { tally: Tally, bar: Bar }
 
 pub data Checkpoint { team: TeamId, place: Place }
 
+pub data Dispatch { team: TeamId, relieves: TeamId }
+
 pub type Report =
   // A team has put its tallies on the board, and waits outside.
   | checked_in(Crew)
   // The officer sends a waiting team in. It may only go if this is accepted.
   | sent_in(TeamId)
+  // The same, to help a team that's inside. A relief team needs a standby team too.
+  | sent_to_relieve(Dispatch)
   // What one person's gauge shows, whether they're inside or waiting.
   | reading(Reading)
   // A team has reached a checkpoint. Reaching place 0, outside, doesn't check anyone out.
@@ -22,6 +26,10 @@ pub type Report =
   | cleared(PassageId)
   // One person has collected their tally, and leaves the board.
   | checked_out(Tally)
+
+pub spec fn Report.sends_in(self, team: TeamId) -> Bool {
+  self == :sent_in(team) or self is :sent_to_relieve(dispatch) and dispatch.team == team
+}
 
 pub type Refusal =
   // The time is earlier than that of a previous call.

@@ -31,6 +31,8 @@ pub data TeamStatus {
 pub data Timing {
   // When the team has to start back. It may be past, or even before the clock's 0.
   turn_back_at: Int,
+  // When relief will be called, unless the team gets nearer to the outside first.
+  relief_due_at: Int,
   way_out_seconds: Int,
   // From a call for relief until that team arrives.
   relief_seconds: Int,
@@ -83,6 +85,7 @@ fn team_status(board: Board, team: Team) -> TeamStatus {
     missed_checks: team.missed_checks,
     timing: way_out.map(walk => Timing {
       turn_back_at: team.turn_back_at(board.procedure, walk),
+      relief_due_at: team.relief_due_at(board.procedure, walk),
       way_out_seconds: walk,
       relief_seconds: relief_seconds(board.procedure, walk),
     }),

@@ -36,6 +36,8 @@ pub data Member { tally: Tally, air: Air }
 pub data Team {
   id: TeamId,
   members: List<Member>,
+  // The team that it was sent to help, if it's a relief team.
+  relieves: TeamId?,
   // The last checkpoint that it passed.
   place: Place = outside,
   // The radio checks that it has missed since it last gave a reading or passed a checkpoint.
@@ -45,7 +47,7 @@ pub data Team {
 } where members.size > 0
 
 // Starts the crew's air running.
-pub fn Team.new(crew: Crew, now: Seconds) -> Team {
+pub fn Team.new(crew: Crew, now: Seconds, relieves: TeamId? = none) -> Team {
   require crew.wearers.size > 0
   proved require every wearer in crew.wearers { wearer.has_rate() }
 
@@ -54,7 +56,7 @@ pub fn Team.new(crew: Crew, now: Seconds) -> Team {
     Member { tally: wearer.tally, air: Air.new(Sample { at: now, bar: wearer.bar }, rate) }
   })
 
-  Team { id: crew.team, members }
+  Team { id: crew.team, members, relieves }
 }
 
 pub fn Team.has(self, tally: Tally) -> Bool { @members.any(member => member.tally == tally) }
@@ -94,4 +96,15 @@ pub fn Team.turn_back_at(self, procedure: Procedure, way_out: Walk) -> Int {
   claim any member in @members { member.air.millibars_at(rescued_at + 1) < reserve }
 
   @first_to_leave(procedure).turn_back_at(procedure, way_out)
+}
+
+// Returns the last second at which no member is into their reserve.
+pub fn Team.reserve_at(self, procedure: Procedure) -> Int {
+  @first_to_leave(procedure).air.lasts_until(procedure.reserve_bar)
+}
+
+// Returns the last second at which relief can be called, and still arrive by `reserve_at`. A team
+// that turned back on time has had its whole way out by then.
+pub fn Team.relief_due_at(self, procedure: Procedure, way_out: Walk) -> Int {
+  @reserve_at(procedure) - relief_seconds(procedure, way_out)
 }

@@ -1,0 +1,98 @@
+// Decides which teams need relief, and who should go to each.
+
+import ./board { Board }
+import ./building { Route, outside }
+import ./team { Team }
+import ./units { TeamId }
+
+pub data Relief {
+  // The team that needs help.
+  team: TeamId,
+  reason: ReliefReason,
+  responder: Responder,
+  // The way to the team's last checkpoint, from the responder's if that's on its way, or else from
+  // the outside. None if there isn't one.
+  route: Route?,
+}
+
+pub type ReliefReason =
+  // Every way out is blocked.
+  | cut_off
+  // It has missed too many radio checks in a row.
+  | out_of_contact
+  // If relief were called any later, someone would be into their reserve before it arrived.
+  | low_air
+
+pub type Responder =
+  // Send this standby team.
+  | send(TeamId)
+  // This team has been sent.
+  | on_its_way(TeamId)
+  // No team can go until another is ready to stand by.
+  | nobody
+
+// Whether a team is cut off or silent, or relief has to be called now to reach it before any member
+// is into their reserve.
+pub spec fn is_in_danger(board: Board, team: Team) -> Bool {
+  board.building.has_place(team.place) and match board.building.way_out(team.place) {
+    some(way_in) => team.missed_checks >= board.procedure.missed_check_limit
+      or any member in team.members {
+        member.air.millibars_at(board.now + 1 + board.procedure.relief_delay + way_in)
+          < board.procedure.reserve_bar * 1000
+      }
+    none => true
+  }
+}
+
+// Returns the reliefs that are needed, for the team with the least time first. `leaving` has the
+// teams that have been called out, which can't be counted on to help.
+pub fn reliefs(board: Board, leaving: [TeamId]) -> List<Relief> {
+  claim every team in board.inside {
+    if is_in_danger(board, team) {
+      any relief in result { relief.team == team.id }
+    }
+  }
+
+  var needs = board.inside.filter_map(team => Need { team, reason: try relief_reason(board, team) })
+  needs.sort_by(need => need.team.reserve_at(board.procedure))
+
+  var reliefs = List<Relief>(), standby = board.standby_teams()
+  for need in needs {
+    var responder = Responder.nobody, start = outside
+    if board.inside.first_where(other => is_helping(other, need.team, leaving)) is some(helper) {
+      (responder, start) = (:on_its_way(helper.id), helper.place)
+    } else if standby.size > 1 {
+      responder = :send(standby.remove(0))
+    }
+
+    route = board.building.route(start, need.team.place)
+    reliefs.push(Relief { team: need.team.id, reason: need.reason, responder, route })
+  }
+
+  reliefs
+}
+
+type Need { team: read Team, reason: ReliefReason }
+
+fn relief_reason(board: Board, team: Team) -> ReliefReason? {
+  require board.building.has_place(team.place)
+
+  claim (result is not none) == is_in_danger(board, team)
+
+  way_out = board.building.way_out(team.place) else return :cut_off
+  if team.is_out_of_contact(board.procedure) { return :out_of_contact }
+  if board.now >= team.relief_due_at(board.procedure, way_out) { :low_air } else { none }
+}
+
+fn is_helping(helper: Team, team: Team, leaving: [TeamId]) -> Bool {
+  helper.relieves == team.id and not leaving.has(helper.id)
+}
+
+// Returns how many more teams have to be made ready, so that every relief can go in and still leave
+// one standing by.
+pub fn teams_short(board: Board, reliefs: [Relief]) -> Int {
+  if board.inside.is_empty() { return 0 }
+
+  unanswered = reliefs.count(relief => relief.responder is not :on_its_way(_))
+  max(unanswered + 1 - board.standby_teams().size, 0)
+}
