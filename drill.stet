@@ -11,10 +11,11 @@ import ./src/procedure { BadProcedure, Procedure }
 import ./src/relief { is_in_danger }
 import ./src/report { Refusal, Report }
 import ./src/status { Status }
+import ./src/timeline { Entry, Refused, Timeline }
 import ./src/units { Seconds }
 
 // One drill, from the first check-in to the debriefing.
-pub type Drill { board: Board, standing: List<Call> = [] }
+pub type Drill { board: Board, standing: List<Call> = [], record: Timeline }
   // **Called out.** A team that's out of time, or has no standby team, always has a call to
   // withdraw.
   claim every team in @board.inside {
@@ -32,28 +33,54 @@ pub type Drill { board: Board, standing: List<Call> = [] }
   claim every team in @board.inside {
     if is_in_danger(@board, team) { relieves(@standing, team.id) }
   }
+  // **Timeline.** Every call is on it, and it's only ever added to.
+  claim every call in @standing { @record.shows(call) }
+  claim every method { @record.extends(old @record) }
 
 // Begins a drill at time 0. The building's places are numbered from 0, which is outside, and its
 // passages by their position in `passages`.
 export fn Drill.new(place_count: u32, passages: [Passage], procedure: Procedure) -> Drill
     fails BadPlan | BadProcedure {
   procedure.validate()
-  Drill { board: Board.new(Building.new(place_count, passages), procedure) }
+  Drill { board: Board.new(Building.new(place_count, passages), procedure), record: Timeline.new() }
 }
 
 // Moves the clock to `now`, and makes the calls that have come due. Do this every second, since the
 // library can't make a call between yours.
 export fn Drill.advance(edit self, now: Seconds) fails Refusal {
   @board.advance(now)
-  @standing = revise(@board, @standing)
+  update_calls(@board, edit @standing, edit @record)
 }
 
 // Moves the clock to `now`, and takes in what has just happened. A refused report still moves the
 // clock, unless its time is in the past.
 export fn Drill.report(edit self, now: Seconds, report: Report) fails Refusal {
-  @advance(now)
-  @board.apply(report)
-  @standing = revise(@board, @standing)
+  // **Timeline.**
+  claim any entry in @record.entries[old @record.entries.size..] {
+    if succeeds {
+      entry.at == now and entry.event == :reported(report)
+    } else {
+      entry.event is :refused(refused) and refused.report == report
+    }
+  }
+
+  {
+    @advance(now)
+    @board.apply(report)
+  } catch why {
+    @record.add(@board.now, :refused(Refused { report, why }))
+    fail why
+  }
+
+  @record.add(now, :reported(report))
+  @record.add_turn_backs(@board)
+  update_calls(@board, edit @standing, edit @record)
+}
+
+fn update_calls(board: Board, edit standing: List<Call>, edit record: Timeline) {
+  calls = revise(board, standing)
+  record.add_calls(board.now, standing, calls)
+  standing = calls
 }
 
 // Returns the calls that stand now, with the most urgent kind first.
@@ -61,3 +88,11 @@ export fn Drill.calls(self) -> List<Call> { @standing }
 
 // Returns everyone who is on the board, with their air and their times.
 export fn Drill.status(self) -> Status { Status.of(@board) }
+
+// Returns the timeline, without its first `skip` entries. Pass 0 for the debriefing, or the number
+// that you've seen so far to hear what's new.
+export fn Drill.timeline(self, skip: u64) -> List<Entry> {
+  claim if skip <= @record.entries.size { result == @record.entries[skip..] }
+
+  if skip >= @record.entries.size { [] } else { @record.entries[skip..] }
+}

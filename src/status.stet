@@ -83,14 +83,21 @@ fn team_status(board: Board, team: Team) -> TeamStatus {
     team: team.id,
     place: team.place,
     missed_checks: team.missed_checks,
-    timing: way_out.map(walk => Timing {
-      turn_back_at: team.turn_back_at(board.procedure, walk),
-      relief_due_at: team.relief_due_at(board.procedure, walk),
-      way_out_seconds: walk,
-      relief_seconds: relief_seconds(board.procedure, walk),
-    }),
+    timing: timing(board, team),
     first_to_leave: team.first_to_leave(board.procedure).tally,
     members: team.members.map(member => member_status(member, board.now, way_out)),
+  }
+}
+
+pub fn timing(board: Board, team: Team) -> Timing? {
+  require board.building.has_place(team.place)
+
+  way_out = try board.building.way_out(team.place)
+  Timing {
+    turn_back_at: team.turn_back_at(board.procedure, way_out),
+    relief_due_at: team.relief_due_at(board.procedure, way_out),
+    way_out_seconds: way_out,
+    relief_seconds: relief_seconds(board.procedure, way_out),
   }
 }
 
