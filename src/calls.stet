@@ -20,7 +20,8 @@ pub data Withdrawal {
   team: TeamId,
   // Why it was first called.
   reason: WithdrawalReason,
-  // The way out from the team's last checkpoint. None if it's cut off.
+  // The way out from the team's last checkpoint, which it has to get back to first. None if it's
+  // cut off.
   route: Route?,
 }
 

@@ -10,3 +10,7 @@ compile() {
 
 compile test
 dist/test
+
+compile simulator
+dist/simulator >dist/debrief.txt
+diff hosts/c/debrief.txt dist/debrief.txt

@@ -1,0 +1,185 @@
+// A small drill simulator. It keeps the clock, plays the trainees, does what the library calls for,
+// and prints the debriefing.
+//
+// Team 1 searches the cellar, where one of them breathes far harder than planned. The way that
+// they came in is blocked behind them, and on the way out they stop on the stairs and go silent.
+#include "debrief.h"
+#include "drill.h"
+
+#define COUNT(array) (sizeof(array) / sizeof *(array))
+
+enum { OUTSIDE, HALL, STAIRS, CELLAR, YARD };
+static const char *const places[] = {"outside", "hall", "stairs", "cellar", "yard"};
+
+enum { FRONT_DOOR, HALLWAY, CELLAR_STEPS, SIDE_GATE, BACK_DOOR };
+static const drill_Passage passages[] = {
+  [FRONT_DOOR] = {.from = OUTSIDE, .to = HALL, .seconds = 30},
+  [HALLWAY] = {.from = HALL, .to = STAIRS, .seconds = 40},
+  [CELLAR_STEPS] = {.from = STAIRS, .to = CELLAR, .seconds = 50},
+  [SIDE_GATE] = {.from = OUTSIDE, .to = YARD, .seconds = 60},
+  [BACK_DOOR] = {.from = YARD, .to = STAIRS, .seconds = 60},
+};
+
+static const drill_Procedure procedure = {
+  .reserve_bar = 55,
+  .entry_bar = 240,
+  .relief_delay = 90,
+  .reading_interval = 300,
+  .reading_grace = 60,
+  .missed_check_limit = 2,
+};
+
+enum { CYLINDER_ML = 6800, PLANNED_LITRES_PER_MINUTE = 50, RADIO_RETRY_SECONDS = 45 };
+enum { COLLAPSE_AT = 420, LONGEST_DRILL = 3600 };
+
+typedef struct {
+  uint32_t tally;
+  double bar, litres_per_minute;
+} Trainee;
+
+typedef struct {
+  uint32_t id;
+  Trainee pair[2];
+  bool is_inside, is_down;
+  uint32_t heading_for, seconds_to_go;
+} Team;
+
+static Team teams[] = {
+  {.id = 1, .pair = {{11, 300, 45}, {12, 290, 80}}},
+  {.id = 2, .pair = {{21, 300, 55}, {22, 280, 50}}},
+  {.id = 3, .pair = {{31, 295, 40}, {32, 300, 60}}},
+};
+
+static drill_Drill drill;
+static uint32_t now;
+
+// Returns whether the report was accepted. One that's refused shows in the debriefing.
+static bool report(drill_Report what) {
+  return drill_Drill_report(&drill, now, &what).kind == drill_NothingOrRefusal_ok;
+}
+
+#define REPORT(what, ...) report((drill_Report){.kind = drill_Report_##what, .what = __VA_ARGS__})
+
+static Team *team_with_id(uint32_t id) { return &teams[id - 1]; }
+
+static void check_in(const Team *team) {
+  drill_Wearer wearers[2];
+  for (int i = 0; i < 2; i++) {
+    wearers[i] = (drill_Wearer){
+      .tally = team->pair[i].tally,
+      .bar = (uint16_t)team->pair[i].bar,
+      .cylinder_ml = CYLINDER_ML,
+      .litres_per_minute = PLANNED_LITRES_PER_MINUTE,
+    };
+  }
+  REPORT(checked_in, {.team = team->id, .wearers = {wearers, 2, 0}});
+}
+
+// A team finishes the passage that it's in before it takes another.
+static void set_off(Team *team, drill_Leg leg) {
+  if (team->seconds_to_go > 0 || team->is_down) return;
+  team->heading_for = leg.to;
+  team->seconds_to_go = passages[leg.passage].seconds;
+}
+
+static void live_one_second(Team *team) {
+  for (int i = 0; i < 2; i++) {
+    team->pair[i].bar -= team->pair[i].litres_per_minute / 60 / (CYLINDER_ML / 1000.0);
+  }
+  if (team->seconds_to_go == 0 || --team->seconds_to_go > 0) return;
+
+  REPORT(passed, {.team = team->id, .place = team->heading_for});
+  if (team->id == 1 && team->heading_for == STAIRS && now > COLLAPSE_AT) team->is_down = true;
+}
+
+// What happens whatever the library says.
+static void follow_script(void) {
+  Team *first = team_with_id(1);
+  if (now == 0) set_off(first, (drill_Leg){.passage = FRONT_DOOR, .to = HALL});
+  if (now == 30) set_off(first, (drill_Leg){.passage = HALLWAY, .to = STAIRS});
+  if (now == 70) set_off(first, (drill_Leg){.passage = CELLAR_STEPS, .to = CELLAR});
+  if (now == COLLAPSE_AT) REPORT(blocked, HALLWAY);
+
+  static uint32_t seconds_down;
+  if (first->is_down && ++seconds_down % RADIO_RETRY_SECONDS == 0) REPORT(missed_check, first->id);
+}
+
+static void give_reading(uint32_t tally) {
+  const Team *team = team_with_id(tally / 10);
+  if (team->is_down) return;
+  REPORT(reading, {.tally = tally, .bar = (uint16_t)team->pair[tally % 10 - 1].bar});
+}
+
+static void withdraw(const drill_Withdrawal *call) {
+  Team *team = team_with_id(call->team);
+  if (!call->route.is_some || team->seconds_to_go > 0) return;
+  if (call->route.value.legs.size > 0) {
+    set_off(team, call->route.value.legs.data[0]);
+    return;
+  }
+  for (int i = 0; i < 2; i++) REPORT(checked_out, team->pair[i].tally);
+  team->is_inside = false;
+}
+
+static void relieve(const drill_Relief *call) {
+  if (call->responder.kind == drill_Responder_send) {
+    Team *team = team_with_id(call->responder.send);
+    team->is_inside = REPORT(sent_to_relieve, {.team = team->id, .relieves = call->team});
+  } else if (call->responder.kind == drill_Responder_on_its_way && call->route.is_some) {
+    const drill_LegList *legs = &call->route.value.legs;
+    if (legs->size > 0) set_off(team_with_id(call->responder.on_its_way), legs->data[0]);
+    else team_with_id(call->team)->is_down = false;
+  }
+}
+
+static void answer_calls(void) {
+  drill_CallList calls = drill_Drill_calls(&drill);
+  for (size_t i = 0; i < calls.size; i++) {
+    const drill_Call *call = &calls.data[i];
+    switch (call->kind) {
+    case drill_Call_relieve: relieve(&call->relieve); break;
+    case drill_Call_withdraw: withdraw(&call->withdraw); break;
+    case drill_Call_read_gauge: give_reading(call->read_gauge); break;
+    case drill_Call_ready_teams: break;  // This drill has no more trainees.
+    }
+  }
+  drill_drop_CallList(&calls);
+}
+
+static bool is_anyone_inside(void) {
+  drill_Status status = drill_Drill_status(&drill);
+  bool is_anyone = status.inside.size > 0;
+  drill_drop_Status(&status);
+  return is_anyone;
+}
+
+int main(void) {
+  drill_DrillOrBadPlanOrBadProcedure made =
+    drill_Drill_new(COUNT(places), (drill_PassageSlice){passages, COUNT(passages)}, &procedure);
+  if (made.kind != drill_DrillOrBadPlanOrBadProcedure_ok) {
+    fputs("The plan or the procedure was refused.\n", stderr);
+    return 1;
+  }
+  drill = made.ok;
+
+  // The officer is too quick, and is refused until there's a standby team.
+  check_in(&teams[0]);
+  REPORT(sent_in, 1);
+  check_in(&teams[1]);
+  check_in(&teams[2]);
+  teams[0].is_inside = REPORT(sent_in, 1);
+
+  for (; now < LONGEST_DRILL && is_anyone_inside(); now++) {
+    drill_Drill_advance(&drill, now);
+    for (size_t i = 0; i < COUNT(teams); i++) {
+      if (teams[i].is_inside) live_one_second(&teams[i]);
+    }
+    follow_script();
+    answer_calls();
+  }
+
+  print_debrief(&drill, places);
+  int exit_code = is_anyone_inside();
+  drill_drop_Drill(&drill);
+  return exit_code;
+}
