@@ -88,8 +88,79 @@ static void test_entry_and_check_out(void) {
   drill_drop_Drill(&drill);
 }
 
+static size_t count_calls(const drill_Drill *drill, int kind) {
+  drill_CallList calls = drill_Drill_calls(drill);
+  size_t count = 0;
+  for (size_t i = 0; i < calls.size; i++) count += calls.data[i].kind == kind;
+  drill_drop_CallList(&calls);
+  return count;
+}
+
+// Nothing here may stop the process.
+static void test_the_ends_of_every_range(void) {
+  drill_Passage far[] = {{.from = 0, .to = 1, .seconds = UINT16_MAX}};
+  drill_Procedure slow = {0, 1, UINT32_MAX, UINT32_MAX, UINT32_MAX, UINT32_MAX};
+  drill_DrillOrBadPlanOrBadProcedure made = drill_Drill_new(2, (drill_PassageSlice){far, 1}, &slow);
+  EXPECT(made.kind == drill_DrillOrBadPlanOrBadProcedure_ok);
+  drill_Drill drill = made.ok;
+
+  drill_Wearer odd[] = {
+    {.tally = 0, .bar = UINT16_MAX, .cylinder_ml = 1, .litres_per_minute = UINT16_MAX},
+    {.tally = UINT32_MAX, .bar = UINT16_MAX, .cylinder_ml = UINT16_MAX, .litres_per_minute = 1},
+  };
+  EXPECT(accepted(REPORT(&drill, 0, checked_in, {.team = UINT32_MAX, .wearers = {odd, 2, 0}})));
+  check_in_pair(&drill, 0, 1);
+  EXPECT(accepted(REPORT(&drill, 0, sent_in, UINT32_MAX)));
+  EXPECT(accepted(REPORT(&drill, 0, reading, {.tally = UINT32_MAX, .bar = 0})));
+  EXPECT(accepted(REPORT(&drill, UINT32_MAX, passed, {.team = UINT32_MAX, .place = 1})));
+  EXPECT(refused(REPORT(&drill, UINT32_MAX, blocked, UINT32_MAX), drill_Refusal_unknown_passage));
+  EXPECT(count_calls(&drill, drill_Call_withdraw) == 1);
+  EXPECT(count_calls(&drill, drill_Call_relieve) == 1);
+
+  drill_Status status = drill_Drill_status(&drill);
+  EXPECT(status.inside.data[0].members.data[0].bar == 0);
+  EXPECT(status.inside.data[0].timing.value.turn_back_at < 0);
+  drill_drop_Status(&status);
+  drill_drop_Drill(&drill);
+}
+
+// Far more than an academy has: 50 teams in a grid of 900 rooms, for an hour, a second at a time.
+// Nobody comes out or gives a reading, so every call is made and keeps being revised.
+static void test_a_large_drill(void) {
+  enum { SIDE = 30, ROOMS = SIDE * SIDE, TEAMS = 50, HOUR = 3600 };
+  static drill_Passage grid[2 * ROOMS];
+  size_t size = 0;
+  for (uint32_t room = 0; room < ROOMS; room++) {
+    if (room % SIDE > 0) grid[size++] = (drill_Passage){room, room - 1, 5 + room % 7};
+    if (room >= SIDE) grid[size++] = (drill_Passage){room, room - SIDE, 5 + room % 5};
+  }
+
+  drill_Drill drill = begin(ROOMS, (drill_PassageSlice){grid, size});
+  for (uint32_t team = 0; team <= TEAMS; team++) check_in_pair(&drill, 0, team);
+  for (uint32_t team = 0; team < TEAMS; team++) EXPECT(accepted(REPORT(&drill, 0, sent_in, team)));
+  for (uint32_t now = 1; now <= HOUR; now++) {
+    EXPECT(accepted(REPORT(&drill, now, passed, {.team = now % TEAMS, .place = now * 7 % ROOMS})));
+    if (now % 60 == 0) EXPECT(accepted(REPORT(&drill, now, blocked, now * 13 % size)));
+  }
+
+  EXPECT(count_calls(&drill, drill_Call_withdraw) == TEAMS);
+  EXPECT(count_calls(&drill, drill_Call_relieve) == TEAMS);
+  EXPECT(count_calls(&drill, drill_Call_read_gauge) == 2 * TEAMS);
+
+  drill_EntryList timeline = drill_Drill_timeline(&drill, 0);
+  size_t reports = 0;
+  for (size_t i = 0; i < timeline.size; i++) {
+    reports += timeline.data[i].event.kind == drill_Event_reported;
+  }
+  EXPECT(reports == 2 * TEAMS + 1 + HOUR + HOUR / 60);
+  drill_drop_EntryList(&timeline);
+  drill_drop_Drill(&drill);
+}
+
 int main(void) {
   test_bad_setup_is_refused();
   test_entry_and_check_out();
+  test_the_ends_of_every_range();
+  test_a_large_drill();
   puts("The C tests passed.");
 }
