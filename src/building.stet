@@ -49,7 +49,7 @@ type Ways {
   passage_ids: List<PassageId>,
   costs: List<u32>,
   from_outside: graph.ShortestPaths,
-} where passage_ids.size == costs.size == network.edge_count
+} where passage_ids.size == costs.size == network.edge_count == from_outside.edge_count
 
 fn find_ways(place_count: Size, passages: [Passage], blocked: Set<PassageId>) -> Ways {
   require place_count > 0, passages.size <= max_passages
@@ -69,6 +69,18 @@ fn find_ways(place_count: Size, passages: [Passage], blocked: Set<PassageId>) ->
   network = graph.Network.undirected(place_count, ends) else panic("the plan was checked")
   from_outside = network.shortest_paths([outside], costs)
   Ways { network, passage_ids, costs, from_outside }
+}
+
+// Most routes begin or end outside. Those need no search, which matters because every call's route
+// is looked up again each second.
+fn Ways.quickest_path(self, from: Place, to: Place) -> graph.ShortestPath? {
+  require from < @network.graph.node_count, to < @network.graph.node_count
+
+  if from == outside { return @from_outside.path(to) }
+  if to != outside { return @network.shortest_path(from, to, @costs) }
+
+  way_in = try @from_outside.path(from)
+  graph.ShortestPath { ..way_in, nodes: way_in.nodes.reversed(), edges: way_in.edges.reversed() }
 }
 
 // The places are numbered from 0, which is outside, up to `place_count - 1`.
@@ -129,7 +141,7 @@ pub fn Building.route(self, from: Place, to: Place) -> Route? {
     every leg in route.legs { not @blocked.has(leg.passage) }
   }
 
-  path = try @ways.network.shortest_path(from, to, @ways.costs)
+  path = try @ways.quickest_path(from, to)
   var legs = List<Leg>()
   for step, edge in path.edges {
     end = path.nodes.get(step + 1) else panic("a path has one more node than it has edges")
