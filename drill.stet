@@ -6,13 +6,13 @@ must only panic explicitly
 
 import ./src/board { Board }
 import ./src/building { BadPlan, Building, Passage }
-import ./src/calls { Call, is_out_of_time, relieves, revise, withdraws }
+import ./src/calls { Call, is_out_of_time, is_route_open, relieves, revise, withdraws }
 import ./src/procedure { BadProcedure, Procedure }
 import ./src/relief { is_in_danger }
 import ./src/report { Refusal, Report }
 import ./src/status { Status }
 import ./src/timeline { Entry, Refused, Timeline }
-import ./src/units { Seconds }
+import ./src/units { PassageId, Seconds, Tally }
 
 // One drill, from the first check-in to the debriefing.
 pub type Drill { board: Board, standing: List<Call> = [], record: Timeline }
@@ -33,6 +33,20 @@ pub type Drill { board: Board, standing: List<Call> = [], record: Timeline }
   claim every team in @board.inside {
     if is_in_danger(@board, team) { relieves(@standing, team.id) }
   }
+  // **Open routes.** No call that stands leads through a blocked passage.
+  claim every call in @standing { is_route_open(call, @board.building) }
+  // **Standby.** Whenever a team goes in, a ready one is left outside.
+  claim every method {
+    every team in @board.inside {
+      @board.has_standby() or any was in old @board.inside { was.id == team.id }
+    }
+  }
+  // **On the board.** Only a report can take anyone off.
+  claim every method except [report] {
+    every tally: Tally {
+      if (old @board).lists(tally) { @board.lists(tally) }
+    }
+  }
   // **Timeline.** Every call is on it, and it's only ever added to.
   claim every call in @standing { @record.shows(call) }
   claim every method { @record.extends(old @record) }
@@ -48,6 +62,11 @@ export fn Drill.new(place_count: u32, passages: [Passage], procedure: Procedure)
 // Moves the clock to `now`, and makes the calls that have come due. Do this every second, since the
 // library can't make a call between yours.
 export fn Drill.advance(edit self, now: Seconds) fails Refusal {
+  claim succeeds == (now >= old @board.now), @board.now == max(now, old @board.now)
+
+  // **Missing readings.** Time that passes moves no turn-back time.
+  claim @board.has_same_times(old @board)
+
   @board.advance(now)
   update_calls(@board, edit @standing, edit @record)
 }
@@ -55,6 +74,29 @@ export fn Drill.advance(edit self, now: Seconds) fails Refusal {
 // Moves the clock to `now`, and takes in what has just happened. A refused report still moves the
 // clock, unless its time is in the past.
 export fn Drill.report(edit self, now: Seconds, report: Report) fails Refusal {
+  claim @board.now == max(now, old @board.now)
+
+  // **Missing readings.** Neither silence nor a refused reading moves a turn-back time.
+  claim if fails or report is :missed_check(_) { @board.has_same_times(old @board) }
+
+  // **On the board.**
+  claim if succeeds and report is :checked_in(crew) {
+    every wearer in crew.wearers { @board.lists(wearer.tally) }
+  }
+
+  claim every tally: Tally {
+    if (old @board).lists(tally) { @board.lists(tally) or report == :checked_out(tally) }
+  }
+
+  // **Open routes.** A passage is blocked from when that's reported until it's reported clear.
+  claim every id: PassageId {
+    if succeeds and (report == :blocked(id) or report == :cleared(id)) {
+      @board.building.blocked.has(id) == (report is :blocked(_))
+    } else {
+      @board.building.blocked.has(id) == (old @board).building.blocked.has(id)
+    }
+  }
+
   // **Timeline.**
   claim any entry in @record.entries[old @record.entries.size..] {
     if succeeds {
@@ -84,10 +126,18 @@ fn update_calls(board: Board, edit standing: List<Call>, edit record: Timeline) 
 }
 
 // Returns the calls that stand now, with the most urgent kind first.
-export fn Drill.calls(self) -> List<Call> { @standing }
+export fn Drill.calls(self) -> List<Call> {
+  claim result == @standing
+
+  @standing
+}
 
 // Returns everyone who is on the board, with their air and their times.
-export fn Drill.status(self) -> Status { Status.of(@board) }
+export fn Drill.status(self) -> Status {
+  claim result.shows(@board)
+
+  Status.of(@board)
+}
 
 // Returns the timeline, without its first `skip` entries. Pass 0 for the debriefing, or the number
 // that you've seen so far to hear what's new.

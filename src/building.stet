@@ -132,14 +132,18 @@ pub fn Building.way_out(self, place: Place) -> Walk? {
   Walk.of(i128(seconds) + @longest_passage[place]) else panic("a quickest route repeats no passage")
 }
 
+pub spec fn Building.is_open(self, route: Route?) -> Bool {
+  if route is some(found) {
+    every leg in found.legs { not @blocked.has(leg.passage) }
+  }
+}
+
 // Returns the quickest open route, or none if there isn't one.
 pub fn Building.route(self, from: Place, to: Place) -> Route? {
   require @has_place(from), @has_place(to)
 
   // **Open routes.**
-  claim if result is some(route) {
-    every leg in route.legs { not @blocked.has(leg.passage) }
-  }
+  claim @is_open(result)
 
   path = try @ways.quickest_path(from, to)
   var legs = List<Leg>()

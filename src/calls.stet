@@ -1,7 +1,7 @@
 // What the officer is asked to do. A call stands until what it asks for is done or isn't needed.
 
 import ./board { Board }
-import ./building { Route, outside }
+import ./building { Building, Route, outside }
 import ./relief { Relief, is_in_danger, reliefs, teams_short }
 import ./team { Member, Team }
 import ./units { Tally, TeamId }
@@ -49,6 +49,14 @@ pub spec fn relieves(calls: [Call], team: TeamId) -> Bool {
   any call in calls { call is :relieve(relief) and relief.team == team }
 }
 
+pub spec fn is_route_open(call: Call, building: Building) -> Bool {
+  match call {
+    :relieve(relief) => building.is_open(relief.route)
+    :withdraw(withdrawal) => building.is_open(withdrawal.route)
+    :ready_teams(_) | :read_gauge(_) => true
+  }
+}
+
 // Whether a team's turn-back time has come, or it has no way out.
 pub spec fn is_out_of_time(board: Board, team: Team) -> Bool {
   board.building.has_place(team.place) and match board.building.way_out(team.place) {
@@ -71,16 +79,31 @@ pub fn revise(board: Board, standing: [Call]) -> List<Call> {
     if is_in_danger(board, team) { relieves(result, team.id) }
   }
 
+  // **Open routes.**
+  claim every call in result { is_route_open(call, board.building) }
+
   leaving = withdrawals(board, standing)
   needed = reliefs(board, leaving.map(withdrawal => withdrawal.team))
   shortfall = teams_short(board, needed)
 
   var calls = needed.map(relief => Call.relieve(relief))
   if shortfall > 0 { calls.push(:ready_teams(shortfall)) }
-  calls + leaving.map(withdrawal => Call.withdraw(withdrawal)) + gauge_calls(board)
+  calls += leaving.map(withdrawal => Call.withdraw(withdrawal))
+
+  // Without this step, the proof of open routes takes a minute.
+  prove every call in calls { is_route_open(call, board.building) }
+  calls + gauge_calls(board)
 }
 
 fn withdrawals(board: Board, standing: [Call]) -> List<Withdrawal> {
+  claim every team in board.inside {
+    if is_out_of_time(board, team) or withdraws(standing, team.id) or not board.has_standby() {
+      any withdrawal in result { withdrawal.team == team.id }
+    }
+  }
+
+  claim every withdrawal in result { board.building.is_open(withdrawal.route) }
+
   has_standby = not board.standby_teams().is_empty()
   board.inside.filter_map(team => {
     // A team that has been told to leave mustn't be told otherwise by one better reading.
@@ -111,6 +134,8 @@ fn new_reason(board: Board, team: Team, has_standby: Bool) -> WithdrawalReason? 
 
 // After a missed radio check, everyone in the team is asked, until one of them is heard from.
 fn gauge_calls(board: Board) -> List<Call> {
+  claim every call in result { call is :read_gauge(_) }
+
   var calls = List<Call>()
   for team in board.inside {
     for member in team.members {

@@ -53,6 +53,8 @@ pub fn reliefs(board: Board, leaving: [TeamId]) -> List<Relief> {
     }
   }
 
+  claim every relief in result { board.building.is_open(relief.route) }
+
   var needs = board.inside.filter_map(team => Need { team, reason: try relief_reason(board, team) })
   needs.sort_by(need => need.team.reserve_at(board.procedure))
 

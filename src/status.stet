@@ -50,16 +50,27 @@ pub data MemberStatus {
   way_out_bar: Int?,
 }
 
-pub fn Status.of(board: Board) -> Status {
-  // **On the board.** The officer sees everyone who is on it.
-  claim result.waiting == board.waiting
-  claim every team in board.inside {
-    any shown in result.inside {
-      shown.team == team.id and every member in team.members {
-        any row in shown.members { row.tally == member.tally }
-      }
-    }
+// Whether the officer sees everyone who is on the board, and each team's true turn-back time.
+pub spec fn Status.shows(self, board: Board) -> Bool {
+  @waiting == board.waiting and every team in board.inside {
+    any shown in @inside { shown.shows(board, team) }
   }
+}
+
+pub spec fn TeamStatus.shows(self, board: Board, team: Team) -> Bool {
+  @team == team.id
+    and every member in team.members {
+      any row in @members { row.tally == member.tally }
+    }
+    and board.building.has_place(team.place)
+    and match board.building.way_out(team.place) {
+      some(walk) => @timing?.turn_back_at == team.turn_back_at(board.procedure, walk)
+      none => @timing is none
+    }
+}
+
+pub fn Status.of(board: Board) -> Status {
+  claim result.shows(board)
 
   Status {
     now: board.now,
@@ -72,11 +83,7 @@ pub fn Status.of(board: Board) -> Status {
 fn team_status(board: Board, team: Team) -> TeamStatus {
   require board.building.has_place(team.place)
 
-  // **Turn-back.** The time that's shown is the one that's proved.
-  claim match board.building.way_out(team.place) {
-    some(walk) => result.timing?.turn_back_at == team.turn_back_at(board.procedure, walk)
-    none => result.timing is none
-  }
+  claim result.shows(board, team)
 
   way_out = board.building.way_out(team.place)
   TeamStatus {
