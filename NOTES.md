@@ -19,3 +19,28 @@
 5. A team whose time is up is called out, and that call is never taken back.
 6. Nobody is directed through a blocked passage, and a team that's cut off gets a call for relief.
 7. The timeline has every report and every call, in order, and is never rewritten.
+
+## Other rules that a user would notice
+- A reading from inside that isn't lower than that person's last is refused, and counts as missing.
+  So a reading that's mistyped too low can't be corrected, and the team is called out.
+- A reading from outside is always taken, since a cylinder can be changed there. Air only starts
+  running when the team is sent in.
+- A rate is measured from the latest reading that's at least a minute old, or from going in, and as
+  if over at least a minute.
+- What comes due at a second is called before a report at that same second is taken in.
+- A call is timed when the library was able to make it, which is later than it was due if the
+  simulator skipped those seconds.
+- An accepted reading or checkpoint ends a team's run of missed radio checks.
+- A checkpoint is believed even if it isn't next to the last one.
+- A team is taken to be on its last checkpoint's side of a blockage, until it reports another.
+- Passages can be walked both ways, in the same time. A plan in which some place has no way out is
+  refused.
+- A team that has reached the outside still counts as inside, and still gets calls, until each member
+  is checked out. To go in again or stand by, it checks in again, and may reuse its numbers.
+- A standby team's member can always be checked out. If no ready team is left, all teams are called
+  out.
+- A withdrawal keeps its first reason, though its route is revised.
+- Standby teams are offered as relief in the order that they checked in, first to the team whose air
+  runs out soonest. One is offered even to a team that's cut off, with no route. The officer may send
+  any ready team.
+- A relief team has a turn-back time of its own. Once it's called out, it no longer counts as help.
