@@ -16,6 +16,7 @@ import ./src/units { PassageId, Seconds, Tally }
 
 // One drill, from the first check-in to the debriefing.
 pub type Drill { board: Board, standing: List<Call> = [], record: Timeline }
+  claim every method { @board.procedure == old @board.procedure }
   // **Called out.** A team that's out of time, or has no standby team, always has a call to
   // withdraw.
   claim every team in @board.inside {
@@ -78,6 +79,7 @@ export fn Drill.report(edit self, now: Seconds, report: Report) fails Refusal {
 
   // **Missing readings.** Neither silence nor a refused reading moves a turn-back time.
   claim if fails or report is :missed_check(_) { @board.has_same_times(old @board) }
+  claim @board.keeps_estimates(old @board, report)
 
   // **On the board.**
   claim if succeeds and report is :checked_in(crew) {

@@ -4,7 +4,7 @@ import ./air { Sample }
 import ./building { Building }
 import ./procedure { Procedure }
 import ./report { Checkpoint, Dispatch, Reading, Refusal, Report }
-import ./team { Crew, Team }
+import ./team { Crew, Member, Team }
 import ./units { PassageId, Seconds, Tally, TeamId }
 
 pub type Board {
@@ -54,6 +54,27 @@ pub spec fn Board.has_same_times(self, other: Board) -> Bool {
     }
 }
 
+// Whether everyone inside is estimated as they were on the earlier board, unless the report has
+// just sent them in, or is a lower reading of their own that didn't slow their rate.
+pub spec fn Board.keeps_estimates(self, earlier: Board, report: Report) -> Bool {
+  every team in @inside {
+    (report.sends_in(team.id) and any crew in earlier.waiting { crew.team == team.id })
+      or every member in team.members {
+        any was in earlier.inside {
+          any before in was.members { follows(before, member, report) }
+        }
+      }
+  }
+}
+
+spec fn follows(before: Member, after: Member, report: Report) -> Bool {
+  identical(before, after)
+    or report is :reading(reading)
+      and before.tally == after.tally == reading.tally
+      and after.air.latest.bar == reading.bar < before.air.latest.bar
+      and after.air.rate >= before.air.rate
+}
+
 pub spec fn Board.has_standby(self) -> Bool {
   any crew in @waiting {
     crew.wearers.size >= 2 and every wearer in crew.wearers { wearer.bar >= @procedure.entry_bar }
@@ -97,13 +118,7 @@ pub fn Board.apply(edit self, report: Report) fails Refusal {
   // **Missing readings.** Silence moves no turn-back time, and an estimate of someone's air is only
   // changed by a reading of their own.
   claim if report is :missed_check(_) { @has_same_times(old self) }
-  claim every team in @inside {
-    report.sends_in(team.id) or every member in team.members {
-      (report is :reading(reading) and reading.tally == member.tally) or any was in old @inside {
-        any same in was.members { identical(same, member) }
-      }
-    }
-  }
+  claim @keeps_estimates(old self, report)
 
   match report {
     :checked_in(crew) => @check_in(crew)
