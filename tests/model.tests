@@ -2,27 +2,36 @@
 // keeps every reading, works in the slowest way, and calls none of the library's code.
 
 import /drill { Drill }
+import /src/building { Passage }
 import /src/calls { Call }
 import /src/fixtures { house, passed, reading, usual }
+import /src/procedure { Procedure }
 import /src/report { Dispatch, Report }
 import /src/team { Crew, Wearer }
 
 // Few values, so that steps often concern the same team, person or passage.
-type TeamNumber = u32 where it < 4
-type Seat = u32 where it < 2
-type Five = u32 where it < 5
+type TeamNumber = u32 where it < 5
+type Seat = u32 where it < 4
+type Few = u32 where it < 12
 
 type Step =
   | wait(u8)
-  | check_in(TeamNumber, u8)
+  // Waits for one of a person's deadlines, or until the second before it.
+  | wait_for(Deadline, TeamNumber, Seat, Bool)
+  // The seat is the team's last, and the number says how hard that member breathes.
+  | check_in(TeamNumber, Seat, u8)
   | send_in(TeamNumber)
   | relieve(TeamNumber, TeamNumber)
   | lose_air(TeamNumber, Seat, u8)
-  | pass(TeamNumber, Five)
+  | lose_air_except(TeamNumber, Seat, u8)
+  | pass(TeamNumber, Few)
   | miss(TeamNumber)
-  | block(Five)
-  | clear(Five)
+  | block(Few)
+  | clear(Few)
   | check_out(TeamNumber, Seat)
+  | check_out_all(TeamNumber)
+
+type Deadline = reading | grace | turn_back | relief
 
 type Person {
   tally: u32,
@@ -32,9 +41,18 @@ type Person {
   readings: List<(Int, Int)>,
 }
 
-type Party { place: u32 = 0, missed: Int = 0, relieves: u32?, is_called_out: Bool = false }
+type Party {
+  place: u32 = 0,
+  missed: Int = 0,
+  relieves: u32?,
+  size: Int,
+  is_called_out: Bool = false,
+}
 
 type Model {
+  place_count: u32,
+  passages: List<Passage>,
+  procedure: Procedure,
   now: Int = 0,
   people: List<Person> = [],
   inside: Map<u32, Party> = Map(),
@@ -57,41 +75,57 @@ fn Person.rate(self) -> Int {
   rate
 }
 
-fn Person.is_into_reserve(self, time: Int) -> Bool {
+fn Person.millibars_at(self, time: Int) -> Int {
   (then, bar) = @latest()
-  bar * 1000 - @rate() * (time - then) < 60_000
+  bar * 1000 - @rate() * (time - then)
+}
+
+// Returns the last second at which they aren't into their reserve.
+fn Model.reserve_at(self, person: Person) -> Int {
+  (person.millibars_at(0) - Int(@procedure.reserve_bar) * 1000).floor_div(person.rate())
+}
+
+fn Model.reading_due_at(self, person: Person) -> Int {
+  person.latest().0 + @procedure.reading_interval
 }
 
 fn Model.members(self, team: u32) -> List<Person> { @people.filter(person => person.team == team) }
 
 fn Model.ready(self) -> List<u32> {
-  [u32(0), 1, 2, 3].filter(team => {
+  [u32(0), 1, 2, 3, 4].filter(team => {
     members = @members(team)
-    not @inside.has(team) and members.size == 2 and members.all(each => each.latest().1 >= 240)
+    not @inside.has(team)
+      and members.size >= 2
+      and members.all(each => each.latest().1 >= @procedure.entry_bar)
   })
 }
 
-// The house's routes, written out by hand for each place: their passages, and their seconds.
-fn routes_out(place: u32) -> List<(List<u32>, Int)> {
-  match place {
-    0 => [([], 0)]
-    1 => [([0], 30), ([1, 4, 3], 160)]
-    2 => [([1, 0], 70), ([4, 3], 120)]
-    3 => [([2, 1, 0], 120), ([2, 4, 3], 170)]
-    else => [([3], 60), ([4, 1, 0], 130)]
+// Tries every route that doesn't come back to a place.
+fn Model.quickest(self, from: u32, to: u32, visited: [u32] = []) -> Int? {
+  if from == to { return 0 }
+  var times = List<Int>()
+  for id, passage in @passages {
+    if @blocked.has(u32(id)) or (passage.from != from and passage.to != from) { continue }
+    next = if passage.from == from { passage.to } else { passage.from }
+    if visited.has(next) { continue }
+    times.push((@quickest(next, to, visited + [from]) else continue) + passage.seconds)
   }
+
+  times.min()
 }
 
 fn Model.way_out(self, place: u32) -> Int? {
-  open = routes_out(place).filter(route => not route.0.any(passage => @blocked.has(passage)))
-  (try open.map(route => route.1).min()) + [60, 40, 60, 50, 60][place]
+  nearby = @passages.filter(passage => passage.from == place or passage.to == place)
+  longest = nearby.map(passage => passage.seconds).max() else panic("every place has a passage")
+  (try @quickest(place, 0)) + longest
 }
 
 // Whether someone in the team would be into their reserve, if it waited another second and then
 // needed the relief delay and this many walks.
 fn Model.is_last_chance(self, team: u32, place: u32, walks: Int) -> Bool {
   way_out = @way_out(place) else return true
-  @members(team).any(person => person.is_into_reserve(@now + 1 + 90 + walks * way_out))
+  safe_at = @now + 1 + @procedure.relief_delay + walks * way_out
+  @members(team).any(person => person.millibars_at(safe_at) < Int(@procedure.reserve_bar) * 1000)
 }
 
 fn Model.call_teams_out(edit self) {
@@ -99,10 +133,10 @@ fn Model.call_teams_out(edit self) {
     party = @inside[team]
     members = @members(team)
     has_to_leave = @is_last_chance(team, party.place, 2)
-      or party.missed >= 2
-      or members.any(person => @now >= person.latest().0 + 360)
+      or party.missed >= @procedure.missed_check_limit
+      or members.any(person => @now >= @reading_due_at(person) + @procedure.reading_grace)
       or @ready().is_empty()
-      or members.size < 2
+      or members.size < party.size
       or (party.relieves is some(other) and not @inside.has(other))
     if has_to_leave { @inside[team].is_called_out = true }
   }
@@ -114,7 +148,8 @@ fn Model.apply(edit self, report: Report) -> Bool {
     :checked_in(crew) => {
       if not @members(crew.team).is_empty() { return false }
       for wearer in crew.wearers {
-        planned_rate = Int(wearer.litres_per_minute) * 10 / 3  // In a 5 litre cylinder.
+        planned_rate =
+          (Int(wearer.litres_per_minute) * 1_000_000).ceil_div(60 * Int(wearer.cylinder_ml))
         readings: List<(Int, Int)> = [(0, wearer.bar)]
         @people.push(Person { tally: wearer.tally, team: crew.team, planned_rate, readings })
       }
@@ -132,14 +167,21 @@ fn Model.apply(edit self, report: Report) -> Bool {
     }
     :passed(checkpoint) => {
       edit party = @inside.get(checkpoint.team) else return false
+      if checkpoint.place >= @place_count { return false }
       (party.place, party.missed) = (checkpoint.place, 0)
     }
     :missed_check(team) => {
       edit party = @inside.get(team) else return false
       party.missed += 1
     }
-    :blocked(passage) => _ = @blocked.add(passage)
-    :cleared(passage) => _ = @blocked.swap_remove(passage)
+    :blocked(passage) | :cleared(passage) => {
+      if passage >= @passages.size { return false }
+      if report is :blocked(_) {
+        _ = @blocked.add(passage)
+      } else {
+        _ = @blocked.swap_remove(passage)
+      }
+    }
     :checked_out(tally) => {
       person = @people.remove(@people.find_where(each => each.tally == tally) else return false)
       if @members(person.team).is_empty() { _ = @inside.swap_remove(person.team) }
@@ -151,7 +193,7 @@ fn Model.apply(edit self, report: Report) -> Bool {
 
 fn Model.send(edit self, team: u32, relieves: u32?) -> Bool {
   if not @ready().has(team) or @ready().size < 2 { return false }
-  @inside[team] = Party { relieves }
+  @inside[team] = Party { relieves, size: @members(team).size }
   for edit person in @people {
     if person.team == team { person.readings = [(@now, person.latest().1)] }
   }
@@ -164,14 +206,14 @@ fn Model.calls(self) -> List<Text> {
   var calls = List<Text>(), teams_needed = if @inside.is_empty() { 0 } else { 1 }
   for team, party in @inside {
     if party.is_called_out { calls.push("withdraw {team}") }
-    if party.missed >= 2 or @is_last_chance(team, party.place, 1) {
+    if party.missed >= @procedure.missed_check_limit or @is_last_chance(team, party.place, 1) {
       is_helped = @inside.any((_, other) => other.relieves == team and not other.is_called_out)
       calls.push("relieve {team} {is_helped}")
       if not is_helped { teams_needed += 1 }
     }
 
     for person in @members(team) {
-      if party.missed > 0 or @now >= person.latest().0 + 300 { calls.push("read {person.tally}") }
+      if party.missed > 0 or @now >= @reading_due_at(person) { calls.push("read {person.tally}") }
     }
   }
 
@@ -188,26 +230,74 @@ fn in_words(call: Call) -> Text {
   }
 }
 
-fn Model.report_for(self, step: Step) -> Report? {
+// Returns the time at which a step happens.
+fn Model.time_of(self, step: Step) -> u32 {
+  time = match step {
+    :wait(seconds) => @now + seconds
+    :wait_for(deadline, team, seat, is_early) => {
+      (@time_due(deadline, team, seat) else @now) - if is_early { 1 } else { 0 }
+    }
+    else => @now
+  }
+
+  u32(time.clamp(@now, u32.max_value()))
+}
+
+fn Model.time_due(self, deadline: Deadline, team: u32, seat: u32) -> Int? {
+  party = try @inside.get(team)
+  members = @members(team)
+  person = members[seat % members.size]
+  match deadline {
+    :reading => @reading_due_at(person)
+    :grace => @reading_due_at(person) + @procedure.reading_grace
+    :turn_back => @reserve_at(person) - @procedure.relief_delay - 2 * (try @way_out(party.place))
+    :relief => @reserve_at(person) - @procedure.relief_delay - (try @way_out(party.place))
+  }
+}
+
+// The reading is 2 bar higher than the last if `bars` is 0, so that some aren't believed.
+fn Model.reading_after(self, tally: u32, bars: u8) -> Report {
+  was = @people.first_where(person => person.tally == tally)?.latest().1 else 300
+  reading(tally, u16(max(was + 2 - bars, 0)))
+}
+
+fn Model.reports_for(self, step: Step) -> List<Report> {
+  // A number may be one too high, and is then refused.
+  places = @place_count + 1
+  passages = u32(@passages.size + 1)
   match step {
-    :wait(_) => none
-    :check_in(team, effort) => {
-      first = Wearer { tally: team * 10, bar: 300, cylinder_ml: 5000, litres_per_minute: 30 }
-      second = Wearer { ..first, tally: team * 10 + 1, litres_per_minute: 3 + 3 * u16(effort) }
-      Report.checked_in(Crew { team, wearers: [first, second] })
+    :wait(_) | :wait_for(_, _, _, _) => []
+    :check_in(team, last, effort) => {
+      var wearers = List.filled_by(last, seat => Wearer {
+        tally: team * 10 + u32(seat),
+        bar: 300,
+        cylinder_ml: 6800,
+        litres_per_minute: 40,
+      })
+
+      litres_per_minute = 3 + 3 * u16(effort)
+      wearers.push(Wearer {
+        tally: team * 10 + last,
+        bar: 300,
+        cylinder_ml: 5000,
+        litres_per_minute,
+      })
+
+      [:checked_in(Crew { team, wearers })]
     }
-    :send_in(team) => Report.sent_in(team)
-    :relieve(team, relieves) => Report.sent_to_relieve(Dispatch { team, relieves })
-    :lose_air(team, seat, bars) => {
-      tally = team * 10 + seat
-      was = @people.first_where(person => person.tally == tally)?.latest().1 else 300
-      reading(tally, u16(max(was + 2 - bars, 0)))
+    :send_in(team) => [:sent_in(team)]
+    :relieve(team, relieves) => [:sent_to_relieve(Dispatch { team, relieves })]
+    :lose_air(team, seat, bars) => [@reading_after(team * 10 + seat, bars)]
+    :lose_air_except(team, seat, bars) => {
+      others = @members(team).filter(person => person.tally != team * 10 + seat)
+      others.map(person => @reading_after(person.tally, bars))
     }
-    :pass(team, place) => passed(team, place)
-    :miss(team) => Report.missed_check(team)
-    :block(passage) => Report.blocked(passage)
-    :clear(passage) => Report.cleared(passage)
-    :check_out(team, seat) => Report.checked_out(team * 10 + seat)
+    :pass(team, place) => [passed(team, place % places)]
+    :miss(team) => [:missed_check(team)]
+    :block(passage) => [:blocked(passage % passages)]
+    :clear(passage) => [:cleared(passage % passages)]
+    :check_out(team, seat) => [:checked_out(team * 10 + seat)]
+    :check_out_all(team) => @members(team).map(person => Report.checked_out(person.tally))
   }
 }
 
@@ -237,24 +327,41 @@ fn matter(call: Call) -> Text {
   }
 }
 
+fn expect_agreement(drill: Drill, model: Model) {
+  expect drill.calls().map(in_words).sorted() == model.calls()
+
+  status = drill.status()
+  shown = status.waiting.flat_map(crew => crew.wearers.map(wearer => wearer.tally))
+    + status.inside.flat_map(team => team.members.map(member => member.tally))
+  expect shown.sorted() == model.people.map(person => person.tally).sorted()
+  expect status.standby.sorted() == model.ready()
+}
+
 // Most runs would never get a team inside without this.
 const opening: List<Step> = [
-  :check_in(0, 30),
-  :check_in(1, 9),
-  :check_in(2, 9),
-  :check_in(3, 60),
+  :check_in(0, 3, 30),
+  :check_in(1, 1, 9),
+  :check_in(2, 2, 9),
+  :check_in(3, 1, 60),
   :send_in(0),
   :pass(0, 2),
 ]
 
-test "any drill agrees with the model, and its timeline tells the same story" (steps: List<Step>) {
-  var drill = Drill.new(5, house, usual), model = Model {}
+fn play(take start: Model, steps: [Step]) {
+  var drill = Drill.new(start.place_count, start.passages, start.procedure), model = start
   for step in opening + steps {
-    if step is :wait(seconds) { model.now += seconds }
+    now = model.time_of(step)
+    model.now = now
     model.call_teams_out()
-    if model.report_for(step) is some(report) {
+    reports = model.reports_for(step)
+    if reports.is_empty() {
+      drill.advance(now)
+      expect_agreement(drill, model)
+    }
+
+    for report in reports {
       is_accepted = {
-        drill.report(u32(model.now), report)
+        drill.report(now, report)
         true
       } catch _ {
         false
@@ -262,20 +369,66 @@ test "any drill agrees with the model, and its timeline tells the same story" (s
 
       expect is_accepted == model.apply(report)
       model.call_teams_out()
-    } else {
-      drill.advance(u32(model.now))
+      expect_agreement(drill, model)
     }
-
-    expect drill.calls().map(in_words).sorted() == model.calls()
-
-    status = drill.status()
-    shown = status.waiting.flat_map(crew => crew.wearers.map(wearer => wearer.tally))
-      + status.inside.flat_map(team => team.members.map(member => member.tally))
-    expect shown.sorted() == model.people.map(person => person.tally).sorted()
-    expect status.standby.sorted() == model.ready()
   }
 
   replayed = replayed_calls(drill)
   expect replayed.size == drill.calls().size and drill.calls().all(call => replayed.has(call))
   expect drill.timeline(0).map(entry => entry.at).is_sorted()
+}
+
+test "any drill in the house agrees with the model" (steps: List<Step>) {
+  play(Model { place_count: 5, passages: house, procedure: usual }, steps)
+}
+
+// A passage from some earlier place, and its seconds less one.
+type Link = (Few, u8)
+
+// Each room is joined to an earlier place, so that it has a way out, and perhaps to a second.
+type Rooms = List<(Link, Link?)> where 1 <= it.size <= 6
+
+fn passages_of(rooms: Rooms) -> List<Passage> {
+  var passages = List<Passage>()
+  for index, (first, second) in rooms {
+    room = u32(index + 1)
+    passages.push(Passage { from: first.0 % room, to: room, seconds: u16(first.1) + 1 })
+    if second is some((to, seconds)) {
+      passages.push(Passage { from: room, to: to % room, seconds: u16(seconds) + 1 })
+    }
+  }
+
+  passages
+}
+
+// Numbers that an academy might use, with which a team gets in and stays for a while.
+type Academy { reserve_bar: u8, margin: u8, delay: u8, interval: u8, grace: u8, checks: Seat }
+
+fn Academy.procedure(self) -> Procedure {
+  Procedure {
+    reserve_bar: @reserve_bar / 2,
+    entry_bar: 300 - u16(@margin / 2),
+    relief_delay: @delay,
+    reading_interval: 1 + 4 * u32(@interval),
+    reading_grace: 1 + u32(@grace),
+    missed_check_limit: 1 + @checks,
+  }
+}
+
+test "so does one in any building, with other numbers, at any time of day" (
+  rooms: Rooms,
+  academy: Academy,
+  now: u32,
+  steps: List<Step>,
+) {
+  place_count = u32(rooms.size + 1)
+  play(
+    Model { place_count, passages: passages_of(rooms), procedure: academy.procedure(), now },
+    steps,
+  )
+}
+
+test "so does one with any numbers that are accepted" (procedure: Procedure, steps: List<Step>) {
+  procedure.validate() catch _ { return }
+  play(Model { place_count: 5, passages: house, procedure }, steps)
 }
