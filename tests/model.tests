@@ -7,6 +7,7 @@ import /src/calls { Call }
 import /src/fixtures { house, passed, reading, usual }
 import /src/procedure { Procedure }
 import /src/report { Dispatch, Report }
+import /src/status { MemberStatus, Status, TeamStatus, Timing }
 import /src/team { Crew, Wearer }
 
 // Few values, so that steps often concern the same team, person or passage.
@@ -36,7 +37,8 @@ type Deadline = reading | grace | turn_back | relief
 type Person {
   tally: u32,
   team: u32,
-  planned_rate: Int,
+  cylinder_ml: u16,
+  litres_per_minute: u16,
   // (time, bar). Inside, the first is from going in.
   readings: List<(Int, Int)>,
 }
@@ -62,7 +64,7 @@ type Model {
 fn Person.latest(self) -> (Int, Int) { @readings[@readings.size - 1] }
 
 fn Person.rate(self) -> Int {
-  var rate = @planned_rate
+  var rate = (Int(@litres_per_minute) * 1_000_000).ceil_div(60 * Int(@cylinder_ml))
   for index, (time, bar) in @readings {
     var (then, was) = @readings[0]
     for earlier in @readings[..index] {
@@ -91,12 +93,15 @@ fn Model.reading_due_at(self, person: Person) -> Int {
 
 fn Model.members(self, team: u32) -> List<Person> { @people.filter(person => person.team == team) }
 
+// Returns the teams that are outside, in the order that they checked in.
+fn Model.waiting(self) -> List<u32> {
+  Set.of(@people.map(person => person.team)).keys().filter(team => not @inside.has(team))
+}
+
 fn Model.ready(self) -> List<u32> {
-  [u32(0), 1, 2, 3, 4].filter(team => {
+  @waiting().filter(team => {
     members = @members(team)
-    not @inside.has(team)
-      and members.size >= 2
-      and members.all(each => each.latest().1 >= @procedure.entry_bar)
+    members.size >= 2 and members.all(each => each.latest().1 >= @procedure.entry_bar)
   })
 }
 
@@ -148,10 +153,9 @@ fn Model.apply(edit self, report: Report) -> Bool {
     :checked_in(crew) => {
       if not @members(crew.team).is_empty() { return false }
       for wearer in crew.wearers {
-        planned_rate =
-          (Int(wearer.litres_per_minute) * 1_000_000).ceil_div(60 * Int(wearer.cylinder_ml))
-        readings: List<(Int, Int)> = [(0, wearer.bar)]
-        @people.push(Person { tally: wearer.tally, team: crew.team, planned_rate, readings })
+        Wearer { tally, bar, cylinder_ml, litres_per_minute } = wearer
+        readings: List<(Int, Int)> = [(0, bar)]
+        @people.push(Person { tally, team: crew.team, cylinder_ml, litres_per_minute, readings })
       }
     }
     :sent_in(team) => return @send(team, none)
@@ -184,7 +188,7 @@ fn Model.apply(edit self, report: Report) -> Bool {
     }
     :checked_out(tally) => {
       person = @people.remove(@people.find_where(each => each.tally == tally) else return false)
-      if @members(person.team).is_empty() { _ = @inside.swap_remove(person.team) }
+      if @members(person.team).is_empty() { @inside.retain((team, _) => team != person.team) }
     }
   }
 
@@ -199,6 +203,53 @@ fn Model.send(edit self, team: u32, relieves: u32?) -> Bool {
   }
 
   true
+}
+
+fn Model.status(self) -> Status {
+  Status {
+    now: u32(@now),
+    waiting: @waiting()
+      .map(team => Crew { team, wearers: @members(team).map(each => each.wearer()) }),
+    standby: @ready(),
+    inside: @inside.map((team, party) => @team_status(team, party)),
+  }
+}
+
+fn Person.wearer(self) -> Wearer {
+  bar = u16(@latest().1)
+  Wearer { tally: @tally, bar, cylinder_ml: @cylinder_ml, litres_per_minute: @litres_per_minute }
+}
+
+fn Model.first_to_leave(self, team: u32) -> Person {
+  @members(team).sorted_by(person => @reserve_at(person))[0]
+}
+
+fn Model.team_status(self, team: u32, party: Party) -> TeamStatus {
+  first = @first_to_leave(team)
+  way_out = @way_out(party.place)
+  timing = way_out.map(walk => Timing {
+    turn_back_at: @reserve_at(first) - @procedure.relief_delay - 2 * walk,
+    relief_due_at: @reserve_at(first) - @procedure.relief_delay - walk,
+    way_out_seconds: walk,
+    relief_seconds: walk + @procedure.relief_delay,
+  })
+
+  members = @members(team).map(person => MemberStatus {
+    tally: person.tally,
+    bar: max(person.millibars_at(@now), 0) / 1000,
+    millibars_per_second: person.rate(),
+    read_at: u32(person.latest().0),
+    way_out_bar: way_out.map(walk => (walk * person.rate()).ceil_div(1000)),
+  })
+
+  TeamStatus {
+    team,
+    place: party.place,
+    missed_checks: party.missed,
+    timing,
+    first_to_leave: first.tally,
+    members,
+  }
 }
 
 // Returns the calls in words, without their routes, reasons or choice of standby team.
@@ -329,12 +380,7 @@ fn matter(call: Call) -> Text {
 
 fn expect_agreement(drill: Drill, model: Model) {
   expect drill.calls().map(in_words).sorted() == model.calls()
-
-  status = drill.status()
-  shown = status.waiting.flat_map(crew => crew.wearers.map(wearer => wearer.tally))
-    + status.inside.flat_map(team => team.members.map(member => member.tally))
-  expect shown.sorted() == model.people.map(person => person.tally).sorted()
-  expect status.standby.sorted() == model.ready()
+  expect drill.status() == model.status()
 }
 
 // Most runs would never get a team inside without this.
