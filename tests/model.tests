@@ -2,11 +2,12 @@
 // keeps every reading, works in the slowest way, and calls none of the library's code.
 
 import /drill { Drill }
-import /src/building { Passage }
-import /src/calls { Call }
+import /src/building { Passage, Route }
+import /src/calls { Call, Withdrawal, WithdrawalReason }
 import /src/fixtures { house, passed, reading, usual }
 import /src/procedure { Procedure }
-import /src/report { Dispatch, Report }
+import /src/relief { Relief, ReliefReason, Responder }
+import /src/report { Dispatch, Refusal, Report }
 import /src/status { MemberStatus, Status, TeamStatus, Timing }
 import /src/team { Crew, Wearer }
 
@@ -48,7 +49,7 @@ type Party {
   missed: Int = 0,
   relieves: u32?,
   size: Int,
-  is_called_out: Bool = false,
+  called_out: WithdrawalReason? = none,
 }
 
 type Model {
@@ -133,53 +134,68 @@ fn Model.is_last_chance(self, team: u32, place: u32, walks: Int) -> Bool {
   @members(team).any(person => person.millibars_at(safe_at) < Int(@procedure.reserve_bar) * 1000)
 }
 
+fn Model.reason_to_leave(self, team: u32, party: Party) -> WithdrawalReason? {
+  members = @members(team)
+  if @way_out(party.place) is none { return :cut_off }
+  if party.missed >= @procedure.missed_check_limit { return :out_of_contact }
+  if @is_last_chance(team, party.place, 2) { return :time_up }
+  if members.any(person => @now >= @reading_due_at(person) + @procedure.reading_grace) {
+    return :reading_overdue
+  }
+
+  if @ready().is_empty() { return :no_standby }
+  if members.size < party.size { return :split }
+  if party.relieves is some(other) and not @inside.has(other) { :relief_done } else { none }
+}
+
+fn Model.reason_for_relief(self, team: u32, party: Party) -> ReliefReason? {
+  if @way_out(party.place) is none { return :cut_off }
+  if party.missed >= @procedure.missed_check_limit { return :out_of_contact }
+  if @is_last_chance(team, party.place, 1) { :low_air } else { none }
+}
+
 fn Model.call_teams_out(edit self) {
   for team in @inside.keys() {
     party = @inside[team]
-    members = @members(team)
-    has_to_leave = @is_last_chance(team, party.place, 2)
-      or party.missed >= @procedure.missed_check_limit
-      or members.any(person => @now >= @reading_due_at(person) + @procedure.reading_grace)
-      or @ready().is_empty()
-      or members.size < party.size
-      or (party.relieves is some(other) and not @inside.has(other))
-    if has_to_leave { @inside[team].is_called_out = true }
+    @inside[team].called_out = party.called_out else @reason_to_leave(team, party)
   }
 }
 
-// Returns whether the report should be accepted.
-fn Model.apply(edit self, report: Report) -> Bool {
+fn Model.apply(edit self, report: Report) fails Refusal {
   match report {
     :checked_in(crew) => {
-      if not @members(crew.team).is_empty() { return false }
+      if not @members(crew.team).is_empty() { fail :team_on_board }
       for wearer in crew.wearers {
         Wearer { tally, bar, cylinder_ml, litres_per_minute } = wearer
         readings: List<(Int, Int)> = [(0, bar)]
         @people.push(Person { tally, team: crew.team, cylinder_ml, litres_per_minute, readings })
       }
     }
-    :sent_in(team) => return @send(team, none)
-    :sent_to_relieve(sent) => return @inside.has(sent.relieves) and @send(sent.team, sent.relieves)
+    :sent_in(team) => @send(team, none)
+    :sent_to_relieve(sent) => {
+      if not @inside.has(sent.relieves) { fail :team_not_inside }
+      @send(sent.team, sent.relieves)
+    }
     :reading(given) => {
-      edit person = @people.first_where(each => each.tally == given.tally) else return false
+      edit person = @people.first_where(each => each.tally == given.tally) else fail :unknown_tally
       if edit @inside.get(person.team) is some(party) {
-        if given.bar >= person.latest().1 { return false }
+        if given.bar >= person.latest().1 { fail :doubtful_reading }
         party.missed = 0
       }
 
       person.readings.push((@now, given.bar))
     }
     :passed(checkpoint) => {
-      edit party = @inside.get(checkpoint.team) else return false
-      if checkpoint.place >= @place_count { return false }
+      edit party = @inside.get(checkpoint.team) else fail :team_not_inside
+      if checkpoint.place >= @place_count { fail :unknown_place }
       (party.place, party.missed) = (checkpoint.place, 0)
     }
     :missed_check(team) => {
-      edit party = @inside.get(team) else return false
+      edit party = @inside.get(team) else fail :team_not_inside
       party.missed += 1
     }
     :blocked(passage) | :cleared(passage) => {
-      if passage >= @passages.size { return false }
+      if passage >= @passages.size { fail :unknown_passage }
       if report is :blocked(_) {
         _ = @blocked.add(passage)
       } else {
@@ -187,22 +203,21 @@ fn Model.apply(edit self, report: Report) -> Bool {
       }
     }
     :checked_out(tally) => {
-      person = @people.remove(@people.find_where(each => each.tally == tally) else return false)
+      index = @people.find_where(each => each.tally == tally) else fail :unknown_tally
+      person = @people.remove(index)
       if @members(person.team).is_empty() { @inside.retain((team, _) => team != person.team) }
     }
   }
-
-  true
 }
 
-fn Model.send(edit self, team: u32, relieves: u32?) -> Bool {
-  if not @ready().has(team) or @ready().size < 2 { return false }
+fn Model.send(edit self, team: u32, relieves: u32?) fails Refusal {
+  if not @waiting().has(team) { fail :team_not_waiting }
+  if not @ready().has(team) { fail :team_not_ready }
+  if @ready().size < 2 { fail :no_standby }
   @inside[team] = Party { relieves, size: @members(team).size }
   for edit person in @people {
     if person.team == team { person.readings = [(@now, person.latest().1)] }
   }
-
-  true
 }
 
 fn Model.status(self) -> Status {
@@ -252,32 +267,76 @@ fn Model.team_status(self, team: u32, party: Party) -> TeamStatus {
   }
 }
 
-// Returns the calls in words, without their routes, reasons or choice of standby team.
-fn Model.calls(self) -> List<Text> {
-  var calls = List<Text>(), teams_needed = if @inside.is_empty() { 0 } else { 1 }
-  for team, party in @inside {
-    if party.is_called_out { calls.push("withdraw {team}") }
-    if party.missed >= @procedure.missed_check_limit or @is_last_chance(team, party.place, 1) {
-      is_helped = @inside.any((_, other) => other.relieves == team and not other.is_called_out)
-      calls.push("relieve {team} {is_helped}")
-      if not is_helped { teams_needed += 1 }
+// Two routes can be equally quick, so this takes the one that the library gave, if it's right.
+fn Model.checked_route(self, given: Route?, from: u32, to: u32) -> Route? {
+  expect given?.seconds == @quickest(from, to)
+
+  route = try given
+  var here: u32 = from, walked = 0
+  for leg in route.legs {
+    passage = @passages[leg.passage]
+    expect not @blocked.has(leg.passage)
+    expect [(passage.from, passage.to), (passage.to, passage.from)].has((here, leg.to))
+    here = leg.to
+    walked += passage.seconds
+  }
+
+  expect here == to and walked == route.seconds
+  route
+}
+
+// `given` is the library's calls, and is only used for their routes.
+fn Model.reliefs(self, given: [Call]) -> List<Relief> {
+  var reliefs = List<Relief>(), ready = @ready()
+  for team in @inside.keys().sorted_by(team => @reserve_at(@first_to_leave(team))) {
+    reason = @reason_for_relief(team, @inside[team]) else continue
+    helpers = @inside.keys().filter(other => {
+      @inside[other].relieves == team and @inside[other].called_out is none
+    })
+
+    (responder, from) = match helpers.first() {
+      some(helper) => (Responder.on_its_way(helper), @inside[helper].place)
+      none if ready.size >= 2 => (Responder.send(ready.remove(0)), u32(0))
+      none => (Responder.nobody, u32(0))
     }
 
+    route = @checked_route(route_in(given, "relieve {team}"), from, @inside[team].place)
+    reliefs.push(Relief { team, reason, responder, route })
+  }
+
+  reliefs
+}
+
+fn Model.calls(self, given: [Call]) -> List<Call> {
+  reliefs = @reliefs(given)
+  var calls = reliefs.map(relief => Call.relieve(relief))
+  teams_needed = reliefs.count(relief => relief.responder is :send(_) | :nobody) + 1
+  if not @inside.is_empty() and teams_needed > @ready().size {
+    calls.push(:ready_teams(teams_needed - @ready().size))
+  }
+
+  for team, party in @inside {
+    reason = party.called_out else continue
+    route = @checked_route(route_in(given, "withdraw {team}"), party.place, 0)
+    calls.push(:withdraw(Withdrawal { team, reason, route }))
+  }
+
+  for team, party in @inside {
     for person in @members(team) {
-      if party.missed > 0 or @now >= @reading_due_at(person) { calls.push("read {person.tally}") }
+      if party.missed > 0 or @now >= @reading_due_at(person) {
+        calls.push(:read_gauge(person.tally))
+      }
     }
   }
 
-  if teams_needed > @ready().size { calls.push("ready {teams_needed - @ready().size}") }
-  calls.sorted()
+  calls
 }
 
-fn in_words(call: Call) -> Text {
-  match call {
-    :relieve(relief) => "relieve {relief.team} {relief.responder is :on_its_way(_)}"
-    :ready_teams(count) => "ready {count}"
-    :withdraw(withdrawal) => "withdraw {withdrawal.team}"
-    :read_gauge(tally) => "read {tally}"
+fn route_in(calls: [Call], wanted: Str) -> Route? {
+  match try calls.first_where(call => matter(call) == wanted) {
+    :relieve(relief) => relief.route
+    :withdraw(withdrawal) => withdrawal.route
+    :ready_teams(_) | :read_gauge(_) => none
   }
 }
 
@@ -374,12 +433,18 @@ fn matter(call: Call) -> Text {
   match call {
     :relieve(relief) => "relieve {relief.team}"
     :ready_teams(_) => "ready"
-    :withdraw(_) | :read_gauge(_) => in_words(call)
+    :withdraw(withdrawal) => "withdraw {withdrawal.team}"
+    :read_gauge(tally) => "read {tally}"
   }
 }
 
+fn refusal_of(attempt: fn() fails Refusal) -> Refusal? {
+  attempt() catch why { return why }
+  none
+}
+
 fn expect_agreement(drill: Drill, model: Model) {
-  expect drill.calls().map(in_words).sorted() == model.calls()
+  expect drill.calls() == model.calls(drill.calls())
   expect drill.status() == model.status()
 }
 
@@ -406,14 +471,7 @@ fn play(take start: Model, steps: [Step]) {
     }
 
     for report in reports {
-      is_accepted = {
-        drill.report(now, report)
-        true
-      } catch _ {
-        false
-      }
-
-      expect is_accepted == model.apply(report)
+      expect refusal_of(() => drill.report(now, report)) == refusal_of(() => model.apply(report))
       model.call_teams_out()
       expect_agreement(drill, model)
     }
