@@ -10,6 +10,7 @@ import /src/relief { Relief, ReliefReason, Responder }
 import /src/report { Dispatch, Refusal, Report }
 import /src/status { MemberStatus, Status, TeamStatus, Timing }
 import /src/team { Crew, Wearer }
+import /src/timeline { Entry, Event, Refused, TurnBack }
 
 // Few values, so that steps often concern the same team, person or passage.
 type TeamNumber = u32 where it < 5
@@ -32,6 +33,8 @@ type Step =
   | clear(Few)
   | check_out(TeamNumber, Seat)
   | check_out_all(TeamNumber)
+  // Tries to send a team in, with a time that has passed.
+  | backdate(TeamNumber)
 
 type Deadline = reading | grace | turn_back | relief
 
@@ -60,6 +63,8 @@ type Model {
   people: List<Person> = [],
   inside: Map<u32, Party> = Map(),
   blocked: Set<u32> = Set(),
+  standing: List<Call> = [],
+  timeline: List<Entry> = [],
 }
 
 fn Person.latest(self) -> (Int, Int) { @readings[@readings.size - 1] }
@@ -340,6 +345,46 @@ fn route_in(calls: [Call], wanted: Str) -> Route? {
   }
 }
 
+fn Model.log(edit self, take event: Event) { @timeline.push(Entry { at: u32(@now), event }) }
+
+// Works out the calls that stand now, and logs how they've changed.
+fn Model.update_calls(edit self, given: [Call]) {
+  @call_teams_out()
+  before = replace(edit @standing, @calls(given))
+  after = copy @standing
+  for call in before {
+    if not after.map(matter).has(matter(call)) { @log(:ended(call)) }
+  }
+
+  for call in after {
+    match before.first_where(other => matter(other) == matter(call)) {
+      none => @log(:called(call))
+      some(was) => if was != call { @log(:revised(call)) }
+    }
+  }
+}
+
+fn Model.turn_backs(self) -> List<TurnBack> {
+  @status().inside.map(shown => TurnBack {
+    team: shown.team,
+    at: shown.timing?.turn_back_at,
+    first_to_leave: shown.first_to_leave,
+  })
+}
+
+fn Model.report(edit self, report: Report) fails Refusal {
+  before = @turn_backs()
+  @apply(report) catch why {
+    @log(:refused(Refused { report, why }))
+    fail why
+  }
+
+  @log(:reported(report))
+  for turn_back in @turn_backs() {
+    if not before.has(turn_back) { @log(:retimed(turn_back)) }
+  }
+}
+
 // Returns the time at which a step happens.
 fn Model.time_of(self, step: Step) -> u32 {
   time = match step {
@@ -376,7 +421,7 @@ fn Model.reports_for(self, step: Step) -> List<Report> {
   places = @place_count + 1
   passages = u32(@passages.size + 1)
   match step {
-    :wait(_) | :wait_for(_, _, _, _) => []
+    :wait(_) | :wait_for(_, _, _, _) | :backdate(_) => []
     :check_in(team, last, effort) => {
       var wearers = List.filled_by(last, seat => Wearer {
         tally: team * 10 + u32(seat),
@@ -444,7 +489,7 @@ fn refusal_of(attempt: fn() fails Refusal) -> Refusal? {
 }
 
 fn expect_agreement(drill: Drill, model: Model) {
-  expect drill.calls() == model.calls(drill.calls())
+  expect drill.calls() == model.standing
   expect drill.status() == model.status()
 }
 
@@ -463,19 +508,29 @@ fn play(take start: Model, steps: [Step]) {
   for step in opening + steps {
     now = model.time_of(step)
     model.now = now
-    model.call_teams_out()
+
+    // The drill itself isn't advanced before a report, since `report` has to do that.
+    var advanced = copy drill
+    advanced.advance(now)
+    model.update_calls(advanced.calls())
+    expect_agreement(advanced, model)
+
     reports = model.reports_for(step)
-    if reports.is_empty() {
-      drill.advance(now)
+    if reports.is_empty() { drill = advanced }
+    for report in reports {
+      expect refusal_of(() => drill.report(now, report)) == refusal_of(() => model.report(report))
+      model.update_calls(drill.calls())
       expect_agreement(drill, model)
     }
 
-    for report in reports {
-      expect refusal_of(() => drill.report(now, report)) == refusal_of(() => model.apply(report))
-      model.call_teams_out()
+    if step is :backdate(team) and now > 0 {
+      expect drill.report(now - 1, :sent_in(team)) fails :clock_went_back
+      model.log(:refused(Refused { report: :sent_in(team), why: :clock_went_back }))
       expect_agreement(drill, model)
     }
   }
+
+  expect drill.timeline(0) == model.timeline
 
   replayed = replayed_calls(drill)
   expect replayed.size == drill.calls().size and drill.calls().all(call => replayed.has(call))
