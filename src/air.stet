@@ -25,6 +25,10 @@ pub type Air {
 pub fn planned_rate(litres_per_minute: u16, cylinder_ml: u16) -> Rate {
   require litres_per_minute > 0, cylinder_ml > 0
 
+  // It's the lowest rate at which a minute takes that many litres from the cylinder.
+  claim result * 60 * cylinder_ml >= litres_per_minute * 1_000_000
+  claim (result - 1) * 60 * cylinder_ml < litres_per_minute * 1_000_000
+
   (Int(litres_per_minute) * 1_000_000).ceil_div(Int(cylinder_ml) * 60)
 }
 
@@ -34,10 +38,48 @@ pub fn Air.new(start: Sample, rate: Rate) -> Air { Air { latest: start, rate, ea
 // misread, and believing it would hand out time that nobody has.
 pub fn Air.believes(self, bar: Bar) -> Bool { bar < @latest.bar }
 
+// Whether a rate that ends at `sample` is measured from `readings[index]`. That's the latest one
+// that's at least a minute old, or else the first.
+spec fn is_baseline(readings: [Sample], index: Int, sample: Sample) -> Bool {
+  0 <= index < readings.size
+    and (index == 0 or readings[index].at + 60 <= sample.at)
+    and every later in index + 1..readings.size { readings[later].at + 60 > sample.at }
+}
+
+// Whether `rate` accounts for the fall between two readings, as if over at least a minute.
+spec fn covers(rate: Int, from: Sample, to: Sample) -> Bool {
+  rate * max(to.at - from.at, 60) >= (from.bar - to.bar) * 1000
+}
+
+// Whether this is what `before` becomes with one more reading. The rate is raised just enough to
+// account for how fast the gauge fell.
+pub spec fn Air.follows(self, before: Air, sample: Sample) -> Bool {
+  sample.bar < before.latest.bar
+    and @latest == sample
+    and @earlier == before.earlier + [before.latest]
+    and @rate >= before.rate
+    and any index, baseline in @earlier {
+      is_baseline(@earlier, index, sample)
+        and covers(@rate, baseline, sample)
+        and (@rate == before.rate or not covers(@rate - 1, baseline, sample))
+    }
+}
+
 // Takes in a reading, unless it isn't believed.
 pub fn Air.record(edit self, sample: Sample) {
   claim if sample.bar < old @latest.bar { @latest == sample } else { identical(self, old self) }
   claim @rate >= old @rate
+
+  // **Rate.**
+  claim if sample.bar < old @latest.bar { @follows(old self, sample) }
+
+  // Someone who goes on breathing as they have since their last reading, a minute or more ago, has
+  // no less air than is estimated when as long again has passed.
+  spec elapsed = sample.at - old @latest.at
+  spec used = old @latest.bar - sample.bar
+  claim if elapsed >= 60 and used > 0 {
+    @millibars_at(sample.at + elapsed) <= (sample.bar - used) * 1000
+  }
 
   if not @believes(sample.bar) { return }
 
@@ -72,7 +114,7 @@ pub fn Air.lasts_until(self, bar: Bar) -> Int {
 
 // Returns the pressure that a walk will use, rounded up.
 pub fn Air.bar_used_in(self, walk: Walk) -> Int {
-  claim result * 1000 >= @rate * walk
+  claim result * 1000 >= @rate * walk > (result - 1) * 1000
 
   // A small fraction of the longest walk at the highest rate is already too much for an Int.
   walk.mul_div(@rate, 1000, :up) else panic("no building takes 250,000 years to walk out of")
