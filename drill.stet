@@ -86,6 +86,7 @@ export fn Drill.report(edit self, now: Seconds, report: Report) fails Refusal {
     every wearer in crew.wearers { @board.lists(wearer.tally) }
   }
 
+  claim if succeeds and report is :checked_out(tally) { not @board.lists(tally) }
   claim every tally: Tally {
     if (old @board).lists(tally) { @board.lists(tally) or report == :checked_out(tally) }
   }

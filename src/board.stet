@@ -20,6 +20,22 @@ pub type Board {
     every wearer in crew.wearers { wearer.has_rate() }
   }
   claim every team in @inside { @building.has_place(team.place) }
+  // **Once only.** No team or person is on the board twice, so nobody stands by for themselves.
+  claim every i, crew in @waiting {
+    has_no_repeat(crew.wearers.map(wearer => wearer.tally)) and every other in @waiting[..i] {
+      other.team != crew.team and every wearer in crew.wearers { not other.has(wearer.tally) }
+    }
+  }
+  claim every i, team in @inside {
+    has_no_repeat(team.members.map(member => member.tally)) and every other in @inside[..i] {
+      other.id != team.id and every member in team.members { not other.has(member.tally) }
+    }
+  }
+  claim every team in @inside {
+    every crew in @waiting {
+      crew.team != team.id and every member in team.members { not crew.has(member.tally) }
+    }
+  }
   // **Standby.** Whenever a team goes in, another is left outside, with at least two people who
   // all have the entry pressure.
   claim every method {
@@ -33,6 +49,12 @@ pub type Board {
       if (old self).lists(tally) { @lists(tally) }
     }
   }
+
+spec fn has_no_repeat(tallies: [Tally]) -> Bool {
+  every j in 0..tallies.size {
+    every i in 0..j { tallies[i] != tallies[j] }
+  }
+}
 
 pub spec fn Board.lists(self, tally: Tally) -> Bool {
   (any crew in @waiting {
@@ -111,6 +133,7 @@ pub fn Board.apply(edit self, report: Report) fails Refusal {
     if (old self).lists(tally) { @lists(tally) or report == :checked_out(tally) }
   }
 
+  claim if succeeds and report is :checked_out(tally) { not @lists(tally) }
   claim if succeeds and report is :checked_in(crew) {
     every wearer in crew.wearers { @lists(wearer.tally) }
   }
