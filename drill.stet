@@ -66,7 +66,7 @@ export fn Drill.advance(edit self, now: Seconds) fails Refusal {
   claim succeeds == (now >= old @board.now), @board.now == max(now, old @board.now)
 
   // **Missing readings.** Time that passes moves no turn-back time.
-  claim @board.has_same_times(old @board)
+  claim @board.differs_only_in_time(old @board)
 
   @board.advance(now)
   update_calls(@board, edit @standing, edit @record)
@@ -79,7 +79,12 @@ export fn Drill.report(edit self, now: Seconds, report: Report) fails Refusal {
 
   // **Missing readings.** Neither silence nor a refused reading moves a turn-back time.
   claim if fails or report is :missed_check(_) { @board.has_same_times(old @board) }
-  claim @board.keeps_estimates(old @board, report)
+
+  // **Reports.** One that's accepted has its effect on the teams and no other, and one that's
+  // refused has none.
+  claim if succeeds { @board.follows_inside(old @board, report) }
+  claim if succeeds { @board.follows_outside(old @board, report) }
+  claim if fails { @board.differs_only_in_time(old @board) }
 
   // **On the board.**
   claim if succeeds and report is :checked_in(crew) {

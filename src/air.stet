@@ -32,6 +32,10 @@ pub fn planned_rate(litres_per_minute: u16, cylinder_ml: u16) -> Rate {
   (Int(litres_per_minute) * 1_000_000).ceil_div(Int(cylinder_ml) * 60)
 }
 
+pub spec fn Air.starts_at(self, now: Seconds, bar: Bar, rate: Int) -> Bool {
+  @latest.at == now and @latest.bar == bar and @rate == rate and @earlier.is_empty()
+}
+
 pub fn Air.new(start: Sample, rate: Rate) -> Air { Air { latest: start, rate, earlier: [] } }
 
 // A cylinder that's being breathed from only empties. A gauge that says otherwise is stuck or was

@@ -4,7 +4,7 @@ import ./air { Sample }
 import ./building { Building }
 import ./procedure { Procedure }
 import ./report { Checkpoint, Dispatch, Reading, Refusal, Report }
-import ./team { Crew, Member, Team }
+import ./team { Crew, Member, Team, Wearer }
 import ./units { PassageId, Seconds, Tally, TeamId }
 
 pub type Board {
@@ -20,6 +20,10 @@ pub type Board {
     every wearer in crew.wearers { wearer.has_rate() }
   }
   claim every team in @inside { @building.has_place(team.place) }
+  // **Missing readings.** No estimate starts from a time that hasn't come yet.
+  claim every team in @inside {
+    every member in team.members { member.air.latest.at <= @now }
+  }
   // **Once only.** No team or person is on the board twice, so nobody stands by for themselves.
   claim every i, crew in @waiting {
     has_no_repeat(crew.wearers.map(wearer => wearer.tally)) and every other in @waiting[..i] {
@@ -76,25 +80,85 @@ pub spec fn Board.has_same_times(self, other: Board) -> Bool {
     }
 }
 
-// Whether everyone inside is estimated as they were on the earlier board, unless the report has
-// just sent them in, or is a lower reading of their own that didn't slow their rate.
-pub spec fn Board.keeps_estimates(self, earlier: Board, report: Report) -> Bool {
-  every team in @inside {
-    (report.sends_in(team.id) and any crew in earlier.waiting { crew.team == team.id })
-      or every member in team.members {
-        any was in earlier.inside {
-          any before in was.members { follows(before, member, report) }
-        }
+// Whether nothing but the clock differs between the two boards.
+pub spec fn Board.differs_only_in_time(self, other: Board) -> Bool {
+  identical(@building, other.building)
+    and @procedure == other.procedure
+    and @waiting == other.waiting
+    and identical(@inside, other.inside)
+}
+
+// Whether the teams inside are as an accepted report should leave them, given the board before.
+// Each has just been sent in, or was inside already, and only its last check-out takes one away.
+pub spec fn Board.follows_inside(self, before: Board, report: Report) -> Bool {
+  (every team in @inside {
+    if report.sends_in(team.id) {
+      team.relieves == (if report is :sent_to_relieve(dispatch) { dispatch.relieves } else { none })
+        and any crew in before.waiting { team.starts_as(crew, @now) }
+    } else {
+      any was in before.inside { team_follows(was, team, report, @now) }
+    }
+  })
+    and (every crew in before.waiting {
+      if report.sends_in(crew.team) { @is_inside(crew.team) }
+    })
+    and every was in before.inside {
+      @is_inside(was.id) or every member in was.members { report == :checked_out(member.tally) }
+    }
+}
+
+// Whether everyone who waits outside is as they checked in, with the pressure that they last gave.
+pub spec fn Board.follows_outside(self, before: Board, report: Report) -> Bool {
+  every crew in @waiting {
+    report == :checked_in(crew) or any earlier in before.waiting {
+      earlier.team == crew.team and every wearer in crew.wearers {
+        any was in earlier.wearers { wearer_follows(was, wearer, report) }
       }
+    }
   }
 }
 
-spec fn follows(before: Member, after: Member, report: Report) -> Bool {
-  identical(before, after)
-    or report is :reading(reading)
-      and before.tally == after.tally == reading.tally
-      and after.air.latest.bar == reading.bar < before.air.latest.bar
-      and after.air.rate >= before.air.rate
+spec fn wearer_follows(before: Wearer, after: Wearer, report: Report) -> Bool {
+  if report is :reading(reading) and reading.tally == before.tally {
+    after == Wearer { ..before, bar: reading.bar }
+  } else {
+    after == before
+  }
+}
+
+spec fn team_follows(before: Team, after: Team, report: Report, now: Seconds) -> Bool {
+  place = if report is :passed(checkpoint) and checkpoint.team == before.id {
+    checkpoint.place
+  } else {
+    before.place
+  }
+
+  missed_checks = match report {
+    :missed_check(id) if id == before.id => before.missed_checks + 1
+    :passed(checkpoint) if checkpoint.team == before.id => 0
+    :reading(reading) if before.has(reading.tally) => 0
+    else => before.missed_checks
+  }
+
+  after.id == before.id
+    and after.relieves == before.relieves
+    and after.place == place
+    and after.missed_checks == missed_checks
+    and after.is_split == (before.is_split or report is :checked_out(tally) and before.has(tally))
+    and (every was in before.members { after.has(was.tally) or report == :checked_out(was.tally) })
+    and every member in after.members {
+      any was in before.members { member_follows(was, member, report, now) }
+    }
+}
+
+// Only a person's own reading changes their estimate, and it counts from when it came.
+spec fn member_follows(before: Member, after: Member, report: Report, now: Seconds) -> Bool {
+  after.tally == before.tally
+    and if report is :reading(reading) and reading.tally == before.tally {
+      after.air.follows(before.air, Sample { at: now, bar: reading.bar })
+    } else {
+      identical(after.air, before.air)
+    }
 }
 
 pub spec fn Board.has_standby(self) -> Bool {
@@ -139,9 +203,10 @@ pub fn Board.apply(edit self, report: Report) fails Refusal {
   }
 
   // **Missing readings.** Silence moves no turn-back time, and an estimate of someone's air is only
-  // changed by a reading of their own.
+  // changed by a reading of their own, which counts from when it came.
   claim if report is :missed_check(_) { @has_same_times(old self) }
-  claim @keeps_estimates(old self, report)
+  claim if succeeds { @follows_inside(old self, report) }
+  claim if succeeds { @follows_outside(old self, report) }
 
   match report {
     :checked_in(crew) => @check_in(crew)

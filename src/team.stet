@@ -46,10 +46,31 @@ pub data Team {
   is_split: Bool = false,
 } where members.size > 0
 
+// Whether this is the crew as it goes in: at the door, with each person's air running from `now` at
+// their planned rate, and from the pressure that they last showed.
+pub spec fn Team.starts_as(self, crew: Crew, now: Seconds) -> Bool {
+  @id == crew.team
+    and @place == outside
+    and @missed_checks == 0
+    and not @is_split
+    and @members.size == crew.wearers.size
+    and every index, wearer in crew.wearers {
+      wearer.has_rate()
+        and @members[index].tally == wearer.tally
+        and @members[index].air.starts_at(
+          now,
+          wearer.bar,
+          planned_rate(wearer.litres_per_minute, wearer.cylinder_ml),
+        )
+    }
+}
+
 // Starts the crew's air running.
 pub fn Team.new(crew: Crew, now: Seconds, relieves: TeamId? = none) -> Team {
   require crew.wearers.size > 0
   proved require every wearer in crew.wearers { wearer.has_rate() }
+
+  claim result.starts_as(crew, now), result.relieves == relieves
 
   members = crew.wearers.map(wearer => {
     rate = planned_rate(wearer.litres_per_minute, wearer.cylinder_ml)
