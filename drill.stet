@@ -75,6 +75,7 @@ export fn Drill.advance(edit self, now: Seconds) fails Refusal {
 // Moves the clock to `now`, and takes in what has just happened. A refused report still moves the
 // clock, unless its time is in the past.
 export fn Drill.report(edit self, now: Seconds, report: Report) fails Refusal {
+  claim succeeds == (now >= old @board.now and (old @board).accepts(report))
   claim @board.now == max(now, old @board.now)
 
   // **Missing readings.** Neither silence nor a refused reading moves a turn-back time.

@@ -161,9 +161,38 @@ spec fn member_follows(before: Member, after: Member, report: Report, now: Secon
     }
 }
 
+spec fn Board.is_fit(self, crew: Crew) -> Bool {
+  crew.wearers.size >= 2 and every wearer in crew.wearers { wearer.bar >= @procedure.entry_bar }
+}
+
 pub spec fn Board.has_standby(self) -> Bool {
-  any crew in @waiting {
-    crew.wearers.size >= 2 and every wearer in crew.wearers { wearer.bar >= @procedure.entry_bar }
+  any crew in @waiting { @is_fit(crew) }
+}
+
+spec fn Board.may_send(self, id: TeamId) -> Bool {
+  (any crew in @waiting { crew.team == id and @is_fit(crew) })
+    and any crew in @waiting { crew.team != id and @is_fit(crew) }
+}
+
+// Whether a report is fair. A board that refused everything would keep all of its other claims.
+pub spec fn Board.accepts(self, report: Report) -> Bool {
+  match report {
+    :checked_in(crew) => crew.wearers.size > 0
+      and not @is_inside(crew.team)
+      and (every other in @waiting { other.team != crew.team })
+      and has_no_repeat(crew.wearers.map(wearer => wearer.tally))
+      and every wearer in crew.wearers { wearer.has_rate() and not @lists(wearer.tally) }
+    :sent_in(id) => @may_send(id)
+    :sent_to_relieve(dispatch) => @may_send(dispatch.team) and @is_inside(dispatch.relieves)
+    :reading(reading) => @lists(reading.tally) and every team in @inside {
+      every member in team.members {
+        member.tally != reading.tally or reading.bar < member.air.latest.bar
+      }
+    }
+    :passed(checkpoint) => @is_inside(checkpoint.team) and @building.has_place(checkpoint.place)
+    :missed_check(id) => @is_inside(id)
+    :blocked(id) | :cleared(id) => id < @building.passages.size
+    :checked_out(tally) => @lists(tally)
   }
 }
 
@@ -190,6 +219,7 @@ pub fn Board.advance(edit self, now: Seconds) fails Refusal {
 }
 
 pub fn Board.apply(edit self, report: Report) fails Refusal {
+  claim succeeds == (old self).accepts(report)
   claim if fails { identical(self, old self) }
 
   // **On the board.**
