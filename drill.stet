@@ -17,6 +17,7 @@ import ./src/units { PassageId, Seconds, Tally }
 // One drill, from the first check-in to the debriefing.
 pub type Drill { board: Board, standing: List<Call> = [], record: Timeline }
   claim every method { @board.procedure == old @board.procedure }
+  claim every method { @board.building.passages == old @board.building.passages }
   // **Called out.** A team that's out of time, or has no standby team, always has a call to
   // withdraw.
   claim every team in @board.inside {
@@ -56,6 +57,12 @@ pub type Drill { board: Board, standing: List<Call> = [], record: Timeline }
 // passages by their position in `passages`.
 export fn Drill.new(place_count: u32, passages: [Passage], procedure: Procedure) -> Drill
     fails BadPlan | BadProcedure {
+  claim if succeeds {
+    result.board.procedure == procedure
+      and result.board.building.passages == passages
+      and result.board.building.blocked.is_empty()
+  }
+
   procedure.validate()
   Drill { board: Board.new(Building.new(place_count, passages), procedure), record: Timeline.new() }
 }

@@ -1,5 +1,7 @@
 // The practice building: its checkpoints, the passages between them, and the ways in and out.
 
+part proofs/searches
+
 import graph
 import ./units { PassageId, Place }
 
@@ -42,11 +44,19 @@ pub type Building {
   claim every id in @ways.passage_ids { not @blocked.has(id) }
   claim @passages.size <= max_passages
   claim @ways.network.graph.node_count == @longest_passage.size > 0
+  claim every passage in @passages {
+    passage.seconds > 0 and max(passage.from, passage.to) < @longest_passage.size
+  }
+  claim @ways.are_of(@passages, @blocked)
+  claim @ways.found(@ways.from_outside, outside)
+  claim every place, longest in @longest_passage { is_longest_at(@passages, place, longest) }
 
-// The passages that are open, as a network. `passage_ids` and `costs` are indexed by its edges.
+// The passages that are open, as a network. `passage_ids`, `ends` and `costs` are indexed by its
+// edges.
 type Ways {
   network: graph.Network,
   passage_ids: List<PassageId>,
+  ends: ProofOnly<List<(Int, Int)>>,
   costs: List<u32>,
   from_outside: graph.ShortestPaths,
 } where passage_ids.size == costs.size == network.edge_count == from_outside.edge_count
@@ -56,9 +66,12 @@ fn find_ways(place_count: Size, passages: [Passage], blocked: Set<PassageId>) ->
 
   claim result.network.graph.node_count == place_count
   claim every id in result.passage_ids { not blocked.has(id) }
+  claim result.are_of(passages, blocked), result.found(result.from_outside, outside)
 
   var passage_ids = List<PassageId>(), ends = List<(Int, Int)>(), costs = List<u32>()
   for index, passage in passages {
+    invariant lists_open(passage_ids, ends, costs, passages[..index], blocked)
+
     id = PassageId(index)
     if blocked.has(id) { continue }
     passage_ids.push(id)
@@ -68,23 +81,21 @@ fn find_ways(place_count: Size, passages: [Passage], blocked: Set<PassageId>) ->
 
   network = graph.Network.undirected(place_count, ends) else panic("the plan was checked")
   from_outside = network.shortest_paths([outside], costs)
-  Ways { network, passage_ids, costs, from_outside }
+  Ways { network, passage_ids, ends: proof_only(ends), costs, from_outside }
 }
 
-// Most routes begin or end outside. Those need no search, which matters because every call's route
-// is looked up again each second.
-fn Ways.quickest_path(self, from: Place, to: Place) -> graph.ShortestPath? {
-  require from < @network.graph.node_count, to < @network.graph.node_count
+fn Ways.search(self, start: Place) -> graph.ShortestPaths {
+  require start < @network.graph.node_count
 
-  if from == outside { return @from_outside.path(to) }
-  if to != outside { return @network.shortest_path(from, to, @costs) }
+  claim @found(result, start)
 
-  way_in = try @from_outside.path(from)
-  graph.ShortestPath { ..way_in, nodes: way_in.nodes.reversed(), edges: way_in.edges.reversed() }
+  @network.shortest_paths([start], @costs)
 }
 
 // The places are numbered from 0, which is outside, up to `place_count - 1`.
 pub fn Building.new(place_count: u32, passages: [Passage]) -> Building fails BadPlan {
+  claim if succeeds { result.passages == passages and result.blocked.is_empty() }
+
   if place_count < 2 { fail :too_few_places }
 
   // This comes before any list is made, so that a wild count can't fill the memory.
@@ -93,6 +104,10 @@ pub fn Building.new(place_count: u32, passages: [Passage]) -> Building fails Bad
 
   var longest_passage = List.filled(place_count, u16(0))
   for index, passage in passages {
+    invariant every place, longest in longest_passage {
+      is_longest_at(passages[..index], place, longest)
+    }
+
     if passage.seconds == 0 or passage.from == passage.to { fail :bad_passage(index) }
     if max(passage.from, passage.to) >= place_count { fail :bad_passage(index) }
     longest_passage[passage.from] = max(longest_passage[passage.from], passage.seconds)
@@ -122,14 +137,56 @@ pub fn Building.set_blocked(edit self, id: PassageId, is_blocked: Bool) {
   @ways = find_ways(@longest_passage.size, @passages, @blocked)
 }
 
-// Returns the longest that it can take to walk between the outside and a team whose last checkpoint
-// was `place`, or none if they're cut off. They may have gone on from there in any direction, so
-// this allows for walking back the whole of the longest passage.
-pub fn Building.way_out(self, place: Place) -> Walk? {
-  require @has_place(place)
+spec fn Passage.touches(self, place: Int) -> Bool { @from == place or @to == place }
 
-  seconds = try @ways.from_outside.cost(place)
-  Walk.of(i128(seconds) + @longest_passage[place]) else panic("a quickest route repeats no passage")
+spec fn Passage.joins(self, a: Int, b: Int) -> Bool {
+  @from == a and @to == b or @from == b and @to == a
+}
+
+// Whether `seconds` is the time of the longest passage that begins at a place, or 0 if none does.
+spec fn is_longest_at(passages: [Passage], place: Int, seconds: Int) -> Bool {
+  (every passage in passages {
+    if passage.touches(place) { passage.seconds <= seconds }
+  })
+    and (seconds == 0
+      or any passage in passages { passage.touches(place) and passage.seconds == seconds })
+}
+
+spec fn Building.can_take(self, leg: Leg, from: Place) -> Bool {
+  leg.passage < @passages.size
+    and not @blocked.has(leg.passage)
+    and @passages[leg.passage].joins(from, leg.to)
+}
+
+// Whether the legs lead from one place to the other by open passages, each from where the last
+// ended.
+pub spec fn Building.leads(self, legs: [Leg], from: Place, to: Place) -> Bool {
+  (legs.last()?.to else from) == to and every index, leg in legs {
+    @can_take(leg, if index == 0 { from } else { legs[index - 1].to })
+  }
+}
+
+pub spec fn Building.seconds_along(self, legs: [Leg]) -> Int {
+  legs.sum(leg => Int(@passages.get(leg.passage)?.seconds else 0))
+}
+
+// Whether this is a true route with its true time. None is only right if there's no route at all.
+// If it begins or ends outside, no other is quicker.
+pub spec fn Building.is_route(self, route: Route?, from: Place, to: Place) -> Bool {
+  opaque
+
+  match route {
+    some(found) => @leads(found.legs, from, to)
+      and found.seconds == @seconds_along(found.legs)
+      and if from == outside or to == outside { @takes_at_least(found.seconds, from, to) }
+    none => every legs: List<Leg> { not @leads(legs, from, to) }
+  }
+}
+
+spec fn Building.takes_at_least(self, seconds: Int, from: Place, to: Place) -> Bool {
+  every legs: List<Leg> {
+    if @leads(legs, from, to) { seconds <= @seconds_along(legs) }
+  }
 }
 
 pub spec fn Building.is_open(self, route: Route?) -> Bool {
@@ -138,19 +195,123 @@ pub spec fn Building.is_open(self, route: Route?) -> Bool {
   }
 }
 
+// Returns the longest that it can take to walk between the outside and a team whose last checkpoint
+// was `place`, or none if they're cut off. They may have gone on from there in any direction, so
+// this allows for walking back the whole of the longest passage.
+pub fn Building.way_out(self, place: Place) -> Walk? {
+  require @has_place(place)
+
+  // **Way out.**
+  claim if @route(place, outside) returns quickest {
+    match quickest {
+      some(route) => result is some(walk) and is_longest_at(@passages, place, walk - route.seconds)
+      none => result is none
+    }
+  }
+
+  seconds = try @ways.from_outside.cost(place)
+  proof time_is_bounded(self, @ways.from_outside, outside, place)
+  seconds + @longest_passage[place]
+}
+
 // Returns the quickest open route, or none if there isn't one.
 pub fn Building.route(self, from: Place, to: Place) -> Route? {
   require @has_place(from), @has_place(to)
 
   // **Open routes.**
   claim @is_open(result)
+  claim @is_route(result, from, to)
+  claim if to == outside { result?.seconds == @ways.from_outside.cost(from) }
 
-  path = try @ways.quickest_path(from, to)
-  var legs = List<Leg>()
-  for step, edge in path.edges {
-    end = path.nodes.get(step + 1) else panic("a path has one more node than it has edges")
-    legs.push(Leg { passage: @ways.passage_ids[edge], to: end })
+  // Most routes begin or end outside. Those need no search, which matters because every call's
+  // route is looked up again each second.
+  if to == outside { return @follow(@ways.from_outside, from, outside) }
+  if from != outside {
+    return @nearby_route(from, to) else @follow(@ways.search(to), from, to)
   }
 
-  Route { legs, seconds: path.cost }
+  prove every legs: List<Leg> {
+    if @leads(legs, outside, to) {
+      @ways.from_outside.has_path(to) and @ways.from_outside.cost_spec(to) <= @seconds_along(legs)
+    }
+  } by {
+    route_is_no_shortcut(self, @ways.from_outside, outside, legs, outside, to)
+  }
+
+  way_out = try @follow(@ways.from_outside, to, outside)
+  Route { legs: @retrace(way_out.legs, to), seconds: way_out.seconds }
+}
+
+// Looks for a route by a search that stops as soon as it arrives, which takes under half as long as
+// a full one. The graph library proves nothing about its answer, so each leg is checked.
+fn Building.nearby_route(self, from: Place, to: Place) -> Route? {
+  require @has_place(from), @has_place(to)
+
+  claim if result is some(route) {
+    @leads(route.legs, from, to) and route.seconds == @seconds_along(route.legs)
+  }
+
+  path = try @ways.network.shortest_path(from, to, @ways.costs)
+  var legs = List<Leg>(), here = from, seconds = 0
+  for edge in path.edges {
+    invariant @leads(legs, from, here) and seconds == @seconds_along(legs)
+
+    id = @ways.passage_ids[edge]
+    passage = @passages[id]
+    if here != passage.from and here != passage.to { return none }
+    here = if here == passage.from { passage.to } else { passage.from }
+    legs.push(Leg { passage: id, to: here })
+    seconds = try seconds.checked_add(passage.seconds)
+  }
+
+  if here == to { Route { legs, seconds } } else { none }
+}
+
+// Follows a search back from a place to where the search began.
+fn Building.follow(self, paths: graph.ShortestPaths, from: Place, start: Place) -> Route? {
+  proved require @has_place(from) and @has_place(start) and @ways.found(paths, start)
+
+  claim terminates
+  claim result?.seconds == paths.cost(from)
+  claim @is_route(result, from, start)
+
+  prove every legs: List<Leg> {
+    if @leads(legs, from, start) {
+      paths.has_path(from) and paths.cost_spec(from) <= @seconds_along(legs)
+    }
+  } by {
+    route_is_no_shortcut(self, paths, start, legs, from, start)
+  }
+
+  seconds = try paths.cost(from)
+  var legs = List<Leg>(), here = from
+  while here != start {
+    decreases paths.cost_spec(here)
+    invariant @has_place(here) and paths.has_path(here) and @leads(legs, from, here)
+    invariant seconds == @seconds_along(legs) + paths.cost_spec(here)
+
+    proof step_back(self, paths, start, here)
+    (next, edge) = paths.last_step(here) else never
+    proof time_is_bounded(self, paths, start, next)
+    legs.push(Leg { passage: @ways.passage_ids[edge], to: next })
+    here = next
+  }
+
+  Route { legs, seconds }
+}
+
+// Returns the legs that lead back along a route to where it began.
+fn Building.retrace(self, legs: [Leg], from: Place) -> List<Leg> {
+  claim every to: Place {
+    if @leads(legs, from, to) { @leads(result, to, from) }
+  }
+
+  claim @seconds_along(result) == @seconds_along(legs)
+
+  var back = List<Leg>()
+  for index, leg in reverse legs {
+    back.push(Leg { passage: leg.passage, to: if index == 0 { from } else { legs[index - 1].to } })
+  }
+
+  back
 }
