@@ -6,7 +6,9 @@ must only panic explicitly
 
 import ./src/board { Board }
 import ./src/building { BadPlan, Building, Passage }
-import ./src/calls { Call, is_out_of_time, is_route_open, relieves, revise, withdraws }
+import ./src/calls {
+  Call, has_cause, has_to_leave, is_route_open, owes_reading, relieves, revise, withdraws,
+}
 import ./src/procedure { BadProcedure, Procedure }
 import ./src/relief { is_in_danger }
 import ./src/report { Refusal, Report }
@@ -18,10 +20,10 @@ import ./src/units { PassageId, Seconds, Tally }
 pub type Drill { board: Board, standing: List<Call> = [], record: Timeline }
   claim every method { @board.procedure == old @board.procedure }
   claim every method { @board.building.passages == old @board.building.passages }
-  // **Called out.** A team that's out of time, or has no standby team, always has a call to
-  // withdraw.
+  // **Called out.** A team always has a call to withdraw if it's out of time, cut off or silent, a
+  // reading is overdue, no team stands by, a member has checked out, or its relief job is over.
   claim every team in @board.inside {
-    if is_out_of_time(@board, team) or not @board.has_standby() { withdraws(@standing, team.id) }
+    if has_to_leave(@board, team) { withdraws(@standing, team.id) }
   }
   // The call is never taken back while the team is inside.
   claim every method {
@@ -30,6 +32,10 @@ pub type Drill { board: Board, standing: List<Call> = [], record: Timeline }
         withdraws(@standing, team.id)
       }
     }
+  }
+  // **Readings.** A person is asked for a reading exactly when they owe one.
+  claim every tally: Tally {
+    @standing.has(:read_gauge(tally)) == owes_reading(@board, tally)
   }
   // **Relief.** A team that's cut off, silent or about to be out of reach always has a call for it.
   claim every team in @board.inside {
@@ -74,6 +80,11 @@ export fn Drill.advance(edit self, now: Seconds) fails Refusal {
 
   // **Missing readings.** Time that passes moves no turn-back time.
   claim @board.differs_only_in_time(old @board)
+
+  // **Called out.**
+  claim every call in @standing {
+    if call is :withdraw(withdrawal) { has_cause(withdrawal, @board, old @standing) }
+  }
 
   @board.advance(now)
   update_calls(@board, edit @standing, edit @record)

@@ -65,14 +65,67 @@ pub spec fn is_out_of_time(board: Board, team: Team) -> Bool {
   }
 }
 
+// Whether a reason to call a team out is true of it now.
+pub spec fn applies(reason: WithdrawalReason, board: Board, team: Team) -> Bool {
+  spec procedure = board.procedure
+  match reason {
+    :cut_off => board.building.has_place(team.place) and board.building.way_out(team.place) is none
+    :out_of_contact => team.missed_checks >= procedure.missed_check_limit
+    :time_up => is_out_of_time(board, team)
+    :reading_overdue => any member in team.members {
+      board.now - member.air.latest.at >= procedure.reading_interval + procedure.reading_grace
+    }
+    :no_standby => not board.has_standby()
+    :split => team.is_split
+    :relief_done => team.relieves is some(id) and not board.is_inside(id)
+  }
+}
+
+pub spec fn has_to_leave(board: Board, team: Team) -> Bool {
+  applies(:time_up, board, team)
+    or applies(:out_of_contact, board, team)
+    or applies(:reading_overdue, board, team)
+    or applies(:no_standby, board, team)
+    or applies(:split, board, team)
+    or applies(:relief_done, board, team)
+}
+
+// Whether a withdrawal's reason is true of its team now, or is the one that it was first given.
+pub spec fn has_cause(withdrawal: Withdrawal, board: Board, earlier: [Call]) -> Bool {
+  if withdraws(earlier, withdrawal.team) {
+    any call in earlier {
+      call is :withdraw(was) and was.team == withdrawal.team and was.reason == withdrawal.reason
+    }
+  } else {
+    any team in board.inside {
+      team.id == withdrawal.team and applies(withdrawal.reason, board, team)
+    }
+  }
+}
+
+pub spec fn owes_reading(board: Board, tally: Tally) -> Bool {
+  any team in board.inside {
+    any member in team.members {
+      member.tally == tally
+        and (team.missed_checks > 0
+          or board.now - member.air.latest.at >= board.procedure.reading_interval)
+    }
+  }
+}
+
 // Returns the calls that stand now, most urgent kind first, given those that stood before.
 pub fn revise(board: Board, standing: [Call]) -> List<Call> {
   // **Called out.**
   claim every team in board.inside {
-    if is_out_of_time(board, team) or withdraws(standing, team.id) or not board.has_standby() {
-      withdraws(result, team.id)
-    }
+    if has_to_leave(board, team) or withdraws(standing, team.id) { withdraws(result, team.id) }
   }
+
+  claim every call in result {
+    if call is :withdraw(withdrawal) { has_cause(withdrawal, board, standing) }
+  }
+
+  // **Readings.**
+  claim every tally: Tally { result.has(:read_gauge(tally)) == owes_reading(board, tally) }
 
   // **Relief.**
   claim every team in board.inside {
@@ -97,11 +150,12 @@ pub fn revise(board: Board, standing: [Call]) -> List<Call> {
 
 fn withdrawals(board: Board, standing: [Call]) -> List<Withdrawal> {
   claim every team in board.inside {
-    if is_out_of_time(board, team) or withdraws(standing, team.id) or not board.has_standby() {
+    if has_to_leave(board, team) or withdraws(standing, team.id) {
       any withdrawal in result { withdrawal.team == team.id }
     }
   }
 
+  claim every withdrawal in result { has_cause(withdrawal, board, standing) }
   claim every withdrawal in result { board.building.is_open(withdrawal.route) }
 
   has_standby = not board.standby_teams().is_empty()
@@ -122,6 +176,12 @@ fn earlier_reason(standing: [Call], team: TeamId) -> WithdrawalReason? {
 
 fn new_reason(board: Board, team: Team, has_standby: Bool) -> WithdrawalReason? {
   require board.building.has_place(team.place)
+  proved require has_standby == board.has_standby()
+
+  claim match result {
+    some(reason) => applies(reason, board, team)
+    none => not has_to_leave(board, team)
+  }
 
   way_out = board.building.way_out(team.place) else return :cut_off
   if team.is_out_of_contact(board.procedure) { return :out_of_contact }
@@ -135,6 +195,7 @@ fn new_reason(board: Board, team: Team, has_standby: Bool) -> WithdrawalReason? 
 // After a missed radio check, everyone in the team is asked, until one of them is heard from.
 fn gauge_calls(board: Board) -> List<Call> {
   claim every call in result { call is :read_gauge(_) }
+  claim every tally: Tally { result.has(:read_gauge(tally)) == owes_reading(board, tally) }
 
   var calls = List<Call>()
   for team in board.inside {
