@@ -7,7 +7,7 @@ must only panic explicitly
 import ./src/board { Board }
 import ./src/building { BadPlan, Building, Passage }
 import ./src/calls {
-  Call, has_cause, has_to_leave, is_route_open, owes_reading, relieves, revise, withdraws,
+  Call, has_cause, has_to_leave, is_route_open, is_sound, owes_reading, relieves, revise, withdraws,
 }
 import ./src/procedure { BadProcedure, Procedure }
 import ./src/relief { is_in_danger }
@@ -43,6 +43,9 @@ pub type Drill { board: Board, standing: List<Call> = [], record: Timeline }
   }
   // **Open routes.** No call that stands leads through a blocked passage.
   claim every call in @standing { is_route_open(call, @board.building) }
+  // Each route leads where its call says, and a call has none only if there is none. Relief is only
+  // called for a team in danger, and only from a team that can give it.
+  claim every call in @standing { is_sound(call, @board, @standing) }
   // **Standby.** Whenever a team goes in, a ready one is left outside.
   claim every method {
     every team in @board.inside {

@@ -169,7 +169,7 @@ pub spec fn Board.has_standby(self) -> Bool {
   any crew in @waiting { @is_fit(crew) }
 }
 
-spec fn Board.may_send(self, id: TeamId) -> Bool {
+pub spec fn Board.may_send(self, id: TeamId) -> Bool {
   (any crew in @waiting { crew.team == id and @is_fit(crew) })
     and any crew in @waiting { crew.team != id and @is_fit(crew) }
 }
@@ -208,6 +208,10 @@ pub fn Board.is_inside(self, id: TeamId) -> Bool { @inside.any(team => team.id =
 
 // Returns the teams that are outside and fit to go in, longest waiting first.
 pub fn Board.standby_teams(self) -> List<TeamId> {
+  claim if result.size > 1 {
+    every id in result { @may_send(id) }
+  }
+
   @waiting.filter(crew => crew.is_ready(@procedure)).map(crew => crew.team)
 }
 

@@ -57,6 +57,23 @@ pub spec fn is_route_open(call: Call, building: Building) -> Bool {
   }
 }
 
+// Whether a withdrawal is for a team that's inside, and has the quickest way out from where it is.
+pub spec fn Withdrawal.is_sound(self, board: Board) -> Bool {
+  any team in board.inside {
+    team.id == @team and board.building.is_route(@route, team.place, outside)
+  }
+}
+
+// A relief team that has been called out isn't counted on.
+pub spec fn is_sound(call: Call, board: Board, calls: [Call]) -> Bool {
+  match call {
+    :relieve(relief) => relief.is_sound(board)
+      and if relief.responder is :on_its_way(id) { not withdraws(calls, id) }
+    :withdraw(withdrawal) => withdrawal.is_sound(board)
+    :ready_teams(_) | :read_gauge(_) => true
+  }
+}
+
 // Whether a team's turn-back time has come, or it has no way out.
 pub spec fn is_out_of_time(board: Board, team: Team) -> Bool {
   board.building.has_place(team.place) and match board.building.way_out(team.place) {
@@ -134,6 +151,7 @@ pub fn revise(board: Board, standing: [Call]) -> List<Call> {
 
   // **Open routes.**
   claim every call in result { is_route_open(call, board.building) }
+  claim every call in result { is_sound(call, board, result) }
 
   leaving = withdrawals(board, standing)
   needed = reliefs(board, leaving.map(withdrawal => withdrawal.team))
@@ -157,6 +175,7 @@ fn withdrawals(board: Board, standing: [Call]) -> List<Withdrawal> {
 
   claim every withdrawal in result { has_cause(withdrawal, board, standing) }
   claim every withdrawal in result { board.building.is_open(withdrawal.route) }
+  claim every withdrawal in result { withdrawal.is_sound(board) }
 
   has_standby = not board.standby_teams().is_empty()
   board.inside.filter_map(team => {

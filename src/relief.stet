@@ -44,6 +44,22 @@ pub spec fn is_in_danger(board: Board, team: Team) -> Bool {
   }
 }
 
+// Whether a call for relief is for a team that's in danger, names a team that can answer it, and
+// has a true route from where that team is.
+pub spec fn Relief.is_sound(self, board: Board) -> Bool {
+  any team in board.inside {
+    team.id == @team and is_in_danger(board, team) and match @responder {
+      :on_its_way(id) => any helper in board.inside {
+        helper.id == id
+          and helper.relieves == @team
+          and board.building.is_route(@route, helper.place, team.place)
+      }
+      :send(id) => board.may_send(id) and board.building.is_route(@route, outside, team.place)
+      :nobody => board.building.is_route(@route, outside, team.place)
+    }
+  }
+}
+
 // Returns the reliefs that are needed, for the team with the least time first. `leaving` has the
 // teams that have been called out, which can't be counted on to help.
 pub fn reliefs(board: Board, leaving: [TeamId]) -> List<Relief> {
@@ -54,12 +70,20 @@ pub fn reliefs(board: Board, leaving: [TeamId]) -> List<Relief> {
   }
 
   claim every relief in result { board.building.is_open(relief.route) }
+  claim every relief in result { relief.is_sound(board) }
+  claim every relief in result {
+    if relief.responder is :on_its_way(id) { not leaving.has(id) }
+  }
 
   var needs = board.inside.filter_map(team => Need { team, reason: try relief_reason(board, team) })
   needs.sort_by(need => need.team.reserve_at(board.procedure))
 
   var reliefs = List<Relief>(), standby = board.standby_teams()
   for need in needs {
+    invariant every relief in reliefs { relief.is_sound(board) }
+    invariant standby.size <= board.standby_teams().size
+    invariant every id in standby { board.standby_teams().has(id) }
+
     var responder = Responder.nobody, start = outside
     if board.inside.first_where(other => is_helping(other, need.team, leaving)) is some(helper) {
       (responder, start) = (:on_its_way(helper.id), helper.place)
