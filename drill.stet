@@ -7,7 +7,8 @@ must only panic explicitly
 import ./src/board { Board }
 import ./src/building { BadPlan, Building, Passage }
 import ./src/calls {
-  Call, has_cause, has_to_leave, is_route_open, is_sound, owes_reading, relieves, revise, withdraws,
+  Call, are_consistent, has_cause, has_to_leave, is_route_open, is_sound, owes_reading, relieves,
+  revise, withdraws,
 }
 import ./src/procedure { BadProcedure, Procedure }
 import ./src/relief { is_in_danger }
@@ -58,9 +59,11 @@ pub type Drill { board: Board, standing: List<Call> = [], record: Timeline }
       if (old @board).lists(tally) { @board.lists(tally) }
     }
   }
-  // **Timeline.** Every call is on it, and it's only ever added to.
-  claim every call in @standing { @record.shows(call) }
-  claim every method { @record.extends(old @record) }
+  // **Timeline.** Read from its start, it gives exactly the calls that stand.
+  claim are_consistent(@standing), @record.shows(@standing)
+  // It's only ever added to, with the time on the clock, so it's in order.
+  claim every method { @record.extends_at(old @record, @board.now) }
+  claim @record.is_in_order_up_to(@board.now)
 
 // Begins a drill at time 0. The building's places are numbered from 0, which is outside, and its
 // passages by their position in `passages`.
@@ -150,6 +153,8 @@ export fn Drill.report(edit self, now: Seconds, report: Report) fails Refusal {
 }
 
 fn update_calls(board: Board, edit standing: List<Call>, edit record: Timeline) {
+  proved require are_consistent(standing) and record.shows(standing)
+
   calls = revise(board, standing)
   record.add_calls(board.now, standing, calls)
   standing = calls

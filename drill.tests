@@ -246,6 +246,12 @@ test "the timeline shows a call being revised by a blockage" {
   expect turn_back.at == 1870 and places(call.route) == [2, 4, 0]
 }
 
+test "each call for the same person's reading is on the timeline" {
+  var drill = in_the_cellar(usual)
+  drill.report(300, reading(11, 290))
+  expect drill.events_of(600, reading(11, 280)).has(:called(:read_gauge(11)))
+}
+
 test "a refused report is on the timeline, which never goes back in time" {
   var drill = in_the_cellar()
   drill.advance(50)

@@ -49,6 +49,25 @@ pub spec fn relieves(calls: [Call], team: TeamId) -> Bool {
   any call in calls { call is :relieve(relief) and relief.team == team }
 }
 
+// Whether two calls are of one kind, and about the same team or person.
+pub spec fn have_same_subject(a: Call, b: Call) -> Bool { subject(a) == subject(b) }
+
+spec fn subject(call: Call) -> (Int, Int) {
+  match call {
+    :relieve(relief) => (0, relief.team)
+    :ready_teams(_) => (1, 0)
+    :withdraw(withdrawal) => (2, withdrawal.team)
+    :read_gauge(tally) => (3, tally)
+  }
+}
+
+// Whether no two of the calls say different things about one subject.
+pub spec fn are_consistent(calls: [Call]) -> Bool {
+  every a in calls {
+    every b in calls { a == b or not have_same_subject(a, b) }
+  }
+}
+
 pub spec fn is_route_open(call: Call, building: Building) -> Bool {
   match call {
     :relieve(relief) => building.is_open(relief.route)
@@ -152,6 +171,7 @@ pub fn revise(board: Board, standing: [Call]) -> List<Call> {
   // **Open routes.**
   claim every call in result { is_route_open(call, board.building) }
   claim every call in result { is_sound(call, board, result) }
+  claim are_consistent(result)
 
   leaving = withdrawals(board, standing)
   needed = reliefs(board, leaving.map(withdrawal => withdrawal.team))
@@ -176,6 +196,9 @@ fn withdrawals(board: Board, standing: [Call]) -> List<Withdrawal> {
   claim every withdrawal in result { has_cause(withdrawal, board, standing) }
   claim every withdrawal in result { board.building.is_open(withdrawal.route) }
   claim every withdrawal in result { withdrawal.is_sound(board) }
+  claim every a in result {
+    every b in result { a == b or a.team != b.team }
+  }
 
   has_standby = not board.standby_teams().is_empty()
   board.inside.filter_map(team => {

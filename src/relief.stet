@@ -71,6 +71,10 @@ pub fn reliefs(board: Board, leaving: [TeamId]) -> List<Relief> {
 
   claim every relief in result { board.building.is_open(relief.route) }
   claim every relief in result { relief.is_sound(board) }
+  claim every a in result {
+    every b in result { a == b or a.team != b.team }
+  }
+
   claim every relief in result {
     if relief.responder is :on_its_way(id) { not leaving.has(id) }
   }
@@ -79,7 +83,12 @@ pub fn reliefs(board: Board, leaving: [TeamId]) -> List<Relief> {
   needs.sort_by(need => need.team.reserve_at(board.procedure))
 
   var reliefs = List<Relief>(), standby = board.standby_teams()
-  for need in needs {
+  prove every j in 0..needs.size {
+    every i in 0..j { needs[i].team.id != needs[j].team.id }
+  }
+
+  for index, need in needs {
+    invariant reliefs.size == index and every i in 0..index { reliefs[i].team == needs[i].team.id }
     invariant every relief in reliefs { relief.is_sound(board) }
     invariant standby.size <= board.standby_teams().size
     invariant every id in standby { board.standby_teams().has(id) }

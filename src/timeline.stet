@@ -1,7 +1,7 @@
 // The record of a drill, for its debriefing.
 
 import ./board { Board }
-import ./calls { Call }
+import ./calls { Call, are_consistent, have_same_subject }
 import ./report { Refusal, Report }
 import ./status { timing }
 import ./units { Seconds, Tally, TeamId }
@@ -39,20 +39,58 @@ pub spec fn Timeline.extends(self, earlier: Timeline) -> Bool {
   earlier.entries.size <= @entries.size and @entries[..earlier.entries.size] == earlier.entries
 }
 
-pub spec fn Timeline.shows(self, call: Call) -> Bool {
-  any entry in @entries {
-    entry.event == :called(call) or entry.event == :revised(call)
+pub spec fn Timeline.extends_at(self, earlier: Timeline, now: Seconds) -> Bool {
+  @extends(earlier) and every entry in @entries[earlier.entries.size..] { entry.at == now }
+}
+
+pub spec fn Timeline.is_in_order_up_to(self, now: Seconds) -> Bool {
+  every index, entry in @entries {
+    entry.at <= now and (index == 0 or @entries[index - 1].at <= entry.at)
   }
+}
+
+spec fn makes(event: Event, call: Call) -> Bool {
+  event == :called(call) or event == :revised(call)
+}
+
+spec fn is_about(event: Event, call: Call) -> Bool {
+  event is :called(other) | :revised(other) | :ended(other) and have_same_subject(other, call)
+}
+
+// Whether a reader would take this call to stand: the last entry on its subject makes it.
+spec fn stands_in(entries: [Entry], call: Call) -> Bool {
+  last = entries.last() else return false
+  if is_about(last.event, call) { return makes(last.event, call) }
+  stands_in(entries[..entries.size - 1], call)
+}
+
+// Whether a reader would take these calls to stand, and no others.
+pub spec fn Timeline.shows(self, calls: [Call]) -> Bool {
+  opaque
+  every call: Call { stands_in(@entries, call) == calls.has(call) }
 }
 
 pub fn Timeline.new() -> Timeline { Timeline {} }
 
 pub fn Timeline.add(edit self, at: Seconds, take event: Event) {
+  claim @entries == old @entries + [Entry { at, event: old event }]
+  claim every call: Call {
+    stands_in(@entries, call)
+      == if is_about(old event, call) {
+        makes(old event, call)
+      } else {
+        stands_in(old @entries, call)
+      }
+  }
+
   @entries.push(Entry { at, event })
 }
 
 // Records each turn-back time that has changed since this was last called.
 pub fn Timeline.add_turn_backs(edit self, board: Board) {
+  claim @extends_at(old self, board.now)
+  claim every call: Call { stands_in(@entries, call) == stands_in(old @entries, call) }
+
   current = board.inside.map(team => TurnBack {
     team: team.id,
     at: timing(board, team)?.turn_back_at,
@@ -68,15 +106,32 @@ pub fn Timeline.add_turn_backs(edit self, board: Board) {
 
 // Records how the standing calls have changed.
 pub fn Timeline.add_calls(edit self, at: Seconds, before: [Call], after: [Call]) {
-  claim every call in after { before.has(call) or @shows(call) }
+  proved require @shows(before) and are_consistent(before) and are_consistent(after)
+
+  claim @shows(after), @extends_at(old self, at)
 
   if before == after { return }
 
-  for call in before {
+  for index, call in before {
+    invariant every other: Call {
+      stands_in(@entries, other)
+        == (before.has(other)
+          and (not before[..index].has(other)
+            or any next in after { have_same_subject(other, next) }))
+    }
+
     if not after.any(other => is_same_matter(call, other)) { @add(at, :ended(call)) }
   }
 
-  for call in after {
+  for index, call in after {
+    invariant every other: Call {
+      stands_in(@entries, other)
+        == (after[..index].has(other)
+          or before.has(other)
+            and (any next in after { have_same_subject(other, next) })
+            and every done in after[..index] { not have_same_subject(other, done) })
+    }
+
     if before.has(call) { continue }
     is_revision = before.any(other => is_same_matter(call, other))
     @add(at, if is_revision { :revised(call) } else { :called(call) })
@@ -85,6 +140,8 @@ pub fn Timeline.add_calls(edit self, at: Seconds, before: [Call], after: [Call])
 
 // Whether one call would replace the other.
 fn is_same_matter(a: Call, b: Call) -> Bool {
+  claim result == have_same_subject(a, b)
+
   match a {
     :relieve(relief) => b is :relieve(other) and other.team == relief.team
     :ready_teams(_) => b is :ready_teams(_)
