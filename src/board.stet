@@ -161,7 +161,7 @@ spec fn member_follows(before: Member, after: Member, report: Report, now: Secon
     }
 }
 
-spec fn Board.is_fit(self, crew: Crew) -> Bool {
+pub spec fn Board.is_fit(self, crew: Crew) -> Bool {
   crew.wearers.size >= 2 and every wearer in crew.wearers { wearer.bar >= @procedure.entry_bar }
 }
 

@@ -50,22 +50,51 @@ pub data MemberStatus {
   way_out_bar: Int?,
 }
 
-// Whether the officer sees everyone who is on the board, and each team's true turn-back time.
+// Whether the officer sees everyone who is on the board and nobody else, with their true numbers.
 pub spec fn Status.shows(self, board: Board) -> Bool {
-  @waiting == board.waiting and every team in board.inside {
-    any shown in @inside { shown.shows(board, team) }
-  }
+  @now == board.now
+    and @waiting == board.waiting
+    and (every id: TeamId {
+      @standby.has(id) == any crew in board.waiting { crew.team == id and board.is_fit(crew) }
+    })
+    and @inside.size == board.inside.size
+    and every index, team in board.inside { @inside[index].shows(board, team) }
 }
 
 pub spec fn TeamStatus.shows(self, board: Board, team: Team) -> Bool {
+  if not board.building.has_place(team.place) { return false }
+
+  way_out = board.building.way_out(team.place)
   @team == team.id
-    and every member in team.members {
-      any row in @members { row.tally == member.tally }
-    }
-    and board.building.has_place(team.place)
-    and match board.building.way_out(team.place) {
-      some(walk) => @timing?.turn_back_at == team.turn_back_at(board.procedure, walk)
+    and @place == team.place
+    and @missed_checks == team.missed_checks
+    and (any first in team.members {
+      first.tally == @first_to_leave and every other in team.members {
+        first.air.lasts_until(board.procedure.reserve_bar)
+          <= other.air.lasts_until(board.procedure.reserve_bar)
+      }
+    })
+    and @members.size == team.members.size
+    and (every index, member in team.members { @members[index].shows(member, board.now, way_out) })
+    and match way_out {
+      some(walk) => @timing is some(times)
+        and times.turn_back_at == team.turn_back_at(board.procedure, walk)
+        and times.way_out_seconds == walk
+        and times.relief_seconds == board.procedure.relief_delay + walk
+        and times.relief_due_at == times.turn_back_at + walk
       none => @timing is none
+    }
+}
+
+spec fn MemberStatus.shows(self, member: Member, now: Seconds, way_out: Walk?) -> Bool {
+  air = member.air
+  @tally == member.tally
+    and @bar == max(air.millibars_at(now), 0) / 1000
+    and @millibars_per_second == air.rate
+    and @read_at == air.latest.at
+    and match way_out {
+      some(walk) => @way_out_bar is some(bar) and bar == (air.rate * walk).ceil_div(1000)
+      none => @way_out_bar is none
     }
 }
 
