@@ -88,9 +88,7 @@ export fn Drill.advance(edit self, now: Seconds) fails Refusal {
   claim @board.differs_only_in_time(old @board)
 
   // **Called out.**
-  claim every call in @standing {
-    if call is :withdraw(withdrawal) { has_cause(withdrawal, @board, old @standing) }
-  }
+  claim every call in @standing { has_cause(call, @board, old @standing) }
 
   @board.advance(now)
   update_calls(@board, edit @standing, edit @record)
@@ -110,6 +108,15 @@ export fn Drill.report(edit self, now: Seconds, report: Report) fails Refusal {
   claim if succeeds { @board.follows_inside(old @board, report) }
   claim if succeeds { @board.follows_outside(old @board, report) }
   claim if fails { @board.differs_only_in_time(old @board) }
+
+  // **Called out.** A new withdrawal's reason was true just before the report, or just after it.
+  claim any before: Board {
+    before.differs_only_in_time(old @board)
+      and before.now == @board.now
+      and every call in @standing {
+        has_cause(call, before, old @standing) or has_cause(call, @board, old @standing)
+      }
+  }
 
   // **On the board.**
   claim if succeeds and report is :checked_in(crew) {

@@ -126,11 +126,12 @@ pub spec fn has_to_leave(board: Board, team: Team) -> Bool {
     or applies(:relief_done, board, team)
 }
 
-// Whether a withdrawal's reason is true of its team now, or is the one that it was first given.
-pub spec fn has_cause(withdrawal: Withdrawal, board: Board, earlier: [Call]) -> Bool {
+// Whether a call to withdraw has the reason that it was first given, or is new and has a true one.
+pub spec fn has_cause(call: Call, board: Board, earlier: [Call]) -> Bool {
+  :withdraw(withdrawal) = call else return true
   if withdraws(earlier, withdrawal.team) {
-    any call in earlier {
-      call is :withdraw(was) and was.team == withdrawal.team and was.reason == withdrawal.reason
+    any other in earlier {
+      other is :withdraw(was) and was.team == withdrawal.team and was.reason == withdrawal.reason
     }
   } else {
     any team in board.inside {
@@ -156,9 +157,7 @@ pub fn revise(board: Board, standing: [Call]) -> List<Call> {
     if has_to_leave(board, team) or withdraws(standing, team.id) { withdraws(result, team.id) }
   }
 
-  claim every call in result {
-    if call is :withdraw(withdrawal) { has_cause(withdrawal, board, standing) }
-  }
+  claim every call in result { has_cause(call, board, standing) }
 
   // **Readings.**
   claim every tally: Tally { result.has(:read_gauge(tally)) == owes_reading(board, tally) }
@@ -193,7 +192,7 @@ fn withdrawals(board: Board, standing: [Call]) -> List<Withdrawal> {
     }
   }
 
-  claim every withdrawal in result { has_cause(withdrawal, board, standing) }
+  claim every withdrawal in result { has_cause(:withdraw(withdrawal), board, standing) }
   claim every withdrawal in result { board.building.is_open(withdrawal.route) }
   claim every withdrawal in result { withdrawal.is_sound(board) }
   claim every a in result {
