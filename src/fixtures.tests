@@ -29,6 +29,39 @@ pub const usual: Procedure = Procedure {
   missed_check_limit: 2,
 }
 
+// A passage from some earlier place, and its seconds less one.
+pub type Link = (u8, u8)
+
+// Each room is joined to an earlier place, so that it has a way out, and perhaps to a second.
+pub type Rooms = List<(Link, Link?)> where 1 <= it.size <= 6
+
+pub fn passages_of(rooms: Rooms) -> List<Passage> {
+  var passages = List<Passage>()
+  for index, (first, second) in rooms {
+    room = u32(index + 1)
+    passages.push(Passage { from: u32(first.0) % room, to: room, seconds: u16(first.1) + 1 })
+    if second is some((to, seconds)) {
+      passages.push(Passage { from: room, to: u32(to) % room, seconds: u16(seconds) + 1 })
+    }
+  }
+
+  passages
+}
+
+// Numbers that an academy might use, with which a team gets in and stays for a while.
+pub data Academy { reserve_bar: u8, margin: u8, delay: u8, interval: u8, grace: u8, checks: u8 }
+
+pub fn Academy.procedure(self) -> Procedure {
+  Procedure {
+    reserve_bar: @reserve_bar / 2,
+    entry_bar: 300 - u16(@margin / 2),
+    relief_delay: @delay,
+    reading_interval: 1 + 4 * u32(@interval),
+    reading_grace: 1 + u32(@grace),
+    missed_check_limit: 1 + u32(@checks % 4),
+  }
+}
+
 // Their pressure is planned to fall by a bar every 10 seconds.
 pub fn wearer(tally: Tally, bar: Bar = 300) -> Wearer {
   Wearer { tally, bar, cylinder_ml: 6000, litres_per_minute: 36 }

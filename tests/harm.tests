@@ -3,7 +3,8 @@
 
 import /drill { Drill }
 import /src/building { Route }
-import /src/fixtures { house, pair, passed, reading, usual }
+import /src/fixtures { Academy, Rooms, house, pair, passages_of, passed, reading, usual }
+import /src/team { Crew, Wearer }
 
 // In millibars a second. The plan is for 100.
 type TrueRate = Int where 20 <= it <= 300
@@ -58,6 +59,86 @@ test "a team that wanders until it's called out gets out with its reserve" (
 
     place = if way.from == place { way.to } else { way.from }
     drill.report(now, passed(1, place))
+  }
+
+  panic("the team was never called out")
+}
+
+// Someone who breathes no harder than was planned for them.
+type Trainee {
+  cylinder_ml: CylinderSize,
+  planned_litres: Litres,
+  saved_litres: u8,
+  gives_readings: Bool,
+}
+
+type CylinderSize = u16 where 3000 <= it <= 9000
+type Litres = u16 where 30 <= it <= 120
+type Trainees = List<Trainee> where 2 <= it.size <= 5
+
+// Returns their true pressure, rounded down as a gauge shows it.
+fn Trainee.bar_after(self, seconds: Int) -> Int {
+  litres_per_minute = max(Int(@planned_litres) - @saved_litres, 10)
+  300 - (seconds * litres_per_minute * 1000).ceil_div(60 * Int(@cylinder_ml))
+}
+
+test "in any building, a team that's called out can walk out and wait for relief on its air" (
+  rooms: Rooms,
+  academy: Academy,
+  trainees: Trainees,
+  turns: [u8; 8],
+  start_minute: u16,
+) {
+  passages = passages_of(rooms)
+  procedure = academy.procedure()
+  start = 60 * u32(start_minute)
+  wearers = List.filled_by(trainees.size, index => Wearer {
+    tally: u32(index),
+    bar: 300,
+    cylinder_ml: trainees[index].cylinder_ml,
+    litres_per_minute: trainees[index].planned_litres,
+  })
+
+  var drill = Drill.new(u32(rooms.size + 1), passages, procedure)
+  drill.report(0, :checked_in(Crew { team: 1, wearers }))
+  drill.report(0, :checked_in(pair(2)))
+  drill.report(start, :sent_in(1))
+  if route_out(drill) is not none { return }  // They don't leave the door.
+
+  var elapsed: u32 = 0, place: u32 = 0
+  for leg in 0..100_000 {
+    ways = passages.filter(way => way.from == place or way.to == place)
+    way = ways[turns[leg % 8] % ways.size]
+    for step in 1..=Int(way.seconds) {
+      elapsed += 1
+      now = start + elapsed
+      drill.advance(now)
+      for index, trainee in trainees {
+        if trainee.gives_readings and drill.calls().has(:read_gauge(u32(index))) {
+          // A gauge that hasn't moved yet isn't believed.
+          drill.report(
+            now,
+            reading(u32(index), u16(trainee.bar_after(elapsed))),
+          ) catch :doubtful_reading {}
+        }
+      }
+
+      // They go back to their last checkpoint, and then follow the route. Relief walks as far.
+      if route_out(drill) is some(route) {
+        walk = step + route.seconds
+        safe_after = Int(elapsed) + walk + procedure.relief_delay + walk
+        expect trainees.all(trainee => trainee.bar_after(safe_after) >= procedure.reserve_bar)
+        return
+      }
+    }
+
+    place = if way.from == place { way.to } else { way.from }
+    drill.report(start + elapsed, passed(1, place))
+    if route_out(drill) is some(route) {
+      safe_after = Int(elapsed) + route.seconds + procedure.relief_delay + route.seconds
+      expect trainees.all(trainee => trainee.bar_after(safe_after) >= procedure.reserve_bar)
+      return
+    }
   }
 
   panic("the team was never called out")

@@ -4,7 +4,7 @@
 import /drill { Drill }
 import /src/building { Passage, Route }
 import /src/calls { Call, Withdrawal, WithdrawalReason }
-import /src/fixtures { house, passed, reading, usual }
+import /src/fixtures { Academy, Rooms, house, passages_of, passed, reading, usual }
 import /src/procedure { Procedure }
 import /src/relief { Relief, ReliefReason, Responder }
 import /src/report { Dispatch, Refusal, Report }
@@ -539,39 +539,6 @@ fn play(take start: Model, steps: [Step]) {
 
 test "any drill in the house agrees with the model" (steps: List<Step>) {
   play(Model { place_count: 5, passages: house, procedure: usual }, steps)
-}
-
-// A passage from some earlier place, and its seconds less one.
-type Link = (Few, u8)
-
-// Each room is joined to an earlier place, so that it has a way out, and perhaps to a second.
-type Rooms = List<(Link, Link?)> where 1 <= it.size <= 6
-
-fn passages_of(rooms: Rooms) -> List<Passage> {
-  var passages = List<Passage>()
-  for index, (first, second) in rooms {
-    room = u32(index + 1)
-    passages.push(Passage { from: first.0 % room, to: room, seconds: u16(first.1) + 1 })
-    if second is some((to, seconds)) {
-      passages.push(Passage { from: room, to: to % room, seconds: u16(seconds) + 1 })
-    }
-  }
-
-  passages
-}
-
-// Numbers that an academy might use, with which a team gets in and stays for a while.
-type Academy { reserve_bar: u8, margin: u8, delay: u8, interval: u8, grace: u8, checks: Seat }
-
-fn Academy.procedure(self) -> Procedure {
-  Procedure {
-    reserve_bar: @reserve_bar / 2,
-    entry_bar: 300 - u16(@margin / 2),
-    relief_delay: @delay,
-    reading_interval: 1 + 4 * u32(@interval),
-    reading_grace: 1 + u32(@grace),
-    missed_check_limit: 1 + @checks,
-  }
 }
 
 test "so does one in any building, with other numbers, at any time of day" (
