@@ -195,16 +195,31 @@ fn withdrawals(board: Board, standing: [Call]) -> List<Withdrawal> {
   claim every withdrawal in result { has_cause(:withdraw(withdrawal), board, standing) }
   claim every withdrawal in result { board.building.is_open(withdrawal.route) }
   claim every withdrawal in result { withdrawal.is_sound(board) }
-  claim every a in result {
-    every b in result { a == b or a.team != b.team }
+  claim every j in 0..result.size {
+    every i in 0..j { result[i].team != result[j].team }
   }
 
   has_standby = not board.standby_teams().is_empty()
-  board.inside.filter_map(team => {
+  var leaving = List<Withdrawal>()
+  for index, team in board.inside {
+    invariant every done in board.inside[..index] {
+      if has_to_leave(board, done) or withdraws(standing, done.id) {
+        any withdrawal in leaving { withdrawal.team == done.id }
+      }
+    }
+
+    invariant every withdrawal in leaving {
+      any done in board.inside[..index] { done.id == withdrawal.team }
+    }
+
     // A team that has been told to leave mustn't be told otherwise by one better reading.
-    reason = try (earlier_reason(standing, team.id) else new_reason(board, team, has_standby))
-    Withdrawal { team: team.id, reason, route: board.building.route(team.place, outside) }
-  })
+    reason =
+      earlier_reason(standing, team.id) else new_reason(board, team, has_standby) else continue
+    route = board.building.route(team.place, outside)
+    leaving.push(Withdrawal { team: team.id, reason, route })
+  }
+
+  leaving
 }
 
 fn earlier_reason(standing: [Call], team: TeamId) -> WithdrawalReason? {
