@@ -63,6 +63,8 @@ type Ways {
 
 fn find_ways(place_count: Size, passages: [Passage], blocked: Set<PassageId>) -> Ways {
   require place_count > 0, passages.size <= max_passages
+  proved require place_count <= max_passages + 1
+  proved require every passage in passages { max(passage.from, passage.to) < place_count }
 
   claim result.network.graph.node_count == place_count
   claim every id in result.passage_ids { not blocked.has(id) }
@@ -79,7 +81,7 @@ fn find_ways(place_count: Size, passages: [Passage], blocked: Set<PassageId>) ->
     costs.push(passage.seconds)
   }
 
-  network = graph.Network.undirected(place_count, ends) else panic("the plan was checked")
+  network = graph.Network.undirected(place_count, ends) else never
   from_outside = network.shortest_paths([outside], costs)
   Ways { network, passage_ids, ends: proof_only(ends), costs, from_outside }
 }

@@ -99,8 +99,7 @@ pub fn Member.turn_back_at(self, procedure: Procedure, way_out: Walk) -> Int {
 
 // Returns the member who will be down to their reserve first. In a tie, it's the first listed.
 pub fn Team.first_to_leave(self, procedure: Procedure) -> read Member {
-  @members.min_by(member => member.air.lasts_until(procedure.reserve_bar))
-    else panic("a team has a member")
+  @members.min_by(member => member.air.lasts_until(procedure.reserve_bar)) else never
 }
 
 // The clock isn't an argument, so waiting can't move this time.
