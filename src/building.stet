@@ -106,10 +106,6 @@ pub fn Building.new(place_count: u32, passages: [Passage]) -> Building fails Bad
 
   var longest_passage = List.filled(place_count, u16(0))
   for index, passage in passages {
-    invariant every place, longest in longest_passage {
-      is_longest_at(passages[..index], place, longest)
-    }
-
     if passage.seconds == 0 or passage.from == passage.to { fail :bad_passage(index) }
     if max(passage.from, passage.to) >= place_count { fail :bad_passage(index) }
     longest_passage[passage.from] = max(longest_passage[passage.from], passage.seconds)

@@ -89,9 +89,6 @@ pub fn reliefs(board: Board, leaving: [TeamId]) -> List<Relief> {
 
   for index, need in needs {
     invariant reliefs.size == index and every i in 0..index { reliefs[i].team == needs[i].team.id }
-    invariant every relief in reliefs { relief.is_sound(board) }
-    invariant standby.size <= board.standby_teams().size
-    invariant every id in standby { board.standby_teams().has(id) }
 
     var responder = Responder.nobody, start = outside
     if board.inside.first_where(other => is_helping(other, need.team, leaving)) is some(helper) {

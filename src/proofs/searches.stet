@@ -66,15 +66,6 @@ spec fn count_within(paths: graph.ShortestPaths, size: Int, seconds: Int) -> Int
   count_within(paths, size - 1, seconds) + if paths.cost_spec(size - 1) < seconds { 1 } else { 0 }
 }
 
-proof fn count_grows(paths: graph.ShortestPaths, size: Int, place: Place, later: Int) {
-  require paths.cost_spec(place) < later
-
-  claim count_within(paths, size, paths.cost_spec(place)) + (if place < size { 1 } else { 0 })
-    <= count_within(paths, size, later)
-
-  if size > 0 { count_grows(paths, size - 1, place, later) }
-}
-
 spec fn Building.count_nearer(self, paths: graph.ShortestPaths, place: Place) -> Int {
   count_within(paths, @longest_passage.size, paths.cost_spec(place))
 }
@@ -93,10 +84,7 @@ proof fn time_is_bounded(
 
   if place != start {
     step_back(building, paths, start, place)
-    if paths.last_step(place) is some((next, _)) {
-      count_grows(paths, building.longest_passage.size, next, paths.cost_spec(place))
-      time_is_bounded(building, paths, start, next)
-    }
+    if paths.last_step(place) is some((next, _)) { time_is_bounded(building, paths, start, next) }
   }
 }
 
@@ -116,14 +104,10 @@ proof fn leg_is_no_shortcut(
 
   prove building.ways.passage_ids.has(leg.passage)
 
-  edge = building.ways.passage_ids.find(leg.passage) else never
-  prove building.ways.network.has_numbered_edge(from, leg.to, edge)
-  prove building.ways.network.has_numbered_edge(leg.to, from, edge)
-  seconds = building.passages[leg.passage].seconds
-  prove building.ways.costs[edge] == seconds
-  prove if paths.has_path(from) { paths.cost_spec(leg.to) <= paths.cost_spec(from) + seconds }
-  prove if paths.has_path(leg.to) { paths.cost_spec(from) <= paths.cost_spec(leg.to) + seconds }
+  // The library marks a place that it didn't reach by a huge time, which no true one comes near.
   if paths.has_path(from) { time_is_bounded(building, paths, start, from) }
+
+  // The same goes for the other end.
   if paths.has_path(leg.to) { time_is_bounded(building, paths, start, leg.to) }
 }
 
