@@ -15,7 +15,7 @@
    to reach it.
 2. A missing reading never gives anyone more time.
 3. No team goes in unless another is ready outside.
-4. Everyone stays on the board until they themselves are checked out.
+4. Everyone stays on the board until they themselves are checked out, and nobody is on it twice.
 5. A team whose time is up is called out, and that call is never taken back.
 6. Nobody is directed through a blocked passage, and a team that's cut off gets a call for relief.
 7. The timeline has every report and every call, in order, and is never rewritten.

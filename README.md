@@ -87,31 +87,61 @@ the process. [hosts/c/debrief.h](hosts/c/debrief.h) puts a timeline into words.
 | `ready_teams` | Too few teams are ready to send every relief and keep one standing by. | There are enough. |
 
 ## What's proved
-These hold for every sequence of calls from C.
-- By the estimates, at a team's turn-back time every member has air for the way out and the relief
-  time, above the reserve. A second later, one of them wouldn't. That's the time that `status` shows.
-- Time passing, a missed radio check or a refused report moves no turn-back time. While someone is
-  inside, their estimate is only changed by a reading of their own, which has to be lower than their
-  last and never lowers their rate.
+These hold for every sequence of calls from C. They're about the library's estimates, and take the
+readings and checkpoints as true.
+
+**Air and turn-back times**
+- A person's air starts running when their team is sent in, from their last pressure and at their
+  planned rate. After that only a reading of their own changes it. The reading has to be lower than
+  their last, and counts from the second that it came.
+- A reading never lowers a rate, and raises it just enough to account for how fast the gauge fell.
+- Time passing, a missed radio check or a refused report moves no turn-back time.
+- At a team's turn-back time every member has air for the way out and the relief time, above the
+  reserve. A second later, one of them wouldn't.
+
+**Routes**
+- The way out is the quickest open route plus the longest passage at the checkpoint. A team is cut
+  off only if there's no open route at all.
+- A call's route leads where the call says, leg by leg, in the time that it says, and uses no passage
+  that's reported blocked and not yet cleared. A call has no route only if there is none.
+- A route to or from the outside is the quickest. This rests on the proofs that come with Stet's
+  graph library. A route between two rooms comes from a search that isn't proved, so its legs are
+  checked on every call, and the proved search is used if they're wrong.
+
+**The board**
+- A report is accepted exactly when it's fair, as `Board.accepts` in src/board.stet spells out. It then
+  has its effect on the teams, and no other. A refused one can only move the clock.
 - Whenever a team goes in, another is outside, with at least two people who all have the entry
-  pressure.
-- Everyone who is checked in shows in `status` until a report checks out their own tally.
-- A team that's out of time, cut off or without a standby team has a call to withdraw, and no such
-  call is taken back while the team is inside.
-- A team that's cut off, out of contact or at the last second for relief has a call for relief.
-- No standing call's route uses a passage that's reported blocked and not yet cleared.
-- Every report and every standing call is on the timeline, which is only ever added to.
-- Nothing overflows or is read out of range. Four assumptions about the building's routes and size
-  are checked at run time instead, and would end the process.
+  pressure. No team or person is on the board twice.
+- Everyone who is checked in shows in `status` until a report checks out their own tally, and
+  `status` shows the estimates and times above.
+
+**Calls**
+- A team has a call to withdraw whenever one of the table's reasons holds. A new call's reason is
+  true, and the call isn't taken back while the team is inside.
+- A reading is called for exactly when the table says, and so is relief.
+- A team that's offered as relief is ready, and would leave another standing by. One that's shown as
+  on its way was sent to that team, and hasn't been called out.
+
+**The timeline**
+- Every report is on it. It's in order of time, and is only ever added to.
+- Read from its start, it gives exactly the calls that stand.
+
+Nothing overflows or is read out of range. One assumption is checked at run time instead, and would
+end the process: that no way out takes 250,000 years.
 
 ## What's only tested
-- The estimates' inputs: measuring a breathing rate, and finding the quickest route and the way out.
-- That a fair report is accepted and has its effect, and that no call is made without cause.
-- Calls for readings and for more teams, the other reasons to withdraw, and who is sent as relief.
-- The order of the timeline, and its turn-back times and ended calls.
-- That trainees who breathe steadily at up to three times the plan, and obey, get out of the test
-  house with their reserve.
+- That a route between two rooms, for a relief team that's on its way, is the quickest.
+- Which plans and procedures are refused, and the reason that a refusal gives.
+- Calls for more teams, the order of the calls, and which reason a withdrawal gives if several hold.
+- The reason in a call for relief, that a team is named whenever one could go or is on its way, and
+  which one.
+- The timeline's turn-back times, the order of its entries within a second, whether a call is
+  entered as new or revised, and that it has no needless entries.
+- That trainees who obey get out with their reserve: in the test house if they breathe steadily at up
+  to three times the plan, and in any small building, with air to wait for relief, if they keep to it.
 - The C callers. One drill has 50 teams in 900 rooms for an hour, and takes under a second.
 
-Generated drills are compared with a plain model in tests/model.tests. test/hosts.sh builds the
-library, and runs the C tests and the simulator.
+tests/model.tests generates buildings, procedures and drills with teams of up to four, and compares
+every refusal, call, status and timeline entry with a plain model's. test/hosts.sh builds the library,
+and runs the C tests and the simulator.
