@@ -109,8 +109,8 @@ readings and checkpoints as true.
   checked on every call, and the proved search is used if they're wrong.
 
 **The board**
-- A report is accepted exactly when it's fair, as `Board.accepts` in src/board.stet spells out. It then
-  has its effect on the teams, and no other. A refused one can only move the clock.
+- A report is accepted exactly when it's fair, as `Board.accepts` in src/board.stet spells out. It
+  then has its effect on the teams, and no other. A refused one changes only the board's clock.
 - Whenever a team goes in, another is outside, with at least two people who all have the entry
   pressure. No team or person is on the board twice.
 - Everyone who is checked in shows in `status` until a report checks out their own tally, and
@@ -133,13 +133,15 @@ end the process: that no way out takes 250,000 years.
 ## What's only tested
 - That a route between two rooms, for a relief team that's on its way, is the quickest.
 - Which plans and procedures are refused, and the reason that a refusal gives.
-- Calls for more teams, the order of the calls, and which reason a withdrawal gives if several hold.
+- The order of the teams in `status` and of the calls, and that an empty team leaves the board.
+- Calls for more teams, and which reason a withdrawal gives if several hold.
 - The reason in a call for relief, that a team is named whenever one could go or is on its way, and
   which one.
 - The timeline's turn-back times, the order of its entries within a second, whether a call is
   entered as new or revised, and that it has no needless entries.
 - That trainees who obey get out with their reserve: in the test house if they breathe steadily at up
-  to three times the plan, and in any small building, with air to wait for relief, if they keep to it.
+  to three times the plan, and in generated buildings, with air to wait for relief, if they keep to
+  the plan.
 - The C callers. One drill has 50 teams in 900 rooms for an hour, and takes under a second.
 
 tests/model.tests generates buildings, procedures and drills with teams of up to four, and compares
