@@ -61,6 +61,16 @@ test "a good reading doesn't undo a withdrawal that came due before it" {
   expect drill.status().inside[0].timing?.turn_back_at == 3441 and drill.reason(1) == :time_up
 }
 
+test "a sudden fall is noticed, however soon it comes after the last reading" {
+  var drill = in_the_cellar(usual)
+  for tally in [11, 12] { drill.report(300, reading(Tally(tally), 270)) }
+  drill.report(each(u32(330), 359, 360), reading(11, 240))
+
+  // At 30 bar a minute, there are 6 minutes to the reserve, and getting out safely takes over 7.
+  expect drill.status().inside[0].members[0].millibars_per_second == 500
+  expect drill.reason(1) == :time_up
+}
+
 test "a withdrawal stands until the last member is checked out, and doesn't come back" {
   var drill = in_the_cellar()
   drill.report(2000, passed(1, 0))
