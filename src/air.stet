@@ -20,6 +20,8 @@ pub type Air {
   // The readings that were believed before the latest, oldest first.
   earlier: List<Sample>,
 }
+  // **Rate.** Calm breathing at another time can't hide a fall.
+  claim every past in @earlier { covers(@rate, past, @latest) }
 
 // Returns how fast a cylinder empties at a given breathing rate, rounded up.
 pub fn planned_rate(litres_per_minute: u16, cylinder_ml: u16) -> Rate {
@@ -77,11 +79,11 @@ pub fn Air.record(edit self, sample: Sample) {
   // **Rate.**
   claim if sample.bar < old @latest.bar { @follows(old self, sample) }
 
-  // Someone who goes on breathing as they have since their last reading, a minute or more ago, has
-  // no less air than is estimated when as long again has passed.
-  spec elapsed = sample.at - old @latest.at
+  // Someone who loses as much air again as they have since their last reading, in as long again or
+  // a minute if that's longer, has no less than is estimated.
+  spec elapsed = max(sample.at - old @latest.at, 60)
   spec used = old @latest.bar - sample.bar
-  claim if elapsed >= 60 and used > 0 {
+  claim if used > 0 {
     @millibars_at(sample.at + elapsed) <= (sample.bar - used) * 1000
   }
 

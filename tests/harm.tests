@@ -143,3 +143,33 @@ test "in any building, a team that's called out can walk out and wait for relief
 
   panic("the team was never called out")
 }
+
+// The seconds and the bars since the last reading. Six of these can't go below the reserve.
+data Fall { seconds: u8, bars: FewBars }
+type FewBars = u16 where 1 <= it <= 40
+type History = List<Fall> where it.size <= 5
+
+fn turn_back_after(falls: [Fall]) -> Int {
+  var drill = Drill.new(5, house, usual), now: u32 = 0, bar: u16 = 300
+  drill.report(0, :checked_in(pair(1)))
+  drill.report(0, :checked_in(pair(2)))
+  drill.report(0, :sent_in(1))
+  for fall in falls {
+    now += fall.seconds
+    bar -= fall.bars
+    drill.report(now, reading(11, bar))
+    drill.report(now, reading(12, bar))
+  }
+
+  drill.status().inside[0].timing?.turn_back_at else panic("nothing is cut off")
+}
+
+test "losing the same air sooner never earns a team more time" (
+  history: History,
+  fall: Fall,
+  other_seconds: u8,
+) {
+  sooner = Fall { ..fall, seconds: min(fall.seconds, other_seconds) }
+  later = Fall { ..fall, seconds: max(fall.seconds, other_seconds) }
+  expect turn_back_after(history + [sooner]) <= turn_back_after(history + [later])
+}
