@@ -25,8 +25,8 @@
   So a reading that's mistyped too low can't be corrected, and the team is called out.
 - A reading from outside is always taken, since a cylinder can be changed there. Air only starts
   running when the team is sent in.
-- A rate is measured from the latest reading that's at least a minute old, or from going in, and as
-  if over at least a minute.
+- A rate is measured between every two of a person's readings, counting the pressure that they went
+  in with, and as if over at least a minute.
 - What comes due at a second is called before a report at that same second is taken in.
 - A call is timed when the library was able to make it, which is later than it was due if the
   simulator skipped those seconds.

@@ -94,7 +94,8 @@ readings and checkpoints as true.
 - A person's air starts running when their team is sent in, from their last pressure and at their
   planned rate. After that only a reading of their own changes it. The reading has to be lower than
   their last, and counts from the second that it came.
-- A reading never lowers a rate, and raises it just enough to account for how fast the gauge fell.
+- A reading never lowers a rate, and raises it just enough to account for the gauge's fall from
+  each earlier reading. A fall in under a minute counts as if it took a minute.
 - Time passing, a missed radio check or a refused report moves no turn-back time.
 - At a team's turn-back time every member has air for the way out and the relief time, above the
   reserve. A second later, one of them wouldn't.

@@ -44,31 +44,20 @@ pub fn Air.new(start: Sample, rate: Rate) -> Air { Air { latest: start, rate, ea
 // misread, and believing it would hand out time that nobody has.
 pub fn Air.believes(self, bar: Bar) -> Bool { bar < @latest.bar }
 
-// Whether a rate that ends at `sample` is measured from `readings[index]`. That's the latest one
-// that's at least a minute old, or else the first.
-spec fn is_baseline(readings: [Sample], index: Int, sample: Sample) -> Bool {
-  0 <= index < readings.size
-    and (index == 0 or readings[index].at + 60 <= sample.at)
-    and every later in index + 1..readings.size { readings[later].at + 60 > sample.at }
-}
-
 // Whether `rate` accounts for the fall between two readings, as if over at least a minute.
 spec fn covers(rate: Int, from: Sample, to: Sample) -> Bool {
   rate * max(to.at - from.at, 60) >= (from.bar - to.bar) * 1000
 }
 
 // Whether this is what `before` becomes with one more reading. The rate is raised just enough to
-// account for how fast the gauge fell.
+// account for how fast the gauge fell from each earlier one.
 pub spec fn Air.follows(self, before: Air, sample: Sample) -> Bool {
   sample.bar < before.latest.bar
     and @latest == sample
     and @earlier == before.earlier + [before.latest]
     and @rate >= before.rate
-    and any index, baseline in @earlier {
-      is_baseline(@earlier, index, sample)
-        and covers(@rate, baseline, sample)
-        and (@rate == before.rate or not covers(@rate - 1, baseline, sample))
-    }
+    and (every past in @earlier { covers(@rate, past, sample) })
+    and (@rate == before.rate or any past in @earlier { not covers(@rate - 1, past, sample) })
 }
 
 // Takes in a reading, unless it isn't believed.
@@ -90,11 +79,12 @@ pub fn Air.record(edit self, sample: Sample) {
   if not @believes(sample.bar) { return }
 
   @earlier.push(@latest)
-  baseline =
-    @earlier.last_where(past => Int(sample.at) - past.at >= min_measuring_seconds) else @earlier[0]
-  seconds = max(Int(sample.at) - baseline.at, min_measuring_seconds)
-  measured = ((Int(baseline.bar) - sample.bar) * 1000).ceil_div(seconds)
-  if measured > @rate { @rate = measured }
+  for past in @earlier {
+    seconds = max(Int(sample.at) - past.at, min_measuring_seconds)
+    measured = ((Int(past.bar) - sample.bar) * 1000).ceil_div(seconds)
+    if measured > @rate { @rate = measured }
+  }
+
   @latest = sample
 }
 

@@ -72,12 +72,9 @@ fn Person.latest(self) -> (Int, Int) { @readings[@readings.size - 1] }
 fn Person.rate(self) -> Int {
   var rate = (Int(@litres_per_minute) * 1_000_000).ceil_div(60 * Int(@cylinder_ml))
   for index, (time, bar) in @readings {
-    var (then, was) = @readings[0]
-    for earlier in @readings[..index] {
-      if earlier.0 + 60 <= time { (then, was) = earlier }
+    for (then, was) in @readings[..index] {
+      rate = max(rate, ((was - bar) * 1000).ceil_div(max(time - then, 60)))
     }
-
-    rate = max(rate, ((was - bar) * 1000).ceil_div(max(time - then, 60)))
   }
 
   rate
