@@ -56,3 +56,8 @@ test "a cylinder that's under a pressure ran down to it in the past" {
 test "the cost of a walk is rounded up" {
   expect full().bar_used_in(170) == 17 and full().bar_used_in(171) == 18
 }
+
+test "every walk has a cost, even at the highest rate" (walk: Walk) {
+  air = Air.new(Sample { at: 0, bar: 300 }, planned_rate(65535, 1))
+  expect air.bar_used_in(walk) == walk * 1_092_250
+}
