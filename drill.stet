@@ -69,6 +69,7 @@ pub type Drill { board: Board, standing: List<Call> = [], record: Timeline }
 // passages by their position in `passages`.
 export fn Drill.new(place_count: u32, passages: [Passage], procedure: Procedure) -> Drill
     fails BadPlan | BadProcedure {
+  claim never panics
   claim if succeeds {
     result.board.procedure == procedure
       and result.board.building.passages == passages
@@ -170,6 +171,7 @@ fn update_calls(board: Board, edit standing: List<Call>, edit record: Timeline) 
 // Returns the calls that stand now, with the most urgent kind first.
 export fn Drill.calls(self) -> List<Call> {
   claim result == @standing
+  claim never panics
 
   @standing
 }
@@ -177,6 +179,7 @@ export fn Drill.calls(self) -> List<Call> {
 // Returns everyone who is on the board, with their air and their times.
 export fn Drill.status(self) -> Status {
   claim result.shows(@board)
+  claim never panics
 
   Status.of(@board)
 }
@@ -185,6 +188,7 @@ export fn Drill.status(self) -> Status {
 // that you've seen so far to hear what's new.
 export fn Drill.timeline(self, skip: u64) -> List<Entry> {
   claim if skip <= @record.entries.size { result == @record.entries[skip..] }
+  claim never panics
 
   if skip >= @record.entries.size { [] } else { @record.entries[skip..] }
 }
