@@ -34,7 +34,7 @@
 - A checkpoint is believed even if it isn't next to the last one.
 - A team is taken to be on its last checkpoint's side of a blockage, until it reports another.
 - Passages can be walked both ways, in the same time. A plan in which some place has no way out is
-  refused.
+  refused, and so is one with 2^26 passages or more.
 - A team that has reached the outside still counts as inside, and still gets calls, until each member
   is checked out. To go in again or stand by, it checks in again, and may reuse its numbers.
 - A standby team's member can always be checked out. If no ready team is left, all teams are called

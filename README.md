@@ -128,8 +128,9 @@ readings and checkpoints as true.
 - Every report is on it. It's in order of time, and is only ever added to.
 - Read from its start, it gives exactly the calls that stand.
 
-Nothing overflows or is read out of range. One assumption is checked at run time instead, and would
-end the process: that no way out takes 250,000 years.
+Nothing overflows or is read out of range. Two things in `advance` and `report` are checked at run
+time instead, and would end the process: that a count of missed radio checks stays under 2^56, and
+the graph library's own assumptions in its search between two rooms.
 
 ## What's only tested
 - That a route between two rooms, for a relief team that's on its way, is the quickest.

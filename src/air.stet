@@ -112,6 +112,6 @@ pub fn Air.lasts_until(self, bar: Bar) -> Int {
 pub fn Air.bar_used_in(self, walk: Walk) -> Int {
   claim result * 1000 >= @rate * walk > (result - 1) * 1000
 
-  // A small fraction of the longest walk at the highest rate is already too much for an Int.
-  walk.mul_div(@rate, 1000, :up) else panic("no building takes 250,000 years to walk out of")
+  // A plain product of the longest walk and the highest rate would be too much for an Int.
+  walk.mul_div(@rate, 1000, :up) else never
 }

@@ -21,18 +21,18 @@ pub type BadPlan =
   | too_few_places
   // There aren't enough passages to join that many places.
   | too_few_passages
-  // There are 2^30 or more.
+  // There are 2^26 or more.
   | too_many_passages
   // This passage takes no time, leads back to where it starts, or has an end that isn't a place.
   | bad_passage(Int)
   // There's no way out of this place, even with nothing blocked.
   | no_way_out(Int)
 
-// The graph library's limit, less one for the extra place that a chain of passages has.
-const max_passages = (1 << 30) - 1
+// With twice as many, the pressure that a walk uses might not fit in an Int.
+const max_passages = (1 << 26) - 1
 
-// How long a walk takes, in seconds. It has at most 2^30 passages, of 2^16 seconds each.
-pub type Walk = Int where 0 <= it <= 1 << 47
+// How long a walk takes, in seconds. It has at most 2^26 passages, of 2^16 seconds each.
+pub type Walk = Int where 0 <= it <= 1 << 42
 
 pub type Building {
   pub readonly passages: List<Passage>,
@@ -42,7 +42,7 @@ pub type Building {
   ways: Ways,
 }
   claim every id in @ways.passage_ids { not @blocked.has(id) }
-  claim @passages.size <= max_passages
+  claim @passages.size <= max_passages, @longest_passage.size <= max_passages + 1
   claim @ways.network.graph.node_count == @longest_passage.size > 0
   claim every passage in @passages {
     passage.seconds > 0 and max(passage.from, passage.to) < @longest_passage.size

@@ -68,6 +68,21 @@ static void test_bad_setup_is_refused(void) {
   EXPECT(made.failed.kind == drill_BadPlanOrBadProcedure_BadProcedure);
 }
 
+// The passages are all zeros, so their memory is never touched and the first one is bad.
+static void test_the_most_passages(void) {
+  size_t most = (1 << 26) - 1;
+  drill_Passage *zeros = calloc(most + 1, sizeof *zeros);
+  EXPECT(zeros);
+  for (size_t size = most; size <= most + 1; size++) {
+    drill_DrillOrBadPlanOrBadProcedure made =
+      drill_Drill_new(2, (drill_PassageSlice){zeros, size}, &usual);
+    EXPECT(made.kind == drill_DrillOrBadPlanOrBadProcedure_failed);
+    EXPECT(made.failed.BadPlan.kind ==
+           (size > most ? drill_BadPlan_too_many_passages : drill_BadPlan_bad_passage));
+  }
+  free(zeros);
+}
+
 static void test_entry_and_check_out(void) {
   drill_Drill drill = begin(5, (drill_PassageSlice){house, COUNT(house)});
   check_in_pair(&drill, 0, 1);
@@ -159,6 +174,7 @@ static void test_a_large_drill(void) {
 
 int main(void) {
   test_bad_setup_is_refused();
+  test_the_most_passages();
   test_entry_and_check_out();
   test_the_ends_of_every_range();
   test_a_large_drill();
