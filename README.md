@@ -120,7 +120,7 @@ readings and checkpoints as true.
 **Calls**
 - A team has a call to withdraw whenever one of the table's reasons holds. A new call's reason is
   true, and the call isn't taken back while the team is inside.
-- A reading is called for exactly when the table says, and so is relief.
+- A reading is called for exactly when the table says, and so is relief, with a true reason.
 - A team that's offered as relief is ready, and would leave another standing by. One that's shown as
   on its way was sent to that team, and hasn't been called out.
 
@@ -136,9 +136,8 @@ the graph library's own assumptions in its search between two rooms.
 - That a route between two rooms, for a relief team that's on its way, is the quickest.
 - Which plans and procedures are refused, and the reason that a refusal gives.
 - The order of the teams in `status` and of the calls, and that an empty team leaves the board.
-- Calls for more teams, and which reason a withdrawal gives if several hold.
-- The reason in a call for relief, that a team is named whenever one could go or is on its way, and
-  which one.
+- Calls for more teams, and which reason a call gives if several hold.
+- That a call for relief names a team whenever one could go or is on its way, and which one.
 - The timeline's turn-back times, the order of its entries within a second, whether a call is
   entered as new or revised, and that it has no needless entries.
 - That trainees who obey get out with their reserve: in the test house if they breathe steadily at up

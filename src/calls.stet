@@ -93,21 +93,15 @@ pub spec fn is_sound(call: Call, board: Board, calls: [Call]) -> Bool {
   }
 }
 
-// Whether a team's turn-back time has come, or it has no way out.
-pub spec fn is_out_of_time(board: Board, team: Team) -> Bool {
-  board.building.has_place(team.place) and match board.building.way_out(team.place) {
-    some(way_out) => board.now >= team.turn_back_at(board.procedure, way_out)
-    none => true
-  }
-}
-
 // Whether a reason to call a team out is true of it now.
 pub spec fn applies(reason: WithdrawalReason, board: Board, team: Team) -> Bool {
   spec procedure = board.procedure
   match reason {
     :cut_off => board.building.has_place(team.place) and board.building.way_out(team.place) is none
     :out_of_contact => team.missed_checks >= procedure.missed_check_limit
-    :time_up => is_out_of_time(board, team)
+    :time_up => board.building.has_place(team.place)
+      and board.building.way_out(team.place) is some(way_out)
+      and board.now >= team.turn_back_at(procedure, way_out)
     :reading_overdue => any member in team.members {
       board.now - member.air.latest.at >= procedure.reading_interval + procedure.reading_grace
     }
@@ -118,7 +112,8 @@ pub spec fn applies(reason: WithdrawalReason, board: Board, team: Team) -> Bool 
 }
 
 pub spec fn has_to_leave(board: Board, team: Team) -> Bool {
-  applies(:time_up, board, team)
+  applies(:cut_off, board, team)
+    or applies(:time_up, board, team)
     or applies(:out_of_contact, board, team)
     or applies(:reading_overdue, board, team)
     or applies(:no_standby, board, team)

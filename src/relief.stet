@@ -31,24 +31,29 @@ pub type Responder =
   // No team can go until another is ready to stand by.
   | nobody
 
-// Whether a team is cut off or silent, or relief has to be called now to reach it before any member
-// is into their reserve.
-pub spec fn is_in_danger(board: Board, team: Team) -> Bool {
-  board.building.has_place(team.place) and match board.building.way_out(team.place) {
-    some(way_in) => team.missed_checks >= board.procedure.missed_check_limit
-      or any member in team.members {
-        member.air.millibars_at(board.now + 1 + board.procedure.relief_delay + way_in)
-          < board.procedure.reserve_bar * 1000
-      }
-    none => true
+// Whether a reason to call for relief is true of a team now.
+spec fn ReliefReason.applies(self, board: Board, team: Team) -> Bool {
+  board.building.has_place(team.place) and match self {
+    :cut_off => board.building.way_out(team.place) is none
+    :out_of_contact => team.missed_checks >= board.procedure.missed_check_limit
+    :low_air => board.building.way_out(team.place) is some(way_in) and any member in team.members {
+      member.air.millibars_at(board.now + 1 + board.procedure.relief_delay + way_in)
+        < board.procedure.reserve_bar * 1000
+    }
   }
 }
 
-// Whether a call for relief is for a team that's in danger, names a team that can answer it, and
-// has a true route from where that team is.
+pub spec fn is_in_danger(board: Board, team: Team) -> Bool {
+  ReliefReason.cut_off.applies(board, team)
+    or ReliefReason.out_of_contact.applies(board, team)
+    or ReliefReason.low_air.applies(board, team)
+}
+
+// Whether a call for relief has a true reason, names a team that can answer it, and has a true
+// route from where that team is.
 pub spec fn Relief.is_sound(self, board: Board) -> Bool {
   any team in board.inside {
-    team.id == @team and is_in_danger(board, team) and match @responder {
+    team.id == @team and @reason.applies(board, team) and match @responder {
       :on_its_way(id) => any helper in board.inside {
         helper.id == id
           and helper.relieves == @team
@@ -109,7 +114,10 @@ type Need { team: read Team, reason: ReliefReason }
 fn relief_reason(board: Board, team: Team) -> ReliefReason? {
   require board.building.has_place(team.place)
 
-  claim (result is not none) == is_in_danger(board, team)
+  claim match result {
+    some(reason) => reason.applies(board, team)
+    none => not is_in_danger(board, team)
+  }
 
   way_out = board.building.way_out(team.place) else return :cut_off
   if team.is_out_of_contact(board.procedure) { return :out_of_contact }
