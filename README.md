@@ -121,8 +121,9 @@ readings and checkpoints as true.
 - A team has a call to withdraw whenever one of the table's reasons holds. A new call's reason is
   true, and the call isn't taken back while the team is inside.
 - A reading is called for exactly when the table says, and so is relief, with a true reason.
-- A team that's offered as relief is ready, and would leave another standing by. One that's shown as
-  on its way was sent to that team, and hasn't been called out.
+- A team that's offered as relief is ready and is offered only once, and another would be left if
+  all of them were sent. A call names nobody only if there's at most one ready team left to offer.
+- A team that's shown as on its way was sent to that team, and hasn't been called out.
 
 **The timeline**
 - Every report is on it. It's in order of time, and is only ever added to.
@@ -137,7 +138,7 @@ the graph library's own assumptions in its search between two rooms.
 - Which plans and procedures are refused, and the reason that a refusal gives.
 - The order of the teams in `status` and of the calls, and that an empty team leaves the board.
 - Calls for more teams, and which reason a call gives if several hold.
-- That a call for relief names a team whenever one could go or is on its way, and which one.
+- That a relief team on its way is always shown as such, and which standby team is offered to whom.
 - The timeline's turn-back times, the order of its entries within a second, whether a call is
   entered as new or revised, and that it has no needless entries.
 - That trainees who obey get out with their reserve: in the test house if they breathe steadily at up

@@ -7,11 +7,11 @@ must only panic explicitly
 import ./src/board { Board }
 import ./src/building { BadPlan, Building, Passage }
 import ./src/calls {
-  Call, are_consistent, has_cause, has_to_leave, is_route_open, is_sound, owes_reading, relieves,
-  revise, withdraws,
+  Call, are_consistent, has_cause, has_to_leave, is_route_open, is_sound, owes_reading, reliefs_in,
+  relieves, revise, withdraws,
 }
 import ./src/procedure { BadProcedure, Procedure }
-import ./src/relief { is_in_danger }
+import ./src/relief { is_in_danger, shares_out_standby }
 import ./src/report { Refusal, Report }
 import ./src/status { Status }
 import ./src/timeline { Entry, Refused, Timeline }
@@ -42,6 +42,9 @@ pub type Drill { board: Board, standing: List<Call> = [], record: Timeline }
   claim every team in @board.inside {
     if is_in_danger(@board, team) { relieves(@standing, team.id) }
   }
+  // No team is offered twice, one is always kept back, and the rest are offered where they're
+  // needed.
+  claim shares_out_standby(reliefs_in(@standing), @board)
   // **Open routes.** No call that stands leads through a blocked passage.
   claim every call in @standing { is_route_open(call, @board.building) }
   // Each route leads where its call says, and a call has none only if there is none. Relief is only

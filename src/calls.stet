@@ -2,7 +2,7 @@
 
 import ./board { Board }
 import ./building { Building, Route, outside }
-import ./relief { Relief, is_in_danger, reliefs, teams_short }
+import ./relief { Relief, is_in_danger, reliefs, shares_out_standby, teams_short }
 import ./team { Member, Team }
 import ./units { Tally, TeamId }
 
@@ -47,6 +47,10 @@ pub spec fn withdraws(calls: [Call], team: TeamId) -> Bool {
 
 pub spec fn relieves(calls: [Call], team: TeamId) -> Bool {
   any call in calls { call is :relieve(relief) and relief.team == team }
+}
+
+pub spec fn reliefs_in(calls: [Call]) -> [Relief] {
+  calls.filter_map(call => if call is :relieve(relief) { relief } else { none })
 }
 
 // Whether two calls are of one kind, and about the same team or person.
@@ -162,6 +166,8 @@ pub fn revise(board: Board, standing: [Call]) -> List<Call> {
     if is_in_danger(board, team) { relieves(result, team.id) }
   }
 
+  claim shares_out_standby(reliefs_in(result), board)
+
   // **Open routes.**
   claim every call in result { is_route_open(call, board.building) }
   claim every call in result { is_sound(call, board, result) }
@@ -177,7 +183,9 @@ pub fn revise(board: Board, standing: [Call]) -> List<Call> {
 
   // Without this step, the proof of open routes takes a minute.
   prove every call in calls { is_route_open(call, board.building) }
-  calls + gauge_calls(board)
+  calls += gauge_calls(board)
+  prove reliefs_in(calls) == needed
+  calls
 }
 
 fn withdrawals(board: Board, standing: [Call]) -> List<Withdrawal> {

@@ -65,6 +65,29 @@ pub spec fn Relief.is_sound(self, board: Board) -> Bool {
   }
 }
 
+// Whether a team is ready outside, and none of the calls asks for it to be sent.
+spec fn is_spare(id: TeamId, board: Board, reliefs: [Relief]) -> Bool {
+  (any crew in board.waiting { crew.team == id and board.is_fit(crew) })
+    and every relief in reliefs { relief.responder != :send(id) }
+}
+
+// Whether the officer can send every team that's offered, and no call goes without one needlessly.
+pub spec fn shares_out_standby(reliefs: [Relief], board: Board) -> Bool {
+  every relief in reliefs {
+    match relief.responder {
+      :send(_) => (every other in reliefs {
+        other == relief or other.responder != relief.responder
+      }) and any id: TeamId { is_spare(id, board, reliefs) }
+      :nobody => every a: TeamId {
+        every b: TeamId {
+          a == b or not (is_spare(a, board, reliefs) and is_spare(b, board, reliefs))
+        }
+      }
+      :on_its_way(_) => true
+    }
+  }
+}
+
 // Returns the reliefs that are needed, for the team with the least time first. `leaving` has the
 // teams that have been called out, which can't be counted on to help.
 pub fn reliefs(board: Board, leaving: [TeamId]) -> List<Relief> {
@@ -76,6 +99,7 @@ pub fn reliefs(board: Board, leaving: [TeamId]) -> List<Relief> {
 
   claim every relief in result { board.building.is_open(relief.route) }
   claim every relief in result { relief.is_sound(board) }
+  claim shares_out_standby(result, board)
   claim every a in result {
     every b in result { a == b or a.team != b.team }
   }
@@ -94,6 +118,19 @@ pub fn reliefs(board: Board, leaving: [TeamId]) -> List<Relief> {
 
   for index, need in needs {
     invariant reliefs.size == index and every i in 0..index { reliefs[i].team == needs[i].team.id }
+    invariant every id: TeamId { standby.has(id) == is_spare(id, board, reliefs) }
+    invariant every j in 0..standby.size {
+      every i in 0..j { standby[i] != standby[j] }
+    }
+
+    invariant every relief in reliefs {
+      match relief.responder {
+        :send(_) => standby.size > 0
+          and every other in reliefs { other == relief or other.responder != relief.responder }
+        :nobody => standby.size <= 1
+        :on_its_way(_) => true
+      }
+    }
 
     var responder = Responder.nobody, start = outside
     if board.inside.first_where(other => is_helping(other, need.team, leaving)) is some(helper) {
@@ -106,6 +143,7 @@ pub fn reliefs(board: Board, leaving: [TeamId]) -> List<Relief> {
     reliefs.push(Relief { team: need.team.id, reason: need.reason, responder, route })
   }
 
+  prove if standby.size > 0 { is_spare(standby[0], board, reliefs) }
   reliefs
 }
 
