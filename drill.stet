@@ -15,7 +15,7 @@ import ./src/relief { is_in_danger, shares_out_standby }
 import ./src/report { Refusal, Report }
 import ./src/status { Status }
 import ./src/timeline { Entry, Refused, Timeline }
-import ./src/units { PassageId, Seconds, Tally }
+import ./src/units { PassageId, Place, Seconds, Tally }
 
 // One drill, from the first check-in to the debriefing.
 pub type Drill { board: Board, standing: List<Call> = [], record: Timeline }
@@ -77,6 +77,16 @@ export fn Drill.new(place_count: u32, passages: [Passage], procedure: Procedure)
     result.board.procedure == procedure
       and result.board.building.passages == passages
       and result.board.building.blocked.is_empty()
+      and every place: Place {
+        result.board.building.has_place(place) == (place < place_count)
+      }
+  }
+
+  claim if succeeds {
+    result.board.now == 0
+      and result.board.waiting.is_empty()
+      and result.board.inside.is_empty()
+      and result.record.entries.is_empty()
   }
 
   procedure.validate()

@@ -181,7 +181,9 @@ pub spec fn Board.accepts(self, report: Report) -> Bool {
       and not @is_inside(crew.team)
       and (every other in @waiting { other.team != crew.team })
       and has_no_repeat(crew.wearers.map(wearer => wearer.tally))
-      and every wearer in crew.wearers { wearer.has_rate() and not @lists(wearer.tally) }
+      and every wearer in crew.wearers {
+        wearer.cylinder_ml > 0 and wearer.litres_per_minute > 0 and not @lists(wearer.tally)
+      }
     :sent_in(id) => @may_send(id)
     :sent_to_relieve(dispatch) => @may_send(dispatch.team) and @is_inside(dispatch.relieves)
     :reading(reading) => @lists(reading.tally) and every team in @inside {

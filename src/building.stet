@@ -97,6 +97,9 @@ fn Ways.search(self, start: Place) -> graph.ShortestPaths {
 // The places are numbered from 0, which is outside, up to `place_count - 1`.
 pub fn Building.new(place_count: u32, passages: [Passage]) -> Building fails BadPlan {
   claim if succeeds { result.passages == passages and result.blocked.is_empty() }
+  claim if succeeds {
+    every place: Place { result.has_place(place) == (place < place_count) }
+  }
 
   if place_count < 2 { fail :too_few_places }
 
