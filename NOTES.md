@@ -9,6 +9,29 @@
 3. **What are the academy's numbers?** SPEC.md gives no reserve, entry pressure or intervals, so the
    caller passes them in. The formula for the turn-back time, and the least team of two, are ours,
    and a training officer should look them over.
+4. **Should a fall in under a minute be taken at face value?** It counts as if it took a minute, so
+   10 bar in 20 seconds is planned for as 10 bar a minute, and not 30. Face value would catch a leak
+   sooner, but a reading that's corrected or relayed late could then end a team's drill.
+5. **Should a reading that's too good be doubted?** Any lower one is believed, so a sticking gauge
+   that drops 1 bar in 5 minutes earns nearly 5 minutes. Doubting it needs a least breathing rate.
+6. **Does "a missing reading never extends anyone's time" mean more than that silence moves no
+   time?** A reading that never came may have shown a hard spell, which the next one averages away.
+   The team is called out when the grace ends, but its relief is timed by the lower rate. The
+   alternative is a penalty rate after a missed reading.
+7. **Who gets the only spare team?** The crew whose air runs out soonest does, even if it's cut off
+   or back at the door, and a silent crew that could be reached then waits. The alternative is to
+   serve those with an open route first.
+8. **Must a relief or standby team have the air to reach the crew?** It only needs the entry
+   pressure. In a large building the first in line can be called out before it arrives, though the
+   next could have got there. The alternative is to skip such a team, or not count it as standing by.
+9. **Where is a team when the passage that it's in is blocked?** It's taken to be on its last
+   checkpoint's side. If it's beyond, its way out is wrong, and it isn't known to be cut off until
+   it reports a checkpoint or goes silent. The alternative is to assume the worse side, which would
+   call relief for some teams that are safe.
+10. **Where is someone whose teammates came out without them?** A team has one position, so once it
+    reports the outside, they're taken to be at the door. Relief waits for their air or missed radio
+    checks, and has no route to follow. The alternative is to call it as soon as a team splits, which
+    would also happen between two ordinary check-outs.
 
 ## Rules that always hold
 1. A team turns back when its first member has to, with air for the way out and for a relief team

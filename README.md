@@ -144,6 +144,7 @@ the graph library's own assumptions in its search between two rooms.
 - That trainees who obey get out with their reserve: in the test house if they breathe steadily at up
   to three times the plan, and in generated buildings, with air to wait for relief, if they keep to
   the plan.
+- That losing the same air sooner never gives a team more time.
 - The C callers. One drill has 50 teams in 900 rooms for an hour, and takes under a second.
 
 tests/model.tests generates buildings, procedures and drills with teams of up to four, and compares
