@@ -3,7 +3,8 @@
 
 import /drill { Drill }
 import /src/building { Route }
-import /src/fixtures { Academy, Rooms, house, pair, passages_of, passed, reading, usual }
+import /src/fixtures { Academy, Rooms, house, pair, passages_of, passed, reading, usual, wearer }
+import /src/relief { Relief }
 import /src/team { Crew, Wearer }
 
 // In millibars a second. The plan is for 100.
@@ -172,4 +173,64 @@ test "losing the same air sooner never earns a team more time" (
   sooner = Fall { ..fall, seconds: min(fall.seconds, other_seconds) }
   later = Fall { ..fall, seconds: max(fall.seconds, other_seconds) }
   expect turn_back_after(history + [sooner]) <= turn_back_after(history + [later])
+}
+
+fn relief_for(drill: Drill, team: u32) -> Relief? {
+  for call in drill.calls() {
+    if call is :relieve(relief) and relief.team == team { return relief }
+  }
+
+  none
+}
+
+// What happens to a team of four, the last of whom never checks out.
+type Happening = goes_to(u8) | comes_out | one_checks_out | last_reads | misses_check | nothing
+
+test "whatever else happens, someone whose team came out without them is looked for" (
+  rooms: Rooms,
+  academy: Academy,
+  // Each comes that many seconds after the one before.
+  happenings: List<(u8, Happening)>,
+) {
+  procedure = academy.procedure()
+  wearers = List.filled_by(4, seat => wearer(u32(seat)))
+  var drill = Drill.new(u32(rooms.size + 1), passages_of(rooms), procedure)
+  drill.report(0, :checked_in(Crew { team: 1, wearers }))
+  drill.report(0, :checked_in(pair(2)))
+  drill.report(0, :sent_in(1))
+
+  var now: u32 = 0, bar: u16 = 300, checked_out: u32 = 0, places: List<u32> = [0]
+  var seconds_missing = 0
+  for (seconds, happening) in happenings {
+    now += seconds
+    if checked_out > 0 and places.last() == 0 { seconds_missing += seconds }
+    drill.advance(now)
+    match happening {
+      :goes_to(room) => {
+        place = 1 + u32(room % rooms.size)
+        drill.report(now, passed(1, place))
+        places.push(place)
+        seconds_missing = 0
+      }
+      :comes_out => {
+        drill.report(now, passed(1, 0))
+        places.push(0)
+      }
+      :one_checks_out if checked_out < 3 => {
+        drill.report(now, :checked_out(checked_out))
+        checked_out += 1
+      }
+      :last_reads if bar > 0 => {
+        bar -= 1
+        drill.report(now, reading(3, bar))
+      }
+      :misses_check => drill.report(now, :missed_check(1))
+      else => {}
+    }
+
+    if seconds_missing >= procedure.reading_grace {
+      route = relief_for(drill, 1)?.route else panic("relief is called, and nothing is blocked")
+      expect route.legs.last()?.to == places.filter(place => place != 0).last()
+    }
+  }
 }
