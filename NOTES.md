@@ -28,10 +28,6 @@
    checkpoint's side. If it's beyond, its way out is wrong, and it isn't known to be cut off until
    it reports a checkpoint or goes silent. The alternative is to assume the worse side, which would
    call relief for some teams that are safe.
-10. **Where is someone whose teammates came out without them?** A team has one position, so once it
-    reports the outside, they're taken to be at the door. Relief waits for their air or missed radio
-    checks, and has no route to follow. The alternative is to call it as soon as a team splits, which
-    would also happen between two ordinary check-outs.
 
 ## Rules that always hold
 1. A team turns back when its first member has to, with air for the way out and for a relief team
@@ -42,6 +38,7 @@
 5. A team whose time is up is called out, and that call is never taken back.
 6. Nobody is directed through a blocked passage, and a team that's cut off gets a call for relief.
 7. The timeline has every report and every call, in order, and is never rewritten.
+8. Whenever someone is left behind, there's a call for relief for their team.
 
 ## Other rules that a user would notice
 - A reading from inside that isn't lower than that person's last is refused, and counts as missing.

@@ -78,12 +78,17 @@ the process. [hosts/c/debrief.h](hosts/c/debrief.h) puts a timeline into words.
 - **Relief time** is `relief_delay`, plus that same walk inward.
 - **Turn-back time** is when the first member will be down to the reserve, less the way out and the
   relief time.
+- **Someone is left behind** once their team's last checkpoint has been the outside, with one of its
+  members checked out, for `reading_grace` seconds without a break. That ends when the last member
+  checks out, or the team reports a checkpoint inside. Meanwhile its call for relief, whatever the
+  reason, leads to the last checkpoint inside that it reported, or to the outside if there was none.
+  That's only where the search starts: the library doesn't know where they are.
 
 | Call | When | Until |
 |-|-|-|
 | `read_gauge` | A reading is due, or the team has missed a radio check. | It's given. After a missed check, until the team is heard from. |
 | `withdraw` | The team's time is up, it's cut off or out of contact, a reading is overdue, no standby team is left, a member has checked out, or its relief job is over. | Its last member checks out. |
-| `relieve` | The team is cut off or out of contact, or it's the last second at which relief would arrive before someone's reserve. | None of those holds. |
+| `relieve` | The team is cut off or out of contact, someone is left behind, or it's the last second at which relief would arrive before someone's reserve. The call gives the first of those that holds. | None of those holds. |
 | `ready_teams` | Too few teams are ready to send every relief and keep one standing by. | There are enough. |
 
 ## What's proved
@@ -120,7 +125,8 @@ readings and checkpoints as true.
 **Calls**
 - A team has a call to withdraw whenever one of the table's reasons holds. A new call's reason is
   true, and the call isn't taken back while the team is inside.
-- A reading is called for exactly when the table says, and so is relief, with a true reason.
+- A reading is called for exactly when the table says, and so is relief, with a true reason. That
+  includes when someone counts as left behind, and where the search for them starts.
 - A team that's offered as relief is ready and is offered only once, and another would be left if
   all of them were sent. A call names nobody only if there's at most one ready team left to offer.
 - A team that's shown as on its way was sent to that team, and hasn't been called out.

@@ -38,7 +38,8 @@ pub type Drill { board: Board, standing: List<Call> = [], record: Timeline }
   claim every tally: Tally {
     @standing.has(:read_gauge(tally)) == owes_reading(@board, tally)
   }
-  // **Relief.** A team that's cut off, silent or about to be out of reach always has a call for it.
+  // **Relief.** A team always has a call for it if it's cut off, silent or about to be out of
+  // reach, or has left someone behind.
   claim every team in @board.inside {
     if is_in_danger(@board, team) { relieves(@standing, team.id) }
   }

@@ -1,7 +1,7 @@
 // The entry control board: who is waiting, who is inside, and what's known about them.
 
 import ./air { Sample }
-import ./building { Building }
+import ./building { Building, outside }
 import ./procedure { Procedure }
 import ./report { Checkpoint, Dispatch, Reading, Refusal, Report }
 import ./team { Crew, Member, Team, Wearer }
@@ -19,7 +19,13 @@ pub type Board {
   claim every crew in @waiting {
     every wearer in crew.wearers { wearer.has_rate() }
   }
-  claim every team in @inside { @building.has_place(team.place) }
+  claim every team in @inside {
+    @building.has_place(team.place) and @building.has_place(team.last_inside)
+  }
+  // **Left behind.** The count runs exactly while a team is split and has reported the outside.
+  claim every team in @inside {
+    (team.missing_since is not none) == (team.is_split and team.place == outside)
+  }
   // **Missing readings.** No estimate starts from a time that hasn't come yet.
   claim every team in @inside {
     every member in team.members { member.air.latest.at <= @now }
@@ -133,6 +139,11 @@ spec fn team_follows(before: Team, after: Team, report: Report, now: Seconds) ->
     before.place
   }
 
+  last_inside = match report {
+    :passed(checkpoint) if checkpoint.team == before.id and place != outside => place
+    else => before.last_inside
+  }
+
   missed_checks = match report {
     :missed_check(id) if id == before.id => before.missed_checks + 1
     :passed(checkpoint) if checkpoint.team == before.id => 0
@@ -143,8 +154,10 @@ spec fn team_follows(before: Team, after: Team, report: Report, now: Seconds) ->
   after.id == before.id
     and after.relieves == before.relieves
     and after.place == place
+    and after.last_inside == last_inside
     and after.missed_checks == missed_checks
     and after.is_split == (before.is_split or report is :checked_out(tally) and before.has(tally))
+    and (if after.missing_since is some(since) { since == (before.missing_since else now) })
     and (every was in before.members { after.has(was.tally) or report == :checked_out(was.tally) })
     and every member in after.members {
       any was in before.members { member_follows(was, member, report, now) }
@@ -310,8 +323,11 @@ fn Board.record(edit self, reading: Reading) fails Refusal {
 fn Board.move(edit self, checkpoint: Checkpoint) fails Refusal {
   index = @find_inside(checkpoint.team)
   if not @building.has_place(checkpoint.place) { fail :unknown_place }
-  @inside[index].place = checkpoint.place
-  @inside[index].missed_checks = 0
+  edit team = @inside[index]
+  team.place = checkpoint.place
+  if checkpoint.place != outside { team.last_inside = checkpoint.place }
+  team.missed_checks = 0
+  team.note_missing(@now)
 }
 
 fn Board.set_blocked(edit self, id: PassageId, is_blocked: Bool) fails Refusal {
@@ -338,5 +354,6 @@ fn Board.check_out(edit self, tally: Tally) fails Refusal {
   } else {
     @inside[index].members = others
     @inside[index].is_split = true
+    @inside[index].note_missing(@now)
   }
 }

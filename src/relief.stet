@@ -3,7 +3,7 @@
 import ./board { Board }
 import ./building { Route, outside }
 import ./team { Team }
-import ./units { TeamId }
+import ./units { Place, TeamId }
 
 pub data Relief {
   // The team that needs help.
@@ -11,7 +11,8 @@ pub data Relief {
   reason: ReliefReason,
   responder: Responder,
   // The way to the team's last checkpoint, from the responder's if that's on its way, or else from
-  // the outside. None if there isn't one.
+  // the outside. None if there isn't one. While someone is left behind, it leads to the team's last
+  // checkpoint inside, which is only where the search starts.
   route: Route?,
 }
 
@@ -22,6 +23,9 @@ pub type ReliefReason =
   | out_of_contact
   // If relief were called any later, someone would be into their reserve before it arrived.
   | low_air
+  // It has reported the outside, and only some of it has checked out. If several reasons hold, this
+  // comes before `low_air`.
+  | left_behind
 
 pub type Responder =
   // Send this standby team.
@@ -40,12 +44,15 @@ spec fn ReliefReason.applies(self, board: Board, team: Team) -> Bool {
       member.air.millibars_at(board.now + 1 + board.procedure.relief_delay + way_in)
         < board.procedure.reserve_bar * 1000
     }
+    :left_behind =>
+      team.missing_since is some(since) and board.now >= since + board.procedure.reading_grace
   }
 }
 
 pub spec fn is_in_danger(board: Board, team: Team) -> Bool {
   ReliefReason.cut_off.applies(board, team)
     or ReliefReason.out_of_contact.applies(board, team)
+    or ReliefReason.left_behind.applies(board, team)
     or ReliefReason.low_air.applies(board, team)
 }
 
@@ -53,14 +60,15 @@ pub spec fn is_in_danger(board: Board, team: Team) -> Bool {
 // route from where that team is.
 pub spec fn Relief.is_sound(self, board: Board) -> Bool {
   any team in board.inside {
+    goal = if ReliefReason.left_behind.applies(board, team) { team.last_inside } else { team.place }
     team.id == @team and @reason.applies(board, team) and match @responder {
       :on_its_way(id) => any helper in board.inside {
         helper.id == id
           and helper.relieves == @team
-          and board.building.is_route(@route, helper.place, team.place)
+          and board.building.is_route(@route, helper.place, goal)
       }
-      :send(id) => board.may_send(id) and board.building.is_route(@route, outside, team.place)
-      :nobody => board.building.is_route(@route, outside, team.place)
+      :send(id) => board.may_send(id) and board.building.is_route(@route, outside, goal)
+      :nobody => board.building.is_route(@route, outside, goal)
     }
   }
 }
@@ -139,7 +147,7 @@ pub fn reliefs(board: Board, leaving: [TeamId]) -> List<Relief> {
       responder = :send(standby.remove(0))
     }
 
-    route = board.building.route(start, need.team.place)
+    route = board.building.route(start, destination(board, need.team))
     reliefs.push(Relief { team: need.team.id, reason: need.reason, responder, route })
   }
 
@@ -159,7 +167,12 @@ fn relief_reason(board: Board, team: Team) -> ReliefReason? {
 
   way_out = board.building.way_out(team.place) else return :cut_off
   if team.is_out_of_contact(board.procedure) { return :out_of_contact }
+  if team.has_left_behind(board.procedure, board.now) { return :left_behind }
   if board.now >= team.relief_due_at(board.procedure, way_out) { :low_air } else { none }
+}
+
+fn destination(board: Board, team: Team) -> Place {
+  if team.has_left_behind(board.procedure, board.now) { team.last_inside } else { team.place }
 }
 
 fn is_helping(helper: Team, team: Team, leaving: [TeamId]) -> Bool {

@@ -31,7 +31,7 @@ pub data TeamStatus {
 pub data Timing {
   // When the team has to start back. It may be past, or even before the clock's 0.
   turn_back_at: Int,
-  // When relief will be called, unless the team gets nearer to the outside first.
+  // When relief will be called for low air, unless the team gets nearer to the outside first.
   relief_due_at: Int,
   way_out_seconds: Int,
   // From a call for relief until that team arrives.

@@ -40,10 +40,14 @@ pub data Team {
   relieves: TeamId?,
   // The last checkpoint that it passed.
   place: Place = outside,
+  // The last one other than the outside, or the outside if it has passed no other.
+  last_inside: Place = outside,
   // The radio checks that it has missed since it last gave a reading or passed a checkpoint.
   missed_checks: Size = 0,
   // Whether some of its members have been checked out.
   is_split: Bool = false,
+  // Since when it has been split with the outside as its last checkpoint. None unless both hold.
+  missing_since: Seconds? = none,
 } where members.size > 0
 
 // Whether this is the crew as it goes in: at the door, with each person's air running from `now` at
@@ -51,8 +55,10 @@ pub data Team {
 pub spec fn Team.starts_as(self, crew: Crew, now: Seconds) -> Bool {
   @id == crew.team
     and @place == outside
+    and @last_inside == outside
     and @missed_checks == 0
     and not @is_split
+    and @missing_since is none
     and @members.size == crew.wearers.size
     and every index, wearer in crew.wearers {
       wearer.has_rate()
@@ -84,6 +90,16 @@ pub fn Team.has(self, tally: Tally) -> Bool { @members.any(member => member.tall
 
 pub fn Team.is_out_of_contact(self, procedure: Procedure) -> Bool {
   @missed_checks >= procedure.missed_check_limit
+}
+
+// Starts or ends the count toward someone being left behind, after a checkpoint or a check-out.
+pub fn Team.note_missing(edit self, now: Seconds) {
+  @missing_since = if @is_split and @place == outside { @missing_since else now } else { none }
+}
+
+// The grace allows for the time between two ordinary check-outs.
+pub fn Team.has_left_behind(self, procedure: Procedure, now: Seconds) -> Bool {
+  @missing_since is some(since) and Int(now) - since >= procedure.reading_grace
 }
 
 // How long a relief team needs, from being called to reaching a team that's `way_out` away.

@@ -36,7 +36,7 @@ type Step =
   // Tries to send a team in, with a time that has passed.
   | backdate(TeamNumber)
 
-type Deadline = reading | grace | turn_back | relief
+type Deadline = reading | grace | turn_back | relief | left_behind
 
 type Person {
   tally: u32,
@@ -53,6 +53,9 @@ type Party {
   relieves: u32?,
   size: Int,
   called_out: WithdrawalReason? = none,
+  // (time, place) for each checkpoint that it has reported.
+  trail: List<(Int, u32)> = [],
+  check_out_times: List<Int> = [],
 }
 
 type Model {
@@ -150,9 +153,30 @@ fn Model.reason_to_leave(self, team: u32, party: Party) -> WithdrawalReason? {
   if party.relieves is some(other) and not @inside.has(other) { :relief_done } else { none }
 }
 
+// Returns when someone is left behind, unless the team reports a checkpoint inside first.
+fn Model.left_behind_at(self, party: Party) -> Int? {
+  if party.place != 0 { return none }
+  out_since = match party.trail.find_last_where(((_, place)) => place != 0) {
+    some(index) => party.trail[index + 1].0
+    none => 0
+  }
+
+  max(out_since, try party.check_out_times.first()) + @procedure.reading_grace
+}
+
+fn Model.is_left_behind(self, party: Party) -> Bool {
+  @left_behind_at(party) is some(time) and @now >= time
+}
+
+fn Model.where_to_look(self, party: Party) -> u32 {
+  if not @is_left_behind(party) { return party.place }
+  party.trail.last_where(((_, place)) => place != 0)?.1 else 0
+}
+
 fn Model.reason_for_relief(self, team: u32, party: Party) -> ReliefReason? {
   if @way_out(party.place) is none { return :cut_off }
   if party.missed >= @procedure.missed_check_limit { return :out_of_contact }
+  if @is_left_behind(party) { return :left_behind }
   if @is_last_chance(team, party.place, 1) { :low_air } else { none }
 }
 
@@ -191,6 +215,7 @@ fn Model.apply(edit self, report: Report) fails Refusal {
       edit party = @inside.get(checkpoint.team) else fail :team_not_inside
       if checkpoint.place >= @place_count { fail :unknown_place }
       (party.place, party.missed) = (checkpoint.place, 0)
+      party.trail.push((@now, checkpoint.place))
     }
     :missed_check(team) => {
       edit party = @inside.get(team) else fail :team_not_inside
@@ -207,6 +232,7 @@ fn Model.apply(edit self, report: Report) fails Refusal {
     :checked_out(tally) => {
       index = @people.find_where(each => each.tally == tally) else fail :unknown_tally
       person = @people.remove(index)
+      if edit @inside.get(person.team) is some(party) { party.check_out_times.push(@now) }
       if @members(person.team).is_empty() { @inside.retain((team, _) => team != person.team) }
     }
   }
@@ -302,7 +328,7 @@ fn Model.reliefs(self, given: [Call]) -> List<Relief> {
       none => (Responder.nobody, u32(0))
     }
 
-    route = @checked_route(route_in(given, "relieve {team}"), from, @inside[team].place)
+    route = @checked_route(route_in(given, "relieve {team}"), from, @where_to_look(@inside[team]))
     reliefs.push(Relief { team, reason, responder, route })
   }
 
@@ -404,6 +430,7 @@ fn Model.time_due(self, deadline: Deadline, team: u32, seat: u32) -> Int? {
     :grace => @reading_due_at(person) + @procedure.reading_grace
     :turn_back => @reserve_at(person) - @procedure.relief_delay - 2 * (try @way_out(party.place))
     :relief => @reserve_at(person) - @procedure.relief_delay - (try @way_out(party.place))
+    :left_behind => @left_behind_at(party)
   }
 }
 

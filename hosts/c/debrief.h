@@ -62,6 +62,7 @@ static void print_call(const drill_Call *call, const char *const places[]) {
     [drill_ReliefReason_cut_off] = "cut off",
     [drill_ReliefReason_out_of_contact] = "out of contact",
     [drill_ReliefReason_low_air] = "low on air",
+    [drill_ReliefReason_left_behind] = "someone is left behind",
   };
 
   switch (call->kind) {
