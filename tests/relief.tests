@@ -1,14 +1,14 @@
 // Who gets relief, from which team and by what way, in drills that are worked out by hand.
 
 import /drill { Drill }
-import /src/building { Leg, Route }
+import /src/building { Leg, Passage, Route }
 import /src/calls { Call }
 import /src/fixtures { house, passed, reading, usual }
 import /src/procedure { Procedure }
 import /src/relief { Relief, ReliefReason, Responder }
 import /src/report { Dispatch }
 import /src/team { Crew, Wearer }
-import /src/units { TeamId }
+import /src/units { Bar, TeamId }
 
 const rare_readings: Procedure = Procedure { ..usual, reading_interval: 3000 }
 
@@ -27,9 +27,14 @@ fn ordinary_sets(team: TeamId) -> Crew {
   Crew { team, wearers: [first, Wearer { ..first, tally: first.tally + 1 }] }
 }
 
-// Team 1 goes in at time 0, and these teams wait outside.
-fn begin(waiting: [Crew] = [ordinary_sets(2), ordinary_sets(3)]) -> Drill {
-  var drill = Drill.new(5, house, rare_readings)
+fn small_sets(team: TeamId, bar: Bar) -> Crew {
+  first = Wearer { tally: team * 10 + 1, bar, cylinder_ml: 3000, litres_per_minute: 60 }
+  Crew { team, wearers: [first, Wearer { ..first, tally: first.tally + 1 }] }
+}
+
+// Team 1 goes in at time 0, and these teams wait outside. Each annex leads to one more place.
+fn begin(waiting: [Crew] = [ordinary_sets(2), ordinary_sets(3)], annexes: [Passage] = []) -> Drill {
+  var drill = Drill.new(u32(5 + annexes.size), house[..] + annexes, rare_readings)
   drill.report(0, :checked_in(ordinary_sets(1)))
   for crew in waiting { drill.report(0, :checked_in(crew)) }
   drill.report(0, :sent_in(1))
@@ -114,4 +119,65 @@ test "someone who's left behind a blockage has a call with no route" {
   var drill = with_one_checked_out()
   for passage in [0, 1] { drill.report(500, :blocked(u32(passage))) }
   expect drill.calls_for_help() == [relieve(1, :left_behind, :send(2), none)]
+}
+
+// Team 1 is in the cellar, and is out of contact from 140.
+fn with_silent_crew(waiting: [Crew], annexes: [Passage] = []) -> Drill {
+  var drill = begin(waiting, annexes)
+  drill.report(120, passed(1, 3))
+  drill.report(130, :missed_check(1))
+  drill.report(140, :missed_check(1))
+  drill
+}
+
+test "a team that would be called out as it arrives is passed over" {
+  drill = with_silent_crew([small_sets(2, 244), ordinary_sets(3)])
+  expect drill.calls_for_help() == [relieve(1, :out_of_contact, :send(3), to_cellar)]
+}
+
+test "with one more bar it's offered, and arrives" {
+  var drill = with_silent_crew([small_sets(2, 245), ordinary_sets(3)])
+  expect drill.calls_for_help() == [relieve(1, :out_of_contact, :send(2), to_cellar)]
+
+  drill.report(140, :sent_to_relieve(Dispatch { team: 2, relieves: 1 }))
+  for (now, place) in [(170, 1), (210, 2), (260, 3)] {
+    drill.report(u32(now), passed(2, u32(place)))
+  }
+
+  expect drill.calls_for_help() == [relieve(1, :out_of_contact, :on_its_way(2), no_legs)]
+}
+
+test "if no team can get there, another is called for, and the officer may still send one" {
+  var drill = with_silent_crew([small_sets(2, 244), small_sets(3, 244)])
+  expect drill.calls_for_help()
+    == [relieve(1, :out_of_contact, :nobody, to_cellar), :ready_teams(1)]
+
+  drill.report(150, :checked_in(ordinary_sets(4)))
+  expect drill.calls_for_help() == [relieve(1, :out_of_contact, :send(4), to_cellar)]
+  drill.report(160, :sent_to_relieve(Dispatch { team: 2, relieves: 1 }))
+  expect drill.calls_for_help() == [relieve(1, :out_of_contact, :on_its_way(2), to_cellar)]
+}
+
+test "a team that would be called out at a checkpoint on the way is passed over" {
+  loft = Passage { from: 1, to: 5, seconds: 300 }
+  drill = with_silent_crew([small_sets(2, 245), ordinary_sets(3)], [loft])
+  expect drill.calls_for_help() == [relieve(1, :out_of_contact, :send(3), to_cellar)]
+}
+
+test "any ready team will do for a call with no route" {
+  var drill = with_silent_crew([small_sets(2, 244), ordinary_sets(3)])
+  drill.report(150, :blocked(2))
+  expect drill.calls_for_help() == [relieve(1, :cut_off, :send(2), none)]
+}
+
+test "a team that's passed over can serve a nearer crew" {
+  var drill = with_silent_crew([ordinary_sets(2), small_sets(3, 244), ordinary_sets(4)])
+  drill.report(140, :checked_in(ordinary_sets(5)))
+  drill.report(140, :sent_in(2))
+  drill.report(170, passed(2, 1))
+  for _ in 0..2 { drill.report(180, :missed_check(2)) }
+  expect drill.calls_for_help() == [
+    relieve(1, :out_of_contact, :send(4), to_cellar),
+    relieve(2, :out_of_contact, :send(3), to_hall),
+  ]
 }
