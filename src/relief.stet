@@ -2,6 +2,7 @@
 
 import ./board { Board }
 import ./building { Route, outside }
+import ./reach { can_reach }
 import ./team { Team }
 import ./units { Place, TeamId }
 
@@ -67,7 +68,9 @@ pub spec fn Relief.is_sound(self, board: Board) -> Bool {
           and helper.relieves == @team
           and board.building.is_route(@route, helper.place, goal)
       }
-      :send(id) => board.may_send(id) and board.building.is_route(@route, outside, goal)
+      :send(id) => board.may_send(id)
+        and board.building.is_route(@route, outside, goal)
+        and any crew in board.waiting { crew.team == id and can_reach(board, crew, @route) }
       :nobody => board.building.is_route(@route, outside, goal)
     }
   }

@@ -2,9 +2,11 @@
 // says gets them out with air to spare. This knows nothing of how the times are worked out.
 
 import /drill { Drill }
-import /src/building { Route }
+import /src/building { Passage, Route }
 import /src/fixtures { Academy, Rooms, house, pair, passages_of, passed, reading, usual, wearer }
-import /src/relief { Relief }
+import /src/procedure { Procedure }
+import /src/relief { Relief, Responder }
+import /src/report { Dispatch }
 import /src/team { Crew, Wearer }
 
 // In millibars a second. The plan is for 100.
@@ -232,5 +234,59 @@ test "whatever else happens, someone whose team came out without them is looked 
       route = relief_for(drill, 1)?.route else panic("relief is called, and nothing is blocked")
       expect route.legs.last()?.to == places.filter(place => place != 0).last()
     }
+  }
+}
+
+// Sends a team for team 1, and has it follow the call as it's revised, a leg at a time. Returns
+// whether it gets to the end without being called out.
+fn arrives(take drill: Drill, passages: [Passage], team: u32) -> Bool {
+  var now = drill.status().now
+  drill.report(now, :sent_to_relieve(Dispatch { team, relieves: 1 }))
+  loop {
+    relief = relief_for(drill, 1) else panic("the crew is still silent")
+    if relief.responder != :on_its_way(team) { return false }
+    leg = relief.route?.legs.first() else return true
+    now += passages[leg.passage].seconds
+    drill.report(now, passed(team, leg.to))
+  }
+}
+
+// Team 1 is silent at `place`, and teams 2 and 3 wait. Team 2 has someone with this set.
+fn with_silent_team(passages: [Passage], place: u32, relief_delay: u32, set: Wearer) -> Drill {
+  procedure = Procedure { ..usual, entry_bar: 61, relief_delay, reading_interval: 100_000 }
+  place_count = 1 + (passages.map(way => max(way.from, way.to)).max() else 0)
+  var drill = Drill.new(place_count, passages, procedure)
+  drill.report(0, :checked_in(pair(1)))
+  drill.report(0, :checked_in(Crew { team: 2, wearers: [wearer(21), set] }))
+  drill.report(0, :checked_in(pair(3)))
+  drill.report(0, :sent_in(1))
+  drill.report(5, passed(1, place))
+  for _ in 0..2 { drill.report(10, :missed_check(1)) }
+  drill
+}
+
+test "the team that's offered is the first that would arrive, if each were really sent" (
+  rooms: Rooms,
+  // This makes many routes equally quick, so that a revised one could take another way.
+  are_times_round: Bool,
+  place: u8,
+  relief_delay: u8,
+  cylinder_ml: CylinderSize,
+  litres_per_minute: Litres,
+) {
+  var passages = passages_of(rooms)
+  if are_times_round {
+    for edit way in passages { way.seconds = 30 + 30 * (way.seconds % 2) }
+  }
+
+  // Closes in on the least pressure that's enough, so that both sides of it are tried.
+  var low: u16 = 61, high: u16 = 400
+  while low <= high {
+    bar = (low + high) / 2
+    set = Wearer { tally: 22, bar, cylinder_ml, litres_per_minute }
+    drill = with_silent_team(passages, u32(place % (rooms.size + 1)), relief_delay, set)
+    first = [u32(2), 3].first_where(team => arrives(drill, passages, team))
+    expect relief_for(drill, 1)?.responder == (first.map(team => Responder.send(team)) else :nobody)
+    if first == 2 { high = bar - 1 } else { low = bar + 1 }
   }
 }
