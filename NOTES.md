@@ -21,9 +21,6 @@
 7. **Who gets the only spare team?** The crew whose air runs out soonest does, even if it's cut off
    or back at the door, and a silent crew that could be reached then waits. The alternative is to
    serve those with an open route first.
-8. **Must a relief or standby team have the air to reach the crew?** It only needs the entry
-   pressure. In a large building the first in line can be called out before it arrives, though the
-   next could have got there. The alternative is to skip such a team, or not count it as standing by.
 9. **Where is a team when the passage that it's in is blocked?** It's taken to be on its last
    checkpoint's side. If it's beyond, its way out is wrong, and it isn't known to be cut off until
    it reports a checkpoint or goes silent. The alternative is to assume the worse side, which would
@@ -39,6 +36,10 @@
 6. Nobody is directed through a blocked passage, and a team that's cut off gets a call for relief.
 7. The timeline has every report and every call, in order, and is never rewritten.
 8. Whenever someone is left behind, there's a call for relief for their team.
+9. A team that's offered with a route, is sent at once and keeps to its plan arrives without being
+   called out for time, if no passage changes.
+10. A call names nobody only if at most one ready team is left to offer, or none of those left can
+    reach the crew.
 
 ## Other rules that a user would notice
 - A reading from inside that isn't lower than that person's last is refused, and counts as missing.
@@ -60,7 +61,5 @@
 - A standby team's member can always be checked out. If no ready team is left, all teams are called
   out.
 - A withdrawal keeps its first reason, though its route is revised.
-- Standby teams are offered as relief in the order that they checked in, first to the team whose air
-  runs out soonest. One is offered even to a team that's cut off, with no route. The officer may send
-  any ready team.
+- Standby teams are offered first to the team whose air runs out soonest.
 - A relief team has a turn-back time of its own. Once it's called out, it no longer counts as help.

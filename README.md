@@ -83,13 +83,18 @@ the process. [hosts/c/debrief.h](hosts/c/debrief.h) puts a timeline into words.
   checks out, or the team reports a checkpoint inside. Meanwhile its call for relief, whatever the
   reason, leads to the last checkpoint inside that it reported, or to the outside if there was none.
   That's only where the search starts: the library doesn't know where they are.
+- **The team that's offered** is the first, in order of check-in, that can reach the crew and isn't
+  offered already. One ready team is always kept back. A team can reach a crew if it wouldn't be
+  called out for time on the way: sent now, breathing as planned, and reporting each checkpoint of the
+  route on time, up to and including the last. If there's no route, any ready team will do. A team
+  that's passed over still stands by, and the officer may send any ready team.
 
 | Call | When | Until |
 |-|-|-|
 | `read_gauge` | A reading is due, or the team has missed a radio check. | It's given. After a missed check, until the team is heard from. |
 | `withdraw` | The team's time is up, it's cut off or out of contact, a reading is overdue, no standby team is left, a member has checked out, or its relief job is over. | Its last member checks out. |
 | `relieve` | The team is cut off or out of contact, someone is left behind, or it's the last second at which relief would arrive before someone's reserve. The call gives the first of those that holds. | None of those holds. |
-| `ready_teams` | Too few teams are ready to send every relief and keep one standing by. | There are enough. |
+| `ready_teams` | A call for relief names nobody, or a team is inside and none is ready. It asks for one team for each such call, and one more if none is ready. | Neither holds. |
 
 ## What's proved
 These hold for every sequence of calls from C. They're about the library's estimates, and take the
@@ -128,7 +133,10 @@ readings and checkpoints as true.
 - A reading is called for exactly when the table says, and so is relief, with a true reason. That
   includes when someone counts as left behind, and where the search for them starts.
 - A team that's offered as relief is ready and is offered only once, and another would be left if
-  all of them were sent. A call names nobody only if there's at most one ready team left to offer.
+  all of them were sent. A call names nobody only if there's at most one ready team left to offer,
+  or none of those left can reach the crew.
+- A team that's offered with a route, if it's sent at once and reports each checkpoint on time, is
+  short of its turn-back time all the way, going by its planned rates and the passages as they are.
 - A team that's shown as on its way was sent to that team, and hasn't been called out.
 
 **The timeline**
@@ -145,6 +153,7 @@ the graph library's own assumptions in its search between two rooms.
 - The order of the teams in `status` and of the calls, and that an empty team leaves the board.
 - Calls for more teams, and which reason a call gives if several hold.
 - That a relief team on its way is always shown as such, and which standby team is offered to whom.
+- That an offered team which is really sent, and follows the call as it's revised, arrives.
 - The timeline's turn-back times, the order of its entries within a second, whether a call is
   entered as new or revised, and that it has no needless entries.
 - That trainees who obey get out with their reserve: in the test house if they breathe steadily at up

@@ -179,7 +179,9 @@ pub spec fn Building.is_route(self, route: Route?, from: Place, to: Place) -> Bo
   match route {
     some(found) => @leads(found.legs, from, to)
       and found.seconds == @seconds_along(found.legs)
-      and if from == outside or to == outside { @takes_at_least(found.seconds, from, to) }
+      and if from == outside or to == outside {
+        found.seconds <= 1 << 42 and @takes_at_least(found.seconds, from, to)
+      }
     none => every legs: List<Leg> { not @leads(legs, from, to) }
   }
 }
@@ -285,6 +287,7 @@ fn Building.follow(self, paths: graph.ShortestPaths, from: Place, start: Place) 
   }
 
   seconds = try paths.cost(from)
+  proof time_is_bounded(self, paths, start, from)
   var legs = List<Leg>(), here = from
   while here != start {
     decreases paths.cost_spec(here)

@@ -1,9 +1,9 @@
 // Whether a team that's outside has the air to get to a crew.
 
-import ./air { planned_rate }
+import ./air { Air, Sample, planned_rate }
 import ./board { Board }
-import ./building { Leg, Route, outside }
-import ./team { Crew }
+import ./building { Leg, Route, can_walk_back, outside }
+import ./team { Crew, Team, Wearer, relief_seconds }
 import ./units { Place }
 
 // Whether a team that's sent now, breathes as planned and reports each checkpoint on time is never
@@ -37,4 +37,92 @@ spec fn has_air_for(board: Board, crew: Crew, seconds: Int) -> Bool {
       and planned_rate(wearer.litres_per_minute, wearer.cylinder_ml) * seconds
         <= (wearer.bar - board.procedure.reserve_bar) * 1000
   }
+}
+
+// `has_time` agrees with the turn-back time that the team is really given once it has gone in.
+pub proof fn agrees_with_turn_back(
+  board: Board,
+  crew: Crew,
+  team: Team,
+  place: Place,
+  seconds: Int,
+) {
+  require team.starts_as(crew, board.now), board.building.has_place(place)
+
+  claim if board.building.way_out(place) is some(walk) {
+    has_time(board, crew, place, seconds)
+      == (board.now + seconds < team.turn_back_at(board.procedure, walk))
+  }
+}
+
+// Returns the position of the first of these teams that can reach the end of a route from the
+// outside.
+pub fn first_to_reach(board: Board, crews: [Crew], route: Route?) -> Size? {
+  proved require any goal: Place { board.building.is_route(route, outside, goal) }
+  proved require crews.size > 0 and every crew in crews {
+    every wearer in crew.wearers { wearer.has_rate() }
+  }
+
+  claim if result is some(index) { index < crews.size and can_reach(board, crews[index], route) }
+  claim every crew in crews[..result else crews.size] { not can_reach(board, crew, route) }
+
+  some(found) = route else return 0
+  needed = seconds_needed(board, found)
+  crews.find_where(crew => crew.wearers.all(wearer => air_seconds(board, wearer) > needed))
+}
+
+// A team is called out somewhere along the route unless its air lasts longer than this. The worst
+// checkpoint needn't be the last, since a long passage that begins at one adds to its way out.
+fn seconds_needed(board: Board, route: Route) -> Int {
+  proved require any goal: Place { board.building.is_route(route, outside, goal) }
+
+  claim every crew: Crew {
+    can_reach(board, crew, route) == has_air_for(board, crew, result + 1)
+  }
+
+  prove board.building.leads(route.legs, outside, place_after(route.legs))
+  prove route.seconds == board.building.seconds_along(route.legs) <= 1 << 42
+
+  var needed = 0, place: Place = outside, seconds = 0
+  for index, leg in route.legs {
+    invariant place == place_after(route.legs[..index])
+    invariant seconds == board.building.seconds_along(route.legs[..index])
+    invariant 0 <= needed <= 1 << 46
+    invariant every crew: Crew {
+      has_air_for(board, crew, needed + 1)
+        == (has_air_for(board, crew, 1) and every i in 0..index {
+          has_time(
+            board,
+            crew,
+            place_after(route.legs[..i]),
+            board.building.seconds_along(route.legs[..i + 1]),
+          )
+        })
+    }
+
+    proof can_walk_back(board.building, route.legs[..index], place)
+    prove board.building.seconds_along(route.legs[..index + 1]) <= route.seconds
+    seconds += board.building.passages[leg.passage].seconds
+    needed = max(needed, seconds + seconds_to_rescue(board, place))
+    place = leg.to
+  }
+
+  proof can_walk_back(board.building, route.legs, place)
+  max(needed, seconds + seconds_to_rescue(board, place))
+}
+
+// The air that a team has to have in hand at a checkpoint: the way out, and then the relief time.
+fn seconds_to_rescue(board: Board, place: Place) -> Int {
+  proved require board.building.has_place(place) and board.building.way_out(place) is not none
+
+  way_out = board.building.way_out(place) else never
+  way_out + relief_seconds(board.procedure, way_out)
+}
+
+// How long someone's air would last above the reserve, at their planned rate.
+fn air_seconds(board: Board, wearer: Wearer) -> Int {
+  proved require wearer.has_rate()
+
+  rate = planned_rate(wearer.litres_per_minute, wearer.cylinder_ml)
+  Air.new(Sample { at: 0, bar: wearer.bar }, rate).lasts_until(board.procedure.reserve_bar)
 }

@@ -2,7 +2,7 @@
 
 import ./board { Board }
 import ./building { Route, outside }
-import ./reach { can_reach }
+import ./reach { can_reach, first_to_reach }
 import ./team { Team }
 import ./units { Place, TeamId }
 
@@ -29,11 +29,11 @@ pub type ReliefReason =
   | left_behind
 
 pub type Responder =
-  // Send this standby team.
+  // Send this standby team. If there's a route, it has the air to get to the end of it.
   | send(TeamId)
   // This team has been sent.
   | on_its_way(TeamId)
-  // No team can go until another is ready to stand by.
+  // No ready team can reach it, or none can go until another is ready to stand by.
   | nobody
 
 // Whether a reason to call for relief is true of a team now.
@@ -89,11 +89,14 @@ pub spec fn shares_out_standby(reliefs: [Relief], board: Board) -> Bool {
       :send(_) => (every other in reliefs {
         other == relief or other.responder != relief.responder
       }) and any id: TeamId { is_spare(id, board, reliefs) }
-      :nobody => every a: TeamId {
+      :nobody => (every a: TeamId {
         every b: TeamId {
           a == b or not (is_spare(a, board, reliefs) and is_spare(b, board, reliefs))
         }
-      }
+      })
+        or every crew in board.waiting {
+          not (is_spare(crew.team, board, reliefs) and can_reach(board, crew, relief.route))
+        }
       :on_its_way(_) => true
     }
   }
@@ -119,46 +122,130 @@ pub fn reliefs(board: Board, leaving: [TeamId]) -> List<Relief> {
     if relief.responder is :on_its_way(id) { not leaving.has(id) }
   }
 
-  var needs = board.inside.filter_map(team => Need { team, reason: try relief_reason(board, team) })
-  needs.sort_by(need => need.team.reserve_at(board.procedure))
+  var reliefs = unanswered_reliefs(board, leaving)
+  spec before = reliefs
+  offer_standby(board, edit reliefs)
+  prove every index, relief in before { reliefs[index].team == relief.team }
+  reliefs
+}
 
-  var reliefs = List<Relief>(), standby = board.standby_teams()
-  prove every j in 0..needs.size {
-    every i in 0..j { needs[i].team.id != needs[j].team.id }
+// Returns the calls for relief in their order, before any standby team is offered.
+fn unanswered_reliefs(board: Board, leaving: [TeamId]) -> List<Relief> {
+  claim every team in board.inside {
+    if is_in_danger(board, team) {
+      any relief in result { relief.team == team.id }
+    }
   }
 
-  for index, need in needs {
-    invariant reliefs.size == index and every i in 0..index { reliefs[i].team == needs[i].team.id }
-    invariant every id: TeamId { standby.has(id) == is_spare(id, board, reliefs) }
-    invariant every j in 0..standby.size {
-      every i in 0..j { standby[i] != standby[j] }
+  claim every relief in result { relief.is_unanswered(board, leaving) }
+  claim every j in 0..result.size {
+    every i in 0..j { result[i].team != result[j].team }
+  }
+
+  var needs = List<Need>()
+  for index, team in board.inside {
+    invariant every done in board.inside[..index] {
+      if is_in_danger(board, done) {
+        any need in needs { need.relief.team == done.id }
+      }
     }
 
-    invariant every relief in reliefs {
+    invariant every need in needs {
+      need.relief.is_unanswered(board, leaving)
+        and any done in board.inside[..index] { done.id == need.relief.team }
+    }
+
+    invariant every j in 0..needs.size {
+      every i in 0..j { needs[i].relief.team != needs[j].relief.team }
+    }
+
+    relief = relief_for(board, team, leaving) else continue
+    needs.push(Need { relief, reserve_at: team.reserve_at(board.procedure) })
+  }
+
+  needs.sort_by(need => need.reserve_at)
+  needs.map(need => need.relief)
+}
+
+spec fn Relief.is_unanswered(self, board: Board, leaving: [TeamId]) -> Bool {
+  @is_sound(board) and board.building.is_open(@route) and match @responder {
+    :send(_) => false
+    :on_its_way(id) => not leaving.has(id)
+    :nobody => true
+  }
+}
+
+type Need { relief: Relief, reserve_at: Int }
+
+fn relief_for(board: Board, team: Team, leaving: [TeamId]) -> Relief? {
+  proved require any other in board.inside { identical(other, team) }
+
+  claim match result {
+    some(relief) => relief.team == team.id and relief.is_unanswered(board, leaving)
+    none => not is_in_danger(board, team)
+  }
+
+  reason = try relief_reason(board, team)
+  var responder = Responder.nobody, start = outside
+  if board.inside.first_where(other => is_helping(other, team, leaving)) is some(helper) {
+    (responder, start) = (:on_its_way(helper.id), helper.place)
+  }
+
+  route = board.building.route(start, destination(board, team))
+  Relief { team: team.id, reason, responder, route }
+}
+
+// Offers each call that names nobody the first team left that can reach it, and keeps one back.
+fn offer_standby(board: Board, edit reliefs: List<Relief>) {
+  proved require every relief in reliefs {
+    relief.is_sound(board) and relief.responder is not :send(_)
+  }
+
+  claim reliefs.size == old reliefs.size
+  claim every index, relief in reliefs { relief.follows((old reliefs)[index], board) }
+  claim shares_out_standby(reliefs, board)
+
+  var standby = board.waiting.filter(crew => crew.is_ready(board.procedure))
+  for index in 0..reliefs.size {
+    invariant reliefs.size == old reliefs.size
+    invariant every i in index..reliefs.size { reliefs[i] == (old reliefs)[i] }
+    invariant every i in 0..index { reliefs[i].follows((old reliefs)[i], board) }
+    invariant every crew in standby {
+      board.waiting.has(crew) and is_spare(crew.team, board, reliefs)
+    }
+
+    invariant every crew in board.waiting {
+      if is_spare(crew.team, board, reliefs) { standby.has(crew) }
+    }
+
+    invariant every j in 0..standby.size {
+      every i in 0..j { standby[i].team != standby[j].team }
+    }
+
+    invariant every relief in reliefs[..index] {
       match relief.responder {
         :send(_) => standby.size > 0
           and every other in reliefs { other == relief or other.responder != relief.responder }
         :nobody => standby.size <= 1
+          or every crew in standby { not can_reach(board, crew, relief.route) }
         :on_its_way(_) => true
       }
     }
 
-    var responder = Responder.nobody, start = outside
-    if board.inside.first_where(other => is_helping(other, need.team, leaving)) is some(helper) {
-      (responder, start) = (:on_its_way(helper.id), helper.place)
-    } else if standby.size > 1 {
-      responder = :send(standby.remove(0))
-    }
-
-    route = board.building.route(start, destination(board, need.team))
-    reliefs.push(Relief { team: need.team.id, reason: need.reason, responder, route })
+    if reliefs[index].responder is not :nobody or standby.size <= 1 { continue }
+    first = first_to_reach(board, standby, reliefs[index].route) else continue
+    reliefs[index].responder = :send(standby.remove(first).team)
   }
 
-  prove if standby.size > 0 { is_spare(standby[0], board, reliefs) }
-  reliefs
+  prove if standby.size > 0 { is_spare(standby[0].team, board, reliefs) }
 }
 
-type Need { team: read Team, reason: ReliefReason }
+// Whether this is a sound call, and differs from `before` at most by a team being offered.
+spec fn Relief.follows(self, before: Relief, board: Board) -> Bool {
+  @is_sound(board)
+    and self == Relief { ..before, responder: @responder }
+    and (@responder == before.responder or before.responder is :nobody and @responder is :send(_))
+}
 
 fn relief_reason(board: Board, team: Team) -> ReliefReason? {
   require board.building.has_place(team.place)
@@ -182,11 +269,11 @@ fn is_helping(helper: Team, team: Team, leaving: [TeamId]) -> Bool {
   helper.relieves == team.id and not leaving.has(helper.id)
 }
 
-// Returns how many more teams have to be made ready, so that every relief can go in and still leave
-// one standing by.
+// Returns how many more teams have to be made ready, so that every call for relief has one and
+// another is left standing by.
 pub fn teams_short(board: Board, reliefs: [Relief]) -> Int {
   if board.inside.is_empty() { return 0 }
 
-  unanswered = reliefs.count(relief => relief.responder is not :on_its_way(_))
-  max(unanswered + 1 - board.standby_teams().size, 0)
+  unanswered = reliefs.count(relief => relief.responder is :nobody)
+  if board.standby_teams().is_empty() { unanswered + 1 } else { unanswered }
 }

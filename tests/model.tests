@@ -313,9 +313,24 @@ fn Model.checked_route(self, given: Route?, from: u32, to: u32) -> Route? {
   route
 }
 
+// Sends a team into a copy of the model, and sees whether its time is up at any report on the way.
+fn Model.can_reach(self, team: u32, route: Route?) -> Bool {
+  legs = route?.legs else return true
+  var trial = Model { ..self, timeline: [] }, place: u32 = 0
+  trial.send(team, none) catch _ { panic("it's ready, and so is another") }
+  for leg in legs {
+    trial.now += @passages[leg.passage].seconds
+    if trial.is_last_chance(team, place, 2) { return false }
+    place = leg.to
+    if trial.is_last_chance(team, place, 2) { return false }
+  }
+
+  not trial.is_last_chance(team, place, 2)
+}
+
 // `given` is the library's calls, and is only used for their routes.
 fn Model.reliefs(self, given: [Call]) -> List<Relief> {
-  var reliefs = List<Relief>(), ready = @ready()
+  var reliefs = List<Relief>()
   for team in @inside.keys().sorted_by(team => @reserve_at(@first_to_leave(team))) {
     reason = @reason_for_relief(team, @inside[team]) else continue
     helpers = @inside.keys().filter(other => {
@@ -324,12 +339,18 @@ fn Model.reliefs(self, given: [Call]) -> List<Relief> {
 
     (responder, from) = match helpers.first() {
       some(helper) => (Responder.on_its_way(helper), @inside[helper].place)
-      none if ready.size >= 2 => (Responder.send(ready.remove(0)), u32(0))
       none => (Responder.nobody, u32(0))
     }
 
     route = @checked_route(route_in(given, "relieve {team}"), from, @where_to_look(@inside[team]))
     reliefs.push(Relief { team, reason, responder, route })
+  }
+
+  var ready = @ready()
+  for edit relief in reliefs {
+    if relief.responder is :on_its_way(_) or ready.size < 2 { continue }
+    index = ready.find_where(team => @can_reach(team, relief.route)) else continue
+    relief.responder = :send(ready.remove(index))
   }
 
   reliefs
@@ -338,10 +359,9 @@ fn Model.reliefs(self, given: [Call]) -> List<Relief> {
 fn Model.calls(self, given: [Call]) -> List<Call> {
   reliefs = @reliefs(given)
   var calls = reliefs.map(relief => Call.relieve(relief))
-  teams_needed = reliefs.count(relief => relief.responder is :send(_) | :nobody) + 1
-  if not @inside.is_empty() and teams_needed > @ready().size {
-    calls.push(:ready_teams(teams_needed - @ready().size))
-  }
+  var teams_needed = reliefs.count(relief => relief.responder is :nobody)
+  if not @inside.is_empty() and @ready().is_empty() { teams_needed += 1 }
+  if teams_needed > 0 { calls.push(:ready_teams(teams_needed)) }
 
   for team, party in @inside {
     reason = party.called_out else continue

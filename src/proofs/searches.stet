@@ -133,3 +133,12 @@ proof fn route_is_no_shortcut(
     leg_is_no_shortcut(building, paths, start, last, before)
   }
 }
+
+// Wherever a walk from the outside has got to, there's a way back.
+pub proof fn can_walk_back(building: Building, legs: [Leg], place: Place) {
+  require building.leads(legs, outside, place)
+
+  claim building.has_place(place) and building.way_out(place) is not none
+
+  route_is_no_shortcut(building, building.ways.from_outside, outside, legs, outside, place)
+}
