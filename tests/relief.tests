@@ -19,6 +19,7 @@ const to_cellar: Route = Route {
   seconds: 120,
 }
 
+const to_yard: Route = Route { legs: [Leg { passage: 3, to: 4 }], seconds: 60 }
 const no_legs: Route = Route { legs: [], seconds: 0 }
 
 // Team 1 has the tallies 11 and 12, and so on.
@@ -179,5 +180,65 @@ test "a team that's passed over can serve a nearer crew" {
   expect drill.calls_for_help() == [
     relieve(1, :out_of_contact, :send(4), to_cellar),
     relieve(2, :out_of_contact, :send(3), to_hall),
+  ]
+}
+
+test "a crew that can be reached gets the only spare team before one that's cut off" {
+  var drill = begin([ordinary_sets(2), ordinary_sets(3), ordinary_sets(4)])
+  drill.report(10, :sent_in(2))
+  drill.report(70, passed(2, 4))
+  drill.report(120, passed(1, 3))
+  drill.report(140, :blocked(2))
+  expect drill.calls_for_help() == [relieve(1, :cut_off, :send(3), none)]
+
+  drill.report(150, :missed_check(2))
+  drill.report(160, :missed_check(2))
+  expect drill.calls_for_help() == [
+    relieve(2, :out_of_contact, :send(3), to_yard),
+    relieve(1, :cut_off, :nobody, none),
+    :ready_teams(1),
+  ]
+}
+
+// Team 1 has been at the door since 200, and is low on air. Team 2 is in the yard.
+fn with_crew_at_the_door() -> Drill {
+  var drill = begin([ordinary_sets(2), ordinary_sets(3), ordinary_sets(4)])
+  drill.report(200, passed(1, 0))
+  drill.report(600, :sent_in(2))
+  drill.report(660, passed(2, 4))
+  drill.advance(1801)
+  drill
+}
+
+test "a silent crew gets the only spare team before one that's low on air at the door" {
+  var drill = with_crew_at_the_door()
+  expect drill.calls_for_help() == [relieve(1, :low_air, :send(3), no_legs)]
+
+  drill.report(1810, :missed_check(2))
+  drill.report(1820, :missed_check(2))
+  expect drill.calls_for_help() == [
+    relieve(2, :out_of_contact, :send(3), to_yard),
+    relieve(1, :low_air, :nobody, no_legs),
+    :ready_teams(1),
+  ]
+}
+
+test "so does a crew that's cut off" {
+  var drill = with_crew_at_the_door()
+  for passage in [3, 4] { drill.report(1810, :blocked(u32(passage))) }
+  expect drill.calls_for_help() == [
+    relieve(2, :cut_off, :send(3), none),
+    relieve(1, :low_air, :nobody, no_legs),
+    :ready_teams(1),
+  ]
+}
+
+test "a crew at the door keeps its turn if it's silent too" {
+  var drill = with_crew_at_the_door()
+  for team in [2, 2, 1, 1] { drill.report(1810, :missed_check(u32(team))) }
+  expect drill.calls_for_help() == [
+    relieve(1, :out_of_contact, :send(3), no_legs),
+    relieve(2, :out_of_contact, :nobody, to_yard),
+    :ready_teams(1),
   ]
 }
