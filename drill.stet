@@ -11,7 +11,7 @@ import ./src/calls {
   relieves, revise, withdraws,
 }
 import ./src/procedure { BadProcedure, Procedure }
-import ./src/relief { is_in_danger, shares_out_standby }
+import ./src/relief { are_in_order, are_served_in_order, is_in_danger, shares_out_standby }
 import ./src/report { Refusal, Report }
 import ./src/status { Status }
 import ./src/timeline { Entry, Refused, Timeline }
@@ -46,6 +46,10 @@ pub type Drill { board: Board, standing: List<Call> = [], record: Timeline }
   // No team is offered twice, one is always kept back, and the rest are offered where they're
   // needed.
   claim shares_out_standby(reliefs_in(@standing), @board)
+  // The calls are listed with those that a team can do most for first, and none loses a team that
+  // could reach it to a later one.
+  claim are_in_order(reliefs_in(@standing), @board)
+  claim are_served_in_order(reliefs_in(@standing), @board)
   // **Open routes.** No call that stands leads through a blocked passage.
   claim every call in @standing { is_route_open(call, @board.building) }
   // Each route leads where its call says, and a call has none only if there is none. Relief is only

@@ -2,7 +2,9 @@
 
 import ./board { Board }
 import ./building { Building, Route, outside }
-import ./relief { Relief, is_in_danger, reliefs, shares_out_standby, teams_short }
+import ./relief {
+  Relief, are_in_order, are_served_in_order, is_in_danger, reliefs, shares_out_standby, teams_short,
+}
 import ./team { Member, Team }
 import ./units { Tally, TeamId }
 
@@ -167,6 +169,7 @@ pub fn revise(board: Board, standing: [Call]) -> List<Call> {
   }
 
   claim shares_out_standby(reliefs_in(result), board)
+  claim are_in_order(reliefs_in(result), board), are_served_in_order(reliefs_in(result), board)
 
   // **Open routes.**
   claim every call in result { is_route_open(call, board.building) }

@@ -102,6 +102,45 @@ pub spec fn shares_out_standby(reliefs: [Relief], board: Board) -> Bool {
   }
 }
 
+// Whether one call may be served before another. Those with a route come first, then those with
+// none, and last those for low air at the door. Among equals, it goes by whose air runs out sooner.
+spec fn Relief.may_precede(self, other: Relief, board: Board) -> Bool {
+  every ours in board.inside {
+    every theirs in board.inside {
+      if ours.id == @team and theirs.id == other.team {
+        is_at_door = @reason is :low_air and ours.place == outside
+        if is_at_door != (other.reason is :low_air and theirs.place == outside) {
+          not is_at_door
+        } else if not is_at_door and (@route is none) != (other.route is none) {
+          other.route is none
+        } else {
+          ours.reserve_at(board.procedure) <= theirs.reserve_at(board.procedure)
+        }
+      }
+    }
+  }
+}
+
+pub spec fn are_in_order(reliefs: [Relief], board: Board) -> Bool {
+  every j in 0..reliefs.size {
+    every i in 0..j { reliefs[i].may_precede(reliefs[j], board) }
+  }
+}
+
+// Whether no call goes without a team while a later one is offered a team that could have served
+// it.
+pub spec fn are_served_in_order(reliefs: [Relief], board: Board) -> Bool {
+  every j in 0..reliefs.size {
+    every i in 0..j {
+      every crew in board.waiting {
+        if reliefs[i].responder is :nobody and reliefs[j].responder == :send(crew.team) {
+          not can_reach(board, crew, reliefs[i].route)
+        }
+      }
+    }
+  }
+}
+
 // Returns the reliefs that are needed, for the team with the least time first. `leaving` has the
 // teams that have been called out, which can't be counted on to help.
 pub fn reliefs(board: Board, leaving: [TeamId]) -> List<Relief> {
@@ -114,6 +153,7 @@ pub fn reliefs(board: Board, leaving: [TeamId]) -> List<Relief> {
   claim every relief in result { board.building.is_open(relief.route) }
   claim every relief in result { relief.is_sound(board) }
   claim shares_out_standby(result, board)
+  claim are_in_order(result, board), are_served_in_order(result, board)
   claim every a in result {
     every b in result { a == b or a.team != b.team }
   }
@@ -138,6 +178,7 @@ fn unanswered_reliefs(board: Board, leaving: [TeamId]) -> List<Relief> {
   }
 
   claim every relief in result { relief.is_unanswered(board, leaving) }
+  claim are_in_order(result, board)
   claim every j in 0..result.size {
     every i in 0..j { result[i].team != result[j].team }
   }
@@ -203,7 +244,7 @@ fn offer_standby(board: Board, edit reliefs: List<Relief>) {
 
   claim reliefs.size == old reliefs.size
   claim every index, relief in reliefs { relief.follows((old reliefs)[index], board) }
-  claim shares_out_standby(reliefs, board)
+  claim shares_out_standby(reliefs, board), are_served_in_order(reliefs, board)
 
   var standby = board.waiting.filter(crew => crew.is_ready(board.procedure))
   for index in 0..reliefs.size {
@@ -222,6 +263,7 @@ fn offer_standby(board: Board, edit reliefs: List<Relief>) {
       every i in 0..j { standby[i].team != standby[j].team }
     }
 
+    invariant are_served_in_order(reliefs, board)
     invariant every relief in reliefs[..index] {
       match relief.responder {
         :send(_) => standby.size > 0
