@@ -18,9 +18,6 @@
    time?** A reading that never came may have shown a hard spell, which the next one averages away.
    The team is called out when the grace ends, but its relief is timed by the lower rate. The
    alternative is a penalty rate after a missed reading.
-7. **Who gets the only spare team?** The crew whose air runs out soonest does, even if it's cut off
-   or back at the door, and a silent crew that could be reached then waits. The alternative is to
-   serve those with an open route first.
 9. **Where is a team when the passage that it's in is blocked?** It's taken to be on its last
    checkpoint's side. If it's beyond, its way out is wrong, and it isn't known to be cut off until
    it reports a checkpoint or goes silent. The alternative is to assume the worse side, which would
@@ -61,5 +58,6 @@
 - A standby team's member can always be checked out. If no ready team is left, all teams are called
   out.
 - A withdrawal keeps its first reason, though its route is revised.
-- Standby teams are offered first to the team whose air runs out soonest.
+- If two crews in the same group have air until the same second, the one that went in first is served
+  first.
 - A relief team has a turn-back time of its own. Once it's called out, it no longer counts as help.

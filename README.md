@@ -83,6 +83,9 @@ the process. [hosts/c/debrief.h](hosts/c/debrief.h) puts a timeline into words.
   checks out, or the team reports a checkpoint inside. Meanwhile its call for relief, whatever the
   reason, leads to the last checkpoint inside that it reported, or to the outside if there was none.
   That's only where the search starts: the library doesn't know where they are.
+- **Calls for relief are listed, and offered teams, in three groups:** those with a route, then those
+  with none, and last those for low air whose team's last checkpoint is the outside. Within a group,
+  the crew whose air runs out soonest comes first.
 - **The team that's offered** is the first, in order of check-in, that can reach the crew and isn't
   offered already. One ready team is always kept back. A team can reach a crew if it wouldn't be
   called out for time on the way: sent now, breathing as planned, and reporting each checkpoint of the
@@ -135,6 +138,8 @@ readings and checkpoints as true.
 - A team that's offered as relief is ready and is offered only once, and another would be left if
   all of them were sent. A call names nobody only if there's at most one ready team left to offer,
   or none of those left can reach the crew.
+- Calls for relief are listed in the order of their groups and then of their air, and none goes
+  without a team while a later one is offered a team that could reach it.
 - A team that's offered with a route, if it's sent at once and reports each checkpoint on time, is
   short of its turn-back time all the way, going by its planned rates and the passages as they are.
 - A team that's shown as on its way was sent to that team, and hasn't been called out.
@@ -150,9 +155,11 @@ the graph library's own assumptions in its search between two rooms.
 ## What's only tested
 - That a route between two rooms, for a relief team that's on its way, is the quickest.
 - Which plans and procedures are refused, and the reason that a refusal gives.
-- The order of the teams in `status` and of the calls, and that an empty team leaves the board.
+- The order of the teams in `status`, of the other calls and of calls for relief that tie, and that an
+  empty team leaves the board.
 - Calls for more teams, and which reason a call gives if several hold.
-- That a relief team on its way is always shown as such, and which standby team is offered to whom.
+- That a relief team on its way is always shown as such, and that the team that's offered is the
+  first in line of those that could be.
 - That an offered team which is really sent, and follows the call as it's revised, arrives.
 - The timeline's turn-back times, the order of its entries within a second, whether a call is
   entered as new or revised, and that it has no needless entries.

@@ -141,7 +141,7 @@ pub spec fn are_served_in_order(reliefs: [Relief], board: Board) -> Bool {
   }
 }
 
-// Returns the reliefs that are needed, for the team with the least time first. `leaving` has the
+// Returns the reliefs that are needed, in the order that they're served. `leaving` has the
 // teams that have been called out, which can't be counted on to help.
 pub fn reliefs(board: Board, leaving: [TeamId]) -> List<Relief> {
   claim every team in board.inside {
@@ -192,8 +192,9 @@ fn unanswered_reliefs(board: Board, leaving: [TeamId]) -> List<Relief> {
     }
 
     invariant every need in needs {
-      need.relief.is_unanswered(board, leaving)
-        and any done in board.inside[..index] { done.id == need.relief.team }
+      need.relief.is_unanswered(board, leaving) and any done in board.inside[..index] {
+        done.id == need.relief.team and need.priority == priority(board, done, need.relief)
+      }
     }
 
     invariant every j in 0..needs.size {
@@ -201,10 +202,10 @@ fn unanswered_reliefs(board: Board, leaving: [TeamId]) -> List<Relief> {
     }
 
     relief = relief_for(board, team, leaving) else continue
-    needs.push(Need { relief, reserve_at: team.reserve_at(board.procedure) })
+    needs.push(Need { relief, priority: priority(board, team, relief) })
   }
 
-  needs.sort_by(need => need.reserve_at)
+  needs.sort_by(need => need.priority)
   needs.map(need => need.relief)
 }
 
@@ -216,7 +217,15 @@ spec fn Relief.is_unanswered(self, board: Board, leaving: [TeamId]) -> Bool {
   }
 }
 
-type Need { relief: Relief, reserve_at: Int }
+type Need { relief: Relief, priority: (Int, Int) }
+
+// The lowest is served first. A relief team can do little for a crew that it has no route to, and
+// least for one that only has to check out.
+fn priority(board: Board, team: Team, relief: Relief) -> (Int, Int) {
+  is_at_door = relief.reason is :low_air and team.place == outside
+  group = if is_at_door { 3 } else if relief.route is none { 2 } else { 1 }
+  (group, team.reserve_at(board.procedure))
+}
 
 fn relief_for(board: Board, team: Team, leaving: [TeamId]) -> Relief? {
   proved require any other in board.inside { identical(other, team) }

@@ -346,6 +346,11 @@ fn Model.reliefs(self, given: [Call]) -> List<Relief> {
     reliefs.push(Relief { team, reason, responder, route })
   }
 
+  at_door = reliefs.filter(relief => relief.reason is :low_air and @inside[relief.team].place == 0)
+  reliefs = reliefs.filter(relief => relief.route is not none and not at_door.has(relief))
+    + reliefs.filter(relief => relief.route is none)
+    + at_door
+
   var ready = @ready()
   for edit relief in reliefs {
     if relief.responder is :on_its_way(_) or ready.size < 2 { continue }
