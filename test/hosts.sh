@@ -9,7 +9,8 @@ compile() {
 }
 
 compile test
-dist/test
+dist/test >dist/test.txt
+grep -Fx '02:10  CALL     relieve team 1 (someone is left behind): send team 2, go hall' dist/test.txt
 
 compile simulator
 dist/simulator >dist/debrief.txt

@@ -2,15 +2,16 @@
 #include <stdio.h>
 #include <stdlib.h>
 
+#include "debrief.h"
 #include "drill.h"
 
 #define COUNT(array) (sizeof(array) / sizeof *(array))
-#define EXPECT(condition)                                            \
-  do {                                                               \
-    if (!(condition)) {                                              \
-      printf("%s:%d: failed: %s\n", __FILE__, __LINE__, #condition); \
-      exit(1);                                                       \
-    }                                                                \
+#define EXPECT(condition)                                                     \
+  do {                                                                        \
+    if (!(condition)) {                                                       \
+      fprintf(stderr, "%s:%d: failed: %s\n", __FILE__, __LINE__, #condition); \
+      exit(1);                                                                \
+    }                                                                         \
   } while (0)
 
 // As in REPORT(&drill, 60, sent_in, 1).
@@ -111,6 +112,19 @@ static size_t count_calls(const drill_Drill *drill, int kind) {
   return count;
 }
 
+// test/hosts.sh looks for the call in what this prints.
+static void test_the_debriefing_of_someone_left_behind(void) {
+  drill_Drill drill = begin(5, (drill_PassageSlice){house, COUNT(house)});
+  for (uint32_t team = 1; team <= 3; team++) check_in_pair(&drill, 0, team);
+  EXPECT(accepted(REPORT(&drill, 0, sent_in, 1)));
+  EXPECT(accepted(REPORT(&drill, 30, passed, {.team = 1, .place = 1})));
+  EXPECT(accepted(REPORT(&drill, 60, passed, {.team = 1, .place = 0})));
+  EXPECT(accepted(REPORT(&drill, 70, checked_out, 11)));
+  EXPECT(accepted(drill_Drill_advance(&drill, 130)));
+  print_debrief(&drill, (const char *const[]){"outside", "hall", "stairs", "cellar", "yard"});
+  drill_drop_Drill(&drill);
+}
+
 // Nothing here may stop the process.
 static void test_the_ends_of_every_range(void) {
   drill_Passage far[] = {{.from = 0, .to = 1, .seconds = UINT16_MAX}};
@@ -176,6 +190,7 @@ int main(void) {
   test_bad_setup_is_refused();
   test_the_most_passages();
   test_entry_and_check_out();
+  test_the_debriefing_of_someone_left_behind();
   test_the_ends_of_every_range();
   test_a_large_drill();
   puts("The C tests passed.");
