@@ -99,6 +99,18 @@ the process. [hosts/c/debrief.h](hosts/c/debrief.h) puts a timeline into words.
 | `relieve` | The team is cut off or out of contact, someone is left behind, or it's the last second at which relief would arrive before someone's reserve. The call gives the first of those that holds. | None of those holds. |
 | `ready_teams` | A call for relief names nobody, or a team is inside and none is ready. It asks for one team for each such call, and one more if none is ready. | Neither holds. |
 
+## Limits
+- **A fall in under a minute counts as if it took a minute,** so 10 bar in 20 seconds is planned for
+  as 10 bar a minute, and not 30.
+- **Any lower reading is believed,** so a sticking gauge that drops 1 bar in 5 minutes earns nearly
+  5 minutes.
+- **A missed reading can hide a hard spell,** which the next one averages away. The team is called out
+  when the grace ends, but its relief is timed by the lower rate.
+- **A team is taken to be on its last checkpoint's side of a blockage.** If it's beyond, its way out
+  is wrong, and no relief is called for that until it reports a checkpoint or goes silent.
+- **Whether a team can reach a crew goes by its planned rates.** A reading on the way, even one that's
+  only rounded down, can still call out a team that had little to spare.
+
 ## What's proved
 These hold for every sequence of calls from C. They're about the library's estimates, and take the
 readings and checkpoints as true.
