@@ -11,13 +11,20 @@ import ./units { Place }
 pub spec fn can_reach(board: Board, crew: Crew, route: Route?) -> Bool {
   some(found) = route else return true
 
-  // What comes due at a second is called before a report at that second, so each checkpoint still
-  // counts at the moment when the next is reported.
   has_time(board, crew, place_after(found.legs), found.seconds)
-    and every index in 0..found.legs.size {
-      seconds = board.building.seconds_along(found.legs[..index + 1])
-      has_time(board, crew, place_after(found.legs[..index]), seconds)
-    }
+    and every index in 0..found.legs.size { has_time_on_leg(board, crew, found.legs, index) }
+}
+
+// What comes due at a second is called before a report at that second, so the checkpoint where a
+// leg begins still counts at the moment when it ends.
+spec fn has_time_on_leg(board: Board, crew: Crew, legs: [Leg], index: Int) -> Bool {
+  0 <= index < legs.size
+    and has_time(
+      board,
+      crew,
+      place_after(legs[..index]),
+      board.building.seconds_along(legs[..index + 1]),
+    )
 }
 
 spec fn place_after(legs: [Leg]) -> Place { legs.last()?.to else outside }
@@ -90,14 +97,8 @@ fn seconds_needed(board: Board, route: Route) -> Int {
     invariant 0 <= needed <= 1 << 46
     invariant every crew: Crew {
       has_air_for(board, crew, needed + 1)
-        == (has_air_for(board, crew, 1) and every i in 0..index {
-          has_time(
-            board,
-            crew,
-            place_after(route.legs[..i]),
-            board.building.seconds_along(route.legs[..i + 1]),
-          )
-        })
+        == (has_air_for(board, crew, 1)
+          and every i in 0..index { has_time_on_leg(board, crew, route.legs, i) })
     }
 
     proof can_walk_back(board.building, route.legs[..index], place)

@@ -141,8 +141,8 @@ pub spec fn are_served_in_order(reliefs: [Relief], board: Board) -> Bool {
   }
 }
 
-// Returns the reliefs that are needed, in the order that they're served. `leaving` has the
-// teams that have been called out, which can't be counted on to help.
+// Returns the reliefs that are needed, in the order that they're served. `leaving` has the teams
+// that have been called out, which can't be counted on to help.
 pub fn reliefs(board: Board, leaving: [TeamId]) -> List<Relief> {
   claim every team in board.inside {
     if is_in_danger(board, team) {
