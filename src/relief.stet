@@ -252,14 +252,18 @@ fn offer_standby(board: Board, edit reliefs: List<Relief>) {
   }
 
   claim reliefs.size == old reliefs.size
-  claim every index, relief in reliefs { relief.follows((old reliefs)[index], board) }
+  claim every index, relief in reliefs {
+    relief.follows((old reliefs)[index]) and relief.is_sound(board)
+  }
+
   claim shares_out_standby(reliefs, board), are_served_in_order(reliefs, board)
 
   var standby = board.waiting.filter(crew => crew.is_ready(board.procedure))
   for index in 0..reliefs.size {
     invariant reliefs.size == old reliefs.size
     invariant every i in index..reliefs.size { reliefs[i] == (old reliefs)[i] }
-    invariant every i in 0..index { reliefs[i].follows((old reliefs)[i], board) }
+    invariant every i in 0..index { reliefs[i].follows((old reliefs)[i]) }
+    invariant every relief in reliefs { relief.is_sound(board) }
     invariant every crew in standby {
       board.waiting.has(crew) and is_spare(crew.team, board, reliefs)
     }
@@ -285,16 +289,17 @@ fn offer_standby(board: Board, edit reliefs: List<Relief>) {
 
     if reliefs[index].responder is not :nobody or standby.size <= 1 { continue }
     first = first_to_reach(board, standby, reliefs[index].route) else continue
+    prove board.may_send(standby[first].team) by { prove standby[0].team != standby[1].team }
     reliefs[index].responder = :send(standby.remove(first).team)
+    prove reliefs[index].is_sound(board)
   }
 
   prove if standby.size > 0 { is_spare(standby[0].team, board, reliefs) }
 }
 
-// Whether this is a sound call, and differs from `before` at most by a team being offered.
-spec fn Relief.follows(self, before: Relief, board: Board) -> Bool {
-  @is_sound(board)
-    and self == Relief { ..before, responder: @responder }
+// Whether this differs from `before` at most by a team being offered.
+spec fn Relief.follows(self, before: Relief) -> Bool {
+  self == Relief { ..before, responder: @responder }
     and (@responder == before.responder or before.responder is :nobody and @responder is :send(_))
 }
 
