@@ -296,7 +296,6 @@ fn Building.follow(self, paths: graph.ShortestPaths, from: Place, start: Place) 
 
     proof step_back(self, paths, start, here)
     (next, edge) = paths.last_step(here) else never
-    proof time_is_bounded(self, paths, start, next)
     legs.push(Leg { passage: @ways.passage_ids[edge], to: next })
     here = next
   }

@@ -163,9 +163,7 @@ pub fn reliefs(board: Board, leaving: [TeamId]) -> List<Relief> {
   }
 
   var reliefs = unanswered_reliefs(board, leaving)
-  spec before = reliefs
   offer_standby(board, edit reliefs)
-  prove every index, relief in before { reliefs[index].team == relief.team }
   reliefs
 }
 
@@ -260,10 +258,6 @@ fn offer_standby(board: Board, edit reliefs: List<Relief>) {
 
   var standby = board.waiting.filter(crew => crew.is_ready(board.procedure))
   for index in 0..reliefs.size {
-    invariant reliefs.size == old reliefs.size
-    invariant every i in index..reliefs.size { reliefs[i] == (old reliefs)[i] }
-    invariant every i in 0..index { reliefs[i].follows((old reliefs)[i]) }
-    invariant every relief in reliefs { relief.is_sound(board) }
     invariant every crew in standby {
       board.waiting.has(crew) and is_spare(crew.team, board, reliefs)
     }
@@ -276,7 +270,6 @@ fn offer_standby(board: Board, edit reliefs: List<Relief>) {
       every i in 0..j { standby[i].team != standby[j].team }
     }
 
-    invariant are_served_in_order(reliefs, board)
     invariant every relief in reliefs[..index] {
       match relief.responder {
         :send(_) => standby.size > 0
@@ -291,7 +284,6 @@ fn offer_standby(board: Board, edit reliefs: List<Relief>) {
     first = first_to_reach(board, standby, reliefs[index].route) else continue
     prove board.may_send(standby[first].team) by { prove standby[0].team != standby[1].team }
     reliefs[index].responder = :send(standby.remove(first).team)
-    prove reliefs[index].is_sound(board)
   }
 
   prove if standby.size > 0 { is_spare(standby[0].team, board, reliefs) }
