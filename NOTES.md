@@ -1,10 +1,10 @@
 # Notes
 
 ## Open questions
-1. **Should an offered team have a margin for readings on its way?** Whether it can reach a crew goes
-   by its planned rates alone. A gauge shows whole bars, so a reading that's rounded down can bring
-   forward the turn-back time of a team that's breathing just as planned. One that had little to spare
-   is then called out, and the next is offered. A margin would pass over some teams that could arrive.
+1. **Should a job's stay have to cover the next changeover?** A team is offered if it can stay for
+   `work_seconds`, and its own due time comes a relief time before it turns back. With a short stay
+   and small sets, that can be past as soon as it's assigned. The call to take over then goes on, and
+   offers the next team, until only the one that's kept back is left. That's as the ticket has it.
 
 ## Rules that always hold
 1. A team turns back when its first member has to, with air for the way out and for a relief team
@@ -18,8 +18,13 @@
 8. Whenever someone is left behind, there's a call for relief for their team.
 9. A team that's offered with a route, is sent at once and keeps to its plan arrives without being
    called out for time, if no passage changes.
-10. A call names nobody only if at most one ready team is left to offer, or none of those left can
-    reach the crew.
+10. A call for relief names nobody only if at most one ready team is left to offer, or none of those
+    left can reach the crew. The same goes for a call to take over that has a route, where a team also
+    has to be able to stay.
+11. Every open job has a call to take over, or a current team whose due time is still ahead.
+12. No team is called out as handed over unless a fresh one, not called out, has reported the job's
+    place.
+13. Opening a job changes no call for relief, and no job puts off anyone's withdrawal.
 
 ## Other rules that a user would notice
 - A reading from inside that isn't lower than that person's last is refused, and counts as missing.
@@ -42,5 +47,9 @@
 - A withdrawal keeps its first reason, though its route is revised.
 - If two crews in the same group have air until the same second, the one that went in first is served
   first.
-- Relief is a rescue. Nothing is called to take over a team's job.
+- Relief is a rescue. A relief team doesn't take over the job of the team that it helps.
 - A relief team has a turn-back time of its own. Once it's called out, it no longer counts as help.
+- A team that's offered, as relief or for a job, has no margin for a reading on its way.
+- A job that's opened again is a new one, and comes last in the order. Its old teams stay called out.
+- A team that checks in again has no job, even if it reuses its number.
+- The timeline has an entry when a job opens, and whenever its current team or its due time changes.
