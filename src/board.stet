@@ -3,9 +3,9 @@
 import ./air { Sample }
 import ./building { Building, outside }
 import ./procedure { Procedure }
-import ./report { Checkpoint, Dispatch, Reading, Refusal, Report }
+import ./report { Checkpoint, Dispatch, Job, Reading, Refusal, Report }
 import ./team { Crew, Member, Team, Wearer }
-import ./units { PassageId, Seconds, Tally, TeamId }
+import ./units { PassageId, Place, Seconds, Tally, TeamId }
 
 pub type Board {
   pub readonly building: Building,
@@ -15,12 +15,17 @@ pub type Board {
   pub readonly waiting: List<Crew> = [],
   // In the order that they went in.
   pub readonly inside: List<Team> = [],
+  // Those that are open, in the order that they were opened.
+  pub readonly jobs: List<Job> = [],
 }
   claim every crew in @waiting {
     every wearer in crew.wearers { wearer.has_rate() }
   }
   claim every team in @inside {
     @building.has_place(team.place) and @building.has_place(team.last_inside)
+  }
+  claim every i, job in @jobs {
+    @building.has_place(job.place) and every other in @jobs[..i] { other.place != job.place }
   }
   // **Left behind.** The count runs exactly while a team is split and has reported the outside.
   claim every team in @inside {
@@ -92,6 +97,7 @@ pub spec fn Board.differs_only_in_time(self, other: Board) -> Bool {
     and @procedure == other.procedure
     and @waiting == other.waiting
     and identical(@inside, other.inside)
+    and @jobs == other.jobs
 }
 
 // Whether the teams inside are as an accepted report should leave them, given the board before.
@@ -208,6 +214,11 @@ pub spec fn Board.accepts(self, report: Report) -> Bool {
     :missed_check(id) => @is_inside(id)
     :blocked(id) | :cleared(id) => id < @building.passages.size
     :checked_out(tally) => @lists(tally)
+    :job_opened(job) => @building.has_place(job.place)
+      and job.place != outside
+      and job.work_seconds > 0
+      and not @has_job(job.place)
+    :job_closed(place) => @has_job(place)
   }
 }
 
@@ -220,6 +231,8 @@ pub fn Board.has(self, tally: Tally) -> Bool {
 }
 
 pub fn Board.is_inside(self, id: TeamId) -> Bool { @inside.any(team => team.id == id) }
+
+pub fn Board.has_job(self, place: Place) -> Bool { @jobs.any(job => job.place == place) }
 
 // Returns the teams that are outside and fit to go in, longest waiting first.
 pub fn Board.standby_teams(self) -> List<TeamId> {
@@ -267,6 +280,8 @@ pub fn Board.apply(edit self, report: Report) fails Refusal {
     :blocked(id) => @set_blocked(id, true)
     :cleared(id) => @set_blocked(id, false)
     :checked_out(tally) => @check_out(tally)
+    :job_opened(job) => @open_job(job)
+    :job_closed(place) => @close_job(place)
   }
 }
 
@@ -356,4 +371,15 @@ fn Board.check_out(edit self, tally: Tally) fails Refusal {
     @inside[index].is_split = true
     @inside[index].note_missing(@now)
   }
+}
+
+fn Board.open_job(edit self, job: Job) fails Refusal {
+  if not @building.has_place(job.place) { fail :unknown_place }
+  if job.place == outside or job.work_seconds == 0 or @has_job(job.place) { fail :bad_job }
+  @jobs.push(job)
+}
+
+fn Board.close_job(edit self, place: Place) fails Refusal {
+  if not @has_job(place) { fail :unknown_job }
+  @jobs.retain(job => job.place != place)
 }

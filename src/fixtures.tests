@@ -1,11 +1,11 @@
 // What the tests of several modules share.
 
 import ./board { Board }
-import ./building { Building, Passage }
+import ./building { Building, Leg, Passage, Route }
 import ./procedure { Procedure }
-import ./report { Checkpoint, Reading, Report }
+import ./report { Checkpoint, Job, Reading, Report }
 import ./team { Crew, Wearer }
-import ./units { Bar, Place, Tally, TeamId }
+import ./units { Bar, Place, Seconds, Tally, TeamId }
 
 // outside -30s- hall(1) -40s- stairs(2) -50s- cellar(3)
 //    \                          /
@@ -20,6 +20,13 @@ pub const house: [Passage; 5] = [
 
 pub fn open_house() -> Building { Building.new(5, house) }
 
+pub const to_cellar: Route = Route {
+  legs: [Leg { passage: 0, to: 1 }, Leg { passage: 1, to: 2 }, Leg { passage: 2, to: 3 }],
+  seconds: 120,
+}
+
+pub const to_yard: Route = Route { legs: [Leg { passage: 3, to: 4 }], seconds: 60 }
+
 pub const usual: Procedure = Procedure {
   reserve_bar: 60,
   entry_bar: 240,
@@ -28,6 +35,8 @@ pub const usual: Procedure = Procedure {
   reading_grace: 60,
   missed_check_limit: 2,
 }
+
+pub const rare_readings: Procedure = Procedure { ..usual, reading_interval: 3000 }
 
 // A passage from some earlier place, and its seconds less one.
 pub type Link = (u8, u8)
@@ -72,6 +81,16 @@ pub fn pair(team: TeamId) -> Crew {
   Crew { team, wearers: [wearer(team * 10 + 1), wearer(team * 10 + 2)] }
 }
 
+pub fn ordinary_sets(team: TeamId) -> Crew {
+  first = Wearer { tally: team * 10 + 1, bar: 300, cylinder_ml: 6800, litres_per_minute: 50 }
+  Crew { team, wearers: [first, Wearer { ..first, tally: first.tally + 1 }] }
+}
+
+pub fn small_sets(team: TeamId, bar: Bar) -> Crew {
+  first = Wearer { tally: team * 10 + 1, bar, cylinder_ml: 3000, litres_per_minute: 60 }
+  Crew { team, wearers: [first, Wearer { ..first, tally: first.tally + 1 }] }
+}
+
 // Team 1 went in at time 0, and teams 2 and 3 are standing by.
 pub fn started(procedure: Procedure = usual) -> Board {
   var board = Board.new(open_house(), procedure)
@@ -83,3 +102,7 @@ pub fn started(procedure: Procedure = usual) -> Board {
 pub fn reading(tally: Tally, bar: Bar) -> Report { :reading(Reading { tally, bar }) }
 
 pub fn passed(team: TeamId, place: Place) -> Report { :passed(Checkpoint { team, place }) }
+
+pub fn job_opened(place: Place, work_seconds: Seconds) -> Report {
+  :job_opened(Job { place, work_seconds })
+}

@@ -1,13 +1,21 @@
 // What the simulator tells the library, and why it may be refused.
 
 import ./team { Crew }
-import ./units { Bar, PassageId, Place, Tally, TeamId }
+import ./units { Bar, PassageId, Place, Seconds, Tally, TeamId }
 
 pub data Reading { tally: Tally, bar: Bar }
 
 pub data Checkpoint { team: TeamId, place: Place }
 
 pub data Dispatch { team: TeamId, relieves: TeamId }
+
+// Work that has to be kept up at one place, by one team after another.
+pub data Job {
+  // This also names the job.
+  place: Place,
+  // The least stay that's worth sending a team for.
+  work_seconds: Seconds,
+}
 
 pub type Report =
   // A team has put its tallies on the board, and waits outside.
@@ -26,6 +34,8 @@ pub type Report =
   | cleared(PassageId)
   // One person has collected their tally, and leaves the board.
   | checked_out(Tally)
+  | job_opened(Job)
+  | job_closed(Place)
 
 pub spec fn Report.sends_in(self, team: TeamId) -> Bool {
   self == :sent_in(team) or self is :sent_to_relieve(dispatch) and dispatch.team == team
@@ -54,3 +64,7 @@ pub type Refusal =
   | team_not_ready
   // No other team outside is ready.
   | no_standby
+  // The job is at the outside, its stay is 0, or its place has an open job already.
+  | bad_job
+  // No job is open at this place.
+  | unknown_job

@@ -13,6 +13,8 @@ pub data Status {
   standby: List<TeamId>,
   // The teams that have gone in, and still have someone who hasn't been checked out.
   inside: List<TeamStatus>,
+  // The jobs that are open, in the order that they were opened.
+  jobs: List<JobStatus>,
 }
 
 pub data TeamStatus {
@@ -49,6 +51,8 @@ pub data MemberStatus {
   // The pressure that walking out will use. None if the team is cut off.
   way_out_bar: Int?,
 }
+
+pub data JobStatus { place: Place, work_seconds: Seconds }
 
 // Whether the officer sees everyone who is on the board and nobody else, with their true numbers.
 pub spec fn Status.shows(self, board: Board) -> Bool {
@@ -106,6 +110,7 @@ pub fn Status.of(board: Board) -> Status {
     waiting: board.waiting,
     standby: board.standby_teams(),
     inside: board.inside.map(team => team_status(board, team)),
+    jobs: board.jobs.map(job => JobStatus { place: job.place, work_seconds: job.work_seconds }),
   }
 }
 

@@ -4,11 +4,11 @@
 import /drill { Drill }
 import /src/building { Passage, Route }
 import /src/calls { Call, Withdrawal, WithdrawalReason }
-import /src/fixtures { Academy, Rooms, house, passages_of, passed, reading, usual }
+import /src/fixtures { Academy, Rooms, house, job_opened, passages_of, passed, reading, usual }
 import /src/procedure { Procedure }
 import /src/relief { Relief, ReliefReason, Responder }
 import /src/report { Dispatch, Refusal, Report }
-import /src/status { MemberStatus, Status, TeamStatus, Timing }
+import /src/status { JobStatus, MemberStatus, Status, TeamStatus, Timing }
 import /src/team { Crew, Wearer }
 import /src/timeline { Entry, Event, Refused, TurnBack }
 
@@ -33,6 +33,9 @@ type Step =
   | clear(Few)
   | check_out(TeamNumber, Seat)
   | check_out_all(TeamNumber)
+  // The stay is in tens of seconds.
+  | open_job(Few, u8)
+  | close_job(Few)
   // Tries to send a team in, with a time that has passed.
   | backdate(TeamNumber)
 
@@ -58,6 +61,8 @@ type Party {
   check_out_times: List<Int> = [],
 }
 
+type Work { stay: u32 }
+
 type Model {
   place_count: u32,
   passages: List<Passage>,
@@ -66,6 +71,8 @@ type Model {
   people: List<Person> = [],
   inside: Map<u32, Party> = Map(),
   blocked: Set<u32> = Set(),
+  // By their places.
+  jobs: Map<u32, Work> = Map(),
   standing: List<Call> = [],
   timeline: List<Entry> = [],
 }
@@ -235,6 +242,15 @@ fn Model.apply(edit self, report: Report) fails Refusal {
       if edit @inside.get(person.team) is some(party) { party.check_out_times.push(@now) }
       if @members(person.team).is_empty() { @inside.retain((team, _) => team != person.team) }
     }
+    :job_opened(job) => {
+      if job.place >= @place_count { fail :unknown_place }
+      if job.place == 0 or job.work_seconds == 0 or @jobs.has(job.place) { fail :bad_job }
+      @jobs[job.place] = Work { stay: job.work_seconds }
+    }
+    :job_closed(place) => {
+      if not @jobs.has(place) { fail :unknown_job }
+      @jobs.retain((other, _) => other != place)
+    }
   }
 }
 
@@ -255,6 +271,7 @@ fn Model.status(self) -> Status {
       .map(team => Crew { team, wearers: @members(team).map(each => each.wearer()) }),
     standby: @ready(),
     inside: @inside.map((team, party) => @team_status(team, party)),
+    jobs: @jobs.map((place, work) => JobStatus { place, work_seconds: work.stay }),
   }
 }
 
@@ -502,6 +519,8 @@ fn Model.reports_for(self, step: Step) -> List<Report> {
     :clear(passage) => [:cleared(passage % passages)]
     :check_out(team, seat) => [:checked_out(team * 10 + seat)]
     :check_out_all(team) => @members(team).map(person => Report.checked_out(person.tally))
+    :open_job(place, stay) => [job_opened(place % places, 10 * u32(stay))]
+    :close_job(place) => [:job_closed(place % places)]
   }
 }
 

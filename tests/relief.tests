@@ -3,35 +3,17 @@
 import /drill { Drill }
 import /src/building { Leg, Passage, Route }
 import /src/calls { Call }
-import /src/fixtures { house, passed, reading, usual }
-import /src/procedure { Procedure }
+import /src/fixtures {
+  house, ordinary_sets, passed, rare_readings, reading, small_sets, to_cellar, to_yard,
+}
 import /src/relief { Relief, ReliefReason, Responder }
 import /src/report { Dispatch }
-import /src/team { Crew, Wearer }
-import /src/units { Bar, TeamId }
-
-const rare_readings: Procedure = Procedure { ..usual, reading_interval: 3000 }
+import /src/team { Crew }
+import /src/units { TeamId }
 
 const to_hall: Route = Route { legs: [Leg { passage: 0, to: 1 }], seconds: 30 }
 
-const to_cellar: Route = Route {
-  legs: [Leg { passage: 0, to: 1 }, Leg { passage: 1, to: 2 }, Leg { passage: 2, to: 3 }],
-  seconds: 120,
-}
-
-const to_yard: Route = Route { legs: [Leg { passage: 3, to: 4 }], seconds: 60 }
 const no_legs: Route = Route { legs: [], seconds: 0 }
-
-// Team 1 has the tallies 11 and 12, and so on.
-fn ordinary_sets(team: TeamId) -> Crew {
-  first = Wearer { tally: team * 10 + 1, bar: 300, cylinder_ml: 6800, litres_per_minute: 50 }
-  Crew { team, wearers: [first, Wearer { ..first, tally: first.tally + 1 }] }
-}
-
-fn small_sets(team: TeamId, bar: Bar) -> Crew {
-  first = Wearer { tally: team * 10 + 1, bar, cylinder_ml: 3000, litres_per_minute: 60 }
-  Crew { team, wearers: [first, Wearer { ..first, tally: first.tally + 1 }] }
-}
 
 // Team 1 goes in at time 0, and these teams wait outside. Each annex leads to one more place.
 fn begin(waiting: [Crew] = [ordinary_sets(2), ordinary_sets(3)], annexes: [Passage] = []) -> Drill {

@@ -23,6 +23,11 @@ static void print_route(const drill_RouteOrNone *route, const char *const places
   }
 }
 
+static void print_place(uint32_t place, const char *const places[]) {
+  if (places) printf("%s", places[place]);
+  else printf("place %u", place);
+}
+
 static void print_report(const drill_Report *report, const char *const places[]) {
   switch (report->kind) {
   case drill_Report_checked_in: printf("team %u checks in", report->checked_in.team); break;
@@ -36,8 +41,7 @@ static void print_report(const drill_Report *report, const char *const places[])
     break;
   case drill_Report_passed:
     printf("team %u reaches ", report->passed.team);
-    if (places) printf("%s", places[report->passed.place]);
-    else printf("place %u", report->passed.place);
+    print_place(report->passed.place, places);
     break;
   case drill_Report_missed_check:
     printf("team %u misses a radio check", report->missed_check);
@@ -45,6 +49,16 @@ static void print_report(const drill_Report *report, const char *const places[])
   case drill_Report_blocked: printf("passage %u is blocked", report->blocked); break;
   case drill_Report_cleared: printf("passage %u is cleared", report->cleared); break;
   case drill_Report_checked_out: printf("tally %u checks out", report->checked_out); break;
+  case drill_Report_job_opened:
+    printf("a job opens at ");
+    print_place(report->job_opened.place, places);
+    printf(", for stays of at least ");
+    print_time(report->job_opened.work_seconds);
+    break;
+  case drill_Report_job_closed:
+    printf("the job closes at ");
+    print_place(report->job_closed, places);
+    break;
   }
 }
 
@@ -101,6 +115,8 @@ static void print_event(const drill_Event *event, const char *const places[]) {
     [drill_Refusal_team_not_waiting] = "the team isn't waiting",
     [drill_Refusal_team_not_ready] = "the team isn't ready",
     [drill_Refusal_no_standby] = "there's no standby team",
+    [drill_Refusal_bad_job] = "it's outside, its stay is 0, or a job is open there already",
+    [drill_Refusal_unknown_job] = "no job is open there",
   };
 
   switch (event->kind) {
