@@ -7,8 +7,8 @@ must only panic explicitly
 import ./src/board { Board }
 import ./src/building { BadPlan, Building, Passage }
 import ./src/calls {
-  Call, are_consistent, has_cause, has_to_leave, is_route_open, is_sound, owes_reading, reliefs_in,
-  relieves, revise, withdraws,
+  Call, are_consistent, called_out, has_cause, has_to_leave, is_route_open, is_sound, owes_reading,
+  reliefs_in, relieves, revise, withdraws,
 }
 import ./src/procedure { BadProcedure, Procedure }
 import ./src/relief { are_in_order, are_served_in_order, is_in_danger, shares_out_standby }
@@ -167,6 +167,7 @@ export fn Drill.report(edit self, now: Seconds, report: Report) fails Refusal {
 
   {
     @advance(now)
+    if assigns_called_out(report, @board, @standing) { fail Refusal.team_not_free }
     @board.apply(report)
   } catch why {
     @record.add(@board.now, :refused(Refused { report, why }))
@@ -176,6 +177,13 @@ export fn Drill.report(edit self, now: Seconds, report: Report) fails Refusal {
   @record.add(now, :reported(report))
   @record.add_turn_backs(@board)
   update_calls(@board, edit @standing, edit @record)
+}
+
+// Whether a report would put a team that's been called out on an open job.
+fn assigns_called_out(report: Report, board: Board, standing: [Call]) -> Bool {
+  report is :assigned(assignment)
+    and board.has_job(assignment.place)
+    and called_out(standing).has(assignment.team)
 }
 
 fn update_calls(board: Board, edit standing: List<Call>, edit record: Timeline) {

@@ -3,8 +3,8 @@
 import ./air { Sample }
 import ./building { Building, outside }
 import ./procedure { Procedure }
-import ./report { Checkpoint, Dispatch, Job, Reading, Refusal, Report }
-import ./team { Crew, Member, Team, Wearer }
+import ./report { Assignment, Checkpoint, Dispatch, Job, Reading, Refusal, Report }
+import ./team { Crew, Member, Team, Turn, Wearer }
 import ./units { PassageId, Place, Seconds, Tally, TeamId }
 
 pub type Board {
@@ -17,6 +17,7 @@ pub type Board {
   pub readonly inside: List<Team> = [],
   // Those that are open, in the order that they were opened.
   pub readonly jobs: List<Job> = [],
+  turns_assigned: Size = 0,
 }
   claim every crew in @waiting {
     every wearer in crew.wearers { wearer.has_rate() }
@@ -104,7 +105,7 @@ pub spec fn Board.differs_only_in_time(self, other: Board) -> Bool {
 // Each has just been sent in, or was inside already, and only its last check-out takes one away.
 pub spec fn Board.follows_inside(self, before: Board, report: Report) -> Bool {
   (every team in @inside {
-    if report.sends_in(team.id) {
+    if before.sends_in(report, team.id) {
       team.relieves == (if report is :sent_to_relieve(dispatch) { dispatch.relieves } else { none })
         and any crew in before.waiting { team.starts_as(crew, @now) }
     } else {
@@ -112,11 +113,17 @@ pub spec fn Board.follows_inside(self, before: Board, report: Report) -> Bool {
     }
   })
     and (every crew in before.waiting {
-      if report.sends_in(crew.team) { @is_inside(crew.team) }
+      if before.sends_in(report, crew.team) { @is_inside(crew.team) }
     })
     and every was in before.inside {
       @is_inside(was.id) or every member in was.members { report == :checked_out(member.tally) }
     }
+}
+
+spec fn Board.sends_in(self, report: Report, id: TeamId) -> Bool {
+  report == :sent_in(id)
+    or report is :sent_to_relieve(dispatch) and dispatch.team == id
+    or report is :assigned(assignment) and assignment.team == id and not @is_inside(id)
 }
 
 // Whether everyone who waits outside is as they checked in, with the pressure that they last gave.
@@ -218,6 +225,10 @@ pub spec fn Board.accepts(self, report: Report) -> Bool {
       and job.place != outside
       and job.work_seconds > 0
       and not @has_job(job.place)
+    :assigned(assignment) => @has_job(assignment.place)
+      and (@may_send(assignment.team) or any team in @inside {
+        team.id == assignment.team and team.relieves is none and team.turn is none
+      })
     :job_closed(place) => @has_job(place)
   }
 }
@@ -281,6 +292,7 @@ pub fn Board.apply(edit self, report: Report) fails Refusal {
     :cleared(id) => @set_blocked(id, false)
     :checked_out(tally) => @check_out(tally)
     :job_opened(job) => @open_job(job)
+    :assigned(assignment) => @assign(assignment)
     :job_closed(place) => @close_job(place)
   }
 }
@@ -377,6 +389,17 @@ fn Board.open_job(edit self, job: Job) fails Refusal {
   if not @building.has_place(job.place) { fail :unknown_place }
   if job.place == outside or job.work_seconds == 0 or @has_job(job.place) { fail :bad_job }
   @jobs.push(job)
+}
+
+// The board doesn't know who has been called out, so the drill refuses those teams first.
+fn Board.assign(edit self, assignment: Assignment) fails Refusal {
+  if not @has_job(assignment.place) { fail :unknown_job }
+  if not @is_inside(assignment.team) { @send_in(assignment.team, none) }
+
+  edit team = @inside[@find_inside(assignment.team)]
+  if team.relieves is not none or team.turn is not none { fail :team_not_free }
+  team.turn = Turn { place: assignment.place, number: @turns_assigned }
+  @turns_assigned += 1
 }
 
 fn Board.close_job(edit self, place: Place) fails Refusal {

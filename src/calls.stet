@@ -42,6 +42,8 @@ pub type WithdrawalReason =
   | split
   // It's a relief team, and everyone that it went in for has been checked out.
   | relief_done
+  // Its job has been closed.
+  | job_done
 
 pub spec fn withdraws(calls: [Call], team: TeamId) -> Bool {
   any call in calls { call is :withdraw(withdrawal) and withdrawal.team == team }
@@ -114,6 +116,7 @@ pub spec fn applies(reason: WithdrawalReason, board: Board, team: Team) -> Bool 
     :no_standby => not board.has_standby()
     :split => team.is_split
     :relief_done => team.relieves is some(id) and not board.is_inside(id)
+    :job_done => team.turn is some(turn) and not board.has_job(turn.place)
   }
 }
 
@@ -125,6 +128,7 @@ pub spec fn has_to_leave(board: Board, team: Team) -> Bool {
     or applies(:no_standby, board, team)
     or applies(:split, board, team)
     or applies(:relief_done, board, team)
+    or applies(:job_done, board, team)
 }
 
 // Whether a call to withdraw has the reason that it was first given, or is new and has a true one.
@@ -149,6 +153,13 @@ pub spec fn owes_reading(board: Board, tally: Tally) -> Bool {
           or board.now - member.air.latest.at >= board.procedure.reading_interval)
     }
   }
+}
+
+// Returns the teams that have a call to withdraw.
+pub fn called_out(calls: [Call]) -> List<TeamId> {
+  claim every id: TeamId { result.has(id) == withdraws(calls, id) }
+
+  calls.filter_map(call => if call is :withdraw(withdrawal) { withdrawal.team } else { none })
 }
 
 // Returns the calls that stand now, most urgent kind first, given those that stood before.
@@ -251,7 +262,8 @@ fn new_reason(board: Board, team: Team, has_standby: Bool) -> WithdrawalReason? 
   if team.members.any(member => is_reading_overdue(board, member)) { return :reading_overdue }
   if not has_standby { return :no_standby }
   if team.is_split { return :split }
-  if team.relieves is some(id) and not board.is_inside(id) { :relief_done } else { none }
+  if team.relieves is some(id) and not board.is_inside(id) { return :relief_done }
+  if team.turn is some(turn) and not board.has_job(turn.place) { :job_done } else { none }
 }
 
 // After a missed radio check, everyone in the team is asked, until one of them is heard from.

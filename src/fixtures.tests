@@ -3,7 +3,7 @@
 import ./board { Board }
 import ./building { Building, Leg, Passage, Route }
 import ./procedure { Procedure }
-import ./report { Checkpoint, Job, Reading, Report }
+import ./report { Assignment, Checkpoint, Job, Reading, Report }
 import ./team { Crew, Wearer }
 import ./units { Bar, Place, Seconds, Tally, TeamId }
 
@@ -106,3 +106,5 @@ pub fn passed(team: TeamId, place: Place) -> Report { :passed(Checkpoint { team,
 pub fn job_opened(place: Place, work_seconds: Seconds) -> Report {
   :job_opened(Job { place, work_seconds })
 }
+
+pub fn assigned(team: TeamId, place: Place) -> Report { :assigned(Assignment { team, place }) }

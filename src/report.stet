@@ -17,6 +17,8 @@ pub data Job {
   work_seconds: Seconds,
 }
 
+pub data Assignment { team: TeamId, place: Place }
+
 pub type Report =
   // A team has put its tallies on the board, and waits outside.
   | checked_in(Crew)
@@ -35,11 +37,10 @@ pub type Report =
   // One person has collected their tally, and leaves the board.
   | checked_out(Tally)
   | job_opened(Job)
+  // A team is put on the job at a place. If it's waiting, this sends it in, as `sent_in` would.
+  | assigned(Assignment)
+  // The job at a place is over, and its teams are called out.
   | job_closed(Place)
-
-pub spec fn Report.sends_in(self, team: TeamId) -> Bool {
-  self == :sent_in(team) or self is :sent_to_relieve(dispatch) and dispatch.team == team
-}
 
 pub type Refusal =
   // The time is earlier than that of a previous call.
@@ -66,5 +67,7 @@ pub type Refusal =
   | no_standby
   // The job is at the outside, its stay is 0, or its place has an open job already.
   | bad_job
+  // The team is inside, and has been called out, went in as relief, or has a job already.
+  | team_not_free
   // No job is open at this place.
   | unknown_job

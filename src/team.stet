@@ -32,12 +32,17 @@ pub fn Crew.is_ready(self, procedure: Procedure) -> Bool {
 
 pub data Member { tally: Tally, air: Air }
 
+// A team's turn at a job. Turns are numbered in the order that they were assigned.
+pub data Turn { place: Place, number: Size }
+
 // A team that has gone in. It lasts until its last member is checked out.
 pub data Team {
   id: TeamId,
   members: List<Member>,
   // The team that it was sent to help, if it's a relief team.
   relieves: TeamId?,
+  // None until it's assigned to a job. It keeps this when the job is closed.
+  turn: Turn? = none,
   // The last checkpoint that it passed.
   place: Place = outside,
   // The last one other than the outside, or the outside if it has passed no other.
@@ -76,7 +81,7 @@ pub fn Team.new(crew: Crew, now: Seconds, relieves: TeamId? = none) -> Team {
   require crew.wearers.size > 0
   proved require every wearer in crew.wearers { wearer.has_rate() }
 
-  claim result.starts_as(crew, now), result.relieves == relieves
+  claim result.starts_as(crew, now), result.relieves == relieves, result.turn is none
 
   members = crew.wearers.map(wearer => {
     rate = planned_rate(wearer.litres_per_minute, wearer.cylinder_ml)

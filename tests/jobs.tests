@@ -1,12 +1,37 @@
 // Keeping a job going, in drills that are worked out by hand.
 
 import /drill { Drill }
-import /src/fixtures { house, job_opened, rare_readings }
+import /src/calls { WithdrawalReason }
+import /src/fixtures {
+  assigned, house, job_opened, ordinary_sets, passed, rare_readings, small_sets,
+}
+import /src/report { Dispatch }
+import /src/team { Crew }
+import /src/units { Seconds, TeamId }
 
 const cellar: u32 = 3
 const yard: u32 = 4
 
 fn empty_drill() -> Drill { Drill.new(5, house, rare_readings) }
+
+// Team 1 was put on a job in the cellar at time 0, and got there at 120. These teams wait outside.
+fn begin(waiting: [Crew] = [ordinary_sets(2), ordinary_sets(3)], stay: Seconds = 300) -> Drill {
+  var drill = empty_drill()
+  drill.report(0, :checked_in(ordinary_sets(1)))
+  for crew in waiting { drill.report(0, :checked_in(crew)) }
+  drill.report(0, job_opened(cellar, stay))
+  drill.report(0, assigned(1, cellar))
+  drill.report(120, passed(1, cellar))
+  drill
+}
+
+fn begin_with_four_teams() -> Drill {
+  begin([ordinary_sets(2), ordinary_sets(3), ordinary_sets(4)])
+}
+
+fn Drill.withdrawals(self) -> List<(TeamId, WithdrawalReason)> {
+  @calls().filter_map(call => if call is :withdraw(out) { (out.team, out.reason) } else { none })
+}
 
 test "a job needs a place inside that has none, and a stay" {
   var drill = empty_drill()
@@ -16,6 +41,7 @@ test "a job needs a place inside that has none, and a stay" {
   expect drill.report(0, job_opened(yard, 0)) fails :bad_job
   expect drill.report(0, job_opened(5, each(u32(0), 300))) fails :unknown_place
   expect drill.report(0, :job_closed(each(yard, 5))) fails :unknown_job
+  expect drill.report(0, assigned(1, each(yard, 5))) fails :unknown_job
 }
 
 test "jobs are listed in the order that they were opened" {
@@ -25,4 +51,49 @@ test "jobs are listed in the order that they were opened" {
   drill.report(20, job_opened(cellar, 200))
   expect drill.status().jobs.map(job => (job.place, job.work_seconds))
     == [(1, 300), (yard, 300), (cellar, 200)]
+}
+
+test "assigning a team that isn't inside sends it in, or is refused as that would be" {
+  var drill = begin([ordinary_sets(2), ordinary_sets(3), small_sets(4, 239)])
+  expect drill.report(130, assigned(9, cellar)) fails :team_not_waiting
+  expect drill.report(130, assigned(4, cellar)) fails :team_not_ready
+  drill.report(130, assigned(3, cellar))
+  expect drill.status().inside.map(team => team.team) == [1, 3]
+  expect drill.report(130, assigned(2, cellar)) fails :no_standby
+}
+
+test "a relief team isn't free for a job, and nor is one that has any job" {
+  var drill = begin()
+  drill.report(130, job_opened(yard, 300))
+  drill.report(130, :sent_to_relieve(Dispatch { team: 2, relieves: 1 }))
+  expect drill.report(140, assigned(each(u32(1), 2), each(cellar, yard))) fails :team_not_free
+}
+
+test "a team isn't free from the second that it's called out, though the clock wasn't advanced" {
+  var drill = begin()
+  drill.report(120, :sent_in(2))
+  var in_time = copy drill
+  in_time.report(1860, assigned(2, cellar))
+
+  expect drill.report(1861, assigned(2, cellar)) fails :team_not_free
+  expect drill.report(1861, assigned(2, yard)) fails :unknown_job
+}
+
+test "closing a job calls out its own teams, and an earlier reason stays" {
+  var drill = begin_with_four_teams()
+  drill.report(130, job_opened(yard, 300))
+  drill.report(130, assigned(2, yard))
+  drill.report(130, assigned(3, cellar))
+  drill.report(140, :checked_out(11))
+  drill.report(150, :job_closed(cellar))
+  expect drill.withdrawals() == [(1, :split), (3, :job_done)]
+}
+
+test "a team that checks in again has no job" {
+  var drill = begin()
+  for tally in [11, 12] { drill.report(200, :checked_out(u32(tally))) }
+  drill.report(210, :checked_in(ordinary_sets(1)))
+  drill.report(210, :sent_in(1))
+  drill.report(220, :job_closed(cellar))
+  expect drill.withdrawals().is_empty()
 }

@@ -4,7 +4,9 @@
 import /drill { Drill }
 import /src/building { Passage, Route }
 import /src/calls { Call, Withdrawal, WithdrawalReason }
-import /src/fixtures { Academy, Rooms, house, job_opened, passages_of, passed, reading, usual }
+import /src/fixtures {
+  Academy, Rooms, assigned, house, job_opened, passages_of, passed, reading, usual,
+}
 import /src/procedure { Procedure }
 import /src/relief { Relief, ReliefReason, Responder }
 import /src/report { Dispatch, Refusal, Report }
@@ -35,6 +37,7 @@ type Step =
   | check_out_all(TeamNumber)
   // The stay is in tens of seconds.
   | open_job(Few, u8)
+  | assign(TeamNumber, Few)
   | close_job(Few)
   // Tries to send a team in, with a time that has passed.
   | backdate(TeamNumber)
@@ -59,9 +62,11 @@ type Party {
   // (time, place) for each checkpoint that it has reported.
   trail: List<(Int, u32)> = [],
   check_out_times: List<Int> = [],
+  is_job_closed: Bool = false,
 }
 
-type Work { stay: u32 }
+// `teams` has those that are still inside, in the order that they were assigned.
+type Work { stay: u32, teams: List<u32> = [] }
 
 type Model {
   place_count: u32,
@@ -157,7 +162,8 @@ fn Model.reason_to_leave(self, team: u32, party: Party) -> WithdrawalReason? {
 
   if @ready().is_empty() { return :no_standby }
   if members.size < party.size { return :split }
-  if party.relieves is some(other) and not @inside.has(other) { :relief_done } else { none }
+  if party.relieves is some(other) and not @inside.has(other) { return :relief_done }
+  if party.is_job_closed { :job_done } else { none }
 }
 
 // Returns when someone is left behind, unless the team reports a checkpoint inside first.
@@ -241,14 +247,29 @@ fn Model.apply(edit self, report: Report) fails Refusal {
       person = @people.remove(index)
       if edit @inside.get(person.team) is some(party) { party.check_out_times.push(@now) }
       if @members(person.team).is_empty() { @inside.retain((team, _) => team != person.team) }
+      for place in @jobs.keys() { @jobs[place].teams.retain(team => @inside.has(team)) }
     }
     :job_opened(job) => {
       if job.place >= @place_count { fail :unknown_place }
       if job.place == 0 or job.work_seconds == 0 or @jobs.has(job.place) { fail :bad_job }
       @jobs[job.place] = Work { stay: job.work_seconds }
     }
+    :assigned(given) => {
+      if not @jobs.has(given.place) { fail :unknown_job }
+      if @inside.get(given.team) is some(party) {
+        has_job = @jobs.any((_, work) => work.teams.has(given.team))
+        if party.called_out is not none or party.relieves is not none or has_job {
+          fail :team_not_free
+        }
+      } else {
+        @send(given.team, none)
+      }
+
+      @jobs[given.place].teams.push(given.team)
+    }
     :job_closed(place) => {
-      if not @jobs.has(place) { fail :unknown_job }
+      work = @jobs.get(place) else fail :unknown_job
+      for team in work.teams { @inside[team].is_job_closed = true }
       @jobs.retain((other, _) => other != place)
     }
   }
@@ -520,8 +541,14 @@ fn Model.reports_for(self, step: Step) -> List<Report> {
     :check_out(team, seat) => [:checked_out(team * 10 + seat)]
     :check_out_all(team) => @members(team).map(person => Report.checked_out(person.tally))
     :open_job(place, stay) => [job_opened(place % places, 10 * u32(stay))]
-    :close_job(place) => [:job_closed(place % places)]
+    :assign(team, number) => [assigned(team, @job_place(number))]
+    :close_job(number) => [:job_closed(@job_place(number))]
   }
+}
+
+// Most numbers choose an open job, if there is one.
+fn Model.job_place(self, number: u32) -> u32 {
+  if @jobs.is_empty() or number >= 10 { number % 5 } else { @jobs.keys()[number % @jobs.size] }
 }
 
 // Returns the calls that stand, going only by the timeline.
@@ -625,4 +652,29 @@ test "so does one in any building, with other numbers, at any time of day" (
 test "so does one with any numbers that are accepted" (procedure: Procedure, steps: List<Step>) {
   procedure.validate() catch _ { return }
   play(Model { place_count: 5, passages: house, procedure }, steps)
+}
+
+// One job has two teams, the other has none, and three teams are ready.
+const jobs_under_way: List<Step> = [
+  :check_in(4, 1, 20),
+  :open_job(2, 30),
+  :open_job(1, 60),
+  :assign(1, 0),
+  :assign(0, 0),
+]
+
+test "so does one that has jobs under way" (steps: List<Step>) {
+  play(Model { place_count: 5, passages: house, procedure: usual }, jobs_under_way + steps)
+}
+
+test "so does one that has jobs under way in any building" (
+  rooms: Rooms,
+  academy: Academy,
+  steps: List<Step>,
+) {
+  place_count = u32(rooms.size + 1)
+  play(
+    Model { place_count, passages: passages_of(rooms), procedure: academy.procedure() },
+    jobs_under_way + steps,
+  )
 }

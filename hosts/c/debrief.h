@@ -55,6 +55,10 @@ static void print_report(const drill_Report *report, const char *const places[])
     printf(", for stays of at least ");
     print_time(report->job_opened.work_seconds);
     break;
+  case drill_Report_assigned:
+    printf("team %u is put on the job at ", report->assigned.team);
+    print_place(report->assigned.place, places);
+    break;
   case drill_Report_job_closed:
     printf("the job closes at ");
     print_place(report->job_closed, places);
@@ -71,6 +75,7 @@ static void print_call(const drill_Call *call, const char *const places[]) {
     [drill_WithdrawalReason_no_standby] = "no standby team",
     [drill_WithdrawalReason_split] = "team is split",
     [drill_WithdrawalReason_relief_done] = "relief is done",
+    [drill_WithdrawalReason_job_done] = "job is done",
   };
   static const char *const relief_reasons[] = {
     [drill_ReliefReason_cut_off] = "cut off",
@@ -116,6 +121,7 @@ static void print_event(const drill_Event *event, const char *const places[]) {
     [drill_Refusal_team_not_ready] = "the team isn't ready",
     [drill_Refusal_no_standby] = "there's no standby team",
     [drill_Refusal_bad_job] = "it's outside, its stay is 0, or a job is open there already",
+    [drill_Refusal_team_not_free] = "the team is called out, is relief, or has a job already",
     [drill_Refusal_unknown_job] = "no job is open there",
   };
 
