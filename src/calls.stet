@@ -5,7 +5,7 @@ import ./building { Building, Route, outside }
 import ./relief {
   Relief, are_in_order, are_served_in_order, is_in_danger, reliefs, shares_out_standby, teams_short,
 }
-import ./team { Member, Team }
+import ./team { Member, Team, Turn }
 import ./units { Tally, TeamId }
 
 pub type Call =
@@ -44,6 +44,8 @@ pub type WithdrawalReason =
   | relief_done
   // Its job has been closed.
   | job_done
+  // A team that was assigned to its job later has got there, and hasn't been called out.
+  | handed_over
 
 pub spec fn withdraws(calls: [Call], team: TeamId) -> Bool {
   any call in calls { call is :withdraw(withdrawal) and withdrawal.team == team }
@@ -117,7 +119,17 @@ pub spec fn applies(reason: WithdrawalReason, board: Board, team: Team) -> Bool 
     :split => team.is_split
     :relief_done => team.relieves is some(id) and not board.is_inside(id)
     :job_done => team.turn is some(turn) and not board.has_job(turn.place)
+    :handed_over => any fresh in board.inside { has_come_for(fresh, team) }
   }
+}
+
+// Whether `fresh` was assigned to the team's job after it, and last reported the job's place.
+spec fn has_come_for(fresh: Team, team: Team) -> Bool {
+  team.turn is some(ours)
+    and fresh.turn is some(theirs)
+    and theirs.place == ours.place
+    and theirs.number > ours.number
+    and fresh.place == ours.place
 }
 
 pub spec fn has_to_leave(board: Board, team: Team) -> Bool {
@@ -217,6 +229,7 @@ fn withdrawals(board: Board, standing: [Call]) -> List<Withdrawal> {
   }
 
   has_standby = not board.standby_teams().is_empty()
+  at_work = turns_at_work(board, standing, has_standby)
   var leaving = List<Withdrawal>()
   for index, team in board.inside {
     invariant every done in board.inside[..index] {
@@ -229,14 +242,38 @@ fn withdrawals(board: Board, standing: [Call]) -> List<Withdrawal> {
       any done in board.inside[..index] { done.id == withdrawal.team }
     }
 
-    // A team that has been told to leave mustn't be told otherwise by one better reading.
     reason =
-      earlier_reason(standing, team.id) else new_reason(board, team, has_standby) else continue
+      own_reason(board, standing, team, has_standby) else handover(team, at_work) else continue
     route = board.building.route(team.place, outside)
     leaving.push(Withdrawal { team: team.id, reason, route })
   }
 
   leaving
+}
+
+// Returns the turns of the teams that are at their job's place, with no reason of their own to
+// leave. One of them may be handed over itself, but only to a later one, which then takes over from
+// both.
+fn turns_at_work(board: Board, standing: [Call], has_standby: Bool) -> List<Turn> {
+  board.inside.filter_map(team => {
+    turn = try team.turn
+    is_at_work = team.place == turn.place and own_reason(board, standing, team, has_standby) is none
+    if is_at_work { turn } else { none }
+  })
+}
+
+fn handover(team: Team, at_work: [Turn]) -> WithdrawalReason? {
+  turn = try team.turn
+  if at_work.any(other => other.comes_after(turn)) { :handed_over } else { none }
+}
+
+// Returns why a team has to leave, whether or not another has come to take over from it.
+fn own_reason(board: Board, standing: [Call], team: Team, has_standby: Bool) -> WithdrawalReason? {
+  require board.building.has_place(team.place)
+  proved require has_standby == board.has_standby()
+
+  // A team that has been told to leave mustn't be told otherwise by one better reading.
+  earlier_reason(standing, team.id) else new_reason(board, team, has_standby)
 }
 
 fn earlier_reason(standing: [Call], team: TeamId) -> WithdrawalReason? {

@@ -35,6 +35,10 @@ pub data Member { tally: Tally, air: Air }
 // A team's turn at a job. Turns are numbered in the order that they were assigned.
 pub data Turn { place: Place, number: Size }
 
+pub fn Turn.comes_after(self, other: Turn) -> Bool {
+  @place == other.place and @number > other.number
+}
+
 // A team that has gone in. It lasts until its last member is checked out.
 pub data Team {
   id: TeamId,

@@ -3,7 +3,7 @@
 import /drill { Drill }
 import /src/calls { WithdrawalReason }
 import /src/fixtures {
-  assigned, house, job_opened, ordinary_sets, passed, rare_readings, small_sets,
+  assigned, house, job_opened, ordinary_sets, passed, rare_readings, reading, small_sets,
 }
 import /src/report { Dispatch }
 import /src/team { Crew }
@@ -96,4 +96,39 @@ test "a team that checks in again has no job" {
   drill.report(210, :sent_in(1))
   drill.report(220, :job_closed(cellar))
   expect drill.withdrawals().is_empty()
+}
+
+test "the order of assignment decides who hands over, and not the order of going in" {
+  var drill = begin_with_four_teams()
+  drill.report(130, :sent_in(2))
+  drill.report(140, assigned(3, cellar))
+  drill.report(250, passed(2, cellar))
+  expect drill.withdrawals().is_empty()
+
+  drill.report(255, assigned(2, cellar))
+  expect drill.withdrawals() == [(1, :handed_over), (3, :handed_over)]
+}
+
+test "a team for another job takes over from nobody" {
+  var drill = begin()
+  drill.report(130, job_opened(yard, 300))
+  drill.report(130, assigned(2, yard))
+  drill.report(190, passed(2, yard))
+  drill.report(300, passed(2, cellar))
+  expect drill.withdrawals().is_empty()
+}
+
+test "nobody hands over to a team that's called out by the report of its arrival" {
+  var drill = begin([small_sets(2, 240), ordinary_sets(3)])
+  drill.report(200, assigned(2, cellar))
+  drill.report(320, passed(2, cellar))
+  expect drill.withdrawals() == [(2, :time_up)]
+}
+
+test "a handover isn't taken back when the fresh team has to leave" {
+  var drill = begin()
+  drill.report(200, assigned(2, cellar))
+  drill.report(320, passed(2, cellar))
+  drill.report(330, reading(21, 100))
+  expect drill.withdrawals() == [(1, :handed_over), (2, :time_up)]
 }

@@ -38,6 +38,8 @@ type Step =
   // The stay is in tens of seconds.
   | open_job(Few, u8)
   | assign(TeamNumber, Few)
+  // The team reports its job's place.
+  | arrive(TeamNumber)
   | close_job(Few)
   // Tries to send a team in, with a time that has passed.
   | backdate(TeamNumber)
@@ -197,6 +199,19 @@ fn Model.call_teams_out(edit self) {
   for team in @inside.keys() {
     party = @inside[team]
     @inside[team].called_out = party.called_out else @reason_to_leave(team, party)
+  }
+
+  // The latest team is settled first, so that each one only hands over to a team that stays.
+  for place, work in copy @jobs {
+    for index, team in reverse work.teams {
+      is_replaced = work.teams[index + 1..].any(later => {
+        @inside[later].place == place and @inside[later].called_out is none
+      })
+
+      if is_replaced {
+        @inside[team].called_out = @inside[team].called_out else :handed_over
+      }
+    }
   }
 }
 
@@ -542,6 +557,8 @@ fn Model.reports_for(self, step: Step) -> List<Report> {
     :check_out_all(team) => @members(team).map(person => Report.checked_out(person.tally))
     :open_job(place, stay) => [job_opened(place % places, 10 * u32(stay))]
     :assign(team, number) => [assigned(team, @job_place(number))]
+    :arrive(team) =>
+      @jobs.keys().filter(place => @jobs[place].teams.has(team)).map(place => passed(team, place))
     :close_job(number) => [:job_closed(@job_place(number))]
   }
 }

@@ -76,6 +76,7 @@ static void print_call(const drill_Call *call, const char *const places[]) {
     [drill_WithdrawalReason_split] = "team is split",
     [drill_WithdrawalReason_relief_done] = "relief is done",
     [drill_WithdrawalReason_job_done] = "job is done",
+    [drill_WithdrawalReason_handed_over] = "handed over",
   };
   static const char *const relief_reasons[] = {
     [drill_ReliefReason_cut_off] = "cut off",
