@@ -190,6 +190,7 @@ fn update_calls(board: Board, edit standing: List<Call>, edit record: Timeline) 
   proved require are_consistent(standing) and record.shows(standing)
 
   calls = revise(board, standing)
+  record.add_due_times(board, calls)
   record.add_calls(board.now, standing, calls)
   standing = calls
 }
@@ -202,12 +203,12 @@ export fn Drill.calls(self) -> List<Call> {
   @standing
 }
 
-// Returns everyone who is on the board, with their air and their times.
+// Returns everyone who is on the board, with their air and their times, and the open jobs.
 export fn Drill.status(self) -> Status {
   claim result.shows(@board)
   claim never panics
 
-  Status.of(@board)
+  Status.of(@board, called_out(@standing))
 }
 
 // Returns the timeline, without its first `skip` entries. Pass 0 for the debriefing, or the number

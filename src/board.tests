@@ -69,7 +69,7 @@ test "the clock doesn't go back" {
   expect board.advance(9) fails :clock_went_back
 }
 
-fn Board.first_turn_back(self) -> Int? { Status.of(self).inside[0].timing?.turn_back_at }
+fn Board.first_turn_back(self) -> Int? { Status.of(self, []).inside[0].timing?.turn_back_at }
 
 test "going deeper, breathing harder and a blocked route each bring the turn-back time forward" {
   var board = started()

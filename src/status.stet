@@ -2,6 +2,8 @@
 
 import ./board { Board }
 import ./building { Walk }
+import ./jobs { current_team, due_time }
+import ./report { Job }
 import ./team { Crew, Member, Team, relief_seconds }
 import ./units { Place, Seconds, Tally, TeamId }
 
@@ -52,7 +54,15 @@ pub data MemberStatus {
   way_out_bar: Int?,
 }
 
-pub data JobStatus { place: Place, work_seconds: Seconds }
+pub data JobStatus {
+  place: Place,
+  work_seconds: Seconds,
+  // The last team assigned to it that's inside and hasn't been called out. It may not be there yet.
+  current_team: TeamId?,
+  // When the next team is called for, which may be past. None if there's no current team, or no
+  // open route to the place.
+  due_at: Int?,
+}
 
 // Whether the officer sees everyone who is on the board and nobody else, with their true numbers.
 pub spec fn Status.shows(self, board: Board) -> Bool {
@@ -102,7 +112,8 @@ spec fn MemberStatus.shows(self, member: Member, now: Seconds, way_out: Walk?) -
     }
 }
 
-pub fn Status.of(board: Board) -> Status {
+// `leaving` has the teams that have been called out.
+pub fn Status.of(board: Board, leaving: [TeamId]) -> Status {
   claim result.shows(board)
 
   Status {
@@ -110,7 +121,7 @@ pub fn Status.of(board: Board) -> Status {
     waiting: board.waiting,
     standby: board.standby_teams(),
     inside: board.inside.map(team => team_status(board, team)),
-    jobs: board.jobs.map(job => JobStatus { place: job.place, work_seconds: job.work_seconds }),
+    jobs: board.jobs.map(job => job_status(board, job, leaving)),
   }
 }
 
@@ -149,5 +160,17 @@ fn member_status(member: Member, now: Seconds, way_out: Walk?) -> MemberStatus {
     millibars_per_second: member.air.rate,
     read_at: member.air.latest.at,
     way_out_bar: way_out.map(walk => member.air.bar_used_in(walk)),
+  }
+}
+
+pub fn job_status(board: Board, job: Job, leaving: [TeamId]) -> JobStatus {
+  require board.building.has_place(job.place)
+
+  current = current_team(board, job.place, leaving)
+  JobStatus {
+    place: job.place,
+    work_seconds: job.work_seconds,
+    current_team: current?.id,
+    due_at: if current is some(team) { due_time(board, job.place, team) } else { none },
   }
 }

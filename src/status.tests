@@ -3,7 +3,7 @@ import ./fixtures { started }
 test "the status has each person's air and each team's times" {
   var board = started()
   board.advance(125)
-  status = Status.of(board)
+  status = Status.of(board, [])
   expect status.now == 125 and status.standby == [2, 3] and status.inside.size == 1
 
   team = status.inside[0]

@@ -1,9 +1,9 @@
 // The record of a drill, for its debriefing.
 
 import ./board { Board }
-import ./calls { Call, are_consistent, have_same_subject }
+import ./calls { Call, are_consistent, called_out, have_same_subject }
 import ./report { Refusal, Report }
-import ./status { timing }
+import ./status { JobStatus, job_status, timing }
 import ./units { Seconds, Tally, TeamId }
 
 pub data Entry { at: Seconds, event: Event }
@@ -18,6 +18,8 @@ pub type Event =
   | revised(Call)
   // A call no longer stands. This is how it last read.
   | ended(Call)
+  // A job has been opened, or has a new current team or due time.
+  | job_retimed(JobStatus)
 
 pub data Refused { report: Report, why: Refusal }
 
@@ -32,6 +34,8 @@ pub type Timeline {
   pub readonly entries: List<Entry> = [],
   // The last time that was recorded for each team that's inside.
   turn_backs: List<TurnBack> = [],
+  // The same for each open job.
+  due_times: List<JobStatus> = [],
 }
   claim every method { @extends(old self) }
 
@@ -102,6 +106,23 @@ pub fn Timeline.add_turn_backs(edit self, board: Board) {
   }
 
   @turn_backs = current
+}
+
+// Records each job whose current team or due time has changed since this was last called. Time
+// alone can change those, by calling a team out.
+pub fn Timeline.add_due_times(edit self, board: Board, calls: [Call]) {
+  claim @extends_at(old self, board.now)
+  claim every call: Call { stands_in(@entries, call) == stands_in(old @entries, call) }
+
+  leaving = called_out(calls)
+  current = board.jobs.map(job => job_status(board, job, leaving))
+  if current == @due_times { return }
+
+  for job in current {
+    if not @due_times.has(job) { @add(board.now, :job_retimed(job)) }
+  }
+
+  @due_times = current
 }
 
 // Records how the standing calls have changed.

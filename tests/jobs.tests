@@ -33,6 +33,12 @@ fn Drill.withdrawals(self) -> List<(TeamId, WithdrawalReason)> {
   @calls().filter_map(call => if call is :withdraw(out) { (out.team, out.reason) } else { none })
 }
 
+// Returns the first job's current team and due time.
+fn Drill.cover(self) -> (TeamId?, Int?) {
+  job = @status().jobs[0]
+  (job.current_team, job.due_at)
+}
+
 test "a job needs a place inside that has none, and a stay" {
   var drill = empty_drill()
   drill.report(0, job_opened(cellar, 300))
@@ -131,4 +137,26 @@ test "a handover isn't taken back when the fresh team has to leave" {
   drill.report(320, passed(2, cellar))
   drill.report(330, reading(21, 100))
   expect drill.withdrawals() == [(1, :handed_over), (2, :time_up)]
+}
+
+test "the due time goes by the team's own turn-back time if it's further in than the job" {
+  var drill = begin()
+  drill.report(130, :job_closed(cellar))
+  drill.report(130, job_opened(yard, 300))
+  drill.report(130, assigned(2, yard))
+  expect drill.cover() == (2, 1541)
+  drill.report(300, passed(2, cellar))
+  expect drill.cover() == (2, 1441)
+}
+
+test "the timeline has each change of a job's team or due time, even if time alone makes it" {
+  var drill = begin()
+  drill.report(500, :blocked(1))
+  drill.advance(2000)
+  changes = drill.timeline(0).filter_map(entry => {
+    :job_retimed(job) = entry.event else return none
+    (entry.at, job.current_team, job.due_at)
+  })
+
+  expect changes == [(0, none, none), (0, 1, 1261), (500, 1, 1111), (2000, none, none)]
 }

@@ -44,7 +44,7 @@ type Step =
   // Tries to send a team in, with a time that has passed.
   | backdate(TeamNumber)
 
-type Deadline = reading | grace | turn_back | relief | left_behind
+type Deadline = reading | grace | turn_back | relief | left_behind | next_team
 
 type Person {
   tally: u32,
@@ -81,6 +81,7 @@ type Model {
   // By their places.
   jobs: Map<u32, Work> = Map(),
   standing: List<Call> = [],
+  logged_jobs: List<JobStatus> = [],
   timeline: List<Entry> = [],
 }
 
@@ -307,7 +308,7 @@ fn Model.status(self) -> Status {
       .map(team => Crew { team, wearers: @members(team).map(each => each.wearer()) }),
     standby: @ready(),
     inside: @inside.map((team, party) => @team_status(team, party)),
-    jobs: @jobs.map((place, work) => JobStatus { place, work_seconds: work.stay }),
+    jobs: @jobs.keys().map(place => @job_status(place)),
   }
 }
 
@@ -345,6 +346,29 @@ fn Model.team_status(self, team: u32, party: Party) -> TeamStatus {
     timing,
     first_to_leave: first.tally,
     members,
+  }
+}
+
+fn Model.turn_back_at(self, team: u32, place: u32) -> Int? {
+  @reserve_at(@first_to_leave(team)) - @procedure.relief_delay - 2 * (try @way_out(place))
+}
+
+fn Model.current_team(self, place: u32) -> u32? {
+  @jobs[place].teams.last_where(team => @inside[team].called_out is none)
+}
+
+fn Model.due_time(self, place: u32) -> Int? {
+  team = try @current_team(place)
+  own = @turn_back_at(team, @inside[team].place) else panic("a team that's cut off is called out")
+  min(own, try @turn_back_at(team, place)) - @procedure.relief_delay - (try @way_out(place))
+}
+
+fn Model.job_status(self, place: u32) -> JobStatus {
+  JobStatus {
+    place,
+    work_seconds: @jobs[place].stay,
+    current_team: @current_team(place),
+    due_at: @due_time(place),
   }
 }
 
@@ -451,6 +475,12 @@ fn Model.log(edit self, take event: Event) { @timeline.push(Entry { at: u32(@now
 // Works out the calls that stand now, and logs how they've changed.
 fn Model.update_calls(edit self, given: [Call]) {
   @call_teams_out()
+  jobs = @jobs.keys().map(place => @job_status(place))
+  for job in jobs {
+    if not @logged_jobs.has(job) { @log(:job_retimed(job)) }
+  }
+
+  @logged_jobs = jobs
   before = replace(edit @standing, @calls(given))
   after = copy @standing
   for call in before {
@@ -466,7 +496,7 @@ fn Model.update_calls(edit self, given: [Call]) {
 }
 
 fn Model.turn_backs(self) -> List<TurnBack> {
-  @status().inside.map(shown => TurnBack {
+  @inside.map((team, party) => @team_status(team, party)).map(shown => TurnBack {
     team: shown.team,
     at: shown.timing?.turn_back_at,
     first_to_leave: shown.first_to_leave,
@@ -509,6 +539,7 @@ fn Model.time_due(self, deadline: Deadline, team: u32, seat: u32) -> Int? {
     :turn_back => @reserve_at(person) - @procedure.relief_delay - 2 * (try @way_out(party.place))
     :relief => @reserve_at(person) - @procedure.relief_delay - (try @way_out(party.place))
     :left_behind => @left_behind_at(party)
+    :next_team => @due_time(try @jobs.keys().first_where(place => @jobs[place].teams.has(team)))
   }
 }
 
@@ -579,7 +610,7 @@ fn replayed_calls(drill: Drill) -> List<Call> {
         calls[index] = call
       }
       :ended(call) => _ = calls.remove(calls.find(call) else panic("it was called"))
-      :reported(_) | :refused(_) | :retimed(_) => {}
+      :reported(_) | :refused(_) | :retimed(_) | :job_retimed(_) => {}
     }
   }
 

@@ -106,6 +106,18 @@ static void print_call(const drill_Call *call, const char *const places[]) {
   }
 }
 
+static void print_job(const drill_JobStatus *job, const char *const places[]) {
+  printf("the job at %s has ", places[job->place]);
+  if (job->current_team.is_some) printf("team %u", job->current_team.value);
+  else printf("no team");
+  if (job->due_at.is_some) {
+    printf(", and the next is due at ");
+    print_time(job->due_at.value);
+  } else {
+    printf(", and no due time");
+  }
+}
+
 static void print_event(const drill_Event *event, const char *const places[]) {
   static const char *const refusals[] = {
     [drill_Refusal_clock_went_back] = "its time is in the past",
@@ -149,6 +161,7 @@ static void print_event(const drill_Event *event, const char *const places[]) {
   case drill_Event_called: printf("CALL     "); print_call(&event->called, places); break;
   case drill_Event_revised: printf("revised  "); print_call(&event->revised, places); break;
   case drill_Event_ended: printf("ended    "); print_call(&event->ended, places); break;
+  case drill_Event_job_retimed: printf("time     "); print_job(&event->job_retimed, places); break;
   }
 }
 
