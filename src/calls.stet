@@ -2,8 +2,9 @@
 
 import ./board { Board }
 import ./building { Building, Route, outside }
+import ./jobs { TakeOver, take_overs }
 import ./relief {
-  Relief, are_in_order, are_served_in_order, is_in_danger, reliefs, shares_out_standby, teams_short,
+  Relief, are_in_order, are_served_in_order, is_in_danger, reliefs, shares_out_standby,
 }
 import ./team { Member, Team, Turn }
 import ./units { Tally, TeamId }
@@ -17,6 +18,8 @@ pub type Call =
   | withdraw(Withdrawal)
   // Ask this person for their gauge reading.
   | read_gauge(Tally)
+  // Assign the next team to a job. This stands while the job's due time has come, or it has none.
+  | take_over(TakeOver)
 
 pub data Withdrawal {
   team: TeamId,
@@ -59,7 +62,7 @@ pub spec fn reliefs_in(calls: [Call]) -> [Relief] {
   calls.filter_map(call => if call is :relieve(relief) { relief } else { none })
 }
 
-// Whether two calls are of one kind, and about the same team or person.
+// Whether two calls are of one kind, and about the same team, person or job.
 pub spec fn have_same_subject(a: Call, b: Call) -> Bool { subject(a) == subject(b) }
 
 spec fn subject(call: Call) -> (Int, Int) {
@@ -68,6 +71,7 @@ spec fn subject(call: Call) -> (Int, Int) {
     :ready_teams(_) => (1, 0)
     :withdraw(withdrawal) => (2, withdrawal.team)
     :read_gauge(tally) => (3, tally)
+    :take_over(take_over) => (4, take_over.place)
   }
 }
 
@@ -82,6 +86,7 @@ pub spec fn is_route_open(call: Call, building: Building) -> Bool {
   match call {
     :relieve(relief) => building.is_open(relief.route)
     :withdraw(withdrawal) => building.is_open(withdrawal.route)
+    :take_over(take_over) => building.is_open(take_over.route)
     :ready_teams(_) | :read_gauge(_) => true
   }
 }
@@ -99,6 +104,7 @@ pub spec fn is_sound(call: Call, board: Board, calls: [Call]) -> Bool {
     :relieve(relief) => relief.is_sound(board)
       and if relief.responder is :on_its_way(id) { not withdraws(calls, id) }
     :withdraw(withdrawal) => withdrawal.is_sound(board)
+    :take_over(take_over) => board.building.is_route(take_over.route, outside, take_over.place)
     :ready_teams(_) | :read_gauge(_) => true
   }
 }
@@ -200,10 +206,13 @@ pub fn revise(board: Board, standing: [Call]) -> List<Call> {
   claim are_consistent(result)
 
   leaving = withdrawals(board, standing)
-  needed = reliefs(board, leaving.map(withdrawal => withdrawal.team))
-  shortfall = teams_short(board, needed)
+  teams_leaving = leaving.map(withdrawal => withdrawal.team)
+  needed = reliefs(board, teams_leaving)
+  due = take_overs(board, teams_leaving, needed)
+  shortfall = teams_short(board, needed, due)
 
   var calls = needed.map(relief => Call.relieve(relief))
+  calls += due.map(take_over => Call.take_over(take_over))
   if shortfall > 0 { calls.push(:ready_teams(shortfall)) }
   calls += leaving.map(withdrawal => Call.withdraw(withdrawal))
 
@@ -212,6 +221,15 @@ pub fn revise(board: Board, standing: [Call]) -> List<Call> {
   calls += gauge_calls(board)
   prove reliefs_in(calls) == needed
   calls
+}
+
+// Returns how many more teams have to be made ready, so that every call for relief and every job
+// that can be reached has one, and another is left standing by.
+fn teams_short(board: Board, needed: [Relief], due: [TakeOver]) -> Int {
+  unanswered = needed.count(relief => relief.responder is :nobody)
+    + due.count(take_over => take_over.route is not none and take_over.team is none)
+  if board.inside.is_empty() and unanswered == 0 { return 0 }
+  if board.standby_teams().is_empty() { unanswered + 1 } else { unanswered }
 }
 
 fn withdrawals(board: Board, standing: [Call]) -> List<Withdrawal> {

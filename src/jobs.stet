@@ -1,8 +1,21 @@
-// Decides when each job needs its next team.
+// Decides when each job needs its next team, and which team should go.
 
 import ./board { Board }
+import ./building { Route, outside }
+import ./reach { first_to_work }
+import ./relief { Relief }
 import ./team { Team, relief_seconds }
 import ./units { Place, TeamId }
+
+pub data TakeOver {
+  // The job's place.
+  place: Place,
+  // The team to assign, which has the air to get there and to stay. None if there's no route, no
+  // team left has that air, or none can go until another is ready to stand by.
+  team: TeamId?,
+  // The quickest way there from the outside. None if there isn't one.
+  route: Route?,
+}
 
 // Returns the last team that was assigned to a job and isn't `leaving`, wherever it is.
 pub fn current_team(board: Board, place: Place, leaving: [TeamId]) -> read Team? {
@@ -28,4 +41,39 @@ pub fn due_time(board: Board, place: Place, team: Team) -> Int? {
     min(team.turn_back_at(board.procedure, from_team), team.turn_back_at(board.procedure, from_job))
 
   turn_back_at - relief_seconds(board.procedure, from_job)
+}
+
+fn is_due(board: Board, place: Place, leaving: [TeamId]) -> Bool {
+  require board.building.has_place(place)
+
+  team = current_team(board, place, leaving) else return true
+  due_at = due_time(board, place, team) else return true
+  board.now >= due_at
+}
+
+// Returns a call for each job that's due. They share the ready teams that `reliefs` weren't
+// offered, and keep one back.
+pub fn take_overs(board: Board, leaving: [TeamId], reliefs: [Relief]) -> List<TakeOver> {
+  due = board.jobs.filter(job => is_due(board, job.place, leaving))
+  if due.is_empty() { return [] }
+
+  var standby = board.waiting.filter(crew => {
+    crew.is_ready(board.procedure)
+      and not reliefs.any(relief => relief.responder == :send(crew.team))
+  })
+
+  var calls = List<TakeOver>()
+  for job in due {
+    route = board.building.route(outside, job.place)
+    var team: TeamId? = none
+    if route is some(found)
+        and standby.size > 1
+        and first_to_work(board, standby, found, job) is some(first) {
+      team = standby.remove(first).team
+    }
+
+    calls.push(TakeOver { place: job.place, team, route })
+  }
+
+  calls
 }

@@ -1,8 +1,9 @@
-// Whether a team that's outside has the air to get to a crew.
+// Whether a team that's outside has the air to get to a crew, or to a job and work there.
 
 import ./air { Air, Sample, planned_rate }
 import ./board { Board }
 import ./building { Leg, Route, can_walk_back, outside }
+import ./report { Job }
 import ./team { Crew, Team, Wearer, relief_seconds }
 import ./units { Place }
 
@@ -76,6 +77,20 @@ pub fn first_to_reach(board: Board, crews: [Crew], route: Route?) -> Size? {
   some(found) = route else return 0
   needed = seconds_needed(board, found)
   crews.find_where(crew => crew.wearers.all(wearer => air_seconds(board, wearer) > needed))
+}
+
+// Returns the position of the first of these teams that can reach a job by this route, and would
+// then have the job's stay before its turn-back time.
+pub fn first_to_work(board: Board, crews: [Crew], route: Route, job: Job) -> Size? {
+  proved require board.building.is_route(route, outside, job.place)
+  proved require every crew in crews {
+    every wearer in crew.wearers { wearer.has_rate() }
+  }
+
+  to_arrive = seconds_needed(board, route) + 1
+  to_stay = route.seconds + job.work_seconds + seconds_to_rescue(board, job.place)
+  needed = max(to_arrive, to_stay)
+  crews.find_where(crew => crew.wearers.all(wearer => air_seconds(board, wearer) >= needed))
 }
 
 // A team is called out somewhere along the route unless its air lasts longer than this. The worst

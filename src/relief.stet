@@ -316,12 +316,3 @@ fn destination(board: Board, team: Team) -> Place {
 fn is_helping(helper: Team, team: Team, leaving: [TeamId]) -> Bool {
   helper.relieves == team.id and not leaving.has(helper.id)
 }
-
-// Returns how many more teams have to be made ready, so that every call for relief has one and
-// another is left standing by.
-pub fn teams_short(board: Board, reliefs: [Relief]) -> Int {
-  if board.inside.is_empty() { return 0 }
-
-  unanswered = reliefs.count(relief => relief.responder is :nobody)
-  if board.standby_teams().is_empty() { unanswered + 1 } else { unanswered }
-}

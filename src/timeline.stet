@@ -168,5 +168,6 @@ fn is_same_matter(a: Call, b: Call) -> Bool {
     :ready_teams(_) => b is :ready_teams(_)
     :withdraw(withdrawal) => b is :withdraw(other) and other.team == withdrawal.team
     :read_gauge(_) => a == b
+    :take_over(take_over) => b is :take_over(other) and other.place == take_over.place
   }
 }

@@ -1,10 +1,13 @@
 // Keeping a job going, in drills that are worked out by hand.
 
 import /drill { Drill }
-import /src/calls { WithdrawalReason }
+import /src/building { Passage, Route }
+import /src/calls { Call, WithdrawalReason }
 import /src/fixtures {
-  assigned, house, job_opened, ordinary_sets, passed, rare_readings, reading, small_sets,
+  assigned, house, job_opened, ordinary_sets, passed, rare_readings, reading, small_sets, to_cellar,
+  to_yard,
 }
+import /src/jobs { TakeOver }
 import /src/report { Dispatch }
 import /src/team { Crew }
 import /src/units { Seconds, TeamId }
@@ -37,6 +40,10 @@ fn Drill.withdrawals(self) -> List<(TeamId, WithdrawalReason)> {
 fn Drill.cover(self) -> (TeamId?, Int?) {
   job = @status().jobs[0]
   (job.current_team, job.due_at)
+}
+
+fn take_over(team: TeamId?, take route: Route? = to_cellar, place: u32 = cellar) -> Call {
+  :take_over(TakeOver { place, team, route })
 }
 
 test "a job needs a place inside that has none, and a stay" {
@@ -159,4 +166,36 @@ test "the timeline has each change of a job's team or due time, even if time alo
   })
 
   expect changes == [(0, none, none), (0, 1, 1261), (500, 1, 1111), (2000, none, none)]
+}
+
+test "jobs are offered teams in the order that they were opened, and one team is kept back" {
+  var drill = empty_drill()
+  for team in 1..=2 { drill.report(0, :checked_in(ordinary_sets(TeamId(team)))) }
+  for place in [yard, cellar] { drill.report(0, job_opened(place, 300)) }
+  expect drill.calls() == [take_over(1, to_yard, yard), take_over(none), :ready_teams(1)]
+
+  drill.report(10, :checked_in(ordinary_sets(3)))
+  expect drill.calls() == [take_over(1, to_yard, yard), take_over(2)]
+}
+
+test "a team that could stay isn't offered if it would be called out on the way" {
+  loft = Passage { from: 1, to: 5, seconds: 300 }
+  var drill = Drill.new(6, house[..] + [loft], rare_readings)
+  for crew in [small_sets(1, 300), ordinary_sets(2)] { drill.report(0, :checked_in(crew)) }
+  drill.report(0, job_opened(cellar, 1))
+  expect drill.calls() == [take_over(2)]
+}
+
+test "a job with no route asks for no teams, even if none is ready" {
+  var drill = empty_drill()
+  drill.report(0, :blocked(2))
+  drill.report(0, job_opened(cellar, 300))
+  expect drill.calls() == [take_over(none, none)]
+}
+
+test "a job has no due time while it can't be reached, though its team is on the way" {
+  var drill = begin()
+  drill.report(130, assigned(2, cellar))
+  drill.report(140, :blocked(2))
+  expect drill.cover() == (2, none) and drill.calls().has(take_over(none, none))
 }

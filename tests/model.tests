@@ -7,6 +7,7 @@ import /src/calls { Call, Withdrawal, WithdrawalReason }
 import /src/fixtures {
   Academy, Rooms, assigned, house, job_opened, passages_of, passed, reading, usual,
 }
+import /src/jobs { TakeOver }
 import /src/procedure { Procedure }
 import /src/relief { Relief, ReliefReason, Responder }
 import /src/report { Dispatch, Refusal, Report }
@@ -438,11 +439,41 @@ fn Model.reliefs(self, given: [Call]) -> List<Relief> {
   reliefs
 }
 
+// Sends a team into a copy of the model, and returns how long it has once it's walked to a place.
+fn Model.time_to_work(self, team: u32, place: u32) -> Int? {
+  var trial = Model { ..self, timeline: [] }
+  trial.send(team, none) catch _ { panic("it's ready, and so is another") }
+  (try trial.turn_back_at(team, place)) - @now - (try @quickest(0, place))
+}
+
+fn Model.take_overs(self, given: [Call], reliefs: [Relief]) -> List<TakeOver> {
+  var ready = @ready().filter(team => reliefs.all(relief => relief.responder != :send(team)))
+  var take_overs = List<TakeOver>()
+  for place, work in @jobs {
+    if @due_time(place) is some(time) and time > @now { continue }
+    route = @checked_route(route_in(given, "take over {place}"), 0, place)
+    able = ready.filter(team => {
+      ready.size >= 2
+        and @can_reach(team, route)
+        and @time_to_work(team, place) is some(seconds)
+        and seconds >= work.stay
+    })
+
+    take_overs.push(TakeOver { place, team: able.first(), route })
+    ready.retain(team => team != able.first())
+  }
+
+  take_overs
+}
+
 fn Model.calls(self, given: [Call]) -> List<Call> {
   reliefs = @reliefs(given)
+  take_overs = @take_overs(given, reliefs)
   var calls = reliefs.map(relief => Call.relieve(relief))
-  var teams_needed = reliefs.count(relief => relief.responder is :nobody)
-  if not @inside.is_empty() and @ready().is_empty() { teams_needed += 1 }
+    + take_overs.map(take_over => Call.take_over(take_over))
+  for_jobs = take_overs.count(take_over => take_over.route is not none and take_over.team is none)
+  var teams_needed = reliefs.count(relief => relief.responder is :nobody) + for_jobs
+  if (not @inside.is_empty() or for_jobs > 0) and @ready().is_empty() { teams_needed += 1 }
   if teams_needed > 0 { calls.push(:ready_teams(teams_needed)) }
 
   for team, party in @inside {
@@ -466,6 +497,7 @@ fn route_in(calls: [Call], wanted: Str) -> Route? {
   match try calls.first_where(call => matter(call) == wanted) {
     :relieve(relief) => relief.route
     :withdraw(withdrawal) => withdrawal.route
+    :take_over(take_over) => take_over.route
     :ready_teams(_) | :read_gauge(_) => none
   }
 }
@@ -623,6 +655,7 @@ fn matter(call: Call) -> Text {
     :ready_teams(_) => "ready"
     :withdraw(withdrawal) => "withdraw {withdrawal.team}"
     :read_gauge(tally) => "read {tally}"
+    :take_over(take_over) => "take over {take_over.place}"
   }
 }
 

@@ -103,6 +103,12 @@ static void print_call(const drill_Call *call, const char *const places[]) {
     print_route(&call->withdraw.route, places);
     break;
   case drill_Call_read_gauge: printf("ask tally %u for a reading", call->read_gauge); break;
+  case drill_Call_take_over:
+    printf("take over at %s: ", places[call->take_over.place]);
+    if (call->take_over.team.is_some) printf("send team %u", call->take_over.team.value);
+    else printf("nobody can go yet");
+    print_route(&call->take_over.route, places);
+    break;
   }
 }
 
