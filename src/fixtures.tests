@@ -25,6 +25,7 @@ pub const to_cellar: Route = Route {
   seconds: 120,
 }
 
+pub const to_hall: Route = Route { legs: [Leg { passage: 0, to: 1 }], seconds: 30 }
 pub const to_yard: Route = Route { legs: [Leg { passage: 3, to: 4 }], seconds: 60 }
 
 pub const usual: Procedure = Procedure {

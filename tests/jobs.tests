@@ -1,19 +1,33 @@
 // Keeping a job going, in drills that are worked out by hand.
 
 import /drill { Drill }
-import /src/building { Passage, Route }
-import /src/calls { Call, WithdrawalReason }
+import /src/building { Leg, Passage, Route }
+import /src/calls { Call, Withdrawal, WithdrawalReason }
 import /src/fixtures {
   assigned, house, job_opened, ordinary_sets, passed, rare_readings, reading, small_sets, to_cellar,
-  to_yard,
+  to_hall, to_yard,
 }
 import /src/jobs { TakeOver }
+import /src/relief { Relief, ReliefReason, Responder }
 import /src/report { Dispatch }
 import /src/team { Crew }
 import /src/units { Seconds, TeamId }
 
 const cellar: u32 = 3
 const yard: u32 = 4
+
+const round_by_yard: Route = Route {
+  legs: [Leg { passage: 3, to: 4 }, Leg { passage: 4, to: 2 }, Leg { passage: 2, to: 3 }],
+  seconds: 170,
+}
+
+const out_of_cellar: Route = Route {
+  legs: [Leg { passage: 2, to: 2 }, Leg { passage: 1, to: 1 }, Leg { passage: 0, to: 0 }],
+  seconds: 120,
+}
+
+const out_of_hall: Route = Route { legs: [Leg { passage: 0, to: 0 }], seconds: 30 }
+const out_of_yard: Route = Route { legs: [Leg { passage: 3, to: 0 }], seconds: 60 }
 
 fn empty_drill() -> Drill { Drill.new(5, house, rare_readings) }
 
@@ -44,6 +58,18 @@ fn Drill.cover(self) -> (TeamId?, Int?) {
 
 fn take_over(team: TeamId?, take route: Route? = to_cellar, place: u32 = cellar) -> Call {
   :take_over(TakeOver { place, team, route })
+}
+
+fn relieve(team: TeamId, reason: ReliefReason, responder: Responder, take route: Route?) -> Call {
+  :relieve(Relief { team, reason, responder, route })
+}
+
+fn withdraw(team: TeamId, reason: WithdrawalReason, take route: Route?) -> Call {
+  :withdraw(Withdrawal { team, reason, route })
+}
+
+fn Drill.calls_except_readings(self) -> List<Call> {
+  @calls().filter(call => call is not :read_gauge(_))
 }
 
 test "a job needs a place inside that has none, and a stay" {
@@ -198,4 +224,135 @@ test "a job has no due time while it can't be reached, though its team is on the
   drill.report(130, assigned(2, cellar))
   drill.report(140, :blocked(2))
   expect drill.cover() == (2, none) and drill.calls().has(take_over(none, none))
+}
+
+test "the next team is called for in time to be there before the last turns back" {
+  var drill = empty_drill()
+  for team in 1..=3 { drill.report(0, :checked_in(ordinary_sets(TeamId(team)))) }
+  drill.report(0, job_opened(cellar, 300))
+  expect drill.calls() == [take_over(1)] and drill.cover() == (none, none)
+  drill.report(0, assigned(1, cellar))
+  expect drill.calls().is_empty() and drill.cover() == (1, 1261)
+
+  drill.report(120, passed(1, cellar))
+  timing = drill.status().inside[0].timing
+  expect timing?.turn_back_at == 1521 and timing?.relief_seconds == 260
+  drill.advance(1260)
+  expect drill.calls().is_empty()
+  drill.advance(1261)
+  expect drill.calls() == [take_over(2)]
+
+  drill.report(1351, assigned(2, cellar))
+  expect drill.calls().is_empty() and drill.cover() == (2, 2612)
+  for (now, place) in [(1381, 1), (1421, 2)] {
+    drill.report(u32(now), passed(2, u32(place)))
+    expect drill.calls().is_empty()
+  }
+
+  drill.report(1471, passed(2, cellar))
+  expect drill.calls() == [withdraw(1, :handed_over, out_of_cellar)]
+}
+
+test "the due time follows readings and blockages" {
+  var drill = begin()
+  drill.report(600, reading(12, 200))
+  expect drill.cover() == (1, 748)
+  drill.report(650, :blocked(1))
+  expect drill.cover() == (1, 598) and drill.calls() == [take_over(2, round_by_yard)]
+  drill.report(660, :cleared(1))
+  expect drill.calls().is_empty()
+  drill.advance(747)
+  expect drill.calls().is_empty()
+  drill.advance(748)
+  expect drill.calls() == [take_over(2)]
+}
+
+test "a team that would be a second short of the stay is passed over" {
+  (stay, offered) = each((u32(168), u32(2)), (169, 3))
+  var drill = begin([small_sets(2, 300), ordinary_sets(3)], stay)
+  drill.advance(1261)
+  expect drill.calls() == [take_over(offered)]
+}
+
+test "if no team can stay, another is called for, and the officer may still assign one" {
+  var drill = begin([small_sets(2, 300), small_sets(3, 300)])
+  drill.advance(1261)
+  expect drill.calls() == [take_over(none), :ready_teams(1)]
+  drill.report(1270, assigned(2, cellar))
+  expect drill.calls().is_empty() and drill.cover() == (2, 1298)
+}
+
+test "relief is served before a job" {
+  var drill = begin_with_four_teams()
+  drill.report(1000, :sent_in(2))
+  drill.report(1060, passed(2, yard))
+  drill.advance(1261)
+  expect drill.calls() == [take_over(3)]
+
+  for now in [1270, 1280] { drill.report(u32(now), :missed_check(2)) }
+  help = relieve(2, :out_of_contact, :send(3), to_yard)
+  leave = withdraw(2, :out_of_contact, out_of_yard)
+  expect drill.calls_except_readings() == [help, take_over(none), :ready_teams(1), leave]
+  drill.report(1290, :checked_in(ordinary_sets(5)))
+  expect drill.calls_except_readings() == [help, take_over(4), leave]
+}
+
+test "if the fresh team is called out, the last is current again and stays until its time is up" {
+  var drill = begin()
+  drill.report(1261, assigned(2, cellar))
+  drill.report(1291, passed(2, 1))
+  for now in [1300, 1310] { drill.report(u32(now), :missed_check(2)) }
+  expect drill.cover() == (1, 1261)
+  expect drill.calls_except_readings() == [
+    relieve(2, :out_of_contact, :nobody, to_hall),
+    take_over(none),
+    :ready_teams(2),
+    withdraw(2, :out_of_contact, out_of_hall),
+  ]
+
+  drill.report(1381, passed(2, cellar))
+  expect drill.calls()
+    == [take_over(none), :ready_teams(1), withdraw(2, :out_of_contact, out_of_cellar)]
+  drill.advance(1520)
+  expect drill.withdrawals() == [(2, :out_of_contact)]
+  drill.advance(1521)
+  expect drill.withdrawals() == [(1, :time_up), (2, :out_of_contact)]
+  expect drill.cover() == (none, none)
+}
+
+test "nobody is offered for a job that's cut off, until the way is clear" {
+  var drill = begin()
+  drill.report(500, :blocked(2))
+  expect drill.calls()
+    == [relieve(1, :cut_off, :send(2), none), take_over(none, none), withdraw(1, :cut_off, none)]
+  drill.report(520, :cleared(2))
+  expect drill.calls() == [take_over(2), withdraw(1, :cut_off, out_of_cellar)]
+}
+
+test "a job that's opened again starts with no team" {
+  var drill = begin()
+  drill.report(1261, assigned(2, cellar))
+  drill.report(1300, :job_closed(cellar))
+  leaving = drill.calls()
+  expect drill.withdrawals() == [(1, :job_done), (2, :job_done)] and leaving.size == 2
+  expect drill.status().jobs.is_empty()
+
+  drill.report(1310, job_opened(cellar, 300))
+  expect drill.calls()[..2] == [take_over(none), :ready_teams(1)] and drill.calls()[2..] == leaving
+  expect drill.report(1310, assigned(1, cellar)) fails :team_not_free
+  expect drill.report(1310, assigned(3, cellar)) fails :no_standby
+}
+
+test "a job can be opened on an empty board, and given to a team that's inside already" {
+  var drill = empty_drill()
+  drill.report(0, job_opened(cellar, 300))
+  expect drill.calls() == [take_over(none), :ready_teams(2)]
+
+  for team in 1..=3 { drill.report(0, :checked_in(ordinary_sets(TeamId(team)))) }
+  drill.report(0, :sent_in(1))
+  expect drill.calls() == [take_over(2)]
+  drill.report(120, passed(1, cellar))
+  drill.report(130, assigned(1, cellar))
+  expect drill.calls().is_empty() and drill.cover() == (1, 1261)
+  expect drill.report(130, assigned(1, cellar)) fails :team_not_free
 }

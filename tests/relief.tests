@@ -4,14 +4,12 @@ import /drill { Drill }
 import /src/building { Leg, Passage, Route }
 import /src/calls { Call }
 import /src/fixtures {
-  house, ordinary_sets, passed, rare_readings, reading, small_sets, to_cellar, to_yard,
+  house, ordinary_sets, passed, rare_readings, reading, small_sets, to_cellar, to_hall, to_yard,
 }
 import /src/relief { Relief, ReliefReason, Responder }
 import /src/report { Dispatch }
 import /src/team { Crew }
 import /src/units { TeamId }
-
-const to_hall: Route = Route { legs: [Leg { passage: 0, to: 1 }], seconds: 30 }
 
 const no_legs: Route = Route { legs: [], seconds: 0 }
 
