@@ -1,8 +1,13 @@
 // A small drill simulator. It keeps the clock, plays the trainees, does what the library calls for,
-// and prints the debriefing.
+// and prints the debriefing. It plays two drills.
 //
-// Team 1 searches the cellar, where one of them breathes far harder than planned. The way that
-// they came in is blocked behind them, and on the way out they stop on the stairs and go silent.
+// A rescue: team 1 searches the cellar, where one of them breathes far harder than planned. The way
+// that they came in is blocked behind them, and on the way out they stop on the stairs and go
+// silent.
+//
+// A changeover: the same team holds a hose in the cellar, until team 2 takes over from them.
+#include <string.h>
+
 #include "debrief.h"
 #include "drill.h"
 
@@ -30,7 +35,7 @@ static const drill_Procedure procedure = {
 };
 
 enum { CYLINDER_ML = 6800, PLANNED_LITRES_PER_MINUTE = 50, RADIO_RETRY_SECONDS = 45 };
-enum { COLLAPSE_AT = 420, LONGEST_DRILL = 3600 };
+enum { COLLAPSE_AT = 420, HOSE_STAY = 300, HOSE_DONE_AT = 840, LONGEST_DRILL = 3600 };
 
 typedef struct {
   uint32_t tally;
@@ -40,16 +45,20 @@ typedef struct {
 typedef struct {
   uint32_t id;
   Trainee pair[2];
-  bool is_inside, is_down;
+  bool is_inside, is_down, falls_on_stairs;
   uint32_t heading_for, seconds_to_go;
+  // A call to take over ends when the team is assigned, so the team has to remember its route.
+  drill_Leg way_in[COUNT(places)];
+  size_t legs_in, legs_begun;
 } Team;
 
-static Team teams[] = {
+static const Team roster[] = {
   {.id = 1, .pair = {{11, 300, 45}, {12, 290, 80}}},
   {.id = 2, .pair = {{21, 300, 55}, {22, 280, 50}}},
   {.id = 3, .pair = {{31, 295, 40}, {32, 300, 60}}},
 };
 
+static Team teams[COUNT(roster)];
 static drill_Drill drill;
 static uint32_t now;
 
@@ -89,19 +98,42 @@ static void live_one_second(Team *team) {
   if (team->seconds_to_go == 0 || --team->seconds_to_go > 0) return;
 
   REPORT(passed, {.team = team->id, .place = team->heading_for});
-  if (team->id == 1 && team->heading_for == STAIRS && now > COLLAPSE_AT) team->is_down = true;
+  if (team->falls_on_stairs && team->heading_for == STAIRS) team->is_down = true;
 }
 
-// What happens whatever the library says.
-static void follow_script(void) {
+static void walk_to_job(Team *team) {
+  if (team->seconds_to_go > 0 || team->legs_begun == team->legs_in) return;
+  set_off(team, team->way_in[team->legs_begun++]);
+}
+
+// The officer is too quick, and is refused until there's a standby team.
+static void begin_rescue(void) {
+  check_in(&teams[0]);
+  REPORT(sent_in, 1);
+  check_in(&teams[1]);
+  check_in(&teams[2]);
+  teams[0].is_inside = REPORT(sent_in, 1);
+}
+
+// A script is what happens whatever the library says.
+static void rescue_script(void) {
   Team *first = team_with_id(1);
   if (now == 0) set_off(first, (drill_Leg){.passage = FRONT_DOOR, .to = HALL});
   if (now == 30) set_off(first, (drill_Leg){.passage = HALLWAY, .to = STAIRS});
   if (now == 70) set_off(first, (drill_Leg){.passage = CELLAR_STEPS, .to = CELLAR});
-  if (now == COLLAPSE_AT) REPORT(blocked, HALLWAY);
+  if (now == COLLAPSE_AT) first->falls_on_stairs = REPORT(blocked, HALLWAY);
 
   static uint32_t seconds_down;
   if (first->is_down && ++seconds_down % RADIO_RETRY_SECONDS == 0) REPORT(missed_check, first->id);
+}
+
+static void begin_changeover(void) {
+  for (size_t i = 0; i < COUNT(teams); i++) check_in(&teams[i]);
+  REPORT(job_opened, {.place = CELLAR, .work_seconds = HOSE_STAY});
+}
+
+static void changeover_script(void) {
+  if (now == HOSE_DONE_AT) REPORT(job_closed, CELLAR);
 }
 
 static void give_reading(uint32_t tally) {
@@ -112,6 +144,7 @@ static void give_reading(uint32_t tally) {
 
 static void withdraw(const drill_Withdrawal *call) {
   Team *team = team_with_id(call->team);
+  team->legs_begun = team->legs_in;
   if (!call->route.is_some || team->seconds_to_go > 0) return;
   if (call->route.value.legs.size > 0) {
     set_off(team, call->route.value.legs.data[0]);
@@ -132,15 +165,27 @@ static void relieve(const drill_Relief *call) {
   }
 }
 
+static void take_over(const drill_TakeOver *call) {
+  if (!call->team.is_some) return;
+  Team *team = team_with_id(call->team.value);
+  if (!REPORT(assigned, {.team = team->id, .place = call->place})) return;
+
+  const drill_LegList *legs = &call->route.value.legs;
+  memcpy(team->way_in, legs->data, legs->size * sizeof *legs->data);
+  team->legs_in = legs->size;
+  team->is_inside = true;
+}
+
 static void answer_calls(void) {
   drill_CallList calls = drill_Drill_calls(&drill);
   for (size_t i = 0; i < calls.size; i++) {
     const drill_Call *call = &calls.data[i];
     switch (call->kind) {
     case drill_Call_relieve: relieve(&call->relieve); break;
+    case drill_Call_take_over: take_over(&call->take_over); break;
     case drill_Call_withdraw: withdraw(&call->withdraw); break;
     case drill_Call_read_gauge: give_reading(call->read_gauge); break;
-    case drill_Call_ready_teams: break;  // This drill has no more trainees.
+    case drill_Call_ready_teams: break;  // There are no more trainees.
     }
   }
   drill_drop_CallList(&calls);
@@ -153,33 +198,37 @@ static bool is_anyone_inside(void) {
   return is_anyone;
 }
 
-int main(void) {
+// Returns whether everyone came out.
+static bool play(void (*begin)(void), void (*script)(void)) {
   drill_DrillOrBadPlanOrBadProcedure made =
     drill_Drill_new(COUNT(places), (drill_PassageSlice){passages, COUNT(passages)}, &procedure);
   if (made.kind != drill_DrillOrBadPlanOrBadProcedure_ok) {
     fputs("The plan or the procedure was refused.\n", stderr);
-    return 1;
+    return false;
   }
   drill = made.ok;
+  memcpy(teams, roster, sizeof teams);
+  now = 0;
+  begin();
 
-  // The officer is too quick, and is refused until there's a standby team.
-  check_in(&teams[0]);
-  REPORT(sent_in, 1);
-  check_in(&teams[1]);
-  check_in(&teams[2]);
-  teams[0].is_inside = REPORT(sent_in, 1);
-
-  for (; now < LONGEST_DRILL && is_anyone_inside(); now++) {
+  do {
     drill_Drill_advance(&drill, now);
     for (size_t i = 0; i < COUNT(teams); i++) {
       if (teams[i].is_inside) live_one_second(&teams[i]);
     }
-    follow_script();
+    script();
     answer_calls();
-  }
+    for (size_t i = 0; i < COUNT(teams); i++) walk_to_job(&teams[i]);
+  } while (++now < LONGEST_DRILL && is_anyone_inside());
 
   print_debrief(&drill, places);
-  int exit_code = is_anyone_inside();
+  bool is_everyone_out = !is_anyone_inside();
   drill_drop_Drill(&drill);
-  return exit_code;
+  return is_everyone_out;
+}
+
+int main(void) {
+  if (!play(begin_rescue, rescue_script)) return 1;
+  printf("\n");
+  return play(begin_changeover, changeover_script) ? 0 : 1;
 }
