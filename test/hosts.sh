@@ -10,7 +10,13 @@ compile() {
 
 compile test
 dist/test >dist/test.txt
-grep -Fx '02:10  CALL     relieve team 1 (someone is left behind): send team 2, go hall' dist/test.txt
+while read -r line; do grep -Fx "$line" dist/test.txt; done <<'END'
+02:10  CALL     relieve team 1 (someone is left behind): send team 2, go hall
+00:00  CALL     take over at cellar: nobody can go yet, go hall > stairs > cellar
+00:01  REFUSED  a job opens at place 4, for stays of at least 00:00: it's outside, its stay is 0, or a job is open there already
+00:02  REFUSED  team 1 is put on the job at place 3: the team is called out, is relief, or has a job already
+00:03  REFUSED  the job closes at place 4294967295: no job is open there
+END
 
 compile simulator
 dist/simulator >dist/debrief.txt

@@ -18,6 +18,11 @@
 #define REPORT(drill, now, what, ...) \
   drill_Drill_report(drill, now, &(drill_Report){.kind = drill_Report_##what, .what = __VA_ARGS__})
 
+// A simulator may have stored these numbers, so new kinds and reasons go after them.
+_Static_assert(drill_Report_checked_out == 8 && drill_Refusal_no_standby == 12, "renumbered");
+_Static_assert(drill_Call_ready_teams == 1 && drill_Call_read_gauge == 3, "renumbered");
+_Static_assert(drill_WithdrawalReason_relief_done == 6 && drill_Event_ended == 5, "renumbered");
+
 static const drill_Procedure usual = {
   .reserve_bar = 60,
   .entry_bar = 240,
@@ -32,6 +37,8 @@ static const drill_Passage house[] = {
   {.from = 2, .to = 3, .seconds = 50}, {.from = 0, .to = 4, .seconds = 60},
   {.from = 4, .to = 2, .seconds = 60},
 };
+
+static const char *const rooms[] = {"outside", "hall", "stairs", "cellar", "yard"};
 
 static bool accepted(drill_NothingOrRefusal answer) {
   return answer.kind == drill_NothingOrRefusal_ok;
@@ -121,7 +128,28 @@ static void test_the_debriefing_of_someone_left_behind(void) {
   EXPECT(accepted(REPORT(&drill, 60, passed, {.team = 1, .place = 0})));
   EXPECT(accepted(REPORT(&drill, 70, checked_out, 11)));
   EXPECT(accepted(drill_Drill_advance(&drill, 130)));
-  print_debrief(&drill, (const char *const[]){"outside", "hall", "stairs", "cellar", "yard"});
+  print_debrief(&drill, rooms);
+  drill_drop_Drill(&drill);
+}
+
+// test/hosts.sh looks for the refusals, and the call that names nobody, in what this prints.
+static void test_a_job_and_its_refusals(void) {
+  drill_Drill drill = begin(5, (drill_PassageSlice){house, COUNT(house)});
+  EXPECT(accepted(REPORT(&drill, 0, job_opened, {.place = 3, .work_seconds = 300})));
+  for (uint32_t team = 1; team <= 2; team++) check_in_pair(&drill, 0, team);
+  EXPECT(accepted(REPORT(&drill, 0, assigned, {.team = 1, .place = 3})));
+  EXPECT(refused(REPORT(&drill, 1, job_opened, {.place = 4}), drill_Refusal_bad_job));
+  EXPECT(refused(REPORT(&drill, 2, assigned, {.team = 1, .place = 3}), drill_Refusal_team_not_free));
+  EXPECT(refused(REPORT(&drill, 3, job_closed, UINT32_MAX), drill_Refusal_unknown_job));
+
+  drill_Status status = drill_Drill_status(&drill);
+  EXPECT(status.jobs.size == 1);
+  const drill_JobStatus *job = &status.jobs.data[0];
+  EXPECT(job->place == 3 && job->work_seconds == 300);
+  EXPECT(job->current_team.is_some && job->current_team.value == 1);
+  EXPECT(job->due_at.is_some && job->due_at.value == 1710);
+  drill_drop_Status(&status);
+  print_debrief(&drill, rooms);
   drill_drop_Drill(&drill);
 }
 
@@ -150,12 +178,18 @@ static void test_the_ends_of_every_range(void) {
   EXPECT(status.inside.data[0].members.data[0].bar == 0);
   EXPECT(status.inside.data[0].timing.value.turn_back_at < 0);
   drill_drop_Status(&status);
+
+  for (uint32_t team = 2; team <= 3; team++) check_in_pair(&drill, UINT32_MAX, team);
+  EXPECT(accepted(REPORT(&drill, UINT32_MAX, job_opened, {.place = 1, .work_seconds = UINT32_MAX})));
+  EXPECT(accepted(REPORT(&drill, UINT32_MAX, assigned, {.team = 1, .place = 1})));
+  EXPECT(count_calls(&drill, drill_Call_take_over) == 1);
   drill_drop_Drill(&drill);
 }
 
 // Far more than an academy has: 50 teams in a grid of 900 rooms, for an hour, a second at a time.
-// Nobody comes out or gives a reading, so every call is made and keeps being revised.
-static void test_a_large_drill(void) {
+// Nobody comes out or gives a reading, so every call is made and keeps being revised. If there are
+// jobs, the teams are shared among them.
+static void test_a_large_drill(uint32_t jobs) {
   enum { SIDE = 30, ROOMS = SIDE * SIDE, TEAMS = 50, HOUR = 3600 };
   static drill_Passage grid[2 * ROOMS];
   size_t size = 0;
@@ -167,6 +201,12 @@ static void test_a_large_drill(void) {
   drill_Drill drill = begin(ROOMS, (drill_PassageSlice){grid, size});
   for (uint32_t team = 0; team <= TEAMS; team++) check_in_pair(&drill, 0, team);
   for (uint32_t team = 0; team < TEAMS; team++) EXPECT(accepted(REPORT(&drill, 0, sent_in, team)));
+  for (uint32_t job = 1; job <= jobs; job++) {
+    EXPECT(accepted(REPORT(&drill, 0, job_opened, {.place = job * 7, .work_seconds = 300})));
+  }
+  for (uint32_t team = 0; jobs > 0 && team < TEAMS; team++) {
+    EXPECT(accepted(REPORT(&drill, 0, assigned, {.team = team, .place = (1 + team % jobs) * 7})));
+  }
   for (uint32_t now = 1; now <= HOUR; now++) {
     EXPECT(accepted(REPORT(&drill, now, passed, {.team = now % TEAMS, .place = now * 7 % ROOMS})));
     if (now % 60 == 0) EXPECT(accepted(REPORT(&drill, now, blocked, now * 13 % size)));
@@ -175,13 +215,14 @@ static void test_a_large_drill(void) {
   EXPECT(count_calls(&drill, drill_Call_withdraw) == TEAMS);
   EXPECT(count_calls(&drill, drill_Call_relieve) == TEAMS);
   EXPECT(count_calls(&drill, drill_Call_read_gauge) == 2 * TEAMS);
+  EXPECT(count_calls(&drill, drill_Call_take_over) == jobs);
 
   drill_EntryList timeline = drill_Drill_timeline(&drill, 0);
   size_t reports = 0;
   for (size_t i = 0; i < timeline.size; i++) {
     reports += timeline.data[i].event.kind == drill_Event_reported;
   }
-  EXPECT(reports == 2 * TEAMS + 1 + HOUR + HOUR / 60);
+  EXPECT(reports == 2 * TEAMS + 1 + HOUR + HOUR / 60 + (jobs > 0 ? jobs + TEAMS : 0));
   drill_drop_EntryList(&timeline);
   drill_drop_Drill(&drill);
 }
@@ -191,7 +232,9 @@ int main(void) {
   test_the_most_passages();
   test_entry_and_check_out();
   test_the_debriefing_of_someone_left_behind();
+  test_a_job_and_its_refusals();
   test_the_ends_of_every_range();
-  test_a_large_drill();
+  test_a_large_drill(0);
+  test_a_large_drill(25);
   puts("The C tests passed.");
 }
