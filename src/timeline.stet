@@ -153,9 +153,10 @@ pub fn Timeline.add_calls(edit self, at: Seconds, before: [Call], after: [Call])
             and every done in after[..index] { not have_same_subject(other, done) })
     }
 
-    if before.has(call) { continue }
-    is_revision = before.any(other => is_same_matter(call, other))
-    @add(at, if is_revision { :revised(call) } else { :called(call) })
+    match before.first_where(other => is_same_matter(call, other)) {
+      some(was) => if was != call { @add(at, :revised(call)) }
+      none => @add(at, :called(call))
+    }
   }
 }
 
@@ -167,7 +168,7 @@ fn is_same_matter(a: Call, b: Call) -> Bool {
     :relieve(relief) => b is :relieve(other) and other.team == relief.team
     :ready_teams(_) => b is :ready_teams(_)
     :withdraw(withdrawal) => b is :withdraw(other) and other.team == withdrawal.team
-    :read_gauge(_) => a == b
+    :read_gauge(tally) => b is :read_gauge(other) and other == tally
     :take_over(take_over) => b is :take_over(other) and other.place == take_over.place
   }
 }
