@@ -7,8 +7,8 @@ must only panic explicitly
 import ./src/board { Board }
 import ./src/building { BadPlan, Building, Passage }
 import ./src/calls {
-  Call, are_consistent, called_out, has_cause, has_to_leave, is_route_open, is_sound, owes_reading,
-  reliefs_in, relieves, revise, withdraws,
+  Call, are_consistent, called_out, has_cause, hands_over_safely, has_to_leave, is_leaving,
+  is_replaced, is_route_open, is_sound, owes_reading, reliefs_in, relieves, revise, withdraws,
 }
 import ./src/procedure { BadProcedure, Procedure }
 import ./src/relief { are_in_order, are_served_in_order, is_in_danger, shares_out_standby }
@@ -22,7 +22,7 @@ pub type Drill { board: Board, standing: List<Call> = [], record: Timeline }
   claim every method { @board.procedure == old @board.procedure }
   claim every method { @board.building.passages == old @board.building.passages }
   // **Called out.** A team always has a call to withdraw if it's out of time, cut off or silent, a
-  // reading is overdue, no team stands by, a member has checked out, or its relief job is over.
+  // reading is overdue, no team stands by, a member has checked out, or its relief or job is over.
   claim every team in @board.inside {
     if has_to_leave(@board, team) { withdraws(@standing, team.id) }
   }
@@ -34,6 +34,12 @@ pub type Drill { board: Board, standing: List<Call> = [], record: Timeline }
       }
     }
   }
+  // **Handing over.** A team is called out once a fresh one, not called out, has reported its job's
+  // place. No team is called out as handed over otherwise.
+  claim every team in @board.inside {
+    if is_replaced(@board, @standing, team) { withdraws(@standing, team.id) }
+  }
+  claim every method { hands_over_safely(@standing, @board, old @standing) }
   // **Readings.** A person is asked for a reading exactly when they owe one.
   claim every tally: Tally {
     @standing.has(:read_gauge(tally)) == owes_reading(@board, tally)
@@ -109,6 +115,11 @@ export fn Drill.advance(edit self, now: Seconds) fails Refusal {
   // **Called out.**
   claim every call in @standing { has_cause(call, @board, old @standing) }
 
+  // **Handing over.** Time alone hands no job over.
+  claim every team in @board.inside {
+    withdraws(@standing, team.id) == is_leaving(@board, old @standing, team)
+  }
+
   @board.advance(now)
   update_calls(@board, edit @standing, edit @record)
 }
@@ -116,7 +127,21 @@ export fn Drill.advance(edit self, now: Seconds) fails Refusal {
 // Moves the clock to `now`, and takes in what has just happened. A refused report still moves the
 // clock, unless its time is in the past.
 export fn Drill.report(edit self, now: Seconds, report: Report) fails Refusal {
-  claim succeeds == (now >= old @board.now and (old @board).accepts(report))
+  spec is_fair = now >= old @board.now and (old @board).accepts(report)
+  claim if report is :assigned(assignment) {
+    // A team that has been called out by now isn't free for a job.
+    any before: Board {
+      before.differs_only_in_time(old @board)
+        and before.now == @board.now
+        and succeeds
+          == (is_fair and every team in before.inside {
+            team.id != assignment.team or not is_leaving(before, old @standing, team)
+          })
+    }
+  } else {
+    succeeds == is_fair
+  }
+
   claim @board.now == max(now, old @board.now)
 
   // **Missing readings.** Neither silence nor a refused reading moves a turn-back time.

@@ -149,6 +149,27 @@ pub spec fn has_to_leave(board: Board, team: Team) -> Bool {
     or applies(:job_done, board, team)
 }
 
+// Whether a team was called out already, or has to leave for a reason other than a handover.
+pub spec fn is_leaving(board: Board, earlier: [Call], team: Team) -> Bool {
+  withdraws(earlier, team.id) or has_to_leave(board, team)
+}
+
+// Whether a fresh team has come for this one, and isn't called out by `calls`.
+pub spec fn is_replaced(board: Board, calls: [Call], team: Team) -> Bool {
+  any fresh in board.inside { has_come_for(fresh, team) and not withdraws(calls, fresh.id) }
+}
+
+// Whether each team that's newly called out as handed over has been replaced.
+pub spec fn hands_over_safely(calls: [Call], board: Board, earlier: [Call]) -> Bool {
+  every call in calls {
+    if call is :withdraw(withdrawal) and withdrawal.reason is :handed_over {
+      withdraws(earlier, withdrawal.team) or any team in board.inside {
+        team.id == withdrawal.team and is_replaced(board, calls, team)
+      }
+    }
+  }
+}
+
 // Whether a call to withdraw has the reason that it was first given, or is new and has a true one.
 pub spec fn has_cause(call: Call, board: Board, earlier: [Call]) -> Bool {
   :withdraw(withdrawal) = call else return true
@@ -189,6 +210,14 @@ pub fn revise(board: Board, standing: [Call]) -> List<Call> {
 
   claim every call in result { has_cause(call, board, standing) }
 
+  // **Handing over.**
+  claim every team in board.inside {
+    withdraws(result, team.id)
+      == (is_leaving(board, standing, team) or is_replaced(board, result, team))
+  }
+
+  claim hands_over_safely(result, board, standing)
+
   // **Readings.**
   claim every tally: Tally { result.has(:read_gauge(tally)) == owes_reading(board, tally) }
 
@@ -220,6 +249,21 @@ pub fn revise(board: Board, standing: [Call]) -> List<Call> {
   prove every call in calls { is_route_open(call, board.building) }
   calls += gauge_calls(board)
   prove reliefs_in(calls) == needed
+  prove every id: TeamId {
+    withdraws(calls, id) == any withdrawal in leaving { withdrawal.team == id }
+  }
+
+  prove every team in board.inside {
+    withdraws(calls, team.id)
+      == (is_leaving(board, standing, team) or is_followed(board, standing, team))
+  }
+
+  prove every team in board.inside {
+    is_followed(board, standing, team) == is_replaced(board, calls, team)
+  } by {
+    last_to_come_stays(board, standing, team)
+  }
+
   calls
 }
 
@@ -232,10 +276,50 @@ fn teams_short(board: Board, needed: [Relief], due: [TakeOver]) -> Int {
   if board.standby_teams().is_empty() { unanswered + 1 } else { unanswered }
 }
 
+// Whether a fresh team has come for this one, and has no reason to leave but a handover.
+spec fn is_followed(board: Board, standing: [Call], team: Team) -> Bool {
+  any fresh in board.inside {
+    has_come_for(fresh, team) and not is_leaving(board, standing, fresh)
+  }
+}
+
+spec fn is_grounds(reason: WithdrawalReason, board: Board, standing: [Call], team: Team) -> Bool {
+  withdraws(standing, team.id)
+    or if reason is :handed_over {
+      is_followed(board, standing, team)
+    } else {
+      has_to_leave(board, team)
+    }
+}
+
+// Of the fresh teams that have come for one, the last to be assigned is followed by none.
+proof fn last_to_come_stays(board: Board, standing: [Call], team: Team) {
+  claim if is_followed(board, standing, team) {
+    any fresh in board.inside {
+      has_come_for(fresh, team)
+        and not is_leaving(board, standing, fresh)
+        and not is_followed(board, standing, fresh)
+    }
+  }
+
+  come = board.inside.filter(
+    fresh => has_come_for(fresh, team) and not is_leaving(board, standing, fresh)
+  )
+  if come.max_by(fresh => fresh.turn?.number else 0) is some(last) {
+    prove not is_followed(board, standing, last)
+  }
+}
+
 fn withdrawals(board: Board, standing: [Call]) -> List<Withdrawal> {
   claim every team in board.inside {
-    if has_to_leave(board, team) or withdraws(standing, team.id) {
+    if is_leaving(board, standing, team) or is_followed(board, standing, team) {
       any withdrawal in result { withdrawal.team == team.id }
+    }
+  }
+
+  claim every withdrawal in result {
+    any team in board.inside {
+      team.id == withdrawal.team and is_grounds(withdrawal.reason, board, standing, team)
     }
   }
 
@@ -251,13 +335,15 @@ fn withdrawals(board: Board, standing: [Call]) -> List<Withdrawal> {
   var leaving = List<Withdrawal>()
   for index, team in board.inside {
     invariant every done in board.inside[..index] {
-      if has_to_leave(board, done) or withdraws(standing, done.id) {
+      if is_leaving(board, standing, done) or is_followed(board, standing, done) {
         any withdrawal in leaving { withdrawal.team == done.id }
       }
     }
 
     invariant every withdrawal in leaving {
-      any done in board.inside[..index] { done.id == withdrawal.team }
+      any done in board.inside[..index] {
+        done.id == withdrawal.team and is_grounds(withdrawal.reason, board, standing, done)
+      }
     }
 
     reason =
@@ -273,6 +359,14 @@ fn withdrawals(board: Board, standing: [Call]) -> List<Withdrawal> {
 // leave. One of them may be handed over itself, but only to a later one, which then takes over from
 // both.
 fn turns_at_work(board: Board, standing: [Call], has_standby: Bool) -> List<Turn> {
+  proved require has_standby == board.has_standby()
+
+  claim every turn: Turn {
+    result.has(turn) == any team in board.inside {
+      team.turn == turn and team.place == turn.place and not is_leaving(board, standing, team)
+    }
+  }
+
   board.inside.filter_map(team => {
     turn = try team.turn
     is_at_work = team.place == turn.place and own_reason(board, standing, team, has_standby) is none
@@ -289,6 +383,9 @@ fn handover(team: Team, at_work: [Turn]) -> WithdrawalReason? {
 fn own_reason(board: Board, standing: [Call], team: Team, has_standby: Bool) -> WithdrawalReason? {
   require board.building.has_place(team.place)
   proved require has_standby == board.has_standby()
+
+  claim (result is not none) == is_leaving(board, standing, team)
+  claim if result is :handed_over { withdraws(standing, team.id) }
 
   // A team that has been told to leave mustn't be told otherwise by one better reading.
   earlier_reason(standing, team.id) else new_reason(board, team, has_standby)

@@ -54,6 +54,14 @@ fn is_due(board: Board, place: Place, leaving: [TeamId]) -> Bool {
 // Returns a call for each job that's due. They share the ready teams that `reliefs` weren't
 // offered, and keep one back.
 pub fn take_overs(board: Board, leaving: [TeamId], reliefs: [Relief]) -> List<TakeOver> {
+  claim every call in result {
+    board.building.is_open(call.route) and board.building.is_route(call.route, outside, call.place)
+  }
+
+  claim every j in 0..result.size {
+    every i in 0..j { result[i].place != result[j].place }
+  }
+
   due = board.jobs.filter(job => is_due(board, job.place, leaving))
   if due.is_empty() { return [] }
 
@@ -63,7 +71,9 @@ pub fn take_overs(board: Board, leaving: [TeamId], reliefs: [Relief]) -> List<Ta
   })
 
   var calls = List<TakeOver>()
-  for job in due {
+  for index, job in due {
+    invariant calls.size == index and every i, call in calls { call.place == due[i].place }
+
     route = board.building.route(outside, job.place)
     var team: TeamId? = none
     if route is some(found)
