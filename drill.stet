@@ -97,6 +97,7 @@ export fn Drill.new(place_count: u32, passages: [Passage], procedure: Procedure)
     result.board.now == 0
       and result.board.waiting.is_empty()
       and result.board.inside.is_empty()
+      and result.board.jobs.is_empty()
       and result.record.entries.is_empty()
   }
 
@@ -147,10 +148,11 @@ export fn Drill.report(edit self, now: Seconds, report: Report) fails Refusal {
   // **Missing readings.** Neither silence nor a refused reading moves a turn-back time.
   claim if fails or report is :missed_check(_) { @board.has_same_times(old @board) }
 
-  // **Reports.** One that's accepted has its effect on the teams and no other, and one that's
-  // refused has none.
+  // **Reports.** One that's accepted has its effect on the teams and jobs and no other, and one
+  // that's refused has none.
   claim if succeeds { @board.follows_inside(old @board, report) }
   claim if succeeds { @board.follows_outside(old @board, report) }
+  claim if succeeds { @board.follows_jobs(old @board, report) }
   claim if fails { @board.differs_only_in_time(old @board) }
 
   // **Called out.** A new withdrawal's reason was true just before the report, or just after it.

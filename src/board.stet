@@ -28,6 +28,13 @@ pub type Board {
   claim every i, job in @jobs {
     @building.has_place(job.place) and every other in @jobs[..i] { other.place != job.place }
   }
+  // **Jobs.** Of any two turns, one was assigned later.
+  claim every team in @inside {
+    if team.turn is some(turn) {
+      turn.number < @turns_assigned
+        and every other in @inside { other.id == team.id or other.turn?.number != turn.number }
+    }
+  }
   // **Left behind.** The count runs exactly while a team is split and has reported the outside.
   claim every team in @inside {
     (team.missing_since is not none) == (team.is_split and team.place == outside)
@@ -133,6 +140,27 @@ pub spec fn Board.follows_outside(self, before: Board, report: Report) -> Bool {
       earlier.team == crew.team and every wearer in crew.wearers {
         any was in earlier.wearers { wearer_follows(was, wearer, report) }
       }
+    }
+  }
+}
+
+// Whether the open jobs, and the teams' turns at them, are as an accepted report should leave them.
+pub spec fn Board.follows_jobs(self, before: Board, report: Report) -> Bool {
+  jobs = match report {
+    :job_opened(job) => before.jobs + [job]
+    :job_closed(place) => before.jobs.filter(job => job.place != place)
+    else => before.jobs
+  }
+
+  @jobs == jobs and every team in @inside {
+    if report is :assigned(assignment) and assignment.team == team.id {
+      team.turn is some(turn) and turn.place == assignment.place and every was in before.inside {
+        if was.turn is some(earlier) { earlier.number < turn.number }
+      }
+    } else if before.sends_in(report, team.id) {
+      team.turn is none
+    } else {
+      any was in before.inside { was.id == team.id and was.turn == team.turn }
     }
   }
 }
@@ -280,6 +308,9 @@ pub fn Board.apply(edit self, report: Report) fails Refusal {
   claim if report is :missed_check(_) { @has_same_times(old self) }
   claim if succeeds { @follows_inside(old self, report) }
   claim if succeeds { @follows_outside(old self, report) }
+
+  // **Jobs.**
+  claim if succeeds { @follows_jobs(old self, report) }
 
   match report {
     :checked_in(crew) => @check_in(crew)
