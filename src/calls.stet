@@ -2,7 +2,7 @@
 
 import ./board { Board }
 import ./building { Building, Route, outside }
-import ./jobs { TakeOver, take_overs }
+import ./jobs { TakeOver, is_covered, lists_due_jobs, take_overs }
 import ./relief {
   Relief, are_in_order, are_served_in_order, is_in_danger, reliefs, shares_out_standby,
 }
@@ -60,6 +60,14 @@ pub spec fn relieves(calls: [Call], team: TeamId) -> Bool {
 
 pub spec fn reliefs_in(calls: [Call]) -> [Relief] {
   calls.filter_map(call => if call is :relieve(relief) { relief } else { none })
+}
+
+pub spec fn take_overs_in(calls: [Call]) -> [TakeOver] {
+  calls.filter_map(call => if call is :take_over(take_over) { take_over } else { none })
+}
+
+pub spec fn withdrawn_in(calls: [Call]) -> [TeamId] {
+  calls.filter_map(call => if call is :withdraw(withdrawal) { withdrawal.team } else { none })
 }
 
 // Whether two calls are of one kind, and about the same team, person or job.
@@ -196,6 +204,7 @@ pub spec fn owes_reading(board: Board, tally: Tally) -> Bool {
 
 // Returns the teams that have a call to withdraw.
 pub fn called_out(calls: [Call]) -> List<TeamId> {
+  claim result == withdrawn_in(calls)
   claim every id: TeamId { result.has(id) == withdraws(calls, id) }
 
   calls.filter_map(call => if call is :withdraw(withdrawal) { withdrawal.team } else { none })
@@ -229,6 +238,13 @@ pub fn revise(board: Board, standing: [Call]) -> List<Call> {
   claim shares_out_standby(reliefs_in(result), board)
   claim are_in_order(reliefs_in(result), board), are_served_in_order(reliefs_in(result), board)
 
+  // **Jobs.**
+  claim lists_due_jobs(take_overs_in(result), board, withdrawn_in(result))
+  claim every job in board.jobs {
+    is_covered(board, job.place, withdrawn_in(result))
+      or any call in take_overs_in(result) { call.place == job.place }
+  }
+
   // **Open routes.**
   claim every call in result { is_route_open(call, board.building) }
   claim every call in result { is_sound(call, board, result) }
@@ -249,6 +265,8 @@ pub fn revise(board: Board, standing: [Call]) -> List<Call> {
   prove every call in calls { is_route_open(call, board.building) }
   calls += gauge_calls(board)
   prove reliefs_in(calls) == needed
+  prove take_overs_in(calls) == due
+  prove withdrawn_in(calls) == teams_leaving
   prove every id: TeamId {
     withdraws(calls, id) == any withdrawal in leaving { withdrawal.team == id }
   }

@@ -17,23 +17,107 @@ pub data TakeOver {
   route: Route?,
 }
 
+// Whether a team was assigned to a job, and hasn't been called out.
+spec fn is_on_job(team: Team, place: Place, leaving: [TeamId]) -> Bool {
+  team.turn is some(turn) and turn.place == place and not leaving.has(team.id)
+}
+
+spec fn is_current(team: Team, board: Board, place: Place, leaving: [TeamId]) -> Bool {
+  is_on_job(team, place, leaving) and every other in board.inside {
+    if is_on_job(other, place, leaving) {
+      (other.turn?.number else 0) <= (team.turn?.number else 0)
+    }
+  }
+}
+
+// Whether a team that's called for at `due_at` has the relief time before this one turns back,
+// where it is and at the job, and wouldn't have a second later.
+spec fn is_due_time(due_at: Int?, board: Board, place: Place, team: Team) -> Bool {
+  board.building.has_place(place)
+    and board.building.has_place(team.place)
+    and if board.building.way_out(place) is some(from_job)
+        and board.building.way_out(team.place) is some(from_team) {
+          due_at is some(time)
+            and time + board.procedure.relief_delay + from_job == min(
+              team.turn_back_at(board.procedure, from_job),
+              team.turn_back_at(board.procedure, from_team),
+            )
+        } else {
+          due_at is none
+        }
+}
+
+// Whether these are a job's current team and due time.
+pub spec fn is_cover(
+  id: TeamId?,
+  due_at: Int?,
+  board: Board,
+  place: Place,
+  leaving: [TeamId],
+) -> Bool {
+  if id is none {
+    due_at is none and every team in board.inside { not is_on_job(team, place, leaving) }
+  } else {
+    any team in board.inside {
+      team.id == id
+        and is_current(team, board, place, leaving)
+        and is_due_time(due_at, board, place, team)
+    }
+  }
+}
+
+// Whether a job has a current team whose due time is still ahead.
+pub spec fn is_covered(board: Board, place: Place, leaving: [TeamId]) -> Bool {
+  any team in board.inside {
+    is_current(team, board, place, leaving)
+      and board.building.has_place(place)
+      and board.building.has_place(team.place)
+      and due_time(board, place, team) is some(due_at)
+      and board.now < due_at
+  }
+}
+
+// Whether there's a call for each open job that isn't covered, in their order, and no other.
+pub spec fn lists_due_jobs(calls: [TakeOver], board: Board, leaving: [TeamId]) -> Bool {
+  calls.map(call => call.place)
+    == board.jobs.filter(job => not is_covered(board, job.place, leaving)).map(job => job.place)
+}
+
 // Returns the last team that was assigned to a job and isn't `leaving`, wherever it is.
 pub fn current_team(board: Board, place: Place, leaving: [TeamId]) -> read Team? {
-  var current: read Team? = none, latest = -1
-  for team in board.inside {
+  claim match result {
+    some(team) => is_current(team, board, place, leaving)
+      and any other in board.inside { identical(other, team) }
+    none => every team in board.inside { not is_on_job(team, place, leaving) }
+  }
+
+  var current: Size? = none, latest = -1
+  for index, team in board.inside {
+    invariant match current {
+      some(at) => at < index
+        and is_on_job(board.inside[at], place, leaving)
+        and board.inside[at].turn?.number == latest
+      none => latest == -1
+    }
+
+    invariant every done in board.inside[..index] {
+      if is_on_job(done, place, leaving) { (done.turn?.number else 0) <= latest }
+    }
+
     turn = team.turn else continue
     if turn.place == place and turn.number > latest and not leaving.has(team.id) {
-      current = team
-      latest = turn.number
+      (current, latest) = (index, turn.number)
     }
   }
 
-  current
+  board.inside[try current]
 }
 
 // Returns when to call for the team that's to follow this one, or none if there's no way there.
 pub fn due_time(board: Board, place: Place, team: Team) -> Int? {
   require board.building.has_place(place), board.building.has_place(team.place)
+
+  claim is_due_time(result, board, place, team)
 
   from_job = try board.building.way_out(place)
   from_team = try board.building.way_out(team.place)
@@ -46,6 +130,8 @@ pub fn due_time(board: Board, place: Place, team: Team) -> Int? {
 fn is_due(board: Board, place: Place, leaving: [TeamId]) -> Bool {
   require board.building.has_place(place)
 
+  claim result != is_covered(board, place, leaving)
+
   team = current_team(board, place, leaving) else return true
   due_at = due_time(board, place, team) else return true
   board.now >= due_at
@@ -54,6 +140,11 @@ fn is_due(board: Board, place: Place, leaving: [TeamId]) -> Bool {
 // Returns a call for each job that's due. They share the ready teams that `reliefs` weren't
 // offered, and keep one back.
 pub fn take_overs(board: Board, leaving: [TeamId], reliefs: [Relief]) -> List<TakeOver> {
+  claim lists_due_jobs(result, board, leaving)
+  claim every job in board.jobs {
+    is_covered(board, job.place, leaving) or any call in result { call.place == job.place }
+  }
+
   claim every call in result {
     board.building.is_open(call.route) and board.building.is_route(call.route, outside, call.place)
   }
@@ -63,6 +154,7 @@ pub fn take_overs(board: Board, leaving: [TeamId], reliefs: [Relief]) -> List<Ta
   }
 
   due = board.jobs.filter(job => is_due(board, job.place, leaving))
+  prove due == board.jobs.filter(job => not is_covered(board, job.place, leaving))
   if due.is_empty() { return [] }
 
   var standby = board.waiting.filter(crew => {
@@ -85,5 +177,6 @@ pub fn take_overs(board: Board, leaving: [TeamId], reliefs: [Relief]) -> List<Ta
     calls.push(TakeOver { place: job.place, team, route })
   }
 
+  prove calls.map(call => call.place) == due.map(job => job.place)
   calls
 }

@@ -2,7 +2,7 @@
 
 import ./board { Board }
 import ./building { Walk }
-import ./jobs { current_team, due_time }
+import ./jobs { current_team, due_time, is_cover }
 import ./report { Job }
 import ./team { Crew, Member, Team, relief_seconds }
 import ./units { Place, Seconds, Tally, TeamId }
@@ -65,14 +65,22 @@ pub data JobStatus {
 }
 
 // Whether the officer sees everyone who is on the board and nobody else, with their true numbers.
-pub spec fn Status.shows(self, board: Board) -> Bool {
+pub spec fn Status.shows(self, board: Board, leaving: [TeamId]) -> Bool {
   @now == board.now
     and @waiting == board.waiting
     and (every id: TeamId {
       @standby.has(id) == any crew in board.waiting { crew.team == id and board.is_fit(crew) }
     })
     and @inside.size == board.inside.size
-    and every index, team in board.inside { @inside[index].shows(board, team) }
+    and (every index, team in board.inside { @inside[index].shows(board, team) })
+    and @jobs.size == board.jobs.size
+    and every index, job in board.jobs { @jobs[index].shows(board, job, leaving) }
+}
+
+spec fn JobStatus.shows(self, board: Board, job: Job, leaving: [TeamId]) -> Bool {
+  @place == job.place
+    and @work_seconds == job.work_seconds
+    and is_cover(@current_team, @due_at, board, job.place, leaving)
 }
 
 pub spec fn TeamStatus.shows(self, board: Board, team: Team) -> Bool {
@@ -114,7 +122,7 @@ spec fn MemberStatus.shows(self, member: Member, now: Seconds, way_out: Walk?) -
 
 // `leaving` has the teams that have been called out.
 pub fn Status.of(board: Board, leaving: [TeamId]) -> Status {
-  claim result.shows(board)
+  claim result.shows(board, leaving)
 
   Status {
     now: board.now,
@@ -165,6 +173,8 @@ fn member_status(member: Member, now: Seconds, way_out: Walk?) -> MemberStatus {
 
 pub fn job_status(board: Board, job: Job, leaving: [TeamId]) -> JobStatus {
   require board.building.has_place(job.place)
+
+  claim result.shows(board, job, leaving)
 
   current = current_team(board, job.place, leaving)
   JobStatus {
