@@ -11,7 +11,7 @@ import ./src/calls {
   is_replaced, is_route_open, is_sound, owes_reading, reliefs_in, relieves, revise, take_overs_in,
   withdrawn_in, withdraws,
 }
-import ./src/jobs { is_covered, lists_due_jobs }
+import ./src/jobs { is_covered, lists_due_jobs, shares_out_spares }
 import ./src/procedure { BadProcedure, Procedure }
 import ./src/relief { are_in_order, are_served_in_order, is_in_danger, shares_out_standby }
 import ./src/report { Refusal, Report }
@@ -65,10 +65,14 @@ pub type Drill { board: Board, standing: List<Call> = [], record: Timeline }
   }
   // It never has both, and the calls are in the order that the jobs were opened.
   claim lists_due_jobs(take_overs_in(@standing), @board, withdrawn_in(@standing))
+  // They're offered only the teams that relief wasn't, each at most once, and one is still kept
+  // back.
+  claim shares_out_spares(take_overs_in(@standing), @board, reliefs_in(@standing))
   // **Open routes.** No call that stands leads through a blocked passage.
   claim every call in @standing { is_route_open(call, @board.building) }
   // Each route leads where its call says, and a call has none only if there is none. Relief is only
-  // called for a team in danger, and only from a team that has the air to get there.
+  // called for a team in danger, and only from a team that has the air to get there. A team that's
+  // offered for a job has the air to stay too.
   claim every call in @standing { is_sound(call, @board, @standing) }
   // **Standby.** Whenever a team goes in, a ready one is left outside.
   claim every method {

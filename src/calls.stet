@@ -2,7 +2,7 @@
 
 import ./board { Board }
 import ./building { Building, Route, outside }
-import ./jobs { TakeOver, is_covered, lists_due_jobs, take_overs }
+import ./jobs { TakeOver, is_covered, lists_due_jobs, shares_out_spares, take_overs }
 import ./relief {
   Relief, are_in_order, are_served_in_order, is_in_danger, reliefs, shares_out_standby,
 }
@@ -112,7 +112,7 @@ pub spec fn is_sound(call: Call, board: Board, calls: [Call]) -> Bool {
     :relieve(relief) => relief.is_sound(board)
       and if relief.responder is :on_its_way(id) { not withdraws(calls, id) }
     :withdraw(withdrawal) => withdrawal.is_sound(board)
-    :take_over(take_over) => board.building.is_route(take_over.route, outside, take_over.place)
+    :take_over(take_over) => take_over.is_sound(board)
     :ready_teams(_) | :read_gauge(_) => true
   }
 }
@@ -239,6 +239,7 @@ pub fn revise(board: Board, standing: [Call]) -> List<Call> {
   claim are_in_order(reliefs_in(result), board), are_served_in_order(reliefs_in(result), board)
 
   // **Jobs.**
+  claim shares_out_spares(take_overs_in(result), board, reliefs_in(result))
   claim lists_due_jobs(take_overs_in(result), board, withdrawn_in(result))
   claim every job in board.jobs {
     is_covered(board, job.place, withdrawn_in(result))

@@ -2,8 +2,8 @@
 
 import ./board { Board }
 import ./building { Route, outside }
-import ./reach { first_to_work }
-import ./relief { Relief }
+import ./reach { can_work, first_to_work }
+import ./relief { Relief, is_spare }
 import ./team { Team, relief_seconds }
 import ./units { Place, TeamId }
 
@@ -83,6 +83,49 @@ pub spec fn lists_due_jobs(calls: [TakeOver], board: Board, leaving: [TeamId]) -
     == board.jobs.filter(job => not is_covered(board, job.place, leaving)).map(job => job.place)
 }
 
+// Whether a call has the quickest route to an open job, and any team that it names can be assigned,
+// get there and stay.
+pub spec fn TakeOver.is_sound(self, board: Board) -> Bool {
+  board.building.is_route(@route, outside, @place) and any job in board.jobs {
+    job.place == @place
+      and if @team is some(id) {
+        board.may_send(id)
+          and any crew in board.waiting { crew.team == id and can_work(board, crew, @route, job) }
+      }
+  }
+}
+
+// Whether a team is ready outside, and is offered neither as relief nor by one of `calls`.
+spec fn is_left(id: TeamId, board: Board, reliefs: [Relief], calls: [TakeOver]) -> Bool {
+  is_spare(id, board, reliefs) and every call in calls { call.team != id }
+}
+
+// Whether a call is offered one of the teams that the `earlier` ones left, unless at most one is
+// left or none of them could do the job.
+spec fn TakeOver.is_served(self, board: Board, reliefs: [Relief], earlier: [TakeOver]) -> Bool {
+  opaque
+
+  if @team is some(id) { return is_left(id, board, reliefs, earlier) }
+
+  (every a: TeamId {
+    every b: TeamId {
+      a == b or not (is_left(a, board, reliefs, earlier) and is_left(b, board, reliefs, earlier))
+    }
+  })
+    or any job in board.jobs {
+      job.place == @place and every crew in board.waiting {
+        not (is_left(crew.team, board, reliefs, earlier) and can_work(board, crew, @route, job))
+      }
+    }
+}
+
+// Whether the jobs are served in order from what relief left, and a team is still kept back.
+pub spec fn shares_out_spares(calls: [TakeOver], board: Board, reliefs: [Relief]) -> Bool {
+  (every index, call in calls { call.is_served(board, reliefs, calls[..index]) })
+    and ((every call in calls { call.team is none })
+      or any id: TeamId { is_left(id, board, reliefs, calls) })
+}
+
 // Returns the last team that was assigned to a job and isn't `leaving`, wherever it is.
 pub fn current_team(board: Board, place: Place, leaving: [TeamId]) -> read Team? {
   claim match result {
@@ -145,10 +188,10 @@ pub fn take_overs(board: Board, leaving: [TeamId], reliefs: [Relief]) -> List<Ta
     is_covered(board, job.place, leaving) or any call in result { call.place == job.place }
   }
 
-  claim every call in result {
-    board.building.is_open(call.route) and board.building.is_route(call.route, outside, call.place)
-  }
+  claim every call in result { board.building.is_open(call.route) }
 
+  claim every call in result { call.is_sound(board) }
+  claim shares_out_spares(result, board, reliefs)
   claim every j in 0..result.size {
     every i in 0..j { result[i].place != result[j].place }
   }
@@ -166,17 +209,38 @@ pub fn take_overs(board: Board, leaving: [TeamId], reliefs: [Relief]) -> List<Ta
   for index, job in due {
     invariant calls.size == index and every i, call in calls { call.place == due[i].place }
 
+    invariant every call in calls { call.is_sound(board) and board.building.is_open(call.route) }
+    invariant every crew in standby {
+      board.waiting.has(crew) and is_left(crew.team, board, reliefs, calls)
+    }
+
+    invariant every crew in board.waiting {
+      if is_left(crew.team, board, reliefs, calls) { standby.has(crew) }
+    }
+
+    invariant every j in 0..standby.size {
+      every i in 0..j { standby[i].team != standby[j].team }
+    }
+
+    invariant every i, call in calls { call.is_served(board, reliefs, calls[..i]) }
+    invariant standby.size > 0 or every call in calls { call.team is none }
+
     route = board.building.route(outside, job.place)
     var team: TeamId? = none
     if route is some(found)
         and standby.size > 1
         and first_to_work(board, standby, found, job) is some(first) {
+      prove board.may_send(standby[first].team) by { prove standby[0].team != standby[1].team }
       team = standby.remove(first).team
     }
 
-    calls.push(TakeOver { place: job.place, team, route })
+    call = TakeOver { place: job.place, team, route }
+    prove call.is_sound(board)
+    prove call.is_served(board, reliefs, calls)
+    calls.push(call)
   }
 
+  prove if standby.size > 0 { is_left(standby[0].team, board, reliefs, calls) }
   prove calls.map(call => call.place) == due.map(job => job.place)
   calls
 }

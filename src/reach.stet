@@ -16,6 +16,13 @@ pub spec fn can_reach(board: Board, crew: Crew, route: Route?) -> Bool {
     and every index in 0..found.legs.size { has_time_on_leg(board, crew, found.legs, index) }
 }
 
+// Whether it can reach a job too, and would then have the job's stay before its turn-back time.
+pub spec fn can_work(board: Board, crew: Crew, route: Route?, job: Job) -> Bool {
+  route is some(found)
+    and can_reach(board, crew, route)
+    and has_time(board, crew, job.place, found.seconds + job.work_seconds - 1)
+}
+
 // What comes due at a second is called before a report at that second, so the checkpoint where a
 // leg begins still counts at the moment when it ends.
 spec fn has_time_on_leg(board: Board, crew: Crew, legs: [Leg], index: Int) -> Bool {
@@ -75,8 +82,7 @@ pub fn first_to_reach(board: Board, crews: [Crew], route: Route?) -> Size? {
   claim every crew in crews[..result else crews.size] { not can_reach(board, crew, route) }
 
   some(found) = route else return 0
-  needed = seconds_needed(board, found)
-  crews.find_where(crew => crew.wearers.all(wearer => air_seconds(board, wearer) > needed))
+  first_with_air(board, crews, seconds_needed(board, found) + 1)
 }
 
 // Returns the position of the first of these teams that can reach a job by this route, and would
@@ -87,10 +93,41 @@ pub fn first_to_work(board: Board, crews: [Crew], route: Route, job: Job) -> Siz
     every wearer in crew.wearers { wearer.has_rate() }
   }
 
+  claim if result is some(index) {
+    index < crews.size and can_work(board, crews[index], route, job)
+  }
+
+  claim every crew in crews[..result else crews.size] { not can_work(board, crew, route, job) }
+
+  proof can_walk_back(board.building, route.legs, job.place)
   to_arrive = seconds_needed(board, route) + 1
   to_stay = route.seconds + job.work_seconds + seconds_to_rescue(board, job.place)
   needed = max(to_arrive, to_stay)
-  crews.find_where(crew => crew.wearers.all(wearer => air_seconds(board, wearer) >= needed))
+  prove every crew in crews {
+    can_work(board, crew, route, job) == has_air_for(board, crew, needed)
+  } by {
+    prove can_reach(board, crew, route) == has_air_for(board, crew, to_arrive)
+    prove has_time(board, crew, job.place, route.seconds + job.work_seconds - 1)
+      == has_air_for(board, crew, to_stay)
+    prove has_air_for(board, crew, needed)
+      == (has_air_for(board, crew, to_arrive) and has_air_for(board, crew, to_stay))
+  }
+
+  first_with_air(board, crews, needed)
+}
+
+fn first_with_air(board: Board, crews: [Crew], seconds: Int) -> Size? {
+  proved require every crew in crews {
+    every wearer in crew.wearers { wearer.has_rate() }
+  }
+
+  claim if result is some(index) {
+    index < crews.size and has_air_for(board, crews[index], seconds)
+  }
+
+  claim every crew in crews[..result else crews.size] { not has_air_for(board, crew, seconds) }
+
+  crews.find_where(crew => crew.wearers.all(wearer => air_seconds(board, wearer) >= seconds))
 }
 
 // A team is called out somewhere along the route unless its air lasts longer than this. The worst

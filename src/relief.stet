@@ -77,7 +77,7 @@ pub spec fn Relief.is_sound(self, board: Board) -> Bool {
 }
 
 // Whether a team is ready outside, and none of the calls asks for it to be sent.
-spec fn is_spare(id: TeamId, board: Board, reliefs: [Relief]) -> Bool {
+pub spec fn is_spare(id: TeamId, board: Board, reliefs: [Relief]) -> Bool {
   (any crew in board.waiting { crew.team == id and board.is_fit(crew) })
     and every relief in reliefs { relief.responder != :send(id) }
 }
