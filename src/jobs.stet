@@ -69,11 +69,9 @@ pub spec fn is_cover(
 // Whether a job has a current team whose due time is still ahead.
 pub spec fn is_covered(board: Board, place: Place, leaving: [TeamId]) -> Bool {
   any team in board.inside {
-    is_current(team, board, place, leaving)
-      and board.building.has_place(place)
-      and board.building.has_place(team.place)
-      and due_time(board, place, team) is some(due_at)
-      and board.now < due_at
+    is_current(team, board, place, leaving) and any due_at: Int {
+      is_due_time(due_at, board, place, team) and board.now < due_at
+    }
   }
 }
 
@@ -189,7 +187,6 @@ pub fn take_overs(board: Board, leaving: [TeamId], reliefs: [Relief]) -> List<Ta
   }
 
   claim every call in result { board.building.is_open(call.route) }
-
   claim every call in result { call.is_sound(board) }
   claim shares_out_spares(result, board, reliefs)
   claim every j in 0..result.size {

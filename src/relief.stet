@@ -316,3 +316,11 @@ fn destination(board: Board, team: Team) -> Place {
 fn is_helping(helper: Team, team: Team, leaving: [TeamId]) -> Bool {
   helper.relieves == team.id and not leaving.has(helper.id)
 }
+
+// **Jobs.** With the same teams called out, the calls for relief don't depend on the open jobs.
+pub proof fn ignores_jobs(a: Board, b: Board, leaving: [TeamId]) {
+  require identical(a.building, b.building), a.procedure == b.procedure, a.now == b.now
+  require a.waiting == b.waiting, identical(a.inside, b.inside)
+
+  claim reliefs(a, leaving) == reliefs(b, leaving)
+}
