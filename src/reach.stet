@@ -99,21 +99,9 @@ pub fn first_to_work(board: Board, crews: [Crew], route: Route, job: Job) -> Siz
 
   claim every crew in crews[..result else crews.size] { not can_work(board, crew, route, job) }
 
-  proof can_walk_back(board.building, route.legs, job.place)
   to_arrive = seconds_needed(board, route) + 1
   to_stay = route.seconds + job.work_seconds + seconds_to_rescue(board, job.place)
-  needed = max(to_arrive, to_stay)
-  prove every crew in crews {
-    can_work(board, crew, route, job) == has_air_for(board, crew, needed)
-  } by {
-    prove can_reach(board, crew, route) == has_air_for(board, crew, to_arrive)
-    prove has_time(board, crew, job.place, route.seconds + job.work_seconds - 1)
-      == has_air_for(board, crew, to_stay)
-    prove has_air_for(board, crew, needed)
-      == (has_air_for(board, crew, to_arrive) and has_air_for(board, crew, to_stay))
-  }
-
-  first_with_air(board, crews, needed)
+  first_with_air(board, crews, max(to_arrive, to_stay))
 }
 
 fn first_with_air(board: Board, crews: [Crew], seconds: Int) -> Size? {
