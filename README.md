@@ -1,8 +1,9 @@
 # Breathing air drill controller
 A library for a drill simulator in C. The simulator keeps the clock, and reports gauge readings,
 checkpoints, missed radio checks and blocked passages. The library estimates each trainee's air,
-says when each team must turn back, calls for readings, withdrawals and relief, and keeps a timeline
-for the debriefing. It's for training drills, and its times are only as good as the readings.
+says when each team must turn back, calls for readings, withdrawals, relief and the next team for a
+job, and keeps a timeline for the debriefing. It's for training drills, and its times are only as good
+as the readings.
 
 ## Build and run
 
@@ -10,8 +11,9 @@ for the debriefing. It's for training drills, and its times are only as good as 
     cc -O2 -iquote dist/c hosts/c/simulator.c dist/c/libdrill.a -pthread -o dist/simulator
     dist/simulator
 
-That plays a drill with a heavy breather, a collapse and a rescue, and prints
-[its debriefing](hosts/c/debrief.txt). To ship the library, write `release` in place of `build`.
+That plays a drill with a heavy breather, a collapse and a rescue, and then one with a changeover on a
+hose, and prints [their debriefings](hosts/c/debrief.txt). To ship the library, write `release` in
+place of `build`.
 
 ## Calling it
 dist/c/drill.h describes every type. This prints `Turn back at 2130 s` and `Withdraw team 1`.
@@ -62,8 +64,8 @@ int main(void) {
 | `advance` | Moves the clock. Call it every second, since calls are only made when you call. |
 | `report` | Moves the clock, and takes one event. It returns a refusal if it can't accept it. |
 | `calls` | Returns what the officer has to do now. |
-| `status` | Returns everyone on the board, with their air and their team's times. |
-| `timeline` | Returns the reports, refusals, turn-back times and calls so far. |
+| `status` | Returns everyone on the board, with their air and their team's times, and the open jobs. |
+| `timeline` | Returns the reports, refusals, turn-back times, due times and calls so far. |
 
 Free what the last three return with their `drill_drop_…` functions, and use a drill from one thread
 at a time. A bad number is refused, but a `kind` that doesn't exist, or running out of memory, ends
@@ -95,9 +97,43 @@ the process. [hosts/c/debrief.h](hosts/c/debrief.h) puts a timeline into words.
 | Call | When | Until |
 |-|-|-|
 | `read_gauge` | A reading is due, or the team has missed a radio check. | It's given. After a missed check, until the team is heard from. |
-| `withdraw` | The team's time is up, it's cut off or out of contact, a reading is overdue, no standby team is left, a member has checked out, or its relief job is over. | Its last member checks out. |
+| `withdraw` | The team's time is up, it's cut off or out of contact, a reading is overdue, no standby team is left, a member has checked out, its relief is over, its job is closed, or it has handed its job over. The call gives the first of those that holds. | Its last member checks out. |
 | `relieve` | The team is cut off or out of contact, someone is left behind, or it's the last second at which relief would arrive before someone's reserve. The call gives the first of those that holds. | None of those holds. |
-| `ready_teams` | A call for relief names nobody, or a team is inside and none is ready. It asks for one team for each such call, and one more if none is ready. | Neither holds. |
+| `take_over` | An open job's due time has come, or it has none. | Its due time is ahead, or it's closed. |
+| `ready_teams` | A call for relief names nobody, a call to take over has a route and names nobody, or a team is inside and none is ready. It asks for one team for each such call, and one more if none is ready. | None of those holds. |
+
+Calls are listed in the order `relieve`, `take_over`, `ready_teams`, `withdraw`, `read_gauge`.
+
+## Jobs
+A job is work that has to go on at one place for longer than a cylinder lasts, such as holding a hose.
+The library calls for each fresh team in time to be there before the last turns back.
+
+```c
+REPORT(0, job_opened, {.place = 1, .work_seconds = 300});  // Calls for a team to take over.
+REPORT(0, assigned, {.team = 1, .place = 1});              // Sends team 1 in, and ends that call.
+REPORT(3000, job_closed, 1);                               // Calls the job's teams out.
+```
+
+| Report | What it does | It's refused as |
+|-|-|-|
+| `job_opened` | Opens a job at a place, which names it. `work_seconds` is the least stay that's worth sending a team for. | `unknown_place`, or `bad_job` for the outside, a stay of 0 or a place with an open job. |
+| `assigned` | Puts a team on a job, and sends it in if it isn't inside. It needn't be the team that was offered. | `unknown_job`. Then `team_not_free`, if the team is inside and has been called out, went in as relief or has a job. If it isn't inside, as `sent_in` would be. |
+| `job_closed` | Ends the job, and calls its teams out as `job_done`. | `unknown_job`. |
+
+- **The current team** is the last assigned to the job that's still inside and hasn't been called out,
+  whether or not it has arrived.
+- **The due time** is the earlier of that team's turn-back time and the one that it would have at the
+  job's place, less the relief time for that place. There's none without a current team and an open
+  route. `status` shows both, and the timeline has a `job_retimed` entry when either changes.
+- **A call to take over** has the quickest open route from the outside. It ends once a team with time
+  in hand is assigned, so keep that route. Jobs are listed, and offered teams, in the order that they
+  were opened, after relief has been served.
+- **The team that's offered** is the first, in order of check-in, that isn't offered already, can reach
+  the place as a relief team must, and would then have `work_seconds` until its turn-back time. One
+  ready team is still kept back. With no route, nobody is offered.
+- **A team is called out as `handed_over`** once one that was assigned to the job later has the job's
+  place as its last checkpoint, and isn't itself called out. Its own turn-back time holds whether or not
+  anyone comes.
 
 ## Limits
 - **A fall in under a minute counts as if it took a minute,** so 10 bar in 20 seconds is planned for
@@ -110,6 +146,8 @@ the process. [hosts/c/debrief.h](hosts/c/debrief.h) puts a timeline into words.
   is wrong, and no relief is called for that until it reports a checkpoint or goes silent.
 - **Whether a team can reach a crew goes by its planned rates.** A reading on the way, even one that's
   only rounded down, can still call out a team that had little to spare.
+- **A job counts as covered wherever its current team is.** No call is made if that team never gets
+  there, or wanders off, until its due time.
 
 ## What's proved
 These hold for every sequence of calls from C. They're about the library's estimates, and take the
@@ -135,8 +173,9 @@ readings and checkpoints as true.
   checked on every call, and the proved search is used if they're wrong.
 
 **The board**
-- A report is accepted exactly when it's fair, as `Board.accepts` in src/board.stet spells out. It
-  then has its effect on the teams, and no other. A refused one changes only the board's clock.
+- A report is accepted exactly when it's fair, as `Board.accepts` in src/board.stet spells out, and
+  doesn't assign a team that has been called out. It then has its effect on the teams and jobs, and no
+  other. A refused one changes only the board's clock.
 - Whenever a team goes in, another is outside, with at least two people who all have the entry
   pressure. No team or person is on the board twice.
 - Everyone who is checked in shows in `status` until a report checks out their own tally, and
@@ -148,21 +187,36 @@ readings and checkpoints as true.
 - A reading is called for exactly when the table says, and so is relief, with a true reason. That
   includes when someone counts as left behind, and where the search for them starts.
 - A team that's offered as relief is ready and is offered only once, and another would be left if
-  all of them were sent. A call names nobody only if there's at most one ready team left to offer,
-  or none of those left can reach the crew.
+  all of them were sent. A call for relief names nobody only if there's at most one ready team left to
+  offer, or none of those left can reach the crew.
 - Calls for relief are listed in the order of their groups and then of their air, and none goes
   without a team while a later one is offered a team that could reach it.
 - A team that's offered with a route, if it's sent at once and reports each checkpoint on time, is
   short of its turn-back time all the way, going by its planned rates and the passages as they are.
 - A team that's shown as on its way was sent to that team, and hasn't been called out.
 
+**Jobs**
+- Every open job has either a call to take over, or a current team whose due time is still ahead. The
+  calls are in the order that the jobs were opened, and `status` shows each job's true current team and
+  due time.
+- A team that's offered for a job is ready, isn't offered for anything else, and by its planned rates
+  can get there and stay for `work_seconds`. Another would be left if every offered team were sent.
+- A call to take over names nobody only if it has no route, or relief and the earlier jobs have left at
+  most one ready team, or none that could get there and stay.
+- A team is called out once a later one on its job, not called out, has the job's place as its last
+  checkpoint. No team is called out as handed over otherwise.
+- No job puts off a withdrawal: opening, assigning and closing change nobody's air or checkpoint inside,
+  and every other reason to withdraw holds for a team with a job as for any other.
+- With the same teams called out, the calls for relief that are worked out don't depend on which jobs
+  are open.
+
 **The timeline**
 - Every report is on it. It's in order of time, and is only ever added to.
 - Read from its start, it gives exactly the calls that stand.
 
 Nothing overflows or is read out of range. Two things in `advance` and `report` are checked at run
-time instead, and would end the process: that a count of missed radio checks stays under 2^56, and
-the graph library's own assumptions in its search between two rooms.
+time instead, and would end the process: that the counts of missed radio checks and of assignments stay
+under 2^56, and the graph library's own assumptions in its search between two rooms.
 
 ## What's only tested
 - That a route between two rooms, for a relief team that's on its way, is the quickest.
@@ -171,15 +225,19 @@ the graph library's own assumptions in its search between two rooms.
   empty team leaves the board.
 - Calls for more teams, and which reason a call gives if several hold.
 - That a relief team on its way is always shown as such, and that the team that's offered is the
-  first in line of those that could be.
+  first in line of those that could be, for relief or for a job.
 - That an offered team which is really sent, and follows the call as it's revised, arrives.
-- The timeline's turn-back times, the order of its entries within a second, whether a call is
+- That a whole drill with jobs has the same calls for relief as it would without them.
+- That a job's place is never left empty, if each call is answered within the relief delay, the teams
+  keep to their plan, and the stay is long enough to send for the next.
+- The timeline's turn-back and due times, the order of its entries within a second, whether a call is
   entered as new or revised, and that it has no needless entries.
 - That trainees who obey get out with their reserve: in the test house if they breathe steadily at up
   to three times the plan, and in generated buildings, with air to wait for relief, if they keep to
   the plan.
 - That losing the same air sooner never gives a team more time.
-- The C callers. One drill has 50 teams in 900 rooms for an hour, and takes under a second.
+- The C callers. One drill has 50 teams in 900 rooms for an hour, and takes about a second, with 25
+  jobs or none.
 
 tests/model.tests generates buildings, procedures and drills with teams of up to four, and compares
 every refusal, call, status and timeline entry with a plain model's. test/hosts.sh builds the library,
