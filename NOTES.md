@@ -1,10 +1,11 @@
 # Notes
 
 ## Open questions
-1. **Should a job's stay have to cover the next changeover?** A team is offered if it can stay for
-   `work_seconds`, and its own due time comes a relief time before it turns back. With a short stay
-   and small sets, that can be past as soon as it's assigned. The call to take over then goes on, and
-   offers the next team, until only the one that's kept back is left. That's as the ticket has it.
+1. **Should a correction take back a withdrawal that the slip caused?** The ticket has the calls go on
+   as if the right figure had been given, but rule 5 says that a call to withdraw is never taken back.
+   The rule is kept, since the team may be on its way out already. So if 216 is typed for 261, and is
+   corrected only at or after the turn-back time that it gave, the air and the times are put right, but
+   the team stays called out, and its job or its relief needs another team.
 
 ## Rules that always hold
 1. A team turns back when its first member has to, with air for the way out and for a relief team
@@ -12,7 +13,7 @@
 2. A missing reading never gives anyone more time.
 3. No team goes in unless another is ready outside, not even a relief team.
 4. Everyone stays on the board until they themselves are checked out, and nobody is on it twice.
-5. A team whose time is up is called out, and that call is never taken back.
+5. A team whose time is up is called out, and that call is never taken back, even by a correction.
 6. Nobody is directed through a blocked passage, and a team that's cut off gets a call for relief.
 7. The timeline has every report and every call, in order, and is never rewritten.
 8. Whenever someone is left behind, there's a call for relief for their team.
@@ -25,10 +26,15 @@
 12. No team is called out as handed over unless a fresh one, not called out, has reported the job's
     place.
 13. Opening a job changes no call for relief, and no job puts off anyone's withdrawal.
+14. After a correction, a person's estimated air and rate are exactly what the right figure would have
+    given.
+15. A correction changes nobody else's air, and a refused one changes nobody's.
 
 ## Other rules that a user would notice
 - A reading from inside that isn't lower than that person's last is refused, and counts as missing.
-  So a reading that's mistyped too low can't be corrected, and the team is called out.
+  So after one that's mistyped too low, true ones are refused until it's corrected, and stay refused.
+- A correction makes no call for the time before it. If the right figure would have called a team out,
+  but the team has since moved to where it has time in hand, it isn't called out.
 - A reading from outside is always taken, since a cylinder can be changed there. Air only starts
   running when the team is sent in.
 - A rate is measured between every two of a person's readings, counting the pressure that they went
