@@ -148,6 +148,10 @@ REPORT(3000, job_closed, 1);                               // Calls the job's te
   only rounded down, can still call out a team that had little to spare.
 - **A job counts as covered wherever its current team is.** No call is made if that team never gets
   there, or wanders off, until its due time.
+- **A job's stay needn't cover the next changeover.** With a short stay and small sets, a team's due
+  time can be past as soon as it's assigned. The call to take over then goes on, and offers the next
+  team, until only the one that's kept back is left. So give a job a `work_seconds` that's longer than
+  the relief time for its place.
 
 ## What's proved
 These hold for every sequence of calls from C. They're about the library's estimates, and take the
