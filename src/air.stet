@@ -19,6 +19,8 @@ pub type Air {
   pub readonly rate: Rate,
   // The readings that were believed before the latest, oldest first.
   earlier: List<Sample>,
+  // The rate before the latest reading was taken in, which a correction starts from again.
+  earlier_rate: Rate,
 }
   // **Rate.** Calm breathing at another time can't hide a fall.
   claim every past in @earlier { covers(@rate, past, @latest) }
@@ -38,7 +40,9 @@ pub spec fn Air.starts_at(self, now: Seconds, bar: Bar, rate: Int) -> Bool {
   @latest.at == now and @latest.bar == bar and @rate == rate and @earlier.is_empty()
 }
 
-pub fn Air.new(start: Sample, rate: Rate) -> Air { Air { latest: start, rate, earlier: [] } }
+pub fn Air.new(start: Sample, rate: Rate) -> Air {
+  Air { latest: start, rate, earlier: [], earlier_rate: rate }
+}
 
 // A cylinder that's being breathed from only empties. A gauge that says otherwise is stuck or was
 // misread, and believing it would hand out time that nobody has.
@@ -79,13 +83,32 @@ pub fn Air.record(edit self, sample: Sample) {
   if not @believes(sample.bar) { return }
 
   @earlier.push(@latest)
-  for past in @earlier {
+  @earlier_rate = @rate
+  @latest = sample
+  @rate = raised_rate(@earlier_rate, @earlier, @latest)
+}
+
+// Returns the pressure before the latest reading, or none if there has been none since going in.
+pub fn Air.previous_bar(self) -> Bar? { @earlier.last()?.bar }
+
+// Puts the right figure in place of the latest reading's, which keeps its time.
+pub fn Air.correct(edit self, bar: Bar) {
+  require @previous_bar() is some(previous) and bar < previous
+
+  @latest.bar = bar
+  @rate = raised_rate(@earlier_rate, @earlier, @latest)
+}
+
+// Returns `rate`, or the fastest that the gauge fell from an earlier reading, if that's higher.
+fn raised_rate(rate: Rate, earlier: [Sample], sample: Sample) -> Rate {
+  var fastest = rate
+  for past in earlier {
     seconds = max(Int(sample.at) - past.at, min_measuring_seconds)
     measured = ((Int(past.bar) - sample.bar) * 1000).ceil_div(seconds)
-    if measured > @rate { @rate = measured }
+    if measured > fastest { fastest = measured }
   }
 
-  @latest = sample
+  fastest
 }
 
 // The estimated pressure at a time, which goes on falling below zero.

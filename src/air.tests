@@ -47,6 +47,25 @@ test "frequent readings still show a fast rate" {
   expect air.rate == 400
 }
 
+test "a correction takes back the rate that a slip gave, but not one that was measured before" {
+  var air = full()
+  air.record(Sample { at: 100, bar: 280 })
+  air.record(Sample { at: 200, bar: 207 })
+  expect air.rate == 730
+
+  air.correct(270)
+  expect air.rate == 200 and air.latest == Sample { at: 200, bar: 270 }
+  air.correct(250)
+  expect air.rate == 300 and air.previous_bar() == 280
+}
+
+test "the pressure on going in comes before the first reading, and nothing comes before that" {
+  var air = full()
+  expect air.previous_bar() is none
+  air.record(Sample { at: 100, bar: 280 })
+  expect air.previous_bar() == 300
+}
+
 test "a cylinder that's under a pressure ran down to it in the past" {
   var air = full()
   air.record(Sample { at: 1000, bar: 50 })
