@@ -258,6 +258,13 @@ pub spec fn Board.accepts(self, report: Report) -> Bool {
         team.id == assignment.team and team.relieves is none and team.turn is none
       })
     :job_closed(place) => @has_job(place)
+    :reading_corrected(reading) => any team in @inside {
+      any member in team.members {
+        member.tally == reading.tally
+          and member.air.previous_bar() is some(bar)
+          and reading.bar < bar
+      }
+    }
   }
 }
 
@@ -325,6 +332,7 @@ pub fn Board.apply(edit self, report: Report) fails Refusal {
     :job_opened(job) => @open_job(job)
     :assigned(assignment) => @assign(assignment)
     :job_closed(place) => @close_job(place)
+    :reading_corrected(reading) => @correct(reading)
   }
 }
 
@@ -374,6 +382,20 @@ fn Board.record(edit self, reading: Reading) fails Refusal {
     return
   }
 
+  fail :unknown_tally
+}
+
+// This comes from the officer, so the team hasn't been heard from, and its missed checks stand.
+fn Board.correct(edit self, reading: Reading) fails Refusal {
+  for edit team in @inside {
+    edit member = team.members.first_where(each => each.tally == reading.tally) else continue
+    previous = member.air.previous_bar() else fail Refusal.nothing_to_correct
+    if reading.bar >= previous { fail :doubtful_reading }
+    member.air.correct(reading.bar)
+    return
+  }
+
+  if @has(reading.tally) { fail :nothing_to_correct }
   fail :unknown_tally
 }
 

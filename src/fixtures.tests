@@ -102,6 +102,8 @@ pub fn started(procedure: Procedure = usual) -> Board {
 
 pub fn reading(tally: Tally, bar: Bar) -> Report { :reading(Reading { tally, bar }) }
 
+pub fn corrected(tally: Tally, bar: Bar) -> Report { :reading_corrected(Reading { tally, bar }) }
+
 pub fn passed(team: TeamId, place: Place) -> Report { :passed(Checkpoint { team, place }) }
 
 pub fn job_opened(place: Place, work_seconds: Seconds) -> Report {

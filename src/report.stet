@@ -41,6 +41,8 @@ pub type Report =
   | assigned(Assignment)
   // The job at a place is over, and its teams are called out.
   | job_closed(Place)
+  // The right figure for a person's latest accepted reading since going in, which keeps its time.
+  | reading_corrected(Reading)
 
 pub type Refusal =
   // The time is earlier than that of a previous call.
@@ -55,7 +57,8 @@ pub type Refusal =
   | unknown_tally
   | unknown_place
   | unknown_passage
-  // The reading isn't lower than that person's last one, so it counts as missing.
+  // The reading isn't lower than that person's last one, so it counts as missing. Or a correction
+  // isn't lower than their pressure before the reading that it corrects.
   | doubtful_reading
   // No team with this number is inside.
   | team_not_inside
@@ -71,3 +74,5 @@ pub type Refusal =
   | team_not_free
   // No job is open at this place.
   | unknown_job
+  // The person is waiting outside, or has had no reading accepted since going in.
+  | nothing_to_correct

@@ -5,7 +5,7 @@ import /drill { Drill }
 import /src/building { Passage, Route }
 import /src/calls { Call, Withdrawal, WithdrawalReason }
 import /src/fixtures {
-  Academy, Rooms, assigned, house, job_opened, passages_of, passed, reading, usual,
+  Academy, Rooms, assigned, corrected, house, job_opened, passages_of, passed, reading, usual,
 }
 import /src/jobs { TakeOver }
 import /src/procedure { Procedure }
@@ -30,6 +30,9 @@ type Step =
   | relieve(TeamNumber, TeamNumber)
   | lose_air(TeamNumber, Seat, u8)
   | lose_air_except(TeamNumber, Seat, u8)
+  | correct(TeamNumber, Seat, u8)
+  // A reading, and at once its correction.
+  | mistype(TeamNumber, Seat, u8, u8)
   | pass(TeamNumber, Few)
   | miss(TeamNumber)
   | block(Few)
@@ -240,6 +243,13 @@ fn Model.apply(edit self, report: Report) fails Refusal {
       }
 
       person.readings.push((@now, given.bar))
+    }
+    :reading_corrected(given) => {
+      edit person = @people.first_where(each => each.tally == given.tally) else fail :unknown_tally
+      last = person.readings.size - 1
+      if not @inside.has(person.team) or last == 0 { fail :nothing_to_correct }
+      if given.bar >= person.readings[last - 1].1 { fail :doubtful_reading }
+      person.readings[last].1 = given.bar
     }
     :passed(checkpoint) => {
       edit party = @inside.get(checkpoint.team) else fail :team_not_inside
@@ -581,6 +591,13 @@ fn Model.reading_after(self, tally: u32, bars: u8) -> Report {
   reading(tally, u16(max(was + 2 - bars, 0)))
 }
 
+// The same for a correction, which is measured from the reading `back` before their last.
+fn Model.correction_after(self, tally: u32, bars: u8, back: Int) -> Report {
+  readings = @people.first_where(person => person.tally == tally)?.readings else []
+  was = readings.get(readings.size - 1 - back)?.1 else 300
+  corrected(tally, u16(max(was + 2 - bars, 0)))
+}
+
 fn Model.reports_for(self, step: Step) -> List<Report> {
   // A number may be one too high, and is then refused.
   places = @place_count + 1
@@ -612,6 +629,11 @@ fn Model.reports_for(self, step: Step) -> List<Report> {
       others = @members(team).filter(person => person.tally != team * 10 + seat)
       others.map(person => @reading_after(person.tally, bars))
     }
+    :correct(team, seat, bars) => [@correction_after(team * 10 + seat, bars, 1)]
+    :mistype(team, seat, typed, bars) => [
+      @reading_after(team * 10 + seat, typed),
+      @correction_after(team * 10 + seat, bars, 0),
+    ]
     :pass(team, place) => [passed(team, place % places)]
     :miss(team) => [:missed_check(team)]
     :block(passage) => [:blocked(passage % passages)]
@@ -758,4 +780,17 @@ test "so does one that has jobs under way in any building" (
     Model { place_count, passages: passages_of(rooms), procedure: academy.procedure() },
     jobs_under_way + steps,
   )
+}
+
+// A team on a job has given readings, so that most of its members have one to correct.
+const readings_given: List<Step> = [
+  :wait(100),
+  :lose_air_except(0, 0, 30),
+  :wait(100),
+  :lose_air(0, 1, 50),
+]
+
+test "so does one that has readings to correct" (steps: List<Step>) {
+  start = Model { place_count: 5, passages: house, procedure: usual }
+  play(start, jobs_under_way + readings_given + steps)
 }

@@ -63,6 +63,10 @@ static void print_report(const drill_Report *report, const char *const places[])
     printf("the job closes at ");
     print_place(report->job_closed, places);
     break;
+  case drill_Report_reading_corrected:
+    printf("tally %u's last reading is corrected to %u bar", report->reading_corrected.tally,
+           report->reading_corrected.bar);
+    break;
   }
 }
 
@@ -124,7 +128,7 @@ static void print_job(const drill_JobStatus *job, const char *const places[]) {
   }
 }
 
-static void print_event(const drill_Event *event, const char *const places[]) {
+static const char *refusal_words(const drill_Refused *refused) {
   static const char *const refusals[] = {
     [drill_Refusal_clock_went_back] = "its time is in the past",
     [drill_Refusal_empty_team] = "the team is empty",
@@ -142,8 +146,17 @@ static void print_event(const drill_Event *event, const char *const places[]) {
     [drill_Refusal_bad_job] = "it's outside, its stay is 0, or a job is open there already",
     [drill_Refusal_team_not_free] = "the team is called out, is relief, or has a job already",
     [drill_Refusal_unknown_job] = "no job is open there",
+    [drill_Refusal_nothing_to_correct] = "they're waiting, or have no reading since going in",
   };
 
+  if (refused->report.kind == drill_Report_reading_corrected &&
+      refused->why.kind == drill_Refusal_doubtful_reading) {
+    return "it isn't lower than the pressure before that reading";
+  }
+  return refusals[refused->why.kind];
+}
+
+static void print_event(const drill_Event *event, const char *const places[]) {
   switch (event->kind) {
   case drill_Event_reported:
     printf("         ");
@@ -152,7 +165,7 @@ static void print_event(const drill_Event *event, const char *const places[]) {
   case drill_Event_refused:
     printf("REFUSED  ");
     print_report(&event->refused.report, NULL);  // Its place may not be one that has a name.
-    printf(": %s", refusals[event->refused.why.kind]);
+    printf(": %s", refusal_words(&event->refused));
     break;
   case drill_Event_retimed:
     printf("time     team %u ", event->retimed.team);

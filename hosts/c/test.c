@@ -22,6 +22,7 @@
 _Static_assert(drill_Report_checked_out == 8 && drill_Refusal_no_standby == 12, "renumbered");
 _Static_assert(drill_Call_ready_teams == 1 && drill_Call_read_gauge == 3, "renumbered");
 _Static_assert(drill_WithdrawalReason_relief_done == 6 && drill_Event_ended == 5, "renumbered");
+_Static_assert(drill_Report_job_closed == 11 && drill_Refusal_unknown_job == 15, "renumbered");
 
 static const drill_Procedure usual = {
   .reserve_bar = 60,
@@ -153,6 +154,28 @@ static void test_a_job_and_its_refusals(void) {
   drill_drop_Drill(&drill);
 }
 
+// test/hosts.sh looks for the correction, its new time and the refusals in what this prints.
+static void test_a_correction_and_its_refusals(void) {
+  drill_Drill drill = begin(5, (drill_PassageSlice){house, COUNT(house)});
+  for (uint32_t team = 1; team <= 2; team++) check_in_pair(&drill, 0, team);
+  EXPECT(accepted(REPORT(&drill, 0, sent_in, 1)));
+  EXPECT(accepted(REPORT(&drill, 300, reading, {.tally = 11, .bar = 216})));
+  EXPECT(refused(REPORT(&drill, 301, reading, {.tally = 11, .bar = 260}),
+                 drill_Refusal_doubtful_reading));
+  EXPECT(refused(REPORT(&drill, 302, reading_corrected, {.tally = 11, .bar = 300}),
+                 drill_Refusal_doubtful_reading));
+  EXPECT(refused(REPORT(&drill, 303, reading_corrected, {.tally = 12, .bar = 261}),
+                 drill_Refusal_nothing_to_correct));
+  EXPECT(accepted(REPORT(&drill, 304, reading_corrected, {.tally = 11, .bar = 261})));
+
+  drill_Status status = drill_Drill_status(&drill);
+  const drill_MemberStatus *member = &status.inside.data[0].members.data[0];
+  EXPECT(member->bar == 260 && member->millibars_per_second == 130 && member->read_at == 300);
+  drill_drop_Status(&status);
+  print_debrief(&drill, rooms);
+  drill_drop_Drill(&drill);
+}
+
 // Nothing here may stop the process.
 static void test_the_ends_of_every_range(void) {
   drill_Passage far[] = {{.from = 0, .to = 1, .seconds = UINT16_MAX}};
@@ -169,6 +192,8 @@ static void test_the_ends_of_every_range(void) {
   check_in_pair(&drill, 0, 1);
   EXPECT(accepted(REPORT(&drill, 0, sent_in, UINT32_MAX)));
   EXPECT(accepted(REPORT(&drill, 0, reading, {.tally = UINT32_MAX, .bar = 0})));
+  EXPECT(accepted(REPORT(&drill, 0, reading_corrected, {.tally = UINT32_MAX, .bar = UINT16_MAX - 1})));
+  EXPECT(accepted(REPORT(&drill, UINT32_MAX, reading_corrected, {.tally = UINT32_MAX, .bar = 0})));
   EXPECT(accepted(REPORT(&drill, UINT32_MAX, passed, {.team = UINT32_MAX, .place = 1})));
   EXPECT(refused(REPORT(&drill, UINT32_MAX, blocked, UINT32_MAX), drill_Refusal_unknown_passage));
   EXPECT(count_calls(&drill, drill_Call_withdraw) == 1);
@@ -233,6 +258,7 @@ int main(void) {
   test_entry_and_check_out();
   test_the_debriefing_of_someone_left_behind();
   test_a_job_and_its_refusals();
+  test_a_correction_and_its_refusals();
   test_the_ends_of_every_range();
   test_a_large_drill(0);
   test_a_large_drill(25);
