@@ -5,7 +5,8 @@ import /drill { Drill }
 import /src/building { Passage, Route }
 import /src/calls { called_out }
 import /src/fixtures {
-  Academy, Rooms, assigned, house, job_opened, pair, passages_of, passed, reading, usual, wearer,
+  Academy, Rooms, assigned, corrected, house, job_opened, pair, passages_of, passed, reading, usual,
+  wearer,
 }
 import /src/jobs { TakeOver }
 import /src/procedure { Procedure }
@@ -430,5 +431,60 @@ test "beside the same drill without jobs, relief is the same and nobody is calle
     expect with_jobs.calls().filter(call => call is :relieve(_))
       == plain.calls().filter(call => call is :relieve(_))
     expect called_out(plain.calls()).all(team => called_out(with_jobs.calls()).has(team))
+  }
+}
+
+// Plays the moves in a drill, whether or not they're accepted.
+fn Drill.play(edit self, moves: [(u8, Move)]) {
+  for (seconds, move) in moves {
+    @report(@status().now + seconds, move.report()) catch _ {}
+  }
+}
+
+test "once it's corrected, a slip leaves no trace but the withdrawals made meanwhile" (
+  history: History,
+  right: Fall,
+  typed_bars: FewBars,
+  first_try_bars: FewBars,
+  meanwhile: List<(u8, Move)>,
+  later: List<(u8, Move)>,
+) {
+  // No move names tally 3.
+  var exact = Drill.new(5, house, Procedure { ..usual, reading_interval: 1500 })
+  exact.report(0, :checked_in(Crew { team: 0, wearers: [wearer(1), wearer(2), wearer(3)] }))
+  for team in 1..5 { exact.report(0, :checked_in(pair(u32(team)))) }
+  exact.play([(0, :opens(3)), (0, :assigns(0, 3))])
+
+  var now: u32 = 0, bar: u16 = 300
+  for fall in history {
+    now += fall.seconds
+    bar -= fall.bars
+    exact.report(now, reading(3, bar))
+  }
+
+  var slipped = copy exact
+  now += right.seconds
+  exact.report(now, reading(3, bar - right.bars))
+  slipped.report(now, reading(3, bar - typed_bars))
+  exact.play(meanwhile)
+  slipped.play(meanwhile)
+
+  leaving = called_out(slipped.calls())
+  now = slipped.status().now
+  slipped.report(now, corrected(3, bar - first_try_bars))
+  slipped.report(now, corrected(3, bar - right.bars))
+  expect leaving.all(team => called_out(slipped.calls()).has(team))
+
+  withdrawals = exact.calls().filter(call => call is :withdraw(_))
+  has_same_withdrawals = slipped.calls().filter(call => call is :withdraw(_)) == withdrawals
+  for index in 0..=later.size {
+    expect slipped.status().inside == exact.status().inside
+    if has_same_withdrawals {
+      expect slipped.status() == exact.status() and slipped.calls() == exact.calls()
+    }
+
+    step = later.get(index) else break
+    exact.play([step])
+    slipped.play([step])
   }
 }
