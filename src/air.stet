@@ -53,15 +53,48 @@ spec fn covers(rate: Int, from: Sample, to: Sample) -> Bool {
   rate * max(to.at - from.at, 60) >= (from.bar - to.bar) * 1000
 }
 
-// Whether this is what `before` becomes with one more reading. The rate is raised just enough to
-// account for how fast the gauge fell from each earlier one.
+// Whether `rate` is `from`, raised just enough to account for how fast the gauge fell to `sample`
+// from each earlier reading.
+spec fn is_raised(rate: Int, from: Int, earlier: [Sample], sample: Sample) -> Bool {
+  rate >= from
+    and (every past in earlier { covers(rate, past, sample) })
+    and (rate == from or any past in earlier { not covers(rate - 1, past, sample) })
+}
+
+// Whether this is what `before` becomes with one more reading.
 pub spec fn Air.follows(self, before: Air, sample: Sample) -> Bool {
   sample.bar < before.latest.bar
     and @latest == sample
     and @earlier == before.earlier + [before.latest]
-    and @rate >= before.rate
-    and (every past in @earlier { covers(@rate, past, sample) })
-    and (@rate == before.rate or any past in @earlier { not covers(@rate - 1, past, sample) })
+    and @earlier_rate == before.rate
+    and is_raised(@rate, before.rate, @earlier, sample)
+}
+
+// Whether this is what `before` becomes with `bar` in place of its latest reading's figure.
+pub spec fn Air.corrects(self, before: Air, bar: Bar) -> Bool {
+  before.earlier.last() is some(previous)
+    and bar < previous.bar
+    and @latest == Sample { at: before.latest.at, bar }
+    and @earlier == before.earlier
+    and @earlier_rate == before.earlier_rate
+    and is_raised(@rate, @earlier_rate, @earlier, @latest)
+}
+
+// **Corrections.** `typed` and `exact` are one estimate after a reading at the same second, with a
+// wrong figure and with the right one. Correcting the first gives the second, in every part. That's
+// again `start` with one more reading, so this holds for a second correction too.
+pub proof fn correction_is_exact(start: Air, typed: Air, corrected: Air, exact: Air, right: Bar) {
+  require typed.follows(start, typed.latest), corrected.corrects(typed, right)
+  require exact.follows(start, Sample { at: typed.latest.at, bar: right })
+
+  claim identical(corrected, exact)
+}
+
+// A correction is allowed only once there's a reading, and then for just the figures that would
+// have been believed in its place.
+pub proof fn corrects_to_what_is_believed(start: Air, typed: Air, first: Sample, rate: Int) {
+  claim if start.starts_at(first.at, first.bar, rate) { start.previous_bar() is none }
+  claim if typed.follows(start, typed.latest) { typed.previous_bar() == start.latest.bar }
 }
 
 // Takes in a reading, unless it isn't believed.
@@ -95,12 +128,16 @@ pub fn Air.previous_bar(self) -> Bar? { @earlier.last()?.bar }
 pub fn Air.correct(edit self, bar: Bar) {
   require @previous_bar() is some(previous) and bar < previous
 
+  claim @corrects(old self, bar)
+
   @latest.bar = bar
   @rate = raised_rate(@earlier_rate, @earlier, @latest)
 }
 
 // Returns `rate`, or the fastest that the gauge fell from an earlier reading, if that's higher.
 fn raised_rate(rate: Rate, earlier: [Sample], sample: Sample) -> Rate {
+  claim is_raised(result, rate, earlier, sample)
+
   var fastest = rate
   for past in earlier {
     seconds = max(Int(sample.at) - past.at, min_measuring_seconds)

@@ -205,11 +205,14 @@ spec fn team_follows(before: Team, after: Team, report: Report, now: Seconds) ->
     }
 }
 
-// Only a person's own reading changes their estimate, and it counts from when it came.
+// Only a person's own reading, or its correction, changes their estimate. A reading counts from
+// when it came.
 spec fn member_follows(before: Member, after: Member, report: Report, now: Seconds) -> Bool {
   after.tally == before.tally
     and if report is :reading(reading) and reading.tally == before.tally {
       after.air.follows(before.air, Sample { at: now, bar: reading.bar })
+    } else if report is :reading_corrected(reading) and reading.tally == before.tally {
+      after.air.corrects(before.air, reading.bar)
     } else {
       identical(after.air, before.air)
     }
@@ -311,7 +314,7 @@ pub fn Board.apply(edit self, report: Report) fails Refusal {
   }
 
   // **Missing readings.** Silence moves no turn-back time, and an estimate of someone's air is only
-  // changed by a reading of their own, which counts from when it came.
+  // changed by a reading of their own, which counts from when it came, or by its correction.
   claim if report is :missed_check(_) { @has_same_times(old self) }
   claim if succeeds { @follows_inside(old self, report) }
   claim if succeeds { @follows_outside(old self, report) }
@@ -337,6 +340,9 @@ pub fn Board.apply(edit self, report: Report) fails Refusal {
 }
 
 fn Board.check_in(edit self, crew: Crew) fails Refusal {
+  claim succeeds == (old self).accepts(:checked_in(crew))
+  claim @waiting == if succeeds { old @waiting + [crew] } else { old @waiting }
+
   if crew.wearers.is_empty() { fail :empty_team }
   if @is_inside(crew.team) or @waiting.any(other => other.team == crew.team) { fail :team_on_board }
   for index, wearer in crew.wearers {
@@ -367,6 +373,11 @@ fn Board.find_inside(self, id: TeamId) -> Size fails Refusal {
 }
 
 fn Board.record(edit self, reading: Reading) fails Refusal {
+  claim succeeds == (old self).accepts(:reading(reading))
+  claim if fails { identical(self, old self) }
+  claim if succeeds { @follows_inside(old self, :reading(reading)) }
+  claim if succeeds { @follows_outside(old self, :reading(reading)) }
+
   // Outside, a cylinder can be changed, so a higher reading is as good as a lower one.
   for edit crew in @waiting {
     edit wearer = crew.wearers.first_where(each => each.tally == reading.tally) else continue
@@ -387,6 +398,10 @@ fn Board.record(edit self, reading: Reading) fails Refusal {
 
 // This comes from the officer, so the team hasn't been heard from, and its missed checks stand.
 fn Board.correct(edit self, reading: Reading) fails Refusal {
+  claim succeeds == (old self).accepts(:reading_corrected(reading))
+  claim if fails { identical(self, old self) }
+  claim if succeeds { @follows_inside(old self, :reading_corrected(reading)) }
+
   for edit team in @inside {
     edit member = team.members.first_where(each => each.tally == reading.tally) else continue
     previous = member.air.previous_bar() else fail Refusal.nothing_to_correct
