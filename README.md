@@ -104,6 +104,28 @@ the process. [hosts/c/debrief.h](hosts/c/debrief.h) puts a timeline into words.
 
 Calls are listed in the order `relieve`, `take_over`, `ready_teams`, `withdraw`, `read_gauge`.
 
+## Correcting a reading
+```c
+REPORT(300, reading, {.tally = 11, .bar = 216});            // The trainee said 261.
+REPORT(320, reading_corrected, {.tally = 11, .bar = 261});
+```
+
+`reading_corrected` gives the right figure, higher or lower, for that person's latest accepted reading
+since going in. From then on their air and rate, the turn-back time, any job's due time and the calls
+go by that figure. The timeline keeps both reports.
+
+| It's refused as | If |
+|-|-|
+| `unknown_tally` | They aren't on the board. |
+| `nothing_to_correct` | They're waiting outside, or have had no reading accepted since going in. |
+| `doubtful_reading` | The figure isn't lower than the reading before the mistyped one, or, if there's none, than the pressure that they went in with. |
+
+- **The reading keeps its time,** and may be corrected again, even to the same figure.
+- **A team that has been called out stays called out,** even if only the slip caused that.
+- **Readings that were refused meanwhile stay refused.** If the slip itself was refused, give the right
+  figure as a new `reading`, since a correction would change the one before it.
+- **It comes from the officer,** so it answers no call for a reading, and ends no run of missed checks.
+
 ## Jobs
 A job is work that has to go on at one place for longer than a cylinder lasts, such as holding a hose.
 The library calls for each fresh team in time to be there before the last turns back.
@@ -159,10 +181,14 @@ readings and checkpoints as true.
 
 **Air and turn-back times**
 - A person's air starts running when their team is sent in, from their last pressure and at their
-  planned rate. After that only a reading of their own changes it. The reading has to be lower than
-  their last, and counts from the second that it came.
+  planned rate. After that only a reading of their own, or its correction, changes it. The reading has
+  to be lower than their last, and counts from the second that it came.
 - A reading never lowers a rate, and raises it just enough to account for the gauge's fall from
   each earlier reading. A fall in under a minute counts as if it took a minute.
+- After a correction, a person's estimated air and rate are exactly what the right figure would have
+  given, at the time of the reading. It changes nobody else's air, and a refused one changes nobody's.
+- A correction is accepted exactly if the person is inside, has had a reading accepted since going in,
+  and the figure would have been believed in that reading's place. It ends no run of missed checks.
 - Time passing, a missed radio check or a refused report moves no turn-back time.
 - At a team's turn-back time every member has air for the way out and the relief time, above the
   reserve. A second later, one of them wouldn't.
@@ -232,6 +258,8 @@ under 2^56, and the graph library's own assumptions in its search between two ro
   first in line of those that could be, for relief or for a job.
 - That an offered team which is really sent, and follows the call as it's revised, arrives.
 - That a whole drill with jobs has the same calls for relief as it would without them.
+- That a whole drill goes on after a correction as it would have with the right figure, if the same
+  teams have been called out.
 - That a job's place is never left empty, if each call is answered within the relief delay, the teams
   keep to their plan, and the stay is long enough to send for the next.
 - The timeline's turn-back and due times, the order of its entries within a second, whether a call is
