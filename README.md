@@ -258,8 +258,8 @@ under 2^56, and the graph library's own assumptions in its search between two ro
   first in line of those that could be, for relief or for a job.
 - That an offered team which is really sent, and follows the call as it's revised, arrives.
 - That a whole drill with jobs has the same calls for relief as it would without them.
-- That a whole drill goes on after a correction as it would have with the right figure, if the same
-  teams have been called out.
+- That a whole drill goes on after a correction as it would have with the right figure, if it then has
+  the same calls to withdraw.
 - That a job's place is never left empty, if each call is answered within the relief delay, the teams
   keep to their plan, and the stay is long enough to send for the next.
 - The timeline's turn-back and due times, the order of its entries within a second, whether a call is
