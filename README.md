@@ -96,7 +96,7 @@ the process. [hosts/c/debrief.h](hosts/c/debrief.h) puts a timeline into words.
 
 | Call | When | Until |
 |-|-|-|
-| `read_gauge` | A reading is due, or the team has missed a radio check. | It's given. After a missed check, until the team is heard from. |
+| `read_gauge` | A reading is due, or the team has missed a radio check. | One is accepted. After a missed check, until any reading or checkpoint of the team's is accepted. |
 | `withdraw` | The team's time is up, it's cut off or out of contact, a reading is overdue, no standby team is left, a member has checked out, its relief is over, its job is closed, or it has handed its job over. The call gives the first of those that holds. | Its last member checks out. |
 | `relieve` | The team is cut off or out of contact, someone is left behind, or it's the last second at which relief would arrive before someone's reserve. The call gives the first of those that holds. | None of those holds. |
 | `take_over` | An open job's due time has come, or it has none. | Its due time is ahead, or it's closed. |
@@ -176,8 +176,8 @@ REPORT(3000, job_closed, 1);                               // Calls the job's te
   the relief time for its place.
 
 ## What's proved
-These hold for every sequence of calls from C. They're about the library's estimates, and take the
-readings and checkpoints as true.
+These hold for every sequence of calls from C. They're about the library's estimates as of your last
+`advance` or `report`, and take the readings and checkpoints as true.
 
 **Air and turn-back times**
 - A person's air starts running when their team is sent in, from their last pressure and at their
@@ -191,29 +191,34 @@ readings and checkpoints as true.
   and the figure would have been believed in that reading's place. It ends no run of missed checks.
 - Time passing, a missed radio check or a refused report moves no turn-back time.
 - At a team's turn-back time every member has air for the way out and the relief time, above the
-  reserve. A second later, one of them wouldn't.
+  reserve. A second later, one of them wouldn't. But a report can move that time into the past, and the
+  team is then called out with less air than that.
 
 **Routes**
 - The way out is the quickest open route plus the longest passage at the checkpoint. A team is cut
   off only if there's no open route at all.
 - A call's route leads where the call says, leg by leg, in the time that it says, and uses no passage
   that's reported blocked and not yet cleared. A call has no route only if there is none.
+- A route is revised only while its call stands. A call to take over usually ends when a team is
+  assigned, so the route that you keep for that team may later be blocked.
 - A route to or from the outside is the quickest. This rests on the proofs that come with Stet's
-  graph library. A route between two rooms comes from a search that isn't proved, so its legs are
-  checked on every call, and the proved search is used if they're wrong.
+  graph library.
 
 **The board**
-- A report is accepted exactly when it's fair, as `Board.accepts` in src/board.stet spells out, and
-  doesn't assign a team that has been called out. It then has its effect on the teams and jobs, and no
-  other. A refused one changes only the board's clock.
+- A report is refused exactly if its time is in the past, it assigns a team that has been called out,
+  or it breaks a rule of the board, such as by naming an unknown tally. `Board.accepts` in
+  src/board.stet lists those rules.
+- An accepted report has its own effect on the teams and jobs, and no other. A refused one changes no
+  team or job, though it can still move the clock and so bring on calls.
 - Whenever a team goes in, another is outside, with at least two people who all have the entry
-  pressure. No team or person is on the board twice.
+  pressure. That needn't be enough air to reach the team inside.
+- No team or person is on the board twice.
 - Everyone who is checked in shows in `status` until a report checks out their own tally, and
   `status` shows the estimates and times above.
 
-**Calls**
-- A team has a call to withdraw whenever one of the table's reasons holds. A new call's reason is
-  true, and the call isn't taken back while the team is inside.
+**Calls,** as the table under [How it decides](#how-it-decides) gives them
+- A team has a call to withdraw whenever one of the table's reasons holds. The reason that it gives
+  was true when it was made. The call isn't taken back while the team is inside, even by a correction.
 - A reading is called for exactly when the table says, and so is relief, with a true reason. That
   includes when someone counts as left behind, and where the search for them starts.
 - A team that's offered as relief is ready and is offered only once, and another would be left if
@@ -223,7 +228,8 @@ readings and checkpoints as true.
   without a team while a later one is offered a team that could reach it.
 - A team that's offered with a route, if it's sent at once and reports each checkpoint on time, is
   short of its turn-back time all the way, going by its planned rates and the passages as they are.
-- A team that's shown as on its way was sent to that team, and hasn't been called out.
+- A team that's shown as on its way was sent to that crew, and hasn't been called out. Nothing checks
+  that it still has the air to arrive, as after a blockage, and no other is offered meanwhile.
 
 **Jobs**
 - Every open job has either a call to take over, or a current team whose due time is still ahead. The
@@ -237,8 +243,8 @@ readings and checkpoints as true.
   checkpoint. No team is called out as handed over otherwise.
 - No job puts off a withdrawal: opening, assigning and closing change nobody's air or checkpoint inside,
   and every other reason to withdraw holds for a team with a job as for any other.
-- With the same teams called out, the calls for relief that are worked out don't depend on which jobs
-  are open.
+- Relief comes first: no call for it goes without a team because that team is offered for a job. But a
+  team that has been assigned is inside, so jobs can leave none to offer as relief.
 
 **The timeline**
 - Every report is on it. It's in order of time, and is only ever added to.
@@ -249,7 +255,9 @@ time instead, and would end the process: that the counts of missed radio checks 
 under 2^56, and the graph library's own assumptions in its search between two rooms.
 
 ## What's only tested
-- That a route between two rooms, for a relief team that's on its way, is the quickest.
+- That a route between two rooms, for a relief team that's on its way, is the quickest. It comes from a
+  search that isn't proved, so its legs are checked on every call, and the proved search is used if
+  they're wrong.
 - Which plans and procedures are refused, and the reason that a refusal gives.
 - The order of the teams in `status`, of the other calls and of calls for relief that tie, and that an
   empty team leaves the board.
@@ -257,7 +265,8 @@ under 2^56, and the graph library's own assumptions in its search between two ro
 - That a relief team on its way is always shown as such, and that the team that's offered is the
   first in line of those that could be, for relief or for a job.
 - That an offered team which is really sent, and follows the call as it's revised, arrives.
-- That a whole drill with jobs has the same calls for relief as it would without them.
+- That a whole drill with jobs has the same calls for relief as one that sends the same teams in
+  without jobs.
 - That a whole drill goes on after a correction as it would have with the right figure, if it then has
   the same calls to withdraw.
 - That a job's place is never left empty, if each call is answered within the relief delay, the teams
