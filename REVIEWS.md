@@ -54,3 +54,65 @@ in at 0, and team 1 goes in then and reports the cellar at 120.
 The limits that the owner has settled already behave as README.md says: a sticking gauge, a fall in
 under a minute, a missed reading, a team beyond a blockage, no margin for an offered team, and a job
 whose team is elsewhere.
+
+## 2027-01-09, at 653c8a5
+**No bug found.** This looked where the review above didn't.
+
+### What was tried
+All of it went through the release build, made as README.md says, from C callers that aren't committed.
+- The timeline, in 5,000 random drills of 200 reports. Its turn-back and due times always matched
+  `status`, no entry was needless, and each call was rightly entered as new, revised or ended. Playing
+  its reports into a new drill gave the same timeline, and so did reading it in pieces.
+- What C may do, in those drills: overwrite or free its arguments, overwrite results, pass a result
+  back in, move the handle, keep a timeline after its drill is freed, and run four drills at once on
+  small stacks. 150 of them had their debriefings printed under valgrind, with no error or leak.
+- The search that isn't proved: 320,000 routes for a relief team on its way, with doubled and blocked
+  passages, beside a separate search. All were the quickest. A route of over 2^32 s had its right time.
+- The largest plan, of 2^26 - 1 passages, which takes 8 s to make and gives the right way out. One more
+  passage is refused.
+- A day's drill with 20 readings every second and reused numbers: under a second, and time grows in
+  step with its length.
+
+### For the owner to decide
+These too follow the tickets' rules, but could hurt a drill. The worst come first. They begin as the
+cases above do, and their numbers go on from those. Small sets are 3000 ml, planned at 60.
+
+9. **Should a correction say which reading it's for?** At 300, 281 is typed for tally 11's 251. At 600
+   it reads a true 200. Tally 12 reads 275 and 250 at those times. The slip is noticed at 610, and the
+   correction to 251 is accepted, as the figure for 600. The turn-back time goes from 688 to 1714, and
+   the right figures give 993. So the team is called out 291 s after tally 11 is down to the reserve.
+   Unlike case 4, this one gives time that nobody has.
+10. **Should a check-out be believed for a team that's deep inside?** Tally 12 reads 230 at 300, and at
+    310 it's checked out by mistake, with its team in the cellar. The team is called out as split, but
+    tally 12's air is forgotten, and no report brings it back. If they don't get out, relief is called
+    at 1691 and not 766, though tally 12 is down to the reserve at 1026.
+11. **Should one member's answer end a rescue?** Team 1 misses checks at 130 and 140, and team 2 is sent
+    and reports the hall at 170. Tally 11 reads 278 at 180, and tally 12 never answers. The call for
+    relief ends, and nobody asks for tally 12 any more. Team 2 is left inside with no route and no call.
+    Unless more checks are missed, relief is next called at 1691.
+12. **Should the team that's offered be able to reach where a search is about to start?** Team 4 checks
+    in too, and team 2 has small sets at 244 bar. Team 1 reports the outside at 430, tally 11 checks out
+    at 440, and checks are missed at 445 and 450. Team 2 is offered with a route of no legs, and sent.
+    At 500 tally 12 counts as left behind, and the route now leads to the cellar. Team 2 follows it, and
+    is called out for time as it arrives, at 620. Only then is team 3 offered. No passage changed, so
+    NOTES.md's rule 9 holds only for the route that was first offered, which it doesn't say.
+13. **Should a crew go without relief when a swap would serve both?** Teams 4 and 5 check in too, with
+    small sets at 244 bar. Team 2 goes in at 10. Team 1 reports only the hall, and team 2 the cellar.
+    Both miss checks at 200 and 210. Team 3 is offered for the hall, and nobody for the cellar. Sending
+    team 4 to the hall and team 3 to the cellar is accepted, and both arrive.
+14. **Should a relief team be called out for want of a standby?** As case 11, but team 1 stays silent.
+    Tally 31 checks out at 255, and team 4 checks in at the same second. Team 2 is 5 s from the silent
+    crew, and is called out for good. The call for relief names nobody, even once team 2 is with them.
+15. **Is a team that has never reported a checkpoint "at the door"?** Team 4 checks in too. Team 1
+    reports none, and is low on air at 1801, when team 3 is offered. Team 2 went in at 600, and is cut
+    off in the cellar at 1810. Team 3 then goes to that call, which has no route and 10 minutes in hand,
+    and team 1 gets nobody.
+16. **Should a second relief team get a route?** Team 4 checks in too. Team 1 is silent as in case 11,
+    and team 2 is sent at 140 and team 3 at 200. The call shows only team 2. Team 3 reports the hall at
+    230, and hall–stairs is blocked at 240. No call gives it the way round.
+17. **Should a refused report move the clock?** At 300, a reading for an unknown tally comes with 3000
+    as its time. It's refused, but team 1 is called out and relief is called. Every true report is then
+    refused until 3000, even a blockage or a check-out, and the timeline shows them all at 3000.
+18. **Should relief be called for a team that's walking out on time?** Add a loft 300 s from the hall.
+    Team 1 turns back at 1521, and reports the stairs at 1571 and the hall at 1611. That report calls
+    relief for low air, though it's 30 s from the door with over 40 bar above its reserve.
