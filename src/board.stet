@@ -3,7 +3,7 @@
 import ./air { Sample }
 import ./building { Building, outside }
 import ./procedure { Procedure }
-import ./report { Assignment, Checkpoint, Dispatch, Job, Reading, Refusal, Report }
+import ./report { Assignment, Checkpoint, Correction, Dispatch, Job, Reading, Refusal, Report }
 import ./team { Crew, Member, Team, Turn, Wearer }
 import ./units { PassageId, Place, Seconds, Tally, TeamId }
 
@@ -211,8 +211,8 @@ spec fn member_follows(before: Member, after: Member, report: Report, now: Secon
   after.tally == before.tally
     and if report is :reading(reading) and reading.tally == before.tally {
       after.air.follows(before.air, Sample { at: now, bar: reading.bar })
-    } else if report is :reading_corrected(reading) and reading.tally == before.tally {
-      after.air.corrects(before.air, reading.bar)
+    } else if report is :reading_corrected(correction) and correction.tally == before.tally {
+      after.air.corrects(before.air, correction.bar)
     } else {
       identical(after.air, before.air)
     }
@@ -261,11 +261,11 @@ pub spec fn Board.accepts(self, report: Report) -> Bool {
         team.id == assignment.team and team.relieves is none and team.turn is none
       })
     :job_closed(place) => @has_job(place)
-    :reading_corrected(reading) => any team in @inside {
+    :reading_corrected(correction) => any team in @inside {
       any member in team.members {
-        member.tally == reading.tally
+        member.tally == correction.tally
           and member.air.previous_bar() is some(bar)
-          and reading.bar < bar
+          and correction.bar < bar
       }
     }
   }
@@ -335,7 +335,7 @@ pub fn Board.apply(edit self, report: Report) fails Refusal {
     :job_opened(job) => @open_job(job)
     :assigned(assignment) => @assign(assignment)
     :job_closed(place) => @close_job(place)
-    :reading_corrected(reading) => @correct(reading)
+    :reading_corrected(correction) => @correct(correction)
   }
 }
 
@@ -397,20 +397,20 @@ fn Board.record(edit self, reading: Reading) fails Refusal {
 }
 
 // This comes from the officer, so the team hasn't been heard from, and its missed checks stand.
-fn Board.correct(edit self, reading: Reading) fails Refusal {
-  claim succeeds == (old self).accepts(:reading_corrected(reading))
+fn Board.correct(edit self, correction: Correction) fails Refusal {
+  claim succeeds == (old self).accepts(:reading_corrected(correction))
   claim if fails { identical(self, old self) }
-  claim if succeeds { @follows_inside(old self, :reading_corrected(reading)) }
+  claim if succeeds { @follows_inside(old self, :reading_corrected(correction)) }
 
   for edit team in @inside {
-    edit member = team.members.first_where(each => each.tally == reading.tally) else continue
+    edit member = team.members.first_where(each => each.tally == correction.tally) else continue
     previous = member.air.previous_bar() else fail Refusal.nothing_to_correct
-    if reading.bar >= previous { fail :doubtful_reading }
-    member.air.correct(reading.bar)
+    if correction.bar >= previous { fail :doubtful_reading }
+    member.air.correct(correction.bar)
     return
   }
 
-  if @has(reading.tally) { fail :nothing_to_correct }
+  if @has(correction.tally) { fail :nothing_to_correct }
   fail :unknown_tally
 }
 

@@ -3,7 +3,7 @@
 import ./board { Board }
 import ./building { Building, Leg, Passage, Route }
 import ./procedure { Procedure }
-import ./report { Assignment, Checkpoint, Job, Reading, Report }
+import ./report { Assignment, Checkpoint, Correction, Job, Reading, Report }
 import ./team { Crew, Wearer }
 import ./units { Bar, Place, Seconds, Tally, TeamId }
 
@@ -102,7 +102,9 @@ pub fn started(procedure: Procedure = usual) -> Board {
 
 pub fn reading(tally: Tally, bar: Bar) -> Report { :reading(Reading { tally, bar }) }
 
-pub fn corrected(tally: Tally, bar: Bar) -> Report { :reading_corrected(Reading { tally, bar }) }
+pub fn corrected(tally: Tally, bar: Bar, read_at: Seconds) -> Report {
+  :reading_corrected(Correction { tally, bar, read_at })
+}
 
 pub fn passed(team: TeamId, place: Place) -> Report { :passed(Checkpoint { team, place }) }
 

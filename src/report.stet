@@ -5,6 +5,14 @@ import ./units { Bar, PassageId, Place, Seconds, Tally, TeamId }
 
 pub data Reading { tally: Tally, bar: Bar }
 
+pub data Correction {
+  tally: Tally,
+  // The right figure.
+  bar: Bar,
+  // The second of the reading that it's for.
+  read_at: Seconds,
+}
+
 pub data Checkpoint { team: TeamId, place: Place }
 
 pub data Dispatch { team: TeamId, relieves: TeamId }
@@ -42,7 +50,7 @@ pub type Report =
   // The job at a place is over, and its teams are called out.
   | job_closed(Place)
   // The right figure for a person's latest accepted reading since going in, which keeps its time.
-  | reading_corrected(Reading)
+  | reading_corrected(Correction)
 
 pub type Refusal =
   // The time is earlier than that of a previous call.
@@ -76,3 +84,5 @@ pub type Refusal =
   | unknown_job
   // The person is waiting outside, or has had no reading accepted since going in.
   | nothing_to_correct
+  // A correction's time isn't that of the person's latest accepted reading.
+  | not_latest_reading

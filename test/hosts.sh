@@ -17,9 +17,9 @@ while read -r line; do grep -Fx "$line" dist/test.txt; done <<'END'
 00:02  REFUSED  team 1 is put on the job at place 3: the team is called out, is relief, or has a job already
 00:03  REFUSED  the job closes at place 4294967295: no job is open there
 05:01  REFUSED  tally 11 reads 260 bar: it isn't lower than the last
-05:02  REFUSED  tally 11's last reading is corrected to 300 bar: it isn't lower than the pressure before that reading
-05:03  REFUSED  tally 12's last reading is corrected to 261 bar: they're waiting, or have no reading since going in
-05:04           tally 11's last reading is corrected to 261 bar
+05:02  REFUSED  tally 11's reading at 05:00 is corrected to 300 bar: it isn't lower than the pressure before that reading
+05:03  REFUSED  tally 12's reading at 05:00 is corrected to 261 bar: they're waiting, or have no reading since going in
+05:04           tally 11's reading at 05:00 is corrected to 261 bar
 05:04  time     team 1 turns back at 27:16, for tally 11
 END
 

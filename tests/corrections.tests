@@ -42,7 +42,7 @@ test "a correction gives back the time that a slip cost" {
   drill.report(300, reading(11, 216))
   expect drill.rate() == 280 and drill.turn_back_at() == 427
 
-  drill.report(320, corrected(11, 261))
+  drill.report(320, corrected(11, 261, 300))
   expect drill.rate() == 130 and drill.turn_back_at() == 1416
   expect drill.trainee().bar == 258 and drill.trainee().read_at == 300
   for now in [427, 1415] {
@@ -57,12 +57,12 @@ test "a correction gives back the time that a slip cost" {
 test "a reading may be corrected again, to any figure under the pressure on going in" {
   var drill = begin()
   drill.report(300, reading(11, 216))
-  drill.report(320, corrected(11, 299))
+  drill.report(320, corrected(11, 299, 300))
   expect drill.rate() == 123 and drill.turn_back_at() == 1521 and drill.first_to_leave() == 12
 
-  expect drill.report(330, corrected(11, 300)) fails :doubtful_reading
+  expect drill.report(330, corrected(11, 300, 300)) fails :doubtful_reading
   for now in [340, 350] {
-    drill.report(u32(now), corrected(11, 261))
+    drill.report(u32(now), corrected(11, 261, 300))
     expect drill.turn_back_at() == 1416 and drill.first_to_leave() == 11
   }
 }
@@ -73,15 +73,15 @@ test "a correction has to be under the reading before, and keeps the rate that t
   drill.report(600, reading(11, 170))
   expect drill.rate() == 234 and drill.turn_back_at() == 640
 
-  expect drill.report(610, corrected(11, 240)) fails :doubtful_reading
-  drill.report(610, corrected(11, 210))
+  expect drill.report(610, corrected(11, 240, 600)) fails :doubtful_reading
+  drill.report(610, corrected(11, 210, 600))
   expect drill.rate() == 200 and drill.turn_back_at() == 920
 }
 
 test "a correction to a lower figure can call the team out at once" {
   var drill = begin()
   drill.report(300, reading(11, 281))
-  drill.report(450, corrected(11, 218))
+  drill.report(450, corrected(11, 218, 300))
   expect drill.rate() == 274 and drill.turn_back_at() == 446
   expect drill.withdrawals() == [(1, :time_up)] and drill.calls().size == 1
 }
@@ -90,7 +90,7 @@ test "a reading that was refused stays refused, and the next goes by the right f
   var drill = begin()
   drill.report(300, reading(11, 216))
   expect drill.report(400, reading(11, 250)) fails :doubtful_reading
-  drill.report(410, corrected(11, 261))
+  drill.report(410, corrected(11, 261, 300))
   expect drill.turn_back_at() == 1416 and drill.trainee().read_at == 300
 
   drill.report(420, reading(11, 241))
@@ -106,13 +106,13 @@ test "a correction moves a job's due time, and ends the call to take over" {
   expect drill.status().jobs[0].due_at == 167 and drill.calls() == [call]
 
   earlier = drill.timeline(0)
-  drill.report(320, corrected(11, 261))
+  drill.report(320, corrected(11, 261, 300))
   job = drill.status().jobs[0]
   expect job.due_at == 1156 and drill.calls().is_empty()
 
   expect drill.timeline(0)[..earlier.size] == earlier
   expect drill.timeline(u64(earlier.size)).map(entry => entry.event) == [
-    :reported(corrected(11, 261)),
+    :reported(corrected(11, 261, 300)),
     :retimed(TurnBack { team: 1, at: 1416, first_to_leave: 11 }),
     :job_retimed(job),
     :ended(call),
@@ -127,7 +127,7 @@ test "a correction answers no call for a reading, and ends no run of missed chec
   drill.report(310, :missed_check(1))
   expect drill.calls() == both
 
-  drill.report(320, corrected(11, 261))
+  drill.report(320, corrected(11, 261, 300))
   expect drill.calls() == both and drill.status().inside[0].missed_checks == 1
   drill.report(330, passed(1, cellar))
   expect drill.calls().is_empty()
@@ -139,32 +139,32 @@ test "a correction answers no call for a reading, and ends no run of missed chec
 
 test "only a reading from inside can be corrected" {
   var drill = begin()
-  expect drill.report(200, corrected(11, 280)) fails :nothing_to_correct
+  expect drill.report(200, corrected(11, 280, 0)) fails :nothing_to_correct
   drill.report(200, reading(21, 290))
-  expect drill.report(200, corrected(21, 295)) fails :nothing_to_correct
-  expect drill.report(200, corrected(99, 280)) fails :unknown_tally
+  expect drill.report(200, corrected(21, 295, 200)) fails :nothing_to_correct
+  expect drill.report(200, corrected(99, 280, 200)) fails :unknown_tally
 }
 
 test "a reading from before going in, or from an earlier time inside, can't be corrected" {
   var drill = begin()
   drill.report(200, reading(11, 270))
   for tally in [11, 12] { drill.report(210, :checked_out(Tally(tally))) }
-  expect drill.report(210, corrected(11, 275)) fails :unknown_tally
+  expect drill.report(210, corrected(11, 275, 200)) fails :unknown_tally
 
   drill.report(220, :checked_in(ordinary_sets(1)))
   drill.report(230, reading(11, 290))
   drill.report(240, :sent_in(1))
-  expect drill.report(250, corrected(11, 275)) fails :nothing_to_correct
+  expect drill.report(250, corrected(11, 275, 230)) fails :nothing_to_correct
 }
 
 test "a correction that comes too late mends the times, but takes no withdrawal back" {
   var drill = begin()
   drill.report(300, reading(11, 216))
   var in_time = copy drill
-  in_time.report(426, corrected(11, 261))
+  in_time.report(426, corrected(11, 261, 300))
   expect in_time.calls().is_empty()
 
-  drill.report(427, corrected(11, 261))
+  drill.report(427, corrected(11, 261, 300))
   expect drill.turn_back_at() == 1416 and drill.withdrawals() == [(1, :time_up)]
 }
 
@@ -172,7 +172,7 @@ test "a correction ends a call for relief that the slip caused" {
   var drill = begin()
   drill.report(300, reading(11, 126))
   expect drill.calls().any(call => call is :relieve(_))
-  drill.report(310, corrected(11, 261))
+  drill.report(310, corrected(11, 261, 300))
   expect drill.withdrawals() == [(1, :time_up)] and drill.calls().size == 1
 }
 
@@ -180,7 +180,7 @@ test "a correction goes by where the team is now" {
   var drill = begin()
   drill.report(300, reading(11, 281))
   drill.report(448, passed(1, 1))
-  drill.report(450, corrected(11, 218))
+  drill.report(450, corrected(11, 218, 300))
 
   // In the cellar, its time would have been up at 446.
   expect drill.turn_back_at() == 646 and drill.calls().is_empty()

@@ -470,9 +470,9 @@ test "once it's corrected, a slip leaves no trace but the withdrawals made meanw
   slipped.play(meanwhile)
 
   leaving = called_out(slipped.calls())
-  now = slipped.status().now
-  slipped.report(now, corrected(3, bar - first_try_bars))
-  slipped.report(now, corrected(3, bar - right.bars))
+  noticed_at = slipped.status().now
+  slipped.report(noticed_at, corrected(3, bar - first_try_bars, now))
+  slipped.report(noticed_at, corrected(3, bar - right.bars, now))
   expect leaving.all(team => called_out(slipped.calls()).has(team))
 
   withdrawals = exact.calls().filter(call => call is :withdraw(_))

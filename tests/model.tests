@@ -591,11 +591,15 @@ fn Model.reading_after(self, tally: u32, bars: u8) -> Report {
   reading(tally, u16(max(was + 2 - bars, 0)))
 }
 
-// The same for a correction, which is measured from the reading `back` before their last.
-fn Model.correction_after(self, tally: u32, bars: u8, back: Int) -> Report {
+// Returns the time and the figure of the reading `back` before their last, if there is one.
+fn Model.past_reading(self, tally: u32, back: Int) -> (Int, Int) {
   readings = @people.first_where(person => person.tally == tally)?.readings else []
-  was = readings.get(readings.size - 1 - back)?.1 else 300
-  corrected(tally, u16(max(was + 2 - bars, 0)))
+  readings.get(readings.size - 1 - back) else (@now, 300)
+}
+
+// As `reading_after`, but it's measured from the reading `back` before their last.
+fn Model.correction_after(self, tally: u32, bars: u8, back: Int, read_at: Int) -> Report {
+  corrected(tally, u16(max(@past_reading(tally, back).1 + 2 - bars, 0)), u32(read_at))
 }
 
 fn Model.reports_for(self, step: Step) -> List<Report> {
@@ -629,10 +633,13 @@ fn Model.reports_for(self, step: Step) -> List<Report> {
       others = @members(team).filter(person => person.tally != team * 10 + seat)
       others.map(person => @reading_after(person.tally, bars))
     }
-    :correct(team, seat, bars) => [@correction_after(team * 10 + seat, bars, 1)]
+    :correct(team, seat, bars) => {
+      tally = team * 10 + seat
+      [@correction_after(tally, bars, 1, @past_reading(tally, 0).0)]
+    }
     :mistype(team, seat, typed, bars) => [
       @reading_after(team * 10 + seat, typed),
-      @correction_after(team * 10 + seat, bars, 0),
+      @correction_after(team * 10 + seat, bars, 0, @now),
     ]
     :pass(team, place) => [passed(team, place % places)]
     :miss(team) => [:missed_check(team)]

@@ -64,8 +64,9 @@ static void print_report(const drill_Report *report, const char *const places[])
     print_place(report->job_closed, places);
     break;
   case drill_Report_reading_corrected:
-    printf("tally %u's last reading is corrected to %u bar", report->reading_corrected.tally,
-           report->reading_corrected.bar);
+    printf("tally %u's reading at ", report->reading_corrected.tally);
+    print_time(report->reading_corrected.read_at);
+    printf(" is corrected to %u bar", report->reading_corrected.bar);
     break;
   }
 }
@@ -147,6 +148,7 @@ static const char *refusal_words(const drill_Refused *refused) {
     [drill_Refusal_team_not_free] = "the team is called out, is relief, or has a job already",
     [drill_Refusal_unknown_job] = "no job is open there",
     [drill_Refusal_nothing_to_correct] = "they're waiting, or have no reading since going in",
+    [drill_Refusal_not_latest_reading] = "that isn't the time of their latest accepted reading",
   };
 
   if (refused->report.kind == drill_Report_reading_corrected &&

@@ -23,6 +23,8 @@ _Static_assert(drill_Report_checked_out == 8 && drill_Refusal_no_standby == 12, 
 _Static_assert(drill_Call_ready_teams == 1 && drill_Call_read_gauge == 3, "renumbered");
 _Static_assert(drill_WithdrawalReason_relief_done == 6 && drill_Event_ended == 5, "renumbered");
 _Static_assert(drill_Report_job_closed == 11 && drill_Refusal_unknown_job == 15, "renumbered");
+_Static_assert(drill_Report_reading_corrected == 12, "renumbered");
+_Static_assert(drill_Refusal_nothing_to_correct == 16, "renumbered");
 
 static const drill_Procedure usual = {
   .reserve_bar = 60,
@@ -162,11 +164,11 @@ static void test_a_correction_and_its_refusals(void) {
   EXPECT(accepted(REPORT(&drill, 300, reading, {.tally = 11, .bar = 216})));
   EXPECT(refused(REPORT(&drill, 301, reading, {.tally = 11, .bar = 260}),
                  drill_Refusal_doubtful_reading));
-  EXPECT(refused(REPORT(&drill, 302, reading_corrected, {.tally = 11, .bar = 300}),
+  EXPECT(refused(REPORT(&drill, 302, reading_corrected, {.tally = 11, .bar = 300, .read_at = 300}),
                  drill_Refusal_doubtful_reading));
-  EXPECT(refused(REPORT(&drill, 303, reading_corrected, {.tally = 12, .bar = 261}),
+  EXPECT(refused(REPORT(&drill, 303, reading_corrected, {.tally = 12, .bar = 261, .read_at = 300}),
                  drill_Refusal_nothing_to_correct));
-  EXPECT(accepted(REPORT(&drill, 304, reading_corrected, {.tally = 11, .bar = 261})));
+  EXPECT(accepted(REPORT(&drill, 304, reading_corrected, {.tally = 11, .bar = 261, .read_at = 300})));
 
   drill_Status status = drill_Drill_status(&drill);
   const drill_MemberStatus *member = &status.inside.data[0].members.data[0];
