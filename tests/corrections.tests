@@ -185,3 +185,32 @@ test "a correction goes by where the team is now" {
   // In the cellar, its time would have been up at 446.
   expect drill.turn_back_at() == 646 and drill.calls().is_empty()
 }
+
+test "a slip that's noticed after the next reading doesn't overwrite that one" {
+  var drill = begin()
+  for (now, first, second) in [(300, 281, 275), (600, 200, 250)] {
+    drill.report(u32(now), reading(11, u16(first)))
+    drill.report(u32(now), reading(12, u16(second)))
+  }
+
+  expect drill.turn_back_at() == 688
+  expect drill.report(610, corrected(11, 251, 300)) fails :not_latest_reading
+  expect drill.turn_back_at() == 688
+
+  expect drill.report(620, corrected(11, 290, 300)) fails :not_latest_reading
+  expect drill.report(620, corrected(11, 290, 600)) fails :doubtful_reading
+  drill.report(620, corrected(11, 210, 600))
+  expect drill.turn_back_at() == 802
+}
+
+test "correcting a reading that was refused doesn't overwrite the one before" {
+  var drill = begin()
+  drill.report(300, reading(11, 261))
+  expect drill.report(600, reading(11, 322)) fails :doubtful_reading
+  expect drill.report(610, corrected(11, 222, 600)) fails :not_latest_reading
+  expect drill.turn_back_at() == 1416 and drill.calls().is_empty()
+
+  drill.report(610, reading(11, 222))
+  expect drill.turn_back_at() == 1426
+  expect drill.report(610, corrected(12, 222, 600)) fails :nothing_to_correct
+}
