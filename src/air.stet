@@ -70,22 +70,30 @@ pub spec fn Air.follows(self, before: Air, sample: Sample) -> Bool {
     and is_raised(@rate, before.rate, @earlier, sample)
 }
 
-// Whether this is what `before` becomes with `bar` in place of its latest reading's figure.
-pub spec fn Air.corrects(self, before: Air, bar: Bar) -> Bool {
+// Whether this is what `before` becomes with `right` in place of the reading that has its time.
+// That has to be the latest, and every other reading is kept.
+pub spec fn Air.corrects(self, before: Air, right: Sample) -> Bool {
   before.earlier.last() is some(previous)
-    and bar < previous.bar
-    and @latest == Sample { at: before.latest.at, bar }
+    and right.bar < previous.bar
+    and right.at == before.latest.at
+    and @latest == right
     and @earlier == before.earlier
     and @earlier_rate == before.earlier_rate
     and is_raised(@rate, @earlier_rate, @earlier, @latest)
 }
 
-// **Corrections.** `typed` and `exact` are one estimate after a reading at the same second, with a
-// wrong figure and with the right one. Correcting the first gives the second, in every part. That's
-// again `start` with one more reading, so this holds for a second correction too.
-pub proof fn correction_is_exact(start: Air, typed: Air, corrected: Air, exact: Air, right: Bar) {
+// **Corrections.** `typed` and `exact` are one estimate after a wrong reading and after the right
+// one. Correcting the first gives the second, in every part. That's again `start` with one more
+// reading, so this holds for a second correction too.
+pub proof fn correction_is_exact(
+  start: Air,
+  typed: Air,
+  corrected: Air,
+  exact: Air,
+  right: Sample,
+) {
   require typed.follows(start, typed.latest), corrected.corrects(typed, right)
-  require exact.follows(start, Sample { at: typed.latest.at, bar: right })
+  require exact.follows(start, right)
 
   claim identical(corrected, exact)
 }
@@ -128,7 +136,7 @@ pub fn Air.previous_bar(self) -> Bar? { @earlier.last()?.bar }
 pub fn Air.correct(edit self, bar: Bar) {
   require @previous_bar() is some(previous) and bar < previous
 
-  claim @corrects(old self, bar)
+  claim @corrects(old self, Sample { at: old @latest.at, bar })
 
   @latest.bar = bar
   @rate = raised_rate(@earlier_rate, @earlier, @latest)

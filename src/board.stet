@@ -206,13 +206,13 @@ spec fn team_follows(before: Team, after: Team, report: Report, now: Seconds) ->
 }
 
 // Only a person's own reading, or its correction, changes their estimate. A reading counts from
-// when it came.
+// when it came, and a correction changes only the reading whose time it gives.
 spec fn member_follows(before: Member, after: Member, report: Report, now: Seconds) -> Bool {
   after.tally == before.tally
     and if report is :reading(reading) and reading.tally == before.tally {
       after.air.follows(before.air, Sample { at: now, bar: reading.bar })
     } else if report is :reading_corrected(correction) and correction.tally == before.tally {
-      after.air.corrects(before.air, correction.bar)
+      after.air.corrects(before.air, Sample { at: correction.read_at, bar: correction.bar })
     } else {
       identical(after.air, before.air)
     }
@@ -264,6 +264,7 @@ pub spec fn Board.accepts(self, report: Report) -> Bool {
     :reading_corrected(correction) => any team in @inside {
       any member in team.members {
         member.tally == correction.tally
+          and member.air.latest.at == correction.read_at
           and member.air.previous_bar() is some(bar)
           and correction.bar < bar
       }

@@ -12,6 +12,7 @@ import /src/jobs { TakeOver }
 import /src/procedure { Procedure }
 import /src/relief { Relief, Responder }
 import /src/report { Dispatch, Report }
+import /src/status { TeamStatus }
 import /src/team { Crew, Wearer }
 
 // In millibars a second. The plan is for 100.
@@ -487,4 +488,47 @@ test "once it's corrected, a slip leaves no trace but the withdrawals made meanw
     exact.play([step])
     slipped.play([step])
   }
+}
+
+// Returns team 1's status at `now`, and whether the correction was accepted then. Tally 11 has
+// given these readings, as (time, bar).
+fn status_after(readings: [(u32, u16)], now: u32, correction: Report?) -> (TeamStatus, Bool) {
+  var drill = Drill.new(5, house, usual), is_accepted = true
+  for team in 1..=2 { drill.report(0, :checked_in(pair(u32(team)))) }
+  drill.report(0, :sent_in(1))
+  for (at, bar) in readings { drill.report(at, reading(11, bar)) }
+  drill.advance(now)
+  if correction is some(report) {
+    drill.report(now, report) catch _ { is_accepted = false }
+  }
+
+  (drill.status().inside[0], is_accepted)
+}
+
+test "whichever reading a correction is for, it changes that one or nothing" (
+  history: History,
+  last: Fall,
+  which: u8,
+  right_bars: FewBars,
+  // The correction may be for a second at which no reading was accepted.
+  seconds_off: Few,
+) {
+  var readings = List<(u32, u16)>(), now: u32 = 0, bar: u16 = 300
+  for fall in history + [last] {
+    now += u32(fall.seconds) + 1
+    bar -= fall.bars
+    readings.push((now, bar))
+  }
+
+  index = which % readings.size
+  read_at = readings[index].0 + seconds_off / 3
+  right = (readings.get(index - 1)?.1 else 300) - right_bars
+  (status, is_accepted) = status_after(readings, now + 10, corrected(11, right, read_at))
+  if is_accepted {
+    edit meant =
+      readings.first_where(((at, _)) => at == read_at) else panic("nothing was read then")
+    meant.1 = right
+  }
+
+  expect status == status_after(readings, now + 10, none).0
 }

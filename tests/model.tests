@@ -31,6 +31,8 @@ type Step =
   | lose_air(TeamNumber, Seat, u8)
   | lose_air_except(TeamNumber, Seat, u8)
   | correct(TeamNumber, Seat, u8)
+  // A correction for the reading before their last.
+  | correct_earlier(TeamNumber, Seat, u8)
   // A reading, and at once its correction.
   | mistype(TeamNumber, Seat, u8, u8)
   | pass(TeamNumber, Few)
@@ -248,6 +250,7 @@ fn Model.apply(edit self, report: Report) fails Refusal {
       edit person = @people.first_where(each => each.tally == given.tally) else fail :unknown_tally
       last = person.readings.size - 1
       if not @inside.has(person.team) or last == 0 { fail :nothing_to_correct }
+      if given.read_at != person.readings[last].0 { fail :not_latest_reading }
       if given.bar >= person.readings[last - 1].1 { fail :doubtful_reading }
       person.readings[last].1 = given.bar
     }
@@ -633,9 +636,10 @@ fn Model.reports_for(self, step: Step) -> List<Report> {
       others = @members(team).filter(person => person.tally != team * 10 + seat)
       others.map(person => @reading_after(person.tally, bars))
     }
-    :correct(team, seat, bars) => {
+    :correct(team, seat, bars) | :correct_earlier(team, seat, bars) => {
       tally = team * 10 + seat
-      [@correction_after(tally, bars, 1, @past_reading(tally, 0).0)]
+      back = if step is :correct(_, _, _) { 0 } else { 1 }
+      [@correction_after(tally, bars, 1, @past_reading(tally, back).0)]
     }
     :mistype(team, seat, typed, bars) => [
       @reading_after(team * 10 + seat, typed),
