@@ -1,11 +1,7 @@
 # Notes
 
 ## Open questions
-1. **Should a correction take back a withdrawal that the slip caused?** The ticket has the calls go on
-   as if the right figure had been given, but rule 5 says that a call to withdraw is never taken back.
-   The rule is kept, since the team may be on its way out already. So if 216 is typed for 261, and is
-   corrected only at or after the turn-back time that it gave, the air and the times are put right, but
-   the team stays called out, and its job or its relief needs another team.
+None.
 
 ## Rules that always hold
 1. A team turns back when its first member has to, with air for the way out and for a relief team
@@ -28,11 +24,14 @@
 13. Opening a job changes no call for relief, and no job puts off anyone's withdrawal.
 14. After a correction, a person's estimated air and rate are exactly what the right figure would have
     given.
-15. A correction changes nobody else's air, and a refused one changes nobody's.
+15. A correction changes only the reading whose time it gives, and so nobody else's air. A refused one
+    changes nobody's.
 
 ## Other rules that a user would notice
 - A reading from inside that isn't lower than that person's last is refused, and counts as missing.
   So after one that's mistyped too low, true ones are refused until it's corrected, and stay refused.
+- If two of a person's readings were accepted in one second, a correction for that second is for the
+  later one.
 - A correction makes no call for the time before it. If the right figure would have called a team out,
   but the team has since moved to where it has time in hand, it isn't called out.
 - A reading from outside is always taken, since a cylinder can be changed there. Air only starts

@@ -106,24 +106,25 @@ Calls are listed in the order `relieve`, `take_over`, `ready_teams`, `withdraw`,
 
 ## Correcting a reading
 ```c
-REPORT(300, reading, {.tally = 11, .bar = 216});            // The trainee said 261.
-REPORT(320, reading_corrected, {.tally = 11, .bar = 261});
+REPORT(300, reading, {.tally = 11, .bar = 216});  // The trainee said 261.
+REPORT(320, reading_corrected, {.tally = 11, .bar = 261, .read_at = 300});
 ```
 
 `reading_corrected` gives the right figure, higher or lower, for that person's latest accepted reading
-since going in. From then on their air and rate, the turn-back time, any job's due time and the calls
-go by that figure. The timeline keeps both reports.
+since going in, and `read_at` is the second of that reading. From then on their air and rate, the
+turn-back time, any job's due time and the calls go by that figure. The timeline keeps both reports.
 
-| It's refused as | If |
+| It's refused as | If (the first that holds) |
 |-|-|
 | `unknown_tally` | They aren't on the board. |
 | `nothing_to_correct` | They're waiting outside, or have had no reading accepted since going in. |
+| `not_latest_reading` | `read_at` isn't the time of their latest accepted reading. |
 | `doubtful_reading` | The figure isn't lower than the reading before the mistyped one, or, if there's none, than the pressure that they went in with. |
 
 - **The reading keeps its time,** and may be corrected again, even to the same figure.
 - **A team that has been called out stays called out,** even if only the slip caused that.
 - **Readings that were refused meanwhile stay refused.** If the slip itself was refused, give the right
-  figure as a new `reading`, since a correction would change the one before it.
+  figure as a new `reading`.
 - **It comes from the officer,** so it answers no call for a reading, and ends no run of missed checks.
 
 ## Jobs
@@ -186,9 +187,11 @@ These hold for every sequence of calls from C. They're about the library's estim
 - A reading never lowers a rate, and raises it just enough to account for the gauge's fall from
   each earlier reading. A fall in under a minute counts as if it took a minute.
 - After a correction, a person's estimated air and rate are exactly what the right figure would have
-  given, at the time of the reading. It changes nobody else's air, and a refused one changes nobody's.
-- A correction is accepted exactly if the person is inside, has had a reading accepted since going in,
-  and the figure would have been believed in that reading's place. It ends no run of missed checks.
+  given. It changes only the reading whose time it gives, and nobody else's air. A refused one changes
+  nobody's.
+- A correction is accepted exactly if the person is inside, it gives the time of their latest accepted
+  reading since going in, and the figure would have been believed in that reading's place. It ends no
+  run of missed checks.
 - Time passing, a missed radio check or a refused report moves no turn-back time.
 - At a team's turn-back time every member has air for the way out and the relief time, above the
   reserve. A second later, one of them wouldn't. But a report can move that time into the past, and the

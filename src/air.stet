@@ -132,13 +132,13 @@ pub fn Air.record(edit self, sample: Sample) {
 // Returns the pressure before the latest reading, or none if there has been none since going in.
 pub fn Air.previous_bar(self) -> Bar? { @earlier.last()?.bar }
 
-// Puts the right figure in place of the latest reading's, which keeps its time.
-pub fn Air.correct(edit self, bar: Bar) {
-  require @previous_bar() is some(previous) and bar < previous
+// Puts the right figure in place of the latest reading's.
+pub fn Air.correct(edit self, right: Sample) {
+  require right.at == @latest.at, @previous_bar() is some(previous) and right.bar < previous
 
-  claim @corrects(old self, Sample { at: old @latest.at, bar })
+  claim @corrects(old self, right)
 
-  @latest.bar = bar
+  @latest = right
   @rate = raised_rate(@earlier_rate, @earlier, @latest)
 }
 

@@ -53,9 +53,9 @@ test "a correction takes back the rate that a slip gave, but not one that was me
   air.record(Sample { at: 200, bar: 207 })
   expect air.rate == 730
 
-  air.correct(270)
+  air.correct(Sample { at: 200, bar: 270 })
   expect air.rate == 200 and air.latest == Sample { at: 200, bar: 270 }
-  air.correct(250)
+  air.correct(Sample { at: 200, bar: 250 })
   expect air.rate == 300 and air.previous_bar() == 280
 }
 

@@ -406,8 +406,9 @@ fn Board.correct(edit self, correction: Correction) fails Refusal {
   for edit team in @inside {
     edit member = team.members.first_where(each => each.tally == correction.tally) else continue
     previous = member.air.previous_bar() else fail Refusal.nothing_to_correct
+    if correction.read_at != member.air.latest.at { fail :not_latest_reading }
     if correction.bar >= previous { fail :doubtful_reading }
-    member.air.correct(correction.bar)
+    member.air.correct(Sample { at: correction.read_at, bar: correction.bar })
     return
   }
 

@@ -19,6 +19,7 @@ while read -r line; do grep -Fx "$line" dist/test.txt; done <<'END'
 05:01  REFUSED  tally 11 reads 260 bar: it isn't lower than the last
 05:02  REFUSED  tally 11's reading at 05:00 is corrected to 300 bar: it isn't lower than the pressure before that reading
 05:03  REFUSED  tally 12's reading at 05:00 is corrected to 261 bar: they're waiting, or have no reading since going in
+05:03  REFUSED  tally 11's reading at 05:01 is corrected to 260 bar: that isn't the time of their latest accepted reading
 05:04           tally 11's reading at 05:00 is corrected to 261 bar
 05:04  time     team 1 turns back at 27:16, for tally 11
 END

@@ -168,6 +168,8 @@ static void test_a_correction_and_its_refusals(void) {
                  drill_Refusal_doubtful_reading));
   EXPECT(refused(REPORT(&drill, 303, reading_corrected, {.tally = 12, .bar = 261, .read_at = 300}),
                  drill_Refusal_nothing_to_correct));
+  EXPECT(refused(REPORT(&drill, 303, reading_corrected, {.tally = 11, .bar = 260, .read_at = 301}),
+                 drill_Refusal_not_latest_reading));
   EXPECT(accepted(REPORT(&drill, 304, reading_corrected, {.tally = 11, .bar = 261, .read_at = 300})));
 
   drill_Status status = drill_Drill_status(&drill);
