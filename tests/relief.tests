@@ -2,7 +2,7 @@
 
 import /drill { Drill }
 import /src/building { Leg, Passage, Route }
-import /src/calls { Call }
+import /src/calls { Call, WithdrawalReason }
 import /src/fixtures {
   house, ordinary_sets, passed, rare_readings, reading, small_sets, to_cellar, to_hall, to_yard,
 }
@@ -13,6 +13,11 @@ import /src/units { TeamId }
 
 const no_legs: Route = Route { legs: [], seconds: 0 }
 
+const to_stairs: Route = Route {
+  legs: [Leg { passage: 0, to: 1 }, Leg { passage: 1, to: 2 }],
+  seconds: 70,
+}
+
 // Team 1 goes in at time 0, and these teams wait outside. Each annex leads to one more place.
 fn begin(waiting: [Crew] = [ordinary_sets(2), ordinary_sets(3)], annexes: [Passage] = []) -> Drill {
   var drill = Drill.new(u32(5 + annexes.size), house[..] + annexes, rare_readings)
@@ -20,6 +25,15 @@ fn begin(waiting: [Crew] = [ordinary_sets(2), ordinary_sets(3)], annexes: [Passa
   for crew in waiting { drill.report(0, :checked_in(crew)) }
   drill.report(0, :sent_in(1))
   drill
+}
+
+// Teams 2 to 4, of which `second` is the first in line.
+fn three_teams(take second: Crew = ordinary_sets(2)) -> List<Crew> {
+  [second, ordinary_sets(3), ordinary_sets(4)]
+}
+
+fn Drill.withdrawals(self) -> List<(TeamId, WithdrawalReason)> {
+  @calls().filter_map(call => if call is :withdraw(out) { (out.team, out.reason) } else { none })
 }
 
 fn Drill.calls_for_help(self) -> List<Call> {
@@ -76,6 +90,43 @@ test "after an early check-out, the grace runs from the first report of the outs
   expect not drill.timeline(0).any(entry => entry.event is :called(:relieve(_) | :ready_teams(_)))
   drill.advance(490)
   expect drill.calls_for_help() == [relieve(1, :left_behind, :send(2), to_cellar)]
+}
+
+test "someone who's checked out by mistake in the cellar is looked for until the last is out" {
+  var drill = begin(three_teams())
+  drill.report(120, passed(1, 3))
+  drill.report(300, reading(12, 230))
+  drill.report(310, :checked_out(12))
+  expect drill.withdrawals() == [(1, :split)]
+  drill.advance(369)
+  expect drill.calls_for_help().is_empty()
+  drill.advance(370)
+  expect drill.calls_for_help() == [relieve(1, :left_behind, :send(2), to_cellar)]
+
+  for (now, place) in [(380, 2), (450, 0)] {
+    drill.report(u32(now), passed(1, u32(place)))
+    expect drill.calls_for_help() == [relieve(1, :left_behind, :send(2), to_stairs)]
+  }
+
+  drill.report(460, :checked_out(11))
+  expect drill.calls().is_empty()
+}
+
+test "someone is left behind even if their team's report of the outside never came" {
+  var drill = begin(three_teams())
+  drill.report(120, passed(1, 3))
+  drill.report(400, passed(1, 1))
+  drill.report(440, :checked_out(11))
+  drill.advance(499)
+  expect drill.calls_for_help().is_empty()
+
+  var in_time = copy drill
+  in_time.report(499, :checked_out(12))
+  in_time.advance(2000)
+  expect not in_time.timeline(0).any(entry => entry.event is :called(:relieve(_)))
+
+  drill.advance(500)
+  expect drill.calls_for_help() == [relieve(1, :left_behind, :send(2), to_hall)]
 }
 
 test "the search starts outside if the team reported no checkpoint inside" {
