@@ -35,10 +35,8 @@ pub type Board {
         and every other in @inside { other.id == team.id or other.turn?.number != turn.number }
     }
   }
-  // **Left behind.** The count runs exactly while a team is split and has reported the outside.
-  claim every team in @inside {
-    (team.missing_since is not none) == (team.is_split and team.place == outside)
-  }
+  // **Left behind.** The count runs exactly while a team is split, wherever it is.
+  claim every team in @inside { (team.missing_since is not none) == team.is_split }
   // **Missing readings.** No estimate starts from a time that hasn't come yet.
   claim every team in @inside {
     every member in team.members { member.air.latest.at <= @now }
@@ -192,13 +190,19 @@ spec fn team_follows(before: Team, after: Team, report: Report, now: Seconds) ->
     else => before.missed_checks
   }
 
+  // **Left behind.** The count starts at the first check-out, and nothing ends or restarts it.
+  missing_since = match report {
+    :checked_out(tally) if before.has(tally) and before.missing_since is none => some(now)
+    else => before.missing_since
+  }
+
   after.id == before.id
     and after.relieves == before.relieves
     and after.place == place
     and after.last_inside == last_inside
     and after.missed_checks == missed_checks
     and after.is_split == (before.is_split or report is :checked_out(tally) and before.has(tally))
-    and (if after.missing_since is some(since) { since == (before.missing_since else now) })
+    and after.missing_since == missing_since
     and (every was in before.members { after.has(was.tally) or report == :checked_out(was.tally) })
     and every member in after.members {
       any was in before.members { member_follows(was, member, report, now) }

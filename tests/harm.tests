@@ -194,7 +194,7 @@ fn relief_for(drill: Drill, team: u32) -> Relief? {
 // What happens to a team of four, the last of whom never checks out.
 type Happening = goes_to(u8) | comes_out | one_checks_out | last_reads | misses_check | nothing
 
-test "whatever else happens, someone whose team came out without them is looked for" (
+test "whatever else happens, someone whose team has partly checked out is looked for" (
   rooms: Rooms,
   academy: Academy,
   // Each comes that many seconds after the one before.
@@ -211,14 +211,13 @@ test "whatever else happens, someone whose team came out without them is looked 
   var seconds_missing = 0
   for (seconds, happening) in happenings {
     now += seconds
-    if checked_out > 0 and places.last() == 0 { seconds_missing += seconds }
+    if checked_out > 0 { seconds_missing += seconds }
     drill.advance(now)
     match happening {
       :goes_to(room) => {
         place = 1 + u32(room % rooms.size)
         drill.report(now, passed(1, place))
         places.push(place)
-        seconds_missing = 0
       }
       :comes_out => {
         drill.report(now, passed(1, 0))

@@ -175,15 +175,9 @@ fn Model.reason_to_leave(self, team: u32, party: Party) -> WithdrawalReason? {
   if party.is_job_closed { :job_done } else { none }
 }
 
-// Returns when someone is left behind, unless the team reports a checkpoint inside first.
+// Returns when someone is left behind, unless the rest of the team checks out first.
 fn Model.left_behind_at(self, party: Party) -> Int? {
-  if party.place != 0 { return none }
-  out_since = match party.trail.find_last_where(((_, place)) => place != 0) {
-    some(index) => party.trail[index + 1].0
-    none => 0
-  }
-
-  max(out_since, try party.check_out_times.first()) + @procedure.reading_grace
+  (try party.check_out_times.first()) + @procedure.reading_grace
 }
 
 fn Model.is_left_behind(self, party: Party) -> Bool {
