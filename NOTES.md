@@ -12,7 +12,7 @@ None.
 5. A team whose time is up is called out, and that call is never taken back, even by a correction.
 6. Nobody is directed through a blocked passage, and a team that's cut off gets a call for relief.
 7. The timeline has every report and every call, in order, and is never rewritten.
-8. Whenever someone is left behind, there's a call for relief for their team.
+8. Once a team inside has been partly checked out for the grace, there's a call for relief for it.
 9. A team that's offered with a route, is sent at once and keeps to its plan arrives without being
    called out for time, if no passage changes.
 10. A call for relief names nobody only if at most one ready team is left to offer, or none of those

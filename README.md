@@ -80,11 +80,11 @@ the process. [hosts/c/debrief.h](hosts/c/debrief.h) puts a timeline into words.
 - **Relief time** is `relief_delay`, plus that same walk inward.
 - **Turn-back time** is when the first member will be down to the reserve, less the way out and the
   relief time.
-- **Someone is left behind** once their team's last checkpoint has been the outside, with one of its
-  members checked out, for `reading_grace` seconds without a break. That ends when the last member
-  checks out, or the team reports a checkpoint inside. Meanwhile its call for relief, whatever the
-  reason, leads to the last checkpoint inside that it reported, or to the outside if there was none.
-  That's only where the search starts: the library doesn't know where they are.
+- **Someone is left behind** from `reading_grace` seconds after the first check-out from a team that's
+  inside, until its last member checks out. No checkpoint or reading ends or restarts that count.
+  Meanwhile the team's call for relief, whatever the reason, leads to the last checkpoint inside that
+  it reported, or to the outside if there was none. That's only where the search starts: the library
+  doesn't know where they are.
 - **Calls for relief are listed, and offered teams, in three groups:** those with a route, then those
   with none, and last those for low air whose team's last checkpoint is the outside. Within a group,
   the crew whose air runs out soonest comes first.
@@ -224,6 +224,7 @@ These hold for every sequence of calls from C. They're about the library's estim
   was true when it was made. The call isn't taken back while the team is inside, even by a correction.
 - A reading is called for exactly when the table says, and so is relief, with a true reason. That
   includes when someone counts as left behind, and where the search for them starts.
+- Once a team inside has been partly checked out for the grace, there's a call for relief for it.
 - A team that's offered as relief is ready and is offered only once, and another would be left if
   all of them were sent. A call for relief names nobody only if there's at most one ready team left to
   offer, or none of those left can reach the crew.

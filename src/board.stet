@@ -35,8 +35,6 @@ pub type Board {
         and every other in @inside { other.id == team.id or other.turn?.number != turn.number }
     }
   }
-  // **Left behind.** The count runs exactly while a team is split, wherever it is.
-  claim every team in @inside { (team.missing_since is not none) == team.is_split }
   // **Missing readings.** No estimate starts from a time that hasn't come yet.
   claim every team in @inside {
     every member in team.members { member.air.latest.at <= @now }
@@ -191,9 +189,9 @@ spec fn team_follows(before: Team, after: Team, report: Report, now: Seconds) ->
   }
 
   // **Left behind.** The count starts at the first check-out, and nothing ends or restarts it.
-  missing_since = match report {
-    :checked_out(tally) if before.has(tally) and before.missing_since is none => some(now)
-    else => before.missing_since
+  split_at = match report {
+    :checked_out(tally) if before.has(tally) and before.split_at is none => some(now)
+    else => before.split_at
   }
 
   after.id == before.id
@@ -201,8 +199,7 @@ spec fn team_follows(before: Team, after: Team, report: Report, now: Seconds) ->
     and after.place == place
     and after.last_inside == last_inside
     and after.missed_checks == missed_checks
-    and after.is_split == (before.is_split or report is :checked_out(tally) and before.has(tally))
-    and after.missing_since == missing_since
+    and after.split_at == split_at
     and (every was in before.members { after.has(was.tally) or report == :checked_out(was.tally) })
     and every member in after.members {
       any was in before.members { member_follows(was, member, report, now) }
@@ -428,7 +425,6 @@ fn Board.move(edit self, checkpoint: Checkpoint) fails Refusal {
   team.place = checkpoint.place
   if checkpoint.place != outside { team.last_inside = checkpoint.place }
   team.missed_checks = 0
-  team.note_missing(@now)
 }
 
 fn Board.set_blocked(edit self, id: PassageId, is_blocked: Bool) fails Refusal {
@@ -454,8 +450,7 @@ fn Board.check_out(edit self, tally: Tally) fails Refusal {
     _ = @inside.remove(index)
   } else {
     @inside[index].members = others
-    @inside[index].is_split = true
-    @inside[index].note_missing(@now)
+    @inside[index].split_at = @inside[index].split_at else @now
   }
 }
 

@@ -130,7 +130,7 @@ pub spec fn applies(reason: WithdrawalReason, board: Board, team: Team) -> Bool 
       board.now - member.air.latest.at >= procedure.reading_interval + procedure.reading_grace
     }
     :no_standby => not board.has_standby()
-    :split => team.is_split
+    :split => team.split_at is not none
     :relief_done => team.relieves is some(id) and not board.is_inside(id)
     :job_done => team.turn is some(turn) and not board.has_job(turn.place)
     :handed_over => any fresh in board.inside { has_come_for(fresh, team) }
@@ -432,7 +432,7 @@ fn new_reason(board: Board, team: Team, has_standby: Bool) -> WithdrawalReason? 
   if board.now >= team.turn_back_at(board.procedure, way_out) { return :time_up }
   if team.members.any(member => is_reading_overdue(board, member)) { return :reading_overdue }
   if not has_standby { return :no_standby }
-  if team.is_split { return :split }
+  if team.split_at is not none { return :split }
   if team.relieves is some(id) and not board.is_inside(id) { return :relief_done }
   if team.turn is some(turn) and not board.has_job(turn.place) { :job_done } else { none }
 }

@@ -13,7 +13,7 @@ pub data Procedure {
   // How long after someone's last reading the next is called for.
   reading_interval: Seconds,
   // How long they then have to give it, before their team is called out. It's also how long the
-  // rest of a team that's back outside has to check out, once one of them has.
+  // rest of a team that's inside has to check out, once one of them has.
   reading_grace: Seconds,
   // How many radio checks a team has to miss in a row to count as out of contact.
   missed_check_limit: u32,

@@ -24,8 +24,8 @@ pub type ReliefReason =
   | out_of_contact
   // If relief were called any later, someone would be into their reserve before it arrived.
   | low_air
-  // It has reported the outside, and only some of it has checked out. If several reasons hold, this
-  // comes before `low_air`.
+  // Only some of it has checked out, and the grace since the first did has run out. If several
+  // reasons hold, this comes before `low_air`.
   | left_behind
 
 pub type Responder =
@@ -46,7 +46,7 @@ spec fn ReliefReason.applies(self, board: Board, team: Team) -> Bool {
         < board.procedure.reserve_bar * 1000
     }
     :left_behind =>
-      team.missing_since is some(since) and board.now >= since + board.procedure.reading_grace
+      team.split_at is some(since) and board.now >= since + board.procedure.reading_grace
   }
 }
 

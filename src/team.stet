@@ -53,10 +53,8 @@ pub data Team {
   last_inside: Place = outside,
   // The radio checks that it has missed since it last gave a reading or passed a checkpoint.
   missed_checks: Size = 0,
-  // Whether some of its members have been checked out.
-  is_split: Bool = false,
-  // Since when it has been split with the outside as its last checkpoint. None unless both hold.
-  missing_since: Seconds? = none,
+  // When the first of its members was checked out. None while it's whole.
+  split_at: Seconds? = none,
 } where members.size > 0
 
 // Whether this is the crew as it goes in: at the door, with each person's air running from `now` at
@@ -66,8 +64,7 @@ pub spec fn Team.starts_as(self, crew: Crew, now: Seconds) -> Bool {
     and @place == outside
     and @last_inside == outside
     and @missed_checks == 0
-    and not @is_split
-    and @missing_since is none
+    and @split_at is none
     and @members.size == crew.wearers.size
     and every index, wearer in crew.wearers {
       wearer.has_rate()
@@ -101,14 +98,9 @@ pub fn Team.is_out_of_contact(self, procedure: Procedure) -> Bool {
   @missed_checks >= procedure.missed_check_limit
 }
 
-// Starts or ends the count toward someone being left behind, after a checkpoint or a check-out.
-pub fn Team.note_missing(edit self, now: Seconds) {
-  @missing_since = if @is_split and @place == outside { @missing_since else now } else { none }
-}
-
 // The grace allows for the time between two ordinary check-outs.
 pub fn Team.has_left_behind(self, procedure: Procedure, now: Seconds) -> Bool {
-  @missing_since is some(since) and Int(now) - since >= procedure.reading_grace
+  @split_at is some(since) and Int(now) - since >= procedure.reading_grace
 }
 
 // How long a relief team needs, from being called to reaching a team that's `way_out` away.

@@ -72,23 +72,23 @@ test "relief is never called for someone who checks out within the grace" {
   expect not drill.timeline(0).any(entry => entry.event is :called(:relieve(_) | :ready_teams(_)))
 }
 
-test "a reading doesn't end the search, but a checkpoint inside does" {
+test "a reading doesn't end the search, and a checkpoint inside only moves it" {
   var drill = with_one_checked_out()
   drill.report(510, reading(12, 240))
   expect drill.calls_for_help() == [relieve(1, :left_behind, :send(2), to_hall)]
   drill.report(520, passed(1, 2))
-  expect drill.calls_for_help().is_empty()
+  expect drill.calls_for_help() == [relieve(1, :left_behind, :send(2), to_stairs)]
 }
 
-test "after an early check-out, the grace runs from the first report of the outside" {
+test "after an early check-out, no checkpoint restarts the grace" {
   var drill = begin()
   drill.report(120, passed(1, 3))
   drill.report(300, :checked_out(11))
-  drill.report(430, passed(1, 0))
-  drill.report(460, passed(1, 0))
-  drill.advance(489)
+  drill.report(330, passed(1, 3))
+  drill.report(350, passed(1, 0))
+  drill.advance(359)
   expect not drill.timeline(0).any(entry => entry.event is :called(:relieve(_) | :ready_teams(_)))
-  drill.advance(490)
+  drill.advance(360)
   expect drill.calls_for_help() == [relieve(1, :left_behind, :send(2), to_cellar)]
 }
 
