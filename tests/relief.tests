@@ -273,3 +273,34 @@ test "a crew at the door keeps its turn if it's silent too" {
     :ready_teams(1),
   ]
 }
+
+// Team 2 went in for the silent crew at 140, and reported the hall at 170.
+fn with_rescue(waiting: [Crew]) -> Drill {
+  var drill = with_silent_crew(waiting)
+  drill.report(140, :sent_to_relieve(Dispatch { team: 2, relieves: 1 }))
+  drill.report(170, passed(2, 1))
+  drill
+}
+
+test "a rescue goes on when the last standby team is lost" {
+  var drill = with_rescue([ordinary_sets(2), ordinary_sets(3)])
+  drill.report(210, passed(2, 2))
+  drill.report(255, :checked_out(31))
+  down_the_steps = Route { legs: [Leg { passage: 2, to: 3 }], seconds: 50 }
+  expect drill.withdrawals() == [(1, :out_of_contact)]
+  expect drill.calls_for_help()
+    == [relieve(1, :out_of_contact, :on_its_way(2), down_the_steps), :ready_teams(1)]
+
+  drill.report(260, passed(2, 3))
+  expect drill.calls_for_help()
+    == [relieve(1, :out_of_contact, :on_its_way(2), no_legs), :ready_teams(1)]
+  for tally in [11, 12] { drill.report(400, :checked_out(u32(tally))) }
+  expect drill.withdrawals() == [(2, :relief_done)]
+}
+
+test "a team that didn't go in as relief is still called out when the last standby team is lost" {
+  var drill = begin([ordinary_sets(2)])
+  drill.report(120, passed(1, 3))
+  drill.report(255, :checked_out(21))
+  expect drill.withdrawals() == [(1, :no_standby)]
+}
