@@ -24,7 +24,8 @@ pub type Drill { board: Board, standing: List<Call> = [], record: Timeline }
   claim every method { @board.procedure == old @board.procedure }
   claim every method { @board.building.passages == old @board.building.passages }
   // **Called out.** A team always has a call to withdraw if it's out of time, cut off or silent, a
-  // reading is overdue, no team stands by, a member has checked out, or its relief or job is over.
+  // reading is overdue, a member has checked out, its relief or job is over, or it isn't relief and
+  // no team stands by.
   claim every team in @board.inside {
     if has_to_leave(@board, team) { withdraws(@standing, team.id) }
   }

@@ -129,7 +129,7 @@ pub spec fn applies(reason: WithdrawalReason, board: Board, team: Team) -> Bool 
     :reading_overdue => any member in team.members {
       board.now - member.air.latest.at >= procedure.reading_interval + procedure.reading_grace
     }
-    :no_standby => not board.has_standby()
+    :no_standby => team.relieves is none and not board.has_standby()
     :split => team.split_at is not none
     :relief_done => team.relieves is some(id) and not board.is_inside(id)
     :job_done => team.turn is some(turn) and not board.has_job(turn.place)

@@ -3,7 +3,7 @@
 
 import /drill { Drill }
 import /src/building { Passage, Route }
-import /src/calls { called_out }
+import /src/calls { Call, called_out }
 import /src/fixtures {
   Academy, Rooms, assigned, corrected, house, job_opened, pair, passages_of, passed, reading, usual,
   wearer,
@@ -431,6 +431,31 @@ test "beside the same drill without jobs, relief is the same and nobody is calle
     expect with_jobs.calls().filter(call => call is :relieve(_))
       == plain.calls().filter(call => call is :relieve(_))
     expect called_out(plain.calls()).all(team => called_out(with_jobs.calls()).has(team))
+  }
+}
+
+fn withdrawal_of(drill: Drill, team: u32) -> Call? {
+  drill.calls().first_where(call => call is :withdraw(withdrawal) and withdrawal.team == team)
+}
+
+test "whatever happens outside, a relief team fares as it would with another team standing by" (
+  // Each comes that many seconds after the one before.
+  moves: List<(u8, Move)>,
+) {
+  var short = Drill.new(5, house, Procedure { ..usual, reading_interval: 1500 })
+  for team in 0..3 { short.report(0, :checked_in(pair(u32(team)))) }
+  short.play([(0, :sends(0)), (120, :reaches(0, 3)), (10, :misses(0)), (10, :misses(0))])
+  short.play([(0, :relieves(1, 0))])
+
+  // No move names team 9.
+  var staffed = copy short, now = short.status().now
+  staffed.report(now, :checked_in(pair(9)))
+  for (seconds, move) in moves {
+    now += seconds
+    staffed.advance(now)
+    short.report(now, move.report()) catch _ { continue }
+    staffed.report(now, move.report())
+    expect withdrawal_of(short, 1) == withdrawal_of(staffed, 1)
   }
 }
 

@@ -169,7 +169,7 @@ fn Model.reason_to_leave(self, team: u32, party: Party) -> WithdrawalReason? {
     return :reading_overdue
   }
 
-  if @ready().is_empty() { return :no_standby }
+  if @ready().is_empty() and party.relieves is none { return :no_standby }
   if members.size < party.size { return :split }
   if party.relieves is some(other) and not @inside.has(other) { return :relief_done }
   if party.is_job_closed { :job_done } else { none }
