@@ -48,7 +48,7 @@ None.
 - A team that has reached the outside still counts as inside, and still gets calls, until each member
   is checked out. To go in again or stand by, it checks in again, and may reuse its numbers.
 - A standby team's member can always be checked out. If no ready team is left, all teams are called
-  out.
+  out, except those that went in as relief.
 - A withdrawal keeps its first reason, though its route is revised.
 - If two crews in the same group have air until the same second, the one that went in first is served
   first.

@@ -97,7 +97,7 @@ the process. [hosts/c/debrief.h](hosts/c/debrief.h) puts a timeline into words.
 | Call | When | Until |
 |-|-|-|
 | `read_gauge` | A reading is due, or the team has missed a radio check. | One is accepted. After a missed check, until any reading or checkpoint of the team's is accepted. |
-| `withdraw` | The team's time is up, it's cut off or out of contact, a reading is overdue, no standby team is left, a member has checked out, its relief is over, its job is closed, or it has handed its job over. The call gives the first of those that holds. | Its last member checks out. |
+| `withdraw` | The team's time is up, it's cut off or out of contact, a reading is overdue, no standby team is left and it didn't go in as relief, a member has checked out, its relief is over, its job is closed, or it has handed its job over. The call gives the first of those that holds. | Its last member checks out. |
 | `relieve` | The team is cut off or out of contact, someone is left behind, or it's the last second at which relief would arrive before someone's reserve. The call gives the first of those that holds. | None of those holds. |
 | `take_over` | An open job's due time has come, or it has none. | Its due time is ahead, or it's closed. |
 | `ready_teams` | A call for relief names nobody, a call to take over has a route and names nobody, or a team is inside and none is ready. It asks for one team for each such call, and one more if none is ready. | None of those holds. |

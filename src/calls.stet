@@ -39,7 +39,7 @@ pub type WithdrawalReason =
   | time_up
   // A reading was called for, and its grace has run out.
   | reading_overdue
-  // No team outside is ready any more.
+  // No team outside is ready any more. This never calls out a team that went in as relief.
   | no_standby
   // One of its members has been checked out.
   | split
@@ -431,7 +431,7 @@ fn new_reason(board: Board, team: Team, has_standby: Bool) -> WithdrawalReason? 
   if team.is_out_of_contact(board.procedure) { return :out_of_contact }
   if board.now >= team.turn_back_at(board.procedure, way_out) { return :time_up }
   if team.members.any(member => is_reading_overdue(board, member)) { return :reading_overdue }
-  if not has_standby { return :no_standby }
+  if not has_standby and team.relieves is none { return :no_standby }
   if team.split_at is not none { return :split }
   if team.relieves is some(id) and not board.is_inside(id) { return :relief_done }
   if team.turn is some(turn) and not board.has_job(turn.place) { :job_done } else { none }
