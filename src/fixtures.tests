@@ -25,6 +25,11 @@ pub const to_cellar: Route = Route {
   seconds: 120,
 }
 
+pub const round_by_yard: Route = Route {
+  legs: [Leg { passage: 3, to: 4 }, Leg { passage: 4, to: 2 }, Leg { passage: 2, to: 3 }],
+  seconds: 170,
+}
+
 pub const to_hall: Route = Route { legs: [Leg { passage: 0, to: 1 }], seconds: 30 }
 pub const to_yard: Route = Route { legs: [Leg { passage: 3, to: 4 }], seconds: 60 }
 

@@ -4,8 +4,8 @@ import /drill { Drill }
 import /src/building { Leg, Passage, Route }
 import /src/calls { Call, Withdrawal, WithdrawalReason }
 import /src/fixtures {
-  assigned, house, job_opened, ordinary_sets, passed, rare_readings, reading, small_sets, to_cellar,
-  to_hall, to_yard,
+  assigned, house, job_opened, ordinary_sets, passed, rare_readings, reading, round_by_yard,
+  small_sets, to_cellar, to_hall, to_yard,
 }
 import /src/jobs { TakeOver }
 import /src/relief { Relief, ReliefReason, Responder }
@@ -15,11 +15,6 @@ import /src/units { Seconds, TeamId }
 
 const cellar: u32 = 3
 const yard: u32 = 4
-
-const round_by_yard: Route = Route {
-  legs: [Leg { passage: 3, to: 4 }, Leg { passage: 4, to: 2 }, Leg { passage: 2, to: 3 }],
-  seconds: 170,
-}
 
 const out_of_cellar: Route = Route {
   legs: [Leg { passage: 2, to: 2 }, Leg { passage: 1, to: 1 }, Leg { passage: 0, to: 0 }],

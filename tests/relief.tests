@@ -4,7 +4,8 @@ import /drill { Drill }
 import /src/building { Leg, Passage, Route }
 import /src/calls { Call, WithdrawalReason }
 import /src/fixtures {
-  house, ordinary_sets, passed, rare_readings, reading, small_sets, to_cellar, to_hall, to_yard,
+  house, ordinary_sets, passed, rare_readings, reading, round_by_yard, small_sets, to_cellar,
+  to_hall, to_yard,
 }
 import /src/relief { Relief, ReliefReason, Responder }
 import /src/report { Dispatch }
@@ -303,4 +304,49 @@ test "a team that didn't go in as relief is still called out when the last stand
   drill.report(120, passed(1, 3))
   drill.report(255, :checked_out(21))
   expect drill.withdrawals() == [(1, :no_standby)]
+}
+
+// Team 2 would have to turn back in the cellar at 263, and the way round takes until 370.
+fn with_rescue_blocked() -> Drill {
+  var drill = with_rescue(three_teams(small_sets(2, 245)))
+  drill.report(170, :blocked(1))
+  drill
+}
+
+test "a relief team that can't go the way round doesn't count, and the next is offered at once" {
+  var drill = with_rescue_blocked()
+  expect drill.calls_for_help() == [relieve(1, :out_of_contact, :send(3), round_by_yard)]
+  expect drill.withdrawals() == [(1, :out_of_contact)]
+
+  drill.report(200, :sent_to_relieve(Dispatch { team: 3, relieves: 1 }))
+  expect drill.calls_for_help() == [relieve(1, :out_of_contact, :on_its_way(3), round_by_yard)]
+}
+
+test "it counts again once the way is clear, until it's too late to arrive" {
+  var drill = with_rescue_blocked()
+  drill.report(180, :cleared(1))
+  from_hall = Route { legs: to_cellar.legs[1..], seconds: 90 }
+  for now in [180, 212] {
+    drill.advance(u32(now))
+    expect drill.calls_for_help() == [relieve(1, :out_of_contact, :on_its_way(2), from_hall)]
+  }
+
+  drill.advance(213)
+  expect drill.calls_for_help() == [relieve(1, :out_of_contact, :send(3), to_cellar)]
+  expect drill.withdrawals() == [(1, :out_of_contact)]
+}
+
+test "a relief team doesn't count once the search moves out of its reach" {
+  var drill = begin(three_teams(small_sets(2, 244)))
+  drill.report(120, passed(1, 3))
+  drill.report(430, passed(1, 0))
+  drill.report(440, :checked_out(11))
+  for now in [445, 450] { drill.report(u32(now), :missed_check(1)) }
+  expect drill.calls_for_help() == [relieve(1, :out_of_contact, :send(2), no_legs)]
+
+  drill.report(450, :sent_to_relieve(Dispatch { team: 2, relieves: 1 }))
+  drill.advance(499)
+  expect drill.calls_for_help() == [relieve(1, :out_of_contact, :on_its_way(2), no_legs)]
+  drill.advance(500)
+  expect drill.calls_for_help() == [relieve(1, :out_of_contact, :send(3), to_cellar)]
 }
