@@ -72,8 +72,8 @@ pub type Drill { board: Board, standing: List<Call> = [], record: Timeline }
   // **Open routes.** No call that stands leads through a blocked passage.
   claim every call in @standing { is_route_open(call, @board.building) }
   // Each route leads where its call says, and a call has none only if there is none. Relief is only
-  // called for a team in danger, and only from a team that has the air to get there. A team that's
-  // offered for a job has the air to stay too.
+  // called for a team in danger, and only from a team that has the air to get there, whether it's
+  // offered or on its way. A team that's offered for a job has the air to stay too.
   claim every call in @standing { is_sound(call, @board, @standing) }
   // **Standby.** Whenever a team goes in, a ready one is left outside.
   claim every method {

@@ -170,10 +170,10 @@ spec fn wearer_follows(before: Wearer, after: Wearer, report: Report) -> Bool {
 }
 
 spec fn team_follows(before: Team, after: Team, report: Report, now: Seconds) -> Bool {
-  place = if report is :passed(checkpoint) and checkpoint.team == before.id {
-    checkpoint.place
+  (place, passed_at) = if report is :passed(checkpoint) and checkpoint.team == before.id {
+    (checkpoint.place, now)
   } else {
-    before.place
+    (before.place, before.passed_at)
   }
 
   last_inside = match report {
@@ -197,6 +197,7 @@ spec fn team_follows(before: Team, after: Team, report: Report, now: Seconds) ->
   after.id == before.id
     and after.relieves == before.relieves
     and after.place == place
+    and after.passed_at == passed_at
     and after.last_inside == last_inside
     and after.missed_checks == missed_checks
     and after.split_at == split_at
@@ -423,6 +424,7 @@ fn Board.move(edit self, checkpoint: Checkpoint) fails Refusal {
   if not @building.has_place(checkpoint.place) { fail :unknown_place }
   edit team = @inside[index]
   team.place = checkpoint.place
+  team.passed_at = @now
   if checkpoint.place != outside { team.last_inside = checkpoint.place }
   team.missed_checks = 0
 }

@@ -1,4 +1,4 @@
-// Whether a team that's outside has the air to get to a crew, or to a job and work there.
+// Whether a team has the air to get to a crew, or to a job and work there.
 
 import ./air { Air, Sample, planned_rate }
 import ./board { Board }
@@ -52,6 +52,32 @@ spec fn has_air_for(board: Board, crew: Crew, seconds: Int) -> Bool {
       and planned_rate(wearer.litres_per_minute, wearer.cylinder_ml) * seconds
         <= (wearer.bar - board.procedure.reserve_bar) * 1000
   }
+}
+
+// As `can_reach`, for a team that's inside and breathes as estimated, along a route from its last
+// checkpoint. With no route, or no legs, there's nothing to stop it.
+pub spec fn can_still_reach(board: Board, team: Team, route: Route?) -> Bool {
+  some(found) = route else return true
+
+  every index, leg in found.legs {
+    from = if index == 0 { team.place } else { found.legs[index - 1].to }
+    time = finishes_at(board, team, found.legs[..index + 1])
+    is_in_time(board, team, from, time) and is_in_time(board, team, leg.to, time)
+  }
+}
+
+// The first leg ends that passage's time after the team's last checkpoint, or now if that's later.
+spec fn finishes_at(board: Board, team: Team, legs: [Leg]) -> Int {
+  first = legs.first() else return team.passed_at
+  first_seconds = board.building.passages.get(first.passage)?.seconds else 0
+  max(team.passed_at, board.now - first_seconds) + board.building.seconds_along(legs)
+}
+
+// Whether a team with this last checkpoint would still be short of its turn-back time.
+spec fn is_in_time(board: Board, team: Team, place: Place, time: Int) -> Bool {
+  board.building.has_place(place)
+    and board.building.way_out(place) is some(walk)
+    and time < team.turn_back_at(board.procedure, walk)
 }
 
 // `has_time` agrees with the turn-back time that the team is really given once it has gone in.

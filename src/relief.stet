@@ -2,7 +2,7 @@
 
 import ./board { Board }
 import ./building { Route, outside }
-import ./reach { can_reach, first_to_reach }
+import ./reach { can_reach, can_still_reach, first_to_reach }
 import ./team { Team }
 import ./units { Place, TeamId }
 
@@ -67,6 +67,7 @@ pub spec fn Relief.is_sound(self, board: Board) -> Bool {
         helper.id == id
           and helper.relieves == @team
           and board.building.is_route(@route, helper.place, goal)
+          and can_still_reach(board, helper, @route)
       }
       :send(id) => board.may_send(id)
         and board.building.is_route(@route, outside, goal)

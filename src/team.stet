@@ -49,6 +49,8 @@ pub data Team {
   turn: Turn? = none,
   // The last checkpoint that it passed.
   place: Place = outside,
+  // When it reported that, or else when it went in.
+  passed_at: Seconds,
   // The last one other than the outside, or the outside if it has passed no other.
   last_inside: Place = outside,
   // The radio checks that it has missed since it last gave a reading or passed a checkpoint.
@@ -62,6 +64,7 @@ pub data Team {
 pub spec fn Team.starts_as(self, crew: Crew, now: Seconds) -> Bool {
   @id == crew.team
     and @place == outside
+    and @passed_at == now
     and @last_inside == outside
     and @missed_checks == 0
     and @split_at is none
@@ -89,7 +92,7 @@ pub fn Team.new(crew: Crew, now: Seconds, relieves: TeamId? = none) -> Team {
     Member { tally: wearer.tally, air: Air.new(Sample { at: now, bar: wearer.bar }, rate) }
   })
 
-  Team { id: crew.team, members, relieves }
+  Team { id: crew.team, members, relieves, passed_at: now }
 }
 
 pub fn Team.has(self, tally: Tally) -> Bool { @members.any(member => member.tally == tally) }

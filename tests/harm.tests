@@ -242,16 +242,22 @@ test "whatever else happens, someone whose team has partly checked out is looked
   }
 }
 
-// Sends a team for team 1, and has it follow the call as it's revised, a leg at a time. Returns
-// whether it gets to the end without being called out.
+// Sends a team for team 1, and returns whether it gets to the end without being called out.
 fn arrives(take drill: Drill, passages: [Passage], team: u32) -> Bool {
-  var now = drill.status().now
+  now = drill.status().now
   drill.report(now, :sent_to_relieve(Dispatch { team, relieves: 1 }))
+  walks_on(drill, passages, team, now)
+}
+
+// The same for a team that left its last checkpoint at `left_at`. It follows the call as it's
+// revised, a leg at a time.
+fn walks_on(take drill: Drill, passages: [Passage], team: u32, left_at: u32) -> Bool {
+  var now = left_at
   loop {
     relief = relief_for(drill, 1) else panic("the crew is still silent")
     if relief.responder != :on_its_way(team) { return false }
     leg = relief.route?.legs.first() else return true
-    now += passages[leg.passage].seconds
+    now = max(now + passages[leg.passage].seconds, drill.status().now)
     drill.report(now, passed(team, leg.to))
   }
 }
@@ -293,6 +299,46 @@ test "the team that's offered is the first that would arrive, if each were reall
     first = [u32(2), 3].first_where(team => arrives(drill, passages, team))
     expect relief_for(drill, 1)?.responder == (first.map(team => Responder.send(team)) else :nobody)
     if first == 2 { high = bar - 1 } else { low = bar + 1 }
+  }
+}
+
+// What happens to a relief team, or to the building around it.
+type Setback = strays_to(u8) | loses_air(FewBars) | collapse(u8) | cleared(u8) | dawdles
+
+test "whatever holds it up, a relief team that's still shown as on its way would arrive" (
+  rooms: Rooms,
+  place: u8,
+  relief_delay: u8,
+  cylinder_ml: CylinderSize,
+  litres_per_minute: Litres,
+  // Each comes that many seconds after the one before.
+  setbacks: List<(u8, Setback)>,
+) {
+  passages = passages_of(rooms)
+  set = Wearer { tally: 22, bar: 300, cylinder_ml, litres_per_minute }
+  var drill = with_silent_team(passages, u32(place % (rooms.size + 1)), relief_delay, set)
+  var now = drill.status().now, left_at = now, bar: u16 = 300
+  drill.report(now, :sent_to_relieve(Dispatch { team: 2, relieves: 1 }))
+  for (seconds, setback) in setbacks {
+    now += seconds
+    drill.advance(now)
+    match setback {
+      :strays_to(room) => {
+        drill.report(now, passed(2, u32(room % (rooms.size + 1))))
+        left_at = now
+      }
+      :loses_air(bars) if bar > bars => {
+        bar -= bars
+        drill.report(now, reading(22, bar))
+      }
+      :collapse(passage) => drill.report(now, :blocked(u32(passage % passages.size)))
+      :cleared(passage) => drill.report(now, :cleared(u32(passage % passages.size)))
+      else => {}
+    }
+
+    if relief_for(drill, 1)?.responder == :on_its_way(2) {
+      expect walks_on(drill, passages, 2, left_at)
+    }
   }
 }
 

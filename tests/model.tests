@@ -2,7 +2,7 @@
 // keeps every reading, works in the slowest way, and calls none of the library's code.
 
 import /drill { Drill }
-import /src/building { Passage, Route }
+import /src/building { Leg, Passage, Route }
 import /src/calls { Call, Withdrawal, WithdrawalReason }
 import /src/fixtures {
   Academy, Rooms, assigned, corrected, house, job_opened, passages_of, passed, reading, usual,
@@ -66,6 +66,7 @@ type Party {
   missed: Int = 0,
   relieves: u32?,
   size: Int,
+  went_in_at: Int,
   called_out: WithdrawalReason? = none,
   // (time, place) for each checkpoint that it has reported.
   trail: List<(Int, u32)> = [],
@@ -132,18 +133,25 @@ fn Model.ready(self) -> List<u32> {
   })
 }
 
-// Tries every route that doesn't come back to a place.
-fn Model.quickest(self, from: u32, to: u32, visited: [u32] = []) -> Int? {
-  if from == to { return 0 }
-  var times = List<Int>()
+// Returns every open route that doesn't come back to a place.
+fn Model.routes(self, from: u32, to: u32, visited: [u32] = []) -> List<Route> {
+  if from == to { return [Route { legs: [], seconds: 0 }] }
+  var routes = List<Route>()
   for id, passage in @passages {
     if @blocked.has(u32(id)) or (passage.from != from and passage.to != from) { continue }
     next = if passage.from == from { passage.to } else { passage.from }
     if visited.has(next) { continue }
-    times.push((@quickest(next, to, visited + [from]) else continue) + passage.seconds)
+    for rest in @routes(next, to, visited + [from]) {
+      legs = [Leg { passage: u32(id), to: next }] + rest.legs
+      routes.push(Route { legs, seconds: passage.seconds + rest.seconds })
+    }
   }
 
-  times.min()
+  routes
+}
+
+fn Model.quickest(self, from: u32, to: u32) -> Int? {
+  @routes(from, to).map(route => route.seconds).min()
 }
 
 fn Model.way_out(self, place: u32) -> Int? {
@@ -303,7 +311,7 @@ fn Model.send(edit self, team: u32, relieves: u32?) fails Refusal {
   if not @waiting().has(team) { fail :team_not_waiting }
   if not @ready().has(team) { fail :team_not_ready }
   if @ready().size < 2 { fail :no_standby }
-  @inside[team] = Party { relieves, size: @members(team).size }
+  @inside[team] = Party { relieves, size: @members(team).size, went_in_at: @now }
   for edit person in @people {
     if person.team == team { person.readings = [(@now, person.latest().1)] }
   }
@@ -401,10 +409,23 @@ fn Model.checked_route(self, given: Route?, from: u32, to: u32) -> Route? {
 // Sends a team into a copy of the model, and sees whether its time is up at any report on the way.
 fn Model.can_reach(self, team: u32, route: Route?) -> Bool {
   legs = route?.legs else return true
-  var trial = Model { ..self, timeline: [] }, place: u32 = 0
+  var trial = Model { ..self, timeline: [] }
   trial.send(team, none) catch _ { panic("it's ready, and so is another") }
-  for leg in legs {
-    trial.now += @passages[leg.passage].seconds
+  trial.can_walk(team, legs)
+}
+
+// The same for a team that's inside, from its last checkpoint.
+fn Model.can_walk(self, team: u32, legs: [Leg]) -> Bool {
+  party = @inside[team]
+  var trial = Model { ..self, timeline: [] }, place = party.place
+  for index, leg in legs {
+    seconds = @passages[leg.passage].seconds
+    trial.now = if index == 0 {
+      max((party.trail.last()?.0 else party.went_in_at) + seconds, @now)
+    } else {
+      trial.now + seconds
+    }
+
     if trial.is_last_chance(team, place, 2) { return false }
     place = leg.to
     if trial.is_last_chance(team, place, 2) { return false }
@@ -413,21 +434,37 @@ fn Model.can_reach(self, team: u32, route: Route?) -> Bool {
   not trial.is_last_chance(team, place, 2)
 }
 
+// Whether a relief team counts as on its way. Where equally quick routes differ on that, it goes by
+// the one that the library shows for it, and may be left out only if one of them is too much.
+fn Model.counts(self, helper: u32, goal: u32, given: [Call]) -> Bool {
+  party = @inside[helper]
+  if party.called_out is not none { return false }
+  for call in given {
+    if call is :relieve(relief) and relief.responder == :on_its_way(helper) {
+      return relief.route.map(route => @can_walk(helper, route.legs)) else true
+    }
+  }
+
+  @routes(party.place, goal)
+    .filter(route => route.seconds == @quickest(party.place, goal))
+    .all(route => @can_walk(helper, route.legs))
+}
+
 // `given` is the library's calls, and is only used for their routes.
 fn Model.reliefs(self, given: [Call]) -> List<Relief> {
   var reliefs = List<Relief>()
   for team in @inside.keys().sorted_by(team => @reserve_at(@first_to_leave(team))) {
     reason = @reason_for_relief(team, @inside[team]) else continue
-    helpers = @inside.keys().filter(other => {
-      @inside[other].relieves == team and @inside[other].called_out is none
-    })
+    goal = @where_to_look(@inside[team])
+    helpers = @inside.keys()
+      .filter(other => @inside[other].relieves == team and @counts(other, goal, given))
 
     (responder, from) = match helpers.first() {
       some(helper) => (Responder.on_its_way(helper), @inside[helper].place)
       none => (Responder.nobody, u32(0))
     }
 
-    route = @checked_route(route_in(given, "relieve {team}"), from, @where_to_look(@inside[team]))
+    route = @checked_route(route_in(given, "relieve {team}"), from, goal)
     reliefs.push(Relief { team, reason, responder, route })
   }
 
@@ -798,4 +835,29 @@ const readings_given: List<Step> = [
 test "so does one that has readings to correct" (steps: List<Step>) {
   start = Model { place_count: 5, passages: house, procedure: usual }
   play(start, jobs_under_way + readings_given + steps)
+}
+
+// Team 0 is silent, and two teams have gone in for it. The first has little air to spare.
+const rescue_under_way: List<Step> = [
+  :check_in(4, 1, 50),
+  :miss(0),
+  :miss(0),
+  :relieve(4, 0),
+  :relieve(1, 0),
+]
+
+test "so does one that has a rescue under way" (steps: List<Step>) {
+  play(Model { place_count: 5, passages: house, procedure: usual }, rescue_under_way + steps)
+}
+
+test "so does one that has a rescue under way in any building" (
+  rooms: Rooms,
+  academy: Academy,
+  steps: List<Step>,
+) {
+  procedure = Procedure { ..academy.procedure(), missed_check_limit: 2 }
+  play(
+    Model { place_count: u32(rooms.size + 1), passages: passages_of(rooms), procedure },
+    rescue_under_way + steps,
+  )
 }
