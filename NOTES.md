@@ -14,7 +14,7 @@ None.
 7. The timeline has every report and every call, in order, and is never rewritten.
 8. Once a team inside has been partly checked out for the grace, there's a call for relief for it.
 9. A team that's offered with a route, is sent at once and keeps to its plan arrives without being
-   called out for time, if no passage changes.
+   called out for time, while no passage changes and the call's route keeps the same end.
 10. A call for relief names nobody only if at most one ready team is left to offer, or none of those
     left can reach the crew. The same goes for a call to take over that has a route, where a team also
     has to be able to stay.
@@ -26,6 +26,7 @@ None.
     given.
 15. A correction changes only the reading whose time it gives, and so nobody else's air. A refused one
     changes nobody's.
+16. A relief team is shown as on its way only while it can reach the crew.
 
 ## Other rules that a user would notice
 - A reading from inside that isn't lower than that person's last is refused, and counts as missing.

@@ -93,6 +93,12 @@ the process. [hosts/c/debrief.h](hosts/c/debrief.h) puts a timeline into words.
   called out for time on the way: sent now, breathing as planned, and reporting each checkpoint of the
   route on time, up to and including the last. If there's no route, any ready team will do. A team
   that's passed over still stands by, and the officer may send any ready team.
+- **A relief team counts as on its way** only while it can reach the crew, whether or not it was
+  offered. That's judged as for an offer, but by its estimated air, along the route from its last
+  checkpoint. It's taken to finish the first leg that passage's time after it last reported a
+  checkpoint (or else went in), or now if that's later. With no route, or no legs, it counts unless it
+  has been called out. The call names the first to have gone in of those that count, and if none does,
+  it's served as if nobody had been sent. No team is called out for this, and one can count again.
 
 | Call | When | Until |
 |-|-|-|
@@ -232,8 +238,9 @@ These hold for every sequence of calls from C. They're about the library's estim
   without a team while a later one is offered a team that could reach it.
 - A team that's offered with a route, if it's sent at once and reports each checkpoint on time, is
   short of its turn-back time all the way, going by its planned rates and the passages as they are.
-- A team that's shown as on its way was sent to that crew, and hasn't been called out. Nothing checks
-  that it still has the air to arrive, as after a blockage, and no other is offered meanwhile.
+  That holds while the call's route keeps the same end.
+- A team that's shown as on its way was sent to that crew, and hasn't been called out. By its estimated
+  air, it would be short of its turn-back time all along the call's route, if there is one.
 
 **Jobs**
 - Every open job has either a call to take over, or a current team whose due time is still ahead. The
@@ -266,9 +273,10 @@ under 2^56, and the graph library's own assumptions in its search between two ro
 - The order of the teams in `status`, of the other calls and of calls for relief that tie, and that an
   empty team leaves the board.
 - Calls for more teams, and which reason a call gives if several hold.
-- That a relief team on its way is always shown as such, and that the team that's offered is the
-  first in line of those that could be, for relief or for a job.
-- That an offered team which is really sent, and follows the call as it's revised, arrives.
+- That a call shows the first relief team that counts as on its way, if any does, and that the team
+  that's offered is the first in line of those that could be, for relief or for a job.
+- That a team which is offered and really sent, or is shown as on its way, arrives if it follows its
+  route as that's revised.
 - That a whole drill with jobs has the same calls for relief as one that sends the same teams in
   without jobs.
 - That a whole drill goes on after a correction as it would have with the right figure, if it then has

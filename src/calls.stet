@@ -365,6 +365,8 @@ fn withdrawals(board: Board, standing: [Call]) -> List<Withdrawal> {
       }
     }
 
+    invariant every withdrawal in leaving { has_cause(:withdraw(withdrawal), board, standing) }
+
     reason =
       own_reason(board, standing, team, has_standby) else handover(team, at_work) else continue
     route = board.building.route(team.place, outside)

@@ -59,11 +59,14 @@ spec fn has_air_for(board: Board, crew: Crew, seconds: Int) -> Bool {
 pub spec fn can_still_reach(board: Board, team: Team, route: Route?) -> Bool {
   some(found) = route else return true
 
-  every index, leg in found.legs {
-    from = if index == 0 { team.place } else { found.legs[index - 1].to }
-    time = finishes_at(board, team, found.legs[..index + 1])
-    is_in_time(board, team, from, time) and is_in_time(board, team, leg.to, time)
-  }
+  every index in 0..found.legs.size { ends_leg_in_time(board, team, found.legs, index) }
+}
+
+spec fn ends_leg_in_time(board: Board, team: Team, legs: [Leg], index: Int) -> Bool {
+  leg = legs.get(index) else return false
+  time = finishes_at(board, team, legs[..index + 1])
+  is_in_time(board, team, legs[..index].last()?.to else team.place, time)
+    and is_in_time(board, team, leg.to, time)
 }
 
 // The first leg ends that passage's time after the team's last checkpoint, or now if that's later.
@@ -128,6 +131,41 @@ pub fn first_to_work(board: Board, crews: [Crew], route: Route, job: Job) -> Siz
   to_arrive = seconds_needed(board, route) + 1
   to_stay = route.seconds + job.work_seconds + seconds_to_rescue(board, job.place)
   first_with_air(board, crews, max(to_arrive, to_stay))
+}
+
+// Whether a team that's inside has the air for a route from its last checkpoint.
+pub fn will_arrive(board: Board, team: Team, route: Route?) -> Bool {
+  proved require board.building.has_place(team.place)
+  proved require any goal: Place { board.building.is_route(route, team.place, goal) }
+
+  claim result == can_still_reach(board, team, route)
+
+  some(found) = route else return true
+  var place = team.place, time = Int(team.passed_at)
+  for index, leg in found.legs {
+    invariant place == (found.legs[..index].last()?.to else team.place)
+    invariant time == finishes_at(board, team, found.legs[..index])
+    invariant index == 0 or time >= board.now
+    invariant every done in 0..index { ends_leg_in_time(board, team, found.legs, done) }
+
+    time = max(time + board.building.passages[leg.passage].seconds, board.now)
+    prove time == finishes_at(board, team, found.legs[..index + 1])
+    if not (may_be_at(board, team, place, time) and may_be_at(board, team, leg.to, time)) {
+      return false
+    }
+
+    place = leg.to
+  }
+
+  true
+}
+
+fn may_be_at(board: Board, team: Team, place: Place, time: Int) -> Bool {
+  require board.building.has_place(place)
+
+  claim result == is_in_time(board, team, place, time)
+
+  board.building.way_out(place) is some(walk) and time < team.turn_back_at(board.procedure, walk)
 }
 
 fn first_with_air(board: Board, crews: [Crew], seconds: Int) -> Size? {

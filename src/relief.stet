@@ -2,7 +2,7 @@
 
 import ./board { Board }
 import ./building { Route, outside }
-import ./reach { can_reach, can_still_reach, first_to_reach }
+import ./reach { can_reach, can_still_reach, first_to_reach, will_arrive }
 import ./team { Team }
 import ./units { Place, TeamId }
 
@@ -31,7 +31,7 @@ pub type ReliefReason =
 pub type Responder =
   // Send this standby team. If there's a route, it has the air to get to the end of it.
   | send(TeamId)
-  // This team has been sent.
+  // This team has been sent, and is the first to have gone in of those that can still get there.
   | on_its_way(TeamId)
   // No ready team can reach it, or none can go until another is ready to stand by.
   | nobody
@@ -235,13 +235,16 @@ fn relief_for(board: Board, team: Team, leaving: [TeamId]) -> Relief? {
   }
 
   reason = try relief_reason(board, team)
-  var responder = Responder.nobody, start = outside
-  if board.inside.first_where(other => is_helping(other, team, leaving)) is some(helper) {
-    (responder, start) = (:on_its_way(helper.id), helper.place)
+  goal = destination(board, team)
+  for helper in board.inside {
+    if not is_helping(helper, team, leaving) { continue }
+    route = board.building.route(helper.place, goal)
+    if will_arrive(board, helper, route) {
+      return Relief { team: team.id, reason, responder: :on_its_way(helper.id), route }
+    }
   }
 
-  route = board.building.route(start, destination(board, team))
-  Relief { team: team.id, reason, responder, route }
+  Relief { team: team.id, reason, responder: :nobody, route: board.building.route(outside, goal) }
 }
 
 // Offers each call that names nobody the first team left that can reach it, and keeps one back.

@@ -180,7 +180,7 @@ test "with one more bar it's offered, and arrives" {
   expect drill.calls_for_help() == [relieve(1, :out_of_contact, :on_its_way(2), no_legs)]
 }
 
-test "if no team can get there, another is called for, and the officer may still send one" {
+test "if no team can get there, another is called for, and one that's sent anyway doesn't count" {
   var drill = with_silent_crew([small_sets(2, 244), small_sets(3, 244)])
   expect drill.calls_for_help()
     == [relieve(1, :out_of_contact, :nobody, to_cellar), :ready_teams(1)]
@@ -188,7 +188,8 @@ test "if no team can get there, another is called for, and the officer may still
   drill.report(150, :checked_in(ordinary_sets(4)))
   expect drill.calls_for_help() == [relieve(1, :out_of_contact, :send(4), to_cellar)]
   drill.report(160, :sent_to_relieve(Dispatch { team: 2, relieves: 1 }))
-  expect drill.calls_for_help() == [relieve(1, :out_of_contact, :on_its_way(2), to_cellar)]
+  expect drill.calls_for_help() == [relieve(1, :out_of_contact, :send(4), to_cellar)]
+  expect drill.status().inside.size == 2 and drill.withdrawals() == [(1, :out_of_contact)]
 }
 
 test "a team that would be called out at a checkpoint on the way is passed over" {
