@@ -1,7 +1,7 @@
 // The board as the officer sees it at one moment.
 
 import ./board { Board }
-import ./building { Walk }
+import ./building { Route, Walk }
 import ./jobs { current_team, due_time, is_cover }
 import ./report { Job }
 import ./team { Crew, Member, Team, relief_seconds }
@@ -30,6 +30,10 @@ pub data TeamStatus {
   // The member who sets the turn-back time.
   first_to_leave: Tally,
   members: List<MemberStatus>,
+  // The quickest open route from its last checkpoint to its job's place, or, for a relief team, to
+  // where a call for its crew would lead. None if there isn't one, or the team has been called out,
+  // or is neither on a job nor relief.
+  route_ahead: Route?,
 }
 
 pub data Timing {
@@ -146,6 +150,7 @@ fn team_status(board: Board, team: Team) -> TeamStatus {
     timing: timing(board, team),
     first_to_leave: team.first_to_leave(board.procedure).tally,
     members: team.members.map(member => member_status(member, board.now, way_out)),
+    route_ahead: none,
   }
 }
 

@@ -362,6 +362,7 @@ fn Model.team_status(self, team: u32, party: Party) -> TeamStatus {
     timing,
     first_to_leave: first.tally,
     members,
+    route_ahead: none,
   }
 }
 
