@@ -244,12 +244,12 @@ export fn Drill.calls(self) -> List<Call> {
   @standing
 }
 
-// Returns everyone who is on the board, with their air and their times, and the open jobs.
+// Returns everyone who is on the board, with their air, times and routes, and the open jobs.
 export fn Drill.status(self) -> Status {
-  claim result.shows(@board, withdrawn_in(@standing))
+  claim result.shows(@board, @standing)
   claim never panics
 
-  Status.of(@board, called_out(@standing))
+  Status.of(@board, @standing)
 }
 
 // Returns the timeline, without its first `skip` entries. Pass 0 for the debriefing, or the number

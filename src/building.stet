@@ -192,6 +192,12 @@ spec fn Building.takes_at_least(self, seconds: Int, from: Place, to: Place) -> B
   }
 }
 
+// As `is_route`, but no other is quicker, wherever it begins and ends.
+pub spec fn Building.is_quickest(self, route: Route?, from: Place, to: Place) -> Bool {
+  @is_route(route, from, to)
+    and if route is some(found) { @takes_at_least(found.seconds, from, to) }
+}
+
 pub spec fn Building.is_open(self, route: Route?) -> Bool {
   if route is some(found) {
     every leg in found.legs { not @blocked.has(leg.passage) }

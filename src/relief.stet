@@ -57,11 +57,16 @@ pub spec fn is_in_danger(board: Board, team: Team) -> Bool {
     or ReliefReason.low_air.applies(board, team)
 }
 
+// Where a call for relief for this team leads.
+pub spec fn search_place(board: Board, team: Team) -> Place {
+  if ReliefReason.left_behind.applies(board, team) { team.last_inside } else { team.place }
+}
+
 // Whether a call for relief has a true reason, names a team that can answer it, and has a true
 // route from where that team is.
 pub spec fn Relief.is_sound(self, board: Board) -> Bool {
   any team in board.inside {
-    goal = if ReliefReason.left_behind.applies(board, team) { team.last_inside } else { team.place }
+    goal = search_place(board, team)
     team.id == @team and @reason.applies(board, team) and match @responder {
       :on_its_way(id) => any helper in board.inside {
         helper.id == id

@@ -2,7 +2,9 @@
 
 import ./board { Board }
 import ./building { Route, Walk }
+import ./calls { Call, are_consistent, called_out, is_sound, withdrawn_in, withdraws }
 import ./jobs { current_team, due_time, is_cover }
+import ./relief { search_place }
 import ./report { Job }
 import ./team { Crew, Member, Team, relief_seconds }
 import ./units { Place, Seconds, Tally, TeamId }
@@ -69,7 +71,7 @@ pub data JobStatus {
 }
 
 // Whether the officer sees everyone who is on the board and nobody else, with their true numbers.
-pub spec fn Status.shows(self, board: Board, leaving: [TeamId]) -> Bool {
+pub spec fn Status.shows(self, board: Board, calls: [Call]) -> Bool {
   @now == board.now
     and @waiting == board.waiting
     and (every id: TeamId {
@@ -77,8 +79,41 @@ pub spec fn Status.shows(self, board: Board, leaving: [TeamId]) -> Bool {
     })
     and @inside.size == board.inside.size
     and (every index, team in board.inside { @inside[index].shows(board, team) })
+    and (every index, team in board.inside {
+      is_route_ahead(@inside[index].route_ahead, board, team, calls)
+    })
     and @jobs.size == board.jobs.size
-    and every index, job in board.jobs { @jobs[index].shows(board, job, leaving) }
+    and every index, job in board.jobs { @jobs[index].shows(board, job, withdrawn_in(calls)) }
+}
+
+// Whether a team has the quickest open route to where it's bound, and none if it's bound nowhere.
+// One that a call shows as on its way has that call's route, which is only tested to be quickest.
+spec fn is_route_ahead(route: Route?, board: Board, team: Team, calls: [Call]) -> Bool {
+  (every call in calls {
+    if call is :relieve(relief) and relief.responder == :on_its_way(team.id) {
+      route == relief.route
+    }
+  })
+    and (every goal: Place {
+      if is_bound_for(goal, board, team, calls) {
+        board.building.is_route(route, team.place, goal)
+          and (is_on_its_way(team, calls) or board.building.is_quickest(route, team.place, goal))
+      }
+    })
+    and (route is none or any goal: Place { is_bound_for(goal, board, team, calls) })
+}
+
+spec fn is_on_its_way(team: Team, calls: [Call]) -> Bool {
+  any call in calls {
+    call is :relieve(relief) and relief.responder == :on_its_way(team.id)
+  }
+}
+
+spec fn is_bound_for(goal: Place, board: Board, team: Team, calls: [Call]) -> Bool {
+  not withdraws(calls, team.id) and match team.relieves {
+    some(id) => any crew in board.inside { crew.id == id and goal == search_place(board, crew) }
+    none => team.turn?.place == goal and board.has_job(goal)
+  }
 }
 
 spec fn JobStatus.shows(self, board: Board, job: Job, leaving: [TeamId]) -> Bool {
@@ -124,10 +159,13 @@ spec fn MemberStatus.shows(self, member: Member, now: Seconds, way_out: Walk?) -
     }
 }
 
-// `leaving` has the teams that have been called out.
-pub fn Status.of(board: Board, leaving: [TeamId]) -> Status {
-  claim result.shows(board, leaving)
+// `calls` are those that stand.
+pub fn Status.of(board: Board, calls: [Call]) -> Status {
+  proved require are_consistent(calls) and every call in calls { is_sound(call, board, calls) }
 
+  claim result.shows(board, calls)
+
+  leaving = called_out(calls)
   Status {
     now: board.now,
     waiting: board.waiting,

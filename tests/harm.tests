@@ -2,7 +2,7 @@
 // says gets them out with air to spare. This knows nothing of how the times are worked out.
 
 import /drill { Drill }
-import /src/building { Passage, Route }
+import /src/building { Leg, Passage, Route }
 import /src/calls { Call, called_out }
 import /src/fixtures {
   Academy, Rooms, assigned, corrected, house, job_opened, pair, passages_of, passed, reading, usual,
@@ -276,19 +276,20 @@ fn with_silent_team(passages: [Passage], place: u32, relief_delay: u32, set: Wea
   drill
 }
 
+// This makes many routes equally quick, so that a revised one could take another way.
+fn with_round_times(rooms: Rooms) -> List<Passage> {
+  passages_of(rooms).map(way => Passage { ..way, seconds: 30 + 30 * (way.seconds % 2) })
+}
+
 test "the team that's offered is the first that would arrive, if each were really sent" (
   rooms: Rooms,
-  // This makes many routes equally quick, so that a revised one could take another way.
   are_times_round: Bool,
   place: u8,
   relief_delay: u8,
   cylinder_ml: CylinderSize,
   litres_per_minute: Litres,
 ) {
-  var passages = passages_of(rooms)
-  if are_times_round {
-    for edit way in passages { way.seconds = 30 + 30 * (way.seconds % 2) }
-  }
+  passages = if are_times_round { with_round_times(rooms) } else { passages_of(rooms) }
 
   // Closes in on the least pressure that's enough, so that both sides of it are tried.
   var low: u16 = 61, high: u16 = 400
@@ -417,6 +418,53 @@ test "if the officer answers each call within the relief delay, a job's place is
   }
 
   panic("the job was never handed over twice")
+}
+
+fn route_ahead(drill: Drill, team: u32) -> Route? {
+  status = drill.status()
+  status.inside.first_where(shown => shown.team == team)?.route_ahead
+}
+
+test "a team that follows its route ahead gets to its job, and never meets a blockage" (
+  rooms: Rooms,
+  are_times_round: Bool,
+  room: u8,
+  // Before each leg, a passage may be blocked, or cleared again.
+  changes: List<u8?>,
+) {
+  passages = if are_times_round { with_round_times(rooms) } else { passages_of(rooms) }
+  goal = 1 + u32(room % rooms.size)
+  var drill =
+    Drill.new(u32(rooms.size + 1), passages, Procedure { ..usual, reading_interval: 9000 })
+  for team in 1..=2 { drill.report(0, :checked_in(pair(u32(team)))) }
+  drill.report(0, job_opened(goal, 1))
+  offered = call_to_take_over(drill)?.route else panic("nothing is blocked")
+  drill.report(0, assigned(1, goal))
+
+  var now: u32 = 0, place: u32 = 0, blocked = Set<u32>(), walked = List<Leg>()
+  while place != goal {
+    if changes.get(walked.size) is some(some(number)) {
+      passage = u32(number % passages.size)
+      if blocked.has(passage) { _ = blocked.swap_remove(passage) } else { _ = blocked.add(passage) }
+      drill.report(now, if blocked.has(passage) { :blocked(passage) } else { :cleared(passage) })
+    }
+
+    leg = route_ahead(drill, 1)?.legs.first() else {
+      is_job_cut_off = call_to_take_over(drill) is some(call) and call.route is none
+      expect is_job_cut_off or called_out(drill.calls()).has(1)
+      return
+    }
+
+    way = passages[leg.passage]
+    expect not blocked.has(leg.passage)
+    expect [(way.from, way.to), (way.to, way.from)].has((place, leg.to))
+    (now, place) = (now + way.seconds, leg.to)
+    drill.report(now, passed(1, place))
+    walked.push(leg)
+  }
+
+  // Its air was judged by the route that was offered, so an equally quick one won't do.
+  if changes.all(change => change is none) { expect walked == offered.legs }
 }
 
 // A team's number, a place or a passage, in a drill in the house with five teams.

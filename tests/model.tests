@@ -317,13 +317,17 @@ fn Model.send(edit self, team: u32, relieves: u32?) fails Refusal {
   }
 }
 
-fn Model.status(self) -> Status {
+// `given` is the library's status, and is only used for its routes.
+fn Model.status(self, given: Status) -> Status {
   Status {
     now: u32(@now),
     waiting: @waiting()
       .map(team => Crew { team, wearers: @members(team).map(each => each.wearer()) }),
     standby: @ready(),
-    inside: @inside.map((team, party) => @team_status(team, party)),
+    inside: @inside.map((team, party) => {
+      route = given.inside.first_where(shown => shown.team == team)?.route_ahead
+      @team_status(team, party, @route_ahead(team, party, route))
+    }),
     jobs: @jobs.keys().map(place => @job_status(place)),
   }
 }
@@ -337,7 +341,21 @@ fn Model.first_to_leave(self, team: u32) -> Person {
   @members(team).sorted_by(person => @reserve_at(person))[0]
 }
 
-fn Model.team_status(self, team: u32, party: Party) -> TeamStatus {
+fn Model.route_ahead(self, team: u32, party: Party, given: Route?) -> Route? {
+  if party.called_out is not none { return none }
+  for call in @standing {
+    if call is :relieve(relief) and relief.responder == :on_its_way(team) { return relief.route }
+  }
+
+  goal = match party.relieves {
+    some(crew) => @where_to_look(@inside[crew])
+    none => try @jobs.keys().first_where(place => @jobs[place].teams.has(team))
+  }
+
+  @checked_route(given, party.place, goal)
+}
+
+fn Model.team_status(self, team: u32, party: Party, take route_ahead: Route? = none) -> TeamStatus {
   first = @first_to_leave(team)
   way_out = @way_out(party.place)
   timing = way_out.map(walk => Timing {
@@ -362,7 +380,7 @@ fn Model.team_status(self, team: u32, party: Party) -> TeamStatus {
     timing,
     first_to_leave: first.tally,
     members,
-    route_ahead: none,
+    route_ahead,
   }
 }
 
@@ -731,7 +749,7 @@ fn refusal_of(attempt: fn() fails Refusal) -> Refusal? {
 
 fn expect_agreement(drill: Drill, model: Model) {
   expect drill.calls() == model.standing
-  expect drill.status() == model.status()
+  expect drill.status() == model.status(drill.status())
 }
 
 // Most runs would never get a team inside without this.
