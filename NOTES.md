@@ -10,7 +10,8 @@ None.
 3. No team goes in unless another is ready outside, not even a relief team.
 4. Everyone stays on the board until they themselves are checked out, and nobody is on it twice.
 5. A team whose time is up is called out, and that call is never taken back, even by a correction.
-6. Nobody is directed through a blocked passage, and a team that's cut off gets a call for relief.
+6. Nobody is directed through a blocked passage, by a call or by their route ahead, and a team that's
+   cut off gets a call for relief.
 7. The timeline has every report and every call, in order, and is never rewritten.
 8. Once a team inside has been partly checked out for the grace, there's a call for relief for it.
 9. A team that's offered with a route, is sent at once and keeps to its plan arrives without being

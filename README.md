@@ -64,7 +64,7 @@ int main(void) {
 | `advance` | Moves the clock. Call it every second, since calls are only made when you call. |
 | `report` | Moves the clock, and takes one event. It returns a refusal if it can't accept it. |
 | `calls` | Returns what the officer has to do now. |
-| `status` | Returns everyone on the board, with their air and their team's times, and the open jobs. |
+| `status` | Returns everyone on the board, with their air, their team's times and route ahead, and the open jobs. |
 | `timeline` | Returns the reports, refusals, turn-back times, due times and calls so far. |
 
 Free what the last three return with their `drill_drop_…` functions, and use a drill from one thread
@@ -99,6 +99,12 @@ the process. [hosts/c/debrief.h](hosts/c/debrief.h) puts a timeline into words.
   checkpoint (or else went in), or now if that's later. With no route, or no legs, it counts unless it
   has been called out. The call names the first to have gone in of those that count, and if none does,
   it's served as if nobody had been sent. No team is called out for this, and one can count again.
+- **The route ahead,** which `status` gives each team inside, is the quickest open route from its last
+  checkpoint to its job's place, or, for a relief team, to where a call for its crew would lead. It has
+  no legs once the team is there. There's none if the team has been called out, is neither on a job nor
+  relief, or has no open route there. A team that a call shows as on its way has that call's route.
+  Direct teams by `route_ahead`, and not by the route that they set out with: no call or timeline entry
+  says that it has changed, so read it again after each report, and before each leg.
 
 | Call | When | Until |
 |-|-|-|
@@ -155,8 +161,8 @@ REPORT(3000, job_closed, 1);                               // Calls the job's te
   job's place, less the relief time for that place. There's none without a current team and an open
   route. `status` shows both, and the timeline has a `job_retimed` entry when either changes.
 - **A call to take over** has the quickest open route from the outside. It ends once a team with time
-  in hand is assigned, so keep that route. Jobs are listed, and offered teams, in the order that they
-  were opened, after relief has been served.
+  in hand is assigned, so from then on use that team's `route_ahead`. Jobs are listed, and offered
+  teams, in the order that they were opened, after relief has been served.
 - **The team that's offered** is the first, in order of check-in, that isn't offered already, can reach
   the place as a relief team must, and would then have `work_seconds` until its turn-back time. One
   ready team is still kept back. With no route, nobody is offered.
@@ -208,10 +214,10 @@ These hold for every sequence of calls from C. They're about the library's estim
   off only if there's no open route at all.
 - A call's route leads where the call says, leg by leg, in the time that it says, and uses no passage
   that's reported blocked and not yet cleared. A call has no route only if there is none.
-- A route is revised only while its call stands. A call to take over usually ends when a team is
-  assigned, so the route that you keep for that team may later be blocked.
-- A route to or from the outside is the quickest. This rests on the proofs that come with Stet's
-  graph library.
+- The same goes for the route ahead of a team that's on a job or is relief, until it's called out. No
+  other team has one. A relief team that a call shows as on its way has that call's route.
+- Every route is the quickest, except perhaps one between two rooms for a relief team that a call shows
+  as on its way. This rests on the proofs that come with Stet's graph library.
 
 **The board**
 - A report is refused exactly if its time is in the past, it assigns a team that has been called out,

@@ -239,16 +239,39 @@ pub fn Building.route(self, from: Place, to: Place) -> Route? {
     return @nearby_route(from, to) else @follow(@ways.search(to), from, to)
   }
 
+  @route_by(@ways.from_outside, outside, to)
+}
+
+// The same, by the proved search alone. That's slower between two rooms, but can't panic.
+pub fn Building.proved_route(self, from: Place, to: Place) -> Route? {
+  require @has_place(from), @has_place(to)
+
+  claim @is_quickest(result, from, to)
+
+  if from == to { return Route { legs: [], seconds: 0 } }
+  if from == outside { return @route_by(@ways.from_outside, outside, to) }
+
+  // A search from the far end could settle a tie differently, and so lead a team off the route that
+  // its air was judged by.
+  @route_by(@ways.search(from), from, to)
+}
+
+// Returns the route that a search found from where it began.
+fn Building.route_by(self, paths: graph.ShortestPaths, start: Place, to: Place) -> Route? {
+  proved require @has_place(start) and @has_place(to) and @ways.found(paths, start)
+
+  claim @is_quickest(result, start, to)
+
   prove every legs: List<Leg> {
-    if @leads(legs, outside, to) {
-      @ways.from_outside.has_path(to) and @ways.from_outside.cost_spec(to) <= @seconds_along(legs)
+    if @leads(legs, start, to) {
+      paths.has_path(to) and paths.cost_spec(to) <= @seconds_along(legs)
     }
   } by {
-    route_is_no_shortcut(self, @ways.from_outside, outside, legs, outside, to)
+    route_is_no_shortcut(self, paths, start, legs, start, to)
   }
 
-  way_out = try @follow(@ways.from_outside, to, outside)
-  Route { legs: @retrace(way_out.legs, to), seconds: way_out.seconds }
+  way_back = try @follow(paths, to, start)
+  Route { legs: @retrace(way_back.legs, to), seconds: way_back.seconds }
 }
 
 // Looks for a route by a search that stops as soon as it arrives, which takes under half as long as

@@ -318,7 +318,7 @@ fn relief_reason(board: Board, team: Team) -> ReliefReason? {
   if board.now >= team.relief_due_at(board.procedure, way_out) { :low_air } else { none }
 }
 
-fn destination(board: Board, team: Team) -> Place {
+pub fn destination(board: Board, team: Team) -> Place {
   if team.has_left_behind(board.procedure, board.now) { team.last_inside } else { team.place }
 }
 

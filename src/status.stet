@@ -4,7 +4,7 @@ import ./board { Board }
 import ./building { Route, Walk }
 import ./calls { Call, are_consistent, called_out, is_sound, withdrawn_in, withdraws }
 import ./jobs { current_team, due_time, is_cover }
-import ./relief { search_place }
+import ./relief { destination, search_place }
 import ./report { Job }
 import ./team { Crew, Member, Team, relief_seconds }
 import ./units { Place, Seconds, Tally, TeamId }
@@ -170,15 +170,17 @@ pub fn Status.of(board: Board, calls: [Call]) -> Status {
     now: board.now,
     waiting: board.waiting,
     standby: board.standby_teams(),
-    inside: board.inside.map(team => team_status(board, team)),
+    inside: board.inside.map(team => {
+      team_status(board, team, route_ahead(board, team, calls, leaving))
+    }),
     jobs: board.jobs.map(job => job_status(board, job, leaving)),
   }
 }
 
-fn team_status(board: Board, team: Team) -> TeamStatus {
+fn team_status(board: Board, team: Team, take route: Route?) -> TeamStatus {
   require board.building.has_place(team.place)
 
-  claim result.shows(board, team)
+  claim result.shows(board, team), result.route_ahead == old route
 
   way_out = board.building.way_out(team.place)
   TeamStatus {
@@ -188,8 +190,34 @@ fn team_status(board: Board, team: Team) -> TeamStatus {
     timing: timing(board, team),
     first_to_leave: team.first_to_leave(board.procedure).tally,
     members: team.members.map(member => member_status(member, board.now, way_out)),
-    route_ahead: none,
+    route_ahead: route,
   }
+}
+
+fn route_ahead(board: Board, team: Team, calls: [Call], leaving: [TeamId]) -> Route? {
+  proved require any other in board.inside { identical(other, team) }
+  proved require are_consistent(calls) and every call in calls { is_sound(call, board, calls) }
+  proved require every id: TeamId { leaving.has(id) == withdraws(calls, id) }
+
+  claim is_route_ahead(result, board, team, calls)
+
+  if leaving.has(team.id) { return none }
+
+  if team.relieves is some(id) {
+    crew = try board.inside.first_where(other => other.id == id)
+    goal = destination(board, crew)
+    prove is_bound_for(goal, board, team, calls)
+    for call in calls {
+      if call is :relieve(relief) and relief.responder == :on_its_way(team.id) {
+        return relief.route
+      }
+    }
+
+    return board.building.proved_route(team.place, goal)
+  }
+
+  turn = try team.turn
+  if board.has_job(turn.place) { board.building.proved_route(team.place, turn.place) } else { none }
 }
 
 pub fn timing(board: Board, team: Team) -> Timing? {

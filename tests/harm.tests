@@ -560,6 +560,14 @@ fn Drill.play(edit self, moves: [(u8, Move)]) {
   }
 }
 
+// Returns the teams inside, with no route ahead for those that the other drill has called out.
+fn teams_beside(drill: Drill, other: Drill) -> List<TeamStatus> {
+  leaving = called_out(other.calls())
+  drill.status().inside.map(shown => {
+    if leaving.has(shown.team) { TeamStatus { ..shown, route_ahead: none } } else { shown }
+  })
+}
+
 test "once it's corrected, a slip leaves no trace but the withdrawals made meanwhile" (
   history: History,
   right: Fall,
@@ -597,7 +605,7 @@ test "once it's corrected, a slip leaves no trace but the withdrawals made meanw
   withdrawals = exact.calls().filter(call => call is :withdraw(_))
   has_same_withdrawals = slipped.calls().filter(call => call is :withdraw(_)) == withdrawals
   for index in 0..=later.size {
-    expect slipped.status().inside == exact.status().inside
+    expect teams_beside(slipped, exact) == teams_beside(exact, slipped)
     if has_same_withdrawals {
       expect slipped.status() == exact.status() and slipped.calls() == exact.calls()
     }
