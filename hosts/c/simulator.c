@@ -45,11 +45,8 @@ typedef struct {
 typedef struct {
   uint32_t id;
   Trainee pair[2];
-  bool is_inside, is_down, falls_on_stairs;
+  bool is_inside, has_job, is_down, falls_on_stairs;
   uint32_t heading_for, seconds_to_go;
-  // A call to take over ends when the team is assigned, so the team has to remember its route.
-  drill_Leg way_in[COUNT(places)];
-  size_t legs_in, legs_begun;
 } Team;
 
 static const Team roster[] = {
@@ -101,9 +98,17 @@ static void live_one_second(Team *team) {
   if (team->falls_on_stairs && team->heading_for == STAIRS) team->is_down = true;
 }
 
-static void walk_to_job(Team *team) {
-  if (team->seconds_to_go > 0 || team->legs_begun == team->legs_in) return;
-  set_off(team, team->way_in[team->legs_begun++]);
+// A call to take over ends when the team is assigned, so it goes by its route ahead.
+static void walk_to_jobs(void) {
+  drill_Status status = drill_Drill_status(&drill);
+  for (size_t i = 0; i < status.inside.size; i++) {
+    const drill_TeamStatus *shown = &status.inside.data[i];
+    Team *team = team_with_id(shown->team);
+    if (!team->has_job || !shown->route_ahead.is_some) continue;
+    const drill_LegList *legs = &shown->route_ahead.value.legs;
+    if (legs->size > 0) set_off(team, legs->data[0]);
+  }
+  drill_drop_Status(&status);
 }
 
 // The officer is too quick, and is refused until there's a standby team.
@@ -144,7 +149,6 @@ static void give_reading(uint32_t tally) {
 
 static void withdraw(const drill_Withdrawal *call) {
   Team *team = team_with_id(call->team);
-  team->legs_begun = team->legs_in;
   if (!call->route.is_some || team->seconds_to_go > 0) return;
   if (call->route.value.legs.size > 0) {
     set_off(team, call->route.value.legs.data[0]);
@@ -169,11 +173,7 @@ static void take_over(const drill_TakeOver *call) {
   if (!call->team.is_some) return;
   Team *team = team_with_id(call->team.value);
   if (!REPORT(assigned, {.team = team->id, .place = call->place})) return;
-
-  const drill_LegList *legs = &call->route.value.legs;
-  memcpy(team->way_in, legs->data, legs->size * sizeof *legs->data);
-  team->legs_in = legs->size;
-  team->is_inside = true;
+  team->is_inside = team->has_job = true;
 }
 
 static void answer_calls(void) {
@@ -218,7 +218,7 @@ static bool play(void (*begin)(void), void (*script)(void)) {
     }
     script();
     answer_calls();
-    for (size_t i = 0; i < COUNT(teams); i++) walk_to_job(&teams[i]);
+    walk_to_jobs();
   } while (++now < LONGEST_DRILL && is_anyone_inside());
 
   print_debrief(&drill, places);

@@ -151,6 +151,8 @@ static void test_a_job_and_its_refusals(void) {
   EXPECT(job->place == 3 && job->work_seconds == 300);
   EXPECT(job->current_team.is_some && job->current_team.value == 1);
   EXPECT(job->due_at.is_some && job->due_at.value == 1710);
+  const drill_RouteOrNone *ahead = &status.inside.data[0].route_ahead;
+  EXPECT(ahead->is_some && ahead->value.seconds == 120 && ahead->value.legs.data[2].to == 3);
   drill_drop_Status(&status);
   print_debrief(&drill, rooms);
   drill_drop_Drill(&drill);
