@@ -242,6 +242,11 @@ test "whatever else happens, someone whose team has partly checked out is looked
   }
 }
 
+fn route_ahead(drill: Drill, team: u32) -> Route? {
+  status = drill.status()
+  status.inside.first_where(shown => shown.team == team)?.route_ahead
+}
+
 // Sends a team for team 1, and returns whether it gets to the end without being called out.
 fn arrives(take drill: Drill, passages: [Passage], team: u32) -> Bool {
   now = drill.status().now
@@ -249,14 +254,13 @@ fn arrives(take drill: Drill, passages: [Passage], team: u32) -> Bool {
   walks_on(drill, passages, team, now)
 }
 
-// The same for a team that left its last checkpoint at `left_at`. It follows the call as it's
-// revised, a leg at a time.
+// The same for a team that left its last checkpoint at `left_at`. It follows its route ahead, a leg
+// at a time, whether or not the call counts on it.
 fn walks_on(take drill: Drill, passages: [Passage], team: u32, left_at: u32) -> Bool {
   var now = left_at
   loop {
-    relief = relief_for(drill, 1) else panic("the crew is still silent")
-    if relief.responder != :on_its_way(team) { return false }
-    leg = relief.route?.legs.first() else return true
+    if called_out(drill.calls()).has(team) { return false }
+    leg = route_ahead(drill, team)?.legs.first() else return true
     now = max(now + passages[leg.passage].seconds, drill.status().now)
     drill.report(now, passed(team, leg.to))
   }
@@ -306,7 +310,7 @@ test "the team that's offered is the first that would arrive, if each were reall
 // What happens to a relief team, or to the building around it.
 type Setback = strays_to(u8) | loses_air(FewBars) | collapse(u8) | cleared(u8) | dawdles
 
-test "whatever holds it up, a relief team that's still shown as on its way would arrive" (
+test "whatever holds it up, a relief team is shown as on its way exactly while it would arrive" (
   rooms: Rooms,
   place: u8,
   relief_delay: u8,
@@ -337,9 +341,8 @@ test "whatever holds it up, a relief team that's still shown as on its way would
       else => {}
     }
 
-    if relief_for(drill, 1)?.responder == :on_its_way(2) {
-      expect walks_on(drill, passages, 2, left_at)
-    }
+    is_shown = relief_for(drill, 1)?.responder == :on_its_way(2)
+    expect is_shown == walks_on(drill, passages, 2, left_at)
   }
 }
 
@@ -418,11 +421,6 @@ test "if the officer answers each call within the relief delay, a job's place is
   }
 
   panic("the job was never handed over twice")
-}
-
-fn route_ahead(drill: Drill, team: u32) -> Route? {
-  status = drill.status()
-  status.inside.first_where(shown => shown.team == team)?.route_ahead
 }
 
 test "a team that follows its route ahead gets to its job, and never meets a blockage" (
