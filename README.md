@@ -69,7 +69,9 @@ int main(void) {
 
 Free what the last three return with their `drill_drop_…` functions, and use a drill from one thread
 at a time. A bad number is refused, but a `kind` that doesn't exist, or running out of memory, ends
-the process. [hosts/c/debrief.h](hosts/c/debrief.h) puts a timeline into words.
+the process. `status` searches the plan for each team that's on its way between two rooms, which takes
+under a millisecond for 16 such teams in 900 rooms. [hosts/c/debrief.h](hosts/c/debrief.h) puts a
+timeline into words.
 
 ## How it decides
 - **Air.** Pressure falls from a person's last reading at their planned rate, or at the fastest that
@@ -186,7 +188,27 @@ REPORT(3000, job_closed, 1);                               // Calls the job's te
 - **A job's stay needn't cover the next changeover.** With a short stay and small sets, a team's due
   time can be past as soon as it's assigned. The call to take over then goes on, and offers the next
   team, until only the one that's kept back is left. So give a job a `work_seconds` that's longer than
-  the relief time for its place.
+  the relief time for its place. Even that may not be enough if a checkpoint on the way has a long
+  passage, since each team's report of it can call for the next.
+- **Only the latest reading can be corrected.** A slip that's noticed after the next accepted reading
+  stays in that person's measured rate.
+- **A correction takes back no withdrawal,** and a large slip calls the team out at once.
+- **A slip made outside can't be corrected** once the team has gone in. Until then a new reading
+  replaces it, but a low one for the only standby team has already called teams out.
+- **A check-out can't be undone.** That person's air is forgotten, even if they're still deep inside.
+  Relief is called after the grace, unless the rest of the team has checked out by then.
+- **A refused reading doesn't count as hearing from the team,** so its run of missed checks goes on.
+- **One member's answer ends a call for relief for silence,** though the others never answer. A relief
+  team stays inside, and still has its route ahead.
+- **A team is offered for where the call leads now,** even if the search is about to move further in.
+- **Offers aren't swapped between calls.** A crew can go without a team, though sharing the teams out
+  another way would have served every crew.
+- **A team that has never reported a checkpoint counts as at the outside,** so its call for low air is
+  served last.
+- **A refused report still moves the clock.** If its time is far ahead, that makes every call that would
+  be due by then, and true reports are refused until then.
+- **Relief can be called for a team that's walking out on time,** when it reports a checkpoint that has a
+  long passage.
 
 ## What's proved
 These hold for every sequence of calls from C. They're about the library's estimates as of your last
@@ -246,7 +268,8 @@ These hold for every sequence of calls from C. They're about the library's estim
   short of its turn-back time all the way, going by its planned rates and the passages as they are.
   That holds while the call's route keeps the same end.
 - A team that's shown as on its way was sent to that crew, and hasn't been called out. By its estimated
-  air, it would be short of its turn-back time all along the call's route, if there is one.
+  air, and the times that [How it decides](#how-it-decides) gives its legs, it would be short of its
+  turn-back time all along the call's route. Nothing is asked of its air if there's no route, or no legs.
 
 **Jobs**
 - Every open job has either a call to take over, or a current team whose due time is still ahead. The
@@ -282,7 +305,7 @@ under 2^56, and the graph library's own assumptions in its search between two ro
 - That a call shows the first relief team that counts as on its way, if any does, and that the team
   that's offered is the first in line of those that could be, for relief or for a job.
 - That a team which is offered and really sent, or is shown as on its way, arrives if it follows its
-  route as that's revised.
+  route ahead. Where routes are equally quick, that keeps to the one that was offered.
 - That a whole drill with jobs has the same calls for relief as one that sends the same teams in
   without jobs.
 - That a whole drill goes on after a correction as it would have with the right figure, if it then has

@@ -1,4 +1,6 @@
 # Reviews
+The owner has decided all 18 questions below. Cases 1, 2, 4, 5, 9, 10, 12, 14 and 16 led to changes, so
+they describe the program as it was. The rest stand as built, and are among README.md's limits.
 
 ## 2027-01-09, at 56b26d1
 **No bug found.**
