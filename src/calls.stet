@@ -370,7 +370,12 @@ fn withdrawals(board: Board, standing: [Call]) -> List<Withdrawal> {
     reason =
       own_reason(board, standing, team, has_standby) else handover(team, at_work) else continue
     route = board.building.route(team.place, outside)
-    leaving.push(Withdrawal { team: team.id, reason, route })
+    call = Withdrawal { team: team.id, reason, route }
+
+    // Without these steps, the search for the last invariant reaches its limit.
+    prove withdraws(standing, team.id) or applies(reason, board, team)
+    prove has_cause(:withdraw(call), board, standing)
+    leaving.push(call)
   }
 
   leaving
