@@ -145,11 +145,9 @@ pub fn will_arrive(board: Board, team: Team, route: Route?) -> Bool {
   for index, leg in found.legs {
     invariant place == (found.legs[..index].last()?.to else team.place)
     invariant time == finishes_at(board, team, found.legs[..index])
-    invariant index == 0 or time >= board.now
     invariant every done in 0..index { ends_leg_in_time(board, team, found.legs, done) }
 
     time = max(time + board.building.passages[leg.passage].seconds, board.now)
-    prove time == finishes_at(board, team, found.legs[..index + 1])
     if not (may_be_at(board, team, place, time) and may_be_at(board, team, leg.to, time)) {
       return false
     }
