@@ -1,81 +1,44 @@
 import ./src/building { Leg, Route }
-import ./src/calls { Withdrawal, WithdrawalReason }
-import ./src/fixtures { house, pair, passed, reading, usual }
-import ./src/relief { Relief, Responder }
-import ./src/report { Dispatch }
+import ./src/fixtures { pair, passed, reading, sent_to_relieve, usual }
+import ./src/relief { Relief }
 import ./src/timeline { Event, TurnBack }
-import ./src/units { TeamId }
-
-// With this, a test can let the air run down without giving readings.
-const no_readings: Procedure = Procedure { ..usual, reading_interval: 100_000 }
-
-// Team 1 went in at time 0 and is in the cellar, and teams 2 and 3 are standing by. Its air is down
-// to the reserve at 2400, it's 170 seconds from the outside, and it has to turn back at 1970.
-fn in_the_cellar(procedure: Procedure = no_readings) -> Drill {
-  var drill = Drill.new(5, house, procedure)
-  for team in 1..=3 { drill.report(0, :checked_in(pair(TeamId(team)))) }
-  drill.report(0, :sent_in(1))
-  drill.report(0, passed(1, 3))
-  drill
+import ./tests/drills {
+  places, reason_for, relief_for, with_round_numbers, withdraw, withdrawal_for,
 }
-
-fn Drill.withdrawal(self, team: TeamId) -> Withdrawal? {
-  for call in @calls() {
-    if call is :withdraw(withdrawal) and withdrawal.team == team { return withdrawal }
-  }
-
-  none
-}
-
-fn Drill.reason(self, team: TeamId) -> WithdrawalReason? { @withdrawal(team)?.reason }
-
-fn Drill.relief(self, team: TeamId) -> Relief? {
-  for call in @calls() {
-    if call is :relieve(relief) and relief.team == team { return relief }
-  }
-
-  none
-}
-
-fn sent_to_relieve(team: TeamId, relieves: TeamId) -> Report {
-  :sent_to_relieve(Dispatch { team, relieves })
-}
-
-fn places(route: Route?) -> List<u32>? { (try route).legs.map(leg => leg.to) }
 
 test "a team is called out at its turn-back time, and not before" {
-  var drill = in_the_cellar()
+  var drill = with_round_numbers()
   drill.advance(1969)
   expect drill.calls().is_empty()
 
   drill.advance(1970)
   legs = [Leg { passage: 2, to: 2 }, Leg { passage: 1, to: 1 }, Leg { passage: 0, to: 0 }]
   route = Route { legs, seconds: 120 }
-  expect drill.calls() == [:withdraw(Withdrawal { team: 1, reason: :time_up, route })]
+  expect drill.calls() == [withdraw(1, :time_up, route)]
 }
 
 test "a good reading doesn't undo a withdrawal that came due before it" {
-  var drill = in_the_cellar()
+  var drill = with_round_numbers()
   drill.report(1971, reading(11, 250))
   drill.report(1971, reading(12, 250))
-  expect drill.status().inside[0].timing?.turn_back_at == 3441 and drill.reason(1) == :time_up
+  expect drill.status().inside[0].timing?.turn_back_at == 3441 and reason_for(drill, 1) == :time_up
 }
 
 test "a sudden fall is noticed, however soon it comes after the last reading" {
-  var drill = in_the_cellar(usual)
+  var drill = with_round_numbers(usual)
   for tally in [11, 12] { drill.report(300, reading(Tally(tally), 270)) }
   drill.report(each(u32(330), 359, 360), reading(11, 240))
 
   // At 30 bar a minute, there are 6 minutes to the reserve, and getting out safely takes over 7.
   expect drill.status().inside[0].members[0].millibars_per_second == 500
-  expect drill.reason(1) == :time_up
+  expect reason_for(drill, 1) == :time_up
 }
 
 test "a withdrawal stands until the last member is checked out, and doesn't come back" {
-  var drill = in_the_cellar()
+  var drill = with_round_numbers()
   drill.report(2000, passed(1, 0))
   drill.report(2000, :checked_out(11))
-  expect drill.reason(1) == :time_up
+  expect reason_for(drill, 1) == :time_up
   drill.report(2000, :checked_out(12))
   expect drill.calls().is_empty()
 
@@ -85,17 +48,17 @@ test "a withdrawal stands until the last member is checked out, and doesn't come
 }
 
 test "a blocked route can bring a withdrawal at once, and changes the way that it gives" {
-  var drill = in_the_cellar()
+  var drill = with_round_numbers()
   drill.report(1900, :blocked(1))
-  expect drill.reason(1) == :time_up and places(drill.withdrawal(1)?.route) == [2, 4, 0]
+  expect reason_for(drill, 1) == :time_up and places(withdrawal_for(drill, 1)?.route) == [2, 4, 0]
   drill.report(1901, :blocked(3))
-  expect drill.reason(1) == :time_up and places(drill.withdrawal(1)?.route) is none
+  expect reason_for(drill, 1) == :time_up and places(withdrawal_for(drill, 1)?.route) is none
   drill.report(1902, :cleared(1))
-  expect drill.reason(1) == :time_up and places(drill.withdrawal(1)?.route) == [2, 1, 0]
+  expect reason_for(drill, 1) == :time_up and places(withdrawal_for(drill, 1)?.route) == [2, 1, 0]
 }
 
 test "a reading is called for when it's due, and the team is called out if it doesn't come" {
-  var drill = in_the_cellar(usual)
+  var drill = with_round_numbers(usual)
   drill.advance(299)
   expect drill.calls().is_empty()
   drill.advance(300)
@@ -105,73 +68,74 @@ test "a reading is called for when it's due, and the team is called out if it do
   expect drill.report(359, reading(12, 300)) fails :doubtful_reading
   expect drill.calls() == [:read_gauge(12)]
   drill.advance(360)
-  expect drill.reason(1) == :reading_overdue
+  expect reason_for(drill, 1) == :reading_overdue
 }
 
 test "one missed radio check calls for readings, and a second in a row for a withdrawal" {
-  var drill = in_the_cellar()
+  var drill = with_round_numbers()
   drill.report(10, :missed_check(1))
   expect drill.calls() == [:read_gauge(11), :read_gauge(12)]
   drill.report(20, reading(11, 298))
   drill.report(30, :missed_check(1))
-  expect drill.reason(1) is none
+  expect reason_for(drill, 1) is none
   drill.report(40, :missed_check(1))
-  expect drill.reason(1) == :out_of_contact
+  expect reason_for(drill, 1) == :out_of_contact
 }
 
 test "a team is called out when the last standby team is lost" {
-  var drill = in_the_cellar()
+  var drill = with_round_numbers()
   drill.report(10, :checked_out(21))
-  expect drill.reason(1) is none
+  expect reason_for(drill, 1) is none
   drill.report(20, reading(31, 100))
-  expect drill.reason(1) == :no_standby and drill.calls().has(:ready_teams(1))
+  expect reason_for(drill, 1) == :no_standby and drill.calls().has(:ready_teams(1))
 }
 
 test "nobody is left to work on after a teammate has come out" {
-  var drill = in_the_cellar()
+  var drill = with_round_numbers()
   drill.report(10, :checked_out(11))
-  expect drill.reason(1) == :split
+  expect reason_for(drill, 1) == :split
 }
 
 test "a refused report still moves the clock, and so the calls" {
-  var drill = in_the_cellar()
+  var drill = with_round_numbers()
   expect drill.report(1970, reading(99, 200)) fails :unknown_tally
-  expect drill.reason(1) == :time_up
+  expect reason_for(drill, 1) == :time_up
 }
 
 test "relief is called at the last second that gets it there before the reserve" {
-  var drill = in_the_cellar()
+  var drill = with_round_numbers()
   drill.advance(2400 - 90 - 170 - 1)
-  expect drill.relief(1) is none
+  expect relief_for(drill, 1) is none
 
   drill.advance(2400 - 90 - 170)
-  relief = drill.relief(1) else panic("relief is due")
+  relief = relief_for(drill, 1) else panic("relief is due")
   expect relief.reason == :low_air and relief.responder == :send(2)
   expect places(relief.route) == [1, 2, 3]
 }
 
 test "a team that turns back on time needs no relief" {
-  var drill = in_the_cellar()
+  var drill = with_round_numbers()
   for (now, place) in [(2070, 2), (2110, 1), (2140, 0)] {
     drill.advance(Seconds(now - 1))
-    expect drill.relief(1) is none
+    expect relief_for(drill, 1) is none
     drill.report(Seconds(now), passed(1, u32(place)))
   }
 
-  expect drill.relief(1) is none
+  expect relief_for(drill, 1) is none
 }
 
 test "a team that's cut off needs relief until a way is cleared" {
-  var drill = in_the_cellar()
+  var drill = with_round_numbers()
   drill.report(10, :blocked(2))
-  expect drill.relief(1) == Relief { team: 1, reason: :cut_off, responder: :send(2), route: none }
+  expect relief_for(drill, 1)
+    == Relief { team: 1, reason: :cut_off, responder: :send(2), route: none }
   drill.report(20, :cleared(2))
-  expect drill.relief(1) is none and drill.reason(1) == :cut_off
+  expect relief_for(drill, 1) is none and reason_for(drill, 1) == :cut_off
 }
 
-// As `in_the_cellar`, but the team has been silent, and team 2 went in for it at time 100.
+// As `with_round_numbers`, but the team has been silent, and team 2 went in for it at time 100.
 fn with_relief_sent() -> Drill {
-  var drill = in_the_cellar()
+  var drill = with_round_numbers()
   drill.report(10, :missed_check(1))
   drill.report(20, :missed_check(1))
   drill.report(100, sent_to_relieve(2, 1))
@@ -181,51 +145,51 @@ fn with_relief_sent() -> Drill {
 test "a relief team on its way is directed around a new blockage" {
   var drill = with_relief_sent()
   drill.report(130, passed(2, 1))
-  expect drill.relief(1)?.responder == :on_its_way(2)
-  expect places(drill.relief(1)?.route) == [2, 3]
+  expect relief_for(drill, 1)?.responder == :on_its_way(2)
+  expect places(relief_for(drill, 1)?.route) == [2, 3]
   drill.report(135, :blocked(1))
-  expect places(drill.relief(1)?.route) == [0, 4, 2, 3]
+  expect places(relief_for(drill, 1)?.route) == [0, 4, 2, 3]
 }
 
 test "a relief team that's called out itself no longer counts as help" {
   var drill = with_relief_sent()
   drill.report(200, reading(21, 70))
-  expect drill.reason(2) == :time_up and drill.relief(1)?.responder == :nobody
+  expect reason_for(drill, 2) == :time_up and relief_for(drill, 1)?.responder == :nobody
 }
 
 test "a relief team comes out once everyone that it went in for is checked out" {
   var drill = with_relief_sent()
   drill.report(500, :checked_out(11))
-  expect drill.reason(2) is none
+  expect reason_for(drill, 2) is none
   drill.report(500, :checked_out(12))
-  expect drill.reason(2) == :relief_done and drill.relief(1) is none
+  expect reason_for(drill, 2) == :relief_done and relief_for(drill, 1) is none
 }
 
 test "a relief team needs a standby team, and someone to relieve" {
-  var drill = in_the_cellar()
+  var drill = with_round_numbers()
   expect drill.report(0, sent_to_relieve(2, each(u32(2), 3, 9))) fails :team_not_inside
 
   drill.report(5, :sent_in(2))
   drill.report(10, :blocked(2))
-  expect drill.relief(1)?.responder == :nobody and drill.calls().has(:ready_teams(1))
+  expect relief_for(drill, 1)?.responder == :nobody and drill.calls().has(:ready_teams(1))
   expect drill.report(20, sent_to_relieve(3, 1)) fails :no_standby
 
   drill.report(30, :checked_in(pair(4)))
-  expect drill.relief(1)?.responder == :send(3) and not drill.calls().has(:ready_teams(1))
+  expect relief_for(drill, 1)?.responder == :send(3) and not drill.calls().has(:ready_teams(1))
   drill.report(40, sent_to_relieve(3, 1))
 }
 
 test "when two teams need relief, the one with less time is served first" {
-  var drill = in_the_cellar()
+  var drill = with_round_numbers()
   drill.report(0, :checked_in(pair(4)))
   drill.report(0, :sent_in(2))
   drill.report(100, passed(2, 3))
   drill.report(100, reading(22, 270))
   drill.report(110, :blocked(2))
-  expect drill.relief(2)?.responder == :send(3) and drill.relief(1)?.responder == :nobody
+  expect relief_for(drill, 2)?.responder == :send(3) and relief_for(drill, 1)?.responder == :nobody
 
   drill.report(120, :checked_in(pair(5)))
-  expect drill.relief(2)?.responder == :send(3) and drill.relief(1)?.responder == :send(4)
+  expect relief_for(drill, 2)?.responder == :send(3) and relief_for(drill, 1)?.responder == :send(4)
 }
 
 // Returns what's added to the timeline by one report, which may be refused.
@@ -236,7 +200,7 @@ fn Drill.events_of(edit self, now: Seconds, report: Report) -> List<Event> {
 }
 
 test "the timeline has what came due, then the report, and then what followed from it" {
-  var drill = in_the_cellar(usual)
+  var drill = with_round_numbers(usual)
   expect drill.events_of(300, reading(11, 240)) == [
     :called(:read_gauge(11)),
     :called(:read_gauge(12)),
@@ -249,7 +213,7 @@ test "the timeline has what came due, then the report, and then what followed fr
 }
 
 test "the timeline shows a call being revised by a blockage" {
-  var drill = in_the_cellar()
+  var drill = with_round_numbers()
   drill.advance(1970)
   [:reported(_), :retimed(turn_back), :revised(:withdraw(call))] =
     drill.events_of(1980, :blocked(1)) else panic("a blockage revises the time and the route")
@@ -257,13 +221,13 @@ test "the timeline shows a call being revised by a blockage" {
 }
 
 test "each call for the same person's reading is on the timeline" {
-  var drill = in_the_cellar(usual)
+  var drill = with_round_numbers(usual)
   drill.report(300, reading(11, 290))
   expect drill.events_of(600, reading(11, 280)).has(:called(:read_gauge(11)))
 }
 
 test "a refused report is on the timeline, which never goes back in time" {
-  var drill = in_the_cellar()
+  var drill = with_round_numbers()
   drill.advance(50)
   expect drill.events_of(40, :sent_in(2))
     == [:refused(Refused { report: :sent_in(2), why: :clock_went_back })]
@@ -271,7 +235,7 @@ test "a refused report is on the timeline, which never goes back in time" {
 }
 
 test "a quiet second adds nothing, and there's nothing past the end" {
-  var drill = in_the_cellar()
+  var drill = with_round_numbers()
   drill.advance(1970)
   size = u64(drill.timeline(0).size)
   drill.advance(1971)

@@ -3,7 +3,7 @@
 import ./board { Board }
 import ./building { Building, Leg, Passage, Route }
 import ./procedure { Procedure }
-import ./report { Assignment, Checkpoint, Correction, Job, Reading, Report }
+import ./report { Assignment, Checkpoint, Correction, Dispatch, Job, Reading, Report }
 import ./team { Crew, Wearer }
 import ./units { Bar, Place, Seconds, Tally, TeamId }
 
@@ -103,6 +103,10 @@ pub fn started(procedure: Procedure = usual) -> Board {
   for team in 1..=3 { board.apply(:checked_in(pair(TeamId(team)))) }
   board.apply(:sent_in(1))
   board
+}
+
+pub fn sent_to_relieve(team: TeamId, relieves: TeamId) -> Report {
+  :sent_to_relieve(Dispatch { team, relieves })
 }
 
 pub fn reading(tally: Tally, bar: Bar) -> Report { :reading(Reading { tally, bar }) }

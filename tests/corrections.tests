@@ -1,28 +1,14 @@
 // Correcting a mistyped reading, in drills that are worked out by hand.
 
 import /drill { Drill }
-import /src/calls { Call, WithdrawalReason }
-import /src/fixtures {
-  assigned, corrected, house, job_opened, ordinary_sets, passed, rare_readings, reading, to_cellar,
-  usual,
-}
-import /src/jobs { TakeOver }
-import /src/procedure { Procedure }
+import /src/calls { Call }
+import /src/fixtures { assigned, corrected, job_opened, ordinary_sets, passed, reading, usual }
 import /src/status { MemberStatus }
 import /src/timeline { TurnBack }
-import /src/units { Tally, TeamId }
+import /src/units { Tally }
+import ./drills { take_over, with_team_in_cellar, withdrawals }
 
 const cellar: u32 = 3
-
-// Team 1 went in at time 0, and reached the cellar at 120. Teams 2 and 3 wait outside.
-fn begin(procedure: Procedure = rare_readings) -> Drill {
-  var drill = Drill.new(5, house, procedure)
-  for team in 1..=3 { drill.report(0, :checked_in(ordinary_sets(TeamId(team)))) }
-  drill.report(0, :sent_in(1))
-  drill.report(120, passed(1, cellar))
-  expect drill.turn_back_at() == 1521
-  drill
-}
 
 // Returns tally 11's status.
 fn Drill.trainee(self) -> MemberStatus { @status().inside[0].members[0] }
@@ -33,12 +19,9 @@ fn Drill.turn_back_at(self) -> Int? { @status().inside[0].timing?.turn_back_at }
 
 fn Drill.first_to_leave(self) -> Tally { @status().inside[0].first_to_leave }
 
-fn Drill.withdrawals(self) -> List<(TeamId, WithdrawalReason)> {
-  @calls().filter_map(call => if call is :withdraw(out) { (out.team, out.reason) } else { none })
-}
-
 test "a correction gives back the time that a slip cost" {
-  var drill = begin()
+  var drill = with_team_in_cellar()
+  expect drill.turn_back_at() == 1521
   drill.report(300, reading(11, 216))
   expect drill.rate() == 280 and drill.turn_back_at() == 427
 
@@ -51,11 +34,11 @@ test "a correction gives back the time that a slip cost" {
   }
 
   drill.advance(1416)
-  expect drill.withdrawals() == [(1, :time_up)] and drill.calls().size == 1
+  expect withdrawals(drill) == [(1, :time_up)] and drill.calls().size == 1
 }
 
 test "a reading may be corrected again, to any figure under the pressure on going in" {
-  var drill = begin()
+  var drill = with_team_in_cellar()
   drill.report(300, reading(11, 216))
   drill.report(320, corrected(11, 299, 300))
   expect drill.rate() == 123 and drill.turn_back_at() == 1521 and drill.first_to_leave() == 12
@@ -68,7 +51,7 @@ test "a reading may be corrected again, to any figure under the pressure on goin
 }
 
 test "a correction has to be under the reading before, and keeps the rate that that gave" {
-  var drill = begin()
+  var drill = with_team_in_cellar()
   drill.report(300, reading(11, 240))
   drill.report(600, reading(11, 170))
   expect drill.rate() == 234 and drill.turn_back_at() == 640
@@ -79,15 +62,15 @@ test "a correction has to be under the reading before, and keeps the rate that t
 }
 
 test "a correction to a lower figure can call the team out at once" {
-  var drill = begin()
+  var drill = with_team_in_cellar()
   drill.report(300, reading(11, 281))
   drill.report(450, corrected(11, 218, 300))
   expect drill.rate() == 274 and drill.turn_back_at() == 446
-  expect drill.withdrawals() == [(1, :time_up)] and drill.calls().size == 1
+  expect withdrawals(drill) == [(1, :time_up)] and drill.calls().size == 1
 }
 
 test "a reading that was refused stays refused, and the next goes by the right figure" {
-  var drill = begin()
+  var drill = with_team_in_cellar()
   drill.report(300, reading(11, 216))
   expect drill.report(400, reading(11, 250)) fails :doubtful_reading
   drill.report(410, corrected(11, 261, 300))
@@ -98,11 +81,11 @@ test "a reading that was refused stays refused, and the next goes by the right f
 }
 
 test "a correction moves a job's due time, and ends the call to take over" {
-  var drill = begin()
+  var drill = with_team_in_cellar()
   drill.report(130, job_opened(cellar, 300))
   drill.report(130, assigned(1, cellar))
   drill.report(300, reading(11, 216))
-  call = Call.take_over(TakeOver { place: cellar, team: 2, route: to_cellar })
+  call = take_over(2)
   expect drill.status().jobs[0].due_at == 167 and drill.calls() == [call]
 
   earlier = drill.timeline(0)
@@ -120,7 +103,8 @@ test "a correction moves a job's due time, and ends the call to take over" {
 }
 
 test "a correction answers no call for a reading, and ends no run of missed checks" {
-  var drill = begin(usual)
+  var drill = with_team_in_cellar(procedure: usual)
+  expect drill.turn_back_at() == 1521
   both: List<Call> = [:read_gauge(11), :read_gauge(12)]
   drill.report(300, reading(11, 216))
   drill.report(300, reading(12, 265))
@@ -138,7 +122,7 @@ test "a correction answers no call for a reading, and ends no run of missed chec
 }
 
 test "only a reading from inside can be corrected" {
-  var drill = begin()
+  var drill = with_team_in_cellar()
   expect drill.report(200, corrected(11, 280, 0)) fails :nothing_to_correct
   drill.report(200, reading(21, 290))
   expect drill.report(200, corrected(21, 295, 200)) fails :nothing_to_correct
@@ -146,7 +130,7 @@ test "only a reading from inside can be corrected" {
 }
 
 test "a reading from before going in, or from an earlier time inside, can't be corrected" {
-  var drill = begin()
+  var drill = with_team_in_cellar()
   drill.report(200, reading(11, 270))
   for tally in [11, 12] { drill.report(210, :checked_out(Tally(tally))) }
   expect drill.report(210, corrected(11, 275, 200)) fails :unknown_tally
@@ -158,26 +142,26 @@ test "a reading from before going in, or from an earlier time inside, can't be c
 }
 
 test "a correction that comes too late mends the times, but takes no withdrawal back" {
-  var drill = begin()
+  var drill = with_team_in_cellar()
   drill.report(300, reading(11, 216))
   var in_time = copy drill
   in_time.report(426, corrected(11, 261, 300))
   expect in_time.calls().is_empty()
 
   drill.report(427, corrected(11, 261, 300))
-  expect drill.turn_back_at() == 1416 and drill.withdrawals() == [(1, :time_up)]
+  expect drill.turn_back_at() == 1416 and withdrawals(drill) == [(1, :time_up)]
 }
 
 test "a correction ends a call for relief that the slip caused" {
-  var drill = begin()
+  var drill = with_team_in_cellar()
   drill.report(300, reading(11, 126))
   expect drill.calls().any(call => call is :relieve(_))
   drill.report(310, corrected(11, 261, 300))
-  expect drill.withdrawals() == [(1, :time_up)] and drill.calls().size == 1
+  expect withdrawals(drill) == [(1, :time_up)] and drill.calls().size == 1
 }
 
 test "a correction goes by where the team is now" {
-  var drill = begin()
+  var drill = with_team_in_cellar()
   drill.report(300, reading(11, 281))
   drill.report(448, passed(1, 1))
   drill.report(450, corrected(11, 218, 300))
@@ -187,7 +171,7 @@ test "a correction goes by where the team is now" {
 }
 
 test "a slip that's noticed after the next reading doesn't overwrite that one" {
-  var drill = begin()
+  var drill = with_team_in_cellar()
   for (now, first, second) in [(300, 281, 275), (600, 200, 250)] {
     drill.report(u32(now), reading(11, u16(first)))
     drill.report(u32(now), reading(12, u16(second)))
@@ -204,7 +188,7 @@ test "a slip that's noticed after the next reading doesn't overwrite that one" {
 }
 
 test "correcting a reading that was refused doesn't overwrite the one before" {
-  var drill = begin()
+  var drill = with_team_in_cellar()
   drill.report(300, reading(11, 261))
   expect drill.report(600, reading(11, 322)) fails :doubtful_reading
   expect drill.report(610, corrected(11, 222, 600)) fails :not_latest_reading

@@ -3,28 +3,24 @@
 
 import /drill { Drill }
 import /src/building { Leg, Passage, Route }
-import /src/calls { Call, called_out }
+import /src/calls { called_out }
 import /src/fixtures {
-  Academy, Rooms, assigned, corrected, house, job_opened, pair, passages_of, passed, reading, usual,
-  wearer,
+  Academy, Rooms, assigned, corrected, house, job_opened, pair, passages_of, passed, reading,
+  sent_to_relieve, usual, wearer,
 }
-import /src/jobs { TakeOver }
 import /src/procedure { Procedure }
-import /src/relief { Relief, Responder }
-import /src/report { Dispatch, Report }
+import /src/relief { Responder }
+import /src/report { Report }
 import /src/status { TeamStatus }
 import /src/team { Crew, Wearer }
+import ./drills { call_to_take_over, relief_for, route_ahead, with_teams, withdrawal_for }
 
 // In millibars a second. The plan is for 100.
 type TrueRate = Int where 20 <= it <= 300
 
-// Returns none until the team is called out.
+// Returns none until team 1 is called out.
 fn route_out(drill: Drill) -> Route? {
-  for call in drill.calls() {
-    if call is :withdraw(withdrawal) { return withdrawal.route else panic("nothing is cut off") }
-  }
-
-  none
+  (try withdrawal_for(drill, 1)).route else panic("nothing is cut off")
 }
 
 test "a team that wanders until it's called out gets out with its reserve" (
@@ -35,9 +31,7 @@ test "a team that wanders until it's called out gets out with its reserve" (
   gauge_fails_at: u8,
   is_hallway_blocked: Bool,
 ) {
-  var drill = Drill.new(5, house, usual)
-  drill.report(0, :checked_in(pair(1)))
-  drill.report(0, :checked_in(pair(2)))
+  var drill = with_teams([pair(1), pair(2)], usual)
   drill.report(0, :sent_in(1))
   if is_hallway_blocked { drill.report(0, :blocked(1)) }
 
@@ -159,9 +153,7 @@ type FewBars = u16 where 1 <= it <= 40
 type History = List<Fall> where it.size <= 5
 
 fn turn_back_after(falls: [Fall]) -> Int {
-  var drill = Drill.new(5, house, usual), now: u32 = 0, bar: u16 = 300
-  drill.report(0, :checked_in(pair(1)))
-  drill.report(0, :checked_in(pair(2)))
+  var drill = with_teams([pair(1), pair(2)], usual), now: u32 = 0, bar: u16 = 300
   drill.report(0, :sent_in(1))
   for fall in falls {
     now += fall.seconds
@@ -181,14 +173,6 @@ test "losing the same air sooner never earns a team more time" (
   sooner = Fall { ..fall, seconds: min(fall.seconds, other_seconds) }
   later = Fall { ..fall, seconds: max(fall.seconds, other_seconds) }
   expect turn_back_after(history + [sooner]) <= turn_back_after(history + [later])
-}
-
-fn relief_for(drill: Drill, team: u32) -> Relief? {
-  for call in drill.calls() {
-    if call is :relieve(relief) and relief.team == team { return relief }
-  }
-
-  none
 }
 
 // What happens to a team of four, the last of whom never checks out.
@@ -242,15 +226,10 @@ test "whatever else happens, someone whose team has partly checked out is looked
   }
 }
 
-fn route_ahead(drill: Drill, team: u32) -> Route? {
-  status = drill.status()
-  status.inside.first_where(shown => shown.team == team)?.route_ahead
-}
-
 // Sends a team for team 1, and returns whether it gets to the end without being called out.
 fn arrives(take drill: Drill, passages: [Passage], team: u32) -> Bool {
   now = drill.status().now
-  drill.report(now, :sent_to_relieve(Dispatch { team, relieves: 1 }))
+  drill.report(now, sent_to_relieve(team, 1))
   walks_on(drill, passages, team, now)
 }
 
@@ -267,7 +246,7 @@ fn walks_on(take drill: Drill, passages: [Passage], team: u32, left_at: u32) -> 
 }
 
 // Team 1 is silent at `place`, and teams 2 and 3 wait. Team 2 has someone with this set.
-fn with_silent_team(passages: [Passage], place: u32, relief_delay: u32, set: Wearer) -> Drill {
+fn with_silence_at(passages: [Passage], place: u32, relief_delay: u32, set: Wearer) -> Drill {
   procedure = Procedure { ..usual, entry_bar: 61, relief_delay, reading_interval: 100_000 }
   place_count = 1 + (passages.map(way => max(way.from, way.to)).max() else 0)
   var drill = Drill.new(place_count, passages, procedure)
@@ -300,7 +279,7 @@ test "the team that's offered is the first that would arrive, if each were reall
   while low <= high {
     bar = (low + high) / 2
     set = Wearer { tally: 22, bar, cylinder_ml, litres_per_minute }
-    drill = with_silent_team(passages, u32(place % (rooms.size + 1)), relief_delay, set)
+    drill = with_silence_at(passages, u32(place % (rooms.size + 1)), relief_delay, set)
     first = [u32(2), 3].first_where(team => arrives(drill, passages, team))
     expect relief_for(drill, 1)?.responder == (first.map(team => Responder.send(team)) else :nobody)
     if first == 2 { high = bar - 1 } else { low = bar + 1 }
@@ -321,9 +300,9 @@ test "whatever holds it up, a relief team is shown as on its way exactly while i
 ) {
   passages = passages_of(rooms)
   set = Wearer { tally: 22, bar: 300, cylinder_ml, litres_per_minute }
-  var drill = with_silent_team(passages, u32(place % (rooms.size + 1)), relief_delay, set)
+  var drill = with_silence_at(passages, u32(place % (rooms.size + 1)), relief_delay, set)
   var now = drill.status().now, left_at = now, bar: u16 = 300
-  drill.report(now, :sent_to_relieve(Dispatch { team: 2, relieves: 1 }))
+  drill.report(now, sent_to_relieve(2, 1))
   for (seconds, setback) in setbacks {
     now += seconds
     drill.advance(now)
@@ -344,14 +323,6 @@ test "whatever holds it up, a relief team is shown as on its way exactly while i
     is_shown = relief_for(drill, 1)?.responder == :on_its_way(2)
     expect is_shown == walks_on(drill, passages, 2, left_at)
   }
-}
-
-fn call_to_take_over(drill: Drill) -> TakeOver? {
-  for call in drill.calls() {
-    if call is :take_over(take_over) { return take_over }
-  }
-
-  none
 }
 
 // A team that's walking to a job, and the checkpoints that it has yet to report, with their times.
@@ -487,7 +458,7 @@ fn Move.report(self) -> Report {
     :closes(place) => :job_closed(place)
     :assigns(team, place) => assigned(team, place)
     :sends(team) => :sent_in(team)
-    :relieves(team, relieves) => :sent_to_relieve(Dispatch { team, relieves })
+    :relieves(team, relieves) => sent_to_relieve(team, relieves)
     :reaches(team, place) => passed(team, place)
     :reads(team, bar) => reading(team * 10 + 1, bar)
     :misses(team) => :missed_check(team)
@@ -526,10 +497,6 @@ test "beside the same drill without jobs, relief is the same and nobody is calle
   }
 }
 
-fn withdrawal_of(drill: Drill, team: u32) -> Call? {
-  drill.calls().first_where(call => call is :withdraw(withdrawal) and withdrawal.team == team)
-}
-
 test "whatever happens outside, a relief team fares as it would with another team standing by" (
   // Each comes that many seconds after the one before.
   moves: List<(u8, Move)>,
@@ -547,7 +514,7 @@ test "whatever happens outside, a relief team fares as it would with another tea
     staffed.advance(now)
     short.report(now, move.report()) catch _ { continue }
     staffed.report(now, move.report())
-    expect withdrawal_of(short, 1) == withdrawal_of(staffed, 1)
+    expect withdrawal_for(short, 1) == withdrawal_for(staffed, 1)
   }
 }
 
@@ -617,8 +584,7 @@ test "once it's corrected, a slip leaves no trace but the withdrawals made meanw
 // Returns team 1's status at `now`, and whether the correction was accepted then. Tally 11 has
 // given these readings, as (time, bar).
 fn status_after(readings: [(u32, u16)], now: u32, correction: Report?) -> (TeamStatus, Bool) {
-  var drill = Drill.new(5, house, usual), is_accepted = true
-  for team in 1..=2 { drill.report(0, :checked_in(pair(u32(team)))) }
+  var drill = with_teams([pair(1), pair(2)], usual), is_accepted = true
   drill.report(0, :sent_in(1))
   for (at, bar) in readings { drill.report(at, reading(11, bar)) }
   drill.advance(now)

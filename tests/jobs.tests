@@ -2,16 +2,15 @@
 
 import /drill { Drill }
 import /src/building { Leg, Passage, Route }
-import /src/calls { Call, Withdrawal, WithdrawalReason }
+import /src/calls { Call }
 import /src/fixtures {
-  assigned, house, job_opened, ordinary_sets, passed, rare_readings, reading, round_by_yard,
-  small_sets, to_cellar, to_hall, to_yard,
+  assigned, job_opened, ordinary_sets, passed, reading, round_by_yard, sent_to_relieve, small_sets,
+  to_hall, to_yard,
 }
-import /src/jobs { TakeOver }
-import /src/relief { Relief, ReliefReason, Responder }
-import /src/report { Dispatch }
-import /src/team { Crew }
-import /src/units { Seconds, TeamId }
+import /src/units { TeamId }
+import ./drills {
+  relieve, take_over, three_waiting, two_waiting, with_job, with_teams, withdraw, withdrawals,
+}
 
 const cellar: u32 = 3
 const yard: u32 = 4
@@ -24,43 +23,10 @@ const out_of_cellar: Route = Route {
 const out_of_hall: Route = Route { legs: [Leg { passage: 0, to: 0 }], seconds: 30 }
 const out_of_yard: Route = Route { legs: [Leg { passage: 3, to: 0 }], seconds: 60 }
 
-fn empty_drill() -> Drill { Drill.new(5, house, rare_readings) }
-
-// Team 1 was put on a job in the cellar at time 0, and got there at 120. These teams wait outside.
-fn begin(waiting: [Crew] = [ordinary_sets(2), ordinary_sets(3)], stay: Seconds = 300) -> Drill {
-  var drill = empty_drill()
-  drill.report(0, :checked_in(ordinary_sets(1)))
-  for crew in waiting { drill.report(0, :checked_in(crew)) }
-  drill.report(0, job_opened(cellar, stay))
-  drill.report(0, assigned(1, cellar))
-  drill.report(120, passed(1, cellar))
-  drill
-}
-
-fn begin_with_four_teams() -> Drill {
-  begin([ordinary_sets(2), ordinary_sets(3), ordinary_sets(4)])
-}
-
-fn Drill.withdrawals(self) -> List<(TeamId, WithdrawalReason)> {
-  @calls().filter_map(call => if call is :withdraw(out) { (out.team, out.reason) } else { none })
-}
-
 // Returns the first job's current team and due time.
 fn Drill.cover(self) -> (TeamId?, Int?) {
   job = @status().jobs[0]
   (job.current_team, job.due_at)
-}
-
-fn take_over(team: TeamId?, take route: Route? = to_cellar, place: u32 = cellar) -> Call {
-  :take_over(TakeOver { place, team, route })
-}
-
-fn relieve(team: TeamId, reason: ReliefReason, responder: Responder, take route: Route?) -> Call {
-  :relieve(Relief { team, reason, responder, route })
-}
-
-fn withdraw(team: TeamId, reason: WithdrawalReason, take route: Route?) -> Call {
-  :withdraw(Withdrawal { team, reason, route })
 }
 
 fn Drill.calls_except_readings(self) -> List<Call> {
@@ -68,7 +34,7 @@ fn Drill.calls_except_readings(self) -> List<Call> {
 }
 
 test "a job needs a place inside that has none, and a stay" {
-  var drill = empty_drill()
+  var drill = with_teams([])
   drill.report(0, job_opened(cellar, 300))
   expect drill.report(0, job_opened(cellar, 300)) fails :bad_job
   expect drill.report(0, job_opened(0, 300)) fails :bad_job
@@ -79,7 +45,7 @@ test "a job needs a place inside that has none, and a stay" {
 }
 
 test "jobs are listed in the order that they were opened" {
-  var drill = empty_drill()
+  var drill = with_teams([])
   for place in [cellar, 1, yard] { drill.report(0, job_opened(place, 300)) }
   drill.report(10, :job_closed(cellar))
   drill.report(20, job_opened(cellar, 200))
@@ -88,7 +54,7 @@ test "jobs are listed in the order that they were opened" {
 }
 
 test "assigning a team that isn't inside sends it in, or is refused as that would be" {
-  var drill = begin([ordinary_sets(2), ordinary_sets(3), small_sets(4, 239)])
+  var drill = with_job([ordinary_sets(2), ordinary_sets(3), small_sets(4, 239)])
   expect drill.report(130, assigned(9, cellar)) fails :team_not_waiting
   expect drill.report(130, assigned(4, cellar)) fails :team_not_ready
   drill.report(130, assigned(3, cellar))
@@ -97,14 +63,14 @@ test "assigning a team that isn't inside sends it in, or is refused as that woul
 }
 
 test "a relief team isn't free for a job, and nor is one that has any job" {
-  var drill = begin()
+  var drill = with_job()
   drill.report(130, job_opened(yard, 300))
-  drill.report(130, :sent_to_relieve(Dispatch { team: 2, relieves: 1 }))
+  drill.report(130, sent_to_relieve(2, 1))
   expect drill.report(140, assigned(each(u32(1), 2), each(cellar, yard))) fails :team_not_free
 }
 
 test "a team isn't free from the second that it's called out, though the clock wasn't advanced" {
-  var drill = begin()
+  var drill = with_job()
   drill.report(120, :sent_in(2))
   var in_time = copy drill
   in_time.report(1860, assigned(2, cellar))
@@ -114,61 +80,61 @@ test "a team isn't free from the second that it's called out, though the clock w
 }
 
 test "closing a job calls out its own teams, and an earlier reason stays" {
-  var drill = begin_with_four_teams()
+  var drill = with_job(three_waiting)
   drill.report(130, job_opened(yard, 300))
   drill.report(130, assigned(2, yard))
   drill.report(130, assigned(3, cellar))
   drill.report(140, :checked_out(11))
   drill.report(150, :job_closed(cellar))
-  expect drill.withdrawals() == [(1, :split), (3, :job_done)]
+  expect withdrawals(drill) == [(1, :split), (3, :job_done)]
 }
 
 test "a team that checks in again has no job" {
-  var drill = begin()
+  var drill = with_job()
   for tally in [11, 12] { drill.report(200, :checked_out(u32(tally))) }
   drill.report(210, :checked_in(ordinary_sets(1)))
   drill.report(210, :sent_in(1))
   drill.report(220, :job_closed(cellar))
-  expect drill.withdrawals().is_empty()
+  expect withdrawals(drill).is_empty()
 }
 
 test "the order of assignment decides who hands over, and not the order of going in" {
-  var drill = begin_with_four_teams()
+  var drill = with_job(three_waiting)
   drill.report(130, :sent_in(2))
   drill.report(140, assigned(3, cellar))
   drill.report(250, passed(2, cellar))
-  expect drill.withdrawals().is_empty()
+  expect withdrawals(drill).is_empty()
 
   drill.report(255, assigned(2, cellar))
-  expect drill.withdrawals() == [(1, :handed_over), (3, :handed_over)]
+  expect withdrawals(drill) == [(1, :handed_over), (3, :handed_over)]
 }
 
 test "a team for another job takes over from nobody" {
-  var drill = begin()
+  var drill = with_job()
   drill.report(130, job_opened(yard, 300))
   drill.report(130, assigned(2, yard))
   drill.report(190, passed(2, yard))
   drill.report(300, passed(2, cellar))
-  expect drill.withdrawals().is_empty()
+  expect withdrawals(drill).is_empty()
 }
 
 test "nobody hands over to a team that's called out by the report of its arrival" {
-  var drill = begin([small_sets(2, 240), ordinary_sets(3)])
+  var drill = with_job([small_sets(2, 240), ordinary_sets(3)])
   drill.report(200, assigned(2, cellar))
   drill.report(320, passed(2, cellar))
-  expect drill.withdrawals() == [(2, :time_up)]
+  expect withdrawals(drill) == [(2, :time_up)]
 }
 
 test "a handover isn't taken back when the fresh team has to leave" {
-  var drill = begin()
+  var drill = with_job()
   drill.report(200, assigned(2, cellar))
   drill.report(320, passed(2, cellar))
   drill.report(330, reading(21, 100))
-  expect drill.withdrawals() == [(1, :handed_over), (2, :time_up)]
+  expect withdrawals(drill) == [(1, :handed_over), (2, :time_up)]
 }
 
 test "the due time goes by the team's own turn-back time if it's further in than the job" {
-  var drill = begin()
+  var drill = with_job()
   drill.report(130, :job_closed(cellar))
   drill.report(130, job_opened(yard, 300))
   drill.report(130, assigned(2, yard))
@@ -178,7 +144,7 @@ test "the due time goes by the team's own turn-back time if it's further in than
 }
 
 test "the timeline has each change of a job's team or due time, even if time alone makes it" {
-  var drill = begin()
+  var drill = with_job()
   drill.report(500, :blocked(1))
   drill.advance(2000)
   changes = drill.timeline(0).filter_map(entry => {
@@ -190,8 +156,7 @@ test "the timeline has each change of a job's team or due time, even if time alo
 }
 
 test "jobs are offered teams in the order that they were opened, and one team is kept back" {
-  var drill = empty_drill()
-  for team in 1..=2 { drill.report(0, :checked_in(ordinary_sets(TeamId(team)))) }
+  var drill = with_teams([ordinary_sets(1), ordinary_sets(2)])
   for place in [yard, cellar] { drill.report(0, job_opened(place, 300)) }
   expect drill.calls() == [take_over(1, to_yard, yard), take_over(none), :ready_teams(1)]
 
@@ -201,29 +166,27 @@ test "jobs are offered teams in the order that they were opened, and one team is
 
 test "a team that could stay isn't offered if it would be called out on the way" {
   loft = Passage { from: 1, to: 5, seconds: 300 }
-  var drill = Drill.new(6, house[..] + [loft], rare_readings)
-  for crew in [small_sets(1, 300), ordinary_sets(2)] { drill.report(0, :checked_in(crew)) }
+  var drill = with_teams([small_sets(1, 300), ordinary_sets(2)], annexes: [loft])
   drill.report(0, job_opened(cellar, 1))
   expect drill.calls() == [take_over(2)]
 }
 
 test "a job with no route asks for no teams, even if none is ready" {
-  var drill = empty_drill()
+  var drill = with_teams([])
   drill.report(0, :blocked(2))
   drill.report(0, job_opened(cellar, 300))
   expect drill.calls() == [take_over(none, none)]
 }
 
 test "a job has no due time while it can't be reached, though its team is on the way" {
-  var drill = begin()
+  var drill = with_job()
   drill.report(130, assigned(2, cellar))
   drill.report(140, :blocked(2))
   expect drill.cover() == (2, none) and drill.calls().has(take_over(none, none))
 }
 
 test "the next team is called for in time to be there before the last turns back" {
-  var drill = empty_drill()
-  for team in 1..=3 { drill.report(0, :checked_in(ordinary_sets(TeamId(team)))) }
+  var drill = with_teams([ordinary_sets(1)] + two_waiting)
   drill.report(0, job_opened(cellar, 300))
   expect drill.calls() == [take_over(1)] and drill.cover() == (none, none)
   drill.report(0, assigned(1, cellar))
@@ -249,7 +212,7 @@ test "the next team is called for in time to be there before the last turns back
 }
 
 test "the due time follows readings and blockages" {
-  var drill = begin()
+  var drill = with_job()
   drill.report(600, reading(12, 200))
   expect drill.cover() == (1, 748)
   drill.report(650, :blocked(1))
@@ -264,13 +227,13 @@ test "the due time follows readings and blockages" {
 
 test "a team that would be a second short of the stay is passed over" {
   (stay, offered) = each((u32(168), u32(2)), (169, 3))
-  var drill = begin([small_sets(2, 300), ordinary_sets(3)], stay)
+  var drill = with_job([small_sets(2, 300), ordinary_sets(3)], stay)
   drill.advance(1261)
   expect drill.calls() == [take_over(offered)]
 }
 
 test "if no team can stay, another is called for, and the officer may still assign one" {
-  var drill = begin([small_sets(2, 300), small_sets(3, 300)])
+  var drill = with_job([small_sets(2, 300), small_sets(3, 300)])
   drill.advance(1261)
   expect drill.calls() == [take_over(none), :ready_teams(1)]
   drill.report(1270, assigned(2, cellar))
@@ -278,7 +241,7 @@ test "if no team can stay, another is called for, and the officer may still assi
 }
 
 test "relief is served before a job" {
-  var drill = begin_with_four_teams()
+  var drill = with_job(three_waiting)
   drill.report(1000, :sent_in(2))
   drill.report(1060, passed(2, yard))
   drill.advance(1261)
@@ -293,7 +256,7 @@ test "relief is served before a job" {
 }
 
 test "if the fresh team is called out, the last is current again and stays until its time is up" {
-  var drill = begin()
+  var drill = with_job()
   drill.report(1261, assigned(2, cellar))
   drill.report(1291, passed(2, 1))
   for now in [1300, 1310] { drill.report(u32(now), :missed_check(2)) }
@@ -309,14 +272,14 @@ test "if the fresh team is called out, the last is current again and stays until
   expect drill.calls()
     == [take_over(none), :ready_teams(1), withdraw(2, :out_of_contact, out_of_cellar)]
   drill.advance(1520)
-  expect drill.withdrawals() == [(2, :out_of_contact)]
+  expect withdrawals(drill) == [(2, :out_of_contact)]
   drill.advance(1521)
-  expect drill.withdrawals() == [(1, :time_up), (2, :out_of_contact)]
+  expect withdrawals(drill) == [(1, :time_up), (2, :out_of_contact)]
   expect drill.cover() == (none, none)
 }
 
 test "nobody is offered for a job that's cut off, until the way is clear" {
-  var drill = begin()
+  var drill = with_job()
   drill.report(500, :blocked(2))
   expect drill.calls()
     == [relieve(1, :cut_off, :send(2), none), take_over(none, none), withdraw(1, :cut_off, none)]
@@ -325,11 +288,11 @@ test "nobody is offered for a job that's cut off, until the way is clear" {
 }
 
 test "a job that's opened again starts with no team" {
-  var drill = begin()
+  var drill = with_job()
   drill.report(1261, assigned(2, cellar))
   drill.report(1300, :job_closed(cellar))
   leaving = drill.calls()
-  expect drill.withdrawals() == [(1, :job_done), (2, :job_done)] and leaving.size == 2
+  expect withdrawals(drill) == [(1, :job_done), (2, :job_done)] and leaving.size == 2
   expect drill.status().jobs.is_empty()
 
   drill.report(1310, job_opened(cellar, 300))
@@ -339,7 +302,7 @@ test "a job that's opened again starts with no team" {
 }
 
 test "a job can be opened on an empty board, and given to a team that's inside already" {
-  var drill = empty_drill()
+  var drill = with_teams([])
   drill.report(0, job_opened(cellar, 300))
   expect drill.calls() == [take_over(none), :ready_teams(2)]
 

@@ -5,12 +5,13 @@ import /drill { Drill }
 import /src/building { Leg, Passage, Route }
 import /src/calls { Call, Withdrawal, WithdrawalReason }
 import /src/fixtures {
-  Academy, Rooms, assigned, corrected, house, job_opened, passages_of, passed, reading, usual,
+  Academy, Rooms, assigned, corrected, house, job_opened, passages_of, passed, reading,
+  sent_to_relieve, usual,
 }
 import /src/jobs { TakeOver }
 import /src/procedure { Procedure }
 import /src/relief { Relief, ReliefReason, Responder }
-import /src/report { Dispatch, Refusal, Report }
+import /src/report { Refusal, Report }
 import /src/status { JobStatus, MemberStatus, Status, TeamStatus, Timing }
 import /src/team { Crew, Wearer }
 import /src/timeline { Entry, Event, Refused, TurnBack }
@@ -680,7 +681,7 @@ fn Model.reports_for(self, step: Step) -> List<Report> {
       [:checked_in(Crew { team, wearers })]
     }
     :send_in(team) => [:sent_in(team)]
-    :relieve(team, relieves) => [:sent_to_relieve(Dispatch { team, relieves })]
+    :relieve(team, relieves) => [sent_to_relieve(team, relieves)]
     :lose_air(team, seat, bars) => [@reading_after(team * 10 + seat, bars)]
     :lose_air_except(team, seat, bars) => {
       others = @members(team).filter(person => person.tally != team * 10 + seat)

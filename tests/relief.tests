@@ -2,15 +2,14 @@
 
 import /drill { Drill }
 import /src/building { Leg, Passage, Route }
-import /src/calls { Call, WithdrawalReason }
 import /src/fixtures {
-  house, ordinary_sets, passed, rare_readings, reading, round_by_yard, small_sets, to_cellar,
-  to_hall, to_yard,
+  ordinary_sets, passed, reading, round_by_yard, sent_to_relieve, small_sets, to_cellar, to_hall,
+  to_yard,
 }
-import /src/relief { Relief, ReliefReason, Responder }
-import /src/report { Dispatch }
-import /src/team { Crew }
-import /src/units { TeamId }
+import ./drills {
+  calls_for_help, relieve, three_waiting, two_waiting, with_rescue, with_silent_team,
+  with_team_in_cellar, with_team_inside, withdrawals,
+}
 
 const no_legs: Route = Route { legs: [], seconds: 0 }
 
@@ -19,36 +18,9 @@ const to_stairs: Route = Route {
   seconds: 70,
 }
 
-// Team 1 goes in at time 0, and these teams wait outside. Each annex leads to one more place.
-fn begin(waiting: [Crew] = [ordinary_sets(2), ordinary_sets(3)], annexes: [Passage] = []) -> Drill {
-  var drill = Drill.new(u32(5 + annexes.size), house[..] + annexes, rare_readings)
-  drill.report(0, :checked_in(ordinary_sets(1)))
-  for crew in waiting { drill.report(0, :checked_in(crew)) }
-  drill.report(0, :sent_in(1))
-  drill
-}
-
-// Teams 2 to 4, of which `second` is the first in line.
-fn three_teams(take second: Crew = ordinary_sets(2)) -> List<Crew> {
-  [second, ordinary_sets(3), ordinary_sets(4)]
-}
-
-fn Drill.withdrawals(self) -> List<(TeamId, WithdrawalReason)> {
-  @calls().filter_map(call => if call is :withdraw(out) { (out.team, out.reason) } else { none })
-}
-
-fn Drill.calls_for_help(self) -> List<Call> {
-  @calls().filter(call => call is :relieve(_) | :ready_teams(_))
-}
-
-fn relieve(team: TeamId, reason: ReliefReason, responder: Responder, take route: Route?) -> Call {
-  :relieve(Relief { team, reason, responder, route })
-}
-
 // Team 1 has been to the cellar and back by the hall, and only tally 11 checked out, at 440.
 fn with_one_checked_out() -> Drill {
-  var drill = begin()
-  drill.report(120, passed(1, 3))
+  var drill = with_team_in_cellar()
   drill.report(400, passed(1, 1))
   drill.report(430, passed(1, 0))
   drill.report(440, :checked_out(11))
@@ -58,11 +30,11 @@ fn with_one_checked_out() -> Drill {
 test "someone who doesn't come out with their team is looked for where it last was" {
   var drill = with_one_checked_out()
   drill.advance(499)
-  expect drill.calls_for_help().is_empty()
+  expect calls_for_help(drill).is_empty()
 
   for now in [500, 1801] {
     drill.advance(u32(now))
-    expect drill.calls_for_help() == [relieve(1, :left_behind, :send(2), to_hall)]
+    expect calls_for_help(drill) == [relieve(1, :left_behind, :send(2), to_hall)]
   }
 }
 
@@ -76,37 +48,35 @@ test "relief is never called for someone who checks out within the grace" {
 test "a reading doesn't end the search, and a checkpoint inside only moves it" {
   var drill = with_one_checked_out()
   drill.report(510, reading(12, 240))
-  expect drill.calls_for_help() == [relieve(1, :left_behind, :send(2), to_hall)]
+  expect calls_for_help(drill) == [relieve(1, :left_behind, :send(2), to_hall)]
   drill.report(520, passed(1, 2))
-  expect drill.calls_for_help() == [relieve(1, :left_behind, :send(2), to_stairs)]
+  expect calls_for_help(drill) == [relieve(1, :left_behind, :send(2), to_stairs)]
 }
 
 test "after an early check-out, no checkpoint restarts the grace" {
-  var drill = begin()
-  drill.report(120, passed(1, 3))
+  var drill = with_team_in_cellar()
   drill.report(300, :checked_out(11))
   drill.report(330, passed(1, 3))
   drill.report(350, passed(1, 0))
   drill.advance(359)
   expect not drill.timeline(0).any(entry => entry.event is :called(:relieve(_) | :ready_teams(_)))
   drill.advance(360)
-  expect drill.calls_for_help() == [relieve(1, :left_behind, :send(2), to_cellar)]
+  expect calls_for_help(drill) == [relieve(1, :left_behind, :send(2), to_cellar)]
 }
 
 test "someone who's checked out by mistake in the cellar is looked for until the last is out" {
-  var drill = begin(three_teams())
-  drill.report(120, passed(1, 3))
+  var drill = with_team_in_cellar(three_waiting)
   drill.report(300, reading(12, 230))
   drill.report(310, :checked_out(12))
-  expect drill.withdrawals() == [(1, :split)]
+  expect withdrawals(drill) == [(1, :split)]
   drill.advance(369)
-  expect drill.calls_for_help().is_empty()
+  expect calls_for_help(drill).is_empty()
   drill.advance(370)
-  expect drill.calls_for_help() == [relieve(1, :left_behind, :send(2), to_cellar)]
+  expect calls_for_help(drill) == [relieve(1, :left_behind, :send(2), to_cellar)]
 
   for (now, place) in [(380, 2), (450, 0)] {
     drill.report(u32(now), passed(1, u32(place)))
-    expect drill.calls_for_help() == [relieve(1, :left_behind, :send(2), to_stairs)]
+    expect calls_for_help(drill) == [relieve(1, :left_behind, :send(2), to_stairs)]
   }
 
   drill.report(460, :checked_out(11))
@@ -114,12 +84,11 @@ test "someone who's checked out by mistake in the cellar is looked for until the
 }
 
 test "someone is left behind even if their team's report of the outside never came" {
-  var drill = begin(three_teams())
-  drill.report(120, passed(1, 3))
+  var drill = with_team_in_cellar(three_waiting)
   drill.report(400, passed(1, 1))
   drill.report(440, :checked_out(11))
   drill.advance(499)
-  expect drill.calls_for_help().is_empty()
+  expect calls_for_help(drill).is_empty()
 
   var in_time = copy drill
   in_time.report(499, :checked_out(12))
@@ -127,106 +96,96 @@ test "someone is left behind even if their team's report of the outside never ca
   expect not in_time.timeline(0).any(entry => entry.event is :called(:relieve(_)))
 
   drill.advance(500)
-  expect drill.calls_for_help() == [relieve(1, :left_behind, :send(2), to_hall)]
+  expect calls_for_help(drill) == [relieve(1, :left_behind, :send(2), to_hall)]
 }
 
 test "the search starts outside if the team reported no checkpoint inside" {
-  var drill = begin()
+  var drill = with_team_inside()
   drill.report(100, :checked_out(11))
   drill.advance(160)
-  expect drill.calls_for_help() == [relieve(1, :left_behind, :send(2), no_legs)]
+  expect calls_for_help(drill) == [relieve(1, :left_behind, :send(2), no_legs)]
 }
 
 test "the search starts at the same place whatever the reason, and whoever is on their way" {
   var drill = with_one_checked_out()
   drill.report(450, :missed_check(1))
   drill.report(460, :missed_check(1))
-  expect drill.calls_for_help() == [relieve(1, :out_of_contact, :send(2), no_legs)]
+  expect calls_for_help(drill) == [relieve(1, :out_of_contact, :send(2), no_legs)]
   drill.advance(500)
-  expect drill.calls_for_help() == [relieve(1, :out_of_contact, :send(2), to_hall)]
-  drill.report(510, :sent_to_relieve(Dispatch { team: 2, relieves: 1 }))
-  expect drill.calls_for_help() == [relieve(1, :out_of_contact, :on_its_way(2), to_hall)]
+  expect calls_for_help(drill) == [relieve(1, :out_of_contact, :send(2), to_hall)]
+  drill.report(510, sent_to_relieve(2, 1))
+  expect calls_for_help(drill) == [relieve(1, :out_of_contact, :on_its_way(2), to_hall)]
 }
 
 test "someone who's left behind a blockage has a call with no route" {
   var drill = with_one_checked_out()
   for passage in [0, 1] { drill.report(500, :blocked(u32(passage))) }
-  expect drill.calls_for_help() == [relieve(1, :left_behind, :send(2), none)]
-}
-
-// Team 1 is in the cellar, and is out of contact from 140.
-fn with_silent_crew(waiting: [Crew], annexes: [Passage] = []) -> Drill {
-  var drill = begin(waiting, annexes)
-  drill.report(120, passed(1, 3))
-  drill.report(130, :missed_check(1))
-  drill.report(140, :missed_check(1))
-  drill
+  expect calls_for_help(drill) == [relieve(1, :left_behind, :send(2), none)]
 }
 
 test "a team that would be called out as it arrives is passed over" {
-  drill = with_silent_crew([small_sets(2, 244), ordinary_sets(3)])
-  expect drill.calls_for_help() == [relieve(1, :out_of_contact, :send(3), to_cellar)]
+  drill = with_silent_team([small_sets(2, 244), ordinary_sets(3)])
+  expect calls_for_help(drill) == [relieve(1, :out_of_contact, :send(3), to_cellar)]
 }
 
 test "with one more bar it's offered, and arrives" {
-  var drill = with_silent_crew([small_sets(2, 245), ordinary_sets(3)])
-  expect drill.calls_for_help() == [relieve(1, :out_of_contact, :send(2), to_cellar)]
+  var drill = with_silent_team([small_sets(2, 245), ordinary_sets(3)])
+  expect calls_for_help(drill) == [relieve(1, :out_of_contact, :send(2), to_cellar)]
 
-  drill.report(140, :sent_to_relieve(Dispatch { team: 2, relieves: 1 }))
+  drill.report(140, sent_to_relieve(2, 1))
   for (now, place) in [(170, 1), (210, 2), (260, 3)] {
     drill.report(u32(now), passed(2, u32(place)))
   }
 
-  expect drill.calls_for_help() == [relieve(1, :out_of_contact, :on_its_way(2), no_legs)]
+  expect calls_for_help(drill) == [relieve(1, :out_of_contact, :on_its_way(2), no_legs)]
 }
 
 test "if no team can get there, another is called for, and one that's sent anyway doesn't count" {
-  var drill = with_silent_crew([small_sets(2, 244), small_sets(3, 244)])
-  expect drill.calls_for_help()
-    == [relieve(1, :out_of_contact, :nobody, to_cellar), :ready_teams(1)]
+  var drill = with_silent_team([small_sets(2, 244), small_sets(3, 244)])
+  expect calls_for_help(drill) == [relieve(1, :out_of_contact, :nobody, to_cellar), :ready_teams(1)]
 
   drill.report(150, :checked_in(ordinary_sets(4)))
-  expect drill.calls_for_help() == [relieve(1, :out_of_contact, :send(4), to_cellar)]
-  drill.report(160, :sent_to_relieve(Dispatch { team: 2, relieves: 1 }))
-  expect drill.calls_for_help() == [relieve(1, :out_of_contact, :send(4), to_cellar)]
-  expect drill.status().inside.size == 2 and drill.withdrawals() == [(1, :out_of_contact)]
+  expect calls_for_help(drill) == [relieve(1, :out_of_contact, :send(4), to_cellar)]
+  drill.report(160, sent_to_relieve(2, 1))
+  expect calls_for_help(drill) == [relieve(1, :out_of_contact, :send(4), to_cellar)]
+  expect drill.status().inside.size == 2 and withdrawals(drill) == [(1, :out_of_contact)]
 }
 
 test "a team that would be called out at a checkpoint on the way is passed over" {
   loft = Passage { from: 1, to: 5, seconds: 300 }
-  drill = with_silent_crew([small_sets(2, 245), ordinary_sets(3)], [loft])
-  expect drill.calls_for_help() == [relieve(1, :out_of_contact, :send(3), to_cellar)]
+  drill = with_silent_team([small_sets(2, 245), ordinary_sets(3)], [loft])
+  expect calls_for_help(drill) == [relieve(1, :out_of_contact, :send(3), to_cellar)]
 }
 
 test "any ready team will do for a call with no route" {
-  var drill = with_silent_crew([small_sets(2, 244), ordinary_sets(3)])
+  var drill = with_silent_team([small_sets(2, 244), ordinary_sets(3)])
   drill.report(150, :blocked(2))
-  expect drill.calls_for_help() == [relieve(1, :cut_off, :send(2), none)]
+  expect calls_for_help(drill) == [relieve(1, :cut_off, :send(2), none)]
 }
 
 test "a team that's passed over can serve a nearer crew" {
-  var drill = with_silent_crew([ordinary_sets(2), small_sets(3, 244), ordinary_sets(4)])
+  var drill = with_silent_team([ordinary_sets(2), small_sets(3, 244), ordinary_sets(4)])
   drill.report(140, :checked_in(ordinary_sets(5)))
   drill.report(140, :sent_in(2))
   drill.report(170, passed(2, 1))
   for _ in 0..2 { drill.report(180, :missed_check(2)) }
-  expect drill.calls_for_help() == [
+  expect calls_for_help(drill) == [
     relieve(1, :out_of_contact, :send(4), to_cellar),
     relieve(2, :out_of_contact, :send(3), to_hall),
   ]
 }
 
 test "a crew that can be reached gets the only spare team before one that's cut off" {
-  var drill = begin([ordinary_sets(2), ordinary_sets(3), ordinary_sets(4)])
+  var drill = with_team_inside(three_waiting)
   drill.report(10, :sent_in(2))
   drill.report(70, passed(2, 4))
   drill.report(120, passed(1, 3))
   drill.report(140, :blocked(2))
-  expect drill.calls_for_help() == [relieve(1, :cut_off, :send(3), none)]
+  expect calls_for_help(drill) == [relieve(1, :cut_off, :send(3), none)]
 
   drill.report(150, :missed_check(2))
   drill.report(160, :missed_check(2))
-  expect drill.calls_for_help() == [
+  expect calls_for_help(drill) == [
     relieve(2, :out_of_contact, :send(3), to_yard),
     relieve(1, :cut_off, :nobody, none),
     :ready_teams(1),
@@ -235,7 +194,7 @@ test "a crew that can be reached gets the only spare team before one that's cut 
 
 // Team 1 has been at the door since 200, and is low on air. Team 2 is in the yard.
 fn with_crew_at_the_door() -> Drill {
-  var drill = begin([ordinary_sets(2), ordinary_sets(3), ordinary_sets(4)])
+  var drill = with_team_inside(three_waiting)
   drill.report(200, passed(1, 0))
   drill.report(600, :sent_in(2))
   drill.report(660, passed(2, 4))
@@ -245,11 +204,11 @@ fn with_crew_at_the_door() -> Drill {
 
 test "a silent crew gets the only spare team before one that's low on air at the door" {
   var drill = with_crew_at_the_door()
-  expect drill.calls_for_help() == [relieve(1, :low_air, :send(3), no_legs)]
+  expect calls_for_help(drill) == [relieve(1, :low_air, :send(3), no_legs)]
 
   drill.report(1810, :missed_check(2))
   drill.report(1820, :missed_check(2))
-  expect drill.calls_for_help() == [
+  expect calls_for_help(drill) == [
     relieve(2, :out_of_contact, :send(3), to_yard),
     relieve(1, :low_air, :nobody, no_legs),
     :ready_teams(1),
@@ -259,7 +218,7 @@ test "a silent crew gets the only spare team before one that's low on air at the
 test "so does a crew that's cut off" {
   var drill = with_crew_at_the_door()
   for passage in [3, 4] { drill.report(1810, :blocked(u32(passage))) }
-  expect drill.calls_for_help() == [
+  expect calls_for_help(drill) == [
     relieve(2, :cut_off, :send(3), none),
     relieve(1, :low_air, :nobody, no_legs),
     :ready_teams(1),
@@ -269,58 +228,49 @@ test "so does a crew that's cut off" {
 test "a crew at the door keeps its turn if it's silent too" {
   var drill = with_crew_at_the_door()
   for team in [2, 2, 1, 1] { drill.report(1810, :missed_check(u32(team))) }
-  expect drill.calls_for_help() == [
+  expect calls_for_help(drill) == [
     relieve(1, :out_of_contact, :send(3), no_legs),
     relieve(2, :out_of_contact, :nobody, to_yard),
     :ready_teams(1),
   ]
 }
 
-// Team 2 went in for the silent crew at 140, and reported the hall at 170.
-fn with_rescue(waiting: [Crew]) -> Drill {
-  var drill = with_silent_crew(waiting)
-  drill.report(140, :sent_to_relieve(Dispatch { team: 2, relieves: 1 }))
-  drill.report(170, passed(2, 1))
-  drill
-}
-
 test "a rescue goes on when the last standby team is lost" {
-  var drill = with_rescue([ordinary_sets(2), ordinary_sets(3)])
+  var drill = with_rescue(two_waiting)
   drill.report(210, passed(2, 2))
   drill.report(255, :checked_out(31))
   down_the_steps = Route { legs: [Leg { passage: 2, to: 3 }], seconds: 50 }
-  expect drill.withdrawals() == [(1, :out_of_contact)]
-  expect drill.calls_for_help()
+  expect withdrawals(drill) == [(1, :out_of_contact)]
+  expect calls_for_help(drill)
     == [relieve(1, :out_of_contact, :on_its_way(2), down_the_steps), :ready_teams(1)]
 
   drill.report(260, passed(2, 3))
-  expect drill.calls_for_help()
+  expect calls_for_help(drill)
     == [relieve(1, :out_of_contact, :on_its_way(2), no_legs), :ready_teams(1)]
   for tally in [11, 12] { drill.report(400, :checked_out(u32(tally))) }
-  expect drill.withdrawals() == [(2, :relief_done)]
+  expect withdrawals(drill) == [(2, :relief_done)]
 }
 
 test "a team that didn't go in as relief is still called out when the last standby team is lost" {
-  var drill = begin([ordinary_sets(2)])
-  drill.report(120, passed(1, 3))
+  var drill = with_team_in_cellar([ordinary_sets(2)])
   drill.report(255, :checked_out(21))
-  expect drill.withdrawals() == [(1, :no_standby)]
+  expect withdrawals(drill) == [(1, :no_standby)]
 }
 
 // Team 2 would have to turn back in the cellar at 263, and the way round takes until 370.
 fn with_rescue_blocked() -> Drill {
-  var drill = with_rescue(three_teams(small_sets(2, 245)))
+  var drill = with_rescue([small_sets(2, 245), ordinary_sets(3), ordinary_sets(4)])
   drill.report(170, :blocked(1))
   drill
 }
 
 test "a relief team that can't go the way round doesn't count, and the next is offered at once" {
   var drill = with_rescue_blocked()
-  expect drill.calls_for_help() == [relieve(1, :out_of_contact, :send(3), round_by_yard)]
-  expect drill.withdrawals() == [(1, :out_of_contact)]
+  expect calls_for_help(drill) == [relieve(1, :out_of_contact, :send(3), round_by_yard)]
+  expect withdrawals(drill) == [(1, :out_of_contact)]
 
-  drill.report(200, :sent_to_relieve(Dispatch { team: 3, relieves: 1 }))
-  expect drill.calls_for_help() == [relieve(1, :out_of_contact, :on_its_way(3), round_by_yard)]
+  drill.report(200, sent_to_relieve(3, 1))
+  expect calls_for_help(drill) == [relieve(1, :out_of_contact, :on_its_way(3), round_by_yard)]
 }
 
 test "it counts again once the way is clear, until it's too late to arrive" {
@@ -329,25 +279,24 @@ test "it counts again once the way is clear, until it's too late to arrive" {
   from_hall = Route { legs: to_cellar.legs[1..], seconds: 90 }
   for now in [180, 212] {
     drill.advance(u32(now))
-    expect drill.calls_for_help() == [relieve(1, :out_of_contact, :on_its_way(2), from_hall)]
+    expect calls_for_help(drill) == [relieve(1, :out_of_contact, :on_its_way(2), from_hall)]
   }
 
   drill.advance(213)
-  expect drill.calls_for_help() == [relieve(1, :out_of_contact, :send(3), to_cellar)]
-  expect drill.withdrawals() == [(1, :out_of_contact)]
+  expect calls_for_help(drill) == [relieve(1, :out_of_contact, :send(3), to_cellar)]
+  expect withdrawals(drill) == [(1, :out_of_contact)]
 }
 
 test "a relief team doesn't count once the search moves out of its reach" {
-  var drill = begin(three_teams(small_sets(2, 244)))
-  drill.report(120, passed(1, 3))
+  var drill = with_team_in_cellar([small_sets(2, 244), ordinary_sets(3), ordinary_sets(4)])
   drill.report(430, passed(1, 0))
   drill.report(440, :checked_out(11))
   for now in [445, 450] { drill.report(u32(now), :missed_check(1)) }
-  expect drill.calls_for_help() == [relieve(1, :out_of_contact, :send(2), no_legs)]
+  expect calls_for_help(drill) == [relieve(1, :out_of_contact, :send(2), no_legs)]
 
-  drill.report(450, :sent_to_relieve(Dispatch { team: 2, relieves: 1 }))
+  drill.report(450, sent_to_relieve(2, 1))
   drill.advance(499)
-  expect drill.calls_for_help() == [relieve(1, :out_of_contact, :on_its_way(2), no_legs)]
+  expect calls_for_help(drill) == [relieve(1, :out_of_contact, :on_its_way(2), no_legs)]
   drill.advance(500)
-  expect drill.calls_for_help() == [relieve(1, :out_of_contact, :send(3), to_cellar)]
+  expect calls_for_help(drill) == [relieve(1, :out_of_contact, :send(3), to_cellar)]
 }
