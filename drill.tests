@@ -1,5 +1,8 @@
-import ./src/building { Leg, Route }
-import ./src/fixtures { pair, passed, reading, sent_to_relieve, usual }
+import ./src/building { Leg, Route, outside }
+import ./src/fixtures {
+  cellar, cellar_steps, front_door, hall, hallway, pair, passed, reading, sent_to_relieve,
+  side_gate, stairs, usual, yard,
+}
 import ./src/relief { Relief }
 import ./src/timeline { Event, TurnBack }
 import ./tests/drills {
@@ -12,7 +15,11 @@ test "a team is called out at its turn-back time, and not before" {
   expect drill.calls().is_empty()
 
   drill.advance(1970)
-  legs = [Leg { passage: 2, to: 2 }, Leg { passage: 1, to: 1 }, Leg { passage: 0, to: 0 }]
+  legs = [
+    Leg { passage: cellar_steps, to: stairs },
+    Leg { passage: hallway, to: hall },
+    Leg { passage: front_door, to: outside },
+  ]
   route = Route { legs, seconds: 120 }
   expect drill.calls() == [withdraw(1, :time_up, route)]
 }
@@ -36,7 +43,7 @@ test "a sudden fall is noticed, however soon it comes after the last reading" {
 
 test "a withdrawal stands until the last member is checked out, and doesn't come back" {
   var drill = with_round_numbers()
-  drill.report(2000, passed(1, 0))
+  drill.report(2000, passed(1, outside))
   drill.report(2000, :checked_out(11))
   expect reason_for(drill, 1) == :time_up
   drill.report(2000, :checked_out(12))
@@ -49,12 +56,14 @@ test "a withdrawal stands until the last member is checked out, and doesn't come
 
 test "a blocked route can bring a withdrawal at once, and changes the way that it gives" {
   var drill = with_round_numbers()
-  drill.report(1900, :blocked(1))
-  expect reason_for(drill, 1) == :time_up and places(withdrawal_for(drill, 1)?.route) == [2, 4, 0]
-  drill.report(1901, :blocked(3))
+  drill.report(1900, :blocked(hallway))
+  expect reason_for(drill, 1) == :time_up
+    and places(withdrawal_for(drill, 1)?.route) == [stairs, yard, outside]
+  drill.report(1901, :blocked(side_gate))
   expect reason_for(drill, 1) == :time_up and places(withdrawal_for(drill, 1)?.route) is none
-  drill.report(1902, :cleared(1))
-  expect reason_for(drill, 1) == :time_up and places(withdrawal_for(drill, 1)?.route) == [2, 1, 0]
+  drill.report(1902, :cleared(hallway))
+  expect reason_for(drill, 1) == :time_up
+    and places(withdrawal_for(drill, 1)?.route) == [stairs, hall, outside]
 }
 
 test "a reading is called for when it's due, and the team is called out if it doesn't come" {
@@ -110,15 +119,15 @@ test "relief is called at the last second that gets it there before the reserve"
   drill.advance(2400 - 90 - 170)
   relief = relief_for(drill, 1) else panic("relief is due")
   expect relief.reason == :low_air and relief.responder == :send(2)
-  expect places(relief.route) == [1, 2, 3]
+  expect places(relief.route) == [hall, stairs, cellar]
 }
 
 test "a team that turns back on time needs no relief" {
   var drill = with_round_numbers()
-  for (now, place) in [(2070, 2), (2110, 1), (2140, 0)] {
+  for (now, place) in [(2070, stairs), (2110, hall), (2140, outside)] {
     drill.advance(Seconds(now - 1))
     expect relief_for(drill, 1) is none
-    drill.report(Seconds(now), passed(1, u32(place)))
+    drill.report(Seconds(now), passed(1, place))
   }
 
   expect relief_for(drill, 1) is none
@@ -126,10 +135,10 @@ test "a team that turns back on time needs no relief" {
 
 test "a team that's cut off needs relief until a way is cleared" {
   var drill = with_round_numbers()
-  drill.report(10, :blocked(2))
+  drill.report(10, :blocked(cellar_steps))
   expect relief_for(drill, 1)
     == Relief { team: 1, reason: :cut_off, responder: :send(2), route: none }
-  drill.report(20, :cleared(2))
+  drill.report(20, :cleared(cellar_steps))
   expect relief_for(drill, 1) is none and reason_for(drill, 1) == :cut_off
 }
 
@@ -144,11 +153,11 @@ fn with_relief_sent() -> Drill {
 
 test "a relief team on its way is directed around a new blockage" {
   var drill = with_relief_sent()
-  drill.report(130, passed(2, 1))
+  drill.report(130, passed(2, hall))
   expect relief_for(drill, 1)?.responder == :on_its_way(2)
-  expect places(relief_for(drill, 1)?.route) == [2, 3]
-  drill.report(135, :blocked(1))
-  expect places(relief_for(drill, 1)?.route) == [0, 4, 2, 3]
+  expect places(relief_for(drill, 1)?.route) == [stairs, cellar]
+  drill.report(135, :blocked(hallway))
+  expect places(relief_for(drill, 1)?.route) == [outside, yard, stairs, cellar]
 }
 
 test "a relief team that's called out itself no longer counts as help" {
@@ -170,7 +179,7 @@ test "a relief team needs a standby team, and someone to relieve" {
   expect drill.report(0, sent_to_relieve(2, each(u32(2), 3, 9))) fails :team_not_inside
 
   drill.report(5, :sent_in(2))
-  drill.report(10, :blocked(2))
+  drill.report(10, :blocked(cellar_steps))
   expect relief_for(drill, 1)?.responder == :nobody and drill.calls().has(:ready_teams(1))
   expect drill.report(20, sent_to_relieve(3, 1)) fails :no_standby
 
@@ -183,9 +192,9 @@ test "when two teams need relief, the one with less time is served first" {
   var drill = with_round_numbers()
   drill.report(0, :checked_in(pair(4)))
   drill.report(0, :sent_in(2))
-  drill.report(100, passed(2, 3))
+  drill.report(100, passed(2, cellar))
   drill.report(100, reading(22, 270))
-  drill.report(110, :blocked(2))
+  drill.report(110, :blocked(cellar_steps))
   expect relief_for(drill, 2)?.responder == :send(3) and relief_for(drill, 1)?.responder == :nobody
 
   drill.report(120, :checked_in(pair(5)))
@@ -216,8 +225,8 @@ test "the timeline shows a call being revised by a blockage" {
   var drill = with_round_numbers()
   drill.advance(1970)
   [:reported(_), :retimed(turn_back), :revised(:withdraw(call))] =
-    drill.events_of(1980, :blocked(1)) else panic("a blockage revises the time and the route")
-  expect turn_back.at == 1870 and places(call.route) == [2, 4, 0]
+    drill.events_of(1980, :blocked(hallway)) else panic("a blockage revises the time and the route")
+  expect turn_back.at == 1870 and places(call.route) == [stairs, yard, outside]
 }
 
 test "each call for the same person's reading is on the timeline" {

@@ -1,4 +1,6 @@
-import ./fixtures { open_house, pair, passed, reading, started, usual, wearer }
+import ./fixtures {
+  back_door, cellar, hall, hallway, open_house, pair, passed, reading, started, usual, wearer,
+}
 import ./status { Status }
 import ./team { Wearer }
 
@@ -73,18 +75,18 @@ fn Board.first_turn_back(self) -> Int? { Status.of(self, []).inside[0].timing?.t
 
 test "going deeper, breathing harder and a blocked route each bring the turn-back time forward" {
   var board = started()
-  board.apply(passed(1, 3))
+  board.apply(passed(1, cellar))
   expect board.first_turn_back() == 2400 - 90 - 2 * 170
 
   board.advance(200)
   board.apply(reading(12, 260))
   expect board.first_turn_back() == 1200 - 90 - 2 * 170
 
-  board.apply(:blocked(1))
+  board.apply(:blocked(hallway))
   expect board.first_turn_back() == 1200 - 90 - 2 * 220
-  board.apply(:blocked(4))
+  board.apply(:blocked(back_door))
   expect board.first_turn_back() is none
-  board.apply(:cleared(1))
+  board.apply(:cleared(hallway))
   expect board.first_turn_back() == 1200 - 90 - 2 * 170
 }
 
@@ -105,7 +107,7 @@ test "hearing from a team ends its run of missed checks" {
   board.apply(:missed_check(1))
   board.apply(:missed_check(1))
   expect board.inside[0].missed_checks == 2
-  board.apply(each(reading(12, 299), passed(1, 1)))
+  board.apply(each(reading(12, 299), passed(1, hall)))
   expect board.inside[0].missed_checks == 0
 }
 
@@ -119,8 +121,8 @@ test "a reading outside decides whether a team can stand by" {
 
 test "a team that's back outside stays on the board" {
   var board = started()
-  board.apply(passed(1, 1))
-  board.apply(passed(1, 0))
+  board.apply(passed(1, hall))
+  board.apply(passed(1, outside))
   expect board.has(11) and board.has(12) and board.is_inside(1)
 }
 
@@ -128,6 +130,6 @@ test "a report about something unknown is refused" {
   var board = started()
   expect board.apply(reading(99, 200)) fails :unknown_tally
   expect board.apply(passed(1, 5)) fails :unknown_place
-  expect board.apply(each(passed(2, 1), :missed_check(2))) fails :team_not_inside
+  expect board.apply(each(passed(2, hall), :missed_check(2))) fails :team_not_inside
   expect board.apply(each(Report.blocked(5), :cleared(5))) fails :unknown_passage
 }

@@ -1,4 +1,4 @@
-import ./fixtures { house, open_house }
+import ./fixtures { cellar, cellar_steps, hall, hallway, house, open_house, stairs, yard }
 
 fn Building.places_out(self, from: Place) -> List<Place>? {
   (try @route(from, outside)).legs.map(leg => leg.to)
@@ -7,22 +7,24 @@ fn Building.places_out(self, from: Place) -> List<Place>? {
 test "the way out allows for a team that has gone on past its checkpoint" {
   building = open_house()
   expect building.way_out(outside) == 60
-  expect building.way_out(1) == 30 + 40
-  expect building.way_out(3) == 120 + 50
+  expect building.way_out(hall) == 30 + 40
+  expect building.way_out(cellar) == 120 + 50
 }
 
 test "a blocked passage is walked around, until it's cleared" {
   var building = open_house()
-  building.set_blocked(1, true)
-  expect building.places_out(3) == [2, 4, 0] and building.way_out(3) == 170 + 50
-  building.set_blocked(1, false)
-  expect building.places_out(3) == [2, 1, 0] and building.way_out(3) == 120 + 50
+  building.set_blocked(hallway, true)
+  expect building.places_out(cellar) == [stairs, yard, outside]
+    and building.way_out(cellar) == 170 + 50
+  building.set_blocked(hallway, false)
+  expect building.places_out(cellar) == [stairs, hall, outside]
+    and building.way_out(cellar) == 120 + 50
 }
 
 test "a place behind a blockage is cut off" {
   var building = open_house()
-  building.set_blocked(2, true)
-  expect building.route(3, outside) is none and building.way_out(3) is none
+  building.set_blocked(cellar_steps, true)
+  expect building.route(cellar, outside) is none and building.way_out(cellar) is none
 }
 
 test "a plan that makes no sense is refused" {

@@ -1,37 +1,56 @@
 // What the tests of several modules share.
 
 import ./board { Board }
-import ./building { Building, Leg, Passage, Route }
+import ./building { Building, Leg, Passage, Route, outside }
 import ./procedure { Procedure }
 import ./report { Assignment, Checkpoint, Correction, Dispatch, Job, Reading, Report }
 import ./team { Crew, Wearer }
-import ./units { Bar, Place, Seconds, Tally, TeamId }
+import ./units { Bar, PassageId, Place, Seconds, Tally, TeamId }
 
-// outside -30s- hall(1) -40s- stairs(2) -50s- cellar(3)
-//    \                          /
-//     `--60s-- yard(4) --60s---'
+pub const hall: Place = 1
+pub const stairs: Place = 2
+pub const cellar: Place = 3
+pub const yard: Place = 4
+
+pub const front_door: PassageId = 0
+pub const hallway: PassageId = 1
+pub const cellar_steps: PassageId = 2
+pub const side_gate: PassageId = 3
+pub const back_door: PassageId = 4
+
+// outside -30s- hall -40s- stairs -50s- cellar
+//    \                      /
+//     `--60s-- yard --60s--'
 pub const house: [Passage; 5] = [
-  Passage { from: 0, to: 1, seconds: 30 },
-  Passage { from: 1, to: 2, seconds: 40 },
-  Passage { from: 2, to: 3, seconds: 50 },
-  Passage { from: 0, to: 4, seconds: 60 },
-  Passage { from: 4, to: 2, seconds: 60 },
+  Passage { from: outside, to: hall, seconds: 30 },   // front_door
+  Passage { from: hall, to: stairs, seconds: 40 },    // hallway
+  Passage { from: stairs, to: cellar, seconds: 50 },  // cellar_steps
+  Passage { from: outside, to: yard, seconds: 60 },   // side_gate
+  Passage { from: yard, to: stairs, seconds: 60 },    // back_door
 ]
 
 pub fn open_house() -> Building { Building.new(5, house) }
 
 pub const to_cellar: Route = Route {
-  legs: [Leg { passage: 0, to: 1 }, Leg { passage: 1, to: 2 }, Leg { passage: 2, to: 3 }],
+  legs: [
+    Leg { passage: front_door, to: hall },
+    Leg { passage: hallway, to: stairs },
+    Leg { passage: cellar_steps, to: cellar },
+  ],
   seconds: 120,
 }
 
 pub const round_by_yard: Route = Route {
-  legs: [Leg { passage: 3, to: 4 }, Leg { passage: 4, to: 2 }, Leg { passage: 2, to: 3 }],
+  legs: [
+    Leg { passage: side_gate, to: yard },
+    Leg { passage: back_door, to: stairs },
+    Leg { passage: cellar_steps, to: cellar },
+  ],
   seconds: 170,
 }
 
-pub const to_hall: Route = Route { legs: [Leg { passage: 0, to: 1 }], seconds: 30 }
-pub const to_yard: Route = Route { legs: [Leg { passage: 3, to: 4 }], seconds: 60 }
+pub const to_hall: Route = Route { legs: [Leg { passage: front_door, to: hall }], seconds: 30 }
+pub const to_yard: Route = Route { legs: [Leg { passage: side_gate, to: yard }], seconds: 60 }
 
 pub const usual: Procedure = Procedure {
   reserve_bar: 60,

@@ -2,13 +2,13 @@
 
 import /drill { Drill }
 import /src/calls { Call }
-import /src/fixtures { assigned, corrected, job_opened, ordinary_sets, passed, reading, usual }
+import /src/fixtures {
+  assigned, cellar, corrected, hall, job_opened, ordinary_sets, passed, reading, usual,
+}
 import /src/status { MemberStatus }
 import /src/timeline { TurnBack }
 import /src/units { Tally }
 import ./drills { take_over, with_team_in_cellar, withdrawals }
-
-const cellar: u32 = 3
 
 // Returns tally 11's status.
 fn Drill.trainee(self) -> MemberStatus { @status().inside[0].members[0] }
@@ -163,7 +163,7 @@ test "a correction ends a call for relief that the slip caused" {
 test "a correction goes by where the team is now" {
   var drill = with_team_in_cellar()
   drill.report(300, reading(11, 281))
-  drill.report(448, passed(1, 1))
+  drill.report(448, passed(1, hall))
   drill.report(450, corrected(11, 218, 300))
 
   // In the cellar, its time would have been up at 446.

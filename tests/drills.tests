@@ -4,8 +4,8 @@ import /drill { Drill }
 import /src/building { Passage, Route }
 import /src/calls { Call, Withdrawal, WithdrawalReason }
 import /src/fixtures {
-  assigned, house, job_opened, ordinary_sets, pair, passed, rare_readings, sent_to_relieve,
-  to_cellar, usual,
+  assigned, cellar, hall, house, job_opened, ordinary_sets, pair, passed, rare_readings,
+  sent_to_relieve, to_cellar, usual,
 }
 import /src/jobs { TakeOver }
 import /src/procedure { Procedure }
@@ -45,7 +45,7 @@ pub fn with_team_in_cellar(
   annexes: [Passage] = [],
 ) -> Drill {
   var drill = with_team_inside(waiting, procedure, annexes)
-  drill.report(120, passed(1, 3))
+  drill.report(120, passed(1, cellar))
   drill
 }
 
@@ -61,16 +61,16 @@ pub fn with_silent_team(waiting: [Crew], annexes: [Passage] = []) -> Drill {
 pub fn with_rescue(waiting: [Crew]) -> Drill {
   var drill = with_silent_team(waiting)
   drill.report(140, sent_to_relieve(2, 1))
-  drill.report(170, passed(2, 1))
+  drill.report(170, passed(2, hall))
   drill
 }
 
 // Team 1 was put on a job in the cellar at time 0, and got there at 120. The others wait outside.
 pub fn with_job(waiting: [Crew] = two_waiting, stay: Seconds = 300) -> Drill {
   var drill = with_teams([ordinary_sets(1)] + waiting)
-  drill.report(0, job_opened(3, stay))
-  drill.report(0, assigned(1, 3))
-  drill.report(120, passed(1, 3))
+  drill.report(0, job_opened(cellar, stay))
+  drill.report(0, assigned(1, cellar))
+  drill.report(120, passed(1, cellar))
   drill
 }
 
@@ -83,7 +83,7 @@ const no_readings: Procedure = Procedure { ..usual, reading_interval: 100_000 }
 pub fn with_round_numbers(procedure: Procedure = no_readings) -> Drill {
   var drill = with_teams([pair(1), pair(2), pair(3)], procedure)
   drill.report(0, :sent_in(1))
-  drill.report(0, passed(1, 3))
+  drill.report(0, passed(1, cellar))
   drill
 }
 
@@ -151,6 +151,6 @@ pub fn withdraw(team: TeamId, reason: WithdrawalReason, take route: Route?) -> C
   :withdraw(Withdrawal { team, reason, route })
 }
 
-pub fn take_over(team: TeamId?, take route: Route? = to_cellar, place: Place = 3) -> Call {
+pub fn take_over(team: TeamId?, take route: Route? = to_cellar, place: Place = cellar) -> Call {
   :take_over(TakeOver { place, team, route })
 }

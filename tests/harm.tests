@@ -2,11 +2,11 @@
 // says gets them out with air to spare. This knows nothing of how the times are worked out.
 
 import /drill { Drill }
-import /src/building { Leg, Passage, Route }
+import /src/building { Leg, Passage, Route, outside }
 import /src/calls { called_out }
 import /src/fixtures {
-  Academy, Rooms, assigned, corrected, house, job_opened, pair, passages_of, passed, reading,
-  sent_to_relieve, usual, wearer,
+  Academy, Rooms, assigned, cellar, corrected, hallway, house, job_opened, pair, passages_of,
+  passed, reading, sent_to_relieve, usual, wearer,
 }
 import /src/procedure { Procedure }
 import /src/relief { Responder }
@@ -33,12 +33,13 @@ test "a team that wanders until it's called out gets out with its reserve" (
 ) {
   var drill = with_teams([pair(1), pair(2)], usual)
   drill.report(0, :sent_in(1))
-  if is_hallway_blocked { drill.report(0, :blocked(1)) }
+  if is_hallway_blocked { drill.report(0, :blocked(hallway)) }
 
-  var now: u32 = 0, place: u32 = 0
+  var now: u32 = 0, place: u32 = outside
   for leg in 0..1000 {
     ways = house.filter(
-      way => (way.from == place or way.to == place) and not (is_hallway_blocked and way == house[1])
+      way => (way.from == place or way.to == place)
+        and not (is_hallway_blocked and way == house[hallway])
     )
     way = ways[turns[leg % 8] % ways.size]
     for walked in 1..=Int(way.seconds) {
@@ -108,7 +109,7 @@ test "in any building, a team that's called out can walk out and wait for relief
   drill.report(start, :sent_in(1))
   if route_out(drill) is not none { return }  // They don't leave the door.
 
-  var elapsed: u32 = 0, place: u32 = 0
+  var elapsed: u32 = 0, place: u32 = outside
   for leg in 0..100_000 {
     ways = passages.filter(way => way.from == place or way.to == place)
     way = ways[turns[leg % 8] % ways.size]
@@ -191,7 +192,7 @@ test "whatever else happens, someone whose team has partly checked out is looked
   drill.report(0, :checked_in(pair(2)))
   drill.report(0, :sent_in(1))
 
-  var now: u32 = 0, bar: u16 = 300, checked_out: u32 = 0, places: List<u32> = [0]
+  var now: u32 = 0, bar: u16 = 300, checked_out: u32 = 0, places: List<u32> = [outside]
   var seconds_missing = 0
   for (seconds, happening) in happenings {
     now += seconds
@@ -204,8 +205,8 @@ test "whatever else happens, someone whose team has partly checked out is looked
         places.push(place)
       }
       :comes_out => {
-        drill.report(now, passed(1, 0))
-        places.push(0)
+        drill.report(now, passed(1, outside))
+        places.push(outside)
       }
       :one_checks_out if checked_out < 3 => {
         drill.report(now, :checked_out(checked_out))
@@ -221,7 +222,7 @@ test "whatever else happens, someone whose team has partly checked out is looked
 
     if seconds_missing >= procedure.reading_grace {
       route = relief_for(drill, 1)?.route else panic("relief is called, and nothing is blocked")
-      expect route.legs.last()?.to == places.filter(place => place != 0).last()
+      expect route.legs.last()?.to == places.filter(place => place != outside).last()
     }
   }
 }
@@ -410,7 +411,7 @@ test "a team that follows its route ahead gets to its job, and never meets a blo
   offered = call_to_take_over(drill)?.route else panic("nothing is blocked")
   drill.report(0, assigned(1, goal))
 
-  var now: u32 = 0, place: u32 = 0, blocked = Set<u32>(), walked = List<Leg>()
+  var now: u32 = 0, place: u32 = outside, blocked = Set<u32>(), walked = List<Leg>()
   while place != goal {
     if changes.get(walked.size) is some(some(number)) {
       passage = u32(number % passages.size)
@@ -476,7 +477,11 @@ test "beside the same drill without jobs, relief is the same and nobody is calle
   for team in 0..5 { plain.report(0, :checked_in(pair(u32(team)))) }
 
   var with_jobs = copy plain
-  opening: List<(u8, Move)> = [(0, :opens(3)), (0, :assigns(0, 3)), (120, :reaches(0, 3))]
+  opening: List<(u8, Move)> = [
+    (0, :opens(cellar)),
+    (0, :assigns(0, cellar)),
+    (120, :reaches(0, cellar)),
+  ]
   for (seconds, move) in opening + moves {
     now += seconds
     plain.advance(now)
@@ -503,7 +508,7 @@ test "whatever happens outside, a relief team fares as it would with another tea
 ) {
   var short = Drill.new(5, house, Procedure { ..usual, reading_interval: 1500 })
   for team in 0..3 { short.report(0, :checked_in(pair(u32(team)))) }
-  short.play([(0, :sends(0)), (120, :reaches(0, 3)), (10, :misses(0)), (10, :misses(0))])
+  short.play([(0, :sends(0)), (120, :reaches(0, cellar)), (10, :misses(0)), (10, :misses(0))])
   short.play([(0, :relieves(1, 0))])
 
   // No move names team 9.
@@ -545,7 +550,7 @@ test "once it's corrected, a slip leaves no trace but the withdrawals made meanw
   var exact = Drill.new(5, house, Procedure { ..usual, reading_interval: 1500 })
   exact.report(0, :checked_in(Crew { team: 0, wearers: [wearer(1), wearer(2), wearer(3)] }))
   for team in 1..5 { exact.report(0, :checked_in(pair(u32(team)))) }
-  exact.play([(0, :opens(3)), (0, :assigns(0, 3))])
+  exact.play([(0, :opens(cellar)), (0, :assigns(0, cellar))])
 
   var now: u32 = 0, bar: u16 = 300
   for fall in history {

@@ -1,27 +1,28 @@
 // Keeping a job going, in drills that are worked out by hand.
 
 import /drill { Drill }
-import /src/building { Leg, Passage, Route }
+import /src/building { Leg, Passage, Route, outside }
 import /src/calls { Call }
 import /src/fixtures {
-  assigned, job_opened, ordinary_sets, passed, reading, round_by_yard, sent_to_relieve, small_sets,
-  to_hall, to_yard,
+  assigned, cellar, cellar_steps, front_door, hall, hallway, job_opened, ordinary_sets, passed,
+  reading, round_by_yard, sent_to_relieve, side_gate, small_sets, stairs, to_hall, to_yard, yard,
 }
 import /src/units { TeamId }
 import ./drills {
   relieve, take_over, three_waiting, two_waiting, with_job, with_teams, withdraw, withdrawals,
 }
 
-const cellar: u32 = 3
-const yard: u32 = 4
-
 const out_of_cellar: Route = Route {
-  legs: [Leg { passage: 2, to: 2 }, Leg { passage: 1, to: 1 }, Leg { passage: 0, to: 0 }],
+  legs: [
+    Leg { passage: cellar_steps, to: stairs },
+    Leg { passage: hallway, to: hall },
+    Leg { passage: front_door, to: outside },
+  ],
   seconds: 120,
 }
 
-const out_of_hall: Route = Route { legs: [Leg { passage: 0, to: 0 }], seconds: 30 }
-const out_of_yard: Route = Route { legs: [Leg { passage: 3, to: 0 }], seconds: 60 }
+const out_of_hall: Route = Route { legs: [Leg { passage: front_door, to: outside }], seconds: 30 }
+const out_of_yard: Route = Route { legs: [Leg { passage: side_gate, to: outside }], seconds: 60 }
 
 // Returns the first job's current team and due time.
 fn Drill.cover(self) -> (TeamId?, Int?) {
@@ -37,7 +38,7 @@ test "a job needs a place inside that has none, and a stay" {
   var drill = with_teams([])
   drill.report(0, job_opened(cellar, 300))
   expect drill.report(0, job_opened(cellar, 300)) fails :bad_job
-  expect drill.report(0, job_opened(0, 300)) fails :bad_job
+  expect drill.report(0, job_opened(outside, 300)) fails :bad_job
   expect drill.report(0, job_opened(yard, 0)) fails :bad_job
   expect drill.report(0, job_opened(5, each(u32(0), 300))) fails :unknown_place
   expect drill.report(0, :job_closed(each(yard, 5))) fails :unknown_job
@@ -46,11 +47,11 @@ test "a job needs a place inside that has none, and a stay" {
 
 test "jobs are listed in the order that they were opened" {
   var drill = with_teams([])
-  for place in [cellar, 1, yard] { drill.report(0, job_opened(place, 300)) }
+  for place in [cellar, hall, yard] { drill.report(0, job_opened(place, 300)) }
   drill.report(10, :job_closed(cellar))
   drill.report(20, job_opened(cellar, 200))
   expect drill.status().jobs.map(job => (job.place, job.work_seconds))
-    == [(1, 300), (yard, 300), (cellar, 200)]
+    == [(hall, 300), (yard, 300), (cellar, 200)]
 }
 
 test "assigning a team that isn't inside sends it in, or is refused as that would be" {
@@ -145,7 +146,7 @@ test "the due time goes by the team's own turn-back time if it's further in than
 
 test "the timeline has each change of a job's team or due time, even if time alone makes it" {
   var drill = with_job()
-  drill.report(500, :blocked(1))
+  drill.report(500, :blocked(hallway))
   drill.advance(2000)
   changes = drill.timeline(0).filter_map(entry => {
     :job_retimed(job) = entry.event else return none
@@ -165,7 +166,7 @@ test "jobs are offered teams in the order that they were opened, and one team is
 }
 
 test "a team that could stay isn't offered if it would be called out on the way" {
-  loft = Passage { from: 1, to: 5, seconds: 300 }
+  loft = Passage { from: hall, to: 5, seconds: 300 }
   var drill = with_teams([small_sets(1, 300), ordinary_sets(2)], annexes: [loft])
   drill.report(0, job_opened(cellar, 1))
   expect drill.calls() == [take_over(2)]
@@ -173,7 +174,7 @@ test "a team that could stay isn't offered if it would be called out on the way"
 
 test "a job with no route asks for no teams, even if none is ready" {
   var drill = with_teams([])
-  drill.report(0, :blocked(2))
+  drill.report(0, :blocked(cellar_steps))
   drill.report(0, job_opened(cellar, 300))
   expect drill.calls() == [take_over(none, none)]
 }
@@ -181,7 +182,7 @@ test "a job with no route asks for no teams, even if none is ready" {
 test "a job has no due time while it can't be reached, though its team is on the way" {
   var drill = with_job()
   drill.report(130, assigned(2, cellar))
-  drill.report(140, :blocked(2))
+  drill.report(140, :blocked(cellar_steps))
   expect drill.cover() == (2, none) and drill.calls().has(take_over(none, none))
 }
 
@@ -202,8 +203,8 @@ test "the next team is called for in time to be there before the last turns back
 
   drill.report(1351, assigned(2, cellar))
   expect drill.calls().is_empty() and drill.cover() == (2, 2612)
-  for (now, place) in [(1381, 1), (1421, 2)] {
-    drill.report(u32(now), passed(2, u32(place)))
+  for (now, place) in [(1381, hall), (1421, stairs)] {
+    drill.report(u32(now), passed(2, place))
     expect drill.calls().is_empty()
   }
 
@@ -215,9 +216,9 @@ test "the due time follows readings and blockages" {
   var drill = with_job()
   drill.report(600, reading(12, 200))
   expect drill.cover() == (1, 748)
-  drill.report(650, :blocked(1))
+  drill.report(650, :blocked(hallway))
   expect drill.cover() == (1, 598) and drill.calls() == [take_over(2, round_by_yard)]
-  drill.report(660, :cleared(1))
+  drill.report(660, :cleared(hallway))
   expect drill.calls().is_empty()
   drill.advance(747)
   expect drill.calls().is_empty()
@@ -258,7 +259,7 @@ test "relief is served before a job" {
 test "if the fresh team is called out, the last is current again and stays until its time is up" {
   var drill = with_job()
   drill.report(1261, assigned(2, cellar))
-  drill.report(1291, passed(2, 1))
+  drill.report(1291, passed(2, hall))
   for now in [1300, 1310] { drill.report(u32(now), :missed_check(2)) }
   expect drill.cover() == (1, 1261)
   expect drill.calls_except_readings() == [
@@ -280,10 +281,10 @@ test "if the fresh team is called out, the last is current again and stays until
 
 test "nobody is offered for a job that's cut off, until the way is clear" {
   var drill = with_job()
-  drill.report(500, :blocked(2))
+  drill.report(500, :blocked(cellar_steps))
   expect drill.calls()
     == [relieve(1, :cut_off, :send(2), none), take_over(none, none), withdraw(1, :cut_off, none)]
-  drill.report(520, :cleared(2))
+  drill.report(520, :cleared(cellar_steps))
   expect drill.calls() == [take_over(2), withdraw(1, :cut_off, out_of_cellar)]
 }
 

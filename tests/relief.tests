@@ -1,10 +1,10 @@
 // Who gets relief, from which team and by what way, in drills that are worked out by hand.
 
 import /drill { Drill }
-import /src/building { Leg, Passage, Route }
+import /src/building { Leg, Passage, Route, outside }
 import /src/fixtures {
-  ordinary_sets, passed, reading, round_by_yard, sent_to_relieve, small_sets, to_cellar, to_hall,
-  to_yard,
+  back_door, cellar, cellar_steps, front_door, hall, hallway, ordinary_sets, passed, reading,
+  round_by_yard, sent_to_relieve, side_gate, small_sets, stairs, to_cellar, to_hall, to_yard, yard,
 }
 import ./drills {
   calls_for_help, relieve, three_waiting, two_waiting, with_rescue, with_silent_team,
@@ -14,15 +14,15 @@ import ./drills {
 const no_legs: Route = Route { legs: [], seconds: 0 }
 
 const to_stairs: Route = Route {
-  legs: [Leg { passage: 0, to: 1 }, Leg { passage: 1, to: 2 }],
+  legs: [Leg { passage: front_door, to: hall }, Leg { passage: hallway, to: stairs }],
   seconds: 70,
 }
 
 // Team 1 has been to the cellar and back by the hall, and only tally 11 checked out, at 440.
 fn with_one_checked_out() -> Drill {
   var drill = with_team_in_cellar()
-  drill.report(400, passed(1, 1))
-  drill.report(430, passed(1, 0))
+  drill.report(400, passed(1, hall))
+  drill.report(430, passed(1, outside))
   drill.report(440, :checked_out(11))
   drill
 }
@@ -49,15 +49,15 @@ test "a reading doesn't end the search, and a checkpoint inside only moves it" {
   var drill = with_one_checked_out()
   drill.report(510, reading(12, 240))
   expect calls_for_help(drill) == [relieve(1, :left_behind, :send(2), to_hall)]
-  drill.report(520, passed(1, 2))
+  drill.report(520, passed(1, stairs))
   expect calls_for_help(drill) == [relieve(1, :left_behind, :send(2), to_stairs)]
 }
 
 test "after an early check-out, no checkpoint restarts the grace" {
   var drill = with_team_in_cellar()
   drill.report(300, :checked_out(11))
-  drill.report(330, passed(1, 3))
-  drill.report(350, passed(1, 0))
+  drill.report(330, passed(1, cellar))
+  drill.report(350, passed(1, outside))
   drill.advance(359)
   expect not drill.timeline(0).any(entry => entry.event is :called(:relieve(_) | :ready_teams(_)))
   drill.advance(360)
@@ -74,8 +74,8 @@ test "someone who's checked out by mistake in the cellar is looked for until the
   drill.advance(370)
   expect calls_for_help(drill) == [relieve(1, :left_behind, :send(2), to_cellar)]
 
-  for (now, place) in [(380, 2), (450, 0)] {
-    drill.report(u32(now), passed(1, u32(place)))
+  for (now, place) in [(380, stairs), (450, outside)] {
+    drill.report(u32(now), passed(1, place))
     expect calls_for_help(drill) == [relieve(1, :left_behind, :send(2), to_stairs)]
   }
 
@@ -85,7 +85,7 @@ test "someone who's checked out by mistake in the cellar is looked for until the
 
 test "someone is left behind even if their team's report of the outside never came" {
   var drill = with_team_in_cellar(three_waiting)
-  drill.report(400, passed(1, 1))
+  drill.report(400, passed(1, hall))
   drill.report(440, :checked_out(11))
   drill.advance(499)
   expect calls_for_help(drill).is_empty()
@@ -119,7 +119,7 @@ test "the search starts at the same place whatever the reason, and whoever is on
 
 test "someone who's left behind a blockage has a call with no route" {
   var drill = with_one_checked_out()
-  for passage in [0, 1] { drill.report(500, :blocked(u32(passage))) }
+  for passage in [front_door, hallway] { drill.report(500, :blocked(passage)) }
   expect calls_for_help(drill) == [relieve(1, :left_behind, :send(2), none)]
 }
 
@@ -133,8 +133,8 @@ test "with one more bar it's offered, and arrives" {
   expect calls_for_help(drill) == [relieve(1, :out_of_contact, :send(2), to_cellar)]
 
   drill.report(140, sent_to_relieve(2, 1))
-  for (now, place) in [(170, 1), (210, 2), (260, 3)] {
-    drill.report(u32(now), passed(2, u32(place)))
+  for (now, place) in [(170, hall), (210, stairs), (260, cellar)] {
+    drill.report(u32(now), passed(2, place))
   }
 
   expect calls_for_help(drill) == [relieve(1, :out_of_contact, :on_its_way(2), no_legs)]
@@ -152,14 +152,14 @@ test "if no team can get there, another is called for, and one that's sent anywa
 }
 
 test "a team that would be called out at a checkpoint on the way is passed over" {
-  loft = Passage { from: 1, to: 5, seconds: 300 }
+  loft = Passage { from: hall, to: 5, seconds: 300 }
   drill = with_silent_team([small_sets(2, 245), ordinary_sets(3)], [loft])
   expect calls_for_help(drill) == [relieve(1, :out_of_contact, :send(3), to_cellar)]
 }
 
 test "any ready team will do for a call with no route" {
   var drill = with_silent_team([small_sets(2, 244), ordinary_sets(3)])
-  drill.report(150, :blocked(2))
+  drill.report(150, :blocked(cellar_steps))
   expect calls_for_help(drill) == [relieve(1, :cut_off, :send(2), none)]
 }
 
@@ -167,7 +167,7 @@ test "a team that's passed over can serve a nearer crew" {
   var drill = with_silent_team([ordinary_sets(2), small_sets(3, 244), ordinary_sets(4)])
   drill.report(140, :checked_in(ordinary_sets(5)))
   drill.report(140, :sent_in(2))
-  drill.report(170, passed(2, 1))
+  drill.report(170, passed(2, hall))
   for _ in 0..2 { drill.report(180, :missed_check(2)) }
   expect calls_for_help(drill) == [
     relieve(1, :out_of_contact, :send(4), to_cellar),
@@ -178,9 +178,9 @@ test "a team that's passed over can serve a nearer crew" {
 test "a crew that can be reached gets the only spare team before one that's cut off" {
   var drill = with_team_inside(three_waiting)
   drill.report(10, :sent_in(2))
-  drill.report(70, passed(2, 4))
-  drill.report(120, passed(1, 3))
-  drill.report(140, :blocked(2))
+  drill.report(70, passed(2, yard))
+  drill.report(120, passed(1, cellar))
+  drill.report(140, :blocked(cellar_steps))
   expect calls_for_help(drill) == [relieve(1, :cut_off, :send(3), none)]
 
   drill.report(150, :missed_check(2))
@@ -195,9 +195,9 @@ test "a crew that can be reached gets the only spare team before one that's cut 
 // Team 1 has been at the door since 200, and is low on air. Team 2 is in the yard.
 fn with_crew_at_the_door() -> Drill {
   var drill = with_team_inside(three_waiting)
-  drill.report(200, passed(1, 0))
+  drill.report(200, passed(1, outside))
   drill.report(600, :sent_in(2))
-  drill.report(660, passed(2, 4))
+  drill.report(660, passed(2, yard))
   drill.advance(1801)
   drill
 }
@@ -217,7 +217,7 @@ test "a silent crew gets the only spare team before one that's low on air at the
 
 test "so does a crew that's cut off" {
   var drill = with_crew_at_the_door()
-  for passage in [3, 4] { drill.report(1810, :blocked(u32(passage))) }
+  for passage in [side_gate, back_door] { drill.report(1810, :blocked(passage)) }
   expect calls_for_help(drill) == [
     relieve(2, :cut_off, :send(3), none),
     relieve(1, :low_air, :nobody, no_legs),
@@ -237,14 +237,14 @@ test "a crew at the door keeps its turn if it's silent too" {
 
 test "a rescue goes on when the last standby team is lost" {
   var drill = with_rescue(two_waiting)
-  drill.report(210, passed(2, 2))
+  drill.report(210, passed(2, stairs))
   drill.report(255, :checked_out(31))
-  down_the_steps = Route { legs: [Leg { passage: 2, to: 3 }], seconds: 50 }
+  down_the_steps = Route { legs: [Leg { passage: cellar_steps, to: cellar }], seconds: 50 }
   expect withdrawals(drill) == [(1, :out_of_contact)]
   expect calls_for_help(drill)
     == [relieve(1, :out_of_contact, :on_its_way(2), down_the_steps), :ready_teams(1)]
 
-  drill.report(260, passed(2, 3))
+  drill.report(260, passed(2, cellar))
   expect calls_for_help(drill)
     == [relieve(1, :out_of_contact, :on_its_way(2), no_legs), :ready_teams(1)]
   for tally in [11, 12] { drill.report(400, :checked_out(u32(tally))) }
@@ -260,7 +260,7 @@ test "a team that didn't go in as relief is still called out when the last stand
 // Team 2 would have to turn back in the cellar at 263, and the way round takes until 370.
 fn with_rescue_blocked() -> Drill {
   var drill = with_rescue([small_sets(2, 245), ordinary_sets(3), ordinary_sets(4)])
-  drill.report(170, :blocked(1))
+  drill.report(170, :blocked(hallway))
   drill
 }
 
@@ -275,7 +275,7 @@ test "a relief team that can't go the way round doesn't count, and the next is o
 
 test "it counts again once the way is clear, until it's too late to arrive" {
   var drill = with_rescue_blocked()
-  drill.report(180, :cleared(1))
+  drill.report(180, :cleared(hallway))
   from_hall = Route { legs: to_cellar.legs[1..], seconds: 90 }
   for now in [180, 212] {
     drill.advance(u32(now))
@@ -289,7 +289,7 @@ test "it counts again once the way is clear, until it's too late to arrive" {
 
 test "a relief team doesn't count once the search moves out of its reach" {
   var drill = with_team_in_cellar([small_sets(2, 244), ordinary_sets(3), ordinary_sets(4)])
-  drill.report(430, passed(1, 0))
+  drill.report(430, passed(1, outside))
   drill.report(440, :checked_out(11))
   for now in [445, 450] { drill.report(u32(now), :missed_check(1)) }
   expect calls_for_help(drill) == [relieve(1, :out_of_contact, :send(2), no_legs)]
