@@ -49,6 +49,13 @@ pub const round_by_yard: Route = Route {
   seconds: 170,
 }
 
+pub const no_legs: Route = Route { legs: [], seconds: 0 }
+
+pub const to_stairs: Route = Route {
+  legs: [Leg { passage: front_door, to: hall }, Leg { passage: hallway, to: stairs }],
+  seconds: 70,
+}
+
 pub const to_hall: Route = Route { legs: [Leg { passage: front_door, to: hall }], seconds: 30 }
 pub const to_yard: Route = Route { legs: [Leg { passage: side_gate, to: yard }], seconds: 60 }
 

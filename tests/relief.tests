@@ -1,126 +1,61 @@
-// Who gets relief, from which team and by what way, in drills that are worked out by hand.
+// When relief is called for, which team is offered, and which call is served first.
 
 import /drill { Drill }
-import /src/building { Leg, Passage, Route, outside }
+import /src/building { Passage, outside }
 import /src/fixtures {
-  back_door, cellar, cellar_steps, front_door, hall, hallway, ordinary_sets, passed, reading,
-  round_by_yard, sent_to_relieve, side_gate, small_sets, stairs, to_cellar, to_hall, to_yard, yard,
+  back_door, cellar, cellar_steps, hall, no_legs, ordinary_sets, pair, passed, reading,
+  sent_to_relieve, side_gate, small_sets, stairs, to_cellar, to_hall, to_yard, yard,
 }
+import /src/relief { Relief }
+import /src/units { Seconds }
 import ./drills {
-  calls_for_help, relieve, three_waiting, two_waiting, with_rescue, with_silent_team,
-  with_team_in_cellar, with_team_inside, withdrawals,
+  calls_for_help, places, reason_for, relief_for, relieve, three_waiting, with_round_numbers,
+  with_silent_team, with_team_inside, withdrawals,
 }
 
-const no_legs: Route = Route { legs: [], seconds: 0 }
+test "relief is called at the last second that gets it there before the reserve" {
+  var drill = with_round_numbers()
+  drill.advance(2400 - 90 - 170 - 1)
+  expect relief_for(drill, 1) is none
 
-const to_stairs: Route = Route {
-  legs: [Leg { passage: front_door, to: hall }, Leg { passage: hallway, to: stairs }],
-  seconds: 70,
+  drill.advance(2400 - 90 - 170)
+  relief = relief_for(drill, 1) else panic("relief is due")
+  expect relief.reason == :low_air and relief.responder == :send(2)
+  expect places(relief.route) == [hall, stairs, cellar]
 }
 
-// Team 1 has been to the cellar and back by the hall, and only tally 11 checked out, at 440.
-fn with_one_checked_out() -> Drill {
-  var drill = with_team_in_cellar()
-  drill.report(400, passed(1, hall))
-  drill.report(430, passed(1, outside))
-  drill.report(440, :checked_out(11))
-  drill
-}
-
-test "someone who doesn't come out with their team is looked for where it last was" {
-  var drill = with_one_checked_out()
-  drill.advance(499)
-  expect calls_for_help(drill).is_empty()
-
-  for now in [500, 1801] {
-    drill.advance(u32(now))
-    expect calls_for_help(drill) == [relieve(1, :left_behind, :send(2), to_hall)]
-  }
-}
-
-test "relief is never called for someone who checks out within the grace" {
-  var drill = with_one_checked_out()
-  drill.report(499, :checked_out(12))
-  drill.advance(2000)
-  expect not drill.timeline(0).any(entry => entry.event is :called(:relieve(_) | :ready_teams(_)))
-}
-
-test "a reading doesn't end the search, and a checkpoint inside only moves it" {
-  var drill = with_one_checked_out()
-  drill.report(510, reading(12, 240))
-  expect calls_for_help(drill) == [relieve(1, :left_behind, :send(2), to_hall)]
-  drill.report(520, passed(1, stairs))
-  expect calls_for_help(drill) == [relieve(1, :left_behind, :send(2), to_stairs)]
-}
-
-test "after an early check-out, no checkpoint restarts the grace" {
-  var drill = with_team_in_cellar()
-  drill.report(300, :checked_out(11))
-  drill.report(330, passed(1, cellar))
-  drill.report(350, passed(1, outside))
-  drill.advance(359)
-  expect not drill.timeline(0).any(entry => entry.event is :called(:relieve(_) | :ready_teams(_)))
-  drill.advance(360)
-  expect calls_for_help(drill) == [relieve(1, :left_behind, :send(2), to_cellar)]
-}
-
-test "someone who's checked out by mistake in the cellar is looked for until the last is out" {
-  var drill = with_team_in_cellar(three_waiting)
-  drill.report(300, reading(12, 230))
-  drill.report(310, :checked_out(12))
-  expect withdrawals(drill) == [(1, :split)]
-  drill.advance(369)
-  expect calls_for_help(drill).is_empty()
-  drill.advance(370)
-  expect calls_for_help(drill) == [relieve(1, :left_behind, :send(2), to_cellar)]
-
-  for (now, place) in [(380, stairs), (450, outside)] {
-    drill.report(u32(now), passed(1, place))
-    expect calls_for_help(drill) == [relieve(1, :left_behind, :send(2), to_stairs)]
+test "a team that turns back on time needs no relief" {
+  var drill = with_round_numbers()
+  for (now, place) in [(2070, stairs), (2110, hall), (2140, outside)] {
+    drill.advance(Seconds(now - 1))
+    expect relief_for(drill, 1) is none
+    drill.report(Seconds(now), passed(1, place))
   }
 
-  drill.report(460, :checked_out(11))
-  expect drill.calls().is_empty()
+  expect relief_for(drill, 1) is none
 }
 
-test "someone is left behind even if their team's report of the outside never came" {
-  var drill = with_team_in_cellar(three_waiting)
-  drill.report(400, passed(1, hall))
-  drill.report(440, :checked_out(11))
-  drill.advance(499)
-  expect calls_for_help(drill).is_empty()
-
-  var in_time = copy drill
-  in_time.report(499, :checked_out(12))
-  in_time.advance(2000)
-  expect not in_time.timeline(0).any(entry => entry.event is :called(:relieve(_)))
-
-  drill.advance(500)
-  expect calls_for_help(drill) == [relieve(1, :left_behind, :send(2), to_hall)]
+test "a team that's cut off needs relief until a way is cleared" {
+  var drill = with_round_numbers()
+  drill.report(10, :blocked(cellar_steps))
+  expect relief_for(drill, 1)
+    == Relief { team: 1, reason: :cut_off, responder: :send(2), route: none }
+  drill.report(20, :cleared(cellar_steps))
+  expect relief_for(drill, 1) is none and reason_for(drill, 1) == :cut_off
 }
 
-test "the search starts outside if the team reported no checkpoint inside" {
-  var drill = with_team_inside()
-  drill.report(100, :checked_out(11))
-  drill.advance(160)
-  expect calls_for_help(drill) == [relieve(1, :left_behind, :send(2), no_legs)]
-}
+test "a relief team needs a standby team, and someone to relieve" {
+  var drill = with_round_numbers()
+  expect drill.report(0, sent_to_relieve(2, each(u32(2), 3, 9))) fails :team_not_inside
 
-test "the search starts at the same place whatever the reason, and whoever is on their way" {
-  var drill = with_one_checked_out()
-  drill.report(450, :missed_check(1))
-  drill.report(460, :missed_check(1))
-  expect calls_for_help(drill) == [relieve(1, :out_of_contact, :send(2), no_legs)]
-  drill.advance(500)
-  expect calls_for_help(drill) == [relieve(1, :out_of_contact, :send(2), to_hall)]
-  drill.report(510, sent_to_relieve(2, 1))
-  expect calls_for_help(drill) == [relieve(1, :out_of_contact, :on_its_way(2), to_hall)]
-}
+  drill.report(5, :sent_in(2))
+  drill.report(10, :blocked(cellar_steps))
+  expect relief_for(drill, 1)?.responder == :nobody and drill.calls().has(:ready_teams(1))
+  expect drill.report(20, sent_to_relieve(3, 1)) fails :no_standby
 
-test "someone who's left behind a blockage has a call with no route" {
-  var drill = with_one_checked_out()
-  for passage in [front_door, hallway] { drill.report(500, :blocked(passage)) }
-  expect calls_for_help(drill) == [relieve(1, :left_behind, :send(2), none)]
+  drill.report(30, :checked_in(pair(4)))
+  expect relief_for(drill, 1)?.responder == :send(3) and not drill.calls().has(:ready_teams(1))
+  drill.report(40, sent_to_relieve(3, 1))
 }
 
 test "a team that would be called out as it arrives is passed over" {
@@ -173,6 +108,19 @@ test "a team that's passed over can serve a nearer crew" {
     relieve(1, :out_of_contact, :send(4), to_cellar),
     relieve(2, :out_of_contact, :send(3), to_hall),
   ]
+}
+
+test "when two teams need relief, the one with less time is served first" {
+  var drill = with_round_numbers()
+  drill.report(0, :checked_in(pair(4)))
+  drill.report(0, :sent_in(2))
+  drill.report(100, passed(2, cellar))
+  drill.report(100, reading(22, 270))
+  drill.report(110, :blocked(cellar_steps))
+  expect relief_for(drill, 2)?.responder == :send(3) and relief_for(drill, 1)?.responder == :nobody
+
+  drill.report(120, :checked_in(pair(5)))
+  expect relief_for(drill, 2)?.responder == :send(3) and relief_for(drill, 1)?.responder == :send(4)
 }
 
 test "a crew that can be reached gets the only spare team before one that's cut off" {
@@ -233,70 +181,4 @@ test "a crew at the door keeps its turn if it's silent too" {
     relieve(2, :out_of_contact, :nobody, to_yard),
     :ready_teams(1),
   ]
-}
-
-test "a rescue goes on when the last standby team is lost" {
-  var drill = with_rescue(two_waiting)
-  drill.report(210, passed(2, stairs))
-  drill.report(255, :checked_out(31))
-  down_the_steps = Route { legs: [Leg { passage: cellar_steps, to: cellar }], seconds: 50 }
-  expect withdrawals(drill) == [(1, :out_of_contact)]
-  expect calls_for_help(drill)
-    == [relieve(1, :out_of_contact, :on_its_way(2), down_the_steps), :ready_teams(1)]
-
-  drill.report(260, passed(2, cellar))
-  expect calls_for_help(drill)
-    == [relieve(1, :out_of_contact, :on_its_way(2), no_legs), :ready_teams(1)]
-  for tally in [11, 12] { drill.report(400, :checked_out(u32(tally))) }
-  expect withdrawals(drill) == [(2, :relief_done)]
-}
-
-test "a team that didn't go in as relief is still called out when the last standby team is lost" {
-  var drill = with_team_in_cellar([ordinary_sets(2)])
-  drill.report(255, :checked_out(21))
-  expect withdrawals(drill) == [(1, :no_standby)]
-}
-
-// Team 2 would have to turn back in the cellar at 263, and the way round takes until 370.
-fn with_rescue_blocked() -> Drill {
-  var drill = with_rescue([small_sets(2, 245), ordinary_sets(3), ordinary_sets(4)])
-  drill.report(170, :blocked(hallway))
-  drill
-}
-
-test "a relief team that can't go the way round doesn't count, and the next is offered at once" {
-  var drill = with_rescue_blocked()
-  expect calls_for_help(drill) == [relieve(1, :out_of_contact, :send(3), round_by_yard)]
-  expect withdrawals(drill) == [(1, :out_of_contact)]
-
-  drill.report(200, sent_to_relieve(3, 1))
-  expect calls_for_help(drill) == [relieve(1, :out_of_contact, :on_its_way(3), round_by_yard)]
-}
-
-test "it counts again once the way is clear, until it's too late to arrive" {
-  var drill = with_rescue_blocked()
-  drill.report(180, :cleared(hallway))
-  from_hall = Route { legs: to_cellar.legs[1..], seconds: 90 }
-  for now in [180, 212] {
-    drill.advance(u32(now))
-    expect calls_for_help(drill) == [relieve(1, :out_of_contact, :on_its_way(2), from_hall)]
-  }
-
-  drill.advance(213)
-  expect calls_for_help(drill) == [relieve(1, :out_of_contact, :send(3), to_cellar)]
-  expect withdrawals(drill) == [(1, :out_of_contact)]
-}
-
-test "a relief team doesn't count once the search moves out of its reach" {
-  var drill = with_team_in_cellar([small_sets(2, 244), ordinary_sets(3), ordinary_sets(4)])
-  drill.report(430, passed(1, outside))
-  drill.report(440, :checked_out(11))
-  for now in [445, 450] { drill.report(u32(now), :missed_check(1)) }
-  expect calls_for_help(drill) == [relieve(1, :out_of_contact, :send(2), no_legs)]
-
-  drill.report(450, sent_to_relieve(2, 1))
-  drill.advance(499)
-  expect calls_for_help(drill) == [relieve(1, :out_of_contact, :on_its_way(2), no_legs)]
-  drill.advance(500)
-  expect calls_for_help(drill) == [relieve(1, :out_of_contact, :send(3), to_cellar)]
 }

@@ -1,0 +1,104 @@
+// A relief team once it has gone in: whether it counts as on its way, and when it comes out.
+
+import /drill { Drill }
+import /src/building { Leg, Route, outside }
+import /src/fixtures {
+  cellar, cellar_steps, hall, hallway, no_legs, ordinary_sets, passed, reading, round_by_yard,
+  sent_to_relieve, small_sets, stairs, to_cellar, yard,
+}
+import ./drills {
+  calls_for_help, places, reason_for, relief_for, relieve, two_waiting, with_rescue,
+  with_round_numbers, with_team_in_cellar, withdrawals,
+}
+
+// As `with_round_numbers`, but the team has been silent, and team 2 went in for it at time 100.
+fn with_relief_sent() -> Drill {
+  var drill = with_round_numbers()
+  drill.report(10, :missed_check(1))
+  drill.report(20, :missed_check(1))
+  drill.report(100, sent_to_relieve(2, 1))
+  drill
+}
+
+test "a relief team on its way is directed around a new blockage" {
+  var drill = with_relief_sent()
+  drill.report(130, passed(2, hall))
+  expect relief_for(drill, 1)?.responder == :on_its_way(2)
+  expect places(relief_for(drill, 1)?.route) == [stairs, cellar]
+  drill.report(135, :blocked(hallway))
+  expect places(relief_for(drill, 1)?.route) == [outside, yard, stairs, cellar]
+}
+
+test "a relief team that's called out itself no longer counts as help" {
+  var drill = with_relief_sent()
+  drill.report(200, reading(21, 70))
+  expect reason_for(drill, 2) == :time_up and relief_for(drill, 1)?.responder == :nobody
+}
+
+test "a relief team comes out once everyone that it went in for is checked out" {
+  var drill = with_relief_sent()
+  drill.report(500, :checked_out(11))
+  expect reason_for(drill, 2) is none
+  drill.report(500, :checked_out(12))
+  expect reason_for(drill, 2) == :relief_done and relief_for(drill, 1) is none
+}
+
+test "a rescue goes on when the last standby team is lost" {
+  var drill = with_rescue(two_waiting)
+  drill.report(210, passed(2, stairs))
+  drill.report(255, :checked_out(31))
+  down_the_steps = Route { legs: [Leg { passage: cellar_steps, to: cellar }], seconds: 50 }
+  expect withdrawals(drill) == [(1, :out_of_contact)]
+  expect calls_for_help(drill)
+    == [relieve(1, :out_of_contact, :on_its_way(2), down_the_steps), :ready_teams(1)]
+
+  drill.report(260, passed(2, cellar))
+  expect calls_for_help(drill)
+    == [relieve(1, :out_of_contact, :on_its_way(2), no_legs), :ready_teams(1)]
+  for tally in [11, 12] { drill.report(400, :checked_out(u32(tally))) }
+  expect withdrawals(drill) == [(2, :relief_done)]
+}
+
+// Team 2 would have to turn back in the cellar at 263, and the way round takes until 370.
+fn with_rescue_blocked() -> Drill {
+  var drill = with_rescue([small_sets(2, 245), ordinary_sets(3), ordinary_sets(4)])
+  drill.report(170, :blocked(hallway))
+  drill
+}
+
+test "a relief team that can't go the way round doesn't count, and the next is offered at once" {
+  var drill = with_rescue_blocked()
+  expect calls_for_help(drill) == [relieve(1, :out_of_contact, :send(3), round_by_yard)]
+  expect withdrawals(drill) == [(1, :out_of_contact)]
+
+  drill.report(200, sent_to_relieve(3, 1))
+  expect calls_for_help(drill) == [relieve(1, :out_of_contact, :on_its_way(3), round_by_yard)]
+}
+
+test "it counts again once the way is clear, until it's too late to arrive" {
+  var drill = with_rescue_blocked()
+  drill.report(180, :cleared(hallway))
+  from_hall = Route { legs: to_cellar.legs[1..], seconds: 90 }
+  for now in [180, 212] {
+    drill.advance(u32(now))
+    expect calls_for_help(drill) == [relieve(1, :out_of_contact, :on_its_way(2), from_hall)]
+  }
+
+  drill.advance(213)
+  expect calls_for_help(drill) == [relieve(1, :out_of_contact, :send(3), to_cellar)]
+  expect withdrawals(drill) == [(1, :out_of_contact)]
+}
+
+test "a relief team doesn't count once the search moves out of its reach" {
+  var drill = with_team_in_cellar([small_sets(2, 244), ordinary_sets(3), ordinary_sets(4)])
+  drill.report(430, passed(1, outside))
+  drill.report(440, :checked_out(11))
+  for now in [445, 450] { drill.report(u32(now), :missed_check(1)) }
+  expect calls_for_help(drill) == [relieve(1, :out_of_contact, :send(2), no_legs)]
+
+  drill.report(450, sent_to_relieve(2, 1))
+  drill.advance(499)
+  expect calls_for_help(drill) == [relieve(1, :out_of_contact, :on_its_way(2), no_legs)]
+  drill.advance(500)
+  expect calls_for_help(drill) == [relieve(1, :out_of_contact, :send(3), to_cellar)]
+}
