@@ -1,14 +1,19 @@
-// Correcting a mistyped reading, in drills that are worked out by hand.
+// Correcting a mistyped reading.
 
 import /drill { Drill }
-import /src/calls { Call }
+import /src/calls { Call, called_out }
 import /src/fixtures {
-  assigned, cellar, corrected, hall, job_opened, ordinary_sets, passed, reading, usual,
+  assigned, cellar, corrected, hall, house, job_opened, ordinary_sets, pair, passed, reading, usual,
+  wearer,
 }
-import /src/status { MemberStatus }
+import /src/procedure { Procedure }
+import /src/report { Report }
+import /src/status { MemberStatus, TeamStatus }
+import /src/team { Crew }
 import /src/timeline { TurnBack }
 import /src/units { Tally }
-import ./drills { take_over, with_team_in_cellar, withdrawals }
+import ./drills { take_over, with_team_in_cellar, with_teams, withdrawals }
+import ./generated { Fall, Few, FewBars, History, Move, play }
 
 // Returns tally 11's status.
 fn Drill.trainee(self) -> MemberStatus { @status().inside[0].members[0] }
@@ -197,4 +202,102 @@ test "correcting a reading that was refused doesn't overwrite the one before" {
   drill.report(610, reading(11, 222))
   expect drill.turn_back_at() == 1426
   expect drill.report(610, corrected(12, 222, 600)) fails :nothing_to_correct
+}
+
+// Returns the teams inside, with no route ahead for those that the other drill has called out.
+fn teams_beside(drill: Drill, other: Drill) -> List<TeamStatus> {
+  leaving = called_out(other.calls())
+  drill.status().inside.map(shown => {
+    if leaving.has(shown.team) { TeamStatus { ..shown, route_ahead: none } } else { shown }
+  })
+}
+
+test "once it's corrected, a slip leaves no trace but the withdrawals made meanwhile" (
+  history: History,
+  right: Fall,
+  typed_bars: FewBars,
+  first_try_bars: FewBars,
+  meanwhile: List<(u8, Move)>,
+  later: List<(u8, Move)>,
+) {
+  // No move names tally 3.
+  var exact = Drill.new(5, house, Procedure { ..usual, reading_interval: 1500 })
+  exact.report(0, :checked_in(Crew { team: 0, wearers: [wearer(1), wearer(2), wearer(3)] }))
+  for team in 1..5 { exact.report(0, :checked_in(pair(u32(team)))) }
+  play(edit exact, [(0, :opens(cellar)), (0, :assigns(0, cellar))])
+
+  var now: u32 = 0, bar: u16 = 300
+  for fall in history {
+    now += fall.seconds
+    bar -= fall.bars
+    exact.report(now, reading(3, bar))
+  }
+
+  var slipped = copy exact
+  now += right.seconds
+  exact.report(now, reading(3, bar - right.bars))
+  slipped.report(now, reading(3, bar - typed_bars))
+  play(edit exact, meanwhile)
+  play(edit slipped, meanwhile)
+
+  leaving = called_out(slipped.calls())
+  noticed_at = slipped.status().now
+  slipped.report(noticed_at, corrected(3, bar - first_try_bars, now))
+  slipped.report(noticed_at, corrected(3, bar - right.bars, now))
+  expect leaving.all(team => called_out(slipped.calls()).has(team))
+
+  withdrawals = exact.calls().filter(call => call is :withdraw(_))
+  has_same_withdrawals = slipped.calls().filter(call => call is :withdraw(_)) == withdrawals
+  for index in 0..=later.size {
+    expect teams_beside(slipped, exact) == teams_beside(exact, slipped)
+    if has_same_withdrawals {
+      expect slipped.status() == exact.status() and slipped.calls() == exact.calls()
+    }
+
+    step = later.get(index) else break
+    play(edit exact, [step])
+    play(edit slipped, [step])
+  }
+}
+
+// Returns team 1's status at `now`, and whether the correction was accepted then. Tally 11 has
+// given these readings, as (time, bar).
+fn status_after(readings: [(u32, u16)], now: u32, correction: Report?) -> (TeamStatus, Bool) {
+  var drill = with_teams([pair(1), pair(2)], usual), is_accepted = true
+  drill.report(0, :sent_in(1))
+  for (at, bar) in readings { drill.report(at, reading(11, bar)) }
+  drill.advance(now)
+  if correction is some(report) {
+    drill.report(now, report) catch _ { is_accepted = false }
+  }
+
+  (drill.status().inside[0], is_accepted)
+}
+
+test "whichever reading a correction is for, it changes that one or nothing" (
+  history: History,
+  last: Fall,
+  which: u8,
+  right_bars: FewBars,
+  // The correction may be for a second at which no reading was accepted.
+  seconds_off: Few,
+) {
+  var readings = List<(u32, u16)>(), now: u32 = 0, bar: u16 = 300
+  for fall in history + [last] {
+    now += u32(fall.seconds) + 1
+    bar -= fall.bars
+    readings.push((now, bar))
+  }
+
+  index = which % readings.size
+  read_at = readings[index].0 + seconds_off / 3
+  right = (readings.get(index - 1)?.1 else 300) - right_bars
+  (status, is_accepted) = status_after(readings, now + 10, corrected(11, right, read_at))
+  if is_accepted {
+    edit meant =
+      readings.first_where(((at, _)) => at == read_at) else panic("nothing was read then")
+    meant.1 = right
+  }
+
+  expect status == status_after(readings, now + 10, none).0
 }

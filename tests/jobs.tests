@@ -1,16 +1,21 @@
-// Keeping a job going, in drills that are worked out by hand.
+// Keeping a job going: when the next team is called for, which is offered, and handing over.
 
 import /drill { Drill }
 import /src/building { Leg, Passage, Route, outside }
-import /src/calls { Call }
+import /src/calls { Call, called_out }
 import /src/fixtures {
-  assigned, cellar, cellar_steps, front_door, hall, hallway, job_opened, ordinary_sets, passed,
-  reading, round_by_yard, sent_to_relieve, side_gate, small_sets, stairs, to_hall, to_yard, yard,
+  Rooms, assigned, cellar, cellar_steps, front_door, hall, hallway, house, job_opened,
+  ordinary_sets, pair, passages_of, passed, reading, round_by_yard, sent_to_relieve, side_gate,
+  small_sets, stairs, to_hall, to_yard, usual, yard,
 }
+import /src/procedure { Procedure }
+import /src/team { Crew, Wearer }
 import /src/units { TeamId }
 import ./drills {
-  relieve, take_over, three_waiting, two_waiting, with_job, with_teams, withdraw, withdrawals,
+  call_to_take_over, relieve, take_over, three_waiting, two_waiting, with_job, with_teams, withdraw,
+  withdrawals,
 }
+import ./generated { CylinderSize, Litres, Move }
 
 const out_of_cellar: Route = Route {
   legs: [
@@ -314,4 +319,106 @@ test "a job can be opened on an empty board, and given to a team that's inside a
   drill.report(130, assigned(1, cellar))
   expect drill.calls().is_empty() and drill.cover() == (1, 1261)
   expect drill.report(130, assigned(1, cellar)) fails :team_not_free
+}
+
+// A team that's walking to a job, and the checkpoints that it has yet to report, with their times.
+type Walker { team: u32, checkpoints: List<(u32, u32)> }
+
+test "if the officer answers each call within the relief delay, a job's place is never empty" (
+  rooms: Rooms,
+  room: u8,
+  relief_delay: u8,
+  hesitation: u8,
+  sets: [(CylinderSize, Litres); 3],
+) {
+  passages = passages_of(rooms)
+  place = 1 + u32(room % rooms.size)
+  procedure = Procedure { ..usual, relief_delay, reading_interval: 100_000 }
+  var drill = Drill.new(u32(rooms.size + 1), passages, procedure)
+
+  // The stay is long enough to send for another team, however far it has to come.
+  stay = relief_delay + 2 * passages.sum(way => Int(way.seconds))
+  drill.report(0, job_opened(place, u32(stay)))
+
+  var teams: u32 = 0, waited = 0, arrivals = 0, walkers = List<Walker>(), at_work = List<u32>()
+  for second in 0..100_000 {
+    now = u32(second)
+    drill.advance(now)
+    leaving = called_out(drill.calls())
+    at_work.retain(team => not leaving.has(team))
+    expect arrivals == 0 or not at_work.is_empty()
+    if arrivals >= 3 { return }
+
+    for edit walker in walkers {
+      (_, reached) = walker.checkpoints.first_where(((at, _)) => at == now) else continue
+      drill.report(now, passed(walker.team, reached))
+      if reached == place {
+        at_work.push(walker.team)
+        arrivals += 1
+      }
+    }
+
+    // Any of the generated sets may be too small, but every fourth team has the air for any job.
+    while drill.calls().any(call => call is :ready_teams(_)) {
+      teams += 1
+      (cylinder_ml, litres_per_minute) = sets.get(teams % 4) else (9000, 12)
+      first = Wearer { tally: teams * 10, bar: 300, cylinder_ml, litres_per_minute }
+      wearers = [first, Wearer { ..first, tally: first.tally + 1 }]
+      drill.report(now, :checked_in(Crew { team: teams, wearers }))
+    }
+
+    call = call_to_take_over(drill) else {
+      waited = 0
+      continue
+    }
+
+    waited += 1
+    if waited <= min(hesitation, relief_delay) { continue }
+
+    team = call.team else panic("enough teams were made ready")
+    var at = now, checkpoints = List<(u32, u32)>()
+    for leg in (call.route else panic("nothing is blocked")).legs {
+      at += passages[leg.passage].seconds
+      checkpoints.push((at, leg.to))
+    }
+
+    drill.report(now, assigned(team, place))
+    walkers.push(Walker { team, checkpoints })
+    waited = 0
+  }
+
+  panic("the job was never handed over twice")
+}
+
+test "beside the same drill without jobs, relief is the same and nobody is called out later" (
+  // Each comes that many seconds after the one before.
+  moves: List<(u8, Move)>,
+) {
+  var plain = Drill.new(5, house, Procedure { ..usual, reading_interval: 1500 }), now: u32 = 0
+  for team in 0..5 { plain.report(0, :checked_in(pair(u32(team)))) }
+
+  var with_jobs = copy plain
+  opening: List<(u8, Move)> = [
+    (0, :opens(cellar)),
+    (0, :assigns(0, cellar)),
+    (120, :reaches(0, cellar)),
+  ]
+  for (seconds, move) in opening + moves {
+    now += seconds
+    plain.advance(now)
+    report = move.report()
+    with_jobs.report(now, report) catch _ { continue }
+    match report {
+      :job_opened(_) | :job_closed(_) => {}
+      :assigned(assignment) => {
+        is_inside = plain.status().inside.any(team => team.team == assignment.team)
+        if not is_inside { plain.report(now, :sent_in(assignment.team)) }
+      }
+      else => plain.report(now, report)
+    }
+
+    expect with_jobs.calls().filter(call => call is :relieve(_))
+      == plain.calls().filter(call => call is :relieve(_))
+    expect called_out(plain.calls()).all(team => called_out(with_jobs.calls()).has(team))
+  }
 }

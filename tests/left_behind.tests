@@ -3,11 +3,13 @@
 import /drill { Drill }
 import /src/building { outside }
 import /src/fixtures {
-  cellar, front_door, hall, hallway, no_legs, passed, reading, sent_to_relieve, stairs, to_cellar,
-  to_hall, to_stairs,
+  Academy, Rooms, cellar, front_door, hall, hallway, no_legs, pair, passages_of, passed, reading,
+  sent_to_relieve, stairs, to_cellar, to_hall, to_stairs, wearer,
 }
+import /src/team { Crew }
 import ./drills {
-  calls_for_help, relieve, three_waiting, with_team_in_cellar, with_team_inside, withdrawals,
+  calls_for_help, relief_for, relieve, three_waiting, with_team_in_cellar, with_team_inside,
+  withdrawals,
 }
 
 // Team 1 has been to the cellar and back by the hall, and only tally 11 checked out, at 440.
@@ -113,4 +115,55 @@ test "someone who's left behind a blockage has a call with no route" {
   var drill = with_one_checked_out()
   for passage in [front_door, hallway] { drill.report(500, :blocked(passage)) }
   expect calls_for_help(drill) == [relieve(1, :left_behind, :send(2), none)]
+}
+
+// What happens to a team of four, the last of whom never checks out.
+type Happening = goes_to(u8) | comes_out | one_checks_out | last_reads | misses_check | nothing
+
+test "whatever else happens, someone whose team has partly checked out is looked for" (
+  rooms: Rooms,
+  academy: Academy,
+  // Each comes that many seconds after the one before.
+  happenings: List<(u8, Happening)>,
+) {
+  procedure = academy.procedure()
+  wearers = List.filled_by(4, seat => wearer(u32(seat)))
+  var drill = Drill.new(u32(rooms.size + 1), passages_of(rooms), procedure)
+  drill.report(0, :checked_in(Crew { team: 1, wearers }))
+  drill.report(0, :checked_in(pair(2)))
+  drill.report(0, :sent_in(1))
+
+  var now: u32 = 0, bar: u16 = 300, checked_out: u32 = 0, places: List<u32> = [outside]
+  var seconds_missing = 0
+  for (seconds, happening) in happenings {
+    now += seconds
+    if checked_out > 0 { seconds_missing += seconds }
+    drill.advance(now)
+    match happening {
+      :goes_to(room) => {
+        place = 1 + u32(room % rooms.size)
+        drill.report(now, passed(1, place))
+        places.push(place)
+      }
+      :comes_out => {
+        drill.report(now, passed(1, outside))
+        places.push(outside)
+      }
+      :one_checks_out if checked_out < 3 => {
+        drill.report(now, :checked_out(checked_out))
+        checked_out += 1
+      }
+      :last_reads if bar > 0 => {
+        bar -= 1
+        drill.report(now, reading(3, bar))
+      }
+      :misses_check => drill.report(now, :missed_check(1))
+      else => {}
+    }
+
+    if seconds_missing >= procedure.reading_grace {
+      route = relief_for(drill, 1)?.route else panic("relief is called, and nothing is blocked")
+      expect route.legs.last()?.to == places.filter(place => place != outside).last()
+    }
+  }
 }

@@ -1,8 +1,9 @@
 // When gauge readings are called for, and what they do to a team's time.
 
-import /src/fixtures { reading, usual }
+import /src/fixtures { pair, reading, usual }
 import /src/units { Tally }
-import ./drills { reason_for, with_round_numbers }
+import ./drills { reason_for, with_round_numbers, with_teams }
+import ./generated { Fall, History }
 
 test "a reading is called for when it's due, and the team is called out if it doesn't come" {
   var drill = with_round_numbers(usual)
@@ -37,4 +38,27 @@ test "a sudden fall is noticed, however soon it comes after the last reading" {
   // At 30 bar a minute, there are 6 minutes to the reserve, and getting out safely takes over 7.
   expect drill.status().inside[0].members[0].millibars_per_second == 500
   expect reason_for(drill, 1) == :time_up
+}
+
+fn turn_back_after(falls: [Fall]) -> Int {
+  var drill = with_teams([pair(1), pair(2)], usual), now: u32 = 0, bar: u16 = 300
+  drill.report(0, :sent_in(1))
+  for fall in falls {
+    now += fall.seconds
+    bar -= fall.bars
+    drill.report(now, reading(11, bar))
+    drill.report(now, reading(12, bar))
+  }
+
+  drill.status().inside[0].timing?.turn_back_at else panic("nothing is cut off")
+}
+
+test "losing the same air sooner never earns a team more time" (
+  history: History,
+  fall: Fall,
+  other_seconds: u8,
+) {
+  sooner = Fall { ..fall, seconds: min(fall.seconds, other_seconds) }
+  later = Fall { ..fall, seconds: max(fall.seconds, other_seconds) }
+  expect turn_back_after(history + [sooner]) <= turn_back_after(history + [later])
 }

@@ -3,15 +3,17 @@
 import /drill { Drill }
 import /src/building { Passage, outside }
 import /src/fixtures {
-  back_door, cellar, cellar_steps, hall, no_legs, ordinary_sets, pair, passed, reading,
-  sent_to_relieve, side_gate, small_sets, stairs, to_cellar, to_hall, to_yard, yard,
+  Rooms, back_door, cellar, cellar_steps, hall, no_legs, ordinary_sets, pair, passages_of, passed,
+  reading, sent_to_relieve, side_gate, small_sets, stairs, to_cellar, to_hall, to_yard, yard,
 }
-import /src/relief { Relief }
+import /src/relief { Relief, Responder }
+import /src/team { Wearer }
 import /src/units { Seconds }
 import ./drills {
   calls_for_help, places, reason_for, relief_for, relieve, three_waiting, with_round_numbers,
   with_silent_team, with_team_inside, withdrawals,
 }
+import ./generated { CylinderSize, Litres, walks_on, with_round_times, with_silence_at }
 
 test "relief is called at the last second that gets it there before the reserve" {
   var drill = with_round_numbers()
@@ -181,4 +183,33 @@ test "a crew at the door keeps its turn if it's silent too" {
     relieve(2, :out_of_contact, :nobody, to_yard),
     :ready_teams(1),
   ]
+}
+
+// Sends a team for team 1, and returns whether it gets to the end without being called out.
+fn arrives(take drill: Drill, passages: [Passage], team: u32) -> Bool {
+  now = drill.status().now
+  drill.report(now, sent_to_relieve(team, 1))
+  walks_on(drill, passages, team, now)
+}
+
+test "the team that's offered is the first that would arrive, if each were really sent" (
+  rooms: Rooms,
+  are_times_round: Bool,
+  place: u8,
+  relief_delay: u8,
+  cylinder_ml: CylinderSize,
+  litres_per_minute: Litres,
+) {
+  passages = if are_times_round { with_round_times(rooms) } else { passages_of(rooms) }
+
+  // Closes in on the least pressure that's enough, so that both sides of it are tried.
+  var low: u16 = 61, high: u16 = 400
+  while low <= high {
+    bar = (low + high) / 2
+    set = Wearer { tally: 22, bar, cylinder_ml, litres_per_minute }
+    drill = with_silence_at(passages, u32(place % (rooms.size + 1)), relief_delay, set)
+    first = [u32(2), 3].first_where(team => arrives(drill, passages, team))
+    expect relief_for(drill, 1)?.responder == (first.map(team => Responder.send(team)) else :nobody)
+    if first == 2 { high = bar - 1 } else { low = bar + 1 }
+  }
 }

@@ -3,13 +3,16 @@
 import /drill { Drill }
 import /src/building { Leg, Route, outside }
 import /src/fixtures {
-  cellar, cellar_steps, hall, hallway, no_legs, ordinary_sets, passed, reading, round_by_yard,
-  sent_to_relieve, small_sets, stairs, to_cellar, yard,
+  Rooms, cellar, cellar_steps, hall, hallway, house, no_legs, ordinary_sets, pair, passages_of,
+  passed, reading, round_by_yard, sent_to_relieve, small_sets, stairs, to_cellar, usual, yard,
 }
+import /src/procedure { Procedure }
+import /src/team { Wearer }
 import ./drills {
   calls_for_help, places, reason_for, relief_for, relieve, two_waiting, with_rescue,
-  with_round_numbers, with_team_in_cellar, withdrawals,
+  with_round_numbers, with_team_in_cellar, withdrawal_for, withdrawals,
 }
+import ./generated { CylinderSize, FewBars, Litres, Move, play, walks_on, with_silence_at }
 
 // As `with_round_numbers`, but the team has been silent, and team 2 went in for it at time 100.
 fn with_relief_sent() -> Drill {
@@ -101,4 +104,64 @@ test "a relief team doesn't count once the search moves out of its reach" {
   expect calls_for_help(drill) == [relieve(1, :out_of_contact, :on_its_way(2), no_legs)]
   drill.advance(500)
   expect calls_for_help(drill) == [relieve(1, :out_of_contact, :send(3), to_cellar)]
+}
+
+// What happens to a relief team, or to the building around it.
+type Setback = strays_to(u8) | loses_air(FewBars) | collapse(u8) | cleared(u8) | dawdles
+
+test "whatever holds it up, a relief team is shown as on its way exactly while it would arrive" (
+  rooms: Rooms,
+  place: u8,
+  relief_delay: u8,
+  cylinder_ml: CylinderSize,
+  litres_per_minute: Litres,
+  // Each comes that many seconds after the one before.
+  setbacks: List<(u8, Setback)>,
+) {
+  passages = passages_of(rooms)
+  set = Wearer { tally: 22, bar: 300, cylinder_ml, litres_per_minute }
+  var drill = with_silence_at(passages, u32(place % (rooms.size + 1)), relief_delay, set)
+  var now = drill.status().now, left_at = now, bar: u16 = 300
+  drill.report(now, sent_to_relieve(2, 1))
+  for (seconds, setback) in setbacks {
+    now += seconds
+    drill.advance(now)
+    match setback {
+      :strays_to(room) => {
+        drill.report(now, passed(2, u32(room % (rooms.size + 1))))
+        left_at = now
+      }
+      :loses_air(bars) if bar > bars => {
+        bar -= bars
+        drill.report(now, reading(22, bar))
+      }
+      :collapse(passage) => drill.report(now, :blocked(u32(passage % passages.size)))
+      :cleared(passage) => drill.report(now, :cleared(u32(passage % passages.size)))
+      else => {}
+    }
+
+    is_shown = relief_for(drill, 1)?.responder == :on_its_way(2)
+    expect is_shown == walks_on(drill, passages, 2, left_at)
+  }
+}
+
+test "whatever happens outside, a relief team fares as it would with another team standing by" (
+  // Each comes that many seconds after the one before.
+  moves: List<(u8, Move)>,
+) {
+  var short = Drill.new(5, house, Procedure { ..usual, reading_interval: 1500 })
+  for team in 0..3 { short.report(0, :checked_in(pair(u32(team)))) }
+  play(edit short, [(0, :sends(0)), (120, :reaches(0, cellar)), (10, :misses(0)), (10, :misses(0))])
+  play(edit short, [(0, :relieves(1, 0))])
+
+  // No move names team 9.
+  var staffed = copy short, now = short.status().now
+  staffed.report(now, :checked_in(pair(9)))
+  for (seconds, move) in moves {
+    now += seconds
+    staffed.advance(now)
+    short.report(now, move.report()) catch _ { continue }
+    staffed.report(now, move.report())
+    expect withdrawal_for(short, 1) == withdrawal_for(staffed, 1)
+  }
 }

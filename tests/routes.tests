@@ -1,11 +1,17 @@
-// The route ahead of each team that's inside, in drills that are worked out by hand.
+// The route ahead of each team that's inside.
 
-import /src/building { outside }
+import /drill { Drill }
+import /src/building { Leg, outside }
+import /src/calls { called_out }
 import /src/fixtures {
-  assigned, cellar, cellar_steps, hall, hallway, job_opened, ordinary_sets, passed, reading,
-  sent_to_relieve, stairs, yard,
+  Rooms, assigned, cellar, cellar_steps, hall, hallway, job_opened, ordinary_sets, pair,
+  passages_of, passed, reading, sent_to_relieve, stairs, usual, yard,
 }
-import ./drills { three_waiting, way_ahead, with_rescue, with_teams }
+import /src/procedure { Procedure }
+import ./drills {
+  call_to_take_over, route_ahead, three_waiting, way_ahead, with_rescue, with_teams,
+}
+import ./generated { with_round_times }
 
 test "a team on its way to a job is given the way round a blockage" {
   var drill = with_teams([ordinary_sets(1)] + three_waiting)
@@ -53,4 +59,46 @@ test "a relief team has a route to its crew after the call has ended, or to wher
   expect way_ahead(drill, 2) == ([stairs, cellar], 90)
   drill.report(370, :checked_out(12))
   expect way_ahead(drill, 2) is none
+}
+
+test "a team that follows its route ahead gets to its job, and never meets a blockage" (
+  rooms: Rooms,
+  are_times_round: Bool,
+  room: u8,
+  // Before each leg, a passage may be blocked, or cleared again.
+  changes: List<u8?>,
+) {
+  passages = if are_times_round { with_round_times(rooms) } else { passages_of(rooms) }
+  goal = 1 + u32(room % rooms.size)
+  var drill =
+    Drill.new(u32(rooms.size + 1), passages, Procedure { ..usual, reading_interval: 9000 })
+  for team in 1..=2 { drill.report(0, :checked_in(pair(u32(team)))) }
+  drill.report(0, job_opened(goal, 1))
+  offered = call_to_take_over(drill)?.route else panic("nothing is blocked")
+  drill.report(0, assigned(1, goal))
+
+  var now: u32 = 0, place: u32 = outside, blocked = Set<u32>(), walked = List<Leg>()
+  while place != goal {
+    if changes.get(walked.size) is some(some(number)) {
+      passage = u32(number % passages.size)
+      if blocked.has(passage) { _ = blocked.swap_remove(passage) } else { _ = blocked.add(passage) }
+      drill.report(now, if blocked.has(passage) { :blocked(passage) } else { :cleared(passage) })
+    }
+
+    leg = route_ahead(drill, 1)?.legs.first() else {
+      is_job_cut_off = call_to_take_over(drill) is some(call) and call.route is none
+      expect is_job_cut_off or called_out(drill.calls()).has(1)
+      return
+    }
+
+    way = passages[leg.passage]
+    expect not blocked.has(leg.passage)
+    expect [(way.from, way.to), (way.to, way.from)].has((place, leg.to))
+    (now, place) = (now + way.seconds, leg.to)
+    drill.report(now, passed(1, place))
+    walked.push(leg)
+  }
+
+  // Its air was judged by the route that was offered, so an equally quick one won't do.
+  if changes.all(change => change is none) { expect walked == offered.legs }
 }
