@@ -49,6 +49,15 @@ pub const round_by_yard: Route = Route {
   seconds: 170,
 }
 
+pub const out_of_cellar: Route = Route {
+  legs: [
+    Leg { passage: cellar_steps, to: stairs },
+    Leg { passage: hallway, to: hall },
+    Leg { passage: front_door, to: outside },
+  ],
+  seconds: 120,
+}
+
 pub const no_legs: Route = Route { legs: [], seconds: 0 }
 
 pub const to_stairs: Route = Route {

@@ -12,7 +12,7 @@ import /src/status { MemberStatus, TeamStatus }
 import /src/team { Crew }
 import /src/timeline { TurnBack }
 import /src/units { Tally }
-import ./drills { take_over, with_team_in_cellar, with_teams, withdrawals }
+import ./drills { take_over, three_waiting, with_team_in_cellar, with_teams, withdrawals }
 import ./generated { Fall, Few, FewBars, History, Move, play }
 
 // Returns tally 11's status.
@@ -202,6 +202,16 @@ test "correcting a reading that was refused doesn't overwrite the one before" {
   drill.report(610, reading(11, 222))
   expect drill.turn_back_at() == 1426
   expect drill.report(610, corrected(12, 222, 600)) fails :nothing_to_correct
+}
+
+test "of two readings in one second, a correction is for the later" {
+  var drill = with_team_in_cellar(three_waiting)
+  for bar in [270, 265] { drill.report(300, reading(11, u16(bar))) }
+  expect drill.turn_back_at() == 1521
+
+  expect drill.report(310, corrected(11, 275, 300)) fails :doubtful_reading
+  drill.report(310, corrected(11, 260, 300))
+  expect drill.turn_back_at() == 1067
 }
 
 // Returns the teams inside, with no route ahead for those that the other drill has called out.

@@ -13,13 +13,19 @@ import /src/relief { Relief, ReliefReason, Responder }
 import /src/team { Crew }
 import /src/units { Place, Seconds, TeamId }
 
-// The teams are on the board at time 0, in this order. Each annex leads to one more place.
+// A drill with nobody on the board, in the places that these passages join.
+pub fn drill_in(passages: [Passage], procedure: Procedure) -> Drill {
+  place_count = 1 + (passages.map(way => max(way.from, way.to)).max() else 0)
+  Drill.new(place_count, passages, procedure)
+}
+
+// The teams are on the board at time 0, in this order. The annexes are added to the house.
 pub fn with_teams(
   crews: [Crew],
   procedure: Procedure = rare_readings,
   annexes: [Passage] = [],
 ) -> Drill {
-  var drill = Drill.new(u32(5 + annexes.size), house[..] + annexes, procedure)
+  var drill = drill_in(house[..] + annexes, procedure)
   for crew in crews { drill.report(0, :checked_in(crew)) }
   drill
 }
@@ -49,19 +55,29 @@ pub fn with_team_in_cellar(
   drill
 }
 
-// The same, and it's out of contact from 140.
-pub fn with_silent_team(waiting: [Crew], annexes: [Passage] = []) -> Drill {
-  var drill = with_team_in_cellar(waiting, annexes: annexes)
+// Team 1 misses radio checks at 130 and 140, and so is out of contact.
+pub fn go_silent(edit drill: Drill) {
   drill.report(130, :missed_check(1))
   drill.report(140, :missed_check(1))
+}
+
+// Team 2 goes in for team 1 at 140, and reports the hall at 170.
+pub fn start_rescue(edit drill: Drill) {
+  drill.report(140, sent_to_relieve(2, 1))
+  drill.report(170, passed(2, hall))
+}
+
+// Team 1 is in the cellar, and has gone silent.
+pub fn with_silent_team(waiting: [Crew], annexes: [Passage] = []) -> Drill {
+  var drill = with_team_in_cellar(waiting, annexes: annexes)
+  go_silent(edit drill)
   drill
 }
 
-// The same, and team 2 went in for it at 140, and reported the hall at 170.
+// The same, and its rescue has started.
 pub fn with_rescue(waiting: [Crew]) -> Drill {
   var drill = with_silent_team(waiting)
-  drill.report(140, sent_to_relieve(2, 1))
-  drill.report(170, passed(2, hall))
+  start_rescue(edit drill)
   drill
 }
 
@@ -114,6 +130,10 @@ pub fn relief_for(drill: Drill, team: TeamId) -> Relief? {
 
 pub fn calls_for_help(drill: Drill) -> List<Call> {
   drill.calls().filter(call => call is :relieve(_) | :ready_teams(_))
+}
+
+pub fn calls_except_readings(drill: Drill) -> List<Call> {
+  drill.calls().filter(call => call is not :read_gauge(_))
 }
 
 pub fn call_to_take_over(drill: Drill) -> TakeOver? {

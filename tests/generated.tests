@@ -9,7 +9,7 @@ import /src/fixtures {
 import /src/procedure { Procedure }
 import /src/report { Report }
 import /src/team { Crew, Wearer }
-import ./drills { route_ahead }
+import ./drills { drill_in, route_ahead }
 
 pub type CylinderSize = u16 where 3000 <= it <= 9000
 pub type Litres = u16 where 30 <= it <= 120
@@ -68,8 +68,7 @@ pub fn play(edit drill: Drill, moves: [(u8, Move)]) {
 // Team 1 is silent at `place`, and teams 2 and 3 wait. Team 2 has someone with this set.
 pub fn with_silence_at(passages: [Passage], place: u32, relief_delay: u32, set: Wearer) -> Drill {
   procedure = Procedure { ..usual, entry_bar: 61, relief_delay, reading_interval: 100_000 }
-  place_count = 1 + (passages.map(way => max(way.from, way.to)).max() else 0)
-  var drill = Drill.new(place_count, passages, procedure)
+  var drill = drill_in(passages, procedure)
   drill.report(0, :checked_in(pair(1)))
   drill.report(0, :checked_in(Crew { team: 2, wearers: [wearer(21), set] }))
   drill.report(0, :checked_in(pair(3)))

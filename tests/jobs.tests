@@ -2,29 +2,20 @@
 
 import /drill { Drill }
 import /src/building { Leg, Passage, Route, outside }
-import /src/calls { Call, called_out }
+import /src/calls { called_out }
 import /src/fixtures {
   Rooms, assigned, cellar, cellar_steps, front_door, hall, hallway, house, job_opened,
-  ordinary_sets, pair, passages_of, passed, reading, round_by_yard, sent_to_relieve, side_gate,
-  small_sets, stairs, to_hall, to_yard, usual, yard,
+  ordinary_sets, out_of_cellar, pair, passages_of, passed, reading, round_by_yard, sent_to_relieve,
+  side_gate, small_sets, stairs, to_hall, to_yard, usual, yard,
 }
 import /src/procedure { Procedure }
 import /src/team { Crew, Wearer }
 import /src/units { TeamId }
 import ./drills {
-  call_to_take_over, relieve, take_over, three_waiting, two_waiting, with_job, with_teams, withdraw,
-  withdrawals,
+  call_to_take_over, calls_except_readings, go_silent, relieve, start_rescue, take_over,
+  three_waiting, two_waiting, way_ahead, with_job, with_teams, withdraw, withdrawals,
 }
 import ./generated { CylinderSize, Litres, Move }
-
-const out_of_cellar: Route = Route {
-  legs: [
-    Leg { passage: cellar_steps, to: stairs },
-    Leg { passage: hallway, to: hall },
-    Leg { passage: front_door, to: outside },
-  ],
-  seconds: 120,
-}
 
 const out_of_hall: Route = Route { legs: [Leg { passage: front_door, to: outside }], seconds: 30 }
 const out_of_yard: Route = Route { legs: [Leg { passage: side_gate, to: outside }], seconds: 60 }
@@ -33,10 +24,6 @@ const out_of_yard: Route = Route { legs: [Leg { passage: side_gate, to: outside 
 fn Drill.cover(self) -> (TeamId?, Int?) {
   job = @status().jobs[0]
   (job.current_team, job.due_at)
-}
-
-fn Drill.calls_except_readings(self) -> List<Call> {
-  @calls().filter(call => call is not :read_gauge(_))
 }
 
 test "a job needs a place inside that has none, and a stay" {
@@ -256,9 +243,9 @@ test "relief is served before a job" {
   for now in [1270, 1280] { drill.report(u32(now), :missed_check(2)) }
   help = relieve(2, :out_of_contact, :send(3), to_yard)
   leave = withdraw(2, :out_of_contact, out_of_yard)
-  expect drill.calls_except_readings() == [help, take_over(none), :ready_teams(1), leave]
+  expect calls_except_readings(drill) == [help, take_over(none), :ready_teams(1), leave]
   drill.report(1290, :checked_in(ordinary_sets(5)))
-  expect drill.calls_except_readings() == [help, take_over(4), leave]
+  expect calls_except_readings(drill) == [help, take_over(4), leave]
 }
 
 test "if the fresh team is called out, the last is current again and stays until its time is up" {
@@ -267,7 +254,7 @@ test "if the fresh team is called out, the last is current again and stays until
   drill.report(1291, passed(2, hall))
   for now in [1300, 1310] { drill.report(u32(now), :missed_check(2)) }
   expect drill.cover() == (1, 1261)
-  expect drill.calls_except_readings() == [
+  expect calls_except_readings(drill) == [
     relieve(2, :out_of_contact, :nobody, to_hall),
     take_over(none),
     :ready_teams(2),
@@ -319,6 +306,32 @@ test "a job can be opened on an empty board, and given to a team that's inside a
   drill.report(130, assigned(1, cellar))
   expect drill.calls().is_empty() and drill.cover() == (1, 1261)
   expect drill.report(130, assigned(1, cellar)) fails :team_not_free
+}
+
+test "a relief team doesn't take over the job of the team that it helps" {
+  var drill = with_job(three_waiting)
+  go_silent(edit drill)
+  expect drill.cover() == (none, none)
+
+  start_rescue(edit drill)
+  expect drill.cover() == (none, none) and drill.calls().has(take_over(3))
+  for (now, place) in [(210, stairs), (260, cellar)] {
+    drill.report(u32(now), passed(2, place))
+    expect drill.cover() == (none, none) and drill.calls().has(take_over(3))
+  }
+}
+
+test "a team that wanders off is directed back, and covers its job until the due time" {
+  var drill = with_job(three_waiting)
+  drill.report(300, passed(1, yard))
+  expect way_ahead(drill, 1) == ([stairs, cellar], 110) and drill.cover() == (1, 1261)
+  drill.report(310, passed(1, outside))
+  expect way_ahead(drill, 1) == ([hall, stairs, cellar], 120) and drill.cover() == (1, 1261)
+
+  drill.advance(1260)
+  expect drill.calls().is_empty()
+  drill.advance(1261)
+  expect drill.calls() == [take_over(2)] and drill.cover() == (1, 1261)
 }
 
 // A team that's walking to a job, and the checkpoints that it has yet to report, with their times.

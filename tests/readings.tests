@@ -1,8 +1,11 @@
 // When gauge readings are called for, and what they do to a team's time.
 
-import /src/fixtures { pair, reading, usual }
+import /src/fixtures { out_of_cellar, pair, reading, to_cellar, usual }
 import /src/units { Tally }
-import ./drills { reason_for, with_round_numbers, with_teams }
+import ./drills {
+  calls_except_readings, reason_for, relieve, three_waiting, with_round_numbers,
+  with_team_in_cellar, with_teams, withdraw,
+}
 import ./generated { Fall, History }
 
 test "a reading is called for when it's due, and the team is called out if it doesn't come" {
@@ -38,6 +41,18 @@ test "a sudden fall is noticed, however soon it comes after the last reading" {
   // At 30 bar a minute, there are 6 minutes to the reserve, and getting out safely takes over 7.
   expect drill.status().inside[0].members[0].millibars_per_second == 500
   expect reason_for(drill, 1) == :time_up
+}
+
+test "a refused reading doesn't end a run of missed checks" {
+  var drill = with_team_in_cellar(three_waiting)
+  drill.report(300, reading(11, 263))
+  drill.report(302, :missed_check(1))
+  expect drill.report(305, reading(11, 263)) fails :doubtful_reading
+  drill.report(420, :missed_check(1))
+  expect calls_except_readings(drill) == [
+    relieve(1, :out_of_contact, :send(2), to_cellar),
+    withdraw(1, :out_of_contact, out_of_cellar),
+  ]
 }
 
 fn turn_back_after(falls: [Fall]) -> Int {

@@ -10,8 +10,8 @@ import /src/relief { Relief, Responder }
 import /src/team { Wearer }
 import /src/units { Seconds }
 import ./drills {
-  calls_for_help, places, reason_for, relief_for, relieve, three_waiting, with_round_numbers,
-  with_silent_team, with_team_inside, withdrawals,
+  calls_for_help, go_silent, places, reason_for, relief_for, relieve, three_waiting,
+  with_round_numbers, with_silent_team, with_team_inside, with_teams, withdrawals,
 }
 import ./generated { CylinderSize, Litres, walks_on, with_round_times, with_silence_at }
 
@@ -123,6 +123,22 @@ test "when two teams need relief, the one with less time is served first" {
 
   drill.report(120, :checked_in(pair(5)))
   expect relief_for(drill, 2)?.responder == :send(3) and relief_for(drill, 1)?.responder == :send(4)
+}
+
+test "if their air lasts until the same second, the one that went in first is served first" {
+  var drill = with_teams([ordinary_sets(1)] + three_waiting)
+  for team in [2, 1] { drill.report(0, :sent_in(u32(team))) }
+  drill.report(30, passed(2, hall))
+  drill.report(120, passed(1, cellar))
+  go_silent(edit drill)
+  expect calls_for_help(drill) == [relieve(1, :out_of_contact, :send(3), to_cellar)]
+
+  for now in [150, 160] { drill.report(u32(now), :missed_check(2)) }
+  expect calls_for_help(drill) == [
+    relieve(2, :out_of_contact, :send(3), to_hall),
+    relieve(1, :out_of_contact, :nobody, to_cellar),
+    :ready_teams(1),
+  ]
 }
 
 test "a crew that can be reached gets the only spare team before one that's cut off" {

@@ -3,16 +3,19 @@
 import /drill { Drill }
 import /src/building { Leg, Route, outside }
 import /src/fixtures {
-  Rooms, cellar, cellar_steps, hall, hallway, house, no_legs, ordinary_sets, pair, passages_of,
-  passed, reading, round_by_yard, sent_to_relieve, small_sets, stairs, to_cellar, usual, yard,
+  Rooms, cellar, cellar_steps, corrected, hall, hallway, house, no_legs, ordinary_sets, pair,
+  passages_of, passed, reading, round_by_yard, sent_to_relieve, small_sets, stairs, to_cellar,
+  usual, yard,
 }
 import /src/procedure { Procedure }
 import /src/team { Wearer }
 import ./drills {
-  calls_for_help, places, reason_for, relief_for, relieve, two_waiting, with_rescue,
-  with_round_numbers, with_team_in_cellar, withdrawal_for, withdrawals,
+  calls_for_help, places, reason_for, relief_for, relieve, route_ahead, two_waiting, way_ahead,
+  with_rescue, with_round_numbers, with_team_in_cellar, withdrawal_for, withdrawals,
 }
 import ./generated { CylinderSize, FewBars, Litres, Move, play, walks_on, with_silence_at }
+
+const from_hall: Route = Route { legs: to_cellar.legs[1..], seconds: 90 }
 
 // As `with_round_numbers`, but the team has been silent, and team 2 went in for it at time 100.
 fn with_relief_sent() -> Drill {
@@ -81,7 +84,6 @@ test "a relief team that can't go the way round doesn't count, and the next is o
 test "it counts again once the way is clear, until it's too late to arrive" {
   var drill = with_rescue_blocked()
   drill.report(180, :cleared(hallway))
-  from_hall = Route { legs: to_cellar.legs[1..], seconds: 90 }
   for now in [180, 212] {
     drill.advance(u32(now))
     expect calls_for_help(drill) == [relieve(1, :out_of_contact, :on_its_way(2), from_hall)]
@@ -104,6 +106,30 @@ test "a relief team doesn't count once the search moves out of its reach" {
   expect calls_for_help(drill) == [relieve(1, :out_of_contact, :on_its_way(2), no_legs)]
   drill.advance(500)
   expect calls_for_help(drill) == [relieve(1, :out_of_contact, :send(3), to_cellar)]
+}
+
+test "a relief team stops counting after a low reading, and counts again once that's corrected" {
+  var drill = with_rescue([small_sets(2, 245), ordinary_sets(3), ordinary_sets(4)])
+  drill.report(175, reading(21, 230))
+  expect calls_for_help(drill) == [relieve(1, :out_of_contact, :send(3), to_cellar)]
+  expect reason_for(drill, 2) is none and way_ahead(drill, 2) == ([stairs, cellar], 90)
+
+  drill.report(180, corrected(21, 234, 175))
+  expect calls_for_help(drill) == [relieve(1, :out_of_contact, :on_its_way(2), from_hall)]
+}
+
+test "a relief team that has arrived counts until its own time is up, even with no standby team" {
+  var drill = with_rescue(two_waiting)
+  drill.report(210, passed(2, stairs))
+  drill.report(255, :checked_out(31))
+  drill.report(260, passed(2, cellar))
+  drill.advance(1660)
+  expect calls_for_help(drill)
+    == [relieve(1, :out_of_contact, :on_its_way(2), no_legs), :ready_teams(1)]
+
+  drill.advance(1661)
+  expect reason_for(drill, 2) == :time_up and route_ahead(drill, 2) is none
+  expect calls_for_help(drill) == [relieve(1, :out_of_contact, :nobody, to_cellar), :ready_teams(2)]
 }
 
 // What happens to a relief team, or to the building around it.

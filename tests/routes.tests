@@ -1,15 +1,16 @@
 // The route ahead of each team that's inside.
 
 import /drill { Drill }
-import /src/building { Leg, outside }
+import /src/building { Leg, Passage, outside }
 import /src/calls { called_out }
 import /src/fixtures {
   Rooms, assigned, cellar, cellar_steps, hall, hallway, job_opened, ordinary_sets, pair,
-  passages_of, passed, reading, sent_to_relieve, stairs, usual, yard,
+  passages_of, passed, reading, sent_to_relieve, stairs, to_cellar, usual, yard,
 }
 import /src/procedure { Procedure }
 import ./drills {
-  call_to_take_over, route_ahead, three_waiting, way_ahead, with_rescue, with_teams,
+  call_to_take_over, route_ahead, start_rescue, take_over, three_waiting, way_ahead, with_rescue,
+  with_silent_team, with_teams,
 }
 import ./generated { with_round_times }
 
@@ -59,6 +60,30 @@ test "a relief team has a route to its crew after the call has ended, or to wher
   expect way_ahead(drill, 2) == ([stairs, cellar], 90)
   drill.report(370, :checked_out(12))
   expect way_ahead(drill, 2) is none
+}
+
+// With these, the way from the hall to the cellar takes 90 seconds by the stairs or by a store.
+const by_store: [Passage; 2] = [
+  Passage { from: hall, to: 5, seconds: 70 },
+  Passage { from: 5, to: cellar, seconds: 20 },
+]
+
+test "where two ways are equally quick, a team on a job keeps to the one that it was offered" {
+  var drill = with_teams([ordinary_sets(1)] + three_waiting, annexes: by_store)
+  drill.report(0, job_opened(cellar, 300))
+  expect drill.calls() == [take_over(1, to_cellar)]
+
+  drill.report(0, assigned(1, cellar))
+  drill.report(30, passed(1, hall))
+  expect way_ahead(drill, 1) == ([stairs, cellar], 90)
+}
+
+test "so does a relief team, whether or not a call shows it" {
+  var drill = with_silent_team(three_waiting, by_store)
+  start_rescue(edit drill)
+  drill.report(200, sent_to_relieve(3, 1))
+  drill.report(230, passed(3, hall))
+  expect way_ahead(drill, each(u32(2), 3)) == ([stairs, cellar], 90)
 }
 
 test "a team that follows its route ahead gets to its job, and never meets a blockage" (
