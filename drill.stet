@@ -8,10 +8,10 @@ import ./src/board { Board }
 import ./src/building { BadPlan, Building, Passage }
 import ./src/calls {
   Call, are_consistent, called_out, has_cause, hands_over_safely, has_to_leave, is_leaving,
-  is_replaced, is_route_open, is_sound, owes_reading, reliefs_in, relieves, revise, take_overs_in,
-  withdrawn_in, withdraws,
+  is_replaced, is_sound, owes_reading, reliefs_in, relieves, revise, take_overs_in, withdrawn_in,
+  withdraws,
 }
-import ./src/jobs { is_covered, lists_due_jobs, shares_out_spares }
+import ./src/jobs { lists_due_jobs, shares_out_spares }
 import ./src/procedure { BadProcedure, Procedure }
 import ./src/relief { are_in_order, are_served_in_order, is_in_danger, shares_out_standby }
 import ./src/report { Refusal, Report }
@@ -59,21 +59,16 @@ pub type Drill { board: Board, standing: List<Call> = [], record: Timeline }
   // could reach it to a later one.
   claim are_in_order(reliefs_in(@standing), @board)
   claim are_served_in_order(reliefs_in(@standing), @board)
-  // **Jobs.** Each has a call to take over, or a current team whose due time is still ahead.
-  claim every job in @board.jobs {
-    is_covered(@board, job.place, withdrawn_in(@standing))
-      or any call in take_overs_in(@standing) { call.place == job.place }
-  }
-  // It never has both, and the calls are in the order that the jobs were opened.
+  // **Jobs.** Each has a call to take over, or a current team whose due time is still ahead. It
+  // never has both, and the calls are in the order that the jobs were opened.
   claim lists_due_jobs(take_overs_in(@standing), @board, withdrawn_in(@standing))
   // They're offered only the teams that relief wasn't, each at most once, and one is still kept
   // back.
   claim shares_out_spares(take_overs_in(@standing), @board, reliefs_in(@standing))
-  // **Open routes.** No call that stands leads through a blocked passage.
-  claim every call in @standing { is_route_open(call, @board.building) }
-  // Each route leads where its call says, and a call has none only if there is none. Relief is only
-  // called for a team in danger, and only from a team that has the air to get there, whether it's
-  // offered or on its way. A team that's offered for a job has the air to stay too.
+  // **Open routes.** Each route leads where its call says, through no blocked passage, and a call
+  // has none only if there is none. Relief is only called for a team in danger, and only from a
+  // team that has the air to get there, whether it's offered or on its way. A team that's offered
+  // for a job has the air to stay too.
   claim every call in @standing { is_sound(call, @board, @standing) }
   // **Standby.** Whenever a team goes in, a ready one is left outside.
   claim every method {

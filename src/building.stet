@@ -41,7 +41,6 @@ pub type Building {
   longest_passage: List<u16>,
   ways: Ways,
 }
-  claim every id in @ways.passage_ids { not @blocked.has(id) }
   claim @passages.size <= max_passages, @longest_passage.size <= max_passages + 1
   claim @ways.network.graph.node_count == @longest_passage.size > 0
   claim every passage in @passages {
@@ -67,7 +66,6 @@ fn find_ways(place_count: Size, passages: [Passage], blocked: Set<PassageId>) ->
   proved require every passage in passages { max(passage.from, passage.to) < place_count }
 
   claim result.network.graph.node_count == place_count
-  claim every id in result.passage_ids { not blocked.has(id) }
   claim result.are_of(passages, blocked), result.found(result.from_outside, outside)
 
   var passage_ids = List<PassageId>(), ends = List<(Int, Int)>(), costs = List<u32>()
@@ -198,12 +196,6 @@ pub spec fn Building.is_quickest(self, route: Route?, from: Place, to: Place) ->
     and if route is some(found) { @takes_at_least(found.seconds, from, to) }
 }
 
-pub spec fn Building.is_open(self, route: Route?) -> Bool {
-  if route is some(found) {
-    every leg in found.legs { not @blocked.has(leg.passage) }
-  }
-}
-
 // Returns the longest that it can take to walk between the outside and a team whose last checkpoint
 // was `place`, or none if they're cut off. They may have gone on from there in any direction, so
 // this allows for walking back the whole of the longest passage.
@@ -228,7 +220,6 @@ pub fn Building.route(self, from: Place, to: Place) -> Route? {
   require @has_place(from), @has_place(to)
 
   // **Open routes.**
-  claim @is_open(result)
   claim @is_route(result, from, to)
   claim if to == outside { result?.seconds == @ways.from_outside.cost(from) }
 

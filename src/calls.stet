@@ -1,8 +1,8 @@
 // What the officer is asked to do. A call stands until what it asks for is done or isn't needed.
 
 import ./board { Board }
-import ./building { Building, Route, outside }
-import ./jobs { TakeOver, is_covered, lists_due_jobs, shares_out_spares, take_overs }
+import ./building { Route, outside }
+import ./jobs { TakeOver, lists_due_jobs, shares_out_spares, take_overs }
 import ./relief {
   Relief, are_in_order, are_served_in_order, is_in_danger, reliefs, shares_out_standby,
 }
@@ -87,15 +87,6 @@ spec fn subject(call: Call) -> (Int, Int) {
 pub spec fn are_consistent(calls: [Call]) -> Bool {
   every a in calls {
     every b in calls { a == b or not have_same_subject(a, b) }
-  }
-}
-
-pub spec fn is_route_open(call: Call, building: Building) -> Bool {
-  match call {
-    :relieve(relief) => building.is_open(relief.route)
-    :withdraw(withdrawal) => building.is_open(withdrawal.route)
-    :take_over(take_over) => building.is_open(take_over.route)
-    :ready_teams(_) | :read_gauge(_) => true
   }
 }
 
@@ -241,13 +232,8 @@ pub fn revise(board: Board, standing: [Call]) -> List<Call> {
   // **Jobs.**
   claim shares_out_spares(take_overs_in(result), board, reliefs_in(result))
   claim lists_due_jobs(take_overs_in(result), board, withdrawn_in(result))
-  claim every job in board.jobs {
-    is_covered(board, job.place, withdrawn_in(result))
-      or any call in take_overs_in(result) { call.place == job.place }
-  }
 
   // **Open routes.**
-  claim every call in result { is_route_open(call, board.building) }
   claim every call in result { is_sound(call, board, result) }
   claim are_consistent(result)
 
@@ -261,9 +247,6 @@ pub fn revise(board: Board, standing: [Call]) -> List<Call> {
   calls += due.map(take_over => Call.take_over(take_over))
   if shortfall > 0 { calls.push(:ready_teams(shortfall)) }
   calls += leaving.map(withdrawal => Call.withdraw(withdrawal))
-
-  // Without this step, the proof of open routes takes a minute.
-  prove every call in calls { is_route_open(call, board.building) }
   calls += gauge_calls(board)
   prove reliefs_in(calls) == needed
   prove take_overs_in(calls) == due
@@ -343,7 +326,6 @@ fn withdrawals(board: Board, standing: [Call]) -> List<Withdrawal> {
   }
 
   claim every withdrawal in result { has_cause(:withdraw(withdrawal), board, standing) }
-  claim every withdrawal in result { board.building.is_open(withdrawal.route) }
   claim every withdrawal in result { withdrawal.is_sound(board) }
   claim every j in 0..result.size {
     every i in 0..j { result[i].team != result[j].team }

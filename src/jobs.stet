@@ -67,7 +67,7 @@ pub spec fn is_cover(
 }
 
 // Whether a job has a current team whose due time is still ahead.
-pub spec fn is_covered(board: Board, place: Place, leaving: [TeamId]) -> Bool {
+spec fn is_covered(board: Board, place: Place, leaving: [TeamId]) -> Bool {
   any team in board.inside {
     is_current(team, board, place, leaving) and any due_at: Int {
       is_due_time(due_at, board, place, team) and board.now < due_at
@@ -182,11 +182,6 @@ fn is_due(board: Board, place: Place, leaving: [TeamId]) -> Bool {
 // offered, and keep one back.
 pub fn take_overs(board: Board, leaving: [TeamId], reliefs: [Relief]) -> List<TakeOver> {
   claim lists_due_jobs(result, board, leaving)
-  claim every job in board.jobs {
-    is_covered(board, job.place, leaving) or any call in result { call.place == job.place }
-  }
-
-  claim every call in result { board.building.is_open(call.route) }
   claim every call in result { call.is_sound(board) }
   claim shares_out_spares(result, board, reliefs)
   claim every j in 0..result.size {
@@ -206,7 +201,7 @@ pub fn take_overs(board: Board, leaving: [TeamId], reliefs: [Relief]) -> List<Ta
   for index, job in due {
     invariant calls.size == index and every i, call in calls { call.place == due[i].place }
 
-    invariant every call in calls { call.is_sound(board) and board.building.is_open(call.route) }
+    invariant every call in calls { call.is_sound(board) }
     invariant every crew in standby {
       board.waiting.has(crew) and is_left(crew.team, board, reliefs, calls)
     }

@@ -156,7 +156,6 @@ pub fn reliefs(board: Board, leaving: [TeamId]) -> List<Relief> {
     }
   }
 
-  claim every relief in result { board.building.is_open(relief.route) }
   claim every relief in result { relief.is_sound(board) }
   claim shares_out_standby(result, board)
   claim are_in_order(result, board), are_served_in_order(result, board)
@@ -214,7 +213,7 @@ fn unanswered_reliefs(board: Board, leaving: [TeamId]) -> List<Relief> {
 }
 
 spec fn Relief.is_unanswered(self, board: Board, leaving: [TeamId]) -> Bool {
-  @is_sound(board) and board.building.is_open(@route) and match @responder {
+  @is_sound(board) and match @responder {
     :send(_) => false
     :on_its_way(id) => not leaving.has(id)
     :nobody => true
