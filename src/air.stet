@@ -105,23 +105,18 @@ pub proof fn corrects_to_what_is_believed(start: Air, typed: Air, first: Sample,
   claim if typed.follows(start, typed.latest) { typed.previous_bar() == start.latest.bar }
 }
 
-// Takes in a reading, unless it isn't believed.
+// Takes in a reading. The board refuses one that isn't believed.
 pub fn Air.record(edit self, sample: Sample) {
-  claim if sample.bar < old @latest.bar { @latest == sample } else { identical(self, old self) }
-  claim @rate >= old @rate
+  require @believes(sample.bar)
 
   // **Rate.**
-  claim if sample.bar < old @latest.bar { @follows(old self, sample) }
+  claim @follows(old self, sample)
 
   // Someone who loses as much air again as they have since their last reading, in as long again or
   // a minute if that's longer, has no less than is estimated.
   spec elapsed = max(sample.at - old @latest.at, 60)
   spec used = old @latest.bar - sample.bar
-  claim if used > 0 {
-    @millibars_at(sample.at + elapsed) <= (sample.bar - used) * 1000
-  }
-
-  if not @believes(sample.bar) { return }
+  claim @millibars_at(sample.at + elapsed) <= (sample.bar - used) * 1000
 
   @earlier.push(@latest)
   @earlier_rate = @rate

@@ -27,9 +27,7 @@ test "the fastest rate is kept after the breathing calms" {
 }
 
 test "a gauge that's stuck or rising isn't believed" {
-  var air = full()
-  air.record(Sample { at: 100, bar: each(u16(300), 301, 65535) })
-  expect air.lasts_until(60) == 2400
+  expect full().believes(299) and not full().believes(each(u16(300), 301, 65535))
 }
 
 test "one bar between two close readings isn't taken for panic" {

@@ -95,7 +95,7 @@ test "a good reading gives a team no more time while another member's is missing
   board.advance(600)
   board.apply(reading(11, 280))
   board.apply(:missed_check(1))
-  expect board.apply(reading(12, each(u16(300), 310))) fails :doubtful_reading
+  expect board.apply(reading(12, each(u16(300), 301, 310, 65535))) fails :doubtful_reading
   expect board.first_turn_back() == 2190
 
   board.apply(reading(12, 270))
