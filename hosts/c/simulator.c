@@ -98,17 +98,25 @@ static void live_one_second(Team *team) {
   if (team->falls_on_stairs && team->heading_for == STAIRS) team->is_down = true;
 }
 
-// A call to take over ends when the team is assigned, so it goes by its route ahead.
-static void walk_to_jobs(void) {
+// Starts a team on the next leg of its route ahead. Returns whether it has arrived already.
+static bool walk_ahead(Team *team) {
+  bool has_arrived = false;
   drill_Status status = drill_Drill_status(&drill);
   for (size_t i = 0; i < status.inside.size; i++) {
     const drill_TeamStatus *shown = &status.inside.data[i];
-    Team *team = team_with_id(shown->team);
-    if (!team->has_job || !shown->route_ahead.is_some) continue;
+    if (shown->team != team->id || !shown->route_ahead.is_some) continue;
     const drill_LegList *legs = &shown->route_ahead.value.legs;
     if (legs->size > 0) set_off(team, legs->data[0]);
+    else has_arrived = true;
   }
   drill_drop_Status(&status);
+  return has_arrived;
+}
+
+static void walk_to_jobs(void) {
+  for (size_t i = 0; i < COUNT(teams); i++) {
+    if (teams[i].has_job) walk_ahead(&teams[i]);
+  }
 }
 
 // The officer is too quick, and is refused until there's a standby team.
@@ -158,14 +166,14 @@ static void withdraw(const drill_Withdrawal *call) {
   team->is_inside = false;
 }
 
+// This officer only moves a relief team while a call shows it as on its way.
 static void relieve(const drill_Relief *call) {
   if (call->responder.kind == drill_Responder_send) {
     Team *team = team_with_id(call->responder.send);
     team->is_inside = REPORT(sent_to_relieve, {.team = team->id, .relieves = call->team});
-  } else if (call->responder.kind == drill_Responder_on_its_way && call->route.is_some) {
-    const drill_LegList *legs = &call->route.value.legs;
-    if (legs->size > 0) set_off(team_with_id(call->responder.on_its_way), legs->data[0]);
-    else team_with_id(call->team)->is_down = false;
+  } else if (call->responder.kind == drill_Responder_on_its_way) {
+    bool has_arrived = walk_ahead(team_with_id(call->responder.on_its_way));
+    if (has_arrived) team_with_id(call->team)->is_down = false;
   }
 }
 
