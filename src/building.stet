@@ -1,4 +1,7 @@
 // The practice building: its checkpoints, the passages between them, and the ways in and out.
+//
+// Ask for a route by `route`. Code that's claimed never to panic has to ask for `panic_free_route`,
+// which is slower. Both are proved to give an open route whenever there is one.
 
 part proofs/searches
 
@@ -170,30 +173,36 @@ pub spec fn Building.seconds_along(self, legs: [Leg]) -> Int {
 }
 
 // Whether this is a true route with its true time. None is only right if there's no route at all.
-// If it begins or ends outside, no other is quicker.
 pub spec fn Building.is_route(self, route: Route?, from: Place, to: Place) -> Bool {
   opaque
 
   match route {
-    some(found) => @leads(found.legs, from, to)
-      and found.seconds == @seconds_along(found.legs)
-      and if from == outside or to == outside {
-        found.seconds <= 1 << 42 and @takes_at_least(found.seconds, from, to)
-      }
+    some(found) => @leads(found.legs, from, to) and found.seconds == @seconds_along(found.legs)
     none => every legs: List<Leg> { not @leads(legs, from, to) }
   }
 }
 
-spec fn Building.takes_at_least(self, seconds: Int, from: Place, to: Place) -> Bool {
-  every legs: List<Leg> {
-    if @leads(legs, from, to) { seconds <= @seconds_along(legs) }
-  }
+// Whether it's a true route and no other is quicker. Its time then fits in a `Walk`.
+pub spec fn Building.is_quickest(self, route: Route?, from: Place, to: Place) -> Bool {
+  opaque
+
+  @is_route(route, from, to)
+    and if route is some(found) {
+      found.seconds <= 1 << 42 and every legs: List<Leg> {
+        if @leads(legs, from, to) { found.seconds <= @seconds_along(legs) }
+      }
+    }
 }
 
-// As `is_route`, but no other is quicker, wherever it begins and ends.
-pub spec fn Building.is_quickest(self, route: Route?, from: Place, to: Place) -> Bool {
+// What's proved of `route`. Between two rooms it's a true route, and only tested to be quickest.
+pub spec fn Building.is_quickest_unless_between_rooms(
+  self,
+  route: Route?,
+  from: Place,
+  to: Place,
+) -> Bool {
   @is_route(route, from, to)
-    and if route is some(found) { @takes_at_least(found.seconds, from, to) }
+    and if from == outside or to == outside { @is_quickest(route, from, to) }
 }
 
 // Returns the longest that it can take to walk between the outside and a team whose last checkpoint
@@ -215,40 +224,42 @@ pub fn Building.way_out(self, place: Place) -> Walk? {
   seconds + @longest_passage[place]
 }
 
-// Returns the quickest open route, or none if there isn't one.
+// Returns the quickest open route, or none if there isn't one. Between two rooms it uses a faster
+// search, in which the graph library may panic if its own assumptions fail.
 pub fn Building.route(self, from: Place, to: Place) -> Route? {
   require @has_place(from), @has_place(to)
 
   // **Open routes.**
-  claim @is_route(result, from, to)
+  claim @is_quickest_unless_between_rooms(result, from, to)
   claim if to == outside { result?.seconds == @ways.from_outside.cost(from) }
 
   // Most routes begin or end outside. Those need no search, which matters because every call's
   // route is looked up again each second.
-  if to == outside { return @follow(@ways.from_outside, from, outside) }
+  if to == outside { return @route_to_start(@ways.from_outside, from, outside) }
   if from != outside {
-    return @nearby_route(from, to) else @follow(@ways.search(to), from, to)
+    return @nearby_route(from, to) else @route_to_start(@ways.search(to), from, to)
   }
 
-  @route_by(@ways.from_outside, outside, to)
+  @route_from_start(@ways.from_outside, outside, to)
 }
 
-// The same, by the proved search alone. That's slower between two rooms, but can't panic.
-pub fn Building.proved_route(self, from: Place, to: Place) -> Route? {
+// As `route`, but it can't panic, and is always proved to be the quickest. The price is a search of
+// the whole building, unless the route begins outside.
+pub fn Building.panic_free_route(self, from: Place, to: Place) -> Route? {
   require @has_place(from), @has_place(to)
 
   claim @is_quickest(result, from, to)
 
   if from == to { return Route { legs: [], seconds: 0 } }
-  if from == outside { return @route_by(@ways.from_outside, outside, to) }
+  if from == outside { return @route_from_start(@ways.from_outside, outside, to) }
 
   // A search from the far end could settle a tie differently, and so lead a team off the route that
-  // its air was judged by.
-  @route_by(@ways.search(from), from, to)
+  // its air was judged by. tests/routes.tests has such a tie.
+  @route_from_start(@ways.search(from), from, to)
 }
 
-// Returns the route that a search found from where it began.
-fn Building.route_by(self, paths: graph.ShortestPaths, start: Place, to: Place) -> Route? {
+// Returns the route that leads from where a search began to a place.
+fn Building.route_from_start(self, paths: graph.ShortestPaths, start: Place, to: Place) -> Route? {
   proved require @has_place(start) and @has_place(to) and @ways.found(paths, start)
 
   claim @is_quickest(result, start, to)
@@ -261,7 +272,7 @@ fn Building.route_by(self, paths: graph.ShortestPaths, start: Place, to: Place) 
     route_is_no_shortcut(self, paths, start, legs, start, to)
   }
 
-  way_back = try @follow(paths, to, start)
+  way_back = try @route_to_start(paths, to, start)
   Route { legs: @retrace(way_back.legs, to), seconds: way_back.seconds }
 }
 
@@ -290,13 +301,13 @@ fn Building.nearby_route(self, from: Place, to: Place) -> Route? {
   if here == to { Route { legs, seconds } } else { none }
 }
 
-// Follows a search back from a place to where the search began.
-fn Building.follow(self, paths: graph.ShortestPaths, from: Place, start: Place) -> Route? {
+// Returns the route that leads from a place to where a search began.
+fn Building.route_to_start(self, paths: graph.ShortestPaths, from: Place, start: Place) -> Route? {
   proved require @has_place(from) and @has_place(start) and @ways.found(paths, start)
 
   claim terminates
   claim result?.seconds == paths.cost(from)
-  claim @is_route(result, from, start)
+  claim @is_quickest(result, from, start)
 
   prove every legs: List<Leg> {
     if @leads(legs, from, start) {

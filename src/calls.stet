@@ -93,7 +93,7 @@ pub spec fn are_consistent(calls: [Call]) -> Bool {
 // Whether a withdrawal is for a team that's inside, and has the quickest way out from where it is.
 pub spec fn Withdrawal.is_sound(self, board: Board) -> Bool {
   any team in board.inside {
-    team.id == @team and board.building.is_route(@route, team.place, outside)
+    team.id == @team and board.building.is_quickest(@route, team.place, outside)
   }
 }
 

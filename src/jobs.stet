@@ -84,7 +84,7 @@ pub spec fn lists_due_jobs(calls: [TakeOver], board: Board, leaving: [TeamId]) -
 // Whether a call has the quickest route to an open job, and any team that it names can be assigned,
 // get there and stay.
 pub spec fn TakeOver.is_sound(self, board: Board) -> Bool {
-  board.building.is_route(@route, outside, @place) and any job in board.jobs {
+  board.building.is_quickest(@route, outside, @place) and any job in board.jobs {
     job.place == @place
       and if @team is some(id) {
         board.may_send(id)

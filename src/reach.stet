@@ -102,7 +102,7 @@ pub proof fn agrees_with_turn_back(
 // Returns the position of the first of these teams that can reach the end of a route from the
 // outside.
 pub fn first_to_reach(board: Board, crews: [Crew], route: Route?) -> Size? {
-  proved require any goal: Place { board.building.is_route(route, outside, goal) }
+  proved require any goal: Place { board.building.is_quickest(route, outside, goal) }
   proved require crews.size > 0 and every crew in crews {
     every wearer in crew.wearers { wearer.has_rate() }
   }
@@ -117,7 +117,7 @@ pub fn first_to_reach(board: Board, crews: [Crew], route: Route?) -> Size? {
 // Returns the position of the first of these teams that can reach a job by this route, and would
 // then have the job's stay before its turn-back time.
 pub fn first_to_work(board: Board, crews: [Crew], route: Route, job: Job) -> Size? {
-  proved require board.building.is_route(route, outside, job.place)
+  proved require board.building.is_quickest(route, outside, job.place)
   proved require every crew in crews {
     every wearer in crew.wearers { wearer.has_rate() }
   }
@@ -183,7 +183,7 @@ fn first_with_air(board: Board, crews: [Crew], seconds: Int) -> Size? {
 // A team is called out somewhere along the route unless its air lasts longer than this. The worst
 // checkpoint needn't be the last, since a long passage that begins at one adds to its way out.
 fn seconds_needed(board: Board, route: Route) -> Int {
-  proved require any goal: Place { board.building.is_route(route, outside, goal) }
+  proved require any goal: Place { board.building.is_quickest(route, outside, goal) }
 
   claim every crew: Crew {
     can_reach(board, crew, route) == has_air_for(board, crew, result + 1)

@@ -71,13 +71,13 @@ pub spec fn Relief.is_sound(self, board: Board) -> Bool {
       :on_its_way(id) => any helper in board.inside {
         helper.id == id
           and helper.relieves == @team
-          and board.building.is_route(@route, helper.place, goal)
+          and board.building.is_quickest_unless_between_rooms(@route, helper.place, goal)
           and can_still_reach(board, helper, @route)
       }
       :send(id) => board.may_send(id)
-        and board.building.is_route(@route, outside, goal)
+        and board.building.is_quickest(@route, outside, goal)
         and any crew in board.waiting { crew.team == id and can_reach(board, crew, @route) }
-      :nobody => board.building.is_route(@route, outside, goal)
+      :nobody => board.building.is_quickest(@route, outside, goal)
     }
   }
 }

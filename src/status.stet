@@ -96,8 +96,11 @@ spec fn is_route_ahead(route: Route?, board: Board, team: Team, calls: [Call]) -
   })
     and (every goal: Place {
       if is_bound_for(goal, board, team, calls) {
-        board.building.is_route(route, team.place, goal)
-          and (is_on_its_way(team, calls) or board.building.is_quickest(route, team.place, goal))
+        if is_on_its_way(team, calls) {
+          board.building.is_quickest_unless_between_rooms(route, team.place, goal)
+        } else {
+          board.building.is_quickest(route, team.place, goal)
+        }
       }
     })
     and (route is none or any goal: Place { is_bound_for(goal, board, team, calls) })
@@ -213,11 +216,12 @@ fn route_ahead(board: Board, team: Team, calls: [Call], leaving: [TeamId]) -> Ro
       }
     }
 
-    return board.building.proved_route(team.place, goal)
+    return board.building.panic_free_route(team.place, goal)
   }
 
   turn = try team.turn
-  if board.has_job(turn.place) { board.building.proved_route(team.place, turn.place) } else { none }
+  if not board.has_job(turn.place) { return none }
+  board.building.panic_free_route(team.place, turn.place)
 }
 
 pub fn timing(board: Board, team: Team) -> Timing? {
