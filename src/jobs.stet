@@ -2,7 +2,7 @@
 
 import ./board { Board }
 import ./building { Route, outside }
-import ./reach { can_work, first_to_work }
+import ./reach { crew_can_work, first_to_work }
 import ./relief { Relief, is_spare }
 import ./team { Team, relief_seconds }
 import ./units { Place, TeamId }
@@ -87,8 +87,9 @@ pub spec fn TakeOver.is_sound(self, board: Board) -> Bool {
   board.building.is_quickest(@route, outside, @place) and any job in board.jobs {
     job.place == @place
       and if @team is some(id) {
-        board.may_send(id)
-          and any crew in board.waiting { crew.team == id and can_work(board, crew, @route, job) }
+        board.may_send(id) and any crew in board.waiting {
+          crew.team == id and crew_can_work(board, crew, @route, job)
+        }
       }
   }
 }
@@ -112,7 +113,8 @@ spec fn TakeOver.is_served(self, board: Board, reliefs: [Relief], earlier: [Take
   })
     or any job in board.jobs {
       job.place == @place and every crew in board.waiting {
-        not (is_left(crew.team, board, reliefs, earlier) and can_work(board, crew, @route, job))
+        not (is_left(crew.team, board, reliefs, earlier)
+          and crew_can_work(board, crew, @route, job))
       }
     }
 }

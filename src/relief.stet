@@ -2,7 +2,7 @@
 
 import ./board { Board }
 import ./building { Route, outside }
-import ./reach { can_reach, can_still_reach, first_to_reach, will_arrive }
+import ./reach { crew_can_reach, team_can_reach, first_to_reach, has_air_to_reach }
 import ./team { Team }
 import ./units { Place, TeamId }
 
@@ -72,11 +72,11 @@ pub spec fn Relief.is_sound(self, board: Board) -> Bool {
         helper.id == id
           and helper.relieves == @team
           and board.building.is_quickest_unless_between_rooms(@route, helper.place, goal)
-          and can_still_reach(board, helper, @route)
+          and team_can_reach(board, helper, @route)
       }
       :send(id) => board.may_send(id)
         and board.building.is_quickest(@route, outside, goal)
-        and any crew in board.waiting { crew.team == id and can_reach(board, crew, @route) }
+        and any crew in board.waiting { crew.team == id and crew_can_reach(board, crew, @route) }
       :nobody => board.building.is_quickest(@route, outside, goal)
     }
   }
@@ -101,7 +101,7 @@ pub spec fn shares_out_standby(reliefs: [Relief], board: Board) -> Bool {
         }
       })
         or every crew in board.waiting {
-          not (is_spare(crew.team, board, reliefs) and can_reach(board, crew, relief.route))
+          not (is_spare(crew.team, board, reliefs) and crew_can_reach(board, crew, relief.route))
         }
       :on_its_way(_) => true
     }
@@ -140,7 +140,7 @@ pub spec fn are_served_in_order(reliefs: [Relief], board: Board) -> Bool {
     every i in 0..j {
       every crew in board.waiting {
         if reliefs[i].responder is :nobody and reliefs[j].responder == :send(crew.team) {
-          not can_reach(board, crew, reliefs[i].route)
+          not crew_can_reach(board, crew, reliefs[i].route)
         }
       }
     }
@@ -243,7 +243,7 @@ fn relief_for(board: Board, team: Team, leaving: [TeamId]) -> Relief? {
   for helper in board.inside {
     if not is_helping(helper, team, leaving) { continue }
     route = board.building.route(helper.place, goal)
-    if will_arrive(board, helper, route) {
+    if has_air_to_reach(board, helper, route) {
       return Relief { team: team.id, reason, responder: :on_its_way(helper.id), route }
     }
   }
@@ -283,7 +283,7 @@ fn offer_standby(board: Board, edit reliefs: List<Relief>) {
         :send(_) => standby.size > 0
           and every other in reliefs { other == relief or other.responder != relief.responder }
         :nobody => standby.size <= 1
-          or every crew in standby { not can_reach(board, crew, relief.route) }
+          or every crew in standby { not crew_can_reach(board, crew, relief.route) }
         :on_its_way(_) => true
       }
     }
