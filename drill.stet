@@ -1,4 +1,4 @@
-// Tells a training officer when each crew must turn back. The simulator keeps the clock, and
+// Tells a training officer when each team must turn back. The simulator keeps the clock, and
 // reports what happens in the drill.
 
 // A panic would end the simulator, or lose the board with people still inside.

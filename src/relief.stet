@@ -222,7 +222,7 @@ spec fn Relief.is_unanswered(self, board: Board, leaving: [TeamId]) -> Bool {
 
 type Need { relief: Relief, priority: (Int, Int) }
 
-// The lowest is served first. A relief team can do little for a crew that it has no route to, and
+// The lowest is served first. A relief team can do little for a team that it has no route to, and
 // least for one that only has to check out.
 fn priority(board: Board, team: Team, relief: Relief) -> (Int, Int) {
   is_at_door = relief.reason is :low_air and team.place == outside

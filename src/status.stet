@@ -33,8 +33,8 @@ pub data TeamStatus {
   first_to_leave: Tally,
   members: List<MemberStatus>,
   // The quickest open route from its last checkpoint to its job's place, or, for a relief team, to
-  // where a call for its crew would lead. None if there isn't one, or the team has been called out,
-  // or is neither on a job nor relief.
+  // where a call would lead for the team that it relieves. None if there isn't one, or the team has
+  // been called out, or is neither on a job nor relief.
   route_ahead: Route?,
 }
 
@@ -114,7 +114,9 @@ spec fn is_on_its_way(team: Team, calls: [Call]) -> Bool {
 
 spec fn is_bound_for(goal: Place, board: Board, team: Team, calls: [Call]) -> Bool {
   not withdraws(calls, team.id) and match team.relieves {
-    some(id) => any crew in board.inside { crew.id == id and goal == search_place(board, crew) }
+    some(id) => any helped in board.inside {
+      helped.id == id and goal == search_place(board, helped)
+    }
     none => team.turn?.place == goal and board.has_job(goal)
   }
 }
@@ -207,8 +209,8 @@ fn route_ahead(board: Board, team: Team, calls: [Call], leaving: [TeamId]) -> Ro
   if leaving.has(team.id) { return none }
 
   if team.relieves is some(id) {
-    crew = try board.inside.first_where(other => other.id == id)
-    goal = destination(board, crew)
+    helped = try board.inside.first_where(other => other.id == id)
+    goal = destination(board, helped)
     prove is_bound_for(goal, board, team, calls)
     for call in calls {
       if call is :relieve(relief) and relief.responder == :on_its_way(team.id) {

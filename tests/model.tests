@@ -349,7 +349,7 @@ fn Model.route_ahead(self, team: u32, party: Party, given: Route?) -> Route? {
   }
 
   goal = match party.relieves {
-    some(crew) => @where_to_look(@inside[crew])
+    some(helped) => @where_to_look(@inside[helped])
     none => try @jobs.keys().first_where(place => @jobs[place].teams.has(team))
   }
 

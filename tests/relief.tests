@@ -100,7 +100,7 @@ test "any ready team will do for a call with no route" {
   expect calls_for_help(drill) == [relieve(1, :cut_off, :send(2), none)]
 }
 
-test "a team that's passed over can serve a nearer crew" {
+test "a team that's passed over can serve a nearer call" {
   var drill = with_silent_team([ordinary_sets(2), small_sets(3, 244), ordinary_sets(4)])
   drill.report(140, :checked_in(ordinary_sets(5)))
   drill.report(140, :sent_in(2))
@@ -141,7 +141,7 @@ test "if their air lasts until the same second, the one that went in first is se
   ]
 }
 
-test "a crew that can be reached gets the only spare team before one that's cut off" {
+test "a team that can be reached gets the only spare team before one that's cut off" {
   var drill = with_team_inside(three_waiting)
   drill.report(10, :sent_in(2))
   drill.report(70, passed(2, yard))
@@ -159,7 +159,7 @@ test "a crew that can be reached gets the only spare team before one that's cut 
 }
 
 // Team 1 has been at the door since 200, and is low on air. Team 2 is in the yard.
-fn with_crew_at_the_door() -> Drill {
+fn with_team_at_the_door() -> Drill {
   var drill = with_team_inside(three_waiting)
   drill.report(200, passed(1, outside))
   drill.report(600, :sent_in(2))
@@ -168,8 +168,8 @@ fn with_crew_at_the_door() -> Drill {
   drill
 }
 
-test "a silent crew gets the only spare team before one that's low on air at the door" {
-  var drill = with_crew_at_the_door()
+test "a silent team gets the only spare team before one that's low on air at the door" {
+  var drill = with_team_at_the_door()
   expect calls_for_help(drill) == [relieve(1, :low_air, :send(3), no_legs)]
 
   drill.report(1810, :missed_check(2))
@@ -181,8 +181,8 @@ test "a silent crew gets the only spare team before one that's low on air at the
   ]
 }
 
-test "so does a crew that's cut off" {
-  var drill = with_crew_at_the_door()
+test "so does a team that's cut off" {
+  var drill = with_team_at_the_door()
   for passage in [side_gate, back_door] { drill.report(1810, :blocked(passage)) }
   expect calls_for_help(drill) == [
     relieve(2, :cut_off, :send(3), none),
@@ -191,8 +191,8 @@ test "so does a crew that's cut off" {
   ]
 }
 
-test "a crew at the door keeps its turn if it's silent too" {
-  var drill = with_crew_at_the_door()
+test "a team at the door keeps its turn if it's silent too" {
+  var drill = with_team_at_the_door()
   for team in [2, 2, 1, 1] { drill.report(1810, :missed_check(u32(team))) }
   expect calls_for_help(drill) == [
     relieve(1, :out_of_contact, :send(3), no_legs),

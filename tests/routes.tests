@@ -47,7 +47,7 @@ test "so is a second relief team, which no call shows" {
   expect way_ahead(drill, 1) is none
 }
 
-test "a relief team has a route to its crew after the call has ended, or to where the search is" {
+test "a relief team keeps its route ahead after the call has ended, and it follows the search" {
   var drill = with_rescue(three_waiting)
   drill.report(180, reading(11, 278))
   expect not drill.calls().any(call => call is :relieve(_))
