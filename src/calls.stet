@@ -239,8 +239,8 @@ pub fn revise(board: Board, standing: [Call]) -> List<Call> {
 
   leaving = withdrawals(board, standing)
   teams_leaving = leaving.map(withdrawal => withdrawal.team)
-  needed = reliefs(board, teams_leaving)
-  due = take_overs(board, teams_leaving, needed)
+  (needed, spares) = reliefs(board, teams_leaving)
+  due = take_overs(board, teams_leaving, spares, proof_only(needed))
   shortfall = teams_short(board, needed, due)
 
   var calls = needed.map(relief => Call.relieve(relief))
@@ -272,10 +272,10 @@ pub fn revise(board: Board, standing: [Call]) -> List<Call> {
 // Returns how many more teams have to be made ready, so that every call for relief and every job
 // that can be reached has one, and another is left standing by.
 fn teams_short(board: Board, needed: [Relief], due: [TakeOver]) -> Int {
-  unanswered = needed.count(relief => relief.responder is :nobody)
+  without_team = needed.count(relief => relief.responder is :nobody)
     + due.count(take_over => take_over.route is not none and take_over.team is none)
-  if board.inside.is_empty() and unanswered == 0 { return 0 }
-  if board.standby_teams().is_empty() { unanswered + 1 } else { unanswered }
+  if board.inside.is_empty() and without_team == 0 { return 0 }
+  if board.standby_teams().is_empty() { without_team + 1 } else { without_team }
 }
 
 // Whether a fresh team has come for this one, and has no reason to leave but a handover.

@@ -2,8 +2,10 @@
 
 import ./board { Board }
 import ./building { Route, outside }
-import ./reach { crew_can_work, first_to_work }
-import ./relief { Relief, is_spare }
+import ./reach { crew_can_work }
+import ./relief { Relief, are_left_by, is_spare }
+import ./report { Job }
+import ./spares { Spares }
 import ./team { Team, relief_seconds }
 import ./units { Place, TeamId }
 
@@ -180,9 +182,22 @@ fn is_due(board: Board, place: Place, leaving: [TeamId]) -> Bool {
   board.now >= due_at
 }
 
-// Returns a call for each job that's due. They share the ready teams that `reliefs` weren't
-// offered, and keep one back.
-pub fn take_overs(board: Board, leaving: [TeamId], reliefs: [Relief]) -> List<TakeOver> {
+// Returns the open jobs that need their next team, in the order that they were opened.
+fn due_jobs(board: Board, leaving: [TeamId]) -> List<Job> {
+  claim result == board.jobs.filter(job => not is_covered(board, job.place, leaving))
+
+  board.jobs.filter(job => is_due(board, job.place, leaving))
+}
+
+// Returns a call for each job that's due. They share `spares`, which is what `reliefs` left.
+pub fn take_overs(
+  board: Board,
+  leaving: [TeamId],
+  take spares: Spares,
+  reliefs: ProofOnly<List<Relief>>,
+) -> List<TakeOver> {
+  proved require are_left_by(spares, board, reliefs)
+
   claim lists_due_jobs(result, board, leaving)
   claim every call in result { call.is_sound(board) }
   claim shares_out_spares(result, board, reliefs)
@@ -190,51 +205,22 @@ pub fn take_overs(board: Board, leaving: [TeamId], reliefs: [Relief]) -> List<Ta
     every i in 0..j { result[i].place != result[j].place }
   }
 
-  due = board.jobs.filter(job => is_due(board, job.place, leaving))
-  prove due == board.jobs.filter(job => not is_covered(board, job.place, leaving))
-  if due.is_empty() { return [] }
-
-  var standby = board.waiting.filter(crew => {
-    crew.is_ready(board.procedure)
-      and not reliefs.any(relief => relief.responder == :send(crew.team))
-  })
-
-  var calls = List<TakeOver>()
+  due = due_jobs(board, leaving)
+  var calls = List<TakeOver>(), left = spares
   for index, job in due {
     invariant calls.size == index and every i, call in calls { call.place == due[i].place }
-
     invariant every call in calls { call.is_sound(board) }
-    invariant every crew in standby {
-      board.waiting.has(crew) and is_left(crew.team, board, reliefs, calls)
-    }
-
-    invariant every crew in board.waiting {
-      if is_left(crew.team, board, reliefs, calls) { standby.has(crew) }
-    }
-
-    invariant every j in 0..standby.size {
-      every i in 0..j { standby[i].team != standby[j].team }
-    }
-
-    invariant every i, call in calls { call.is_served(board, reliefs, calls[..i]) }
-    invariant standby.size > 0 or every call in calls { call.team is none }
+    invariant shares_out_spares(calls, board, reliefs)
+    invariant left.are_ready(board)
+      and every id: TeamId { left.has(id) == is_left(id, board, reliefs, calls) }
 
     route = board.building.route(outside, job.place)
-    var team: TeamId? = none
-    if route is some(found)
-        and standby.size > 1
-        and first_to_work(board, standby, found, job) is some(first) {
-      prove board.may_send(standby[first].team) by { prove standby[0].team != standby[1].team }
-      team = standby.remove(first).team
-    }
-
-    call = TakeOver { place: job.place, team, route }
+    call = TakeOver { place: job.place, team: left.offer(board, :work(job), route), route }
     prove call.is_sound(board)
     prove call.is_served(board, reliefs, calls)
     calls.push(call)
   }
 
-  prove if standby.size > 0 { is_left(standby[0].team, board, reliefs, calls) }
   prove calls.map(call => call.place) == due.map(job => job.place)
   calls
 }

@@ -2,7 +2,8 @@
 
 import ./board { Board }
 import ./building { Route, outside }
-import ./reach { crew_can_reach, team_can_reach, first_to_reach, has_air_to_reach }
+import ./reach { crew_can_reach, team_can_reach, has_air_to_reach }
+import ./spares { Spares }
 import ./team { Team }
 import ./units { Place, TeamId }
 
@@ -90,21 +91,23 @@ pub spec fn is_spare(id: TeamId, board: Board, reliefs: [Relief]) -> Bool {
 
 // Whether the officer can send every team that's offered, and no call goes without one needlessly.
 pub spec fn shares_out_standby(reliefs: [Relief], board: Board) -> Bool {
-  every relief in reliefs {
-    match relief.responder {
-      :send(_) => (every other in reliefs {
-        other == relief or other.responder != relief.responder
-      }) and any id: TeamId { is_spare(id, board, reliefs) }
-      :nobody => (every a: TeamId {
-        every b: TeamId {
-          a == b or not (is_spare(a, board, reliefs) and is_spare(b, board, reliefs))
-        }
-      })
-        or every crew in board.waiting {
-          not (is_spare(crew.team, board, reliefs) and crew_can_reach(board, crew, relief.route))
-        }
-      :on_its_way(_) => true
-    }
+  every relief in reliefs { relief.is_served(board, reliefs) }
+}
+
+// The same, for one of the calls.
+spec fn Relief.is_served(self, board: Board, reliefs: [Relief]) -> Bool {
+  match @responder {
+    :send(_) => (every other in reliefs { other == self or other.responder != @responder })
+      and any id: TeamId { is_spare(id, board, reliefs) }
+    :nobody => (every a: TeamId {
+      every b: TeamId {
+        a == b or not (is_spare(a, board, reliefs) and is_spare(b, board, reliefs))
+      }
+    })
+      or every crew in board.waiting {
+        not (is_spare(crew.team, board, reliefs) and crew_can_reach(board, crew, @route))
+      }
+    :on_its_way(_) => true
   }
 }
 
@@ -147,40 +150,46 @@ pub spec fn are_served_in_order(reliefs: [Relief], board: Board) -> Bool {
   }
 }
 
-// Returns the reliefs that are needed, in the order that they're served. `leaving` has the teams
-// that have been called out, which can't be counted on to help.
-pub fn reliefs(board: Board, leaving: [TeamId]) -> List<Relief> {
+// Whether these are just the ready teams that none of the calls asks for.
+pub spec fn are_left_by(spares: Spares, board: Board, reliefs: [Relief]) -> Bool {
+  spares.are_ready(board) and every id: TeamId { spares.has(id) == is_spare(id, board, reliefs) }
+}
+
+// Returns the reliefs that are needed, in the order that they're served, and the ready teams that
+// are left. `leaving` has the teams that have been called out, which can't be counted on to help.
+pub fn reliefs(board: Board, leaving: [TeamId]) -> (List<Relief>, Spares) {
+  spec calls = result.0
   claim every team in board.inside {
     if is_in_danger(board, team) {
-      any relief in result { relief.team == team.id }
+      any relief in calls { relief.team == team.id }
     }
   }
 
-  claim every relief in result { relief.is_sound(board) }
-  claim shares_out_standby(result, board)
-  claim are_in_order(result, board), are_served_in_order(result, board)
-  claim every a in result {
-    every b in result { a == b or a.team != b.team }
+  claim every relief in calls { relief.is_sound(board) }
+  claim shares_out_standby(calls, board), are_left_by(result.1, board, calls)
+  claim are_in_order(calls, board), are_served_in_order(calls, board)
+  claim every a in calls {
+    every b in calls { a == b or a.team != b.team }
   }
 
-  claim every relief in result {
+  claim every relief in calls {
     if relief.responder is :on_its_way(id) { not leaving.has(id) }
   }
 
-  var reliefs = unanswered_reliefs(board, leaving)
-  offer_standby(board, edit reliefs)
-  reliefs
+  var reliefs = reliefs_before_offers(board, leaving)
+  spares = offer_standby(board, edit reliefs)
+  (reliefs, spares)
 }
 
 // Returns the calls for relief in their order, before any standby team is offered.
-fn unanswered_reliefs(board: Board, leaving: [TeamId]) -> List<Relief> {
+fn reliefs_before_offers(board: Board, leaving: [TeamId]) -> List<Relief> {
   claim every team in board.inside {
     if is_in_danger(board, team) {
       any relief in result { relief.team == team.id }
     }
   }
 
-  claim every relief in result { relief.is_unanswered(board, leaving) }
+  claim every relief in result { relief.is_sound_before_offers(board, leaving) }
   claim are_in_order(result, board)
   claim every j in 0..result.size {
     every i in 0..j { result[i].team != result[j].team }
@@ -195,7 +204,7 @@ fn unanswered_reliefs(board: Board, leaving: [TeamId]) -> List<Relief> {
     }
 
     invariant every need in needs {
-      need.relief.is_unanswered(board, leaving) and any done in board.inside[..index] {
+      need.relief.is_sound_before_offers(board, leaving) and any done in board.inside[..index] {
         done.id == need.relief.team and need.priority == priority(board, done, need.relief)
       }
     }
@@ -212,7 +221,7 @@ fn unanswered_reliefs(board: Board, leaving: [TeamId]) -> List<Relief> {
   needs.map(need => need.relief)
 }
 
-spec fn Relief.is_unanswered(self, board: Board, leaving: [TeamId]) -> Bool {
+spec fn Relief.is_sound_before_offers(self, board: Board, leaving: [TeamId]) -> Bool {
   @is_sound(board) and match @responder {
     :send(_) => false
     :on_its_way(id) => not leaving.has(id)
@@ -234,7 +243,7 @@ fn relief_for(board: Board, team: Team, leaving: [TeamId]) -> Relief? {
   proved require any other in board.inside { identical(other, team) }
 
   claim match result {
-    some(relief) => relief.team == team.id and relief.is_unanswered(board, leaving)
+    some(relief) => relief.team == team.id and relief.is_sound_before_offers(board, leaving)
     none => not is_in_danger(board, team)
   }
 
@@ -251,8 +260,8 @@ fn relief_for(board: Board, team: Team, leaving: [TeamId]) -> Relief? {
   Relief { team: team.id, reason, responder: :nobody, route: board.building.route(outside, goal) }
 }
 
-// Offers each call that names nobody the first team left that can reach it, and keeps one back.
-fn offer_standby(board: Board, edit reliefs: List<Relief>) {
+// Offers a team to each call that names nobody, and returns the ready teams that are left.
+fn offer_standby(board: Board, edit reliefs: List<Relief>) -> Spares {
   proved require every relief in reliefs {
     relief.is_sound(board) and relief.responder is not :send(_)
   }
@@ -263,38 +272,19 @@ fn offer_standby(board: Board, edit reliefs: List<Relief>) {
   }
 
   claim shares_out_standby(reliefs, board), are_served_in_order(reliefs, board)
+  claim are_left_by(result, board, reliefs)
 
-  var standby = board.waiting.filter(crew => crew.is_ready(board.procedure))
+  var spares = Spares.of(board)
   for index in 0..reliefs.size {
-    invariant every crew in standby {
-      board.waiting.has(crew) and is_spare(crew.team, board, reliefs)
-    }
+    invariant are_left_by(spares, board, reliefs)
+    invariant every relief in reliefs[..index] { relief.is_served(board, reliefs) }
 
-    invariant every crew in board.waiting {
-      if is_spare(crew.team, board, reliefs) { standby.has(crew) }
-    }
-
-    invariant every j in 0..standby.size {
-      every i in 0..j { standby[i].team != standby[j].team }
-    }
-
-    invariant every relief in reliefs[..index] {
-      match relief.responder {
-        :send(_) => standby.size > 0
-          and every other in reliefs { other == relief or other.responder != relief.responder }
-        :nobody => standby.size <= 1
-          or every crew in standby { not crew_can_reach(board, crew, relief.route) }
-        :on_its_way(_) => true
-      }
-    }
-
-    if reliefs[index].responder is not :nobody or standby.size <= 1 { continue }
-    first = first_to_reach(board, standby, reliefs[index].route) else continue
-    prove board.may_send(standby[first].team) by { prove standby[0].team != standby[1].team }
-    reliefs[index].responder = :send(standby.remove(first).team)
+    if reliefs[index].responder is not :nobody { continue }
+    team = spares.offer(board, :rescue, reliefs[index].route) else continue
+    reliefs[index].responder = :send(team)
   }
 
-  prove if standby.size > 0 { is_spare(standby[0].team, board, reliefs) }
+  spares
 }
 
 // Whether this differs from `before` at most by a team being offered.
@@ -330,5 +320,5 @@ pub proof fn ignores_jobs(a: Board, b: Board, leaving: [TeamId]) {
   require identical(a.building, b.building), a.procedure == b.procedure, a.now == b.now
   require a.waiting == b.waiting, identical(a.inside, b.inside)
 
-  claim reliefs(a, leaving) == reliefs(b, leaving)
+  claim reliefs(a, leaving).0 == reliefs(b, leaving).0
 }
