@@ -6,18 +6,19 @@ must only panic explicitly
 
 import ./src/board { Board }
 import ./src/building { BadPlan, Building, Passage }
-import ./src/calls {
-  Call, are_consistent, called_out, has_cause, hands_over_safely, has_to_leave, is_leaving,
-  is_replaced, is_sound, owes_reading, reliefs_in, relieves, revise, take_overs_in, withdrawn_in,
-  withdraws,
-}
+import ./src/calls { Call, are_consistent, is_sound, reliefs_in, relieves, revise, take_overs_in }
 import ./src/jobs { lists_due_jobs, shares_out_spares }
 import ./src/procedure { BadProcedure, Procedure }
+import ./src/readings { owes_reading }
 import ./src/relief { are_in_order, are_served_in_order, is_in_danger, shares_out_standby }
 import ./src/report { Refusal, Report }
 import ./src/status { Status }
 import ./src/timeline { Entry, Refused, Timeline }
 import ./src/units { PassageId, Place, Seconds, Tally }
+import ./src/withdrawal {
+  called_out, hands_over_safely, has_cause, has_to_leave, is_leaving, is_replaced, withdrawn_in,
+  withdraws,
+}
 
 // One drill, from the first check-in to the debriefing.
 pub type Drill { board: Board, standing: List<Call> = [], record: Timeline }

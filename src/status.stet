@@ -2,12 +2,13 @@
 
 import ./board { Board }
 import ./building { Route, Walk }
-import ./calls { Call, are_consistent, called_out, is_sound, withdrawn_in, withdraws }
+import ./calls { Call, are_consistent, is_sound }
 import ./jobs { current_team, due_time, is_cover }
 import ./relief { destination, search_place }
 import ./report { Job }
 import ./team { Crew, Member, Team, relief_seconds }
 import ./units { Place, Seconds, Tally, TeamId }
+import ./withdrawal { called_out, withdrawn_in, withdraws }
 
 pub data Status {
   now: Seconds,

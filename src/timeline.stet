@@ -1,10 +1,11 @@
 // The record of a drill, for its debriefing.
 
 import ./board { Board }
-import ./calls { Call, are_consistent, called_out, have_same_subject }
+import ./calls { Call, are_consistent, have_same_subject }
 import ./report { Refusal, Report }
 import ./status { JobStatus, job_status, timing }
 import ./units { Seconds, Tally, TeamId }
+import ./withdrawal { called_out }
 
 pub data Entry { at: Seconds, event: Event }
 

@@ -1,7 +1,7 @@
 // Correcting a mistyped reading.
 
 import /drill { Drill }
-import /src/calls { Call, called_out }
+import /src/calls { Call }
 import /src/fixtures {
   assigned, cellar, corrected, hall, house, job_opened, ordinary_sets, pair, passed, reading, usual,
   wearer,
@@ -12,6 +12,7 @@ import /src/status { MemberStatus, TeamStatus }
 import /src/team { Crew }
 import /src/timeline { TurnBack }
 import /src/units { Tally }
+import /src/withdrawal { called_out }
 import ./drills { take_over, three_waiting, with_team_in_cellar, with_teams, withdrawals }
 import ./generated { Fall, Few, FewBars, History, Move, play }
 

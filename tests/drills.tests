@@ -2,7 +2,7 @@
 
 import /drill { Drill }
 import /src/building { Passage, Route }
-import /src/calls { Call, Withdrawal, WithdrawalReason }
+import /src/calls { Call }
 import /src/fixtures {
   assigned, cellar, hall, house, job_opened, ordinary_sets, pair, passed, rare_readings,
   sent_to_relieve, to_cellar, usual,
@@ -12,6 +12,7 @@ import /src/procedure { Procedure }
 import /src/relief { Relief, ReliefReason, Responder }
 import /src/team { Crew }
 import /src/units { Place, Seconds, TeamId }
+import /src/withdrawal { Withdrawal, WithdrawalReason }
 
 // A drill with nobody on the board, in the places that these passages join.
 pub fn drill_in(passages: [Passage], procedure: Procedure) -> Drill {

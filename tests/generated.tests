@@ -2,13 +2,13 @@
 
 import /drill { Drill }
 import /src/building { Passage }
-import /src/calls { called_out }
 import /src/fixtures {
   Rooms, assigned, job_opened, pair, passages_of, passed, reading, sent_to_relieve, usual, wearer,
 }
 import /src/procedure { Procedure }
 import /src/report { Report }
 import /src/team { Crew, Wearer }
+import /src/withdrawal { called_out }
 import ./drills { drill_in, route_ahead }
 
 pub type CylinderSize = u16 where 3000 <= it <= 9000

@@ -2,7 +2,6 @@
 
 import /drill { Drill }
 import /src/building { Leg, Passage, Route, outside }
-import /src/calls { called_out }
 import /src/fixtures {
   Rooms, assigned, cellar, cellar_steps, front_door, hall, hallway, house, job_opened,
   ordinary_sets, out_of_cellar, pair, passages_of, passed, reading, round_by_yard, sent_to_relieve,
@@ -11,6 +10,7 @@ import /src/fixtures {
 import /src/procedure { Procedure }
 import /src/team { Crew, Wearer }
 import /src/units { TeamId }
+import /src/withdrawal { called_out }
 import ./drills {
   call_to_take_over, calls_except_readings, go_silent, relieve, start_rescue, take_over,
   three_waiting, two_waiting, way_ahead, with_job, with_teams, withdraw, withdrawals,

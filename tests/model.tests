@@ -3,7 +3,7 @@
 
 import /drill { Drill }
 import /src/building { Leg, Passage, Route }
-import /src/calls { Call, Withdrawal, WithdrawalReason }
+import /src/calls { Call }
 import /src/fixtures {
   Academy, Rooms, assigned, corrected, house, job_opened, passages_of, passed, reading,
   sent_to_relieve, usual,
@@ -15,6 +15,7 @@ import /src/report { Refusal, Report }
 import /src/status { JobStatus, MemberStatus, Status, TeamStatus, Timing }
 import /src/team { Crew, Wearer }
 import /src/timeline { Entry, Event, Refused, TurnBack }
+import /src/withdrawal { Withdrawal, WithdrawalReason }
 
 // Few values, so that steps often concern the same team, person or passage.
 type TeamNumber = u32 where it < 5

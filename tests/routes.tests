@@ -2,12 +2,12 @@
 
 import /drill { Drill }
 import /src/building { Leg, Passage, outside }
-import /src/calls { called_out }
 import /src/fixtures {
   Rooms, assigned, cellar, cellar_steps, hall, hallway, job_opened, ordinary_sets, pair,
   passages_of, passed, reading, sent_to_relieve, stairs, to_cellar, usual, yard,
 }
 import /src/procedure { Procedure }
+import /src/withdrawal { called_out }
 import ./drills {
   call_to_take_over, route_ahead, start_rescue, take_over, three_waiting, way_ahead, with_rescue,
   with_silent_team, with_teams,
