@@ -7,6 +7,7 @@ must only panic explicitly
 import ./src/board { Board }
 import ./src/building { BadPlan, Building, Passage }
 import ./src/calls { Call, are_consistent, is_sound, reliefs_in, relieves, revise, take_overs_in }
+import ./src/handover { is_replaced }
 import ./src/jobs { lists_due_jobs, shares_out_spares }
 import ./src/procedure { BadProcedure, Procedure }
 import ./src/readings { owes_reading }
@@ -16,8 +17,7 @@ import ./src/status { Status }
 import ./src/timeline { Entry, Refused, Timeline }
 import ./src/units { PassageId, Place, Seconds, Tally }
 import ./src/withdrawal {
-  called_out, hands_over_safely, has_cause, has_to_leave, is_leaving, is_replaced, withdrawn_in,
-  withdraws,
+  called_out, hands_over_safely, has_cause, has_to_leave, has_own_reason, withdrawn_in, withdraws,
 }
 
 // One drill, from the first check-in to the debriefing.
@@ -41,7 +41,7 @@ pub type Drill { board: Board, standing: List<Call> = [], record: Timeline }
   // **Handing over.** A team is called out once a fresh one, not called out, has reported its job's
   // place. No team is called out as handed over otherwise.
   claim every team in @board.inside {
-    if is_replaced(@board, @standing, team) { withdraws(@standing, team.id) }
+    if is_replaced(@board, team, withdrawn_in(@standing)) { withdraws(@standing, team.id) }
   }
   claim every method { hands_over_safely(@standing, @board, old @standing) }
   // **Readings.** A person is asked for a reading exactly when they owe one.
@@ -128,7 +128,7 @@ export fn Drill.advance(edit self, now: Seconds) fails Refusal {
 
   // **Handing over.** Time alone hands no job over.
   claim every team in @board.inside {
-    withdraws(@standing, team.id) == is_leaving(@board, old @standing, team)
+    withdraws(@standing, team.id) == has_own_reason(@board, old @standing, team)
   }
 
   @board.advance(now)
@@ -146,7 +146,7 @@ export fn Drill.report(edit self, now: Seconds, report: Report) fails Refusal {
         and before.now == @board.now
         and succeeds
           == (is_fair and every team in before.inside {
-            team.id != assignment.team or not is_leaving(before, old @standing, team)
+            team.id != assignment.team or not has_own_reason(before, old @standing, team)
           })
     }
   } else {

@@ -295,6 +295,8 @@ pub fn Board.standby_teams(self) -> List<TeamId> {
   @waiting.filter(crew => crew.is_ready(@procedure)).map(crew => crew.team)
 }
 
+pub fn Board.is_anyone_ready(self) -> Bool { @waiting.any(crew => crew.is_ready(@procedure)) }
+
 pub fn Board.advance(edit self, now: Seconds) fails Refusal {
   claim identical(self, Board { ..old self, now: if succeeds { now } else { old @now } })
 

@@ -1,6 +1,7 @@
 // What the officer is asked to do. A call stands until what it asks for is done or isn't needed.
 
 import ./board { Board }
+import ./handover { is_replaced }
 import ./jobs { TakeOver, lists_due_jobs, shares_out_spares, take_overs }
 import ./readings { gauge_calls, owes_reading }
 import ./relief {
@@ -8,8 +9,8 @@ import ./relief {
 }
 import ./units { Tally, TeamId }
 import ./withdrawal {
-  Withdrawal, hands_over_safely, has_cause, has_to_leave, is_followed, is_leaving, is_replaced,
-  last_to_come_stays, withdrawals, withdrawn_in, withdraws,
+  Withdrawal, hands_over_safely, has_cause, has_to_leave, has_own_reason, teams_of, withdrawals,
+  withdrawn_in, withdraws,
 }
 
 pub type Call =
@@ -79,7 +80,7 @@ pub fn revise(board: Board, standing: [Call]) -> List<Call> {
   // **Handing over.**
   claim every team in board.inside {
     withdraws(result, team.id)
-      == (is_leaving(board, standing, team) or is_replaced(board, result, team))
+      == (has_own_reason(board, standing, team) or is_replaced(board, team, withdrawn_in(result)))
   }
 
   claim hands_over_safely(result, board, standing)
@@ -103,35 +104,42 @@ pub fn revise(board: Board, standing: [Call]) -> List<Call> {
   claim every call in result { is_sound(call, board, result) }
   claim are_consistent(result)
 
-  leaving = withdrawals(board, standing)
-  teams_leaving = leaving.map(withdrawal => withdrawal.team)
-  (needed, spares) = reliefs(board, teams_leaving)
-  due = take_overs(board, teams_leaving, spares, proof_only(needed))
-  shortfall = teams_short(board, needed, due)
+  withdrawn = withdrawals(board, standing)
+  leaving = teams_of(withdrawn)
+  (needed, spares) = reliefs(board, leaving)
+  due = take_overs(board, leaving, spares, proof_only(needed))
+  calls = listed(needed, due, teams_short(board, needed, due), withdrawn, gauge_calls(board))
+  prove every id: TeamId { withdraws(calls, id) == leaving.has(id) }
+  calls
+}
+
+// Puts the calls in one list, with the most urgent kind first.
+fn listed(
+  needed: [Relief],
+  due: [TakeOver],
+  shortfall: Int,
+  withdrawn: [Withdrawal],
+  gauges: [Call],
+) -> List<Call> {
+  proved require every call in gauges { call is :read_gauge(_) }
+
+  claim reliefs_in(result) == needed, take_overs_in(result) == due
+  claim withdrawn_in(result) == teams_of(withdrawn)
+  claim every call: Call {
+    result.has(call) == match call {
+      :relieve(relief) => needed.has(relief)
+      :take_over(take_over) => due.has(take_over)
+      :ready_teams(count) => count == shortfall > 0
+      :withdraw(withdrawal) => withdrawn.has(withdrawal)
+      :read_gauge(_) => gauges.has(call)
+    }
+  }
 
   var calls = needed.map(relief => Call.relieve(relief))
   calls += due.map(take_over => Call.take_over(take_over))
   if shortfall > 0 { calls.push(:ready_teams(shortfall)) }
-  calls += leaving.map(withdrawal => Call.withdraw(withdrawal))
-  calls += gauge_calls(board)
-  prove reliefs_in(calls) == needed
-  prove take_overs_in(calls) == due
-  prove withdrawn_in(calls) == teams_leaving
-  prove every id: TeamId {
-    withdraws(calls, id) == any withdrawal in leaving { withdrawal.team == id }
-  }
-
-  prove every team in board.inside {
-    withdraws(calls, team.id)
-      == (is_leaving(board, standing, team) or is_followed(board, standing, team))
-  }
-
-  prove every team in board.inside {
-    is_followed(board, standing, team) == is_replaced(board, calls, team)
-  } by {
-    last_to_come_stays(board, standing, team)
-  }
-
+  calls += withdrawn.map(withdrawal => Call.withdraw(withdrawal))
+  calls += gauges
   calls
 }
 
@@ -141,5 +149,5 @@ fn teams_short(board: Board, needed: [Relief], due: [TakeOver]) -> Int {
   without_team = needed.count(relief => relief.responder is :nobody)
     + due.count(take_over => take_over.route is not none and take_over.team is none)
   if board.inside.is_empty() and without_team == 0 { return 0 }
-  if board.standby_teams().is_empty() { without_team + 1 } else { without_team }
+  if board.is_anyone_ready() { without_team } else { without_team + 1 }
 }

@@ -3,8 +3,9 @@
 import ./board { Board }
 import ./building { Route, outside }
 import ./calls { Call }
+import ./handover { is_replaced, is_successor, replaced_teams }
 import ./readings { is_reading_overdue }
-import ./team { Team, Turn }
+import ./team { Team }
 import ./units { TeamId }
 
 pub data Withdrawal {
@@ -67,17 +68,8 @@ pub spec fn applies(reason: WithdrawalReason, board: Board, team: Team) -> Bool 
     :split => team.split_at is not none
     :relief_done => team.relieves is some(id) and not board.is_inside(id)
     :job_done => team.turn is some(turn) and not board.has_job(turn.place)
-    :handed_over => any fresh in board.inside { has_come_for(fresh, team) }
+    :handed_over => any fresh in board.inside { is_successor(fresh, team) }
   }
-}
-
-// Whether `fresh` was assigned to the team's job after it, and last reported the job's place.
-spec fn has_come_for(fresh: Team, team: Team) -> Bool {
-  team.turn is some(ours)
-    and fresh.turn is some(theirs)
-    and theirs.place == ours.place
-    and theirs.number > ours.number
-    and fresh.place == ours.place
 }
 
 pub spec fn has_to_leave(board: Board, team: Team) -> Bool {
@@ -92,13 +84,8 @@ pub spec fn has_to_leave(board: Board, team: Team) -> Bool {
 }
 
 // Whether a team was called out already, or has to leave for a reason other than a handover.
-pub spec fn is_leaving(board: Board, earlier: [Call], team: Team) -> Bool {
+pub spec fn has_own_reason(board: Board, earlier: [Call], team: Team) -> Bool {
   withdraws(earlier, team.id) or has_to_leave(board, team)
-}
-
-// Whether a fresh team has come for this one, and isn't called out by `calls`.
-pub spec fn is_replaced(board: Board, calls: [Call], team: Team) -> Bool {
-  any fresh in board.inside { has_come_for(fresh, team) and not withdraws(calls, fresh.id) }
 }
 
 // Whether each team that's newly called out as handed over has been replaced.
@@ -106,7 +93,7 @@ pub spec fn hands_over_safely(calls: [Call], board: Board, earlier: [Call]) -> B
   every call in calls {
     if call is :withdraw(withdrawal) and withdrawal.reason is :handed_over {
       withdraws(earlier, withdrawal.team) or any team in board.inside {
-        team.id == withdrawal.team and is_replaced(board, calls, team)
+        team.id == withdrawal.team and is_replaced(board, team, withdrawn_in(calls))
       }
     }
   }
@@ -134,128 +121,117 @@ pub fn called_out(calls: [Call]) -> List<TeamId> {
   calls.filter_map(call => if call is :withdraw(withdrawal) { withdrawal.team } else { none })
 }
 
-// Whether a fresh team has come for this one, and has no reason to leave but a handover.
-pub spec fn is_followed(board: Board, standing: [Call], team: Team) -> Bool {
-  any fresh in board.inside {
-    has_come_for(fresh, team) and not is_leaving(board, standing, fresh)
-  }
-}
-
-spec fn is_grounds(reason: WithdrawalReason, board: Board, standing: [Call], team: Team) -> Bool {
-  withdraws(standing, team.id)
-    or if reason is :handed_over {
-      is_followed(board, standing, team)
-    } else {
-      has_to_leave(board, team)
-    }
-}
-
-// Of the fresh teams that have come for one, the last to be assigned is followed by none.
-pub proof fn last_to_come_stays(board: Board, standing: [Call], team: Team) {
-  claim if is_followed(board, standing, team) {
-    any fresh in board.inside {
-      has_come_for(fresh, team)
-        and not is_leaving(board, standing, fresh)
-        and not is_followed(board, standing, fresh)
-    }
-  }
-
-  come = board.inside.filter(
-    fresh => has_come_for(fresh, team) and not is_leaving(board, standing, fresh)
-  )
-  if come.max_by(fresh => fresh.turn?.number else 0) is some(last) {
-    prove not is_followed(board, standing, last)
-  }
-}
-
+// Returns the calls to withdraw that stand now, in the order that their teams went in.
 pub fn withdrawals(board: Board, standing: [Call]) -> List<Withdrawal> {
+  spec leaving = teams_of(result)
   claim every team in board.inside {
-    if is_leaving(board, standing, team) or is_followed(board, standing, team) {
-      any withdrawal in result { withdrawal.team == team.id }
+    leaving.has(team.id)
+      == (has_own_reason(board, standing, team) or is_replaced(board, team, leaving))
+  }
+
+  claim every call in result {
+    if call.reason is :handed_over {
+      withdraws(standing, call.team)
+        or any team in board.inside { team.id == call.team and is_replaced(board, team, leaving) }
     }
   }
 
-  claim every withdrawal in result {
-    any team in board.inside {
-      team.id == withdrawal.team and is_grounds(withdrawal.reason, board, standing, team)
-    }
-  }
+  claim are_well_founded(result, board, standing)
 
-  claim every withdrawal in result { has_cause(:withdraw(withdrawal), board, standing) }
-  claim every withdrawal in result { withdrawal.is_sound(board) }
-  claim every j in 0..result.size {
-    every i in 0..j { result[i].team != result[j].team }
-  }
+  // Nobody hands over to a team that's leaving, so every other reason has to be found first.
+  var calls = own_withdrawals(board, standing)
+  leaving_anyway = teams_of(calls)
+  replaced = replaced_teams(board, leaving_anyway)
+  if replaced.is_empty() { return calls }
 
-  has_standby = not board.standby_teams().is_empty()
-  at_work = turns_at_work(board, standing, has_standby)
-  var leaving = List<Withdrawal>()
+  var position = 0
   for index, team in board.inside {
-    invariant every done in board.inside[..index] {
-      if is_leaving(board, standing, done) or is_followed(board, standing, done) {
-        any withdrawal in leaving { withdrawal.team == done.id }
-      }
+    invariant 0 <= position <= calls.size and are_well_founded(calls, board, standing)
+    invariant every i, other in board.inside {
+      teams_of(calls).has(other.id)
+        == (leaving_anyway.has(other.id) or i < index and replaced.has(other.id))
     }
 
-    invariant every withdrawal in leaving {
-      any done in board.inside[..index] {
-        done.id == withdrawal.team and is_grounds(withdrawal.reason, board, standing, done)
-      }
+    invariant every call in calls {
+      if call.reason is :handed_over { withdraws(standing, call.team) or replaced.has(call.team) }
     }
 
-    invariant every withdrawal in leaving { has_cause(:withdraw(withdrawal), board, standing) }
+    if replaced.has(team.id) {
+      spec before = teams_of(calls)
+      calls.insert(position, withdrawal_of(board, team, :handed_over))
+      prove teams_of(calls) == before[..position] + [team.id] + before[position..]
+      prove every id: TeamId { teams_of(calls).has(id) == (before.has(id) or id == team.id) }
+    }
 
+    if calls.get(position)?.team == team.id { position += 1 }
+  }
+
+  calls
+}
+
+pub fn teams_of(calls: [Withdrawal]) -> List<TeamId> { calls.map(call => call.team) }
+
+// Whether each has a true route and a cause, and no team has two.
+spec fn are_well_founded(calls: [Withdrawal], board: Board, standing: [Call]) -> Bool {
+  (every call in calls {
+    call.is_sound(board) and has_cause(:withdraw(call), board, standing)
+  })
+    and every j in 0..calls.size {
+      every i in 0..j { calls[i].team != calls[j].team }
+    }
+}
+
+// Returns the calls for the teams that have to leave, whether or not another has come to take over.
+fn own_withdrawals(board: Board, standing: [Call]) -> List<Withdrawal> {
+  claim every team in board.inside {
+    teams_of(result).has(team.id) == has_own_reason(board, standing, team)
+  }
+
+  claim every call in result {
+    if call.reason is :handed_over { withdraws(standing, call.team) }
+  }
+
+  claim are_well_founded(result, board, standing)
+
+  // This goes through every waiting team, so it's done once, and not for each team inside.
+  has_standby = board.is_anyone_ready()
+  var calls = List<Withdrawal>()
+  for index, team in board.inside {
+    invariant are_well_founded(calls, board, standing)
+    invariant every i, other in board.inside {
+      teams_of(calls).has(other.id) == (i < index and has_own_reason(board, standing, other))
+    }
+
+    // A team that has been told to leave mustn't be told otherwise by one better reading.
     reason =
-      own_reason(board, standing, team, has_standby) else handover(team, at_work) else continue
-    route = board.building.route(team.place, outside)
-    call = Withdrawal { team: team.id, reason, route }
+      earlier_reason(standing, team.id) else new_reason(board, team, has_standby) else continue
+    call = withdrawal_of(board, team, reason)
 
-    // Without these steps, the search for the last invariant reaches its limit.
+    // Without these steps, the search for the first invariant reaches its limit.
     prove withdraws(standing, team.id) or applies(reason, board, team)
     prove has_cause(:withdraw(call), board, standing)
-    leaving.push(call)
+    spec before = teams_of(calls)
+    calls.push(call)
+    prove teams_of(calls) == before + [team.id]
   }
 
-  leaving
+  calls
 }
 
-// Returns the turns of the teams that are at their job's place, with no reason of their own to
-// leave. One of them may be handed over itself, but only to a later one, which then takes over from
-// both.
-fn turns_at_work(board: Board, standing: [Call], has_standby: Bool) -> List<Turn> {
-  proved require has_standby == board.has_standby()
-
-  claim every turn: Turn {
-    result.has(turn) == any team in board.inside {
-      team.turn == turn and team.place == turn.place and not is_leaving(board, standing, team)
-    }
-  }
-
-  board.inside.filter_map(team => {
-    turn = try team.turn
-    is_at_work = team.place == turn.place and own_reason(board, standing, team, has_standby) is none
-    if is_at_work { turn } else { none }
-  })
-}
-
-fn handover(team: Team, at_work: [Turn]) -> WithdrawalReason? {
-  turn = try team.turn
-  if at_work.any(other => other.comes_after(turn)) { :handed_over } else { none }
-}
-
-// Returns why a team has to leave, whether or not another has come to take over from it.
-fn own_reason(board: Board, standing: [Call], team: Team, has_standby: Bool) -> WithdrawalReason? {
+fn withdrawal_of(board: Board, team: Team, reason: WithdrawalReason) -> Withdrawal {
   require board.building.has_place(team.place)
-  proved require has_standby == board.has_standby()
 
-  claim (result is not none) == is_leaving(board, standing, team)
-  claim if result is :handed_over { withdraws(standing, team.id) }
-
-  // A team that has been told to leave mustn't be told otherwise by one better reading.
-  earlier_reason(standing, team.id) else new_reason(board, team, has_standby)
+  Withdrawal { team: team.id, reason, route: board.building.route(team.place, outside) }
 }
 
 fn earlier_reason(standing: [Call], team: TeamId) -> WithdrawalReason? {
+  claim match result {
+    some(reason) => any call in standing {
+      call is :withdraw(was) and was.team == team and was.reason == reason
+    }
+    none => not withdraws(standing, team)
+  }
+
   for call in standing {
     if call is :withdraw(withdrawal) and withdrawal.team == team { return withdrawal.reason }
   }
