@@ -131,7 +131,17 @@ export fn Drill.advance(edit self, now: Seconds) fails Refusal {
     withdraws(@standing, team.id) == has_own_reason(@board, old @standing, team)
   }
 
+  claim every call in @standing {
+    if call is :withdraw(withdrawal) and withdrawal.reason is :handed_over {
+      withdraws(old @standing, withdrawal.team)
+    }
+  }
+
   @board.advance(now)
+  prove every team in @board.inside {
+    if is_replaced(@board, team, withdrawn_in(@standing)) { withdraws(@standing, team.id) }
+  }
+
   update_calls(@board, edit @standing, edit @record)
 }
 

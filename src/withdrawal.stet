@@ -42,6 +42,8 @@ pub spec fn withdraws(calls: [Call], team: TeamId) -> Bool {
 }
 
 pub spec fn withdrawn_in(calls: [Call]) -> [TeamId] {
+  claim every id: TeamId { result.has(id) == withdraws(calls, id) }
+
   calls.filter_map(call => if call is :withdraw(withdrawal) { withdrawal.team } else { none })
 }
 
