@@ -5,10 +5,11 @@ set -eu
 stet build --lib c drill.stet -o dist/c
 
 compile() {
-  cc -O2 -Wall -Wextra -Werror -iquote dist/c "hosts/c/$1.c" dist/c/libdrill.a -pthread -o "dist/$1"
+  cc -O2 -Wall -Wextra -Werror -iquote dist/c "$1" dist/c/libdrill.a -pthread \
+    -o "dist/$(basename "$1" .c)"
 }
 
-compile test
+compile hosts/c/test.c
 dist/test >dist/test.txt
 while read -r line; do grep -Fx "$line" dist/test.txt; done <<'END'
 02:10  CALL     relieve team 1 (someone is left behind): send team 2, go hall
@@ -24,6 +25,13 @@ while read -r line; do grep -Fx "$line" dist/test.txt; done <<'END'
 05:04  time     team 1 turns back at 27:16, for tally 11
 END
 
-compile simulator
+compile hosts/c/simulator.c
 dist/simulator >dist/debrief.txt
 diff hosts/c/debrief.txt dist/debrief.txt
+
+# README.md's example has to print what README.md says.
+block() { sed -n "/^\`\`\`$1\$/,/^\`\`\`\$/p" README.md | sed '/^```/d'; }
+block c >dist/example.c
+compile dist/example.c
+dist/example >dist/example.txt
+block text | diff - dist/example.txt
