@@ -138,6 +138,8 @@ export fn Drill.advance(edit self, now: Seconds) fails Refusal {
   }
 
   @board.advance(now)
+
+  // The clock moves nobody, so each team that's replaced now was called out already.
   prove every team in @board.inside {
     if is_replaced(@board, team, withdrawn_in(@standing)) { withdraws(@standing, team.id) }
   }

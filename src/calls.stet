@@ -108,9 +108,7 @@ pub fn revise(board: Board, standing: [Call]) -> List<Call> {
   leaving = teams_of(withdrawn)
   (needed, spares) = reliefs(board, leaving)
   due = take_overs(board, leaving, spares, proof_only(needed))
-  calls = listed(needed, due, teams_short(board, needed, due), withdrawn, gauge_calls(board))
-  prove every id: TeamId { withdraws(calls, id) == leaving.has(id) }
-  calls
+  listed(needed, due, teams_short(board, needed, due), withdrawn, gauge_calls(board))
 }
 
 // Puts the calls in one list, with the most urgent kind first.

@@ -209,7 +209,6 @@ pub fn take_overs(
   var calls = List<TakeOver>(), left = spares
   for index, job in due {
     invariant calls.size == index and every i, call in calls { call.place == due[i].place }
-    invariant every call in calls { call.is_sound(board) }
     invariant shares_out_spares(calls, board, reliefs)
     invariant left.are_ready(board)
       and every id: TeamId { left.has(id) == is_left(id, board, reliefs, calls) }
@@ -221,6 +220,5 @@ pub fn take_overs(
     calls.push(call)
   }
 
-  prove calls.map(call => call.place) == due.map(job => job.place)
   calls
 }

@@ -206,7 +206,6 @@ fn air_to_work(board: Board, route: Route, job: Job) -> Int {
     crew_can_work(board, crew, route, job) == has_air_for(board, crew, result)
   }
 
-  proof can_walk_back(board.building, route.legs, job.place)
   last_second_of_stay = route.seconds + job.work_seconds - 1
   max(air_to_reach(board, route), air_to_be_at(board, job.place, last_second_of_stay))
 }

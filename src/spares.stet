@@ -69,8 +69,7 @@ pub fn Spares.offer(edit self, board: Board, errand: Errand, route: Route?) -> T
     :work(job) => try first_to_work(board, @crews, try route, job)
   }
 
-  prove board.may_send(@crews[first].team) by { prove @crews[0].team != @crews[1].team }
   offered = @crews.remove(first)
-  prove @has(@crews[0].team)
+  prove @has(@crews[0].team)  // This one is left to stand by.
   offered.team
 }

@@ -74,6 +74,7 @@ pub spec fn applies(reason: WithdrawalReason, board: Board, team: Team) -> Bool 
   }
 }
 
+// Whether any reason but a handover is true of a team now.
 pub spec fn has_to_leave(board: Board, team: Team) -> Bool {
   applies(:cut_off, board, team)
     or applies(:time_up, board, team)
@@ -146,6 +147,7 @@ pub fn withdrawals(board: Board, standing: [Call]) -> List<Withdrawal> {
   replaced = replaced_teams(board, leaving_anyway)
   if replaced.is_empty() { return calls }
 
+  // Each handover goes after the calls for the teams that went in earlier.
   var position = 0
   for index, team in board.inside {
     invariant 0 <= position <= calls.size and are_well_founded(calls, board, standing)
@@ -162,7 +164,6 @@ pub fn withdrawals(board: Board, standing: [Call]) -> List<Withdrawal> {
       spec before = teams_of(calls)
       calls.insert(position, withdrawal_of(board, team, :handed_over))
       prove teams_of(calls) == before[..position] + [team.id] + before[position..]
-      prove every id: TeamId { teams_of(calls).has(id) == (before.has(id) or id == team.id) }
     }
 
     if calls.get(position)?.team == team.id { position += 1 }
@@ -209,7 +210,7 @@ fn own_withdrawals(board: Board, standing: [Call]) -> List<Withdrawal> {
       earlier_reason(standing, team.id) else new_reason(board, team, has_standby) else continue
     call = withdrawal_of(board, team, reason)
 
-    // Without these steps, the search for the first invariant reaches its limit.
+    // The reason is the one that the team was first given, or else is true now.
     prove withdraws(standing, team.id) or applies(reason, board, team)
     prove has_cause(:withdraw(call), board, standing)
     spec before = teams_of(calls)
